@@ -1,0 +1,14 @@
+# Notes
+
+## Open questions
+- **Does "stored in full" mean exactly?** We assume so. A leader is stored with no error at all, so that its rounding doesn't turn into corrections for its followers. A sensor that neither leads nor follows is "alone", and is stored within its own tolerance. That smaller form is the one that a follower has to beat.
+- **What are a rack's "usual companions", and when has it stopped following them?** The spec doesn't say. We take them to be sensors in other racks that shared a leader with it and then kept in step for a further window. The caller says how far out of step is too far.
+- **Can a reading be missing?** We assume not. A caller fills the gap, and a marker such as -127 °C is stored like any other reading.
+
+## Rules that must always hold
+1. Every reading comes back within its sensor's tolerance.
+2. A follower depends on exactly one leader, and a leader depends on nobody.
+3. A sensor only becomes a follower when that takes fewer bytes than storing it alone, and a window never takes more bytes than it would with every sensor alone.
+4. A correction only starts at a reading that the follower's line misses by more than the tolerance.
+5. Damaged bytes are refused, and no bytes can crash the reader.
+6. A rack that leaves its usual companions is listed, and the racks that it left aren't blamed, even if it was their leader.
