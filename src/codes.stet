@@ -1,0 +1,49 @@
+// Writes whole numbers in a stream of bits, so that small ones take few bits.
+//
+// A code has an order, which is about how many bits its usual numbers have. It starts with how many
+// more bits than that this number has, as so many zeros and then a one. The number follows, lowest
+// bit first. If it's wider than the order, its top bit has to be a one, and is left out.
+
+must not panic
+
+import cursor/low_bits { Reader, Writer }
+
+const max_width = 56
+
+pub type Code = Int where 0 <= it < 1 << max_width
+pub type Signed = Int where -(1 << (max_width - 1)) <= it < 1 << (max_width - 1)
+pub type Order = Int where 0 <= it <= max_width
+
+pub inline fn put(edit writer: Writer, code: Code, order: Order) {
+  extra = (code >> order).bit_width()
+  width = order + max(extra - 1, 0)
+  if extra + 1 + width <= 32 {
+    // Nearly every code fits in one write.
+    writer.put(Int.wrap((u64(code) <<% 1 | 1) <<% extra), extra + 1 + width)
+  } else {
+    writer.unary(u32(extra))
+    writer.put(code, min(width, 32))
+    writer.put(code >> 32, max(width - 32, 0))
+  }
+}
+
+// Returns none if the bits run out, or describe a number that's too large.
+pub inline fn get(edit reader: Reader, order: Order) -> Code? {
+  extra = reader.unary() catch _ { return none }
+  if extra > max_width - order { return none }
+
+  width = order + max(extra - 1, 0)
+  low = reader.unsigned(width) catch _ { return none }
+  Code.of(if extra == 0 { low } else { low | (1 << width) })
+}
+
+// Gives 0, -1, 1, -2, 2… the codes 0, 1, 2, 3, 4…
+pub fn from_signed(number: Signed) -> Code {
+  claim to_signed(result) == number
+
+  if number < 0 { -2 * number - 1 } else { 2 * number }
+}
+
+pub fn to_signed(code: Code) -> Signed {
+  if code % 2 == 0 { code / 2 } else { -(code / 2) - 1 }
+}
