@@ -1,0 +1,43 @@
+// Covers a series with runs of one amount each, so that no value is missed by more than a
+// tolerance. A value that no run covers is taken as 0, so a series that stays near 0 needs no runs.
+//
+// Amounts are multiples of a step, which is one more than the tolerance. That's the widest grid on
+// which a value can go to the level above it or the one below, so that noise around a level
+// doesn't end a run.
+
+// What's left of a reading once its prediction is taken off.
+pub type Residual = Int where -(1 << 48) <= it <= 1 << 48
+pub type Amount = Int where -(1 << 49) <= it <= 1 << 49
+pub type Step = Int where 1 <= it <= 1 << 32
+
+// Adds an amount to the readings from start up to, but not including, end.
+pub data Run { start: Size, end: Size, amount: Amount } where start < end
+
+pub fn step_for(tolerance: u32) -> Step { Int(tolerance) + 1 }
+
+pub simd fn cover(values: [Residual], tolerance: u32) -> List<Run> {
+  step = step_for(tolerance)
+  var runs = List<Run>(), start = reach(values, 0, 0, tolerance)
+  while start < values.size {
+    below = values[start].round_down(step)
+    above = below + step
+    end_below = reach(values, start + 1, below, tolerance)
+    end_above = reach(values, start, above, tolerance)
+    end = max(end_below, end_above)
+    runs.push(Run { start, end, amount: if end_above > end_below { above } else { below } })
+    start = reach(values, end, 0, tolerance)
+  }
+
+  runs
+}
+
+// Returns the first position, from start on, whose value is too far from the amount.
+inline fn reach(values: [Residual], start: Size, amount: Amount, tolerance: u32) -> Size {
+  require start <= values.size
+
+  for at in start..values.size {
+    if (values[at] - amount).abs() > tolerance { return at }
+  }
+
+  values.size
+}
