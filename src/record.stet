@@ -1,0 +1,125 @@
+// One sensor's part of a window, and its bytes. These fields are in a stream of bits, which is
+// padded to a whole byte. A number in brackets is the order of a code (see codes.stet).
+//
+//   the tolerance (4)
+//   the number of runs (0), and if there are any:
+//     1 bit, set if any run has a gap before it
+//     the orders for gaps (2) if that's set, for lengths (2), and for changes (2)
+//     for each run: its gap if that's set, its length less one, and its change
+//
+// A change is signed and in steps. It's from the run before, or from 0 after a gap.
+
+import cursor/low_bits { Reader, Writer }
+
+import ./codes { Code, Order }
+import ./runs { Amount, Residual, Run, Step }
+
+const tolerance_order = 4
+const count_order = 0
+const order_order = 2
+
+pub data Record { tolerance: u32, runs: List<Run> }
+
+// Describes readings with no help from another sensor.
+pub fn alone(readings: [i32], tolerance: u32) -> Record {
+  values: List<Residual> = readings.map(reading => Int(reading))
+  Record { tolerance, runs: runs.cover(values, tolerance) }
+}
+
+pub fn Record.rebuild(self, samples: Size) -> List<i32> {
+  var readings = List.filled(samples, i32(0))
+  for run in @runs { readings[run.start..run.end].fill(to_reading(run.amount)) }
+  readings
+}
+
+// An estimate can be past the end of a reading's range. The true reading isn't, so clamping only
+// brings the two closer.
+fn to_reading(estimate: Int) -> i32 { i32(estimate.clamp(i32.min_value(), i32.max_value())) }
+
+pub fn Record.bytes(self) -> List<u8> {
+  var writer = Writer.new()
+  codes.put(edit writer, @tolerance, tolerance_order)
+  put_runs(edit writer, @runs, runs.step_for(@tolerance))
+  writer.finish()
+}
+
+// Returns none if the record is cut short, or doesn't fit a window with this many samples.
+pub fn read(edit reader: Reader, samples: Size) -> Record? {
+  tolerance = try u32.of(try codes.get(edit reader, tolerance_order))
+  found = try get_runs(edit reader, runs.step_for(tolerance), samples)
+  _ = reader.align()
+  Record { tolerance, runs: found }
+}
+
+// A run as it's written.
+data RunCodes { gap: Code, length: Code, change: Code }
+
+fn put_runs(edit writer: Writer, list: [Run], step: Step) {
+  codes.put(edit writer, list.size, count_order)
+  if list.is_empty() { return }
+
+  var fields = List<RunCodes>(), end = 0, level = 0
+  fields.reserve(list.size)
+  for run in list {
+    gap = run.start - end
+    change = run.amount / step - if gap > 0 { 0 } else { level }
+    fields.push(RunCodes {
+      gap,
+      length: run.end - run.start - 1,
+      change: codes.from_signed(change),
+    })
+
+    (end, level) = (run.end, run.amount / step)
+  }
+
+  has_gaps = fields.any(field => field.gap > 0)
+  gap_order = order_for(fields, field => field.gap)
+  length_order = order_for(fields, field => field.length)
+  change_order = order_for(fields, field => field.change)
+
+  writer.put(Int(has_gaps), 1)
+  if has_gaps { codes.put(edit writer, gap_order, order_order) }
+  codes.put(edit writer, length_order, order_order)
+  codes.put(edit writer, change_order, order_order)
+  for field in fields {
+    if has_gaps { codes.put(edit writer, field.gap, gap_order) }
+    codes.put(edit writer, field.length, length_order)
+    codes.put(edit writer, field.change, change_order)
+  }
+}
+
+// The best order is a little under the mean width, since a code's top bit is free above it.
+inline fn order_for(fields: [RunCodes], code_of: fn(RunCodes) -> Code) -> Order {
+  require not fields.is_empty()
+
+  total_width = fields.sum(field => code_of(field).bit_width())
+  max(total_width - fields.size / 4, 0) / fields.size
+}
+
+fn get_runs(edit reader: Reader, step: Step, samples: Size) -> List<Run>? {
+  count = try codes.get(edit reader, count_order)
+  var list = List<Run>()
+  if count == 0 { return list }
+
+  has_gaps = (reader.unsigned(1) catch _ { return none }) == 1
+  gap_order = if has_gaps { try get_order(edit reader) } else { 0 }
+  length_order = try get_order(edit reader)
+  change_order = try get_order(edit reader)
+
+  var end: Size = 0, amount: Amount = 0
+  for _ in 0..count {
+    gap = if has_gaps { try codes.get(edit reader, gap_order) } else { 0 }
+    length = 1 + try codes.get(edit reader, length_order)
+    change = codes.to_signed(try codes.get(edit reader, change_order))
+    if end + gap + length > samples { return none }
+
+    if gap > 0 { amount = 0 }
+    amount = try Amount.of(try amount.checked_add(try change.checked_mul(step)))
+    list.push(Run { start: end + gap, end: end + gap + length, amount })
+    end += gap + length
+  }
+
+  list
+}
+
+fn get_order(edit reader: Reader) -> Order? { Order.of(try codes.get(edit reader, order_order)) }

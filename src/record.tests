@@ -1,0 +1,35 @@
+fn read_back(bytes: [u8], samples: Size) -> Record? {
+  var reader = low_bits.reader(bytes)
+  found = try read(edit reader, samples)
+  expect reader.remaining() == 0
+  found
+}
+
+test "a record, worked by hand" {
+  // From the right: a tolerance of 9, and no runs.
+  expect alone([0, 5], 9).bytes() == [0b1_1001_1]
+
+  // A tolerance of 9, and one run with no gap. Its orders are 1 and 3, its length less one is 1,
+  // and its change of 2 steps has the code 4.
+  expect alone([20, 25], 9).bytes() == [0b0_10_1001_1, 0b11_11_1_01_1, 0b100_1]
+}
+
+test "a sensor alone reads back within its tolerance" (readings: List<i32>, tolerance: u32) {
+  stored = alone(readings, tolerance)
+  expect read_back(stored.bytes(), readings.size) == stored
+
+  rebuilt = stored.rebuild(readings.size)
+  for at, reading in readings { expect (Int(rebuilt[at]) - reading).abs() <= tolerance }
+}
+
+test "the ends of the range come back" {
+  readings = [i32.max_value(), i32.min_value(), i32.max_value(), 0]
+  expect alone(readings, 0).rebuild(4) == readings
+  expect alone(readings, 999).rebuild(4)[1] == i32.min_value()
+}
+
+test "a record that's cut short, or longer than its window, is refused" {
+  bytes = alone([100, 200, 0, 300], 3).bytes()
+  for size in 0..bytes.size { expect read_back(bytes[..size], 4) is none }
+  expect read_back(bytes, 3) is none
+}
