@@ -8,11 +8,16 @@ pub module
 import system
 
 import ./src/record
+import ./src/runs
 import ./src/series
 import ./src/window
 
+pub type Amount = runs.Amount
+
 pub type Series = series.Series
 pub type Window = window.Window
+pub type Role = window.Role
+pub type Correction = runs.Run
 pub type Damaged = window.Damaged
 
 // A sensor whose number of readings isn't the same as the first sensor's.

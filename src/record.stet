@@ -2,6 +2,8 @@
 // padded to a whole byte. A number in brackets is the order of a code (see codes.stet).
 //
 //   the tolerance (4)
+//   1 bit, set for a follower, which then has:
+//     its leader's position (10), its scale less 1.0 (14, signed) and its offset (10, signed)
 //   the number of runs (0), and if there are any:
 //     1 bit, set if any run has a gap before it
 //     the orders for gaps (2) if that's set, for lengths (2), and for changes (2)
@@ -12,33 +14,64 @@
 import cursor/low_bits { Reader, Writer }
 
 import ./codes { Code, Order }
+import ./line { Line, Offset }
 import ./runs { Amount, Residual, Run, Step }
 
 const tolerance_order = 4
+const leader_order = 10
+const scale_order = 14
+const offset_order = 10
 const count_order = 0
 const order_order = 2
 
-pub data Record { tolerance: u32, runs: List<Run> }
+// A follower's runs correct what its line predicts. With no link, the runs are the readings.
+pub data Record { tolerance: u32, link: Link?, runs: List<Run> }
+pub data Link { leader: Size, line: Line }
 
 // Describes readings with no help from another sensor.
 pub fn alone(readings: [i32], tolerance: u32) -> Record {
   values: List<Residual> = readings.map(reading => Int(reading))
-  Record { tolerance, runs: runs.cover(values, tolerance) }
+  Record { tolerance, link: none, runs: runs.cover(values, tolerance) }
 }
 
-pub fn Record.rebuild(self, samples: Size) -> List<i32> {
+// Describes readings as a copy of a leader's. Any line will do, but a poor one needs more runs.
+pub simd fn following(readings: [i32], tolerance: u32, link: Link, leader: [i32]) -> Record {
+  require leader.size == readings.size
+
+  residuals =
+    List<Residual>.filled_by(readings.size, at => link.line.residual(leader[at], readings[at]))
+  Record { tolerance, link, runs: runs.cover(residuals, tolerance) }
+}
+
+pub fn Record.rebuild_alone(self, samples: Size) -> List<i32> {
+  require @link is none
+
   var readings = List.filled(samples, i32(0))
   for run in @runs { readings[run.start..run.end].fill(to_reading(run.amount)) }
   readings
 }
 
+pub simd fn Record.rebuild_from(self, leader: [i32]) -> List<i32> {
+  link = @link else panic("only a follower is rebuilt from a leader")
+  var readings = leader.map(x => to_reading(link.line.predict(x)))
+  for run in @runs {
+    for at in run.start..run.end {
+      readings[at] = to_reading(link.line.predict(leader[at]) + run.amount)
+    }
+  }
+
+  readings
+}
+
 // An estimate can be past the end of a reading's range. The true reading isn't, so clamping only
 // brings the two closer.
-fn to_reading(estimate: Int) -> i32 { i32(estimate.clamp(i32.min_value(), i32.max_value())) }
+inline fn to_reading(estimate: Int) -> i32 { i32(estimate.clamp(i32.min_value(), i32.max_value())) }
 
 pub fn Record.bytes(self) -> List<u8> {
   var writer = Writer.new()
   codes.put(edit writer, @tolerance, tolerance_order)
+  writer.put(Int(@link is not none), 1)
+  if @link is some(link) { put_link(edit writer, link) }
   put_runs(edit writer, @runs, runs.step_for(@tolerance))
   writer.finish()
 }
@@ -46,9 +79,23 @@ pub fn Record.bytes(self) -> List<u8> {
 // Returns none if the record is cut short, or doesn't fit a window with this many samples.
 pub fn read(edit reader: Reader, samples: Size) -> Record? {
   tolerance = try u32.of(try codes.get(edit reader, tolerance_order))
+  link: Link? = if try get_flag(edit reader) { try get_link(edit reader) } else { none }
   found = try get_runs(edit reader, runs.step_for(tolerance), samples)
   _ = reader.align()
-  Record { tolerance, runs: found }
+  Record { tolerance, link, runs: found }
+}
+
+fn put_link(edit writer: Writer, link: Link) {
+  codes.put(edit writer, link.leader, leader_order)
+  codes.put(edit writer, codes.from_signed(Int(link.line.scale) - line.unit_scale), scale_order)
+  codes.put(edit writer, codes.from_signed(link.line.offset), offset_order)
+}
+
+fn get_link(edit reader: Reader) -> Link? {
+  leader = try codes.get(edit reader, leader_order)
+  scale = codes.to_signed(try codes.get(edit reader, scale_order)) + line.unit_scale
+  offset = codes.to_signed(try codes.get(edit reader, offset_order))
+  Link { leader, line: Line { scale: try i32.of(scale), offset: try Offset.of(offset) } }
 }
 
 // A run as it's written.
@@ -101,7 +148,7 @@ fn get_runs(edit reader: Reader, step: Step, samples: Size) -> List<Run>? {
   var list = List<Run>()
   if count == 0 { return list }
 
-  has_gaps = (reader.unsigned(1) catch _ { return none }) == 1
+  has_gaps = try get_flag(edit reader)
   gap_order = if has_gaps { try get_order(edit reader) } else { 0 }
   length_order = try get_order(edit reader)
   change_order = try get_order(edit reader)
@@ -123,3 +170,7 @@ fn get_runs(edit reader: Reader, step: Step, samples: Size) -> List<Run>? {
 }
 
 fn get_order(edit reader: Reader) -> Order? { Order.of(try codes.get(edit reader, order_order)) }
+
+fn get_flag(edit reader: Reader) -> Bool? {
+  (reader.unsigned(1) catch _ { return none }) == 1
+}

@@ -6,30 +6,53 @@ fn read_back(bytes: [u8], samples: Size) -> Record? {
 }
 
 test "a record, worked by hand" {
-  // From the right: a tolerance of 9, and no runs.
-  expect alone([0, 5], 9).bytes() == [0b1_1001_1]
+  // From the right: a tolerance of 9, no leader, and no runs.
+  expect alone([0, 5], 9).bytes() == [0b1_0_1001_1]
 
-  // A tolerance of 9, and one run with no gap. Its orders are 1 and 3, its length less one is 1,
-  // and its change of 2 steps has the code 4.
-  expect alone([20, 25], 9).bytes() == [0b0_10_1001_1, 0b11_11_1_01_1, 0b100_1]
+  // A tolerance of 9, no leader, and one run with no gap. Its orders are 1 and 3, its length less
+  // one is 1, and its change of 2 steps has the code 4.
+  expect alone([20, 25], 9).bytes() == [0b10_0_1001_1, 0b1_11_1_01_1_0, 0b100_1_1]
 }
 
 test "a sensor alone reads back within its tolerance" (readings: List<i32>, tolerance: u32) {
   stored = alone(readings, tolerance)
   expect read_back(stored.bytes(), readings.size) == stored
 
-  rebuilt = stored.rebuild(readings.size)
+  rebuilt = stored.rebuild_alone(readings.size)
   for at, reading in readings { expect (Int(rebuilt[at]) - reading).abs() <= tolerance }
 }
 
 test "the ends of the range come back" {
   readings = [i32.max_value(), i32.min_value(), i32.max_value(), 0]
-  expect alone(readings, 0).rebuild(4) == readings
-  expect alone(readings, 999).rebuild(4)[1] == i32.min_value()
+  expect alone(readings, 0).rebuild_alone(4) == readings
+  expect alone(readings, 999).rebuild_alone(4)[1] == i32.min_value()
 }
 
 test "a record that's cut short, or longer than its window, is refused" {
   bytes = alone([100, 200, 0, 300], 3).bytes()
   for size in 0..bytes.size { expect read_back(bytes[..size], 4) is none }
   expect read_back(bytes, 3) is none
+}
+
+test "a follower is only corrected where it breaks away" {
+  leader = [i32(100), 200, 300, 400, 500]
+  link = Link { leader: 7, line: Line { scale: 32_768, offset: 10 } }
+  stored = following([62, 108, 200, 251, 260], 3, link, leader)
+  expect stored.runs == [Run { start: 2, end: 4, amount: 40 }]
+  expect stored.rebuild_from(leader) == [60, 110, 200, 250, 260]
+}
+
+test "a follower reads back within its tolerance, whatever its line" (
+  points: List<(i32, i32)>,
+  tolerance: u32,
+  leader: u32,
+  fitted: Line,
+) {
+  xs = points.map(point => point.0)
+  ys = points.map(point => point.1)
+  stored = following(ys, tolerance, Link { leader, line: fitted }, xs)
+  expect read_back(stored.bytes(), ys.size) == stored
+
+  rebuilt = stored.rebuild_from(xs)
+  for at, y in ys { expect (Int(rebuilt[at]) - y).abs() <= tolerance }
 }

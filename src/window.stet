@@ -7,10 +7,12 @@
 //   4 bytes   the CRC-32 of all that came before, lowest byte first
 
 import crc
+import parallel
 import cursor/low_bits
 
 import ./codes
 import ./record { Record }
+import ./runs { Run }
 
 const magic = "RSL"
 const version = 1
@@ -37,10 +39,45 @@ Damaged is Shown {
   }
 }
 
+// A leader is stored exactly, and has followers. A sensor that's alone has none, and no leader.
+pub type Role = leader | follower(Size) | alone
+
 // A window that has been read and checked. Its readings are rebuilt when they're asked for.
-pub type Window { pub readonly samples: Size, records: List<Record> }
+pub type Window {
+  pub readonly samples: Size,
+  records: List<Record>,
+  sizes: List<Size>,
+  is_leader: List<Bool>,
+} where sizes.size == records.size and is_leader.size == records.size
+  // A follower's leader is in the window, and depends on nobody.
+  claim every each in @records {
+    if each.link is some(link) {
+      link.leader < @records.size and @records[link.leader].link is none
+    }
+  }
 
 pub fn Window.sensors(self) -> Size { @records.size }
+
+pub fn Window.role(self, sensor: Int) -> Role {
+  require 0 <= sensor < @sensors()
+
+  if @records[sensor].link is some(link) { return :follower(link.leader) }
+  if @is_leader[sensor] { :leader } else { :alone }
+}
+
+// Returns the stretches in which a follower left its line. Other sensors have none.
+pub fn Window.corrections(self, sensor: Int) -> [Run] {
+  require 0 <= sensor < @sensors()
+
+  if @records[sensor].link is none { [] } else { @records[sensor].runs }
+}
+
+// Returns how many of the window's bytes are this sensor's.
+pub fn Window.stored_size(self, sensor: Int) -> Size {
+  require 0 <= sensor < @sensors()
+
+  @sizes[sensor]
+}
 
 // Returns how far this sensor's rebuilt readings can be from the true ones.
 pub fn Window.tolerance(self, sensor: Int) -> u32 {
@@ -52,7 +89,26 @@ pub fn Window.tolerance(self, sensor: Int) -> u32 {
 pub fn Window.readings(self, sensor: Int) -> List<i32> {
   require 0 <= sensor < @sensors()
 
-  @records[sensor].rebuild(@samples)
+  stored = @records[sensor]
+  link = stored.link else return stored.rebuild_alone(@samples)
+  stored.rebuild_from(@records[link.leader].rebuild_alone(@samples))
+}
+
+// Returns every sensor's readings. It's faster than asking for each, as a leader is rebuilt once.
+pub fn Window.all_readings(self) -> List<List<i32>> {
+  var all = parallel.map(@records, stored => {
+    if stored.link is none { stored.rebuild_alone(@samples) } else { [] }
+  })
+
+  var followers = parallel.map(@records, stored => {
+    if stored.link is some(link) { stored.rebuild_from(all[link.leader]) } else { [] }
+  })
+
+  for sensor, stored in @records {
+    if stored.link is not none { swap(edit all[sensor], edit followers[sensor]) }
+  }
+
+  all
 }
 
 // Joins the bytes of each sensor's record into a window.
@@ -74,13 +130,23 @@ pub fn read(bytes: [u8], max_readings: Size) -> Window fails Damaged {
   _ = reader.align()
   if i128(sensors) * samples > max_readings { fail :too_many_readings(max_readings) }
 
-  var records = List<Record>()
+  var records = List<Record>(), sizes = List<Size>()
   for _ in 0..sensors {
+    start = reader.position
     records.push(record.read(edit reader, samples) else fail :malformed)
+    sizes.push((reader.position - start) / 8)
   }
 
   if reader.remaining() > 0 { fail :malformed }
-  Window { samples, records }
+
+  var is_leader = List.filled(records.size, false)
+  for each in records {
+    link = each.link else continue
+    if link.leader >= records.size or records[link.leader].link is not none { fail :malformed }
+    is_leader[link.leader] = true
+  }
+
+  Window { samples, records, sizes, is_leader }
 }
 
 // Returns what's between the header and the checksum.

@@ -1,5 +1,16 @@
+import ./line { Line }
+
+fn follower_of(leader: Size) -> List<u8> {
+  link = record.Link { leader, line: Line { scale: 131_072, offset: 100 } }
+  record.following([110, 90, 150], 1, link, [5, -5, 5]).bytes()
+}
+
 fn sample_window() -> List<u8> {
-  write(3, [record.alone([210, 215, 260], 9).bytes(), record.alone([5, -5, 5], 0).bytes()])
+  write(3, [
+    record.alone([210, 215, 260], 9).bytes(),
+    follower_of(2),
+    record.alone([5, -5, 5], 0).bytes(),
+  ])
 }
 
 // Gives contents a valid header and checksum, as an attacker could.
@@ -10,31 +21,43 @@ fn sealed(contents: [u8]) -> List<u8> {
 }
 
 test "a window reads back" {
-  window = read(sample_window(), 6)
-  expect window.sensors() == 2 and window.samples == 3
-  expect window.tolerance(0) == 9 and window.readings(0) == [210, 210, 260]
-  expect window.tolerance(1) == 0 and window.readings(1) == [5, -5, 5]
+  window = read(sample_window(), 9)
+  expect window.sensors() == 3 and window.samples == 3
+  expect window.all_readings() == [[210, 210, 260], [110, 90, 150], [5, -5, 5]]
+  expect window.readings(0) == [210, 210, 260] and window.readings(1) == [110, 90, 150]
+
+  sensors = [0, 1, 2]
+  expect sensors.map(sensor => window.role(sensor)) == [:alone, :follower(2), :leader]
+  expect sensors.map(sensor => window.tolerance(sensor)) == [9, 1, 0]
+  expect window.corrections(0) == [] and window.corrections(2) == []
+  expect window.corrections(1) == [Run { start: 2, end: 3, amount: 40 }]
+  expect window.stored_size(1) == follower_of(2).size
+}
+
+test "a follower of itself, of a follower or of a missing sensor is refused" {
+  leader = record.alone([5, -5, 5], 0).bytes()
+  expect read(write(3, [leader, follower_of(0), follower_of(each(1, 2, 3))]), 9) fails :malformed
 }
 
 test "any flipped bit or lost ending is refused" {
   bytes = sample_window()
-  for size in 0..bytes.size { expect read(bytes[..size], 6) fails _ }
+  for size in 0..bytes.size { expect read(bytes[..size], 9) fails _ }
   for bit in 0..8 * bytes.size {
     var flipped = copy bytes
     flipped[bit / 8] ^= u8(1) << (bit % 8)
-    expect read(flipped, 6) fails _
+    expect read(flipped, 9) fails _
   }
 }
 
 test "a refusal says why" {
   bytes = sample_window()
   contents = bytes[4..bytes.size - 4]
-  expect read("sensor,reading", 6) fails :not_a_window
-  expect read(concat(["RSL", [u8(2)], bytes[4..]]), 6) fails :unknown_version(2)
-  expect read(bytes[..bytes.size - 1], 6) fails :wrong_checksum
-  expect read(sealed(contents[..contents.size - 1]), 6) fails :malformed
-  expect read(sealed(concat([contents, [u8(0)]])), 6) fails :malformed
-  expect read(bytes, 5) fails :too_many_readings(5)
+  expect read("sensor,reading", 9) fails :not_a_window
+  expect read(concat(["RSL", [u8(2)], bytes[4..]]), 9) fails :unknown_version(2)
+  expect read(bytes[..bytes.size - 1], 9) fails :wrong_checksum
+  expect read(sealed(contents[..contents.size - 1]), 9) fails :malformed
+  expect read(sealed(concat([contents, [u8(0)]])), 9) fails :malformed
+  expect read(bytes, 8) fails :too_many_readings(8)
 }
 
 test "a forged window is refused, or can be rebuilt" (changes: List<(u8, u8)>) {
