@@ -1,0 +1,44 @@
+fn wave(size: Size, period: F64) -> List<i32> {
+  List.filled_by(
+    size,
+    at => i32(2200 + (300.0 * (F64(at) / period).sin()).to_int_clamped(-300, 300)),
+  )
+}
+
+fn mismatch(a: [i32], b: [i32]) -> F32 {
+  var results = [F32(0.0)]
+  Shape.of(points(a), 0).mismatches([Shape.of(points(b), 0)], edit results)
+  results[0]
+}
+
+test "a scaled copy matches, and a stranger or a flat sensor doesn't" {
+  size = each(100, 256, 257, 1440)
+  readings = wave(size, 3.0)
+  expect mismatch(readings, readings.map(x => 70 - 3 * x)) == least_mismatch
+  expect mismatch(readings, wave(size, 7.0)) > 0.9
+  expect mismatch(readings, List.filled(size, i32(2200))) == 1.0
+}
+
+test "a glitch or a jump doesn't hide a copy" {
+  readings = wave(256, 5.0)
+  var glitched = copy readings, jumped = copy readings
+  glitched[100] = i32.min_value()
+  for edit reading in jumped[100..] { reading += 5000 }
+
+  expect mismatch(readings, glitched) < 0.2
+  expect mismatch(readings, jumped) < 0.5
+}
+
+test "a cycle as long as a stretch still shows in the points" {
+  readings = List.filled_by(max_points * 6, at => i32(at % 6))
+  expect Set.of(points(readings)).size == 6
+}
+
+test "the vector sum agrees with a plain one, and never wraps" (a: List<i32>, b: List<i32>) {
+  (first, second) = (Shape.of(points(a), 0), Shape.of(points(b), 0))
+  for other in [first, second] {
+    var sum = 0
+    for i, change in first.changes { sum += Int(change) * other.changes[i] }
+    expect dot(first, other) == sum
+  }
+}
