@@ -1,3 +1,5 @@
+import ./demo/hall { Hall, Layout }
+
 fn expect_within_tolerance(sensors: [Series], stored: Window) {
   expect stored.sensors() == sensors.size
   for sensor, each in sensors {
@@ -26,4 +28,11 @@ test "a window can have no sensors, no samples or one sample" {
 test "sensors with different numbers of readings are refused" {
   sensors = [Series { tolerance: 0, readings: [1, 2] }, Series { tolerance: 0, readings: [1] }]
   expect encode(sensors) fails Uneven { sensor: 1, readings: 1, expected: 2 }
+}
+
+test "a hall comes back within its tolerances, even as a fan fails" {
+  var room = Hall(Layout { zones: 2, racks: 8, tolerance: each(u32(0), 5, 25) })
+  room.break_fan(3, 200)
+  sensors = room.next_window(300)
+  expect_within_tolerance(sensors, decode(encode(sensors)))
 }
