@@ -1,0 +1,90 @@
+// How each sensor of a window is to be stored. The search for leaders only proposes changes, and
+// this module keeps the rules. It holds the very bytes that will be written, and not estimates.
+
+pub type Form = alone | leader(List<u8>) | follower(Size, List<u8>)
+pub data Slot { alone: List<u8>, form: Form }
+
+pub type Plan { pub readonly slots: List<Slot> }
+  // A follower follows a leader, and takes fewer bytes than it would alone.
+  claim every slot in @slots {
+    if slot.form is :follower(leader, bytes) {
+      leader < @slots.size and @slots[leader].form is :leader(_) and bytes.size < slot.alone.size
+    }
+  }
+
+// Starts with every sensor alone, given its record in that form.
+pub fn Plan.new(take records: List<List<u8>>) -> Plan {
+  var slots = List<Slot>()
+  for alone in take records { slots.push(Slot { alone, form: :alone }) }
+  Plan { slots }
+}
+
+pub fn Slot.bytes(self) -> [u8] {
+  match @form {
+    :alone => @alone
+    :leader(bytes) | :follower(_, bytes) => bytes
+  }
+}
+
+pub fn Slot.is_leader(self) -> Bool { @form is :leader(_) }
+
+pub fn Slot.leader(self) -> Size? {
+  if @form is :follower(leader, _) { leader } else { none }
+}
+
+// Makes a sensor a leader, given its exact record.
+pub fn Plan.promote(edit self, sensor: Size, take exact: List<u8>) {
+  require sensor < @slots.size
+
+  @slots[sensor].form = :leader(exact)
+}
+
+// Has a sensor follow a leader if that takes fewer bytes than it does now, and returns whether it
+// did.
+pub fn Plan.offer(edit self, sensor: Size, leader: Size, take bytes: List<u8>) -> Bool {
+  require sensor < @slots.size, leader < @slots.size
+  require @slots[leader].is_leader(), not @slots[sensor].is_leader()
+  claim result == ((old bytes).size < (old @slots)[sensor].bytes().size)
+
+  if bytes.size >= @slots[sensor].bytes().size { return false }
+  @slots[sensor].form = :follower(leader, bytes)
+  true
+}
+
+// Breaks up each group that takes at least as many bytes as its sensors would alone, or has no
+// followers. Returns the sensors that this leaves alone.
+pub fn Plan.disband_losers(edit self) -> List<Size> {
+  savings = @savings()
+  var has_followers = List.filled(@slots.size, false)
+  for slot in @slots {
+    if slot.leader() is some(leader) { has_followers[leader] = true }
+  }
+
+  is_loser =
+    List.filled_by(@slots.size, sensor => savings[sensor] <= 0 or not has_followers[sensor])
+  @disband(is_loser)
+}
+
+// Returns the bytes that each leader's group saves, once the leader's exact record is paid for.
+fn Plan.savings(self) -> List<Int> {
+  var savings = List.filled(@slots.size, 0)
+  for sensor, slot in @slots {
+    savings[slot.leader() else sensor] += slot.alone.size - slot.bytes().size
+  }
+
+  savings
+}
+
+fn Plan.disband(edit self, is_chosen: [Bool]) -> List<Size> {
+  require is_chosen.size == @slots.size
+
+  var freed = List<Size>()
+  for sensor, edit slot in @slots {
+    if slot.form is not :alone and is_chosen[slot.leader() else sensor] {
+      slot.form = :alone
+      freed.push(sensor)
+    }
+  }
+
+  freed
+}

@@ -1,0 +1,28 @@
+fn sized(size: Size) -> List<u8> { List.filled(size, u8(0)) }
+
+fn plan_of(sizes: [Size]) -> Plan { Plan(sizes.map(size => sized(size))) }
+
+fn Plan.sizes(self) -> List<Int> { @slots.map(slot => slot.bytes().size) }
+
+test "an offer has to take fewer bytes, and a tie isn't enough" {
+  var plan = plan_of([10, 10, 10])
+  plan.promote(0, sized(12))
+  plan.promote(1, sized(12))
+  expect not plan.offer(2, 0, sized(10)) and plan.slots[2].form is :alone
+  expect plan.offer(2, 0, sized(9)) and plan.slots[2].leader() == 0
+  expect not plan.offer(2, 1, sized(9))
+  expect plan.offer(2, 1, sized(8)) and plan.slots[2].leader() == 1
+  expect plan.sizes() == [12, 12, 8]
+}
+
+test "a group that doesn't pay for its leader is broken up" {
+  var plan = plan_of([10, 10, 10, 10, 10, 10])
+  plan.promote(0, sized(15))
+  plan.promote(2, sized(15))
+  plan.promote(4, sized(9))
+  expect plan.offer(1, 0, sized(4)) and plan.offer(3, 2, sized(5))
+
+  expect plan.disband_losers() == [2, 3, 4]
+  expect plan.sizes() == [15, 4, 10, 10, 10, 10]
+  expect plan.disband_losers() == []
+}
