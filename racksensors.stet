@@ -7,7 +7,7 @@ pub module
 
 import system
 
-import ./src/record
+import ./src/leaders
 import ./src/runs
 import ./src/series
 import ./src/window
@@ -36,7 +36,7 @@ pub fn encode(sensors: [Series]) -> List<u8> fails Uneven {
     fail Uneven { sensor, readings: sensors[sensor].readings.size, expected: samples }
   }
 
-  window.write(samples, sensors.map(each => record.alone(each.readings, each.tolerance).bytes()))
+  window.write(samples, leaders.choose(sensors).slots.map(slot => slot.bytes()))
 }
 
 // Reads and checks one window. A few bytes can stand for any number of steady readings, so if they

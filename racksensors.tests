@@ -1,27 +1,51 @@
+import random
 import ./demo/hall { Hall, Layout }
 
-fn expect_within_tolerance(sensors: [Series], stored: Window) {
+// Encodes and decodes a window, and checks every rule from the outside.
+fn checked_round_trip(sensors: [Series]) -> Window {
+  stored = decode(encode(sensors))
   expect stored.sensors() == sensors.size
+  expect stored.all_readings() == List.filled_by(sensors.size, sensor => stored.readings(sensor))
+
+  roles = roles_in(stored)
+  var total = 0, total_alone = 0
   for sensor, each in sensors {
     rebuilt = stored.readings(sensor)
-    expect rebuilt.size == each.readings.size
-    expect stored.tolerance(sensor) <= each.tolerance
-    for at, reading in each.readings {
-      expect (Int(rebuilt[at]) - reading).abs() <= stored.tolerance(sensor)
+    expect rebuilt.size == each.readings.size and stored.tolerance(sensor) <= each.tolerance
+    expect rebuilt.size.all_below(
+      at => (Int(rebuilt[at]) - each.readings[at]).abs() <= stored.tolerance(sensor)
+    )
+
+    size_alone = decode(encode([each])).stored_size(0)
+    match roles[sensor] {
+      :leader => expect rebuilt == each.readings and roles.has(:follower(sensor))
+      :follower(leader) =>
+        expect roles[leader] is :leader and stored.stored_size(sensor) < size_alone
+      :alone => expect stored.stored_size(sensor) == size_alone
     }
+
+    total += stored.stored_size(sensor)
+    total_alone += size_alone
   }
+
+  expect total <= total_alone
+  stored
+}
+
+fn roles_in(stored: Window) -> List<Role> {
+  List.filled_by(stored.sensors(), sensor => stored.role(sensor))
 }
 
 test "any readings come back within their tolerances" (rows: List<(u32, [i32; 12])>) {
   sensors = rows.map(((tolerance, readings)) => Series { tolerance, readings: copy readings[..] })
-  expect_within_tolerance(sensors, decode(encode(sensors)))
+  _ = checked_round_trip(sensors)
 }
 
 test "a window can have no sensors, no samples or one sample" {
   expect decode(encode([])).sensors() == 0
   for readings in [List<i32>(), [2150]] {
     sensors = List.filled(3, Series { tolerance: 5, readings })
-    expect_within_tolerance(sensors, decode(encode(sensors)))
+    _ = checked_round_trip(sensors)
   }
 }
 
@@ -30,9 +54,82 @@ test "sensors with different numbers of readings are refused" {
   expect encode(sensors) fails Uneven { sensor: 1, readings: 1, expected: 2 }
 }
 
-test "a hall comes back within its tolerances, even as a fan fails" {
+test "a hall keeps every rule, even as a fan fails" {
   var room = Hall(Layout { zones: 2, racks: 8, tolerance: each(u32(0), 5, 25) })
   room.break_fan(3, 200)
-  sensors = room.next_window(300)
-  expect_within_tolerance(sensors, decode(encode(sensors)))
+  roles = roles_in(checked_round_trip(room.next_window(300)))
+
+  // The broken rack's sensors still move together, so they may have a leader of their own.
+  expect (roles[..12] + roles[16..]).count(role => role is :leader) == 2
+}
+
+// A sensor that copies one of three signals. Its reading at the glitch's position is replaced.
+data Echo {
+  signal: Int where 0 <= it < 3,
+  gain: i8,
+  offset: i32,
+  noise: u8,
+  tolerance: u8,
+  glitch: (u8, i32)?,
+}
+
+type Echoes = List<Echo> where it.size <= 24
+
+test "noisy and glitchy copies keep every rule" (echoes: Echoes, seed: u8, samples: u8) {
+  var rng = random.new(seed), signals = List<List<Int>>(), sensors = List<Series>()
+  for _ in 0..3 {
+    signals.push(List.filled_by(samples / 2, _ => rng.below(5000)))
+  }
+
+  for each in echoes {
+    var readings = List<i32>()
+    for at, x in signals[each.signal] {
+      value = x * each.gain / 8 + each.offset + rng.below(Int(each.noise) + 1)
+      readings.push(
+        if each.glitch is some((position, glitch)) and position == at {
+          glitch
+        } else {
+          i32.wrap(value)
+        }
+      )
+    }
+
+    sensors.push(Series { tolerance: each.tolerance, readings })
+  }
+
+  _ = checked_round_trip(sensors)
+}
+
+test "each zone gets one leader, and the history is much smaller" {
+  var room = Hall(Layout { zones: 4, racks: 32 })
+  sensors = room.next_window(400)
+  roles = roles_in(decode(encode(sensors)))
+  expect roles.count(role => role is :leader) == 4 and not roles.has(:alone)
+  for sensor, role in roles {
+    if role is :follower(leader) { expect room.zone_of(leader / 4) == room.zone_of(sensor / 4) }
+  }
+
+  expect encode(sensors).size * 3 < sensors.sum(each => decode(encode([each])).stored_size(0))
+}
+
+test "only the rack that breaks away is corrected, and only from then on" {
+  var room = Hall(Layout { zones: 1, racks: 8, noise: 1.0 })
+  broken = each(0..8)
+  room.break_fan(broken, 300)
+  stored = decode(encode(room.next_window(400)))
+  for sensor in 0..stored.sensors() {
+    corrections = stored.corrections(sensor)
+    expect corrections.is_empty() == (sensor / 4 != broken)
+    expect corrections.all(correction => correction.start >= 300)
+  }
+}
+
+test "unrelated and steady sensors stay alone" {
+  var rng = random.new(1)
+  var sensors = List.filled(8, Series { tolerance: 2, readings: List.filled(100, i32(2200)) })
+  for _ in 0..8 {
+    sensors.push(Series { tolerance: 2, readings: List.filled_by(100, _ => i32(rng.below(999))) })
+  }
+
+  expect roles_in(checked_round_trip(sensors)).all(role => role is :alone)
 }

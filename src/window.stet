@@ -112,7 +112,7 @@ pub fn Window.all_readings(self) -> List<List<i32>> {
 }
 
 // Joins the bytes of each sensor's record into a window.
-pub fn write(samples: Size, records: [List<u8>]) -> List<u8> {
+pub fn write(samples: Size, records: [[u8]]) -> List<u8> {
   var writer = low_bits.Writer.append_to(concat([magic, [u8(version)]]))
   codes.put(edit writer, records.size, size_order)
   codes.put(edit writer, samples, size_order)
