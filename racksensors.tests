@@ -133,3 +133,15 @@ test "unrelated and steady sensors stay alone" {
 
   expect roles_in(checked_round_trip(sensors)).all(role => role is :alone)
 }
+
+test "a sensor that swings wildly for a third of the window still follows for the rest" {
+  var room = Hall(Layout { zones: 2, racks: 16 })
+  var sensors = room.next_window(600)
+  for at in 400..600 {
+    sensors[5].readings[at] = if at / 20 % 2 == 0 { 0 } else { 6000 }
+  }
+
+  stored = checked_round_trip(sensors)
+  expect stored.role(5) is :follower(leader) and leader < 32
+  expect stored.corrections(5).all(correction => correction.start >= 400)
+}

@@ -22,6 +22,9 @@ const first_bar: F32 = 0.8
 // Each attempt lowers a sensor's bar by at least this factor, which bounds its attempts.
 const bar_decay: F32 = 0.85
 
+// How many leaders are tried for a sensor that the search left alone.
+const last_chances = 3
+
 // How many candidates are estimated together, so that their shapes stay in the fastest cache.
 const batch_size = 16
 
@@ -50,7 +53,8 @@ pub fn choose(sensors: [Series]) -> Plan {
 
   search.update_seekers()
   search.add_leaders()
-  _ = search.plan.disband_losers()
+  search.plan.disband_losers()
+  search.place_loners()
   take search.plan
 }
 
@@ -162,6 +166,37 @@ fn Search.try_leader(edit self, leader: Size) {
   }
 
   @update_seekers()
+}
+
+// A sensor can be left alone because its leader didn't pay, or because it broke away so badly that
+// it matched nobody. Either may still be smaller as a follower.
+fn Search.place_loners(edit self) {
+  var leaders = List<Size>(), loners = List<Size>()
+  for sensor, slot in @plan.slots {
+    if slot.is_leader() { leaders.push(sensor) }
+    if slot.form is :alone and stake_in(slot) > 0 { loners.push(sensor) }
+  }
+
+  shapes = leaders.map(leader => @profiles[leader].shape)
+  offers = parallel.map(loners, sensor => {
+    closest(@profiles[sensor].shape, shapes)
+      .filter_map(i => { (leaders[i], try @as_follower(sensor, leaders[i])) })
+  })
+
+  for i, sensor in loners {
+    for (leader, bytes) in offers[i] { _ = @plan.offer(sensor, leader, bytes) }
+  }
+}
+
+// Returns the positions of the few others that match a shape best.
+fn closest(shape: Shape, others: [Shape]) -> List<Size> {
+  var mismatches = List.filled(others.size, F32(1.0))
+  shape.mismatches(others, edit mismatches)
+
+  var positions = List<Size>.filled_by(others.size, i => i)
+  positions.sort_by(i => mismatches[i])
+  positions.truncate(last_chances)
+  positions
 }
 
 fn Search.as_follower(self, sensor: Size, leader: Size) -> List<u8>? {

@@ -52,17 +52,18 @@ pub fn Plan.offer(edit self, sensor: Size, leader: Size, take bytes: List<u8>) -
 }
 
 // Breaks up each group that takes at least as many bytes as its sensors would alone, or has no
-// followers. Returns the sensors that this leaves alone.
-pub fn Plan.disband_losers(edit self) -> List<Size> {
+// followers.
+pub fn Plan.disband_losers(edit self) {
   savings = @savings()
   var has_followers = List.filled(@slots.size, false)
   for slot in @slots {
     if slot.leader() is some(leader) { has_followers[leader] = true }
   }
 
-  is_loser =
-    List.filled_by(@slots.size, sensor => savings[sensor] <= 0 or not has_followers[sensor])
-  @disband(is_loser)
+  for sensor, edit slot in @slots {
+    head = slot.leader() else sensor
+    if savings[head] <= 0 or not has_followers[head] { slot.form = :alone }
+  }
 }
 
 // Returns the bytes that each leader's group saves, once the leader's exact record is paid for.
@@ -73,18 +74,4 @@ fn Plan.savings(self) -> List<Int> {
   }
 
   savings
-}
-
-fn Plan.disband(edit self, is_chosen: [Bool]) -> List<Size> {
-  require is_chosen.size == @slots.size
-
-  var freed = List<Size>()
-  for sensor, edit slot in @slots {
-    if slot.form is not :alone and is_chosen[slot.leader() else sensor] {
-      slot.form = :alone
-      freed.push(sensor)
-    }
-  }
-
-  freed
 }

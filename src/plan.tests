@@ -22,7 +22,7 @@ test "a group that doesn't pay for its leader is broken up" {
   plan.promote(4, sized(9))
   expect plan.offer(1, 0, sized(4)) and plan.offer(3, 2, sized(5))
 
-  expect plan.disband_losers() == [2, 3, 4]
+  plan.disband_losers()
   expect plan.sizes() == [15, 4, 10, 10, 10, 10]
-  expect plan.disband_losers() == []
+  expect plan.slots[2..].all(slot => slot.form is :alone)
 }
