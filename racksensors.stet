@@ -10,6 +10,7 @@ import system
 import ./src/leaders
 import ./src/runs
 import ./src/series
+import ./src/watch
 import ./src/window
 
 pub type Amount = runs.Amount
@@ -19,6 +20,9 @@ pub type Window = window.Window
 pub type Role = window.Role
 pub type Correction = runs.Run
 pub type Damaged = window.Damaged
+pub type Watch = watch.Watch
+pub type Breakaway = watch.Breakaway
+pub type WrongSensorCount = watch.WrongSensorCount
 
 // A sensor whose number of readings isn't the same as the first sensor's.
 pub data Uneven { sensor: Size, readings: Size, expected: Size }

@@ -1,0 +1,112 @@
+import racksensors { Series }
+
+import /demo/hall { Hall, Layout }
+
+const minutes = 200
+
+// A hall and its watch.
+type Site { room: Hall, watch: Watch }
+
+fn Site.new(layout: Layout) -> Site {
+  room = Hall(layout)
+  Site { watch: Watch(room.rack_of_each_sensor(), margin: 100), room }
+}
+
+fn Site.settled(layout: Layout) -> Site {
+  var site = Site(layout)
+  for _ in 0..2 { expect site.next() == [] }
+  site
+}
+
+fn Site.observe(edit self, sensors: [Series]) -> List<Breakaway> {
+  @watch.observe(racksensors.decode(racksensors.encode(sensors)))
+}
+
+// Returns the racks that are listed in the next window, with some racks warmer all through it.
+fn Site.next(edit self, warmer: [Int] = [], degrees: i32 = 0) -> List<Int> {
+  var sensors = @room.next_window(minutes)
+  for sensor, edit each in sensors {
+    if not warmer.has(sensor / 4) { continue }
+    for edit reading in each.readings { reading += degrees }
+  }
+
+  @observe(sensors).map(breakaway => breakaway.rack)
+}
+
+test "companions are other racks in the zone, once they've held for a second window" {
+  var site = Site(Layout { zones: 2, racks: 12 })
+  expect site.next() == [] and site.observe(site.room.next_window(0)) == []
+  expect site.watch.companions(1) == []
+  expect site.next() == []
+  expect site.watch.companions(1) == [0, 2, 3, 4, 5]
+  expect site.watch.companions(6) == [7, 8, 9, 10, 11]
+}
+
+test "a sound hall is never listed, though its leaders change" (seed: u8) {
+  var site = Site(Layout { zones: 2, racks: 8, seed })
+  for _ in 0..6 { expect site.next() == [] }
+}
+
+// Every rack has its turn, so one of them held the last window's leader.
+test "a failed rack is listed until it's mended, and no other is blamed" {
+  var site = Site.settled(Layout { zones: 1, racks: each(3, 6) })
+  rack = each(0..site.watch.racks.size / 4)
+  site.room.break_fan(rack, 100)
+
+  [found] = site.observe(site.room.next_window(minutes)) else panic("one rack is listed")
+  expect found.rack == rack and found.sensors == List.filled_by(4, i => 4 * rack + i)
+
+  // It warms by 500 over 60 minutes, so it passes the margin after about 12.
+  expect 105 <= found.first_sample <= 115 and 450 <= found.deviation <= 550
+
+  // It now has the same shape as the others again, but it's still hot.
+  expect site.next() == [rack] and site.next() == [rack]
+  site.room.mend_fan(rack)
+  expect site.next() == []
+}
+
+test "racks that fail together don't hide each other, or outvote the sound ones" {
+  var site = Site.settled(Layout { zones: 1, racks: 24 })
+  failed = [1, 2, 5, 9, 10, 16, 21]
+  expect site.next(failed, each(i32(300), -300)) == failed
+}
+
+test "a drift that's too slow to see in one window is listed in the end" {
+  var site = Site.settled(Layout { zones: 1, racks: 8 })
+  for window in 1..=14 {
+    listed = site.next([2], i32(10 * window))
+    if window <= 6 { expect listed == [] }
+    if window >= 12 { expect listed == [2] }
+    expect listed == [] or listed == [2]
+  }
+}
+
+test "a stuck sensor is listed, and a short glitch isn't" {
+  var site = Site.settled(Layout { zones: 1, racks: 8 })
+  var sensors = site.room.next_window(minutes)
+  sensors[9].readings.fill(0)
+  sensors[20].readings[50..59].fill(-12_700)
+  expect site.observe(sensors).map(found => (found.rack, found.sensors)) == [(2, [9])]
+}
+
+test "a rack that's forgotten learns its new habits" {
+  var site = Site.settled(Layout { zones: 1, racks: 8 })
+  expect site.next([2], 300) == [2]
+  site.watch.forget(2)
+  expect site.watch.companions(2) == []
+  for _ in 0..2 { expect site.next([2], 300) == [] }
+  expect site.next() == [2]
+}
+
+test "two racks that only have each other are both listed" {
+  var site = Site.settled(Layout { zones: 1, racks: 2, tolerance: 15 })
+  expect site.next([1], 300) == [0, 1]
+}
+
+test "a window from another hall is refused" {
+  var watch = Watch([0, 0, 1], margin: 100)
+  expect watch.observe(racksensors.decode(racksensors.encode([]))) fails WrongSensorCount {
+    sensors: 0,
+    expected: 3,
+  }
+}
