@@ -11,7 +11,7 @@ import ./line
 import ./plan { Plan, Slot }
 import ./record { Link }
 import ./series { Series }
-import ./sketch { Shape }
+import ./sketch { Batch, Shape, batch_size }
 
 // About what a follower with no corrections takes. A sensor that's this small has nothing to gain.
 const plain_follower_size = 8
@@ -24,9 +24,6 @@ const bar_decay: F32 = 0.85
 
 // How many leaders are tried for a sensor that the search left alone.
 const last_chances = 3
-
-// How many candidates are estimated together, so that their shapes stay in the fastest cache.
-const batch_size = 16
 
 // How many sensors one core compares with a batch.
 const chunk_size = 128
@@ -96,7 +93,7 @@ fn is_better(a: Candidate, b: Candidate) -> Bool { (a.profit, b.sensor) > (b.pro
 
 // Estimates the bytes that each of a batch of sensors would save by becoming a leader.
 fn Search.estimate(self, batch: [Size]) -> List<Candidate> {
-  shapes = batch.map(sensor => @profiles[sensor].shape)
+  shapes = Batch.of(batch.map(sensor => @profiles[sensor].shape))
   parts = parallel.map(
     @seekers.chunks(chunk_size).list(),
     seekers => likely_savings(seekers, @profiles, shapes),
@@ -113,13 +110,11 @@ fn Search.estimate(self, batch: [Size]) -> List<Candidate> {
 simd fn likely_savings(
   seekers: [Seeker],
   profiles: [Profile],
-  leaders: [Shape],
+  leaders: Batch,
 ) -> [F32; batch_size] {
-  require leaders.size <= batch_size
-
-  var savings = [F32(0.0); batch_size], mismatches = [F32(1.0); batch_size]
+  var savings = [F32(0.0); batch_size]
   for seeker in seekers {
-    profiles[seeker.sensor].shape.mismatches(leaders, edit mismatches[..leaders.size])
+    mismatches = leaders.mismatches(profiles[seeker.sensor].shape)
     rate = seeker.stake / seeker.bar
     for i in 0..batch_size { savings[i] += rate * max(seeker.bar - mismatches[i], 0.0) }
   }
@@ -139,9 +134,8 @@ data Attempt { position: Size, mismatch: F32, bytes: List<u8>? }
 fn Search.try_leader(edit self, leader: Size) {
   var likely = List<(Size, F32)>()
   for position, seeker in @seekers {
-    var mismatch = [F32(1.0)]
-    @profiles[leader].shape.mismatches([@profiles[seeker.sensor].shape], edit mismatch)
-    if seeker.sensor != leader and mismatch[0] < seeker.bar { likely.push((position, mismatch[0])) }
+    mismatch = @profiles[leader].shape.mismatch(@profiles[seeker.sensor].shape)
+    if seeker.sensor != leader and mismatch < seeker.bar { likely.push((position, mismatch)) }
   }
 
   attempts = parallel.map(likely, ((position, mismatch)) => {
@@ -190,9 +184,7 @@ fn Search.place_loners(edit self) {
 
 // Returns the positions of the few others that match a shape best.
 fn closest(shape: Shape, others: [Shape]) -> List<Size> {
-  var mismatches = List.filled(others.size, F32(1.0))
-  shape.mismatches(others, edit mismatches)
-
+  mismatches = others.map(other => shape.mismatch(other))
   var positions = List<Size>.filled_by(others.size, i => i)
   positions.sort_by(i => mismatches[i])
   positions.truncate(last_chances)

@@ -16,6 +16,12 @@ const lag_divisor = 32
 // Rounding hides any mismatch that's smaller than this.
 pub const least_mismatch: F32 = 0.00001
 
+// This many sums fill a vector of 64 bytes.
+pub const batch_size = 16
+
+// A batch keeps this many sums for each shape, so that no multiply-add waits for the one before.
+const partial_sums = 4
+
 // How a sensor rises and falls, whatever its scale and offset. A flat sensor's shape is all zeros.
 pub type Shape { changes: [i16; max_points], inverse_length: F32 }
 
@@ -61,15 +67,15 @@ fn glitch_limit(changes: [Int]) -> Int {
   2 * sizes[sizes.size * 7 / 8]
 }
 
-// Sets each result to the part of this shape that one of the others can't explain, which is one
-// less the square of their correlation. It's about 0 for a scaled copy, and 1 for a stranger.
-pub simd fn Shape.mismatches(self, others: [Shape], edit results: [F32]) {
-  require results.size == others.size
+// Returns the part of one shape that the other can't explain, which is one less the square of their
+// correlation. It's about 0 for a scaled copy, and 1 for a stranger.
+pub simd fn Shape.mismatch(self, other: Shape) -> F32 {
+  to_mismatch(dot(self, other), @inverse_length, other.inverse_length)
+}
 
-  for i, other in others {
-    correlation = F32(dot(self, other)) * @inverse_length * other.inverse_length
-    results[i] = max(1.0 - correlation * correlation, least_mismatch)
-  }
+inline fn to_mismatch(sum: i32, inverse_length: F32, other_inverse_length: F32) -> F32 {
+  correlation = F32(sum) * inverse_length * other_inverse_length
+  max(1.0 - correlation * correlation, least_mismatch)
 }
 
 inline fn dot(a: Shape, b: Shape) -> i32 {
@@ -77,4 +83,51 @@ inline fn dot(a: Shape, b: Shape) -> i32 {
   var sum = i32(0)
   for i in 0..max_points { sum = sum +% i32(a.changes[i]) * i32(b.changes[i]) }
   sum
+}
+
+// Several shapes side by side, so that each gets a lane of a vector. Row i holds changes 2i and
+// 2i + 1 of each shape in turn, which is what the processor's multiply-add of pairs takes.
+pub type Batch { rows: [[i16; 2 * batch_size]; max_points / 2], inverse_lengths: [F32; batch_size] }
+
+// Any lanes that are left over hold flat shapes.
+pub fn Batch.of(shapes: [Shape]) -> Batch {
+  require shapes.size <= batch_size
+
+  var batch = Batch {
+    rows: [[0; 2 * batch_size]; max_points / 2],
+    inverse_lengths: [0.0; batch_size],
+  }
+
+  for lane, shape in shapes {
+    for i, change in shape.changes { batch.rows[i / 2][2 * lane + i % 2] = change }
+    batch.inverse_lengths[lane] = shape.inverse_length
+  }
+
+  batch
+}
+
+// Returns a shape's mismatch with each of the batch. Call it from a `simd fn`.
+pub inline fn Batch.mismatches(self, shape: Shape) -> [F32; batch_size] {
+  var partial = [[i32(0); batch_size]; partial_sums]
+  for first_row in 0..max_points / 2 by partial_sums {
+    for part in 0..partial_sums {
+      row = first_row + part
+      for lane in 0..batch_size {
+        even = i32(shape.changes[2 * row]) * i32(@rows[row][2 * lane])
+        odd = i32(shape.changes[2 * row + 1]) * i32(@rows[row][2 * lane + 1])
+        partial[part][lane] = partial[part][lane] +% (even +% odd)
+      }
+    }
+  }
+
+  var sums = [i32(0); batch_size], results = [F32(0.0); batch_size]
+  for part in 0..partial_sums {
+    for lane in 0..batch_size { sums[lane] = sums[lane] +% partial[part][lane] }
+  }
+
+  for lane in 0..batch_size {
+    results[lane] = to_mismatch(sums[lane], shape.inverse_length, @inverse_lengths[lane])
+  }
+
+  results
 }

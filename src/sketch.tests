@@ -5,11 +5,7 @@ fn wave(size: Size, period: F64) -> List<i32> {
   )
 }
 
-fn mismatch(a: [i32], b: [i32]) -> F32 {
-  var results = [F32(0.0)]
-  Shape.of(points(a), 0).mismatches([Shape.of(points(b), 0)], edit results)
-  results[0]
-}
+fn mismatch(a: [i32], b: [i32]) -> F32 { Shape.of(points(a), 0).mismatch(Shape.of(points(b), 0)) }
 
 test "a scaled copy matches, and a stranger or a flat sensor doesn't" {
   size = each(100, 256, 257, 1440)
@@ -40,5 +36,15 @@ test "the vector sum agrees with a plain one, and never wraps" (a: List<i32>, b:
     var sum = 0
     for i, change in first.changes { sum += Int(change) * other.changes[i] }
     expect dot(first, other) == sum
+  }
+}
+
+test "a batch gives the same mismatches as one pair at a time" (readings: List<i32>, count: u8) {
+  shapes =
+    List.filled_by(count % (batch_size + 1), i => Shape.of(wave(256, 3.0 + F64(i) / 99.0), 0))
+  for shape in [Shape.of(points(readings), 0), Shape.of(wave(256, 3.0), 0)] {
+    for lane, found in Batch.of(shapes).mismatches(shape) {
+      expect found == if lane < shapes.size { shape.mismatch(shapes[lane]) } else { 1.0 }
+    }
   }
 }
