@@ -29,7 +29,7 @@ const last_chances = 3
 const chunk_size = 128
 
 // What's worked out once for each sensor.
-data Profile { points: List<i32>, shape: Shape, alone: List<u8>, exact: List<u8> }
+data Profile { points: List<i32>, shape: Shape, alone: List<u8>, exact_size_floor: Size }
 
 // A sensor that might still shrink. A leader is only tried for it if their mismatch is under the
 // bar, and the stake is the most that it could save.
@@ -61,7 +61,7 @@ fn Profile.of(series: Series) -> Profile {
     shape: Shape.of(points, series.tolerance),
     points,
     alone: record.alone(series.readings, series.tolerance).bytes(),
-    exact: record.alone(series.readings, 0).bytes(),
+    exact_size_floor: record.exact_size_floor(series.readings),
   }
 }
 
@@ -99,8 +99,10 @@ fn Search.estimate(self, batch: [Size]) -> List<Candidate> {
     seekers => likely_savings(seekers, @profiles, shapes),
   )
   List.filled_by(batch.size, i => {
+    cost = @profiles[batch[i]].exact_size_floor - @size_of(batch[i])
+
     // A sensor matches itself perfectly, but it can't be its own follower.
-    var profit = -F32(@cost_to_lead(batch[i]) + stake_in(@plan.slots[batch[i]]))
+    var profit = -F32(max(cost, 0) + stake_in(@plan.slots[batch[i]]))
     for part in parts { profit += part[i] }
     Candidate { sensor: batch[i], profit }
   })
@@ -120,10 +122,6 @@ simd fn likely_savings(
   }
 
   savings
-}
-
-fn Search.cost_to_lead(self, sensor: Size) -> Int {
-  @profiles[sensor].exact.size - @size_of(sensor)
 }
 
 fn Search.size_of(self, sensor: Size) -> Size { @plan.slots[sensor].bytes().size }
@@ -147,8 +145,9 @@ fn Search.try_leader(edit self, leader: Size) {
     max(@size_of(@seekers[attempt.position].sensor) - bytes.size, 0)
   })
 
-  is_chosen = savings > max(@cost_to_lead(leader), 0)
-  if is_chosen { @plan.promote(leader, @profiles[leader].exact) }
+  exact = record.alone(@sensors[leader].readings, 0).bytes()
+  is_chosen = savings > max(exact.size - @size_of(leader), 0)
+  if is_chosen { @plan.promote(leader, exact) }
   for attempt in take attempts {
     edit seeker = @seekers[attempt.position]
     has_moved =

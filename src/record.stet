@@ -34,6 +34,19 @@ pub fn alone(readings: [i32], tolerance: u32) -> Record {
   Record { tolerance, link: none, runs: runs.cover(values, tolerance) }
 }
 
+// Returns a size that these readings' exact record can't be under, far faster than making it. Each
+// run takes a bit for its length, and a bit more than the width of its change.
+pub fn exact_size_floor(readings: [i32]) -> Size {
+  var bits = 0
+  for at in 1..readings.size {
+    change = Int(readings[at]) - readings[at - 1]
+    starts_run = (change != 0) & (readings[at] != 0)
+    bits += Int(starts_run) * (2 + codes.from_signed(change).bit_width())
+  }
+
+  bits / 8
+}
+
 // Describes readings as a copy of a leader's. Any line will do, but a poor one needs more runs.
 pub simd fn following(readings: [i32], tolerance: u32, link: Link, leader: [i32]) -> Record {
   require leader.size == readings.size

@@ -56,3 +56,12 @@ test "a follower reads back within its tolerance, whatever its line" (
   rebuilt = stored.rebuild_from(xs)
   for at, y in ys { expect (Int(rebuilt[at]) - y).abs() <= tolerance }
 }
+
+test "an exact record is never under its floor" (readings: List<i32>) {
+  expect exact_size_floor(readings) <= alone(readings, 0).bytes().size
+}
+
+test "the floor is close for a noisy sensor" {
+  readings = List.filled_by(800, at => i32(2200 + at * at % 41))
+  expect exact_size_floor(readings) * 4 > alone(readings, 0).bytes().size * 3
+}
