@@ -35,6 +35,8 @@ Uneven is Shown {
 
 // Compresses one window. A sensor is known by its position, and all are read at the same times.
 pub fn encode(sensors: [Series]) -> List<u8> fails Uneven {
+  claim fails == sensors.any(each => each.readings.size != sensors[0].readings.size)
+
   samples = sensors.first()?.readings.size else 0
   if sensors.find_where(each => each.readings.size != samples) is some(sensor) {
     fail Uneven { sensor, readings: sensors[sensor].readings.size, expected: samples }

@@ -91,6 +91,11 @@ pub fn Record.bytes(self) -> List<u8> {
 
 // Returns none if the record is cut short, or doesn't fit a window with this many samples.
 pub fn read(edit reader: Reader, samples: Size) -> Record? {
+  claim reader.position >= old reader.position
+  claim if result is some(found) {
+    every run in found.runs { run.end <= samples }
+  }
+
   tolerance = try u32.of(try codes.get(edit reader, tolerance_order))
   link: Link? = if try get_flag(edit reader) { try get_link(edit reader) } else { none }
   found = try get_runs(edit reader, runs.step_for(tolerance), samples)

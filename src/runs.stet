@@ -16,9 +16,28 @@ pub data Run { start: Size, end: Size, amount: Amount } where start < end
 pub fn step_for(tolerance: u32) -> Step { Int(tolerance) + 1 }
 
 pub simd fn cover(values: [Residual], tolerance: u32) -> List<Run> {
+  // A run starts at a value that 0 misses, and is close enough to each value that it covers.
+  claim every run in result { is_sound(run, values, tolerance) }
+
+  // Runs are in order, and 0 is close enough to each value before, between and after them.
+  claim every i in 0..result.size {
+    is_near(values, end_of(result, i), result[i].start, 0, tolerance)
+  }
+
+  claim is_near(values, end_of(result, result.size), values.size, 0, tolerance)
+
   step = step_for(tolerance)
   var runs = List<Run>(), start = reach(values, 0, 0, tolerance)
   while start < values.size {
+    invariant every run in runs { is_sound(run, values, tolerance) }
+    invariant every i in 0..runs.size {
+      is_near(values, end_of(runs, i), runs[i].start, 0, tolerance)
+    }
+
+    invariant is_near(values, end_of(runs, runs.size), start, 0, tolerance)
+    invariant start == values.size or values[start].abs() > tolerance
+    decreases values.size - start
+
     below = values[start].round_down(step)
     above = below + step
     end_below = reach(values, start + 1, below, tolerance)
@@ -34,10 +53,26 @@ pub simd fn cover(values: [Residual], tolerance: u32) -> List<Run> {
 // Returns the first position, from start on, whose value is too far from the amount.
 inline fn reach(values: [Residual], start: Size, amount: Amount, tolerance: u32) -> Size {
   require start <= values.size
+  claim is_near(values, start, result, amount, tolerance)
+  claim result == values.size or (values[result] - amount).abs() > tolerance
 
   for at in start..values.size {
     if (values[at] - amount).abs() > tolerance { return at }
   }
 
   values.size
+}
+
+spec fn is_near(values: [Residual], start: Int, end: Int, amount: Int, tolerance: Int) -> Bool {
+  0 <= start <= end <= values.size
+    and every at in start..end { (values[at] - amount).abs() <= tolerance }
+}
+
+spec fn is_sound(run: Run, values: [Residual], tolerance: Int) -> Bool {
+  is_near(values, run.start, run.end, run.amount, tolerance) and values[run.start].abs() > tolerance
+}
+
+// Where the first so many runs end.
+spec fn end_of(runs: [Run], count: Int) -> Int {
+  if 0 < count <= runs.size { runs[count - 1].end } else { 0 }
 }

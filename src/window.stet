@@ -49,6 +49,9 @@ pub type Window {
   sizes: List<Size>,
   is_leader: List<Bool>,
 } where sizes.size == records.size and is_leader.size == records.size
+  claim every each in @records {
+    every run in each.runs { run.end <= @samples }
+  }
   // A follower's leader is in the window, and depends on nobody.
   claim every each in @records {
     if each.link is some(link) {
@@ -88,6 +91,7 @@ pub fn Window.tolerance(self, sensor: Int) -> u32 {
 
 pub fn Window.readings(self, sensor: Int) -> List<i32> {
   require 0 <= sensor < @sensors()
+  claim never panics
 
   stored = @records[sensor]
   link = stored.link else return stored.rebuild_alone(@samples)
@@ -124,6 +128,9 @@ pub fn write(samples: Size, records: [[u8]]) -> List<u8> {
 }
 
 pub fn read(bytes: [u8], max_readings: Size) -> Window fails Damaged {
+  claim never panics
+  claim if succeeds { result.sensors() * result.samples <= max_readings }
+
   var reader = low_bits.reader(checked_contents(bytes))
   sensors = codes.get(edit reader, size_order) else fail :malformed
   samples = codes.get(edit reader, size_order) else fail :malformed
