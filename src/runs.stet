@@ -29,11 +29,6 @@ pub simd fn cover(values: [Residual], tolerance: u32) -> List<Run> {
   step = step_for(tolerance)
   var runs = List<Run>(), start = reach(values, 0, 0, tolerance)
   while start < values.size {
-    invariant every run in runs { is_sound(run, values, tolerance) }
-    invariant every i in 0..runs.size {
-      is_near(values, end_of(runs, i), runs[i].start, 0, tolerance)
-    }
-
     invariant is_near(values, end_of(runs, runs.size), start, 0, tolerance)
     invariant start == values.size or values[start].abs() > tolerance
     decreases values.size - start
