@@ -11,12 +11,12 @@
 3. A sensor only becomes a follower when that takes fewer bytes than storing it alone, and a window never takes more bytes than it would with every sensor alone.
 4. A correction only starts at a reading that the follower's line misses by more than the tolerance.
 5. Damaged bytes are refused, and no bytes can crash the reader.
-6. A rack that leaves its usual companions is listed, and the racks that it left aren't blamed, even if it was their leader.
+6. A rack that leaves its usual companions is listed, and the racks that it left aren't blamed, even if it was their leader. This needs a sound majority to compare with (see README.md).
 
 ## Other rules
 - A sensor has up to five companions, each in a different rack, and never in its own.
 - A companion is only taken on if the two stay within half the margin, and counts as usual after one more window within the whole margin.
-- A sensor is astray if it parts from more than half of its usual companions. Companions that look astray themselves don't vote, unless there are no others.
-- A rack is listed if any of its sensors is astray, whether too warm or too cold.
+- A sensor is astray if it parts from more than half of its usual companions. Companions that look astray themselves, or were in the last window, don't vote unless there are no others. The vote is repeated until it settles.
+- A rack is listed if any of its sensors is astray, whether too warm or too cold. While it's listed, it gains no companions and becomes nobody's.
 - In a window that's shorter than `min_readings`, all of the readings have to be off. A window with no readings lists nothing and teaches nothing.
 - The same readings always give the same bytes, on any number of cores.

@@ -13,6 +13,13 @@ const max_companions = 5
 // How many of its group a sensor that needs companions looks at in one window.
 const max_interviews = 16
 
+// Neighbors tend to fail together, so interviews jump around the group. This is a prime that's
+// above max_interviews, so no place is missed.
+const interview_stride = 23
+
+// A vote could go back and forth forever, though it nearly always settles before this.
+const max_revotes = 8
+
 // A rack with sensors that have left their usual companions. The first sample is where that first
 // shows in this window. The deviation is the furthest that a reading was above what the companions
 // suggest, or below if it's negative.
@@ -26,8 +33,13 @@ WrongSensorCount is Shown {
   }
 }
 
-pub type Watch { racks: List<Int>, strictness: Strictness, ties: List<List<Tie>>, windows: Size }
-  where ties.size == racks.size
+pub type Watch {
+  racks: List<Int>,
+  strictness: Strictness,
+  ties: List<List<Tie>>,
+  is_astray: List<Bool>,
+  windows: Size = 0,
+} where ties.size == racks.size and is_astray.size == racks.size
 
 // `racks` has the number of each sensor's rack. A sensor is out of step with a companion when
 // min_readings of a window's readings are off by more than the margin. The watch sees rebuilt
@@ -36,7 +48,12 @@ pub fn Watch.new(racks: [Int], margin: u32, min_readings: Int = 10) -> Watch {
   require min_readings > 0
 
   strictness = Strictness { margin, min_readings: Size(min_readings) }
-  Watch { racks, strictness, ties: List.filled(racks.size, List<Tie>()), windows: 0 }
+  Watch {
+    racks,
+    strictness,
+    ties: List.filled(racks.size, List<Tie>()),
+    is_astray: List.filled(racks.size, false),
+  }
 }
 
 // Takes the next window, and returns the racks that were away from their usual companions in it, in
@@ -56,28 +73,20 @@ pub fn Watch.observe(edit self, window: Window) -> List<Breakaway> fails WrongSe
     })
   })
 
-  // If several racks fail at once, they can outvote a sound one. So there's a second vote, without
-  // the sensors that lost the first, unless that leaves a sensor with nobody to vote.
-  suspects = checks.map(own => verdict(own, _ => true))
-  verdicts = List.filled_by(checks.size, sensor => {
-    has_voters =
-      checks[sensor].any(check => check.tie.is_usual and suspects[check.tie.companion] is none)
-    verdict(checks[sensor], companion => not has_voters or suspects[companion] is none)
-  })
+  verdicts = judge(checks, @is_astray)
+  breakaways = by_rack(verdicts, @racks)
+  @is_astray = verdicts.map(each => each is not none)
 
-  is_astray = verdicts.map(each => each is not none)
+  listed = Set.of(breakaways.map(breakaway => breakaway.rack))
   groups = groups_in(window)
   @ties = parallel.filled_by(checks.size, sensor => {
-    var ties = ties_to_keep(checks[sensor], is_astray[sensor], is_astray)
-    if not is_astray[sensor] {
-      @recruit(sensor, edit ties, groups[group_of(window, sensor)], readings, is_astray)
-    }
-
+    var ties = ties_to_keep(checks[sensor], @is_astray[sensor], @is_astray)
+    @recruit(sensor, edit ties, groups[group_of(window, sensor)], readings, listed)
     ties
   })
 
   @windows += 1
-  by_rack(verdicts, @racks)
+  breakaways
 }
 
 // Returns the racks that this one usually moves with. If there are none, it can't be listed.
@@ -103,6 +112,27 @@ pub fn Watch.forget(edit self, rack: Int) {
 // How a tie fared in this window.
 data Check { tie: Tie, parting: Parting? }
 
+// Failed racks could outvote a sound one, or vouch for each other. So the vote is held again
+// without the sensors that lost it, or that were astray in the last window, until it settles.
+fn judge(checks: [List<Check>], was_astray: [Bool]) -> List<Parting?> {
+  var verdicts = checks.map(own => vote(own, was_astray))
+  for _ in 0..max_revotes {
+    is_suspect =
+      List.filled_by(checks.size, sensor => was_astray[sensor] or verdicts[sensor] is not none)
+    next = checks.map(own => vote(own, is_suspect))
+    if next == verdicts { break }
+    verdicts = next
+  }
+
+  verdicts
+}
+
+// Suspects only vote if there's nobody else.
+fn vote(checks: [Check], is_suspect: [Bool]) -> Parting? {
+  has_voters = checks.any(check => check.tie.is_usual and not is_suspect[check.tie.companion])
+  verdict(checks, companion => not has_voters or not is_suspect[companion])
+}
+
 // A sensor is astray if it parted from most of the usual companions that can vote. Returns the
 // mildest of those partings, as a worse one may be partly the companion's doing.
 fn verdict(checks: [Check], can_vote: fn(Size) -> Bool) -> Parting? {
@@ -127,27 +157,27 @@ fn ties_to_keep(checks: [Check], is_own_fault: Bool, is_astray: [Bool]) -> List<
 }
 
 // Adds new ties to members of a sensor's group. It looks at ones that are spread across the group,
-// and at different ones in each window.
+// and at different ones in each window. A listed rack gets no new ties in either direction, or its
+// fault would be learned as usual.
 fn Watch.recruit(
   self,
   sensor: Size,
   edit ties: List<Tie>,
   group: [Size],
   readings: [List<i32>],
-  is_astray: [Bool],
+  listed: Set<Int>,
 ) {
+  if listed.has(@racks[sensor]) { return }
+
   interviews = min(group.size, max_interviews)
   for i in 0..interviews {
     if ties.size == max_companions { return }
 
-    other = group[(sensor + @windows + i * group.size / interviews) % group.size]
+    place = i * interview_stride % interviews
+    other = group[(sensor + @windows + place * group.size / interviews) % group.size]
     rack = @racks[other]
-    if is_astray[other]
-        or rack == @racks[sensor]
-        or ties.any(tie => @racks[tie.companion] == rack) {
-      continue
-    }
-
+    is_known = rack == @racks[sensor] or ties.any(tie => @racks[tie.companion] == rack)
+    if is_known or listed.has(rack) { continue }
     if tie.learn(readings[sensor], other, readings[other], @strictness) is some(new) {
       ties.push(new)
     }

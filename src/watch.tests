@@ -110,3 +110,15 @@ test "a window from another hall is refused" {
     expected: 3,
   }
 }
+
+test "racks that fail one after another stay listed, and the rest find new companions" {
+  var site = Site.settled(Layout { zones: 1, racks: 12 })
+  var failed = List<Int>()
+  for rack in 0..8 {
+    site.room.break_fan(rack, 50)
+    failed.push(rack)
+    expect site.next() == failed
+  }
+
+  expect site.watch.companions(8) == [9, 10, 11]
+}
