@@ -1,3 +1,5 @@
+import codec
+
 import ./line { Line }
 
 fn follower_of(leader: Size) -> List<u8> {
@@ -66,4 +68,10 @@ test "a forged window is refused, or can be rebuilt" (changes: List<(u8, u8)>) {
 
   window = read(sealed(contents), 10_000) catch _ { return }
   for sensor in 0..window.sensors() { expect window.readings(sensor).size == window.samples }
+}
+
+// History that's on disk has to stay readable, so these bytes mustn't change within a version.
+test "version 1 of the format" {
+  expect codec.hex(sample_window())
+    == "52534c0107e000001389a95a016301200080c8b8d18e02018bac9d12aede2a62"
 }
