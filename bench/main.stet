@@ -2,12 +2,13 @@
 // with 1 if a reading is out of tolerance, or the racks that are listed aren't the ones that
 // failed.
 
-import racksensors { Series, Watch }
+import racksensors { Watch }
 
 import /demo/hall { Hall, Layout }
 
+import ./checks { WrongAnswer }
+
 data Case { name: Text, layout: Layout, minutes: Size = 1440 }
-data WrongAnswer { case: Text, problem: Text }
 
 // One rack in this many has its fan fail.
 const failure_interval = 50
@@ -53,7 +54,7 @@ fn run(case: Case) {
   listed = watch.observe(window).map(breakaway => breakaway.rack)
   watched = Clock.monotonic()
 
-  if not is_within_tolerance(sensors, rebuilt) {
+  if not checks.is_within_tolerance(sensors, rebuilt) {
     fail WrongAnswer { case: case.name, problem: "a reading is off" }
   }
 
@@ -65,11 +66,4 @@ fn run(case: Case) {
   sizes = "{bytes.size.with_commas()} bytes ({alone.with_commas()} alone)"
   times = "encode {(encoded - started).ms()} ms, decode {(decoded - encoded).ms()} ms, watch {(watched - decoded).ms()} ms"
   Console.print("{case.name}: {sensors.size} x {case.minutes}, {sizes}, {times}")
-}
-
-fn is_within_tolerance(sensors: [Series], rebuilt: [List<i32>]) -> Bool {
-  sensors.size.all_below(sensor => {
-    Series { tolerance, readings } = sensors[sensor]
-    readings.size.all_below(at => (Int(rebuilt[sensor][at]) - readings[at]).abs() <= tolerance)
-  })
 }

@@ -9,18 +9,23 @@ import random { Rng }
 pub const sensors_per_rack = 4
 pub const minutes_per_day = 1440
 
+// The share of a rack's own load that's left a minute later, so that it lasts for about an hour.
+const load_memory = 0.98
+
+// Noise is a sensor's own, and wander is shared by a rack. Both are standard deviations.
 pub data Layout {
   zones: Size where it > 0,
   racks: Size,
   tolerance: u32 = 25,
   noise: F64 = 4.0,
+  wander: F64 = 0.0,
   seed: Int = 1,
 }
 
 pub type Hall { layout: Layout, rng: Rng, minute: Int, zones: List<Zone>, racks: List<Rack> }
 
 data Zone { cycle_minutes: F64, load: F64 }
-data Rack { probes: List<Probe>, fan_fails_at: Int? = none }
+data Rack { probes: List<Probe>, load: F64 = 0.0, fan_fails_at: Int? = none }
 data Probe { base: F64, gain: F64, noise: F64 }
 
 pub fn Hall.new(layout: Layout) -> Hall {
@@ -63,13 +68,16 @@ pub fn Hall.next_window(edit self, minutes: Size) -> List<Series> {
   var air = List<List<F64>>(), sensors = List<Series>()
   for edit zone in @zones { air.push(zone.air(@minute, minutes, edit @rng)) }
 
-  for position, rack in @racks {
+  for position in 0..@racks.size {
     zone_air = air[@zone_of(position)]
+    edit rack = @racks[position]
+    loads = rack.loads(@layout.wander, minutes, edit @rng)
     for probe in rack.probes {
       var readings = List<i32>()
       for at, degrees in zone_air {
         noise = probe.noise * @rng.normal()
-        value = probe.base + probe.gain * degrees + rack.extra_heat(@minute + at) + noise
+        heat = loads[at] + rack.extra_heat(@minute + at)
+        value = probe.base + probe.gain * degrees + heat + noise
         readings.push(i32(value.round().to_int() else panic("a temperature is finite")))
       }
 
@@ -91,6 +99,20 @@ fn Zone.air(edit self, start: Int, minutes: Size, edit rng: Rng) -> List<F64> {
   }
 
   air
+}
+
+// How much warmer or cooler a rack's own work makes it in each minute.
+fn Rack.loads(edit self, wander: F64, minutes: Size, edit rng: Rng) -> List<F64> {
+  if wander == 0.0 { return List.filled(minutes, 0.0) }
+
+  kick = wander * (1.0 - load_memory * load_memory).sqrt()
+  var loads = List<F64>()
+  for _ in 0..minutes {
+    @load = load_memory * @load + kick * rng.normal()
+    loads.push(@load)
+  }
+
+  loads
 }
 
 fn Rack.extra_heat(self, minute: Int) -> F64 {

@@ -1,0 +1,80 @@
+// Times a week of a large site's history. Each day is encoded, decoded, rebuilt in full and shown
+// to the watch. Making up the readings isn't timed. It exits with 1 if a reading is out of
+// tolerance, or the racks that are listed in the end aren't the ones that failed.
+//
+// Its last line is a checksum of every answer, for comparing one build with another.
+
+import codec
+import crc
+import racksensors { Watch }
+
+import /demo/hall { Hall, Layout }
+
+import ./checks { WrongAnswer }
+
+const days = 7
+const layout = Layout { zones: 128, racks: 4096, wander: 10.0 }
+
+// One rack in this many has its fan fail.
+const failure_interval = 50
+
+// The watch needs this long to learn each rack's companions.
+const quiet_days = 2
+
+data Times {
+  encode: Duration = 0s,
+  decode: Duration = 0s,
+  rebuild: Duration = 0s,
+  watch: Duration = 0s,
+}
+
+fn main() {
+  var room = Hall(layout), failed = List<Int>()
+  for rack in 0..layout.racks by failure_interval {
+    // The failures are scattered over the other days, and the last has an hour to show.
+    minute = rack * 7919 % ((days - quiet_days) * hall.minutes_per_day - 60)
+    room.break_fan(rack, quiet_days * hall.minutes_per_day + minute)
+    failed.push(rack)
+  }
+
+  var watch = Watch(room.rack_of_each_sensor(), margin: 100)
+  var times = Times {}, listed = List<Int>(), size = 0, checksum = u32(0)
+  for day in 1..=days {
+    sensors = room.next_window(hall.minutes_per_day)
+    started = Clock.monotonic()
+    bytes = racksensors.encode(sensors)
+    encoded = Clock.monotonic()
+    window = racksensors.decode(bytes)
+    decoded = Clock.monotonic()
+    readings = window.all_readings()
+    rebuilt = Clock.monotonic()
+    breakaways = watch.observe(window)
+    watched = Clock.monotonic()
+
+    times.encode += encoded - started
+    times.decode += decoded - encoded
+    times.rebuild += rebuilt - decoded
+    times.watch += watched - rebuilt
+
+    if not checks.is_within_tolerance(sensors, readings) {
+      fail WrongAnswer { case: "day {day}", problem: "a reading is off" }
+    }
+
+    listed = breakaways.map(breakaway => breakaway.rack)
+    size += bytes.size
+    totals = readings.map(each => each.sum(reading => Int(reading)))
+    checksum = crc.crc32(checksum, "{codec.hex(bytes)} {totals} {breakaways}")
+  }
+
+  if listed != failed {
+    fail WrongAnswer { case: "the week", problem: "listed {listed}" }
+  }
+
+  total = times.encode + times.decode + times.rebuild + times.watch
+  Console.print(
+    "{total.ms()} ms: encode {times.encode.ms()}, decode {times.decode.ms()}, rebuild {times.rebuild.ms()}, watch {times.watch.ms()}"
+  )
+  Console.print(
+    "{size.with_commas()} bytes, {listed.size} racks listed, checksum {checksum.hex(8)}"
+  )
+}
