@@ -1,0 +1,32 @@
+// The encoder has to write the very bytes that the plain one does.
+
+import racksensors { Series }
+
+import /demo/hall { Hall, Layout }
+import /src/window
+
+import ./plain/search
+import ./samples
+
+fn expect_plain_bytes(sensors: [Series]) {
+  size = sensors.first()?.readings.size else 0
+  expect racksensors.encode(sensors)
+    == window.write(size, search.choose(sensors).map(each => each[..]))
+}
+
+test "a few long series get the plain encoder's bytes" (seed: u32) {
+  set_time_limit(120s)
+  expect_plain_bytes(samples.any_window(seed, 24, 400))
+}
+
+test "many short series get the plain encoder's bytes" (seed: u32) {
+  set_time_limit(120s)
+  expect_plain_bytes(samples.any_window(seed, 200, 48))
+}
+
+test "a hall whose racks wander and fail gets the plain encoder's bytes" {
+  set_time_limit(120s)
+  var room = Hall(Layout { zones: 5, racks: 70, wander: 10.0, tolerance: each(u32(0), 25) })
+  room.break_fan(3, 200)
+  expect_plain_bytes(room.next_window(500))
+}

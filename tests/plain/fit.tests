@@ -1,0 +1,94 @@
+// Fits a line a point at a time, in numbers that are wide enough for any readings.
+
+import /src/line { Line }
+
+const unit_scale = 65_536
+const parts = 4
+const max_refits = 3
+
+pub fn predict(line: Line, x: i32) -> Int {
+  (Int(line.scale) * x).floor_div(unit_scale) + line.offset
+}
+
+pub fn fit(xs: [i32], ys: [i32], tolerance: u32) -> Line? {
+  var part_sums = [Sums {}; parts], all_sums = Sums {}
+  for part in 0..parts {
+    (start, end) = (xs.size * part / parts, xs.size * (part + 1) / parts)
+    part_sums[part] = sums_where(xs[start..end], ys[start..end], (_, _) => true)
+    all_sums = all_sums.plus(part_sums[part])
+  }
+
+  var best = score(try all_sums.line(), xs, ys, tolerance)
+  for sums in part_sums {
+    if best.loss == 0 { return best.line }
+    if sums.line() is some(line) { best = better(best, score(line, xs, ys, tolerance)) }
+  }
+
+  for _ in 0..max_refits {
+    near = sums_where(xs, ys, (x, y) => (y - predict(best.line, x)).abs() <= best.band)
+    refit = score(near.line() else break, xs, ys, tolerance)
+    if refit.loss >= best.loss { break }
+    best = refit
+  }
+
+  best.line
+}
+
+data Scored { line: Line, loss: Int, band: Int }
+
+fn better(a: Scored, b: Scored) -> Scored {
+  if b.loss < a.loss { b } else { a }
+}
+
+fn score(line: Line, xs: [i32], ys: [i32], tolerance: u32) -> Scored {
+  var count_by_width = [0; 50], misses = 0
+  for at, x in xs {
+    distance = (ys[at] - predict(line, x)).abs()
+    count_by_width[distance.bit_width()] += 1
+    misses += Int(distance > tolerance)
+  }
+
+  var loss = misses, median_width = 0, seen = 0
+  for width, count in count_by_width {
+    loss += count * max(width - Int(tolerance).bit_width(), 0)
+    if 2 * seen < xs.size { median_width = width }
+    seen += count
+  }
+
+  Scored { line, loss, band: max(2 << median_width, tolerance) }
+}
+
+data Sums { count: Int = 0, x: Int = 0, y: Int = 0, xx: i128 = 0, xy: i128 = 0 }
+
+fn sums_where(xs: [i32], ys: [i32], is_kept: fn(i32, i32) -> Bool) -> Sums {
+  var sums = Sums {}
+  for at in 0..xs.size {
+    weight = Int(is_kept(xs[at], ys[at]))
+    (x, y) = (weight * xs[at], weight * ys[at])
+    sums = sums.plus(Sums { count: weight, x, y, xx: x * x, xy: x * y })
+  }
+
+  sums
+}
+
+fn Sums.plus(self, other: Sums) -> Sums {
+  Sums {
+    count: @count + other.count,
+    x: @x + other.x,
+    y: @y + other.y,
+    xx: @xx + other.xx,
+    xy: @xy + other.xy,
+  }
+}
+
+fn Sums.line(self) -> Line? {
+  variance = @xx * @count - i128(@x) * @x
+  covariance = @xy * @count - i128(@x) * @y
+  slope = try (covariance * unit_scale).div_round(variance, :half_even)
+
+  scale = i32(slope.clamp(i32.min_value(), i32.max_value()))
+
+  rest = i128(@y) * unit_scale - i128(@x) * scale + i128(@count) * (unit_scale / 2 - 1)
+  offset = try rest.div_round(i128(@count) * unit_scale, :half_even)
+  Line { scale, offset: Int(offset) }
+}
