@@ -1,6 +1,7 @@
 // A small stand-in for a sensor's window, so that millions of pairs can be compared quickly.
 // Sketches only suggest who might follow whom. Bytes and tolerances come from the full readings.
 
+import cpu/simd512
 import sorted/numbers
 
 import ./line { max_points }
@@ -16,14 +17,12 @@ const lag_divisor = 32
 // Rounding hides any mismatch that's smaller than this.
 pub const least_mismatch: F32 = 0.00001
 
-// This many sums fill a vector of 64 bytes.
-pub const batch_size = 16
-
-// A batch keeps this many sums for each shape, so that no multiply-add waits for the one before.
-const partial_sums = 4
+// A batch is compared with this many shapes at once, so that each of its rows is loaded only once
+// for them all, and no multiply-add waits for the one before.
+const shapes_at_once = 8
 
 // How a sensor rises and falls, whatever its scale and offset. A flat sensor's shape is all zeros.
-pub type Shape { changes: [i16; max_points], inverse_length: F32 }
+pub type Shape { changes: [i16; max_points], size: u16, inverse_length: F32 }
 
 // Returns the readings that stand for a window: one from each of up to max_points equal stretches.
 pub fn points(readings: [i32]) -> List<i32> {
@@ -45,7 +44,8 @@ pub fn Shape.of(points: [i32], tolerance: u32) -> Shape {
   limit = max(glitch_limit(changes), Int(tolerance) + 1)
   tamed = changes.map(change => F64(change.clamp(-limit, limit)))
 
-  var shape = Shape { changes: [0; max_points], inverse_length: 0.0 }, squares = 0.0
+  var shape = Shape { changes: [0; max_points], size: u16(changes.size), inverse_length: 0.0 }
+  var squares = 0.0
   for change in tamed { squares += change * change }
   if squares == 0.0 { return shape }
 
@@ -70,12 +70,12 @@ fn glitch_limit(changes: [Int]) -> Int {
 // Returns the part of one shape that the other can't explain, which is one less the square of their
 // correlation. It's about 0 for a scaled copy, and 1 for a stranger.
 pub simd fn Shape.mismatch(self, other: Shape) -> F32 {
-  to_mismatch(dot(self, other), @inverse_length, other.inverse_length)
+  to_mismatch(F32(dot(self, other)) * @inverse_length * other.inverse_length)
 }
 
-inline fn to_mismatch(sum: i32, inverse_length: F32, other_inverse_length: F32) -> F32 {
-  correlation = F32(sum) * inverse_length * other_inverse_length
-  max(1.0 - correlation * correlation, least_mismatch)
+pub inline fn to_mismatch(correlation: F32) -> F32 {
+  rest = 1.0 - correlation * correlation
+  if rest > least_mismatch { rest } else { least_mismatch }
 }
 
 inline fn dot(a: Shape, b: Shape) -> i32 {
@@ -85,49 +85,52 @@ inline fn dot(a: Shape, b: Shape) -> i32 {
   sum
 }
 
-// Several shapes side by side, so that each gets a lane of a vector. Row i holds changes 2i and
+// Up to n shapes side by side, so that each gets a lane of a vector. Row i holds changes 2i and
 // 2i + 1 of each shape in turn, which is what the processor's multiply-add of pairs takes.
-pub type Batch { rows: [[i16; 2 * batch_size]; max_points / 2], inverse_lengths: [F32; batch_size] }
+pub type Batch<n> { rows: List<[[i16; 2]; n]>, inverse_lengths: [F32; n] }
 
 // Any lanes that are left over hold flat shapes.
-pub fn Batch.of(shapes: [Shape]) -> Batch {
-  require shapes.size <= batch_size
+pub fn Batch.of(shapes: [Shape], sensors: [Size]) -> Batch<n> {
+  require 0 < sensors.size <= n
 
-  var batch = Batch {
-    rows: [[0; 2 * batch_size]; max_points / 2],
-    inverse_lengths: [0.0; batch_size],
-  }
-
-  for lane, shape in shapes {
-    for i, change in shape.changes { batch.rows[i / 2][2 * lane + i % 2] = change }
+  pairs = (Int(shapes[sensors[0]].size) + 1) / 2
+  var batch = Batch<n> { rows: List.filled(pairs, [[i16(0); 2]; n]), inverse_lengths: [0.0; n] }
+  for lane, sensor in sensors {
+    shape = shapes[sensor]
+    for i, edit row in batch.rows { row[lane] = [shape.changes[2 * i], shape.changes[2 * i + 1]] }
     batch.inverse_lengths[lane] = shape.inverse_length
   }
 
   batch
 }
 
-// Returns a shape's mismatch with each of the batch. Call it from a `simd fn`.
-pub inline fn Batch.mismatches(self, shape: Shape) -> [F32; batch_size] {
-  var partial = [[i32(0); batch_size]; partial_sums]
-  for first_row in 0..max_points / 2 by partial_sums {
-    for part in 0..partial_sums {
-      row = first_row + part
-      for lane in 0..batch_size {
-        even = i32(shape.changes[2 * row]) * i32(@rows[row][2 * lane])
-        odd = i32(shape.changes[2 * row + 1]) * i32(@rows[row][2 * lane + 1])
-        partial[part][lane] = partial[part][lane] +% (even +% odd)
+// Finds each of these sensors' correlation with each shape in the batch.
+pub simd fn Batch.correlate(self, shapes: [Shape], sensors: [Size], edit found: [[F32; n]]) {
+  require found.size == sensors.size, @rows.size <= max_points / 2
+
+  simd512.enable()
+  for first in 0..sensors.size by shapes_at_once {
+    // The last sensor stands in for any that are missing.
+    var picked = [0; shapes_at_once], sums = [[i32(0); n]; shapes_at_once]
+    for k in 0..shapes_at_once { picked[k] = sensors[min(first + k, sensors.size - 1)] }
+
+    for i, row in @rows {
+      for k in 0..shapes_at_once {
+        changes = shapes[picked[k]].changes
+        for lane in 0..n {
+          even = i32(changes[2 * i]) * i32(row[lane][0])
+          odd = i32(changes[2 * i + 1]) * i32(row[lane][1])
+          sums[k][lane] = sums[k][lane] +% (even +% odd)
+        }
+      }
+    }
+
+    for k in 0..shapes_at_once {
+      inverse_length = shapes[picked[k]].inverse_length
+      edit correlations = found[min(first + k, sensors.size - 1)]
+      for lane in 0..n {
+        correlations[lane] = F32(sums[k][lane]) * inverse_length * @inverse_lengths[lane]
       }
     }
   }
-
-  var sums = [i32(0); batch_size], results = [F32(0.0); batch_size]
-  for part in 0..partial_sums {
-    for lane in 0..batch_size { sums[lane] = sums[lane] +% partial[part][lane] }
-  }
-
-  for lane in 0..batch_size {
-    results[lane] = to_mismatch(sums[lane], shape.inverse_length, @inverse_lengths[lane])
-  }
-
-  results
 }

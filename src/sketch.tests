@@ -40,11 +40,17 @@ test "the vector sum agrees with a plain one, and never wraps" (a: List<i32>, b:
 }
 
 test "a batch gives the same mismatches as one pair at a time" (readings: List<i32>, count: u8) {
-  shapes =
-    List.filled_by(count % (batch_size + 1), i => Shape.of(wave(256, 3.0 + F64(i) / 99.0), 0))
-  for shape in [Shape.of(points(readings), 0), Shape.of(wave(256, 3.0), 0)] {
-    for lane, found in Batch.of(shapes).mismatches(shape) {
-      expect found == if lane < shapes.size { shape.mismatch(shapes[lane]) } else { 1.0 }
+  var shapes = List.filled_by(20, i => Shape.of(wave(256, 3.0 + F64(i) / 99.0), 0))
+  shapes[17] = Shape.of(points(readings), 0)
+
+  sensors = List<Size>.filled_by(20, i => i)
+  members = sensors[..1 + count % 16]
+  var found = List.filled(20, [F32(0.0); 16])
+  Batch<16>.of(shapes, members).correlate(shapes, sensors, edit found)
+  for sensor, shape in shapes {
+    for lane, correlation in found[sensor] {
+      expected = if lane < members.size { shape.mismatch(shapes[lane]) } else { 1.0 }
+      expect to_mismatch(correlation) == expected
     }
   }
 }

@@ -1,0 +1,208 @@
+// The sensors that might still shrink, and what they'd be likely to save under each leader.
+//
+// A leader is only tried for a seeker if their mismatch is under the seeker's bar. A seeker's stake
+// is the most that it could save.
+
+import parallel
+
+import ./lanes { width }
+import ./neighborhood { Neighborhood, Terms, first_bar }
+import ./queue { Candidate }
+import ./sketch { Batch, Shape }
+
+// An estimate adds up this many seekers at a time, and then adds up those parts.
+const chunk_size = 128
+
+// How many candidates share a neighborhood.
+const group_size = 128
+
+// A larger neighborhood isn't kept, or memory would grow with the square of the sensor count. Its
+// members are compared with every seeker each time.
+const default_max_neighbors = 2048
+
+// A position in one of the neighborhoods.
+data Place { neighborhood: Size, position: Size }
+
+pub type Seekers {
+  shapes: [Shape],
+  sensors: List<Size>,
+  chunk_ends: List<Size> = [],
+  neighborhoods: List<Neighborhood> = [],
+
+  // These have an item for each of the window's sensors. The bar is 0 for one that isn't a seeker.
+  bars: List<F32>,
+  rates: List<F32>,
+  as_member: List<Place?>,
+  as_neighbor: List<List<Place>>,
+}
+
+// A seeker's new terms. It stops being one if its stake is 0.
+pub data Change { sensor: Size, bar: F32, stake: Size }
+
+// Returns the seekers, and those of them that are likely to make a profit as leaders.
+pub fn Seekers.survey(
+  shapes: [Shape],
+  stakes: [Size],
+  costs: [F32],
+  max_neighbors: Size = default_max_neighbors,
+) -> (Seekers, List<Candidate>) {
+  var seekers = Seekers {
+    shapes,
+    sensors: List<Size>.filled_by(stakes.size, i => i).filter(i => stakes[i] > 0),
+    bars: stakes.map(stake => if stake > 0 { first_bar } else { 0.0 }),
+    rates: stakes.map(stake => F32(stake) / first_bar),
+    as_member: List<Place?>.filled(stakes.size, none),
+    as_neighbor: List.filled(stakes.size, List<Place>()),
+  }
+
+  var terms = seekers.rates.map(rate => Terms { bar: first_bar, rate, chunk: 0 })
+  for position, sensor in seekers.sensors { terms[sensor].chunk = position / chunk_size }
+
+  groups = seekers.sensors.chunks(group_size).map(members => members.list())
+  surveys = parallel.map(groups, members => {
+    own_costs = members.map(sensor => costs[sensor])
+    neighborhood.survey(shapes, terms, members, own_costs, seekers.sensors, max_neighbors)
+  })
+
+  var candidates = List<Candidate>()
+  for i, survey in take surveys {
+    for k, profit in survey.profits {
+      if profit > 0.0 { candidates.push(Candidate { sensor: groups[i][k], profit }) }
+    }
+
+    if take survey.neighborhood is some(found) { seekers.keep(groups[i], found) }
+  }
+
+  seekers.find_chunk_ends()
+  (seekers, candidates)
+}
+
+fn Seekers.keep(edit self, members: [Size], take found: Neighborhood) {
+  number = @neighborhoods.size
+  for position, sensor in members {
+    @as_member[sensor] = Place { neighborhood: number, position }
+  }
+
+  for position, sensor in found.neighbors {
+    @as_neighbor[sensor].push(Place { neighborhood: number, position })
+  }
+
+  @neighborhoods.push(found)
+}
+
+fn Seekers.find_chunk_ends(edit self) {
+  @chunk_ends.clear()
+  for position in chunk_size..@sensors.size by chunk_size { @chunk_ends.push(@sensors[position]) }
+  @chunk_ends.push(@shapes.size)
+}
+
+pub fn Seekers.bar(self, sensor: Size) -> F32 { @bars[sensor] }
+
+// Returns those of up to 16 sensors that would still make a profit as leaders.
+pub fn Seekers.estimate(self, batch: [Size], cost_of: fn(Size) -> F32) -> List<Candidate> {
+  require batch.size <= width
+
+  for sensor in batch {
+    Place { neighborhood: number, position } = @as_member[sensor] else continue
+    row = @neighborhoods[number].row(position)
+    for tile in @neighborhoods[number].open_tiles { row.prefetch(tile) }
+  }
+
+  var candidates = List<Candidate>(), others = List<Size>()
+  for sensor in batch {
+    if @as_member[sensor] is some(place) {
+      found = @neighborhoods[place.neighborhood]
+      profit = found.profit(place.position, cost_of(sensor), @chunk_ends) else continue
+      candidates.push(Candidate { sensor, profit })
+    } else {
+      others.push(sensor)
+    }
+  }
+
+  if others.is_empty() { return candidates }
+
+  shapes = Batch<width>.of(@shapes, others)
+  parts = parallel.map(@sensors.chunks(chunk_size).list(), chunk => @savings(chunk, shapes))
+  for lane, sensor in others {
+    var profit = -cost_of(sensor)
+    for part in parts { profit += part[lane] }
+    if profit > 0.0 { candidates.push(Candidate { sensor, profit }) }
+  }
+
+  candidates
+}
+
+simd fn Seekers.savings(self, chunk: [Size], leaders: Batch<width>) -> [F32; width] {
+  var found = [[F32(0.0); width]; chunk_size], sums = [F32(0.0); width]
+  leaders.correlate(@shapes, chunk, edit found[..chunk.size])
+  for i, sensor in chunk {
+    (bar, rate) = (@bars[sensor], @rates[sensor])
+    correlations = found[i]
+    for lane in 0..width {
+      sums[lane] += neighborhood.saving(bar, rate, sketch.to_mismatch(correlations[lane]))
+    }
+  }
+
+  sums
+}
+
+// Returns, in order, each seeker whose mismatch with a leader is under its bar, and that mismatch.
+pub fn Seekers.likely_followers(self, leader: Size) -> List<(Size, F32)> {
+  place = @as_member[leader]
+    else return parallel
+      .map(@sensors.chunks(chunk_size).list(), chunk => @under_bars(leader, chunk))
+      .flatten()
+
+  found = @neighborhoods[place.neighborhood]
+  row = found.row(place.position)
+  var near = List<Size>()
+  for i in found.open_tiles {
+    tile = found.tiles[i]
+    for k, bar in tile.bars {
+      if row[i][k] < bar + neighborhood.rounding { near.push(tile.sensors[k]) }
+    }
+  }
+
+  @under_bars(leader, near)
+}
+
+fn Seekers.under_bars(self, leader: Size, sensors: [Size]) -> List<(Size, F32)> {
+  sensors.filter_map(sensor => {
+    mismatch = @shapes[leader].mismatch(@shapes[sensor])
+    if sensor != leader and mismatch < @bars[sensor] { (sensor, mismatch) } else { none }
+  })
+}
+
+// A change to a sensor that isn't a seeker is ignored.
+pub fn Seekers.apply(edit self, changes: [Change]) {
+  var leaving = List<Size>(), touched = List<Size>()
+  for change in changes {
+    sensor = change.sensor
+    if @bars[sensor] == 0.0 { continue }
+    if change.stake == 0 {
+      leaving.push(@sensors.partition_point(each => each < sensor))
+    }
+
+    bar: F32 = if change.stake == 0 { 0.0 } else { change.bar }
+    rate: F32 = if change.stake == 0 { 0.0 } else { F32(change.stake) / bar }
+    (@bars[sensor], @rates[sensor]) = (bar, rate)
+    for place in @as_neighbor[sensor] {
+      @neighborhoods[place.neighborhood].set_terms(place.position, bar, rate)
+      touched.push_unique(place.neighborhood)
+    }
+  }
+
+  for number in touched { @neighborhoods[number].close_tiles() }
+  remove_all(edit @sensors, leaving.sorted())
+  @find_chunk_ends()
+}
+
+// The positions have to be in order.
+fn remove_all(edit items: List<Size>, positions: [Size]) {
+  for i, position in positions {
+    end = positions.get(i + 1) else items.size
+    items.copy_items(position + 1, position - i, end - position - 1)
+  }
+
+  items.truncate(items.size - positions.size)
+}
