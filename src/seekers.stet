@@ -5,6 +5,7 @@
 
 import parallel
 
+import ./clusters { Clusters }
 import ./lanes { width }
 import ./neighborhood { Neighborhood, Terms, first_bar }
 import ./queue { Candidate }
@@ -12,9 +13,6 @@ import ./sketch { Batch, Shape }
 
 // An estimate adds up this many seekers at a time, and then adds up those parts.
 const chunk_size = 128
-
-// How many candidates share a neighborhood.
-const group_size = 128
 
 // A larger neighborhood isn't kept, or memory would grow with the square of the sensor count. Its
 // members are compared with every seeker each time.
@@ -58,19 +56,23 @@ pub fn Seekers.survey(
   var terms = seekers.rates.map(rate => Terms { bar: first_bar, rate, chunk: 0 })
   for position, sensor in seekers.sensors { terms[sensor].chunk = position / chunk_size }
 
-  groups = seekers.sensors.chunks(group_size).map(members => members.list())
-  surveys = parallel.map(groups, members => {
+  sensors = copy seekers.sensors
+  clusters = Clusters.of(shapes, sensors)
+  groups = clusters.groups()
+  surveys = parallel.map(groups, group => {
+    members = clusters.members(group)
     own_costs = members.map(sensor => costs[sensor])
-    neighborhood.survey(shapes, terms, members, own_costs, seekers.sensors, max_neighbors)
+    neighborhood.survey(shapes, terms, members, own_costs, clusters.near(group), max_neighbors)
   })
 
   var candidates = List<Candidate>()
   for i, survey in take surveys {
+    members = clusters.members(groups[i])
     for k, profit in survey.profits {
-      if profit > 0.0 { candidates.push(Candidate { sensor: groups[i][k], profit }) }
+      if profit > 0.0 { candidates.push(Candidate { sensor: members[k], profit }) }
     }
 
-    if take survey.neighborhood is some(found) { seekers.keep(groups[i], found) }
+    if take survey.neighborhood is some(found) { seekers.keep(members, found) }
   }
 
   seekers.find_chunk_ends()

@@ -58,6 +58,8 @@ pub fn Shape.of(points: [i32], tolerance: u32) -> Shape {
   shape
 }
 
+pub fn Shape.is_flat(self) -> Bool { @inverse_length == 0.0 }
+
 // Changes are cut down to this size, so that one glitch or jump can't outweigh all the others.
 fn glitch_limit(changes: [Int]) -> Int {
   if changes.is_empty() { return 0 }
