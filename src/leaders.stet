@@ -8,6 +8,7 @@
 import parallel
 
 import ./line
+import ./narrow { Source }
 import ./plan { Plan, Slot }
 import ./queue { Queue }
 import ./record { Link }
@@ -91,8 +92,9 @@ data Attempt { sensor: Size, mismatch: F32, bytes: List<u8>? }
 
 // Returns what the trial changed for the seekers.
 fn Search.try_leader(edit self, leader: Size, seekers: Seekers) -> List<Change> {
+  source = Source(@sensors[leader].readings)
   attempts = parallel.map(seekers.likely_followers(leader), ((sensor, mismatch)) => {
-    Attempt { sensor, mismatch, bytes: @as_follower(sensor, leader) }
+    Attempt { sensor, mismatch, bytes: @as_follower(sensor, leader, source) }
   })
 
   savings = attempts.sum(attempt => {
@@ -132,8 +134,9 @@ fn Search.place_loners(edit self) {
 
   shapes = leaders.map(leader => @shapes[leader])
   offers = parallel.map(loners, sensor => {
-    closest(@shapes[sensor], shapes)
-      .filter_map(i => { (leaders[i], try @as_follower(sensor, leaders[i])) })
+    closest(@shapes[sensor], shapes).filter_map(i => {
+      (leaders[i], try @as_follower(sensor, leaders[i], Source(@sensors[leaders[i]].readings)))
+    })
   })
 
   for i, sensor in loners {
@@ -150,11 +153,11 @@ fn closest(shape: Shape, others: [Shape]) -> List<Size> {
   positions
 }
 
-fn Search.as_follower(self, sensor: Size, leader: Size) -> List<u8>? {
+fn Search.as_follower(self, sensor: Size, leader: Size, source: Source) -> List<u8>? {
   series = @sensors[sensor]
   fitted = try line.fit(@profiles[leader].points, @profiles[sensor].points, series.tolerance)
   link = Link { leader, line: fitted }
-  record.following(series.readings, series.tolerance, link, @sensors[leader].readings).bytes()
+  record.following(series.readings, series.tolerance, link, source).bytes()
 }
 
 fn stake_in(slot: Slot) -> Size {

@@ -15,6 +15,7 @@ import cursor/low_bits { Reader, Writer }
 
 import ./codes { Code, Order }
 import ./line { Line, Offset }
+import ./narrow { NarrowLine, Range, Source }
 import ./runs { Amount, Residual, Run, Step }
 
 const tolerance_order = 4
@@ -30,6 +31,11 @@ pub data Link { leader: Size, line: Line }
 
 // Describes readings with no help from another sensor.
 pub fn alone(readings: [i32], tolerance: u32) -> Record {
+  Range { low, high } = Range.of(readings)
+  if max(max(-Int(low), high), tolerance) < narrow.limit {
+    return Record { tolerance, link: none, runs: runs.cover_narrow(readings, tolerance) }
+  }
+
   values: List<Residual> = readings.map(reading => Int(reading))
   Record { tolerance, link: none, runs: runs.cover(values, tolerance) }
 }
@@ -48,11 +54,17 @@ pub fn exact_size_floor(readings: [i32]) -> Size {
 }
 
 // Describes readings as a copy of a leader's. Any line will do, but a poor one needs more runs.
-pub simd fn following(readings: [i32], tolerance: u32, link: Link, leader: [i32]) -> Record {
-  require leader.size == readings.size
+pub fn following(readings: [i32], tolerance: u32, link: Link, leader: Source) -> Record {
+  require leader.readings.size == readings.size
+
+  xs = leader.readings
+  if tolerance < narrow.limit
+      and NarrowLine.of(link.line, leader.range)?.residuals(xs, readings) is some(found) {
+    return Record { tolerance, link, runs: runs.cover_narrow(found, tolerance) }
+  }
 
   residuals =
-    List<Residual>.filled_by(readings.size, at => link.line.residual(leader[at], readings[at]))
+    List<Residual>.filled_by(readings.size, at => link.line.residual(xs[at], readings[at]))
   Record { tolerance, link, runs: runs.cover(residuals, tolerance) }
 }
 
@@ -124,23 +136,23 @@ fn put_runs(edit writer: Writer, list: [Run], step: Step) {
   if list.is_empty() { return }
 
   var fields = List<RunCodes>(), end = 0, level = 0
+  var gap_widths = 0, length_widths = 0, change_widths = 0
   fields.reserve(list.size)
   for run in list {
-    gap = run.start - end
-    change = run.amount / step - if gap > 0 { 0 } else { level }
-    fields.push(RunCodes {
-      gap,
-      length: run.end - run.start - 1,
-      change: codes.from_signed(change),
-    })
-
-    (end, level) = (run.end, run.amount / step)
+    (gap, length) = (run.start - end, run.end - run.start - 1)
+    next_level = if step == 1 { run.amount } else { run.amount / step }
+    change = codes.from_signed(next_level - level * Int(gap == 0))
+    fields.push(RunCodes { gap, length, change })
+    gap_widths += gap.bit_width()
+    length_widths += length.bit_width()
+    change_widths += change.bit_width()
+    (end, level) = (run.end, next_level)
   }
 
-  has_gaps = fields.any(field => field.gap > 0)
-  gap_order = order_for(fields, field => field.gap)
-  length_order = order_for(fields, field => field.length)
-  change_order = order_for(fields, field => field.change)
+  has_gaps = gap_widths > 0
+  gap_order = order_for(gap_widths, list.size)
+  length_order = order_for(length_widths, list.size)
+  change_order = order_for(change_widths, list.size)
 
   writer.put(Int(has_gaps), 1)
   if has_gaps { codes.put(edit writer, gap_order, order_order) }
@@ -154,11 +166,10 @@ fn put_runs(edit writer: Writer, list: [Run], step: Step) {
 }
 
 // The best order is a little under the mean width, since a code's top bit is free above it.
-inline fn order_for(fields: [RunCodes], code_of: fn(RunCodes) -> Code) -> Order {
-  require not fields.is_empty()
+fn order_for(total_width: Int, count: Size) -> Order {
+  require count > 0
 
-  total_width = fields.sum(field => code_of(field).bit_width())
-  max(total_width - fields.size / 4, 0) / fields.size
+  max(total_width - count / 4, 0) / count
 }
 
 fn get_runs(edit reader: Reader, step: Step, samples: Size) -> List<Run>? {

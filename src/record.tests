@@ -1,3 +1,7 @@
+import /src/series { Series }
+import /tests/plain/records
+import /tests/samples
+
 fn read_back(bytes: [u8], samples: Size) -> Record? {
   var reader = low_bits.reader(bytes)
   found = try read(edit reader, samples)
@@ -37,7 +41,7 @@ test "a record that's cut short, or longer than its window, is refused" {
 test "a follower is only corrected where it breaks away" {
   leader = [i32(100), 200, 300, 400, 500]
   link = Link { leader: 7, line: Line { scale: 32_768, offset: 10 } }
-  stored = following([62, 108, 200, 251, 260], 3, link, leader)
+  stored = following([62, 108, 200, 251, 260], 3, link, Source(leader))
   expect stored.runs == [Run { start: 2, end: 4, amount: 40 }]
   expect stored.rebuild_from(leader) == [60, 110, 200, 250, 260]
 }
@@ -50,7 +54,7 @@ test "a follower reads back within its tolerance, whatever its line" (
 ) {
   xs = points.map(point => point.0)
   ys = points.map(point => point.1)
-  stored = following(ys, tolerance, Link { leader, line: fitted }, xs)
+  stored = following(ys, tolerance, Link { leader, line: fitted }, Source(xs))
   expect read_back(stored.bytes(), ys.size) == stored
 
   rebuilt = stored.rebuild_from(xs)
@@ -64,4 +68,16 @@ test "an exact record is never under its floor" (readings: List<i32>) {
 test "the floor is close for a noisy sensor" {
   readings = List.filled_by(800, at => i32(2200 + at * at % 41))
   expect exact_size_floor(readings) * 4 > alone(readings, 0).bytes().size * 3
+}
+
+test "a record has the plain version's bytes" (seed: u32, scale: i32, shift: u8, offset: i16) {
+  window = samples.any_window(seed, 6, 300)
+  link = Link { leader: 0, line: Line { scale: 65_536 + (scale >> (1 + shift % 31)), offset } }
+  for each in window {
+    Series { tolerance, readings } = each
+    leader = window[0].readings
+    expect alone(readings, tolerance).bytes() == records.alone(readings, tolerance)
+    expect following(readings, tolerance, link, Source(leader)).bytes()
+      == records.following(readings, tolerance, link, leader)
+  }
 }

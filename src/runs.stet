@@ -5,6 +5,9 @@
 // which a value can go to the level above it or the one below, so that noise around a level
 // doesn't end a run.
 
+import masks
+import cpu/simd512
+
 // What's left of a reading once its prediction is taken off.
 pub type Residual = Int where -(1 << 48) <= it <= 1 << 48
 pub type Amount = Int where -(1 << 49) <= it <= 1 << 49
@@ -56,6 +59,60 @@ inline fn reach(values: [Residual], start: Size, amount: Amount, tolerance: u32)
   }
 
   values.size
+}
+
+// How many values are tested at once.
+const stride = 32
+
+// Returns the same runs as cover, in a fraction of the time, if the values and the tolerance are
+// under narrow.limit in size.
+pub simd fn cover_narrow(values: [i32], tolerance: u32) -> List<Run> {
+  simd512.enable()
+  if tolerance == 0 { return cover_exactly(values) }
+
+  step = step_for(tolerance)
+  var runs = List<Run>(), start = reach_narrow(values, 0, 0, tolerance)
+  runs.reserve(stride)
+  while start < values.size {
+    below = Int(values[start]).round_down(step)
+    above = below + step
+    end_below = reach_narrow(values, start, below, tolerance)
+    end_above = reach_narrow(values, start, above, tolerance)
+    end = max(end_below, end_above)
+    runs.push(Run { start, end, amount: below + step * Int(end_above > end_below) })
+    start = reach_narrow(values, end, 0, tolerance)
+  }
+
+  runs
+}
+
+inline fn reach_narrow(values: [i32], start: Size, amount: Int, tolerance: u32) -> Size {
+  // A value that's below the lowest wraps around, so one comparison tests both ends.
+  (lowest, width) = (i32(amount - tolerance), 2 * tolerance)
+  var at = start
+  while at + stride <= values.size {
+    block = values[at..at + stride]
+    misses = masks.bitmask_x32(k => u32.wrap(block[k] -% lowest) > width)
+    if misses != 0 { return at + misses.trailing_zeros() }
+    at += stride
+  }
+
+  while at < values.size and u32.wrap(values[at] -% lowest) <= width { at += 1 }
+  at
+}
+
+// With no tolerance, most runs have only a value or two, so there's nothing to gain by looking
+// ahead.
+fn cover_exactly(values: [i32]) -> List<Run> {
+  var runs = List<Run>(), start: Size = 0
+  runs.reserve(values.size)
+  for at, value in values {
+    if at + 1 < values.size and values[at + 1] == value { continue }
+    if value != 0 { runs.push(Run { start, end: at + 1, amount: value }) }
+    start = at + 1
+  }
+
+  runs
 }
 
 spec fn is_near(values: [Residual], start: Int, end: Int, amount: Int, tolerance: Int) -> Bool {

@@ -41,3 +41,15 @@ test "runs cover a long walk" (moves: List<(i8, u8)>, tolerance: u8) {
 
   expect_good_cover(values, tolerance)
 }
+
+test "narrow values get the same runs" (moves: List<(i8, u8)>, tolerance: u8, scale: u8) {
+  unit = 1 << (scale % 22)
+  var values = List<i32>(), value = 0
+  for (move, repeats) in moves {
+    value = (value + move).clamp(-255, 255)
+    values.grow_by(repeats % 70, i32(value * unit))
+  }
+
+  wide: List<Residual> = values.map(each => Int(each))
+  expect cover_narrow(values, u32(tolerance * unit)) == cover(wide, u32(tolerance * unit))
+}

@@ -1,10 +1,11 @@
 import codec
 
 import ./line { Line }
+import ./narrow { Source }
 
 fn follower_of(leader: Size) -> List<u8> {
   link = record.Link { leader, line: Line { scale: 131_072, offset: 100 } }
-  record.following([110, 90, 150], 1, link, [5, -5, 5]).bytes()
+  record.following([110, 90, 150], 1, link, Source([5, -5, 5])).bytes()
 }
 
 fn sample_window() -> List<u8> {

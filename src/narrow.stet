@@ -1,0 +1,69 @@
+// Works with a line in 32 bits, which fits twice as many readings in a vector as an Int does, and
+// multiplies them far faster. That's exact for any likely temperatures. Where it wouldn't be, these
+// functions return none, and the caller uses the line itself.
+
+import cpu/simd512
+
+import ./line { Line, unit_scale }
+
+// Predictions and residuals are under this in size, so that a sum of a few can't overflow.
+pub const limit = 1 << 29
+
+// Some readings are all from low to high.
+pub data Range { low: i32, high: i32 }
+
+pub simd fn Range.of(readings: [i32]) -> Range {
+  simd512.enable()
+  var low = readings.first() else 0, high = low
+  for reading in readings { (low, high) = (min(low, reading), max(high, reading)) }
+  Range { low, high }
+}
+
+// Readings that others are predicted from, with their range worked out once.
+pub type Source { pub readonly readings: List<i32>, pub readonly range: Range }
+
+pub fn Source.new(take readings: List<i32>) -> Source {
+  Source { range: Range.of(readings), readings }
+}
+
+// A line for the readings in one range. It's moved so that the start of the range is at zero, where
+// the products are small.
+pub type NarrowLine { scale: i32, bias: i32, offset: i32 }
+
+pub fn NarrowLine.of(line: Line, xs: Range) -> NarrowLine? {
+  rise = Int(line.scale) * xs.high - Int(line.scale) * xs.low
+  start = line.predict(xs.low)
+  if rise.abs() > i32.max_value() - unit_scale or start.abs() > limit - unit_scale { return none }
+
+  product = Int(line.scale) * xs.low
+  NarrowLine {
+    scale: line.scale,
+    bias: i32.wrap(-product.round_down(unit_scale)),
+    offset: i32(start),
+  }
+}
+
+// The product and the bias may each have wrapped, but their true sum fits.
+pub inline fn NarrowLine.predict(self, x: i32) -> i32 { ((@scale *% x +% @bias) >> 16) +% @offset }
+
+// This wraps for a reading that's near an end of its type's range, but then it's still at least
+// twice the limit in size.
+pub inline fn NarrowLine.residual(self, x: i32, y: i32) -> i32 { y -% @predict(x) }
+
+// Returns how far a number is from zero.
+pub inline fn size_of(number: i32) -> u32 { u32.wrap(max(number, 0 -% number)) }
+
+// Returns none unless they're all under the limit.
+pub simd fn NarrowLine.residuals(self, xs: [i32], ys: [i32]) -> List<i32>? {
+  require xs.size == ys.size
+
+  simd512.enable()
+  var found = List<i32>(), sizes = u32(0)
+  for at, x in xs {
+    residual = @residual(x, ys[at])
+    found.push(residual)
+    sizes |= size_of(residual)
+  }
+
+  if sizes < limit { found } else { none }
+}
