@@ -42,7 +42,7 @@ pub fn encode(sensors: [Series]) -> List<u8> fails Uneven {
     fail Uneven { sensor, readings: sensors[sensor].readings.size, expected: samples }
   }
 
-  window.write(samples, leaders.choose(sensors).slots.map(slot => slot.bytes()))
+  window.write(samples, leaders.records(sensors).map(bytes => bytes[..]))
 }
 
 // Reads and checks one window. A few bytes can stand for any number of steady readings, so if they

@@ -27,6 +27,20 @@ pub inline fn put(edit writer: Writer, code: Code, order: Order) {
   }
 }
 
+// Returns how many bits a code takes.
+pub fn size(code: Code, order: Order) -> Size {
+  extra = (code >> order).bit_width()
+  extra + 1 + order + max(extra - 1, 0)
+}
+
+// Returns a good order for some codes, given the sum of their widths. It's a little under their
+// mean width, since a code's top bit is free above it.
+pub fn order_for(total_width: Int, count: Size) -> Order {
+  require count > 0
+
+  max(total_width - count / 4, 0) / count
+}
+
 // Returns none if the bits run out, or describe a number that's too large.
 pub inline fn get(edit reader: Reader, order: Order) -> Code? {
   extra = reader.unary() catch _ { return none }

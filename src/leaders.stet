@@ -8,6 +8,8 @@
 import parallel
 
 import ./line
+import ./lanes { width }
+import ./measure
 import ./narrow { Source }
 import ./plan { Plan, Slot }
 import ./queue { Queue }
@@ -29,18 +31,37 @@ const last_chances = 3
 const batch_size = 16
 
 // What's worked out once for each sensor.
-data Profile { points: List<i32>, alone: List<u8>, exact_size_floor: Size }
+data Profile { alone_size: Size, exact_size_floor: Size }
 
 type Search { sensors: [Series], profiles: [Profile], shapes: [Shape], plan: Plan }
 
-pub fn choose(sensors: [Series]) -> Plan {
-  profiles = parallel.map(sensors, Profile.of)
-  shapes = parallel.filled_by(sensors.size, i => Shape.of(profiles[i].points, sensors[i].tolerance))
+// Returns each sensor's record.
+pub fn records(sensors: [Series]) -> List<List<u8>> {
+  var found = choose(sensors).into_records()
+  found.parallel_each((sensor, edit bytes) => {
+    if bytes.is_empty() { bytes = alone_record(sensors[sensor]) }
+  })
+
+  found
+}
+
+fn alone_record(series: Series) -> List<u8> {
+  record.alone(series.readings, series.tolerance).bytes()
+}
+
+fn choose(sensors: [Series]) -> Plan {
+  var profiles = List.filled(sensors.size, Profile { alone_size: 0, exact_size_floor: 0 })
+  var shapes = List.filled(sensors.size, Shape.flat())
+  parallel.each_index(sensors.size.ceil_div(width), k => {
+    some_sensors = sensors.chunk_up_to(k, width)
+    describe(some_sensors, edit profiles.chunk_up_to(k, width), edit shapes.chunk_up_to(k, width))
+  })
+
   var search = Search {
     sensors,
     profiles,
     shapes,
-    plan: Plan(profiles.map(profile => profile.alone)),
+    plan: Plan(profiles.map(profile => profile.alone_size)),
   }
 
   search.add_leaders()
@@ -49,12 +70,19 @@ pub fn choose(sensors: [Series]) -> Plan {
   take search.plan
 }
 
-fn Profile.of(series: Series) -> Profile {
-  points = sketch.points(series.readings)
-  Profile {
-    points,
-    alone: record.alone(series.readings, series.tolerance).bytes(),
-    exact_size_floor: record.exact_size_floor(series.readings),
+// Does everything that needs a few sensors' readings while those are in the cache.
+fn describe(sensors: [Series], edit profiles: [Profile], edit shapes: [Shape]) {
+  measures =
+    measure.measure(sensors.map(each => each.readings[..]), sensors.map(each => each.tolerance))
+  for i, series in sensors {
+    alone_size = if measures[i] is some(found) {
+      record.size(series.tolerance, none, found)
+    } else {
+      alone_record(series).size
+    }
+
+    profiles[i] = Profile { alone_size, exact_size_floor: record.exact_size_floor(series.readings) }
+    shapes[i] = Shape.of(sketch.points(series.readings), series.tolerance)
   }
 }
 
@@ -85,7 +113,7 @@ fn Search.cost_to_lead(self, sensor: Size) -> F32 {
   F32(max(growth, 0) + stake_in(@plan.slots[sensor]))
 }
 
-fn Search.size_of(self, sensor: Size) -> Size { @plan.slots[sensor].bytes().size }
+fn Search.size_of(self, sensor: Size) -> Size { @plan.slots[sensor].size() }
 
 // A seeker, encoded as the follower of the leader that's on trial.
 data Attempt { sensor: Size, mismatch: F32, bytes: List<u8>? }
@@ -155,11 +183,12 @@ fn closest(shape: Shape, others: [Shape]) -> List<Size> {
 
 fn Search.as_follower(self, sensor: Size, leader: Size, source: Source) -> List<u8>? {
   series = @sensors[sensor]
-  fitted = try line.fit(@profiles[leader].points, @profiles[sensor].points, series.tolerance)
+  fitted =
+    try line.fit(sketch.points(source.readings), sketch.points(series.readings), series.tolerance)
   link = Link { leader, line: fitted }
   record.following(series.readings, series.tolerance, link, source).bytes()
 }
 
 fn stake_in(slot: Slot) -> Size {
-  if slot.is_leader() { 0 } else { max(slot.bytes().size - plain_follower_size, 0) }
+  if slot.is_leader() { 0 } else { max(slot.size() - plain_follower_size, 0) }
 }

@@ -1,28 +1,27 @@
 // How each sensor of a window is to be stored. The search for leaders only proposes changes, and
-// this module keeps the rules. It holds the very bytes that will be written, and not estimates.
+// this module keeps the rules. It holds the very bytes of each leader and follower. Most sensors
+// don't stay alone, so for that form it only holds the size.
 
 pub type Form = alone | leader(List<u8>) | follower(Size, List<u8>)
-pub data Slot { alone: List<u8>, form: Form }
+pub data Slot { alone_size: Size, form: Form }
 
 pub type Plan { pub readonly slots: List<Slot> }
   // A follower follows a leader, and takes fewer bytes than it would alone.
   claim every slot in @slots {
     if slot.form is :follower(leader, bytes) {
-      leader < @slots.size and @slots[leader].form is :leader(_) and bytes.size < slot.alone.size
+      leader < @slots.size and @slots[leader].form is :leader(_) and bytes.size < slot.alone_size
     }
   }
 
-// Starts with every sensor alone, given its record in that form.
-pub fn Plan.new(take records: List<List<u8>>) -> Plan {
-  var slots = List<Slot>()
-  for alone in take records { slots.push(Slot { alone, form: :alone }) }
-  Plan { slots }
+// Starts with every sensor alone, given its record's size in that form.
+pub fn Plan.new(sizes: [Size]) -> Plan {
+  Plan { slots: sizes.map(alone_size => Slot { alone_size, form: :alone }) }
 }
 
-pub fn Slot.bytes(self) -> [u8] {
+pub fn Slot.size(self) -> Size {
   match @form {
-    :alone => @alone
-    :leader(bytes) | :follower(_, bytes) => bytes
+    :alone => @alone_size
+    :leader(bytes) | :follower(_, bytes) => bytes.size
   }
 }
 
@@ -30,6 +29,20 @@ pub fn Slot.is_leader(self) -> Bool { @form is :leader(_) }
 
 pub fn Slot.leader(self) -> Size? {
   if @form is :follower(leader, _) { leader } else { none }
+}
+
+// Returns the records, with an empty one for each sensor that's alone.
+pub fn Plan.into_records(take self) -> List<List<u8>> {
+  var records = List<List<u8>>()
+  records.reserve(@slots.size)
+  for slot in take @slots {
+    records.push(match take slot.form {
+      :alone => []
+      :leader(bytes) | :follower(_, bytes) => bytes
+    })
+  }
+
+  records
 }
 
 // Makes a sensor a leader, given its exact record.
@@ -44,9 +57,9 @@ pub fn Plan.promote(edit self, sensor: Size, take exact: List<u8>) {
 pub fn Plan.offer(edit self, sensor: Size, leader: Size, take bytes: List<u8>) -> Bool {
   require sensor < @slots.size, leader < @slots.size
   require @slots[leader].is_leader(), not @slots[sensor].is_leader()
-  claim result == ((old bytes).size < (old @slots)[sensor].bytes().size)
+  claim result == ((old bytes).size < (old @slots)[sensor].size())
 
-  if bytes.size >= @slots[sensor].bytes().size { return false }
+  if bytes.size >= @slots[sensor].size() { return false }
   @slots[sensor].form = :follower(leader, bytes)
   true
 }
@@ -70,7 +83,7 @@ pub fn Plan.disband_losers(edit self) {
 fn Plan.savings(self) -> List<Int> {
   var savings = List.filled(@slots.size, 0)
   for sensor, slot in @slots {
-    savings[slot.leader() else sensor] += slot.alone.size - slot.bytes().size
+    savings[slot.leader() else sensor] += slot.alone_size - slot.size()
   }
 
   savings

@@ -1,11 +1,9 @@
 fn sized(size: Size) -> List<u8> { List.filled(size, u8(0)) }
 
-fn plan_of(sizes: [Size]) -> Plan { Plan(sizes.map(size => sized(size))) }
-
-fn Plan.sizes(self) -> List<Int> { @slots.map(slot => slot.bytes().size) }
+fn Plan.sizes(self) -> List<Int> { @slots.map(slot => slot.size()) }
 
 test "an offer has to take fewer bytes, and a tie isn't enough" {
-  var plan = plan_of([10, 10, 10])
+  var plan = Plan([10, 10, 10])
   plan.promote(0, sized(12))
   plan.promote(1, sized(12))
   expect not plan.offer(2, 0, sized(10)) and plan.slots[2].form is :alone
@@ -16,7 +14,7 @@ test "an offer has to take fewer bytes, and a tie isn't enough" {
 }
 
 test "a group that doesn't pay for its leader is broken up" {
-  var plan = plan_of([10, 10, 10, 10, 10, 10])
+  var plan = Plan([10, 10, 10, 10, 10, 10])
   plan.promote(0, sized(15))
   plan.promote(2, sized(15))
   plan.promote(4, sized(9))

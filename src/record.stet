@@ -11,10 +11,12 @@
 //
 // A change is signed and in steps. It's from the run before, or from 0 after a gap.
 
+import cpu/simd512
 import cursor/low_bits { Reader, Writer }
 
 import ./codes { Code, Order }
 import ./line { Line, Offset }
+import ./measure { Measure }
 import ./narrow { NarrowLine, Range, Source }
 import ./runs { Amount, Residual, Run, Step }
 
@@ -24,6 +26,9 @@ const scale_order = 14
 const offset_order = 10
 const count_order = 0
 const order_order = 2
+
+// The bits for this many readings can be counted in a u32.
+const floor_block = 1 << 16
 
 // A follower's runs correct what its line predicts. With no link, the runs are the readings.
 pub data Record { tolerance: u32, link: Link?, runs: List<Run> }
@@ -42,12 +47,23 @@ pub fn alone(readings: [i32], tolerance: u32) -> Record {
 
 // Returns a size that these readings' exact record can't be under, far faster than making it. Each
 // run takes a bit for its length, and a bit more than the width of its change.
-pub fn exact_size_floor(readings: [i32]) -> Size {
+pub simd fn exact_size_floor(readings: [i32]) -> Size {
+  simd512.enable()
   var bits = 0
-  for at in 1..readings.size {
-    change = Int(readings[at]) - readings[at - 1]
-    starts_run = (change != 0) & (readings[at] != 0)
-    bits += Int(starts_run) * (2 + codes.from_signed(change).bit_width())
+  for first in 1..readings.size by floor_block {
+    after = readings[first..].first_items(floor_block)
+    before = readings[first - 1..][..after.size]
+    var block_bits = u32(0)
+    for at, reading in after {
+      // A change's code is twice its distance, which is one less for a fall, and fits in a u32.
+      earlier = before[at]
+      distance = if reading < earlier { ~(reading -% earlier) } else { reading -% earlier }
+      starts_run = (reading != earlier) & (reading != 0)
+      block_bits = block_bits
+        +% if starts_run { 3 + u32(u32.wrap(distance).bit_width()) } else { 0 }
+    }
+
+    bits += block_bits
   }
 
   bits / 8
@@ -96,9 +112,30 @@ pub fn Record.bytes(self) -> List<u8> {
   var writer = Writer.new()
   codes.put(edit writer, @tolerance, tolerance_order)
   writer.put(Int(@link is not none), 1)
-  if @link is some(link) { put_link(edit writer, link) }
+  if @link is some(link) {
+    for (code, order) in link_codes(link) { codes.put(edit writer, code, order) }
+  }
+
   put_runs(edit writer, @runs, runs.step_for(@tolerance))
   writer.finish()
+}
+
+// Returns how many bytes a record would take, given the measure of its runs.
+pub fn size(tolerance: u32, link: Link?, found: Measure) -> Size {
+  var bits = codes.size(tolerance, tolerance_order) + 1 + codes.size(found.runs, count_order)
+  if link is some(each) {
+    for (code, order) in link_codes(each) { bits += codes.size(code, order) }
+  }
+
+  if found.runs > 0 {
+    orders = [found.orders.gaps, found.orders.lengths, found.orders.changes]
+    bits += 1 + found.extra_bits
+    for order in orders[Int(not found.has_gaps)..] {
+      bits += codes.size(order, order_order) + found.runs * (order + 1)
+    }
+  }
+
+  bits.ceil_div(8)
 }
 
 // Returns none if the record is cut short, or doesn't fit a window with this many samples.
@@ -115,10 +152,12 @@ pub fn read(edit reader: Reader, samples: Size) -> Record? {
   Record { tolerance, link, runs: found }
 }
 
-fn put_link(edit writer: Writer, link: Link) {
-  codes.put(edit writer, link.leader, leader_order)
-  codes.put(edit writer, codes.from_signed(Int(link.line.scale) - line.unit_scale), scale_order)
-  codes.put(edit writer, codes.from_signed(link.line.offset), offset_order)
+fn link_codes(link: Link) -> [(Code, Order); 3] {
+  [
+    (link.leader, leader_order),
+    (codes.from_signed(Int(link.line.scale) - line.unit_scale), scale_order),
+    (codes.from_signed(link.line.offset), offset_order),
+  ]
 }
 
 fn get_link(edit reader: Reader) -> Link? {
@@ -150,9 +189,9 @@ fn put_runs(edit writer: Writer, list: [Run], step: Step) {
   }
 
   has_gaps = gap_widths > 0
-  gap_order = order_for(gap_widths, list.size)
-  length_order = order_for(length_widths, list.size)
-  change_order = order_for(change_widths, list.size)
+  gap_order = codes.order_for(gap_widths, list.size)
+  length_order = codes.order_for(length_widths, list.size)
+  change_order = codes.order_for(change_widths, list.size)
 
   writer.put(Int(has_gaps), 1)
   if has_gaps { codes.put(edit writer, gap_order, order_order) }
@@ -163,13 +202,6 @@ fn put_runs(edit writer: Writer, list: [Run], step: Step) {
     codes.put(edit writer, field.length, length_order)
     codes.put(edit writer, field.change, change_order)
   }
-}
-
-// The best order is a little under the mean width, since a code's top bit is free above it.
-fn order_for(total_width: Int, count: Size) -> Order {
-  require count > 0
-
-  max(total_width - count / 4, 0) / count
 }
 
 fn get_runs(edit reader: Reader, step: Step, samples: Size) -> List<Run>? {

@@ -62,6 +62,7 @@ test "a follower reads back within its tolerance, whatever its line" (
 }
 
 test "an exact record is never under its floor" (readings: List<i32>) {
+  expect exact_size_floor(readings) == records.exact_size_floor(readings)
   expect exact_size_floor(readings) <= alone(readings, 0).bytes().size
 }
 

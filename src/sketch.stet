@@ -36,6 +36,10 @@ pub fn points(readings: [i32]) -> List<i32> {
   })
 }
 
+pub fn Shape.flat() -> Shape {
+  Shape { changes: [0; max_points], size: 0, inverse_length: 0.0 }
+}
+
 pub fn Shape.of(points: [i32], tolerance: u32) -> Shape {
   require points.size <= max_points
 
