@@ -4,9 +4,11 @@ import /demo/hall { Hall, Layout }
 import /src/series { Series }
 import /tests/samples
 
+import ./points { Points }
+
 // Checks that no pair that matches is ruled out, and returns the share of all pairs that are left.
 fn checked_share(window: [Series], sensors: [Size]) -> F64 {
-  shapes = window.map(each => Shape.of(sketch.points(each.readings), each.tolerance))
+  shapes = window.map(each => Shape.of(Points.of(each.readings), each.tolerance))
   clusters = Clusters.of(shapes, sensors)
 
   var grouped = List<Size>(), pairs = 0

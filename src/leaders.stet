@@ -7,11 +7,12 @@
 
 import parallel
 
-import ./line
+import ./fit
 import ./lanes { width }
 import ./measure
 import ./narrow { Source }
 import ./plan { Plan, Slot }
+import ./points { Points, Sampler }
 import ./queue { Queue }
 import ./record { Link }
 import ./seekers { Change, Seekers }
@@ -33,7 +34,13 @@ const batch_size = 16
 // What's worked out once for each sensor.
 data Profile { alone_size: Size, exact_size_floor: Size }
 
-type Search { sensors: [Series], profiles: [Profile], shapes: [Shape], plan: Plan }
+type Search {
+  sensors: [Series],
+  sampler: Sampler,
+  profiles: [Profile],
+  shapes: [Shape],
+  plan: Plan,
+}
 
 // Returns each sensor's record.
 pub fn records(sensors: [Series]) -> List<List<u8>> {
@@ -50,15 +57,22 @@ fn alone_record(series: Series) -> List<u8> {
 }
 
 fn choose(sensors: [Series]) -> Plan {
+  sampler = Sampler(sensors.first()?.readings.size else 0)
   var profiles = List.filled(sensors.size, Profile { alone_size: 0, exact_size_floor: 0 })
   var shapes = List.filled(sensors.size, Shape.flat())
   parallel.each_index(sensors.size.ceil_div(width), k => {
     some_sensors = sensors.chunk_up_to(k, width)
-    describe(some_sensors, edit profiles.chunk_up_to(k, width), edit shapes.chunk_up_to(k, width))
+    describe(
+      some_sensors,
+      sampler,
+      edit profiles.chunk_up_to(k, width),
+      edit shapes.chunk_up_to(k, width),
+    )
   })
 
   var search = Search {
     sensors,
+    sampler,
     profiles,
     shapes,
     plan: Plan(profiles.map(profile => profile.alone_size)),
@@ -71,7 +85,7 @@ fn choose(sensors: [Series]) -> Plan {
 }
 
 // Does everything that needs a few sensors' readings while those are in the cache.
-fn describe(sensors: [Series], edit profiles: [Profile], edit shapes: [Shape]) {
+fn describe(sensors: [Series], sampler: Sampler, edit profiles: [Profile], edit shapes: [Shape]) {
   measures =
     measure.measure(sensors.map(each => each.readings[..]), sensors.map(each => each.tolerance))
   for i, series in sensors {
@@ -82,7 +96,7 @@ fn describe(sensors: [Series], edit profiles: [Profile], edit shapes: [Shape]) {
     }
 
     profiles[i] = Profile { alone_size, exact_size_floor: record.exact_size_floor(series.readings) }
-    shapes[i] = Shape.of(sketch.points(series.readings), series.tolerance)
+    shapes[i] = Shape.of(sampler.points(series.readings), series.tolerance)
   }
 }
 
@@ -120,9 +134,9 @@ data Attempt { sensor: Size, mismatch: F32, bytes: List<u8>? }
 
 // Returns what the trial changed for the seekers.
 fn Search.try_leader(edit self, leader: Size, seekers: Seekers) -> List<Change> {
-  source = Source(@sensors[leader].readings)
+  on_trial = @leader(leader)
   attempts = parallel.map(seekers.likely_followers(leader), ((sensor, mismatch)) => {
-    Attempt { sensor, mismatch, bytes: @as_follower(sensor, leader, source) }
+    Attempt { sensor, mismatch, bytes: @as_follower(sensor, on_trial) }
   })
 
   savings = attempts.sum(attempt => {
@@ -162,9 +176,8 @@ fn Search.place_loners(edit self) {
 
   shapes = leaders.map(leader => @shapes[leader])
   offers = parallel.map(loners, sensor => {
-    closest(@shapes[sensor], shapes).filter_map(i => {
-      (leaders[i], try @as_follower(sensor, leaders[i], Source(@sensors[leaders[i]].readings)))
-    })
+    closest(@shapes[sensor], shapes)
+      .filter_map(i => { (leaders[i], try @as_follower(sensor, @leader(leaders[i]))) })
   })
 
   for i, sensor in loners {
@@ -181,12 +194,18 @@ fn closest(shape: Shape, others: [Shape]) -> List<Size> {
   positions
 }
 
-fn Search.as_follower(self, sensor: Size, leader: Size, source: Source) -> List<u8>? {
-  series = @sensors[sensor]
-  fitted =
-    try line.fit(sketch.points(source.readings), sketch.points(series.readings), series.tolerance)
-  link = Link { leader, line: fitted }
-  record.following(series.readings, series.tolerance, link, source).bytes()
+// A sensor that others are being fitted to.
+data Leader { sensor: Size, source: Source, points: Points }
+
+fn Search.leader(self, sensor: Size) -> Leader {
+  readings = @sensors[sensor].readings
+  Leader { sensor, source: Source(readings), points: @sampler.points(readings) }
+}
+
+fn Search.as_follower(self, sensor: Size, leader: Leader) -> List<u8>? {
+  Series { tolerance, readings } = @sensors[sensor]
+  line = try fit.fit(leader.points, @sampler.points(readings), tolerance)
+  record.following(readings, tolerance, Link { leader: leader.sensor, line }, leader.source).bytes()
 }
 
 fn stake_in(slot: Slot) -> Size {

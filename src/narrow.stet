@@ -19,6 +19,12 @@ pub simd fn Range.of(readings: [i32]) -> Range {
   Range { low, high }
 }
 
+pub inline fn Range.span(self) -> Int { Int(@high) - @low }
+
+pub inline fn Range.middle(self) -> i32 { i32((Int(@low) + @high + 1) >> 1) }
+
+pub inline fn Range.is_narrow(self) -> Bool { -limit < @low and @high < limit }
+
 // Readings that others are predicted from, with their range worked out once.
 pub type Source { pub readonly readings: List<i32>, pub readonly range: Range }
 
@@ -30,7 +36,7 @@ pub fn Source.new(take readings: List<i32>) -> Source {
 // the products are small.
 pub type NarrowLine { scale: i32, bias: i32, offset: i32 }
 
-pub fn NarrowLine.of(line: Line, xs: Range) -> NarrowLine? {
+pub inline fn NarrowLine.of(line: Line, xs: Range) -> NarrowLine? {
   rise = Int(line.scale) * xs.high - Int(line.scale) * xs.low
   start = line.predict(xs.low)
   if rise.abs() > i32.max_value() - unit_scale or start.abs() > limit - unit_scale { return none }

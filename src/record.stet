@@ -36,8 +36,7 @@ pub data Link { leader: Size, line: Line }
 
 // Describes readings with no help from another sensor.
 pub fn alone(readings: [i32], tolerance: u32) -> Record {
-  Range { low, high } = Range.of(readings)
-  if max(max(-Int(low), high), tolerance) < narrow.limit {
+  if tolerance < narrow.limit and Range.of(readings).is_narrow() {
     return Record { tolerance, link: none, runs: runs.cover_narrow(readings, tolerance) }
   }
 

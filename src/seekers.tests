@@ -2,6 +2,8 @@ import random
 
 import /tests/samples
 
+import ./points { Points }
+
 // The seekers as a plain list.
 type Model { shapes: [Shape], seekers: List<Change> }
 
@@ -30,7 +32,8 @@ fn Model.likely_followers(self, leader: Size) -> List<(Size, F32)> {
 test "estimates are the plain sums to the last bit, whichever neighborhoods are kept" (seed: u32) {
   set_time_limit(120s)
   var rng = random.new(seed)
-  shapes = samples.any_window(seed, 300, 64).map(each => Shape.of(each.readings, each.tolerance))
+  shapes = samples.any_window(seed, 300, 64)
+    .map(each => Shape.of(Points.of(each.readings), each.tolerance))
   stakes =
     List<Size>.filled_by(shapes.size, _ => if rng.below(9) == 0 { 0 } else { rng.below(300) })
   costs = List.filled_by(shapes.size, _ => F32(rng.below(3000)))

@@ -4,7 +4,7 @@
 import cpu/simd512
 import sorted/numbers
 
-import ./line { max_points }
+import ./points { Points, max_points }
 
 // A shape's numbers are scaled so that their squares add up to the square of this, or as near as
 // rounding allows. No sum of two shapes' products can then overflow an i32.
@@ -24,27 +24,14 @@ const shapes_at_once = 8
 // How a sensor rises and falls, whatever its scale and offset. A flat sensor's shape is all zeros.
 pub type Shape { changes: [i16; max_points], size: u16, inverse_length: F32 }
 
-// Returns the readings that stand for a window: one from each of up to max_points equal stretches.
-pub fn points(readings: [i32]) -> List<i32> {
-  if readings.size <= max_points { return readings }
-
-  List.filled_by(max_points, i => {
-    (start, end) = (readings.size * i / max_points, readings.size * (i + 1) / max_points)
-
-    // The position varies, or a cycle as long as a stretch would look flat.
-    readings[start + ((((i * 40_503) & 0xffff) * (end - start)) >> 16)]
-  })
-}
-
 pub fn Shape.flat() -> Shape {
   Shape { changes: [0; max_points], size: 0, inverse_length: 0.0 }
 }
 
-pub fn Shape.of(points: [i32], tolerance: u32) -> Shape {
-  require points.size <= max_points
-
-  lag = max(points.size / lag_divisor, 1)
-  changes = List.filled_by(max(points.size - lag, 0), i => Int(points[i + lag]) - points[i])
+pub fn Shape.of(picked: Points, tolerance: u32) -> Shape {
+  lag = max(picked.size / lag_divisor, 1)
+  changes =
+    List.filled_by(max(picked.size - lag, 0), i => Int(picked.values[i + lag]) - picked.values[i])
   limit = max(glitch_limit(changes), Int(tolerance) + 1)
   tamed = changes.map(change => F64(change.clamp(-limit, limit)))
 

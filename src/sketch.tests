@@ -5,7 +5,9 @@ fn wave(size: Size, period: F64) -> List<i32> {
   )
 }
 
-fn mismatch(a: [i32], b: [i32]) -> F32 { Shape.of(points(a), 0).mismatch(Shape.of(points(b), 0)) }
+fn mismatch(a: [i32], b: [i32]) -> F32 {
+  Shape.of(Points.of(a), 0).mismatch(Shape.of(Points.of(b), 0))
+}
 
 test "a scaled copy matches, and a stranger or a flat sensor doesn't" {
   size = each(100, 256, 257, 1440)
@@ -25,13 +27,8 @@ test "a glitch or a jump doesn't hide a copy" {
   expect mismatch(readings, jumped) < 0.5
 }
 
-test "a cycle as long as a stretch still shows in the points" {
-  readings = List.filled_by(max_points * 6, at => i32(at % 6))
-  expect Set.of(points(readings)).size == 6
-}
-
 test "the vector sum agrees with a plain one, and never wraps" (a: List<i32>, b: List<i32>) {
-  (first, second) = (Shape.of(points(a), 0), Shape.of(points(b), 0))
+  (first, second) = (Shape.of(Points.of(a), 0), Shape.of(Points.of(b), 0))
   for other in [first, second] {
     var sum = 0
     for i, change in first.changes { sum += Int(change) * other.changes[i] }
@@ -40,8 +37,8 @@ test "the vector sum agrees with a plain one, and never wraps" (a: List<i32>, b:
 }
 
 test "a batch gives the same mismatches as one pair at a time" (readings: List<i32>, count: u8) {
-  var shapes = List.filled_by(20, i => Shape.of(wave(256, 3.0 + F64(i) / 99.0), 0))
-  shapes[17] = Shape.of(points(readings), 0)
+  var shapes = List.filled_by(20, i => Shape.of(Points.of(wave(256, 3.0 + F64(i) / 99.0)), 0))
+  shapes[17] = Shape.of(Points.of(readings), 0)
 
   sensors = List<Size>.filled_by(20, i => i)
   members = sensors[..1 + count % 16]

@@ -1,7 +1,8 @@
 // What a sensor is expected to read, given a companion in another rack.
 
+import ./fit
 import ./line { Line }
-import ./sketch
+import ./points { Points }
 
 // How far out of step two sensors may be. They part company in a window if at least min_readings of
 // their readings are off by more than the margin, or all of them are in a shorter window.
@@ -19,10 +20,7 @@ pub fn learn(own: [i32], companion: Size, other: [i32], strictness: Strictness) 
 
   // Half the margin is kept for what this window doesn't show.
   strict = Strictness { ..strictness, margin: strictness.margin / 2 }
-  tie = Tie {
-    companion,
-    line: try line.fit(sketch.points(other), sketch.points(own), strict.margin),
-  }
+  tie = Tie { companion, line: try fit.fit(Points.of(other), Points.of(own), strict.margin) }
 
   if tie.parting(own, other, strict) is none { tie } else { none }
 }

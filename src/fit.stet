@@ -1,0 +1,204 @@
+// Finds the line that turns one sensor's readings into another's.
+
+import hint
+import cpu/simd512
+
+import ./lanes { width }
+import ./line { Line, unit_scale }
+import ./narrow { NarrowLine, Range }
+import ./points { Points, max_points }
+
+// A rack that breaks away for under half of a window leaves one of this many parts alone.
+const parts = 4
+const max_refits = 3
+
+// If no point is further than this from the middle of its range, a lane's sums fit in 32 bits.
+const narrow_reach = 1 << 13
+
+// Finds a line that gives most of ys from xs, to within the tolerance if it can. Least squares
+// alone would be pulled off every reading by a glitch or a breakaway, so those are left out of the
+// fit. Returns none if xs is flat.
+pub simd fn fit(xs: Points, ys: Points, tolerance: u32) -> Line? {
+  require xs.size == ys.size
+
+  simd512.enable()
+  var part_sums = [Sums {}; parts], all_sums = Sums {}
+  for part in 0..parts {
+    (start, end) = (xs.size * part / parts, xs.size * (part + 1) / parts)
+    part_sums[part] = sums_where(xs, ys, start, end, _ => true)
+    all_sums = all_sums.plus(part_sums[part])
+  }
+
+  var best = try all_sums.line(xs, ys), least_loss = loss(best, xs, ys, tolerance)
+  for sums in part_sums {
+    if least_loss == 0 { return best }
+    line = sums.line(xs, ys) else continue
+    found = loss(line, xs, ys, tolerance)
+    if found < least_loss { (best, least_loss) = (line, found) }
+  }
+
+  for _ in 0..max_refits {
+    refit = usual_sums(best, xs, ys, tolerance).line(xs, ys) else break
+    found = loss(refit, xs, ys, tolerance)
+    if found >= least_loss { break }
+    (best, least_loss) = (refit, found)
+  }
+
+  best
+}
+
+// Returns the line in 32 bits, if no residual would wrap there.
+inline fn narrowed(line: Line, xs: Points, ys: Points) -> NarrowLine? {
+  if ys.range.is_narrow() { NarrowLine.of(line, xs.range) } else { none }
+}
+
+// Returns roughly the bits that a line's corrections would need.
+simd fn loss(line: Line, xs: Points, ys: Points, tolerance: u32) -> Int {
+  simd512.enable()
+  fast = narrowed(line, xs, ys) else return wide_loss(line, xs, ys, tolerance)
+
+  // No distance is as wide as 32 bits, so a shift of 31 does for any wider tolerance.
+  free_bits = min(tolerance.bit_width(), 31)
+  var total = u32(0)
+  for at in 0..xs.size {
+    distance = narrow.size_of(fast.residual(xs.values[at], ys.values[at]))
+    total = total
+      +% if distance > tolerance { u32((distance >> free_bits).bit_width() + 1) } else { 0 }
+  }
+
+  total
+}
+
+fn wide_loss(line: Line, xs: Points, ys: Points, tolerance: u32) -> Int {
+  hint.no_inline()
+  distances(line, xs, ys)
+    .sum(each => (each >> tolerance.bit_width()).bit_width() + Int(each > tolerance))
+}
+
+fn distances(line: Line, xs: Points, ys: Points) -> List<Int> {
+  hint.no_inline()
+  List.filled_by(xs.size, at => line.residual(xs.values[at], ys.values[at]).abs())
+}
+
+// Adds up the points that aren't outliers. Those are within the tolerance of the line, or within
+// twice the first power of two that half of the points are under.
+simd fn usual_sums(line: Line, xs: Points, ys: Points, tolerance: u32) -> Sums {
+  simd512.enable()
+
+  // Any lower power would give the same band.
+  var power = 1 << max(tolerance.bit_width() - 2, 0)
+  fast = narrowed(line, xs, ys) else {
+    found = distances(line, xs, ys)
+    while 2 * found.count(each => each < power) < xs.size { power *= 2 }
+    return wide_sums(xs, ys, 0, xs.size, at => found[at] <= max(2 * power, tolerance))
+  }
+
+  var found = [u32(0); max_points]
+  for at in 0..max_points {
+    found[at] = narrow.size_of(fast.residual(xs.values[at], ys.values[at]))
+  }
+
+  while 2 * count_under(found[..xs.size], u32(power)) < xs.size { power *= 2 }
+
+  band = max(u32(2 * power), tolerance)
+  sums_where(xs, ys, 0, xs.size, at => found[at] <= band)
+}
+
+inline fn count_under(distances: [u32], bound: u32) -> Int {
+  var count = u32(0)
+  for each in distances { count = count +% u32(Int(each < bound)) }
+  count
+}
+
+// All that least squares needs to know about some points. They're measured from the middles of
+// their ranges, which keeps the numbers small.
+data Sums { count: Int = 0, x: Int = 0, y: Int = 0, xx: i128 = 0, xy: i128 = 0 }
+
+inline fn sums_where(
+  xs: Points,
+  ys: Points,
+  start: Size,
+  end: Size,
+  is_kept: fn(Size) -> Bool,
+) -> Sums {
+  require start <= end <= max_points
+
+  if max(xs.range.span(), ys.range.span()) > 2 * narrow_reach {
+    return wide_sums(xs, ys, start, end, is_kept)
+  }
+
+  (middle_x, middle_y) = (xs.range.middle(), ys.range.middle())
+  var counts = [i32(0); width], x = [i32(0); width], y = [i32(0); width]
+  var xx = [i32(0); width], xy = [i32(0); width]
+  for block in 0..max_points / width {
+    if block * width >= end or (block + 1) * width <= start { continue }
+    for k in 0..width {
+      at = block * width + k
+      is_in = (i32(at) >= i32(start)) & (i32(at) < i32(end)) & is_kept(at)
+      dx = if is_in { xs.values[at] -% middle_x } else { 0 }
+      dy = if is_in { ys.values[at] -% middle_y } else { 0 }
+      counts[k] = if is_in { counts[k] +% 1 } else { counts[k] }
+      (x[k], y[k]) = (x[k] +% dx, y[k] +% dy)
+      (xx[k], xy[k]) = (xx[k] +% dx *% dx, xy[k] +% dx *% dy)
+    }
+  }
+
+  Sums { count: total(counts), x: total(x), y: total(y), xx: total(xx), xy: total(xy) }
+}
+
+inline fn total(row: [i32; width]) -> Int {
+  var sum = 0
+  for each in row { sum += each }
+  sum
+}
+
+fn wide_sums(xs: Points, ys: Points, start: Size, end: Size, is_kept: fn(Size) -> Bool) -> Sums {
+  require end <= max_points
+
+  hint.no_inline()
+  var sums = Sums {}
+  for at in start..end {
+    if not is_kept(at) { continue }
+    (x, y) = (Int(xs.values[at]) - xs.range.middle(), Int(ys.values[at]) - ys.range.middle())
+    sums = sums.plus(Sums { count: 1, x, y, xx: x * x, xy: x * y })
+  }
+
+  sums
+}
+
+inline fn Sums.plus(self, other: Sums) -> Sums {
+  Sums {
+    count: @count + other.count,
+    x: @x + other.x,
+    y: @y + other.y,
+    xx: @xx + other.xx,
+    xy: @xy + other.xy,
+  }
+}
+
+fn Sums.line(self, xs: Points, ys: Points) -> Line? {
+  variance = @xx * @count - i128(@x) * @x
+  covariance = @xy * @count - i128(@x) * @y
+  slope = try nearest_quotient(covariance * unit_scale, variance)
+
+  // A huge glitch can make the slope too steep to store. The steepest line is then the best one
+  // there is, and it still tells that glitch from the other points.
+  scale = i32(slope.clamp(i32.min_value(), i32.max_value()))
+
+  // A prediction is rounded down, so half a unit is added here to round it to the nearest.
+  (x, y) = (@x + @count * xs.range.middle(), @y + @count * ys.range.middle())
+  rest = i128(y * unit_scale + @count * (unit_scale / 2 - 1)) - i128(x) * scale
+  Line { scale, offset: Int(try nearest_quotient(rest, @count * unit_scale)) }
+}
+
+// Rounds a half to the even side. Most quotients only need 64 bits, which is several times faster.
+inline fn nearest_quotient(dividend: i128, divisor: i128) -> i128? {
+  if not (-(1 << 62) < dividend < 1 << 62 and 0 < divisor < 1 << 62) {
+    return dividend.div_round(divisor, :half_even)
+  }
+
+  (size, by) = (Int(dividend).abs(), Int(divisor))
+  (quotient, rest) = (size / by, size % by)
+  rounded = quotient + Int(2 * rest + quotient % 2 > by)
+  i128(if dividend < 0 { -rounded } else { rounded })
+}

@@ -1,0 +1,43 @@
+// The readings that stand for a sensor's window: one from each of up to max_points equal stretches.
+// Sketching or fitting them takes the same time in any window.
+
+import cpu/simd512
+
+import ./narrow { Range }
+
+pub const max_points = 256
+
+// Values past the size are copies of the first.
+pub type Points {
+  pub readonly values: [i32; max_points],
+  pub readonly size: Int where 0 <= it <= max_points,
+  pub readonly range: Range,
+}
+
+// Where the points are in a window of some length.
+pub type Sampler { positions: List<Size> } where positions.size <= max_points
+
+pub fn Sampler.new(samples: Size) -> Sampler {
+  if samples <= max_points {
+    return Sampler { positions: List.filled_by(samples, at => at) }
+  }
+
+  positions = List<Size>.filled_by(max_points, i => {
+    (start, end) = (samples * i / max_points, samples * (i + 1) / max_points)
+
+    // The position varies, or a cycle as long as a stretch would look flat.
+    start + ((((i * 40_503) & 0xffff) * (end - start)) >> 16)
+  })
+
+  Sampler { positions }
+}
+
+pub simd fn Sampler.points(self, readings: [i32]) -> Points {
+  simd512.enable()
+  var values = [readings.first() else 0; max_points]
+  for i, at in @positions { values[i] = readings[at] }
+  Points { range: Range.of(values[..@positions.size]), values, size: @positions.size }
+}
+
+// For more than one sensor, it's faster to keep the Sampler.
+pub fn Points.of(readings: [i32]) -> Points { Sampler(readings.size).points(readings) }
