@@ -2,7 +2,6 @@
 // Sketches only suggest who might follow whom. Bytes and tolerances come from the full readings.
 
 import cpu/simd512
-import sorted/numbers
 
 import ./points { Points, max_points }
 
@@ -13,6 +12,9 @@ const shape_length = 32_000.0
 // A shape is made of changes over this part of a window. That's long enough for them to stand out
 // from noise, and short enough that a rack's slow drift barely changes them.
 const lag_divisor = 32
+
+// An F64 holds any sum of the squares of changes up to this size exactly.
+const exact_change = 1 << 22
 
 // Rounding hides any mismatch that's smaller than this.
 pub const least_mismatch: F32 = 0.00001
@@ -28,21 +30,25 @@ pub fn Shape.flat() -> Shape {
   Shape { changes: [0; max_points], size: 0, inverse_length: 0.0 }
 }
 
-pub fn Shape.of(picked: Points, tolerance: u32) -> Shape {
+pub simd fn Shape.of(picked: Points, tolerance: u32) -> Shape {
+  simd512.enable()
   lag = max(picked.size / lag_divisor, 1)
-  changes =
-    List.filled_by(max(picked.size - lag, 0), i => Int(picked.values[i + lag]) - picked.values[i])
-  limit = max(glitch_limit(changes), Int(tolerance) + 1)
-  tamed = changes.map(change => F64(change.clamp(-limit, limit)))
+  count = max(picked.size - lag, 0)
+  before = picked.values[..count]
+  after = picked.values[lag..lag + count]
 
-  var shape = Shape { changes: [0; max_points], size: u16(changes.size), inverse_length: 0.0 }
-  var squares = 0.0
-  for change in tamed { squares += change * change }
-  if squares == 0.0 { return shape }
+  // The distance between any two i32s fits in a u32.
+  var sizes = [u32(0); max_points]
+  for i, x in before { sizes[i] = u32.wrap(max(x, after[i]) -% min(x, after[i])) }
+  largest = tame(edit sizes, count, tolerance)
 
-  scale = shape_length / squares.sqrt()
-  for i, change in tamed {
-    shape.changes[i] = i16((change * scale).round().to_int() else panic("a change is finite"))
+  var shape = Shape { ..Shape.flat(), size: u16(count) }
+  if largest == 0 { return shape }
+
+  scale = shape_length / sum_of_squares(sizes, largest).sqrt()
+  for i, x in before {
+    size = i32((F64(sizes[i]) * scale).round().to_int_clamped(0, i32.max_value()))
+    shape.changes[i] = i16.wrap(if after[i] < x { -size } else { size })
   }
 
   shape.inverse_length = 1.0 / F32(dot(shape, shape)).sqrt()
@@ -51,13 +57,44 @@ pub fn Shape.of(picked: Points, tolerance: u32) -> Shape {
 
 pub fn Shape.is_flat(self) -> Bool { @inverse_length == 0.0 }
 
-// Changes are cut down to this size, so that one glitch or jump can't outweigh all the others.
-fn glitch_limit(changes: [Int]) -> Int {
-  if changes.is_empty() { return 0 }
+// Cuts changes down to twice the size that seven in eight of them are within, so that one glitch or
+// jump can't outweigh all the others. Sizes past the count are 0. Returns the largest that's left.
+inline fn tame(edit sizes: [u32; max_points], count: Size, tolerance: u32) -> u32 {
+  var largest = u32(0)
+  for size in sizes { largest = max(largest, size) }
+  if largest <= tolerance { return largest }
 
-  var sizes = changes.map(change => change.abs())
-  numbers.sort_ints(edit sizes)
-  2 * sizes[sizes.size * 7 / 8]
+  // The search is for the lowest size that only the top eighth are above. It's often at least half
+  // of the largest, and then its value doesn't matter.
+  allowed = count - 1 - count * 7 / 8
+  var low = u32(0), high = (largest - 1) / 2
+  if count_above(sizes, high) > allowed { return largest }
+  while low < high {
+    middle = (low + high) / 2
+    if count_above(sizes, middle) > allowed { low = middle + 1 } else { high = middle }
+  }
+
+  limit = max(2 * low, tolerance + 1)
+  for edit size in sizes { size = min(size, limit) }
+  limit
+}
+
+inline fn count_above(sizes: [u32; max_points], bound: u32) -> Int {
+  var count = u32(0)
+  for size in sizes { count = count +% u32(Int(size > bound)) }
+  count
+}
+
+inline fn sum_of_squares(sizes: [u32], largest: u32) -> F64 {
+  if largest <= exact_change {
+    var total = u64(0)
+    for size in sizes { total = total +% u64(size) * u64(size) }
+    return F64(total)
+  }
+
+  var total = 0.0
+  for size in sizes { total += F64(size) * F64(size) }
+  total
 }
 
 // Returns the part of one shape that the other can't explain, which is one less the square of their

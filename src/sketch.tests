@@ -1,3 +1,6 @@
+import /tests/plain/shapes as plain
+import /tests/samples
+
 fn wave(size: Size, period: F64) -> List<i32> {
   List.filled_by(
     size,
@@ -49,5 +52,22 @@ test "a batch gives the same mismatches as one pair at a time" (readings: List<i
       expected = if lane < members.size { shape.mismatch(shapes[lane]) } else { 1.0 }
       expect to_mismatch(correlation) == expected
     }
+  }
+}
+
+fn expect_plain_shape(readings: [i32], tolerance: u32) {
+  (found, expected) =
+    (Shape.of(Points.of(readings), tolerance), plain.shape_of(readings, tolerance))
+  expect found.changes[..found.size].map(change => i32(change)) == expected.changes
+  expect found.inverse_length == expected.inverse_length
+}
+
+test "any readings get the plain version's shape" (readings: List<i32>, tolerance: u32) {
+  expect_plain_shape(readings, tolerance)
+}
+
+test "likely readings get the plain version's shape" (seed: u32) {
+  for each in samples.any_window(seed, 12, 400) {
+    expect_plain_shape(each.readings, each.tolerance)
   }
 }
