@@ -7,17 +7,16 @@
 
 import parallel
 
-import ./fit
 import ./lanes { width }
 import ./measure
-import ./narrow { Source }
 import ./plan { Plan, Slot }
-import ./points { Points, Sampler }
+import ./points { Sampler }
 import ./queue { Queue }
-import ./record { Link }
+import ./record
 import ./seekers { Change, Seekers }
 import ./series { Series }
 import ./sketch { Shape }
+import ./trial { Attempt, Trial }
 
 // About what a follower with no corrections takes. A sensor that's this small has nothing to gain.
 const plain_follower_size = 8
@@ -129,35 +128,26 @@ fn Search.cost_to_lead(self, sensor: Size) -> F32 {
 
 fn Search.size_of(self, sensor: Size) -> Size { @plan.slots[sensor].size() }
 
-// A seeker, encoded as the follower of the leader that's on trial.
-data Attempt { sensor: Size, mismatch: F32, bytes: List<u8>? }
-
 // Returns what the trial changed for the seekers.
 fn Search.try_leader(edit self, leader: Size, seekers: Seekers) -> List<Change> {
-  on_trial = @leader(leader)
-  attempts = parallel.map(seekers.likely_followers(leader), ((sensor, mismatch)) => {
-    Attempt { sensor, mismatch, bytes: @as_follower(sensor, on_trial) }
-  })
+  attempts = seekers.likely_followers(leader)
+    .map(((sensor, mismatch)) => { Attempt { sensor, mismatch, size: @size_of(sensor) } })
 
-  savings = attempts.sum(attempt => {
-    bytes = attempt.bytes else return 0
-    max(@size_of(attempt.sensor) - bytes.size, 0)
-  })
+  (exact, offers) = Trial(@sensors, @sampler, leader).run(attempts)
+  savings = offers.sum(offer => @size_of(offer.sensor) - offer.bytes.size)
 
   var changes = List<Change>()
-  exact = record.alone(@sensors[leader].readings, 0).bytes()
-  is_chosen = savings > max(exact.size - @size_of(leader), 0)
-  if is_chosen {
+  if savings > max(exact.size - @size_of(leader), 0) {
     @plan.promote(leader, exact)
     changes.push(Change { sensor: leader, bar: 0.0, stake: 0 })
+    for offer in take offers { _ = @plan.offer(offer.sensor, leader, take offer.bytes) }
   }
 
-  for attempt in take attempts {
-    (sensor, mismatch) = (attempt.sensor, attempt.mismatch)
-    has_moved =
-      is_chosen and take attempt.bytes is some(bytes) and @plan.offer(sensor, leader, bytes)
+  for attempt in attempts {
+    Attempt { sensor, mismatch, size } = attempt
 
     // After a failure, the bar only goes partway, as the fault may have been this leader's.
+    has_moved = @size_of(sensor) < size
     bar = bar_decay * if has_moved { mismatch } else { (seekers.bar(sensor) * mismatch).sqrt() }
     changes.push(Change { sensor, bar, stake: stake_in(@plan.slots[sensor]) })
   }
@@ -174,38 +164,26 @@ fn Search.place_loners(edit self) {
     if slot.form is :alone and stake_in(slot) > 0 { loners.push(sensor) }
   }
 
-  shapes = leaders.map(leader => @shapes[leader])
   offers = parallel.map(loners, sensor => {
-    closest(@shapes[sensor], shapes)
-      .filter_map(i => { (leaders[i], try @as_follower(sensor, @leader(leaders[i]))) })
+    @closest(sensor, leaders).filter_map(((leader, mismatch)) => {
+      attempt = Attempt { sensor, mismatch, size: @size_of(sensor) }
+      (leader, try Trial(@sensors, @sampler, leader).offer(attempt))
+    })
   })
 
-  for i, sensor in loners {
-    for (leader, bytes) in offers[i] { _ = @plan.offer(sensor, leader, bytes) }
+  for (leader, offer) in offers.flatten() { _ = @plan.offer(offer.sensor, leader, offer.bytes) }
+}
+
+// Returns the few leaders that match a sensor best, with their mismatches.
+fn Search.closest(self, sensor: Size, leaders: [Size]) -> List<(Size, F32)> {
+  var found = List<(Size, F32)>()
+  for leader in leaders {
+    mismatch = @shapes[sensor].mismatch(@shapes[leader])
+    found.insert(found.count(each => each.1 <= mismatch), (leader, mismatch))
+    found.truncate(last_chances)
   }
-}
 
-// Returns the positions of the few others that match a shape best.
-fn closest(shape: Shape, others: [Shape]) -> List<Size> {
-  mismatches = others.map(other => shape.mismatch(other))
-  var positions = List<Size>.filled_by(others.size, i => i)
-  positions.sort_by(i => mismatches[i])
-  positions.truncate(last_chances)
-  positions
-}
-
-// A sensor that others are being fitted to.
-data Leader { sensor: Size, source: Source, points: Points }
-
-fn Search.leader(self, sensor: Size) -> Leader {
-  readings = @sensors[sensor].readings
-  Leader { sensor, source: Source(readings), points: @sampler.points(readings) }
-}
-
-fn Search.as_follower(self, sensor: Size, leader: Leader) -> List<u8>? {
-  Series { tolerance, readings } = @sensors[sensor]
-  line = try fit.fit(leader.points, @sampler.points(readings), tolerance)
-  record.following(readings, tolerance, Link { leader: leader.sensor, line }, leader.source).bytes()
+  found
 }
 
 fn stake_in(slot: Slot) -> Size {

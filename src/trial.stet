@@ -1,0 +1,119 @@
+// Encodes sensors as the followers of one leader, to see which of them would shrink.
+
+import parallel
+
+import ./fit
+import ./lanes { width }
+import ./measure
+import ./narrow { NarrowLine, Source }
+import ./points { Points, Sampler }
+import ./record { Link }
+import ./series { Series }
+
+// A sensor whose mismatch is over this will probably need too many corrections. So its record is
+// measured first, and only made if it's small enough.
+const long_shot: F32 = 0.3
+
+// How many of the other sensors one core encodes at a time.
+const attempts_per_job = 4
+
+// How many readings fill a line of the processor's cache.
+const cache_line = 16
+
+pub type Trial {
+  sensors: [Series],
+  sampler: read Sampler,
+  leader: Size,
+  source: Source,
+  points: Points,
+}
+
+// A sensor to be tried, with its mismatch and the bytes that it takes now.
+pub data Attempt { sensor: Size, mismatch: F32, size: Size }
+
+// A sensor's record as a follower, which is smaller than the one that it has.
+pub data Offer { sensor: Size, bytes: List<u8> }
+
+pub fn Trial.new(sensors: [Series], sampler: read Sampler, leader: Size) -> Trial {
+  readings = sensors[leader].readings
+  Trial { sensors, sampler, leader, source: Source(readings), points: sampler.points(readings) }
+}
+
+// Returns the leader's exact record, and an offer for each sensor that would shrink, in order.
+pub fn Trial.run(self, attempts: [Attempt]) -> (List<u8>, List<Offer>) {
+  long_shots = attempts.filter(attempt => attempt.mismatch > long_shot)
+  others = attempts.filter(attempt => attempt.mismatch <= long_shot)
+
+  // The longest jobs come first, so that the cores finish together.
+  var jobs: List<Job> = [:exact]
+  for some_attempts in long_shots.chunks(width) { jobs.push(:measure(some_attempts)) }
+  for some_attempts in others.chunks(attempts_per_job) { jobs.push(:encode(some_attempts)) }
+
+  var offers = List<Offer>()
+  for found in take parallel.map(jobs, job => @work(job)) { offers.append(found) }
+  exact = offers.swap_remove(0)
+  offers.sort_by(offer => offer.sensor)
+  (take exact.bytes, offers)
+}
+
+type Job = exact | measure([Attempt]) | encode([Attempt])
+
+fn Trial.work(self, job: Job) -> List<Offer> {
+  match job {
+    :exact => [Offer { sensor: @leader, bytes: record.alone(@source.readings, 0).bytes() }]
+    :measure(attempts) => @measured_offers(attempts)
+    :encode(attempts) => {
+      var offers = List<Offer>()
+      for attempt in attempts {
+        if @offer(attempt) is some(offer) { offers.push(offer) }
+      }
+
+      offers
+    }
+  }
+}
+
+pub fn Trial.offer(self, attempt: Attempt) -> Offer? {
+  @offer_with(attempt, try @link(attempt.sensor))
+}
+
+fn Trial.link(self, sensor: Size) -> Link? {
+  Series { tolerance, readings } = @sensors[sensor]
+  for at in 0..readings.size by cache_line { readings.prefetch(at) }
+  Link { leader: @leader, line: try fit.fit(@points, @sampler.points(readings), tolerance) }
+}
+
+fn Trial.offer_with(self, attempt: Attempt, link: Link) -> Offer? {
+  Series { tolerance, readings } = @sensors[attempt.sensor]
+  bytes = record.following(readings, tolerance, link, @source).bytes()
+  if bytes.size < attempt.size { Offer { sensor: attempt.sensor, bytes } } else { none }
+}
+
+fn Trial.measured_offers(self, attempts: [Attempt]) -> List<Offer> {
+  var offers = List<Offer>(), linked = List<(Attempt, Link)>(), residuals = List<List<i32>>()
+  for attempt in attempts {
+    link = @link(attempt.sensor) else continue
+    readings = @sensors[attempt.sensor].readings
+    if take NarrowLine.of(link.line, @source.range)?.residuals(@source.readings, readings)
+        is some(found) {
+      linked.push((attempt, link))
+      residuals.push(found)
+    } else if @offer_with(attempt, link) is some(offer) {
+      offers.push(offer)
+    }
+  }
+
+  if linked.is_empty() { return offers }
+
+  tolerances = linked.map(((attempt, _)) => @sensors[attempt.sensor].tolerance)
+  measures = measure.measure(residuals.map(each => each[..]), tolerances)
+  for i, (attempt, link) in linked {
+    if measures[i] is some(found) and record.size(tolerances[i], link, found) >= attempt.size {
+      continue
+    }
+
+    if @offer_with(attempt, link) is some(offer) { offers.push(offer) }
+  }
+
+  offers
+}
