@@ -91,17 +91,32 @@ pub fn Record.rebuild_alone(self, samples: Size) -> List<i32> {
   readings
 }
 
-pub simd fn Record.rebuild_from(self, leader: [i32]) -> List<i32> {
+pub simd fn Record.rebuild_from(self, leader: Source) -> List<i32> {
+  simd512.enable()
   link = @link else panic("only a follower is rebuilt from a leader")
-  var readings = leader.map(x => to_reading(link.line.predict(x)))
+  xs = leader.readings
+  if NarrowLine.of(link.line, leader.range) is some(fast) and @has_narrow_amounts() {
+    // A prediction and an amount are both under the limit, so their sum fits.
+    var readings = xs.map(x => fast.predict(x))
+    for run in @runs {
+      amount = i32.wrap(run.amount)
+      for edit reading in readings[run.start..run.end] { reading = reading +% amount }
+    }
+
+    return readings
+  }
+
+  var readings = xs.map(x => to_reading(link.line.predict(x)))
   for run in @runs {
     for at in run.start..run.end {
-      readings[at] = to_reading(link.line.predict(leader[at]) + run.amount)
+      readings[at] = to_reading(link.line.predict(xs[at]) + run.amount)
     }
   }
 
   readings
 }
+
+fn Record.has_narrow_amounts(self) -> Bool { @runs.all(run => run.amount.abs() < narrow.limit) }
 
 // An estimate can be past the end of a reading's range. The true reading isn't, so clamping only
 // brings the two closer.

@@ -43,7 +43,7 @@ test "a follower is only corrected where it breaks away" {
   link = Link { leader: 7, line: Line { scale: 32_768, offset: 10 } }
   stored = following([62, 108, 200, 251, 260], 3, link, Source(leader))
   expect stored.runs == [Run { start: 2, end: 4, amount: 40 }]
-  expect stored.rebuild_from(leader) == [60, 110, 200, 250, 260]
+  expect stored.rebuild_from(Source(leader)) == [60, 110, 200, 250, 260]
 }
 
 test "a follower reads back within its tolerance, whatever its line" (
@@ -57,7 +57,7 @@ test "a follower reads back within its tolerance, whatever its line" (
   stored = following(ys, tolerance, Link { leader, line: fitted }, Source(xs))
   expect read_back(stored.bytes(), ys.size) == stored
 
-  rebuilt = stored.rebuild_from(xs)
+  rebuilt = stored.rebuild_from(Source(xs))
   for at, y in ys { expect (Int(rebuilt[at]) - y).abs() <= tolerance }
 }
 
@@ -71,14 +71,20 @@ test "the floor is close for a noisy sensor" {
   expect exact_size_floor(readings) * 4 > alone(readings, 0).bytes().size * 3
 }
 
-test "a record has the plain version's bytes" (seed: u32, scale: i32, shift: u8, offset: i16) {
+test "a record has the plain version's bytes and readings" (
+  seed: u32,
+  scale: i32,
+  shift: u8,
+  offset: i16,
+) {
   window = samples.any_window(seed, 6, 300)
   link = Link { leader: 0, line: Line { scale: 65_536 + (scale >> (1 + shift % 31)), offset } }
   for each in window {
     Series { tolerance, readings } = each
     leader = window[0].readings
     expect alone(readings, tolerance).bytes() == records.alone(readings, tolerance)
-    expect following(readings, tolerance, link, Source(leader)).bytes()
-      == records.following(readings, tolerance, link, leader)
+    stored = following(readings, tolerance, link, Source(leader))
+    expect stored.bytes() == records.following(readings, tolerance, link, leader)
+    expect stored.rebuild_from(Source(leader)) == records.rebuilt(link, stored.runs, leader)
   }
 }

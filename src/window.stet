@@ -11,6 +11,7 @@ import parallel
 import cursor/low_bits
 
 import ./codes
+import ./narrow { Source }
 import ./record { Record }
 import ./runs { Run }
 
@@ -95,24 +96,31 @@ pub fn Window.readings(self, sensor: Int) -> List<i32> {
 
   stored = @records[sensor]
   link = stored.link else return stored.rebuild_alone(@samples)
-  stored.rebuild_from(@records[link.leader].rebuild_alone(@samples))
+  stored.rebuild_from(Source(@records[link.leader].rebuild_alone(@samples)))
 }
 
 // Returns every sensor's readings. It's faster than asking for each, as a leader is rebuilt once.
 pub fn Window.all_readings(self) -> List<List<i32>> {
-  var all = parallel.map(@records, stored => {
-    if stored.link is none { stored.rebuild_alone(@samples) } else { [] }
+  rebuilder = Rebuilder(self)
+  parallel.filled_by(@records.size, sensor => rebuilder.readings(sensor))
+}
+
+// Holds a window's leaders, to rebuild many sensors from.
+pub type Rebuilder { window: read Window, leaders: List<Source?> }
+
+pub fn Rebuilder.new(window: read Window) -> Rebuilder {
+  leaders = parallel.filled_by(window.records.size, sensor => {
+    if not window.is_leader[sensor] { return none }
+    some(Source(window.records[sensor].rebuild_alone(window.samples)))
   })
 
-  var followers = parallel.map(@records, stored => {
-    if stored.link is some(link) { stored.rebuild_from(all[link.leader]) } else { [] }
-  })
+  Rebuilder { window, leaders }
+}
 
-  for sensor, stored in @records {
-    if stored.link is not none { swap(edit all[sensor], edit followers[sensor]) }
-  }
-
-  all
+pub fn Rebuilder.readings(self, sensor: Size) -> List<i32> {
+  stored = @window.records[sensor]
+  link = stored.link else return stored.rebuild_alone(@window.samples)
+  stored.rebuild_from(@leaders[link.leader] else panic("every follower's leader was rebuilt"))
 }
 
 // Joins the bytes of each sensor's record into a window.

@@ -1,7 +1,6 @@
 import codec
 
 import ./line { Line }
-import ./narrow { Source }
 
 fn follower_of(leader: Size) -> List<u8> {
   link = record.Link { leader, line: Line { scale: 131_072, offset: 100 } }

@@ -38,6 +38,15 @@ pub fn following(readings: [i32], tolerance: u32, link: Link, leader: [i32]) -> 
   bytes_of(tolerance, link, cover(residuals, tolerance))
 }
 
+pub fn rebuilt(link: Link, corrections: [Run], leader: [i32]) -> List<i32> {
+  var estimates = leader.map(x => fit.predict(link.line, x))
+  for run in corrections {
+    for edit estimate in estimates[run.start..run.end] { estimate += run.amount }
+  }
+
+  estimates.map(estimate => i32(estimate.clamp(i32.min_value(), i32.max_value())))
+}
+
 pub fn exact_size_floor(readings: [i32]) -> Size {
   var bits = 0
   for at in 1..readings.size {
