@@ -1,0 +1,132 @@
+// The watch, with every sensor rebuilt, and every tie checked at every reading.
+
+import racksensors { Breakaway, Window }
+
+import /src/line { Line }
+
+import ./fit
+import ./shapes
+
+data Tie { companion: Size, line: Line, is_usual: Bool }
+data Parting { first_sample: Size, deviation: Int }
+data Check { tie: Tie, parting: Parting? }
+
+pub type PlainWatch {
+  racks: List<Int>,
+  margin: u32,
+  min_readings: Int,
+  ties: List<List<Tie>>,
+  is_astray: List<Bool>,
+  windows: Size = 0,
+}
+
+pub fn PlainWatch.new(racks: [Int], margin: u32, min_readings: Int) -> PlainWatch {
+  PlainWatch {
+    racks,
+    margin,
+    min_readings,
+    ties: racks.map(_ => List<Tie>()),
+    is_astray: racks.map(_ => false),
+  }
+}
+
+pub fn PlainWatch.observe(edit self, window: Window) -> List<Breakaway> {
+  if window.samples == 0 { return [] }
+
+  readings = List.filled_by(window.sensors(), sensor => window.readings(sensor))
+  checks = List.filled_by(@ties.size, sensor => @ties[sensor].map(tie => {
+    Check { tie, parting: @parting(tie.line, readings[sensor], readings[tie.companion], @margin) }
+  }))
+
+  var verdicts = checks.map(own => vote(own, @is_astray))
+  for _ in 0..8 {
+    is_suspect = List.filled_by(checks.size, i => @is_astray[i] or verdicts[i] is not none)
+    verdicts = checks.map(own => vote(own, is_suspect))
+  }
+
+  @is_astray = verdicts.map(each => each is not none)
+  breakaways = Set.of(@racks).keys().sorted().filter_map(rack => @breakaway(rack, verdicts))
+  listed = breakaways.map(each => each.rack)
+  heads = List.filled_by(window.sensors(), i => if window.role(i) is :follower(leader) {
+    leader
+  } else {
+    i
+  })
+
+  for sensor, own in checks {
+    @ties[sensor] = own.filter_map(check => @kept(sensor, check))
+    group = List<Size>.filled_by(heads.size, i => i).filter(i => heads[i] == heads[sensor])
+    if not listed.has(@racks[sensor]) { @recruit(sensor, group, readings, listed) }
+  }
+
+  @windows += 1
+  breakaways
+}
+
+pub fn PlainWatch.companions(self, rack: Int) -> List<Int> {
+  var found = Set<Int>()
+  for sensor, ties in @ties {
+    for tie in ties {
+      if @racks[sensor] == rack and tie.is_usual { found.add(@racks[tie.companion]) }
+    }
+  }
+
+  found.keys().sorted()
+}
+
+fn PlainWatch.parting(self, line: Line, own: [i32], other: [i32], margin: u32) -> Parting? {
+  residuals = List.filled_by(own.size, at => own[at] - fit.predict(line, other[at]))
+  if residuals.count(each => each.abs() > margin) < min(@min_readings, own.size) { return none }
+
+  first_sample = try residuals.find_where(each => each.abs() > margin)
+  Parting { first_sample, deviation: try residuals.min_by(each => -each.abs()) }
+}
+
+fn vote(checks: [Check], is_suspect: [Bool]) -> Parting? {
+  usual = checks.filter(check => check.tie.is_usual)
+  trusted = usual.filter(check => not is_suspect[check.tie.companion])
+  voters = if trusted.is_empty() { usual } else { trusted }
+  partings = voters.filter_map(check => check.parting)
+  if 2 * partings.size <= voters.size { return none }
+  partings.min_by(parting => parting.deviation.abs())
+}
+
+fn PlainWatch.breakaway(self, rack: Int, verdicts: [Parting?]) -> Breakaway? {
+  sensors = List<Size>
+    .filled_by(@racks.size, i => i)
+    .filter(i => @racks[i] == rack and verdicts[i] is not none)
+  partings = sensors.filter_map(sensor => verdicts[sensor])
+  first_sample = try partings.map(each => each.first_sample).min()
+  deviation = try partings.map(each => each.deviation).min_by(each => -each.abs())
+  Breakaway { rack, sensors, first_sample, deviation }
+}
+
+fn PlainWatch.kept(self, sensor: Size, check: Check) -> Tie? {
+  if @is_astray[sensor] {
+    return if check.tie.is_usual { check.tie } else { none }
+  }
+
+  if check.parting is none { return Tie { ..check.tie, is_usual: true } }
+  if check.tie.is_usual and not @is_astray[check.tie.companion] { check.tie } else { none }
+}
+
+fn PlainWatch.recruit(
+  edit self,
+  sensor: Size,
+  group: [Size],
+  readings: [List<i32>],
+  listed: [Int],
+) {
+  interviews = min(group.size, 16)
+  for i in 0..interviews {
+    other = group[(sensor + @windows + i * 23 % interviews * group.size / interviews) % group.size]
+    taken = @ties[sensor].map(tie => @racks[tie.companion]) + listed + [@racks[sensor]]
+    if @ties[sensor].size == 5 or taken.has(@racks[other]) { continue }
+
+    line = fit.fit(shapes.points(readings[other]), shapes.points(readings[sensor]), @margin / 2)
+      else continue
+    if @parting(line, readings[sensor], readings[other], @margin / 2) is none {
+      @ties[sensor].push(Tie { companion: other, line, is_usual: false })
+    }
+  }
+}
