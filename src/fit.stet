@@ -47,15 +47,10 @@ pub simd fn fit(xs: Points, ys: Points, tolerance: u32) -> Line? {
   best
 }
 
-// Returns the line in 32 bits, if no residual would wrap there.
-inline fn narrowed(line: Line, xs: Points, ys: Points) -> NarrowLine? {
-  if ys.range.is_narrow() { NarrowLine.of(line, xs.range) } else { none }
-}
-
 // Returns roughly the bits that a line's corrections would need.
 simd fn loss(line: Line, xs: Points, ys: Points, tolerance: u32) -> Int {
   simd512.enable()
-  fast = narrowed(line, xs, ys) else return wide_loss(line, xs, ys, tolerance)
+  fast = NarrowLine.between(line, xs.range, ys.range) else return wide_loss(line, xs, ys, tolerance)
 
   // No distance is as wide as 32 bits, so a shift of 31 does for any wider tolerance.
   free_bits = min(tolerance.bit_width(), 31)
@@ -87,7 +82,7 @@ simd fn usual_sums(line: Line, xs: Points, ys: Points, tolerance: u32) -> Sums {
 
   // Any lower power would give the same band.
   var power = 1 << max(tolerance.bit_width() - 2, 0)
-  fast = narrowed(line, xs, ys) else {
+  fast = NarrowLine.between(line, xs.range, ys.range) else {
     found = distances(line, xs, ys)
     while 2 * found.count(each => each < power) < xs.size { power *= 2 }
     return wide_sums(xs, ys, 0, xs.size, at => found[at] <= max(2 * power, tolerance))

@@ -49,6 +49,11 @@ pub inline fn NarrowLine.of(line: Line, xs: Range) -> NarrowLine? {
   }
 }
 
+// The same, but also none if a residual of these ys could wrap.
+pub inline fn NarrowLine.between(line: Line, xs: Range, ys: Range) -> NarrowLine? {
+  if ys.is_narrow() { NarrowLine.of(line, xs) } else { none }
+}
+
 // The product and the bias may each have wrapped, but their true sum fits.
 pub inline fn NarrowLine.predict(self, x: i32) -> i32 { ((@scale *% x +% @bias) >> 16) +% @offset }
 

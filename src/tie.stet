@@ -1,8 +1,15 @@
 // What a sensor is expected to read, given a companion in another rack.
 
+import cpu/simd512
+
 import ./fit
-import ./line { Line }
+import ./line { Line, unit_scale }
+import ./narrow { NarrowLine, Source }
 import ./points { Points }
+import ./window { Outline }
+
+// Misses are counted in 32 bits, and tested against the limit, this many readings at a time.
+const block_size = 512
 
 // How far out of step two sensors may be. They part company in a window if at least min_readings of
 // their readings are off by more than the margin, or all of them are in a shorter window.
@@ -14,34 +21,78 @@ pub data Tie { companion: Size, line: Line, is_usual: Bool = false }
 // The first reading that's out of step, and the one that's furthest out, as reading less expected.
 pub data Parting { first_sample: Size, deviation: Int }
 
-// Returns a tie if one line keeps two sensors in step all through this window.
-pub fn learn(own: [i32], companion: Size, other: [i32], strictness: Strictness) -> Tie? {
-  require own.size == other.size
+// A sensor's readings, and the points that stand for them.
+pub data Sensor { source: read Source, points: read Points }
 
+// Returns a tie if one line keeps two sensors in step all through this window.
+pub fn learn(own: Sensor, companion: Size, other: Sensor, strictness: Strictness) -> Tie? {
   // Half the margin is kept for what this window doesn't show.
   strict = Strictness { ..strictness, margin: strictness.margin / 2 }
-  tie = Tie { companion, line: try fit.fit(Points.of(other), Points.of(own), strict.margin) }
+  tie = Tie { companion, line: try fit.fit(other.points, own.points, strict.margin) }
+  if tie.has_parted(own.source, other.source, strict) { none } else { tie }
+}
 
-  if tie.parting(own, other, strict) is none { tie } else { none }
+// Returns true if the outlines alone show that no reading is off by more than the margin.
+pub fn Tie.surely_holds(self, own: Outline, other: Outline, margin: u32) -> Bool {
+  if own.leader != other.leader { return false }
+
+  // Without rounding, a residual would be a straight line in the leader's reading and in each
+  // correction, so it would be largest at their ends. Each of the three lines rounds down by less
+  // than 1, and the companion's rounding is then scaled.
+  room = Int(margin) - (3 + Int(@line.scale).abs() / unit_scale)
+  for end in 0..2 {
+    for correction in [other.corrections.low, other.corrections.high] {
+      residual = @line.residual(other.ends[end] + correction, own.ends[end])
+      if residual + own.corrections.high > room or residual + own.corrections.low < -room {
+        return false
+      }
+    }
+  }
+
+  true
 }
 
 // Returns none if the two kept in step.
-pub simd fn Tie.parting(self, own: [i32], other: [i32], strictness: Strictness) -> Parting? {
-  require own.size == other.size
+pub simd fn Tie.parting(self, own: Source, other: Source, strictness: Strictness) -> Parting? {
+  simd512.enable()
+  if not @has_parted(own, other, strictness) { return none }
+
+  xs = other.readings
+  residuals = List.filled_by(xs.size, at => @line.residual(xs[at], own.readings[at]))
+  var furthest = 0
+  for residual in residuals { furthest = max(furthest, residual.abs()) }
+  Parting {
+    first_sample: try residuals.find_where(residual => residual.abs() > strictness.margin),
+    deviation: try residuals.first_where(residual => residual.abs() == furthest),
+  }
+}
+
+simd fn Tie.has_parted(self, own: Source, other: Source, strictness: Strictness) -> Bool {
+  require own.readings.size == other.readings.size
+
+  simd512.enable()
+  xs = other.readings[..]
+  ys = own.readings[..]
+  margin = strictness.margin
+  needed = min(strictness.min_readings, xs.size)
+  fast = NarrowLine.between(@line, other.range, own.range) else {
+    var misses = 0
+    for at, x in xs { misses += Int(@line.residual(x, ys[at]).abs() > margin) }
+    return misses > 0 and misses >= needed
+  }
 
   var misses = 0
-  for at, x in other {
-    misses += Int(@line.residual(x, own[at]).abs() > strictness.margin)
+  for first in 0..xs.size by block_size {
+    some_xs = xs[first..].first_items(block_size)
+    some_ys = ys[first..][..some_xs.size]
+    var count = u32(0)
+    for at, x in some_xs {
+      count = count +% u32(Int(narrow.size_of(fast.residual(x, some_ys[at])) > margin))
+    }
+
+    misses += count
+    if misses >= needed { return true }
   }
 
-  if misses == 0 or misses < min(strictness.min_readings, own.size) { return none }
-
-  var parting = Parting { first_sample: own.size, deviation: 0 }
-  for at, x in other {
-    residual = @line.residual(x, own[at])
-    if residual.abs() > strictness.margin { parting.first_sample = min(parting.first_sample, at) }
-    if residual.abs() > parting.deviation.abs() { parting.deviation = residual }
-  }
-
-  parting
+  false
 }

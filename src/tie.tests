@@ -1,21 +1,60 @@
+import ./record { Link }
+import ./window { Rebuilder }
+
 const strictness = Strictness { margin: 10, min_readings: 2 }
 const other = [i32(100), 300, 200, 500, 400, 600]
 const doubled = Tie { companion: 7, line: Line { scale: 131_072, offset: 0 } }
 
+fn learned(own: [i32], from: [i32]) -> Tie? {
+  sources = [Source(own), Source(from)]
+  points = [Points.of(own), Points.of(from)]
+  first = Sensor { source: sources[0], points: points[0] }
+  learn(first, 7, Sensor { source: sources[1], points: points[1] }, strictness)
+}
+
+fn parted(own: [i32], from: [i32]) -> Parting? {
+  doubled.parting(Source(own), Source(from), strictness)
+}
+
 test "a tie is learned from a copy, and not from a stranger or a flat sensor" {
-  expect learn([200, 600, 400, 1000, 800, 1200], 7, other, strictness) == doubled
-  expect learn([900, 100, 500, 700, 0, 300], 7, other, strictness) is none
-  expect learn(other, 7, [5, 5, 5, 5, 5, 5], strictness) is none
+  expect learned([200, 600, 400, 1000, 800, 1200], other) == doubled
+  expect learned([900, 100, 500, 700, 0, 300], other) is none
+  expect learned(other, [5, 5, 5, 5, 5, 5]) is none
 }
 
 test "sensors part when enough readings are past the margin" {
-  expect doubled.parting([210, 590, 410, 990, 810, 1190], other, strictness) is none
-  expect doubled.parting([200, 600, 9000, 1000, 800, 1200], other, strictness) is none
-  expect doubled.parting([200, 610, 411, 1000, 770, 1200], other, strictness)
+  expect parted([210, 590, 410, 990, 810, 1190], other) is none
+  expect parted([200, 600, 9000, 1000, 800, 1200], other) is none
+  expect parted([200, 610, 411, 1000, 770, 1200], other)
     == Parting { first_sample: 2, deviation: -30 }
 }
 
 test "in a short window, all of the readings are enough" {
-  expect doubled.parting([250], [100], strictness) == Parting { first_sample: 0, deviation: 50 }
-  expect doubled.parting([], [], strictness) is none
+  expect parted([250], [100]) == Parting { first_sample: 0, deviation: 50 }
+  expect parted([], []) is none
+}
+
+test "outlines never vouch for a margin that a reading is past" (
+  readings: List<(i8, i8, i8)>,
+  scales: [i16; 3],
+  offset: i8,
+) {
+  lines = scales.map(scale => Line { scale: i32(scale) * 7, offset })
+  leader = Source(readings.map(each => i32(each.0)))
+  own = readings.map(each => i32(lines[0].predict(each.0) + each.1 / 100))
+  companion = readings.map(each => i32(lines[1].predict(each.0) + each.2 / 100))
+  bytes = window.write(readings.size, [
+    record.alone(leader.readings, 0).bytes(),
+    record.following(own, 0, Link { leader: 0, line: lines[0] }, leader).bytes(),
+    record.following(companion, 0, Link { leader: 0, line: lines[1] }, leader).bytes(),
+  ])
+
+  stored = window.read(bytes, 3 * readings.size)
+  rebuilder = Rebuilder(stored)
+  outlines = [1, 2].map(sensor => rebuilder.outline(sensor) else panic("it's a follower"))
+  tie = Tie { companion: 2, line: lines[2] }
+  furthest = List.filled_by(own.size, at => tie.line.residual(companion[at], own[at]).abs()).max()
+    else return
+  expect furthest == 0 or not tie.surely_holds(outlines[0], outlines[1], u32(furthest - 1))
+  expect tie.surely_holds(outlines[0], outlines[1], u32(furthest + 30))
 }

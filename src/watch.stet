@@ -4,8 +4,10 @@
 
 import parallel
 
+import ./points { Sampler }
+import ./shelf { Shelf, capacity }
 import ./tie { Parting, Strictness, Tie }
-import ./window { Window }
+import ./window { Outline, Rebuilder, Window }
 
 // Each is in a different rack, so that one or two failures can't outvote the rest.
 const max_companions = 5
@@ -66,24 +68,45 @@ pub fn Watch.observe(edit self, window: Window) -> List<Breakaway> fails WrongSe
   // An empty window mustn't count as keeping in step.
   if window.samples == 0 { return [] }
 
-  readings = window.all_readings()
-  checks = parallel.filled_by(@ties.size, sensor => {
-    @ties[sensor].map(tie => {
-      Check { tie, parting: tie.parting(readings[sensor], readings[tie.companion], @strictness) }
+  rebuilder = Rebuilder(window)
+  sampler = Sampler(window.samples)
+  outlines = parallel.filled_by(@ties.size, sensor => rebuilder.outline(sensor))
+  groups = groups_in(window)
+  jobs = jobs_for(groups)
+
+  var troubles = parallel
+    .map(jobs, job => {
+      var shelf = Shelf(rebuilder, sampler)
+      job.sensors.filter_map(sensor => @check(sensor, outlines, edit shelf))
+    })
+    .flatten()
+
+  troubles.sort_by_int(trouble => trouble.sensor)
+  verdicts = judge(troubles, @is_astray)
+  breakaways = by_rack(verdicts, @racks)
+  @is_astray.fill(false)
+  for (sensor, _) in verdicts { @is_astray[sensor] = true }
+
+  // A new tie becomes usual if it holds for a second window.
+  @ties.parallel_each((_, edit ties) => {
+    for edit tie in ties { tie.is_usual = true }
+  })
+
+  for trouble in troubles {
+    @ties[trouble.sensor] = ties_to_keep(trouble.checks, @is_astray[trouble.sensor], @is_astray)
+  }
+
+  listed = Set.of(breakaways.map(breakaway => breakaway.rack))
+  recruited = parallel.map(jobs, job => {
+    var shelf = Shelf(rebuilder, sampler)
+    job.sensors.filter_map(sensor => {
+      (sensor, try @recruit(sensor, job.group, listed, edit shelf))
     })
   })
 
-  verdicts = judge(checks, @is_astray)
-  breakaways = by_rack(verdicts, @racks)
-  @is_astray = verdicts.map(each => each is not none)
-
-  listed = Set.of(breakaways.map(breakaway => breakaway.rack))
-  groups = groups_in(window)
-  @ties = parallel.filled_by(checks.size, sensor => {
-    var ties = ties_to_keep(checks[sensor], @is_astray[sensor], @is_astray)
-    @recruit(sensor, edit ties, groups[group_of(window, sensor)], readings, listed)
-    ties
-  })
+  for found in take recruited {
+    for (sensor, ties) in take found { @ties[sensor] = ties }
+  }
 
   @windows += 1
   breakaways
@@ -112,19 +135,50 @@ pub fn Watch.forget(edit self, rack: Int) {
 // How a tie fared in this window.
 data Check { tie: Tie, parting: Parting? }
 
-// Failed racks could outvote a sound one, or vouch for each other. So the vote is held again
-// without the sensors that lost it, or that were astray in the last window, until it settles.
-fn judge(checks: [List<Check>], was_astray: [Bool]) -> List<Parting?> {
-  var verdicts = checks.map(own => vote(own, was_astray))
+// A sensor that parted from a companion. No other sensor can be astray, or lose a tie.
+data Trouble { sensor: Size, checks: List<Check> }
+
+// Returns none if all of a sensor's ties held.
+fn Watch.check(self, sensor: Size, outlines: [Outline?], edit shelf: Shelf) -> Trouble? {
+  ties = @ties[sensor]
+  var partings: [Parting?; max_companions] = [none; max_companions]
+  for i, tie in ties {
+    if outlines[sensor] is some(own)
+        and outlines[tie.companion] is some(other)
+        and tie.surely_holds(own, other, @strictness.margin) {
+      continue
+    }
+
+    shelf.load([sensor, tie.companion])
+    partings[i] = tie.parting(shelf.source(sensor), shelf.source(tie.companion), @strictness)
+  }
+
+  if partings.all(parting => parting is none) { return none }
+  Trouble {
+    sensor,
+    checks: List.filled_by(ties.size, i => Check { tie: ties[i], parting: partings[i] }),
+  }
+}
+
+// Returns the sensors that are astray. Failed racks could outvote a sound one, or vouch for each
+// other. So the vote is held again without the sensors that lost it, or that were astray in the
+// last window, until it settles.
+fn judge(troubles: [Trouble], was_astray: [Bool]) -> List<(Size, Parting)> {
+  var verdicts = losers(troubles, was_astray)
   for _ in 0..max_revotes {
-    is_suspect =
-      List.filled_by(checks.size, sensor => was_astray[sensor] or verdicts[sensor] is not none)
-    next = checks.map(own => vote(own, is_suspect))
+    var is_suspect = copy was_astray
+    for (sensor, _) in verdicts { is_suspect[sensor] = true }
+
+    next = losers(troubles, is_suspect)
     if next == verdicts { break }
     verdicts = next
   }
 
   verdicts
+}
+
+fn losers(troubles: [Trouble], is_suspect: [Bool]) -> List<(Size, Parting)> {
+  troubles.filter_map(trouble => { (trouble.sensor, try vote(trouble.checks, is_suspect)) })
 }
 
 // Suspects only vote if there's nobody else.
@@ -156,32 +210,41 @@ fn ties_to_keep(checks: [Check], is_own_fault: Bool, is_astray: [Bool]) -> List<
   })
 }
 
-// Adds new ties to members of a sensor's group. It looks at ones that are spread across the group,
-// and at different ones in each window. A listed rack gets no new ties in either direction, or its
-// fault would be learned as usual.
+// Returns a sensor's ties with new ones added, or none if it can't have more. It looks at members
+// that are spread across its group, and at different ones in each window. A listed rack gets no new
+// ties in either direction, or its fault would be learned as usual.
 fn Watch.recruit(
   self,
   sensor: Size,
-  edit ties: List<Tie>,
   group: [Size],
-  readings: [List<i32>],
   listed: Set<Int>,
-) {
-  if listed.has(@racks[sensor]) { return }
+  edit shelf: Shelf,
+) -> List<Tie>? {
+  if @ties[sensor].size == max_companions or group.size == 1 or listed.has(@racks[sensor]) {
+    return none
+  }
+
+  var ties = List<Tie>()
+  ties.reserve_exact(max_companions)
+  ties.extend(@ties[sensor])
 
   interviews = min(group.size, max_interviews)
   for i in 0..interviews {
-    if ties.size == max_companions { return }
+    if ties.size == max_companions { break }
 
     place = i * interview_stride % interviews
     other = group[(sensor + @windows + place * group.size / interviews) % group.size]
     rack = @racks[other]
     is_known = rack == @racks[sensor] or ties.any(tie => @racks[tie.companion] == rack)
     if is_known or listed.has(rack) { continue }
-    if tie.learn(readings[sensor], other, readings[other], @strictness) is some(new) {
+
+    shelf.load_points([sensor, other])
+    if tie.learn(shelf.sensor(sensor), other, shelf.sensor(other), @strictness) is some(new) {
       ties.push(new)
     }
   }
+
+  ties
 }
 
 // A group is a leader and its followers, and is known by that leader.
@@ -195,10 +258,23 @@ fn groups_in(window: Window) -> List<List<Size>> {
   groups
 }
 
-fn by_rack(verdicts: [Parting?], racks: [Int]) -> List<Breakaway> {
+// Some of a group, for one core to work on. A sensor's companions are mostly in its own group, so
+// each is only rebuilt about once.
+data Job { sensors: [Size], group: [Size] }
+
+fn jobs_for(groups: [List<Size>]) -> List<Job> {
+  var jobs = List<Job>()
+  for group in groups {
+    for sensors in group.chunks(capacity) { jobs.push(Job { sensors, group }) }
+  }
+
+  jobs
+}
+
+fn by_rack(verdicts: [(Size, Parting)], racks: [Int]) -> List<Breakaway> {
   var found = Map<Int, Breakaway>()
-  for sensor, each in verdicts {
-    Parting { first_sample, deviation } = each else continue
+  for (sensor, parting) in verdicts {
+    Parting { first_sample, deviation } = parting
     rack = racks[sensor]
     edit breakaway =
       found.get_or_insert(rack, Breakaway { rack, sensors: [], first_sample, deviation })

@@ -11,8 +11,9 @@ import parallel
 import cursor/low_bits
 
 import ./codes
-import ./narrow { Source }
-import ./record { Record }
+import ./line { Line, unit_scale }
+import ./narrow { NarrowLine, Range, Source }
+import ./record { Link, Record }
 import ./runs { Run }
 
 const magic = "RSL"
@@ -121,6 +122,31 @@ pub fn Rebuilder.readings(self, sensor: Size) -> List<i32> {
   stored = @window.records[sensor]
   link = stored.link else return stored.rebuild_alone(@window.samples)
   stored.rebuild_from(@leaders[link.leader] else panic("every follower's leader was rebuilt"))
+}
+
+// What a leader or a follower reads, in brief. `ends` is what its line gives at the leader's lowest
+// and highest readings, and `corrections` includes 0.
+pub data Outline { leader: Size, ends: [i32; 2], corrections: Range }
+
+// Returns none for a sensor that's alone, or whose numbers are so large that they might be clamped.
+pub fn Rebuilder.outline(self, sensor: Size) -> Outline? {
+  link = @window.records[sensor].link
+    else Link { leader: sensor, line: Line { scale: unit_scale, offset: 0 } }
+  range = try @leaders[link.leader]?.range
+  fast = try NarrowLine.of(link.line, range)
+
+  var low = 0, high = 0
+  for run in @window.corrections(sensor) {
+    (low, high) = (min(low, run.amount), max(high, run.amount))
+  }
+
+  if max(-low, high) >= narrow.limit { return none }
+
+  Outline {
+    leader: link.leader,
+    ends: [fast.predict(range.low), fast.predict(range.high)],
+    corrections: Range { low: i32(low), high: i32(high) },
+  }
 }
 
 // Joins the bytes of each sensor's record into a window.

@@ -1,7 +1,5 @@
 import codec
 
-import ./line { Line }
-
 fn follower_of(leader: Size) -> List<u8> {
   link = record.Link { leader, line: Line { scale: 131_072, offset: 100 } }
   record.following([110, 90, 150], 1, link, Source([5, -5, 5])).bytes()
