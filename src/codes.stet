@@ -51,6 +51,44 @@ pub inline fn get(edit reader: Reader, order: Order) -> Code? {
   Code.of(if extra == 0 { low } else { low | (1 << width) })
 }
 
+// A reader's `peek` has at least this many of its next bits.
+const peeked_bits = 57
+
+// Reads three codes, or just the last two if the first has no order, and is then 0. They nearly
+// always fit in one word, which is loaded once and taken apart with no branches.
+pub inline fn get_three(
+  edit reader: Reader,
+  first: Order?,
+  second: Order,
+  third: Order,
+) -> (Code, Code, Code)? {
+  var word = reader.peek(), used = 0
+  a = if first is some(order) { take_code(edit word, edit used, order) } else { 0 }
+  b = take_code(edit word, edit used, second)
+  c = take_code(edit word, edit used, third)
+  if used <= peeked_bits {
+    reader.skip(used) catch _ { return none }
+    return (a, b, c)
+  }
+
+  wide = if first is some(order) { try get(edit reader, order) } else { 0 }
+  (wide, try get(edit reader, second), try get(edit reader, third))
+}
+
+// Takes a code off the bottom of a word, and counts its bits. The code means nothing if it ran past
+// the word's end, which the count then shows.
+inline fn take_code(edit word: u64, edit used: Int, order: Order) -> Code {
+  require 0 <= used <= 1000
+
+  extra = word.trailing_zeros()
+  width = order + max(extra - 1, 0)
+  top = u64(1) << (width & 63)
+  code = ((word >> ((extra + 1) & 63)) & (top - 1)) | (top * u64(Int(extra > 0)))
+  word = word >> ((extra + 1 + width) & 63)
+  used += extra + 1 + width
+  Int(code & ((1 << max_width) - 1))
+}
+
 // Gives 0, -1, 1, -2, 2… the codes 0, 1, 2, 3, 4…
 pub fn from_signed(number: Signed) -> Code {
   claim to_signed(result) == number

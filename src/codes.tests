@@ -38,6 +38,32 @@ test "codes follow each other with no padding" (fields: List<(Code, Order)>) {
   expect reader.remaining() < 8
 }
 
+test "three codes read back at once, whether or not they fit in a word" (
+  fields: [(Code, u8, u8); 3],
+  has_first: Bool,
+  skipped: u8,
+) {
+  numbers = fields.map(((code, shift, _)) => code >> (shift % 57))
+  orders = fields.map(((_, _, order)) => Order(order % 57 / (1 + order / 57)))
+  var writer = Writer.new()
+  writer.put(0, skipped % 8)
+  for i in Int(not has_first)..3 { put(edit writer, numbers[i], orders[i]) }
+
+  bytes = writer.finish()
+  first: Order? = if has_first { orders[0] } else { none }
+  for size in 1..=bytes.size {
+    var reader = low_bits.reader(bytes[..size])
+    reader.skip(skipped % 8)
+    found = get_three(edit reader, first, orders[1], orders[2])
+    expect found
+      == if size < bytes.size {
+        none
+      } else {
+        some((numbers[0] * Int(has_first), numbers[1], numbers[2]))
+      }
+  }
+}
+
 test "a code that's cut short or too wide is refused" {
   expect read_back([], 0) is none
   expect read_back([0b1], 8) is none

@@ -223,20 +223,22 @@ fn get_runs(edit reader: Reader, step: Step, samples: Size) -> List<Run>? {
   var list = List<Run>()
   if count == 0 { return list }
 
-  has_gaps = try get_flag(edit reader)
-  gap_order = if has_gaps { try get_order(edit reader) } else { 0 }
+  // Each run takes at least a sample and two bits.
+  if count > min(samples, reader.remaining() / 2) { return none }
+  list.reserve_exact(count)
+
+  gap_order: Order? = if try get_flag(edit reader) { try get_order(edit reader) } else { none }
   length_order = try get_order(edit reader)
   change_order = try get_order(edit reader)
 
   var end: Size = 0, amount: Amount = 0
   for _ in 0..count {
-    gap = if has_gaps { try codes.get(edit reader, gap_order) } else { 0 }
-    length = 1 + try codes.get(edit reader, length_order)
-    change = codes.to_signed(try codes.get(edit reader, change_order))
+    (gap, last, change) = try codes.get_three(edit reader, gap_order, length_order, change_order)
+    length = last + 1
     if end + gap + length > samples { return none }
 
-    if gap > 0 { amount = 0 }
-    amount = try Amount.of(try amount.checked_add(try change.checked_mul(step)))
+    from = amount * Int(gap == 0)
+    amount = try Amount.of(try from.checked_add(try codes.to_signed(change).checked_mul(step)))
     list.push(Run { start: end + gap, end: end + gap + length, amount })
     end += gap + length
   }

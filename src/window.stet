@@ -13,6 +13,7 @@ import cursor/low_bits
 import ./codes
 import ./line { Line, unit_scale }
 import ./narrow { NarrowLine, Range, Source }
+import ./pieces
 import ./record { Link, Record }
 import ./runs { Run }
 
@@ -165,20 +166,20 @@ pub fn read(bytes: [u8], max_readings: Size) -> Window fails Damaged {
   claim never panics
   claim if succeeds { result.sensors() * result.samples <= max_readings }
 
-  var reader = low_bits.reader(checked_contents(bytes))
+  contents = checked_contents(bytes)
+  var reader = low_bits.reader(contents)
   sensors = codes.get(edit reader, size_order) else fail :malformed
   samples = codes.get(edit reader, size_order) else fail :malformed
   _ = reader.align()
   if i128(sensors) * samples > max_readings { fail :too_many_readings(max_readings) }
 
-  var records = List<Record>(), sizes = List<Size>()
-  for _ in 0..sensors {
-    start = reader.position
-    records.push(record.read(edit reader, samples) else fail :malformed)
-    sizes.push((reader.position - start) / 8)
-  }
+  found = pieces.read_all(contents[reader.position / 8..], samples) else fail :malformed
+  if found.size != sensors { fail :malformed }
 
-  if reader.remaining() > 0 { fail :malformed }
+  sizes = found.map(each => Size(each.end - each.start))
+  var records = List<Record>()
+  records.reserve_exact(sensors)
+  for each in take found { records.push(take each.record) }
 
   var is_leader = List.filled(records.size, false)
   for each in records {
