@@ -7,7 +7,6 @@
 
 import parallel
 
-import ./lanes { width }
 import ./measure
 import ./plan { Plan, Slot }
 import ./points { Sampler }
@@ -59,13 +58,13 @@ fn choose(sensors: [Series]) -> Plan {
   sampler = Sampler(sensors.first()?.readings.size else 0)
   var profiles = List.filled(sensors.size, Profile { alone_size: 0, exact_size_floor: 0 })
   var shapes = List.filled(sensors.size, Shape.flat())
-  parallel.each_index(sensors.size.ceil_div(width), k => {
-    some_sensors = sensors.chunk_up_to(k, width)
+  parallel.each_index(sensors.size.ceil_div(measure.batch_size), k => {
+    some_sensors = sensors.chunk_up_to(k, measure.batch_size)
     describe(
       some_sensors,
       sampler,
-      edit profiles.chunk_up_to(k, width),
-      edit shapes.chunk_up_to(k, width),
+      edit profiles.chunk_up_to(k, measure.batch_size),
+      edit shapes.chunk_up_to(k, measure.batch_size),
     )
   })
 

@@ -15,53 +15,52 @@ fn checked_count(series: [[i32]], tolerances: [u32]) -> Size {
 }
 
 test "a measure gives a record's exact size" (seed: u32) {
-  window = samples.any_window(seed, 16, 400)
+  window = samples.any_window(seed, batch_size, 400)
   if window.is_empty() { return }
   _ = checked_count(window.map(each => each.readings[..]), window.map(each => each.tolerance))
 }
 
-test "levels are exact on either side of a step, to the ends of the range" (
-  tolerance: u32,
-  shift: u8,
-) {
-  step = Int(tolerance >> (13 + shift % 19)) + 1
-  top = Int(limit - 1).round_down(step)
-  edges = [
-    -limit,
-    -top - 1,
-    -top,
-    -top + 1,
-    -step,
-    -1,
-    0,
-    1,
-    step,
-    top - 1,
-    top,
-    top + 1,
-    limit - 1,
-  ]
-  series = List.filled_by(width, lane => {
-    List.filled_by(
-      60,
-      at => i32(edges[(at * at / 7 + at * lane / 4) % edges.size].clamp(-limit, limit - 1)),
-    )
-  })
-
-  expect checked_count(series.map(each => each[..]), List.filled(width, u32(step - 1))) == width
+test "every value in a lane gets its exact level" (tolerance: u16) {
+  step = tolerance % (max_tolerance + 1) + 1
+  grids = Grids([[i32(0)][..]], [u32(step - 1)])
+  for start in 0..span by step {
+    for value in [start, min(start + step, span) - 1] {
+      expect grids.level(0, u16(value)) == start / step
+    }
+  }
 }
 
-test "a series that's out of range doesn't spoil the others" {
+test "a series can swing across a whole lane, near zero or far from it" (
+  tolerance: u16,
+  shift: u8,
+) {
+  step = Int((tolerance % (max_tolerance + 1)) >> (shift % 13)) + 1
+  series = List.filled_by(batch_size, lane => {
+    first = (lane % 3 - 1) * 100 * (step - 1)
+    low = (first - span / 2).round_down(step)
+    edges = [first, low, low + 1, first - step, first + 1, first + step, low + span - step]
+    List.filled_by(60, at => i32(edges[(at * at / 7 + at * lane / 4) % edges.size]))
+  })
+
+  tolerances = List.filled(batch_size, u32(step - 1))
+  expect checked_count(series.map(each => each[..]), tolerances) == batch_size
+}
+
+test "a series that doesn't fit in a lane doesn't spoil the others" {
   steady = List.filled_by(40, at => i32(at * at))
+  far = List.filled(40, each(i32(20_000), -20_000, i32.min_value()))
   var wild = copy steady
-  wild[39] = each(i32(limit), -limit - 1, i32.min_value(), i32.max_value())
-  expect checked_count([steady[..], wild[..], steady[..], steady[..]], [3, 3, u32(limit), 0]) == 2
+  wild[39] = each(i32(span / 2), -span / 2 - 1, 0x1_0000, i32.min_value(), i32.max_value())
+  series = [steady[..], wild[..], steady[..], steady[..], far[..]]
+  expect checked_count(series, [3, 3, max_tolerance + 1, 0, 0]) == 2
 }
 
 test "the longest series is measured, and a longer one isn't" {
   set_time_limit(120s)
-  jumpy = List.filled_by(max_samples + 1, at => i32(if at % 2 == 0 { -limit } else { limit - 1 }))
+  jumpy = List.filled_by(max_samples + 1, at => i32([0, -16_000, 16_000][at % 3]))
   late = List.filled_by(max_samples + 1, at => i32(at / (max_samples - 1)))
-  expect checked_count([jumpy[..max_samples], late[..max_samples]], [0, 0]) == 2
-  expect checked_count([jumpy[..], late[..]], [0, 0]) == 0
+  steady = List.filled(max_samples + 1, i32(5))
+  series = [jumpy[..], late[..], steady[..]]
+  expect checked_count(series.map(each => each[..max_samples]), [0, 0, 0]) == 3
+  expect checked_count(series, [0, 0, 0]) == 0
 }

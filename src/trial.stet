@@ -3,7 +3,6 @@
 import parallel
 
 import ./fit
-import ./lanes { width }
 import ./measure
 import ./narrow { NarrowLine, Source }
 import ./points { Points, Sampler }
@@ -46,7 +45,7 @@ pub fn Trial.run(self, attempts: [Attempt]) -> (List<u8>, List<Offer>) {
 
   // The longest jobs come first, so that the cores finish together.
   var jobs: List<Job> = [:exact]
-  for some_attempts in long_shots.chunks(width) { jobs.push(:measure(some_attempts)) }
+  for some_attempts in long_shots.chunks(measure.batch_size) { jobs.push(:measure(some_attempts)) }
   for some_attempts in others.chunks(attempts_per_job) { jobs.push(:encode(some_attempts)) }
 
   var offers = List<Offer>()
