@@ -27,6 +27,37 @@ pub inline fn put(edit writer: Writer, code: Code, order: Order) {
   }
 }
 
+// Writes three codes, or just the last two if the first has no order. They nearly always fit in one
+// write.
+pub inline fn put_three(
+  edit writer: Writer,
+  codes: (Code, Code, Code),
+  first: Order?,
+  second: Order,
+  third: Order,
+) {
+  var word = u64(0), used = 0
+  if first is some(order) { add_code(edit word, edit used, codes.0, order) }
+  add_code(edit word, edit used, codes.1, second)
+  add_code(edit word, edit used, codes.2, third)
+  if used <= 32 { return writer.put(Int.wrap(word), used) }
+
+  if first is some(order) { put(edit writer, codes.0, order) }
+  put(edit writer, codes.1, second)
+  put(edit writer, codes.2, third)
+}
+
+// Adds a code to a word, and counts its bits. The word means nothing if the count passes 63.
+inline fn add_code(edit word: u64, edit used: Int, code: Code, order: Order) {
+  require 0 <= used <= 1000
+
+  extra = (code >> order).bit_width()
+  width = order + max(extra - 1, 0)
+  low = u64(code) & ((u64(1) << (width & 63)) - 1)
+  word |= (low <<% 1 | 1) <<% ((used + extra) & 63)
+  used += extra + 1 + width
+}
+
 // Returns how many bits a code takes.
 pub fn size(code: Code, order: Order) -> Size {
   extra = (code >> order).bit_width()

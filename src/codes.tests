@@ -38,7 +38,7 @@ test "codes follow each other with no padding" (fields: List<(Code, Order)>) {
   expect reader.remaining() < 8
 }
 
-test "three codes read back at once, whether or not they fit in a word" (
+test "three codes are written and read at once, whether or not they fit in a word" (
   fields: [(Code, u8, u8); 3],
   has_first: Bool,
   skipped: u8,
@@ -51,6 +51,11 @@ test "three codes read back at once, whether or not they fit in a word" (
 
   bytes = writer.finish()
   first: Order? = if has_first { orders[0] } else { none }
+  var at_once = Writer.new()
+  at_once.put(0, skipped % 8)
+  put_three(edit at_once, (numbers[0], numbers[1], numbers[2]), first, orders[1], orders[2])
+  expect at_once.finish() == bytes
+
   for size in 1..=bytes.size {
     var reader = low_bits.reader(bytes[..size])
     reader.skip(skipped % 8)

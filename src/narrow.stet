@@ -70,6 +70,7 @@ pub simd fn NarrowLine.residuals(self, xs: [i32], ys: [i32]) -> List<i32>? {
 
   simd512.enable()
   var found = List<i32>(), sizes = u32(0)
+  found.reserve_exact(xs.size)
   for at, x in xs {
     residual = @residual(x, ys[at])
     found.push(residual)

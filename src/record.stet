@@ -87,7 +87,12 @@ pub fn Record.rebuild_alone(self, samples: Size) -> List<i32> {
   require @link is none
 
   var readings = List.filled(samples, i32(0))
-  for run in @runs { readings[run.start..run.end].fill(to_reading(run.amount)) }
+  for run in @runs {
+    // Most of a leader's runs have one reading, and a call would take longer than that store.
+    readings[run.start] = to_reading(run.amount)
+    if run.end > run.start + 1 { readings[run.start..run.end].fill(to_reading(run.amount)) }
+  }
+
   readings
 }
 
@@ -123,7 +128,11 @@ fn Record.has_narrow_amounts(self) -> Bool { @runs.all(run => run.amount.abs() <
 inline fn to_reading(estimate: Int) -> i32 { i32(estimate.clamp(i32.min_value(), i32.max_value())) }
 
 pub fn Record.bytes(self) -> List<u8> {
-  var writer = Writer.new()
+  // This is nearly always enough.
+  var out = List<u8>()
+  out.reserve_exact(16 + 3 * @runs.size)
+
+  var writer = Writer.append_to(out)
   codes.put(edit writer, @tolerance, tolerance_order)
   writer.put(Int(@link is not none), 1)
   if @link is some(link) {
@@ -181,21 +190,18 @@ fn get_link(edit reader: Reader) -> Link? {
   Link { leader, line: Line { scale: try i32.of(scale), offset: try Offset.of(offset) } }
 }
 
-// A run as it's written.
-data RunCodes { gap: Code, length: Code, change: Code }
-
 fn put_runs(edit writer: Writer, list: [Run], step: Step) {
   codes.put(edit writer, list.size, count_order)
   if list.is_empty() { return }
 
-  var fields = List<RunCodes>(), end = 0, level = 0
+  var fields = List<(Code, Code, Code)>(), end = 0, level = 0
   var gap_widths = 0, length_widths = 0, change_widths = 0
   fields.reserve(list.size)
   for run in list {
     (gap, length) = (run.start - end, run.end - run.start - 1)
     next_level = if step == 1 { run.amount } else { run.amount / step }
     change = codes.from_signed(next_level - level * Int(gap == 0))
-    fields.push(RunCodes { gap, length, change })
+    fields.push((gap, length, change))
     gap_widths += gap.bit_width()
     length_widths += length.bit_width()
     change_widths += change.bit_width()
@@ -211,10 +217,9 @@ fn put_runs(edit writer: Writer, list: [Run], step: Step) {
   if has_gaps { codes.put(edit writer, gap_order, order_order) }
   codes.put(edit writer, length_order, order_order)
   codes.put(edit writer, change_order, order_order)
+  first: Order? = if has_gaps { gap_order } else { none }
   for field in fields {
-    if has_gaps { codes.put(edit writer, field.gap, gap_order) }
-    codes.put(edit writer, field.length, length_order)
-    codes.put(edit writer, field.change, change_order)
+    codes.put_three(edit writer, field, first, length_order, change_order)
   }
 }
 
