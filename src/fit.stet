@@ -12,8 +12,8 @@ import ./points { Points, max_points }
 const parts = 4
 const max_refits = 3
 
-// If no point is further than this from the middle of its range, a lane's sums fit in 32 bits.
-const narrow_reach = 1 << 13
+// How many points are added to a loss before it's compared with the one to beat.
+const loss_block = 128
 
 // Finds a line that gives most of ys from xs, to within the tolerance if it can. Least squares
 // alone would be pulled off every reading by a glitch or a breakaway, so those are left out of the
@@ -29,17 +29,18 @@ pub simd fn fit(xs: Points, ys: Points, tolerance: u32) -> Line? {
     all_sums = all_sums.plus(part_sums[part])
   }
 
-  var best = try all_sums.line(xs, ys), least_loss = loss(best, xs, ys, tolerance)
+  var best = try all_sums.line(xs, ys), least_loss = loss(best, xs, ys, tolerance, Int.max_value())
   for sums in part_sums {
     if least_loss == 0 { return best }
     line = sums.line(xs, ys) else continue
-    found = loss(line, xs, ys, tolerance)
+    found = loss(line, xs, ys, tolerance, least_loss)
     if found < least_loss { (best, least_loss) = (line, found) }
   }
 
   for _ in 0..max_refits {
     refit = usual_sums(best, xs, ys, tolerance).line(xs, ys) else break
-    found = loss(refit, xs, ys, tolerance)
+    if refit == best { break }
+    found = loss(refit, xs, ys, tolerance, least_loss)
     if found >= least_loss { break }
     (best, least_loss) = (refit, found)
   }
@@ -47,18 +48,28 @@ pub simd fn fit(xs: Points, ys: Points, tolerance: u32) -> Line? {
   best
 }
 
-// Returns roughly the bits that a line's corrections would need.
-simd fn loss(line: Line, xs: Points, ys: Points, tolerance: u32) -> Int {
+// Returns roughly the bits that a line's corrections would need. It may stop counting once that
+// reaches the loss to beat.
+simd fn loss(line: Line, xs: Points, ys: Points, tolerance: u32, to_beat: Int) -> Int {
   simd512.enable()
+  hint.no_inline()
   fast = NarrowLine.between(line, xs.range, ys.range) else return wide_loss(line, xs, ys, tolerance)
 
-  // No distance is as wide as 32 bits, so a shift of 31 does for any wider tolerance.
-  free_bits = min(tolerance.bit_width(), 31)
-  var total = u32(0)
-  for at in 0..xs.size {
-    distance = narrow.size_of(fast.residual(xs.values[at], ys.values[at]))
-    total = total
-      +% if distance > tolerance { u32((distance >> free_bits).bit_width() + 1) } else { 0 }
+  // A miss costs 1, and each bit by which it's wider than the tolerance.
+  most_per_point = 1 + u32(tolerance.leading_zeros())
+  var total = 0
+  for first in 0..xs.size by loss_block {
+    some_xs = xs.values[first..min(first + loss_block, xs.size)]
+    some_ys = ys.values[first..][..some_xs.size]
+    var sum = u32(0)
+    for at, x in some_xs {
+      distance = narrow.size_of(fast.residual(x, some_ys[at]))
+      cost = most_per_point -% u32(distance.leading_zeros())
+      sum = sum +% if distance > tolerance { cost } else { 0 }
+    }
+
+    total += sum
+    if total >= to_beat { break }
   }
 
   total
@@ -118,33 +129,31 @@ inline fn sums_where(
 ) -> Sums {
   require start <= end <= max_points
 
-  if max(xs.range.span(), ys.range.span()) > 2 * narrow_reach {
-    return wide_sums(xs, ys, start, end, is_kept)
+  // The wider the ranges are, the fewer products can be added up in 32 bits.
+  reach = max(xs.range.span(), ys.range.span()) / 2 + 1
+  var block = max_points
+  while reach > 1 << 16 or reach * reach * block > i32.max_value() {
+    if block == width { return wide_sums(xs, ys, start, end, is_kept) }
+    block /= 2
   }
 
   (middle_x, middle_y) = (xs.range.middle(), ys.range.middle())
-  var counts = [i32(0); width], x = [i32(0); width], y = [i32(0); width]
-  var xx = [i32(0); width], xy = [i32(0); width]
-  for block in 0..max_points / width {
-    if block * width >= end or (block + 1) * width <= start { continue }
-    for k in 0..width {
-      at = block * width + k
-      is_in = (i32(at) >= i32(start)) & (i32(at) < i32(end)) & is_kept(at)
+  var sums = Sums {}, first = start
+  while first < end {
+    var count = i32(0), x = i32(0), y = i32(0), xx = i32(0), xy = i32(0)
+    for at in first..min(first + block, end) {
+      is_in = is_kept(at)
       dx = if is_in { xs.values[at] -% middle_x } else { 0 }
       dy = if is_in { ys.values[at] -% middle_y } else { 0 }
-      counts[k] = if is_in { counts[k] +% 1 } else { counts[k] }
-      (x[k], y[k]) = (x[k] +% dx, y[k] +% dy)
-      (xx[k], xy[k]) = (xx[k] +% dx *% dx, xy[k] +% dx *% dy)
+      (count, x, y) = (count +% i32(Int(is_in)), x +% dx, y +% dy)
+      (xx, xy) = (xx +% dx *% dx, xy +% dx *% dy)
     }
+
+    sums = sums.plus(Sums { count, x, y, xx, xy })
+    first += block
   }
 
-  Sums { count: total(counts), x: total(x), y: total(y), xx: total(xx), xy: total(xy) }
-}
-
-inline fn total(row: [i32; width]) -> Int {
-  var sum = 0
-  for each in row { sum += each }
-  sum
+  sums
 }
 
 fn wide_sums(xs: Points, ys: Points, start: Size, end: Size, is_kept: fn(Size) -> Bool) -> Sums {

@@ -69,8 +69,8 @@ test "a line is the one that the plain version finds" (seed: u32) {
   }
 }
 
-test "sums are exact for the widest ranges that take 32 bits, and just beyond" {
-  span = i32(2 * narrow_reach + each(0, 1))
+test "sums are exact for the widest ranges that each size of block takes, and just beyond" {
+  span = i32(2 * each(2896, 4096, 5792, 8192, 11_585) + each(-2, -1, 0, 1))
   xs = List.filled_by(max_points, at => if at == 9 { span } else { 0 })
   ys = List.filled_by(max_points, at => if at % 50 == 9 { 0 } else { span })
   expect fitted(xs, ys, 3) == plain.fit(xs, ys, 3)

@@ -1,8 +1,10 @@
 // The readings that stand for a sensor's window: one from each of up to max_points equal stretches.
 // Sketching or fitting them takes the same time in any window.
 
+import cpu/simd
 import cpu/simd512
 
+import ./lanes { width }
 import ./narrow { Range }
 
 pub const max_points = 256
@@ -15,28 +17,35 @@ pub type Points {
 }
 
 // Where the points are in a window of some length.
-pub type Sampler { positions: List<Size> } where positions.size <= max_points
+pub type Sampler { positions: List<[Size; width]> } where positions.size <= max_points / width
 
 pub fn Sampler.new(samples: Size) -> Sampler {
-  if samples <= max_points {
-    return Sampler { positions: List.filled_by(samples, at => at) }
-  }
+  if samples <= max_points { return Sampler { positions: [] } }
 
-  positions = List<Size>.filled_by(max_points, i => {
+  var positions = List<[Size; width]>.filled(max_points / width, [0; width])
+  for i in 0..max_points {
     (start, end) = (samples * i / max_points, samples * (i + 1) / max_points)
 
     // The position varies, or a cycle as long as a stretch would look flat.
-    start + ((((i * 40_503) & 0xffff) * (end - start)) >> 16)
-  })
+    positions[i / width][i % width] = start + ((((i * 40_503) & 0xffff) * (end - start)) >> 16)
+  }
 
   Sampler { positions }
 }
 
 pub simd fn Sampler.points(self, readings: [i32]) -> Points {
   simd512.enable()
+  simd.enable_gathers()
   var values = [readings.first() else 0; max_points]
-  for i, at in @positions { values[i] = readings[at] }
-  Points { range: Range.of(values[..@positions.size]), values, size: @positions.size }
+  if readings.size <= max_points {
+    values[..readings.size].copy_from(readings)
+  } else {
+    for block, positions in @positions {
+      for k in 0..width { values[block * width + k] = readings[positions[k]] }
+    }
+  }
+
+  Points { range: Range.of(values), values, size: min(readings.size, max_points) }
 }
 
 // For more than one sensor, it's faster to keep the Sampler.
