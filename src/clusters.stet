@@ -111,7 +111,7 @@ fn Clusters.add_round(edit self, shapes: [Shape], pivots: [Size]) {
   first_pivot = @pivots.size
   sensors = @sensors
 
-  var found = List<Round>.filled(sensors.size, [0.0; round_size]), homes = @homes.take()
+  var found = parallel.filled_by(sensors.size, _ => [F32(0.0); round_size]), homes = @homes.take()
   parallel.each_index(sensors.size.ceil_div(group_size), k => {
     edit correlations = found.chunk_up_to(k, group_size)
     batch.correlate(shapes, sensors.chunk_up_to(k, group_size), edit correlations)

@@ -57,7 +57,7 @@ fn alone_record(series: Series) -> List<u8> {
 fn choose(sensors: [Series]) -> Plan {
   sampler = Sampler(sensors.first()?.readings.size else 0)
   var profiles = List.filled(sensors.size, Profile { alone_size: 0, exact_size_floor: 0 })
-  var shapes = List.filled(sensors.size, Shape.flat())
+  var shapes = parallel.filled_by(sensors.size, _ => Shape.flat())
   parallel.each_index(sensors.size.ceil_div(measure.batch_size), k => {
     some_sensors = sensors.chunk_up_to(k, measure.batch_size)
     describe(
@@ -107,9 +107,7 @@ fn Search.add_leaders(edit self) {
   while queue.peek() is not none {
     batch.clear()
     while batch.size < batch_size and queue.pop() is some(sensor) { batch.push(sensor) }
-    for candidate in seekers.estimate(batch, sensor => @cost_to_lead(sensor)) {
-      queue.push(candidate)
-    }
+    for candidate in seekers.estimate(batch) { queue.push(candidate) }
 
     if queue.peek() is some(best) and batch.has(best) {
       _ = queue.pop()
@@ -138,7 +136,7 @@ fn Search.try_leader(edit self, leader: Size, seekers: Seekers) -> List<Change> 
   var changes = List<Change>()
   if savings > max(exact.size - @size_of(leader), 0) {
     @plan.promote(leader, exact)
-    changes.push(Change { sensor: leader, bar: 0.0, stake: 0 })
+    changes.push(@change(leader, 0.0))
     for offer in take offers { _ = @plan.offer(offer.sensor, leader, take offer.bytes) }
   }
 
@@ -148,10 +146,14 @@ fn Search.try_leader(edit self, leader: Size, seekers: Seekers) -> List<Change> 
     // After a failure, the bar only goes partway, as the fault may have been this leader's.
     has_moved = @size_of(sensor) < size
     bar = bar_decay * if has_moved { mismatch } else { (seekers.bar(sensor) * mismatch).sqrt() }
-    changes.push(Change { sensor, bar, stake: stake_in(@plan.slots[sensor]) })
+    changes.push(@change(sensor, bar))
   }
 
   changes
+}
+
+fn Search.change(self, sensor: Size, bar: F32) -> Change {
+  Change { sensor, bar, stake: stake_in(@plan.slots[sensor]), cost: @cost_to_lead(sensor) }
 }
 
 // A sensor can be left alone because its leader didn't pay, or because it broke away so badly that

@@ -63,7 +63,7 @@ pub simd fn survey(
   require costs.size == members.size
 
   simd512.enable()
-  var tallies = List<Tally>(), neighbors = List<Size>(), least = List<F32>()
+  var tallies = List<Tally>(), neighbors = List<Size>()
   for first in 0..members.size by batch_size {
     var tally = Tally { batch: Batch.of(shapes, members[first..].first_items(batch_size)) }
     for lane, cost in costs[first..].first_items(batch_size) { tally.profits[lane] = -cost }
@@ -73,21 +73,14 @@ pub simd fn survey(
 
   var has_room = true
   for slab in seekers.chunks(slab_size) {
-    var lowest = [[F32(1.0); width]; slab_size]
-    for edit tally in tallies { tally.add(shapes, terms, slab, edit lowest) }
+    var is_near = [false; slab_size]
+    for edit tally in tallies { tally.add(shapes, terms, slab, edit is_near) }
 
     for i, seeker in slab {
-      var mismatch = F32(1.0)
-      for each in lowest[i] {
-        mismatch = if each < mismatch { each } else { mismatch }
-      }
-
-      if mismatch >= first_bar + rounding { continue }
-
+      if not is_near[i] { continue }
       has_room = has_room and neighbors.size < max_neighbors
       if not has_room { break }
       neighbors.push(seeker)
-      least.push(mismatch)
       for edit tally in tallies { tally.kept.push(tally.slab[i]) }
     }
   }
@@ -101,11 +94,12 @@ pub simd fn survey(
     return Survey { profits, neighborhood: none }
   }
 
-  tiles = tiles_of(neighbors, least, terms)
+  var tiles = tiles_of(neighbors, terms)
+  mismatches = rows_of(tallies, members.size, edit tiles)
   neighborhood = Neighborhood {
     neighbors,
     open_tiles: List.filled_by(tiles.size, i => i),
-    mismatches: rows_of(tallies, members.size, tiles.size),
+    mismatches,
     tiles,
   }
 
@@ -128,7 +122,7 @@ simd fn Tally.add(
   shapes: [Shape],
   terms: [Terms],
   seekers: [Size],
-  edit lowest: [[F32; width]],
+  edit is_near: [Bool],
 ) {
   simd512.enable()
   @slab.grow_to(seekers.size, [0.0; batch_size])
@@ -142,22 +136,17 @@ simd fn Tally.add(
       (parts, @chunk) = ([0.0; batch_size], chunk)
     }
 
-    var found = @slab[i], low = lowest[i]
+    var found = @slab[i]
     for lane in 0..batch_size { found[lane] = sketch.to_mismatch(found[lane]) }
     for lane in 0..batch_size { parts[lane] += saving(bar, rate, found[lane]) }
-    for half in 0..2 {
-      for k in 0..width {
-        low[k] = if found[half * width + k] < low[k] { found[half * width + k] } else { low[k] }
-      }
-    }
-
-    (@slab[i], lowest[i]) = (found, low)
+    if masks.bitmask_x32(lane => found[lane] < first_bar + rounding) != 0 { is_near[i] = true }
+    @slab[i] = found
   }
 
   @parts = parts
 }
 
-fn tiles_of(neighbors: [Size], least: [F32], terms: [Terms]) -> List<Tile> {
+fn tiles_of(neighbors: [Size], terms: [Terms]) -> List<Tile> {
   empty = Tile {
     sensors: [neighbors.last() else 0; width],
     bars: [0.0; width],
@@ -171,30 +160,37 @@ fn tiles_of(neighbors: [Size], least: [F32], terms: [Terms]) -> List<Tile> {
     tile.sensors[i % width] = sensor
     tile.bars[i % width] = terms[sensor].bar
     tile.rates[i % width] = terms[sensor].rate
-    tile.least[i % width] = least[i]
   }
 
   tiles
 }
 
-// The tallies have a row for each neighbor, but later estimates are for one member at a time.
-simd fn rows_of(tallies: [Tally], members: Size, tiles: Size) -> List<[F32; width]> {
+// The tallies have a row for each neighbor, but later estimates are for one member at a time. This
+// also finds each tile's least mismatches.
+simd fn rows_of(tallies: [Tally], members: Size, edit tiles: [Tile]) -> List<[F32; width]> {
   simd512.enable()
-  var rows = List.filled(members * tiles, [F32(0.0); width])
+  count = tiles.size
+  var rows = List.filled(members * count, [F32(0.0); width])
   for first in 0..members by width {
     kept = tallies[first / batch_size].kept[..]
     start = first % batch_size
-    for tile in 0..tiles {
+    for number, edit tile in tiles {
       var square = [[F32(0.0); width]; width]
       for i in 0..width {
-        found = kept[min(tile * width + i, kept.size - 1)][start..start + width]
+        found = kept[min(number * width + i, kept.size - 1)][start..start + width]
         for k in 0..width { square[i][k] = found[k] }
       }
 
       turned = lanes.transposed(square)
+      var least = tile.least
       for i in 0..width {
-        if first + i < members { rows[(first + i) * tiles + tile] = turned[i] }
+        if first + i < members { rows[(first + i) * count + number] = turned[i] }
+        for k in 0..width {
+          least[k] = if turned[i][k] < least[k] { turned[i][k] } else { least[k] }
+        }
       }
+
+      tile.least = least
     }
   }
 
@@ -246,10 +242,15 @@ pub simd fn Neighborhood.profit(self, member: Size, cost: F32, chunk_ends: [Size
     for k in 0..width { savings[k] = saving(tile.bars[k], tile.rates[k], found[k]) }
     if masks.bitmask_x16(k => savings[k] > 0.0) == 0 { continue }
 
+    if tile.sensors[width - 1] < chunk_ends[chunk] {
+      for each in savings { part += each }
+      continue
+    }
+
     for k in 0..width {
       if tile.sensors[k] >= chunk_ends[chunk] {
         (profit, part) = (profit + part, 0.0)
-        while tile.sensors[k] >= chunk_ends[chunk] { chunk += 1 }
+        chunk = chunk_of(tile.sensors[k], chunk_ends, chunk)
       }
 
       part += savings[k]
@@ -257,4 +258,13 @@ pub simd fn Neighborhood.profit(self, member: Size, cost: F32, chunk_ends: [Size
   }
 
   if profit + part > 0.0 { profit + part } else { none }
+}
+
+// Finds a sensor's chunk, given one that it's past. It's most often the very next.
+inline fn chunk_of(sensor: Size, chunk_ends: [Size], past: Size) -> Size {
+  if sensor < chunk_ends[past + 1] {
+    past + 1
+  } else {
+    chunk_ends.partition_point(end => end <= sensor)
+  }
 }

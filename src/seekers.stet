@@ -30,12 +30,16 @@ pub type Seekers {
   // These have an item for each of the window's sensors. The bar is 0 for one that isn't a seeker.
   bars: List<F32>,
   rates: List<F32>,
+  costs: List<F32>,
   as_member: List<Place?>,
-  as_neighbor: List<List<Place>>,
+
+  // Each sensor's places as a neighbor, which are in `places` from its start up to the next one's.
+  places: List<Place> = [],
+  place_starts: List<Size> = [],
 }
 
-// A seeker's new terms. It stops being one if its stake is 0.
-pub data Change { sensor: Size, bar: F32, stake: Size }
+// A seeker's new terms, and its cost as a leader. It stops being one if its stake is 0.
+pub data Change { sensor: Size, bar: F32, stake: Size, cost: F32 }
 
 // Returns the seekers, and those of them that are likely to make a profit as leaders.
 pub fn Seekers.survey(
@@ -49,8 +53,8 @@ pub fn Seekers.survey(
     sensors: List<Size>.filled_by(stakes.size, i => i).filter(i => stakes[i] > 0),
     bars: stakes.map(stake => if stake > 0 { first_bar } else { 0.0 }),
     rates: stakes.map(stake => F32(stake) / first_bar),
+    costs,
     as_member: List<Place?>.filled(stakes.size, none),
-    as_neighbor: List.filled(stakes.size, List<Place>()),
   }
 
   var terms = seekers.rates.map(rate => Terms { bar: first_bar, rate, chunk: 0 })
@@ -75,6 +79,7 @@ pub fn Seekers.survey(
     if take survey.neighborhood is some(found) { seekers.keep(members, found) }
   }
 
+  seekers.find_places()
   seekers.find_chunk_ends()
   (seekers, candidates)
 }
@@ -85,11 +90,26 @@ fn Seekers.keep(edit self, members: [Size], take found: Neighborhood) {
     @as_member[sensor] = Place { neighborhood: number, position }
   }
 
-  for position, sensor in found.neighbors {
-    @as_neighbor[sensor].push(Place { neighborhood: number, position })
+  @neighborhoods.push(found)
+}
+
+fn Seekers.find_places(edit self) {
+  // Each of these is first a count, then an end, and then steps back to the start.
+  var starts = List<Size>.filled(@shapes.size + 1, 0)
+  for found in @neighborhoods {
+    for sensor in found.neighbors { starts[sensor] += 1 }
   }
 
-  @neighborhoods.push(found)
+  for sensor in 1..starts.size { starts[sensor] += starts[sensor - 1] }
+  @places = List.filled(starts[@shapes.size], Place { neighborhood: 0, position: 0 })
+  for number, found in @neighborhoods {
+    for position, sensor in found.neighbors {
+      starts[sensor] -= 1
+      @places[starts[sensor]] = Place { neighborhood: number, position }
+    }
+  }
+
+  @place_starts = starts
 }
 
 fn Seekers.find_chunk_ends(edit self) {
@@ -101,7 +121,7 @@ fn Seekers.find_chunk_ends(edit self) {
 pub fn Seekers.bar(self, sensor: Size) -> F32 { @bars[sensor] }
 
 // Returns those of up to 16 sensors that would still make a profit as leaders.
-pub fn Seekers.estimate(self, batch: [Size], cost_of: fn(Size) -> F32) -> List<Candidate> {
+pub fn Seekers.estimate(self, batch: [Size]) -> List<Candidate> {
   require batch.size <= width
 
   for sensor in batch {
@@ -114,7 +134,7 @@ pub fn Seekers.estimate(self, batch: [Size], cost_of: fn(Size) -> F32) -> List<C
   for sensor in batch {
     if @as_member[sensor] is some(place) {
       found = @neighborhoods[place.neighborhood]
-      profit = found.profit(place.position, cost_of(sensor), @chunk_ends) else continue
+      profit = found.profit(place.position, @costs[sensor], @chunk_ends) else continue
       candidates.push(Candidate { sensor, profit })
     } else {
       others.push(sensor)
@@ -126,7 +146,7 @@ pub fn Seekers.estimate(self, batch: [Size], cost_of: fn(Size) -> F32) -> List<C
   shapes = Batch<width>.of(@shapes, others)
   parts = parallel.map(@sensors.chunks(chunk_size).list(), chunk => @savings(chunk, shapes))
   for lane, sensor in others {
-    var profit = -cost_of(sensor)
+    var profit = -@costs[sensor]
     for part in parts { profit += part[lane] }
     if profit > 0.0 { candidates.push(Candidate { sensor, profit }) }
   }
@@ -165,6 +185,7 @@ pub fn Seekers.likely_followers(self, leader: Size) -> List<(Size, F32)> {
     }
   }
 
+  for sensor in near { @shapes.prefetch(sensor) }
   @under_bars(leader, near)
 }
 
@@ -185,10 +206,11 @@ pub fn Seekers.apply(edit self, changes: [Change]) {
       leaving.push(@sensors.partition_point(each => each < sensor))
     }
 
+    @costs[sensor] = change.cost
     bar: F32 = if change.stake == 0 { 0.0 } else { change.bar }
     rate: F32 = if change.stake == 0 { 0.0 } else { F32(change.stake) / bar }
     (@bars[sensor], @rates[sensor]) = (bar, rate)
-    for place in @as_neighbor[sensor] {
+    for place in @places[@place_starts[sensor]..@place_starts[sensor + 1]] {
       @neighborhoods[place.neighborhood].set_terms(place.position, bar, rate)
       touched.push_unique(place.neighborhood)
     }

@@ -36,8 +36,14 @@ test "estimates are the plain sums to the last bit, whichever neighborhoods are 
     .map(each => Shape.of(Points.of(each.readings), each.tolerance))
   stakes =
     List<Size>.filled_by(shapes.size, _ => if rng.below(9) == 0 { 0 } else { rng.below(300) })
-  costs = List.filled_by(shapes.size, _ => F32(rng.below(3000)))
-  all = List.filled_by(shapes.size, sensor => Change { sensor, bar: 0.8, stake: stakes[sensor] })
+  var costs = List.filled_by(shapes.size, _ => F32(rng.below(3000)))
+  all = List.filled_by(shapes.size, sensor => Change {
+    sensor,
+    bar: 0.8,
+    stake: stakes[sensor],
+    cost: costs[sensor],
+  })
+
   var model = Model { shapes, seekers: all.filter(each => each.stake > 0) }
 
   (found, candidates) = Seekers.survey(shapes, stakes, costs, max_neighbors: rng.below(400))
@@ -51,6 +57,8 @@ test "estimates are the plain sums to the last bit, whichever neighborhoods are 
       if rng.below(3) == 0 { continue }
       seeker.bar *= F32(1 + rng.below(99)) / 100.0
       seeker.stake = if rng.below(5) == 0 { 0 } else { 1 + rng.below(seeker.stake) }
+      seeker.cost /= 9.0
+      costs[seeker.sensor] = seeker.cost
       changes.push(seeker)
     }
 
@@ -59,8 +67,8 @@ test "estimates are the plain sums to the last bit, whichever neighborhoods are 
     rng.shuffle(edit sensors)
 
     batch = sensors.first_items(16).sorted()
-    expect seekers.estimate(batch, sensor => costs[sensor] / 9.0).sorted_by(each => each.sensor)
-      == batch.filter_map(sensor => model.estimate(sensor, costs[sensor] / 9.0))
+    expect seekers.estimate(batch).sorted_by(each => each.sensor)
+      == batch.filter_map(sensor => model.estimate(sensor, costs[sensor]))
     for sensor in batch {
       expect seekers.likely_followers(sensor) == model.likely_followers(sensor)
     }

@@ -123,6 +123,8 @@ pub type Batch<n> { rows: List<[[i16; 2]; n]>, inverse_lengths: [F32; n] }
 pub fn Batch.of(shapes: [Shape], sensors: [Size]) -> Batch<n> {
   require 0 < sensors.size <= n
 
+  for sensor in sensors { shapes.prefetch(sensor) }
+
   pairs = (Int(shapes[sensors[0]].size) + 1) / 2
   var batch = Batch<n> { rows: List.filled(pairs, [[i16(0); 2]; n]), inverse_lengths: [0.0; n] }
   for lane, sensor in sensors {
@@ -140,6 +142,10 @@ pub simd fn Batch.correlate(self, shapes: [Shape], sensors: [Size], edit found: 
 
   simd512.enable()
   for first in 0..sensors.size by shapes_at_once {
+    for sensor in sensors[first..].first_items(2 * shapes_at_once).last_items(shapes_at_once) {
+      shapes.prefetch(sensor)
+    }
+
     // The last sensor stands in for any that are missing.
     var picked = [0; shapes_at_once], sums = [[i32(0); n]; shapes_at_once]
     for k in 0..shapes_at_once { picked[k] = sensors[min(first + k, sensors.size - 1)] }

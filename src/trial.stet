@@ -1,7 +1,5 @@
 // Encodes sensors as the followers of one leader, to see which of them would shrink.
 
-import parallel
-
 import ./fit
 import ./measure
 import ./narrow { NarrowLine, Source }
@@ -43,13 +41,14 @@ pub fn Trial.run(self, attempts: [Attempt]) -> (List<u8>, List<Offer>) {
   long_shots = attempts.filter(attempt => attempt.mismatch > long_shot)
   others = attempts.filter(attempt => attempt.mismatch <= long_shot)
 
-  // The longest jobs come first, so that the cores finish together.
+  // Jobs are handed out one at a time, longest first, so that the cores finish together.
   var jobs: List<Job> = [:exact]
   for some_attempts in long_shots.chunks(measure.batch_size) { jobs.push(:measure(some_attempts)) }
   for some_attempts in others.chunks(attempts_per_job) { jobs.push(:encode(some_attempts)) }
 
-  var offers = List<Offer>()
-  for found in take parallel.map(jobs, job => @work(job)) { offers.append(found) }
+  var results = List.filled(jobs.size, List<Offer>()), offers = List<Offer>()
+  results.threaded_each((i, edit found) => { found = @work(jobs[i]) })
+  for found in take results { offers.append(found) }
   exact = offers.swap_remove(0)
   offers.sort_by(offer => offer.sensor)
   (take exact.bytes, offers)
