@@ -1,6 +1,7 @@
 // A group of candidates, and their mismatches with each seeker that could follow any of them.
 // Other seekers add exactly nothing to their estimates, so those needn't be looked at again.
 
+import bitset { BitSet }
 import masks
 import cpu/simd512
 
@@ -46,9 +47,12 @@ pub data Neighborhood {
   mismatches: List<[F32; width]>,
 }
 
-// The members' first estimates. There's no neighborhood if it would be too large to keep, or if no
-// member would make a profit.
-pub data Survey { profits: List<F32>, neighborhood: Neighborhood? }
+// The members' first estimates, and what's kept for later ones.
+pub data Survey { profits: List<F32>, kept: Kept }
+
+// If there are too many neighbors, it's just who they are. If no member would make a profit, there
+// won't be any later estimates.
+pub type Kept = neighborhood(Neighborhood) | crowd(BitSet) | nothing
 
 // Compares members with seekers, which have to be in order. Each member's profit starts as minus
 // its cost.
@@ -71,16 +75,14 @@ pub simd fn survey(
     tallies.push(tally)
   }
 
-  var has_room = true
   for slab in seekers.chunks(slab_size) {
     var is_near = [false; slab_size]
     for edit tally in tallies { tally.add(shapes, terms, slab, edit is_near) }
 
     for i, seeker in slab {
       if not is_near[i] { continue }
-      has_room = has_room and neighbors.size < max_neighbors
-      if not has_room { break }
       neighbors.push(seeker)
+      if neighbors.size > max_neighbors { continue }
       for edit tally in tallies { tally.kept.push(tally.slab[i]) }
     }
   }
@@ -90,8 +92,9 @@ pub simd fn survey(
     tally.profits[i % batch_size] + tally.parts[i % batch_size]
   })
 
-  if not has_room or profits.all(profit => profit <= 0.0) {
-    return Survey { profits, neighborhood: none }
+  if profits.all(profit => profit <= 0.0) { return Survey { profits, kept: :nothing } }
+  if neighbors.size > max_neighbors {
+    return Survey { profits, kept: :crowd(BitSet.of(neighbors)) }
   }
 
   var tiles = tiles_of(neighbors, terms)
@@ -103,7 +106,7 @@ pub simd fn survey(
     tiles,
   }
 
-  Survey { profits, neighborhood }
+  Survey { profits, kept: :neighborhood(neighborhood) }
 }
 
 // A batch of members' estimates so far. `parts` has the current chunk, and `profits` the earlier

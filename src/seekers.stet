@@ -3,11 +3,12 @@
 // A leader is only tried for a seeker if their mismatch is under the seeker's bar. A seeker's stake
 // is the most that it could save.
 
+import bitset { BitSet }
 import parallel
 
 import ./clusters { Clusters }
 import ./lanes { width }
-import ./neighborhood { Neighborhood, Terms, first_bar }
+import ./neighborhood { Kept, Neighborhood, Terms, first_bar }
 import ./queue { Candidate }
 import ./sketch { Batch, Shape }
 
@@ -15,23 +16,27 @@ import ./sketch { Batch, Shape }
 const chunk_size = 128
 
 // A larger neighborhood isn't kept, or memory would grow with the square of the sensor count. Its
-// members are compared with every seeker each time.
-const default_max_neighbors = 2048
+// members are compared with their neighbors again each time.
+const default_max_neighbors = 4096
 
 // A position in one of the neighborhoods.
 data Place { neighborhood: Size, position: Size }
+
+// Where a candidate's neighbors are kept.
+type Member = neighborhood(Place) | crowd(Size)
 
 pub type Seekers {
   shapes: [Shape],
   sensors: List<Size>,
   chunk_ends: List<Size> = [],
   neighborhoods: List<Neighborhood> = [],
+  crowds: List<BitSet> = [],
 
   // These have an item for each of the window's sensors. The bar is 0 for one that isn't a seeker.
   bars: List<F32>,
   rates: List<F32>,
   costs: List<F32>,
-  as_member: List<Place?>,
+  as_member: List<Member?>,
 
   // Each sensor's places as a neighbor, which are in `places` from its start up to the next one's.
   places: List<Place> = [],
@@ -54,7 +59,7 @@ pub fn Seekers.survey(
     bars: stakes.map(stake => if stake > 0 { first_bar } else { 0.0 }),
     rates: stakes.map(stake => F32(stake) / first_bar),
     costs,
-    as_member: List<Place?>.filled(stakes.size, none),
+    as_member: List<Member?>.filled(stakes.size, none),
   }
 
   var terms = seekers.rates.map(rate => Terms { bar: first_bar, rate, chunk: 0 })
@@ -76,7 +81,7 @@ pub fn Seekers.survey(
       if profit > 0.0 { candidates.push(Candidate { sensor: members[k], profit }) }
     }
 
-    if take survey.neighborhood is some(found) { seekers.keep(members, found) }
+    seekers.keep(members, take survey.kept)
   }
 
   seekers.find_places()
@@ -84,13 +89,26 @@ pub fn Seekers.survey(
   (seekers, candidates)
 }
 
-fn Seekers.keep(edit self, members: [Size], take found: Neighborhood) {
-  number = @neighborhoods.size
-  for position, sensor in members {
-    @as_member[sensor] = Place { neighborhood: number, position }
-  }
+fn Seekers.keep(edit self, members: [Size], take kept: Kept) {
+  match take kept {
+    :neighborhood(found) => {
+      for position, sensor in members {
+        @as_member[sensor] =
+          Member.neighborhood(Place { neighborhood: @neighborhoods.size, position })
+      }
 
-  @neighborhoods.push(found)
+      @neighborhoods.push(found)
+    }
+    :crowd(neighbors) => {
+      for sensor in members { @as_member[sensor] = Member.crowd(@crowds.size) }
+      @crowds.push(neighbors)
+    }
+    :nothing => {}
+  }
+}
+
+fn Seekers.member(self, candidate: Size) -> Member {
+  @as_member[candidate] else panic("a candidate's neighbors were kept")
 }
 
 fn Seekers.find_places(edit self) {
@@ -120,38 +138,56 @@ fn Seekers.find_chunk_ends(edit self) {
 
 pub fn Seekers.bar(self, sensor: Size) -> F32 { @bars[sensor] }
 
-// Returns those of up to 16 sensors that would still make a profit as leaders.
+// Returns those of up to 16 candidates that would still make a profit as leaders.
 pub fn Seekers.estimate(self, batch: [Size]) -> List<Candidate> {
   require batch.size <= width
 
   for sensor in batch {
-    Place { neighborhood: number, position } = @as_member[sensor] else continue
-    row = @neighborhoods[number].row(position)
-    for tile in @neighborhoods[number].open_tiles { row.prefetch(tile) }
+    :neighborhood(place) = @member(sensor) else continue
+    found = @neighborhoods[place.neighborhood]
+    row = found.row(place.position)
+    for tile in found.open_tiles { row.prefetch(tile) }
   }
 
-  var candidates = List<Candidate>(), others = List<Size>()
+  var candidates = List<Candidate>(), crowded = List<Size>(), neighbors = BitSet()
   for sensor in batch {
-    if @as_member[sensor] is some(place) {
-      found = @neighborhoods[place.neighborhood]
-      profit = found.profit(place.position, @costs[sensor], @chunk_ends) else continue
-      candidates.push(Candidate { sensor, profit })
-    } else {
-      others.push(sensor)
+    match @member(sensor) {
+      :neighborhood(place) => {
+        found = @neighborhoods[place.neighborhood]
+        profit = found.profit(place.position, @costs[sensor], @chunk_ends) else continue
+        candidates.push(Candidate { sensor, profit })
+      }
+      :crowd(number) => {
+        crowded.push(sensor)
+        neighbors.add_all(@crowds[number])
+      }
     }
   }
 
-  if others.is_empty() { return candidates }
+  if crowded.is_empty() { return candidates }
 
-  shapes = Batch<width>.of(@shapes, others)
-  parts = parallel.map(@sensors.chunks(chunk_size).list(), chunk => @savings(chunk, shapes))
-  for lane, sensor in others {
+  shapes = Batch<width>.of(@shapes, crowded)
+  parts = @map_chunks(neighbors, chunk => @savings(chunk, shapes))
+  for lane, sensor in crowded {
     var profit = -@costs[sensor]
     for part in parts { profit += part[lane] }
     if profit > 0.0 { candidates.push(Candidate { sensor, profit }) }
   }
 
   candidates
+}
+
+// Calls f on all cores, with those of each chunk of seekers that are in a crowd.
+inline fn Seekers.map_chunks<T: Owned>(self, crowd: BitSet, f: pure fn([Size]) -> T) -> List<T> {
+  parallel.map(@sensors.chunks(chunk_size).list(), chunk => {
+    var found = List<Size>()
+    found.reserve(chunk.size)
+    crowd.each_in(chunk[0], chunk[chunk.size - 1] + 1, sensor => {
+      if @bars[sensor] > 0.0 { found.push(sensor) }
+    })
+
+    f(found)
+  })
 }
 
 simd fn Seekers.savings(self, chunk: [Size], leaders: Batch<width>) -> [F32; width] {
@@ -170,10 +206,11 @@ simd fn Seekers.savings(self, chunk: [Size], leaders: Batch<width>) -> [F32; wid
 
 // Returns, in order, each seeker whose mismatch with a leader is under its bar, and that mismatch.
 pub fn Seekers.likely_followers(self, leader: Size) -> List<(Size, F32)> {
-  place = @as_member[leader]
-    else return parallel
-      .map(@sensors.chunks(chunk_size).list(), chunk => @under_bars(leader, chunk))
-      .flatten()
+  place = match @member(leader) {
+    :neighborhood(place) => place
+    :crowd(number) =>
+      return @map_chunks(@crowds[number], chunk => @under_bars(leader, chunk)).flatten()
+  }
 
   found = @neighborhoods[place.neighborhood]
   row = found.row(place.position)
