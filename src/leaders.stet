@@ -55,16 +55,20 @@ fn alone_record(series: Series) -> List<u8> {
 }
 
 fn choose(sensors: [Series]) -> Plan {
-  sampler = Sampler(sensors.first()?.readings.size else 0)
+  samples = sensors.first()?.readings.size else 0
+  sampler = Sampler(samples)
   var profiles = List.filled(sensors.size, Profile { alone_size: 0, exact_size_floor: 0 })
   var shapes = parallel.filled_by(sensors.size, _ => Shape.flat())
-  parallel.each_index(sensors.size.ceil_div(measure.batch_size), k => {
-    some_sensors = sensors.chunk_up_to(k, measure.batch_size)
+
+  // Series that are too long to measure side by side are shared among the cores.
+  per_job = if samples > measure.max_samples { 1 } else { measure.batch_size }
+  parallel.each_index(sensors.size.ceil_div(per_job), k => {
+    some_sensors = sensors.chunk_up_to(k, per_job)
     describe(
       some_sensors,
       sampler,
-      edit profiles.chunk_up_to(k, measure.batch_size),
-      edit shapes.chunk_up_to(k, measure.batch_size),
+      edit profiles.chunk_up_to(k, per_job),
+      edit shapes.chunk_up_to(k, per_job),
     )
   })
 

@@ -20,7 +20,7 @@ const span = 1 << 15
 const max_tolerance = span / 8
 
 // A stretch's length has to fit in a lane.
-const max_samples = 0xffff
+pub const max_samples = 0xffff
 
 type Row = [u16; batch_size]
 type Levels = [i16; batch_size]
