@@ -66,8 +66,8 @@ pub fn size(code: Code, order: Order) -> Size {
 
 // Returns a good order for some codes, given the sum of their widths. It's a little under their
 // mean width, since a code's top bit is free above it.
-pub fn order_for(total_width: Int, count: Size) -> Order {
-  require count > 0
+pub fn order_for(total_width: Size, count: Size) -> Order {
+  require count > 0, total_width <= max_width * count
 
   max(total_width - count / 4, 0) / count
 }

@@ -12,7 +12,11 @@ import ./record { Record }
 const default_piece_size = 32 * 1024
 
 // A record, and the bytes that it takes.
-pub data Stored { record: Record, start: Size, end: Size }
+pub data Stored { record: Record, start: Size, end: Size } where start <= end
+
+pub spec fn Stored.fits(self, samples: Int) -> Bool {
+  every run in @record.runs { run.end <= samples }
+}
 
 // Returns none unless the bytes are a whole number of records.
 pub fn read_all(
@@ -21,14 +25,17 @@ pub fn read_all(
   piece_size: Size = default_piece_size,
 ) -> List<Stored>? {
   require piece_size > 0
+  claim if result is some(all) {
+    every each in all { each.fits(samples) }
+  }
 
   guesses = parallel.filled_by(bytes.size.ceil_div(piece_size), piece => {
     guess(bytes, piece * piece_size, piece_size, samples)
   })
 
   var found = List<Stored>(), at: Size = 0
-  found.reserve(guesses.sum(each => each.size))
   for piece in take guesses {
+    found.reserve(piece.size)
     for stored in take piece {
       at = try read_up_to(stored.start, bytes, at, samples, edit found)
       if at == stored.start {
@@ -50,8 +57,13 @@ fn read_up_to(
   samples: Size,
   edit found: List<Stored>,
 ) -> Size? {
+  proved require every each in found { each.fits(samples) }
+  claim every each in found { each.fits(samples) }
+
   var at = start
   while at < min(limit, bytes.size) {
+    decreases bytes.size - at
+
     var reader = low_bits.reader(bytes[at..])
     next = try record.read(edit reader, samples)
     found.push(Stored { record: next, start: at, end: at + reader.position / 8 })
@@ -64,8 +76,12 @@ fn read_up_to(
 // Reads what look like records from one piece. It wastes no more than about two pieces' time on
 // bytes that turn out not to be one, so that a forged window can't make it slow.
 fn guess(bytes: [u8], start: Size, piece_size: Size, samples: Size) -> List<Stored> {
+  claim every each in result { each.fits(samples) }
+
   var found = List<Stored>(), at = start, wasted = 0
   while at < min(start + piece_size, bytes.size) and wasted < piece_size {
+    decreases bytes.size - at
+
     var reader = low_bits.reader(bytes[at..].first_items(piece_size))
     if take record.read(edit reader, samples) is some(next) {
       found.push(Stored { record: next, start: at, end: at + reader.position / 8 })

@@ -164,6 +164,7 @@ pub fn size(tolerance: u32, link: Link?, found: Measure) -> Size {
 // Returns none if the record is cut short, or doesn't fit a window with this many samples.
 pub fn read(edit reader: Reader, samples: Size) -> Record? {
   claim reader.position >= old reader.position
+  claim if result is not none { reader.position / 8 > old reader.position / 8 }
   claim if result is some(found) {
     every run in found.runs { run.end <= samples }
   }
