@@ -1,6 +1,5 @@
 // Finds the line that turns one sensor's readings into another's.
 
-import hint
 import cpu/simd512
 
 import ./lanes { width }
@@ -52,7 +51,6 @@ pub simd fn fit(xs: Points, ys: Points, tolerance: u32) -> Line? {
 // reaches the loss to beat.
 simd fn loss(line: Line, xs: Points, ys: Points, tolerance: u32, to_beat: Int) -> Int {
   simd512.enable()
-  hint.no_inline()
   fast = NarrowLine.between(line, xs.range, ys.range) else return wide_loss(line, xs, ys, tolerance)
 
   // A miss costs 1, and each bit by which it's wider than the tolerance.
@@ -76,13 +74,11 @@ simd fn loss(line: Line, xs: Points, ys: Points, tolerance: u32, to_beat: Int) -
 }
 
 fn wide_loss(line: Line, xs: Points, ys: Points, tolerance: u32) -> Int {
-  hint.no_inline()
   distances(line, xs, ys)
     .sum(each => (each >> tolerance.bit_width()).bit_width() + Int(each > tolerance))
 }
 
 fn distances(line: Line, xs: Points, ys: Points) -> List<Int> {
-  hint.no_inline()
   List.filled_by(xs.size, at => line.residual(xs.values[at], ys.values[at]).abs())
 }
 
@@ -159,7 +155,6 @@ inline fn sums_where(
 fn wide_sums(xs: Points, ys: Points, start: Size, end: Size, is_kept: fn(Size) -> Bool) -> Sums {
   require end <= max_points
 
-  hint.no_inline()
   var sums = Sums {}
   for at in start..end {
     if not is_kept(at) { continue }
