@@ -67,6 +67,14 @@ const stride = 32
 // Returns the same runs as cover, in a fraction of the time, if the values and the tolerance are
 // under narrow.limit in size.
 pub simd fn cover_narrow(values: [i32], tolerance: u32) -> List<Run> {
+  require tolerance < 1 << 29
+  claim every run in result { is_sound(run, values, tolerance) }
+  claim every i in 0..result.size {
+    is_near(values, end_of(result, i), result[i].start, 0, tolerance)
+  }
+
+  claim is_near(values, end_of(result, result.size), values.size, 0, tolerance)
+
   simd512.enable()
   if tolerance == 0 { return cover_exactly(values) }
 
@@ -74,12 +82,16 @@ pub simd fn cover_narrow(values: [i32], tolerance: u32) -> List<Run> {
   var runs = List<Run>(), start = reach_narrow(values, 0, 0, tolerance)
   runs.reserve(stride)
   while start < values.size {
+    invariant is_near(values, end_of(runs, runs.size), start, 0, tolerance)
+    invariant start == values.size or Int(values[start]).abs() > tolerance
+    decreases values.size - start
+
     below = Int(values[start]).round_down(step)
     above = below + step
     end_below = reach_narrow(values, start, below, tolerance)
     end_above = reach_narrow(values, start, above, tolerance)
     end = max(end_below, end_above)
-    runs.push(Run { start, end, amount: below + step * Int(end_above > end_below) })
+    runs.push(Run { start, end, amount: if end_above > end_below { above } else { below } })
     start = reach_narrow(values, end, 0, tolerance)
   }
 
@@ -87,10 +99,16 @@ pub simd fn cover_narrow(values: [i32], tolerance: u32) -> List<Run> {
 }
 
 inline fn reach_narrow(values: [i32], start: Size, amount: Int, tolerance: u32) -> Size {
+  require start <= values.size, amount.abs() <= 1 << 30, tolerance < 1 << 29
+  claim is_near(values, start, result, amount, tolerance)
+  claim result == values.size or (values[result] - amount).abs() > tolerance
+
   // A value that's below the lowest wraps around, so one comparison tests both ends.
   (lowest, width) = (i32(amount - tolerance), 2 * tolerance)
   var at = start
   while at + stride <= values.size {
+    invariant is_near(values, start, at, amount, tolerance)
+
     block = values[at..at + stride]
     misses = masks.bitmask_x32(k => u32.wrap(block[k] -% lowest) > width)
     if misses != 0 { return at + misses.trailing_zeros() }
@@ -104,9 +122,21 @@ inline fn reach_narrow(values: [i32], start: Size, amount: Int, tolerance: u32) 
 // With no tolerance, most runs have only a value or two, so there's nothing to gain by looking
 // ahead.
 fn cover_exactly(values: [i32]) -> List<Run> {
+  claim every run in result { is_sound(run, values, 0) }
+  claim every i in 0..result.size { is_near(values, end_of(result, i), result[i].start, 0, 0) }
+
+  claim is_near(values, end_of(result, result.size), values.size, 0, 0)
+
   var runs = List<Run>(), start: Size = 0
   runs.reserve(values.size)
   for at, value in values {
+    invariant is_near(values, end_of(runs, runs.size), start, 0, 0)
+    invariant if at < values.size {
+      is_near(values, start, at + 1, values[at], 0)
+    } else {
+      start == at
+    }
+
     if at + 1 < values.size and values[at + 1] == value { continue }
     if value != 0 { runs.push(Run { start, end: at + 1, amount: value }) }
     start = at + 1
@@ -115,12 +145,12 @@ fn cover_exactly(values: [i32]) -> List<Run> {
   runs
 }
 
-spec fn is_near(values: [Residual], start: Int, end: Int, amount: Int, tolerance: Int) -> Bool {
+spec fn is_near(values: [Int], start: Int, end: Int, amount: Int, tolerance: Int) -> Bool {
   0 <= start <= end <= values.size
     and every at in start..end { (values[at] - amount).abs() <= tolerance }
 }
 
-spec fn is_sound(run: Run, values: [Residual], tolerance: Int) -> Bool {
+spec fn is_sound(run: Run, values: [Int], tolerance: Int) -> Bool {
   is_near(values, run.start, run.end, run.amount, tolerance) and values[run.start].abs() > tolerance
 }
 
