@@ -40,6 +40,11 @@ const least_match: F32 = (1.0 - first_bar).sqrt() - slack
 
 type Round = [F32; round_size]
 
+// The table holds a correlation as so many of these, which is precise enough for a bound.
+const table_unit: F32 = 1.0 / 32_000.0
+
+type Stored = [i16; round_size]
+
 // A sensor's closest pivot, its correlation with it, and the length of its remainder.
 data Home { pivot: Size = 0, along: F32 = 0.0, rest: F32 = 1.0 }
 
@@ -51,7 +56,7 @@ pub type Group { members: List<Size>, pivot: Size? }
 pub type Clusters {
   sensors: [Size],
   pivots: List<Size> = [],
-  table: List<List<Round>> = [],
+  table: List<List<Stored>> = [],
   homes: List<Home>,
   clusters: List<Cluster> = [],
   strays: List<Size> = [],
@@ -111,11 +116,13 @@ fn Clusters.add_round(edit self, shapes: [Shape], pivots: [Size]) {
   first_pivot = @pivots.size
   sensors = @sensors
 
-  var found = parallel.filled_by(sensors.size, _ => [F32(0.0); round_size]), homes = @homes.take()
+  var found = parallel.filled_by(sensors.size, _ => [i16(0); round_size]), homes = @homes.take()
   parallel.each_index(sensors.size.ceil_div(group_size), k => {
-    edit correlations = found.chunk_up_to(k, group_size)
-    batch.correlate(shapes, sensors.chunk_up_to(k, group_size), edit correlations)
+    some_sensors = sensors.chunk_up_to(k, group_size)
+    var correlations = List<Round>.filled(some_sensors.size, [0.0; round_size])
+    batch.correlate(shapes, some_sensors, edit correlations)
     move_homes(correlations, first_pivot, edit homes.chunk_up_to(k, group_size))
+    store(correlations, edit found.chunk_up_to(k, group_size))
   })
 
   // A spare lane is correlated with nothing, so it never gets a member.
@@ -123,6 +130,24 @@ fn Clusters.add_round(edit self, shapes: [Shape], pivots: [Size]) {
   @pivots.grow_to(first_pivot + round_size, 0)
   @table.push(found)
   @homes = homes
+}
+
+simd fn store(found: [Round], edit table: [Stored]) {
+  require found.size == table.size
+
+  simd512.enable()
+  for i, edit row in table {
+    for k in 0..round_size {
+      row[k] =
+        i16((found[i][k] * (1.0 / table_unit)).to_int_clamped(i16.min_value(), i16.max_value()))
+    }
+  }
+}
+
+inline fn load(row: Stored) -> Round {
+  var found: Round = [0.0; round_size]
+  for k in 0..round_size { found[k] = F32(row[k]) * table_unit }
+  found
 }
 
 simd fn move_homes(found: [Round], first_pivot: Size, edit homes: [Home]) {
@@ -157,7 +182,7 @@ simd fn Clusters.cluster_of(self, members: [Size]) -> Cluster {
 
   for found in @table {
     var reach: Round = [0.0; round_size]
-    for i in members { raise(edit reach, found[i]) }
+    for i in members { raise(edit reach, load(found[i])) }
     cluster.reach.push(reach)
   }
 
@@ -171,7 +196,7 @@ inline fn raise(edit reach: Round, values: Round) {
 }
 
 inline fn Clusters.correlation(self, sensor: Size, pivot: Size) -> F32 {
-  @table[pivot / round_size][sensor][pivot % round_size]
+  F32(@table[pivot / round_size][sensor][pivot % round_size]) * table_unit
 }
 
 // Every sensor is in one of these, unless it's flat.
@@ -201,10 +226,10 @@ pub simd fn Clusters.near(self, group: Group) -> List<Size> {
 
   var found = @strays.map(i => Int(@sensors[i])), leans = [F32(0.0); group_size]
   for round, correlations in @table {
-    between = correlations[@pivots[pivot]]
+    between = load(correlations[@pivots[pivot]])
     var most_lean: Round = [0.0; round_size]
     for k, i in group.members {
-      var lean = correlations[i]
+      var lean = load(correlations[i])
       for lane in 0..round_size { lean[lane] -= alongs[k] * between[lane] }
       raise(edit most_lean, lean)
     }
@@ -214,7 +239,10 @@ pub simd fn Clusters.near(self, group: Group) -> List<Size> {
       reach = cluster.reach[pivot / round_size][pivot % round_size]
       if reach + most_lean[lane] + longest_rest * cluster.longest_rest < least_match { continue }
 
-      for k, i in group.members { leans[k] = correlations[i][lane] - alongs[k] * between[lane] }
+      for k, i in group.members {
+        leans[k] = F32(correlations[i][lane]) * table_unit - alongs[k] * between[lane]
+      }
+
       for other in cluster.members {
         Home { along, rest, .. } = @homes[other]
         toward = @correlation(other, pivot)
