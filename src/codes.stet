@@ -74,8 +74,10 @@ pub fn order_for(total_width: Size, count: Size) -> Order {
 
 // Returns none if the bits run out, or describe a number that's too large.
 pub inline fn get(edit reader: Reader, order: Order) -> Code? {
-  extra = reader.unary() catch _ { return none }
+  // Only one word is searched, so that a long stretch of zeros is refused at once.
+  extra = reader.peek().trailing_zeros()
   if extra > max_width - order { return none }
+  reader.skip(extra + 1) catch _ { return none }
 
   width = order + max(extra - 1, 0)
   low = reader.unsigned(width) catch _ { return none }

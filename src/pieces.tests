@@ -28,3 +28,7 @@ test "records are read as one core would read them, even if they're damaged" (
 test "so are any bytes" (bytes: List<u8>, length: u32, piece_size: u8) {
   expect_plain_records(bytes, length, piece_size % 8 + 1)
 }
+
+test "a megabyte of zeros is refused without searching it again from each byte" {
+  expect read_all(List.filled(1_000_000, u8(0)), 1440, piece_size: 1_000_000) is none
+}

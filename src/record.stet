@@ -27,6 +27,9 @@ const offset_order = 10
 const count_order = 0
 const order_order = 2
 
+// Room for more runs than this isn't made until they've been read, in case the count is false.
+const max_reserved_runs = 4096
+
 // The bits for this many readings can be counted in a u32.
 const floor_block = 1 << 16
 
@@ -231,7 +234,7 @@ fn get_runs(edit reader: Reader, step: Step, samples: Size) -> List<Run>? {
 
   // Each run takes at least a sample and two bits.
   if count > min(samples, reader.remaining() / 2) { return none }
-  list.reserve_exact(count)
+  list.reserve_exact(min(count, max_reserved_runs))
 
   gap_order: Order? = if try get_flag(edit reader) { try get_order(edit reader) } else { none }
   length_order = try get_order(edit reader)
