@@ -62,10 +62,14 @@ pub simd fn measure(series: [[i32]], tolerances: [u32]) -> List<Measure?> {
   widths.add(last)
   entries.push(last)
 
-  orders = List.filled_by(series.size, lane => widths.orders(lane))
+  has_fitted = List.filled_by(series.size, lane => grids.is_usable[lane] and walk.seen[lane] < span)
+  orders = List.filled_by(series.size, lane => {
+    if has_fitted[lane] { widths.orders(lane) } else { Orders { gaps: 0, lengths: 0, changes: 0 } }
+  })
+
   extra = extra_bits(entries, orders)
   List<Measure?>.filled_by(series.size, lane => {
-    if not grids.is_usable[lane] or walk.seen[lane] >= span { return none }
+    if not has_fitted[lane] { return none }
     Measure {
       runs: widths.runs[lane],
       has_gaps: widths.gaps[lane] > 0,

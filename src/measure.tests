@@ -64,3 +64,9 @@ test "the longest series is measured, and a longer one isn't" {
   expect checked_count(series.map(each => each[..max_samples]), [0, 0, 0]) == 3
   expect checked_count(series, [0, 0, 0]) == 0
 }
+
+test "a series that leaves its lane for good is only skipped, wherever it started" {
+  first = i32(each(-span / 2, 0, span / 2) + each(-3, 0, 3))
+  series = List.filled_by(200, at => if at == 0 { first } else { 1_000_000 })
+  expect checked_count([series[..], series[..], series[..]], [3, 7, 25]) == 0
+}
