@@ -218,7 +218,7 @@ pub fn Seekers.likely_followers(self, leader: Size) -> List<(Size, F32)> {
   for i in found.open_tiles {
     tile = found.tiles[i]
     for k, bar in tile.bars {
-      if row[i][k] < bar + neighborhood.rounding { near.push(tile.sensors[k]) }
+      if bar > 0.0 and row[i][k] < bar + neighborhood.rounding { near.push(tile.sensors[k]) }
     }
   }
 

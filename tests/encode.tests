@@ -26,7 +26,13 @@ test "many short series get the plain encoder's bytes" (seed: u32) {
 
 test "a hall whose racks wander and fail gets the plain encoder's bytes" {
   set_time_limit(120s)
-  var room = Hall(Layout { zones: 5, racks: 70, wander: 10.0, tolerance: each(u32(0), 25) })
+  var room = Hall(Layout { zones: 7, racks: 100, wander: 10.0, tolerance: each(u32(0), 25) })
   room.break_fan(3, 200)
   expect_plain_bytes(room.next_window(500))
+}
+
+test "so do series that are too long to be measured in lanes" {
+  set_time_limit(120s)
+  var room = Hall(Layout { zones: 1, racks: 2, wander: 10.0 })
+  expect_plain_bytes(room.next_window(70_000))
 }

@@ -39,7 +39,7 @@ test "any history gets the plain watch's answers" (seed: u32) {
 
 test "a hall whose racks wander and fail gets the plain watch's answers" {
   set_time_limit(120s)
-  var room = Hall(Layout { zones: 2, racks: 70, wander: 10.0 })
+  var room = Hall(Layout { zones: each(1, 2), racks: 70, wander: 10.0 })
   for rack in 0..70 by 9 { room.break_fan(rack, 550 + 9 * rack) }
 
   days = List.filled_by(4, _ => room.next_window(300))
