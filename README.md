@@ -60,22 +60,26 @@ It compares racks with each other, so it doesn't replace an alarm on temperature
 - It isn't saved. After a restart, have it observe the stored windows again, starting from before any fault that's still there, and repeat any `forget`.
 
 ## Size and speed
-These are from `stet build bench/main.stet -o tmp/bench && tmp/bench`, on four cores with AVX-512. The hall is made up: it has 128 sensors to a cooler, noise of about 0.04 °C, a tolerance of 0.25 °C, and a failed fan in one rack in 50. Real halls will differ.
+These are from `stet build bench/main.stet -o tmp/bench && tmp/bench`, on four cores with AVX-512. The hall is made up: it has 128 sensors to a cooler, noise of about 0.04 °C, a tolerance of 0.25 °C, and a failed fan in one rack in 50. Real halls will differ. Decoding includes rebuilding every reading.
 
 | Window | Sensors × samples | Raw | All alone | Stored | Encode | Decode |
 |-|-|-:|-:|-:|-:|-:|
-| A day | 4,096 × 1,440 | 23.6 MB | 1,018 KB | 71 KB | 80 ms | 6 ms |
-| An hour | 4,096 × 60 | 1.0 MB | 61 KB | 30 KB | 40 ms | 1 ms |
-| Noise of 0.1 °C | 4,096 × 1,440 | 23.6 MB | 1,200 KB | 327 KB | 80 ms | 7 ms |
-| A tolerance of 0 | 4,096 × 1,440 | 23.6 MB | 5,457 KB | 4,612 KB | 300 ms | 160 ms |
-| A cooler for each rack | 4,096 × 1,440 | 23.6 MB | 1,020 KB | 1,020 KB | 210 ms | 30 ms |
-| A larger hall | 16,384 × 1,440 | 94.4 MB | 4,064 KB | 292 KB | 710 ms | 16 ms |
+| A day | 4,096 × 1,440 | 23.6 MB | 1,018 KB | 71 KB | 10 ms | 4 ms |
+| An hour | 4,096 × 60 | 1.0 MB | 61 KB | 30 KB | 15 ms | 1 ms |
+| Noise of 0.1 °C | 4,096 × 1,440 | 23.6 MB | 1,200 KB | 327 KB | 15 ms | 6 ms |
+| A tolerance of 0 | 4,096 × 1,440 | 23.6 MB | 5,457 KB | 4,612 KB | 60 ms | 45 ms |
+| A cooler for each rack | 4,096 × 1,440 | 23.6 MB | 1,020 KB | 1,020 KB | 105 ms | 15 ms |
+| A larger hall | 16,384 × 1,440 | 94.4 MB | 4,064 KB | 292 KB | 45 ms | 12 ms |
 
-Every pair of sensors is compared, so encoding time grows with the square of their number: 65,536 took 17 s. Split a site that large by hall.
+bench/week.stet times a week of the larger hall, with each rack also wandering by about 0.1 °C. Encoding, decoding, rebuilding and watching all seven days takes 0.6 to 0.9 s, depending on how busy the machine is, and about 30% longer without AVX-512. It peaks at about 305 MB, of which 260 MB is the caller's own readings and the rebuilt ones.
+
+Encoding time depends on how many pairs of sensors move alike, since most other pairs are ruled out without being compared. A day of 65,536 sensors in 512 zones takes 0.7 s. If nearly all of the sensors move alike, or none do, the time grows with the square of their number, so split a very large site like that by hall. The search remembers the pairs that match, which takes about 1 KB for each sensor in the week above, and at most 16 KB.
+
+It's fastest when a sensor's readings in one window stay within about 16,000 units of its first, and the window has under 65,536 of them. Other readings get the same answers more slowly.
 
 ## What's proved
 - Corrections bring each value that they're given to within the tolerance, and each one starts at a value that was outside it. Taking the line off beforehand, the bytes, and adding it all back are only tested.
-- In the encoder's plan, each follower has one leader, which follows nobody, and its record is shorter than the one that the plan holds for storing it alone. That the right records go into the plan, and from it into the window, is only tested.
+- In the encoder's plan, each follower has one leader, which follows nobody, and its record is shorter than the size that the plan holds for storing it alone. That the right sizes and records go into the plan, and from it into the window, is only tested.
 - In any window that `decode` accepts, each follower's leader is in the window and follows nobody, and there are at most `max_readings` readings.
 - No bytes can make `decode` panic, or `readings` for a sensor that's in the window, short of running out of memory. That `decode` accepts what `encode` writes is only tested.
 - `encode` reports a failure exactly when the sensors have different numbers of readings.
@@ -83,6 +87,7 @@ Every pair of sensors is compared, so encoding time grows with the square of the
 ## What's only tested
 - Every reading comes back within its tolerance through `encode` and `decode`, leaders come back exactly, and a window is never larger than with every sensor alone. These run on generated windows and made-up halls, and the first also at the sizes above.
 - A flipped bit or a lost ending is refused.
+- The fast code gives the same bytes, readings and breakaways as the plain versions in tests/plain, on generated windows and made-up halls. That covers ruling out pairs, measuring a record without making it, reading a window on several cores, and the watch's shortcut for racks that are clearly in step.
 - How good the leaders and lines are, and everything that the watch does.
 
-The encoder's and the watch's arithmetic is checked for overflow as it runs, apart from the sums that compare sensors. Those are scaled to fit, and only guide the search.
+Vector loops work in 16 or 32 bits with no overflow checks. The sums that compare sensors are scaled to fit, and the other loops test their input's range, and leave what's outside it to wider code that is checked as it runs. That those ranges are right is only tested.
