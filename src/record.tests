@@ -88,3 +88,43 @@ test "a record has the plain version's bytes and readings" (
     expect stored.rebuild_from(Source(leader)) == records.rebuilt(link, stored.runs, leader)
   }
 }
+
+// Reads a record that was written field by field. A field with no order is one bit.
+fn forged(fields: [(Code, Order?)]) -> Record? {
+  var writer = Writer.new()
+  for (code, order) in fields {
+    if order is some(each) { codes.put(edit writer, code, each) } else { writer.put(code, 1) }
+  }
+
+  read_back(writer.finish(), 9)
+}
+
+fn forged_follower(tolerance: Code, scale: Int, offset: Int) -> Record? {
+  (scale_code, offset_code) = (codes.from_signed(scale - 65_536), codes.from_signed(offset))
+  forged([(tolerance, 4), (1, none), (0, 10), (scale_code, 14), (offset_code, 10), (0, 0)])
+}
+
+// It has one run, which starts at the first sample.
+fn forged_run(tolerance: Code, length: Code, steps: Int, order: Code = 0) -> Record? {
+  written = Order(min(order, 56))
+  start: List<(Code, Order?)> = [(tolerance, 4), (0, none), (1, 0), (0, none), (0, 2), (order, 2)]
+  forged(start + [(length - 1, 0), (codes.from_signed(steps), written)])
+}
+
+test "each field is read up to the end of its range, and refused past it" {
+  past = each(0, 1)
+  records = [
+    forged_follower(0xffff_ffff + past, 0, 0),
+    forged_follower(0, 0x7fff_ffff + past, 0),
+    forged_follower(0, -0x8000_0000 - past, 0),
+    forged_follower(0, 0, (1 << 47) + past),
+    forged_follower(0, 0, -(1 << 47) - past),
+    forged_run(0, 9 + past, 1),
+    forged_run(0, 1, (1 << 49) + past),
+    forged_run(0, 1, -(1 << 49) - past),
+    forged_run(0xffff_ffff, 1, 1 << (17 + 30 * past)),
+    forged_run(0, 1, 1, 56 + past),
+  ]
+
+  expect records.map(found => found is none) == List.filled(records.size, past == 1)
+}

@@ -73,3 +73,40 @@ test "version 1 of the format" {
   expect codec.hex(sample_window())
     == "52534c0107e000001389a95a016301200080c8b8d18e02018bac9d12aede2a62"
 }
+
+// A sealed window whose header says one thing, whatever its records are.
+fn with_header(sensors: codes.Code, samples: codes.Code, records: [[u8]]) -> List<u8> {
+  var writer = low_bits.Writer.new()
+  codes.put(edit writer, sensors, 12)
+  codes.put(edit writer, samples, 12)
+  sealed(concat([writer.finish(), concat(records)]))
+}
+
+test "a window has exactly as many records as its header counts" {
+  (counted, present) = (each(0..4), each(0..4))
+  stored = record.alone([210, 215, 260], 9).bytes()
+  bytes = with_header(counted, 3, List.filled_by(present, _ => stored[..]))
+  if counted == present {
+    expect read(bytes, 9).sensors() == counted
+  } else {
+    expect read(bytes, 9) fails :malformed
+  }
+}
+
+test "records that the header doesn't count can't get past max_readings" {
+  steady = record.alone([0], 0).bytes()
+  expect read(with_header(each(0, 1), 1000, [steady, steady]), 1000) fails :malformed
+}
+
+test "a header's counts can be as large as a code" {
+  most = (1 << 56) - 1
+  expect read(with_header(most, 0, []), 0) fails :malformed
+  expect read(with_header(most, most, []), 1 << 56) fails :too_many_readings(_)
+  expect read(with_header(0, most, []), 0).all_readings() == []
+}
+
+test "a header that's cut short, or has fewer samples than a record, is refused" {
+  header = copy checked_contents(with_header(0, 0, []))
+  expect read(sealed(header[..each(0..header.size)]), 9) fails :malformed
+  expect read(with_header(1, 2, [record.alone([210, 215, 260], 9).bytes()]), 9) fails :malformed
+}
