@@ -46,7 +46,7 @@ Readings are `i32`s in any unit, and a sensor is known by its position in the li
 | `window.readings(sensor)`, `all_readings()` | Rebuild one sensor, or all of them. |
 | `window.role(sensor)` | Returns `:leader`, `:follower(leader)` or `:alone`. |
 | `window.corrections(sensor)`, `tolerance(sensor)`, `stored_size(sensor)` | Say where a follower left its line, how far off its readings can be, and how many bytes it takes. |
-| `Watch(racks, margin, min_readings)` | Starts a watch, given each sensor's rack. Two sensors are out of step if `min_readings` (10 by default) of a window's readings are off by more than `margin`. Make that at least four times the tolerance. |
+| `Watch(racks, margin, min_readings)` | Starts a watch, given each sensor's rack. Two sensors are out of step if `min_readings` (10 by default) of a window's readings are off by more than `margin`. Make that at least four times the tolerance, and see below if racks have loads of their own. |
 | `watch.observe(window)` | Lists each rack that's away from its companions, with its sensors, since when and by how much. It's listed until it's back in step. |
 | `watch.companions(rack)` | Returns the racks that it usually moves with. |
 | `watch.forget(rack)` | Lets a rack that was changed on purpose find new companions. |
@@ -56,6 +56,7 @@ The format is described at the top of src/window.stet, src/record.stet and src/c
 ## What the watch can't see
 It compares racks with each other, so it doesn't replace an alarm on temperature.
 - If a whole zone warms together, nobody has broken away. If a third or more of it fails in the same way at once, sound racks may be listed, and if most of it does, they may be listed in place of the failed ones. Two racks that only have each other are both listed.
+- It can't tell a rack's own load or noise from a fault. In the made-up halls, no sound rack was listed when the margin was four times the tolerance, plus eight times the standard deviations of those two. With less, a sound rack may be listed now and then, more often in a long window or a small zone, and racks that wander far may find no companions.
 - It learns companions from two windows in which racks share a leader. Windows that are too short or too steady for a leader to pay teach it nothing. A rack with no `companions` is never listed.
 - It isn't saved. After a restart, have it observe the stored windows again, starting from before any fault that's still there, and repeat any `forget`.
 

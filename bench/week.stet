@@ -1,6 +1,6 @@
 // Times a week of a large site's history. Each day is encoded, decoded, rebuilt in full and shown
 // to the watch. Making up the readings isn't timed. It exits with 1 if a reading is out of
-// tolerance, or the racks that are listed in the end aren't the ones that failed.
+// tolerance, or the racks that are listed on any day aren't the ones that have failed.
 //
 // Its last line is a checksum of every answer, for comparing one build with another.
 
@@ -21,6 +21,11 @@ const failure_interval = 50
 // The watch needs this long to learn each rack's companions.
 const quiet_days = 2
 
+// A rack whose fan failed this long ago is fully hot.
+const minutes_to_show = 60
+
+data Failure { rack: Int, minute: Int }
+
 data Times {
   encode: Duration = 0s,
   decode: Duration = 0s,
@@ -29,12 +34,13 @@ data Times {
 }
 
 fn main() {
-  var room = Hall(layout), failed = List<Int>()
+  var room = Hall(layout), failures = List<Failure>()
   for rack in 0..layout.racks by failure_interval {
     // The failures are scattered over the other days, and the last has an hour to show.
-    minute = rack * 7919 % ((days - quiet_days) * hall.minutes_per_day - 60)
-    room.break_fan(rack, quiet_days * hall.minutes_per_day + minute)
-    failed.push(rack)
+    minute = quiet_days * hall.minutes_per_day
+      + rack * 7919 % ((days - quiet_days) * hall.minutes_per_day - minutes_to_show)
+    room.break_fan(rack, minute)
+    failures.push(Failure { rack, minute })
   }
 
   var watch = Watch(room.rack_of_each_sensor(), margin: 100)
@@ -61,12 +67,16 @@ fn main() {
     }
 
     listed = breakaways.map(breakaway => breakaway.rack)
+    if not is_right(listed, failures, day * hall.minutes_per_day) {
+      fail WrongAnswer { case: "day {day}", problem: "listed {listed}" }
+    }
+
     size += bytes.size
     totals = readings.map(each => each.sum(reading => Int(reading)))
     checksum = crc.crc32(checksum, "{codec.hex(bytes)} {totals} {breakaways}")
   }
 
-  if listed != failed {
+  if listed != failures.map(failure => failure.rack) {
     fail WrongAnswer { case: "the week", problem: "listed {listed}" }
   }
 
@@ -77,4 +87,10 @@ fn main() {
   Console.print(
     "{size.with_commas()} bytes, {listed.size} racks listed, checksum {checksum.hex(8)}"
   )
+}
+
+// Only racks that have failed by now are listed, and none is left out once it has had time to show.
+fn is_right(listed: [Int], failures: [Failure], now: Int) -> Bool {
+  listed.all(rack => failures.any(failure => failure.rack == rack and failure.minute < now))
+    and failures.all(failure => failure.minute + minutes_to_show > now or listed.has(failure.rack))
 }

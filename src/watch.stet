@@ -45,7 +45,8 @@ pub type Watch {
 
 // `racks` has the number of each sensor's rack. A sensor is out of step with a companion when
 // min_readings of a window's readings are off by more than the margin. The watch sees rebuilt
-// readings, so make the margin at least four times the sensors' tolerance.
+// readings, so make the margin at least four times the sensors' tolerance, and add room for what a
+// sound rack does by itself (see README.md).
 pub fn Watch.new(racks: [Int], margin: u32, min_readings: Int = 10) -> Watch {
   require min_readings > 0
 

@@ -1,0 +1,94 @@
+// The right racks have to be listed in halls whose racks have loads of their own. The answers come
+// from which fans were broken, and not from another watch.
+
+import racksensors { Breakaway, Series, Watch, Window }
+
+import /demo/hall { Hall, Layout, sensors_per_rack }
+
+type Site { room: Hall, watch: Watch, minutes: Size, last: Window? = none }
+
+// Gives the watch the margin that README.md advises, and two windows to learn from.
+fn Site.settled(layout: Layout, minutes: Size) -> Site {
+  own_movement = (layout.wander + layout.noise).to_int() else panic("it's finite")
+  room = Hall(layout)
+  watch = Watch(room.rack_of_each_sensor(), margin: 4 * layout.tolerance + u32(8 * own_movement))
+  var site = Site { room, watch, minutes }
+  for _ in 0..2 { expect site.next() == [] }
+  site
+}
+
+fn Site.observe(edit self, sensors: [Series]) -> List<Breakaway> {
+  window = racksensors.decode(racksensors.encode(sensors))
+  found = @watch.observe(window)
+  @last = window
+  found
+}
+
+fn Site.next(edit self) -> List<Int> {
+  @observe(@room.next_window(@minutes)).map(breakaway => breakaway.rack)
+}
+
+// Returns the rack that a sensor's leader was in, in the last window.
+fn Site.leading_rack(self, sensor: Size) -> Int {
+  role = @last?.role(sensor) else panic("there was a window")
+  expect role is not :alone
+  (if role is :follower(leader) { leader } else { sensor }) / sensors_per_rack
+}
+
+test "failed racks are listed until they're mended, and no others, as every rack wanders" {
+  layout = Layout { zones: 2, racks: 16, wander: each(10.0, 20.0), seed: each(1, 2) }
+  var site = Site.settled(layout, each(100, 1440))
+  expect site.next() == []
+
+  site.room.break_fan(3, 0)
+  expect site.next() == [3]
+  site.room.break_fan(4, site.minutes - 70)
+  site.room.break_fan(12, site.minutes / 4)
+  expect site.next() == [3, 4, 12]
+  site.room.mend_fan(3)
+  expect site.next() == [4, 12]
+  for rack in [4, 12] { site.room.mend_fan(rack) }
+  expect site.next() == []
+}
+
+test "the leader's rack is listed alone, and so is the next leader's" {
+  layout = Layout { zones: 1, racks: 8, wander: 10.0, seed: each(0..4) }
+  var site = Site.settled(layout, each(200, 1440))
+  first = site.leading_rack(0)
+  site.room.break_fan(first, site.minutes / 2)
+  expect site.next() == [first]
+
+  second = site.leading_rack((first + 1) % 8 * sensors_per_rack)
+  expect second != first
+  site.room.break_fan(second, site.minutes / 2)
+  expect site.next() == [min(first, second), max(first, second)]
+}
+
+test "a fan that fails at any time of day is reported from soon after, by about its heat" {
+  var site = Site.settled(Layout { zones: 1, racks: 6, wander: 10.0 }, hall.minutes_per_day)
+  minute = each(0, 490, 1000, 1380)
+  site.room.break_fan(2, minute)
+
+  [found] = site.observe(site.room.next_window(site.minutes)) else panic("one rack is listed")
+  expect found.rack == 2 and found.sensors == [8, 9, 10, 11]
+
+  // It warms by 500 over 60 minutes, and the margin is 212.
+  expect minute + 15 <= found.first_sample <= minute + 35 and 450 <= found.deviation <= 650
+}
+
+test "bad readings add up over a whole day, however far apart they are" {
+  var site = Site.settled(Layout { zones: 1, racks: 6, wander: 10.0 }, hall.minutes_per_day)
+  var sensors = site.room.next_window(site.minutes)
+  (count, jump) = (each(9, 10), each(i32(400), -400))
+  for i in 0..count { sensors[5].readings[1439 - 159 * i] += jump }
+
+  listed = site.observe(sensors).map(found => (found.rack, found.sensors, found.first_sample))
+  if count == 9 { expect listed == [] } else { expect listed == [(1, [5], 8)] }
+}
+
+test "nearly a third of a wandering zone can fail at once" {
+  var site = Site.settled(Layout { zones: 1, racks: 16, wander: 10.0, seed: each(1, 2, 3) }, 600)
+  failed = [0, 1, 6, 7, 13]
+  for rack in failed { site.room.break_fan(rack, 300) }
+  expect site.next() == failed and site.next() == failed
+}
