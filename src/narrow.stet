@@ -130,3 +130,14 @@ pub simd fn NarrowLine.residuals(self, xs: [i32], ys: [i32]) -> List<i32>? {
 
   if sizes < limit { found } else { none }
 }
+
+// Returns a line's residuals, or none unless they can all be worked out in 32 bits.
+pub inline fn residuals(line: Line, leader: Source, ys: [i32]) -> List<i32>? {
+  require leader.readings.size == ys.size
+  claim if result is some(found) {
+    found.size == ys.size
+      and every at, x in leader.readings { found[at] == ys[at] - line.predict(x) }
+  }
+
+  NarrowLine.of(line, leader.range)?.residuals(leader.readings, ys)
+}

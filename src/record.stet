@@ -37,14 +37,55 @@ const floor_block = 1 << 16
 pub data Record { tolerance: u32, link: Link?, runs: List<Run> }
 pub data Link { leader: Size, line: Line }
 
+// What's left of some readings once a link's line has predicted them from its leader's.
+pub spec fn residuals_of(readings: [i32], link: Link?, leader: [i32]) -> [Int] {
+  range_list(0, readings.size).map(at => readings[at] - prediction(link, leader, at))
+}
+
+pub spec fn prediction(link: Link?, leader: [i32], at: Int) -> Int {
+  if link is some(each) and 0 <= at < leader.size { each.line.predict(leader[at]) } else { 0 }
+}
+
+// The record stands for these readings. One with no link ignores the leader's.
+pub spec fn Record.describes(self, readings: [i32], leader: [i32]) -> Bool {
+  runs.covers(@runs, residuals_of(readings, @link, leader), @tolerance)
+}
+
+// The readings that the record gives back.
+pub spec fn Record.rebuilt(self, samples: Size, leader: [i32]) -> [i32] {
+  range_list(0, samples)
+    .map(at => clamped(prediction(@link, leader, at) + runs.amount_at(@runs, @runs.size, at)))
+}
+
+spec fn clamped(estimate: Int) -> i32 { i32(min(max(estimate, i32.min_value()), i32.max_value())) }
+
+pub spec fn are_within(rebuilt: [i32], readings: [i32], tolerance: Int) -> Bool {
+  rebuilt.size == readings.size
+    and every at in 0..readings.size { (Int(rebuilt[at]) - readings[at]).abs() <= tolerance }
+}
+
+pub proof fn rebuilding_keeps_tolerance(stored: Record, readings: [i32], leader: [i32]) {
+  require stored.describes(readings, leader), readings.size <= 1 << 56
+  claim are_within(stored.rebuilt(readings.size, leader), readings, stored.tolerance)
+}
+
 // Describes readings with no help from another sensor.
 pub fn alone(readings: [i32], tolerance: u32) -> Record {
+  claim result.tolerance == tolerance and result.link is none and result.describes(readings, [])
+
+  spec residuals = residuals_of(readings, none, [])
   if tolerance < narrow.limit and Range.of(readings).is_narrow() {
-    return Record { tolerance, link: none, runs: runs.cover_narrow(readings, tolerance) }
+    found = runs.cover_narrow(readings, tolerance)
+    prove residuals == readings
+    proof runs.sound_runs_cover(found, residuals, tolerance)
+    return Record { tolerance, link: none, runs: found }
   }
 
   values: List<Residual> = readings.map(reading => Int(reading))
-  Record { tolerance, link: none, runs: runs.cover(values, tolerance) }
+  found = runs.cover(values, tolerance)
+  prove residuals == values
+  proof runs.sound_runs_cover(found, residuals, tolerance)
+  Record { tolerance, link: none, runs: found }
 }
 
 // Returns a size that these readings' exact record can't be under, far faster than making it. Each
@@ -74,23 +115,34 @@ pub simd fn exact_size_floor(readings: [i32]) -> Size {
 // Describes readings as a copy of a leader's. Any line will do, but a poor one needs more runs.
 pub fn following(readings: [i32], tolerance: u32, link: Link, leader: Source) -> Record {
   require leader.readings.size == readings.size
+  claim result.tolerance == tolerance and result.link == link
+  claim result.describes(readings, leader.readings)
 
   xs = leader.readings
-  if tolerance < narrow.limit
-      and NarrowLine.of(link.line, leader.range)?.residuals(xs, readings) is some(found) {
-    return Record { tolerance, link, runs: runs.cover_narrow(found, tolerance) }
+  spec residuals = residuals_of(readings, link, xs)
+  if tolerance < narrow.limit and narrow.residuals(link.line, leader, readings) is some(values) {
+    found = runs.cover_narrow(values, tolerance)
+    prove residuals == values
+    proof runs.sound_runs_cover(found, residuals, tolerance)
+    return Record { tolerance, link, runs: found }
   }
 
-  residuals =
-    List<Residual>.filled_by(readings.size, at => link.line.residual(xs[at], readings[at]))
-  Record { tolerance, link, runs: runs.cover(residuals, tolerance) }
+  values = List<Residual>.filled_by(readings.size, at => link.line.residual(xs[at], readings[at]))
+  found = runs.cover(values, tolerance)
+  prove residuals == values
+  proof runs.sound_runs_cover(found, residuals, tolerance)
+  Record { tolerance, link, runs: found }
 }
 
 pub fn Record.rebuild_alone(self, samples: Size) -> List<i32> {
   require @link is none
+  claim result == @rebuilt(samples, [])
 
   var readings = List.filled(samples, i32(0))
-  for run in @runs {
+  for i, run in @runs {
+    invariant readings.size == samples
+    invariant every at in 0..samples { readings[at] == clamped(runs.amount_at(@runs, i, at)) }
+
     // Most of a leader's runs have one reading, and a call would take longer than that store.
     readings[run.start] = to_reading(run.amount)
     if run.end > run.start + 1 { readings[run.start..run.end].fill(to_reading(run.amount)) }
@@ -100,28 +152,65 @@ pub fn Record.rebuild_alone(self, samples: Size) -> List<i32> {
 }
 
 pub simd fn Record.rebuild_from(self, leader: Source) -> List<i32> {
+  claim result.size == leader.readings.size
+  claim if runs.are_in_order(@runs, result.size) {
+    result == @rebuilt(result.size, leader.readings)
+  }
+
   simd512.enable()
   link = @link else panic("only a follower is rebuilt from a leader")
   xs = leader.readings
   if NarrowLine.of(link.line, leader.range) is some(fast) and @has_narrow_amounts() {
     // A prediction and an amount are both under the limit, so their sum fits.
     var readings = xs.map(x => fast.predict(x))
-    for run in @runs {
-      amount = i32.wrap(run.amount)
-      for edit reading in readings[run.start..run.end] { reading = reading +% amount }
+    prove every x in xs {
+      fast.predict(x) == link.line.predict(x) and link.line.predict(x).abs() < narrow.limit
+    }
+
+    for i, run in @runs {
+      invariant readings.size == xs.size
+      invariant if runs.are_in_order(@runs, xs.size) {
+        every at, x in xs {
+          readings[at] == link.line.predict(x) + runs.amount_at(@runs, i, at)
+        }
+      }
+
+      prove if runs.are_in_order(@runs, xs.size) {
+        every at in run.start..run.end { runs.amount_at(@runs, i, at) == 0 }
+      } by {
+        runs.nothing_follows_runs(@runs, xs.size, i)
+      }
+
+      add_to_all(edit readings[run.start..run.end], i32.wrap(run.amount))
     }
 
     return readings
   }
 
   var readings = xs.map(x => to_reading(link.line.predict(x)))
-  for run in @runs {
+  for i, run in @runs {
+    invariant readings.size == xs.size
+    invariant every at, x in xs {
+      readings[at] == clamped(link.line.predict(x) + runs.amount_at(@runs, i, at))
+    }
+
     for at in run.start..run.end {
+      invariant readings.size == xs.size
+      invariant every k, x in xs {
+        readings[k] == clamped(link.line.predict(x) + runs.amount_at(@runs, i + Int(k < at), k))
+      }
+
       readings[at] = to_reading(link.line.predict(xs[at]) + run.amount)
     }
   }
 
   readings
+}
+
+inline fn add_to_all(edit readings: [i32], amount: i32) {
+  claim every at, reading in old readings { readings[at] == reading +% amount }
+
+  for edit reading in readings { reading = reading +% amount }
 }
 
 fn Record.has_narrow_amounts(self) -> Bool { @runs.all(run => run.amount.abs() < narrow.limit) }

@@ -28,6 +28,7 @@ pub simd fn cover(values: [Residual], tolerance: u32) -> List<Run> {
   }
 
   claim is_near(values, end_of(result, result.size), values.size, 0, tolerance)
+  claim are_on_grid(result, tolerance)
 
   step = step_for(tolerance)
   var runs = List<Run>(), start = reach(values, 0, 0, tolerance)
@@ -74,6 +75,7 @@ pub simd fn cover_narrow(values: [i32], tolerance: u32) -> List<Run> {
   }
 
   claim is_near(values, end_of(result, result.size), values.size, 0, tolerance)
+  claim are_on_grid(result, tolerance)
 
   simd512.enable()
   if tolerance == 0 { return cover_exactly(values) }
@@ -155,6 +157,62 @@ spec fn is_sound(run: Run, values: [Int], tolerance: Int) -> Bool {
 }
 
 // Where the first so many runs end.
-spec fn end_of(runs: [Run], count: Int) -> Int {
+pub spec fn end_of(runs: [Run], count: Int) -> Int {
   if 0 < count <= runs.size { runs[count - 1].end } else { 0 }
+}
+
+pub spec fn are_on_grid(runs: [Run], tolerance: Int) -> Bool {
+  tolerance >= 0 and every run in runs { run.amount % (tolerance + 1) == 0 }
+}
+
+// No two runs overlap, and none goes past the last sample.
+pub spec fn are_in_order(runs: [Run], samples: Int) -> Bool {
+  every i in 0..runs.size { end_of(runs, i) <= runs[i].start and runs[i].end <= samples }
+}
+
+// What the first so many runs add to the value at a position.
+pub spec fn amount_at(runs: [Run], count: Int, at: Int) -> Int {
+  decreases count
+
+  if not 0 < count <= runs.size { return 0 }
+  run = runs[count - 1]
+  if run.start <= at < run.end { run.amount } else { amount_at(runs, count - 1, at) }
+}
+
+// The runs bring every value to within the tolerance, and each starts at one that was outside it.
+pub spec fn covers(runs: [Run], values: [Int], tolerance: Int) -> Bool {
+  are_in_order(runs, values.size)
+    and are_on_grid(runs, tolerance)
+    and (every run in runs { values[run.start].abs() > tolerance })
+    and every at, value in values { (value - amount_at(runs, runs.size, at)).abs() <= tolerance }
+}
+
+pub proof fn nothing_follows_runs(runs: [Run], samples: Int, count: Int) {
+  require are_in_order(runs, samples), 0 <= count <= runs.size
+  claim every at in end_of(runs, count)..samples { amount_at(runs, count, at) == 0 }
+  decreases count
+
+  if count > 0 { nothing_follows_runs(runs, samples, count - 1) }
+}
+
+pub proof fn sound_runs_cover(runs: [Run], values: [Int], tolerance: Int) {
+  require every run in runs { is_sound(run, values, tolerance) }
+  require every i in 0..runs.size {
+    is_near(values, end_of(runs, i), runs[i].start, 0, tolerance)
+  }
+
+  require is_near(values, end_of(runs, runs.size), values.size, 0, tolerance)
+  require are_on_grid(runs, tolerance)
+  claim covers(runs, values, tolerance)
+
+  prove are_in_order(runs, values.size)
+  prove every count in 0..runs.size + 1 {
+    every at in 0..end_of(runs, count) {
+      (values[at] - amount_at(runs, count, at)).abs() <= tolerance
+    }
+  } by {
+    if count > 0 { nothing_follows_runs(runs, values.size, count - 1) }
+  }
+
+  nothing_follows_runs(runs, values.size, runs.size)
 }

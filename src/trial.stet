@@ -2,7 +2,7 @@
 
 import ./fit
 import ./measure
-import ./narrow { NarrowLine, Source }
+import ./narrow { Source }
 import ./points { Points, Sampler }
 import ./record { Link }
 import ./series { Series }
@@ -92,8 +92,7 @@ fn Trial.measured_offers(self, attempts: [Attempt]) -> List<Offer> {
   for attempt in attempts {
     link = @link(attempt.sensor) else continue
     readings = @sensors[attempt.sensor].readings
-    if take NarrowLine.of(link.line, @source.range)?.residuals(@source.readings, readings)
-        is some(found) {
+    if take narrow.residuals(link.line, @source, readings) is some(found) {
       linked.push((attempt, link))
       residuals.push(found)
     } else if @offer_with(attempt, link) is some(offer) {
