@@ -8,15 +8,14 @@ import parallel
 import cursor/low_bits
 
 import ./record { Record }
+import ./runs
 
 const default_piece_size = 32 * 1024
 
 // A record, and the bytes that it takes.
 pub data Stored { record: Record, start: Size, end: Size } where start <= end
 
-pub spec fn Stored.fits(self, samples: Int) -> Bool {
-  every run in @record.runs { run.end <= samples }
-}
+pub spec fn Stored.fits(self, samples: Int) -> Bool { runs.are_in_order(@record.runs, samples) }
 
 // Returns none unless the bytes are a whole number of records.
 pub fn read_all(

@@ -257,9 +257,7 @@ pub fn size(tolerance: u32, link: Link?, found: Measure) -> Size {
 pub fn read(edit reader: Reader, samples: Size) -> Record? {
   claim reader.position >= old reader.position
   claim if result is not none { reader.position / 8 > old reader.position / 8 }
-  claim if result is some(found) {
-    every run in found.runs { run.end <= samples }
-  }
+  claim if result is some(found) { runs.are_in_order(found.runs, samples) }
 
   tolerance = try u32.of(try codes.get(edit reader, tolerance_order))
   link: Link? = if try get_flag(edit reader) { try get_link(edit reader) } else { none }
@@ -317,6 +315,9 @@ fn put_runs(edit writer: Writer, list: [Run], step: Step) {
 }
 
 fn get_runs(edit reader: Reader, step: Step, samples: Size) -> List<Run>? {
+  claim reader.position >= old reader.position
+  claim if result is some(found) { runs.are_in_order(found, samples) }
+
   count = try codes.get(edit reader, count_order)
   var list = List<Run>()
   if count == 0 { return list }
@@ -331,6 +332,8 @@ fn get_runs(edit reader: Reader, step: Step, samples: Size) -> List<Run>? {
 
   var end: Size = 0, amount: Amount = 0
   for _ in 0..count {
+    invariant runs.are_in_order(list, samples) and end == runs.end_of(list, list.size)
+
     (gap, last, change) = try codes.get_three(edit reader, gap_order, length_order, change_order)
     length = last + 1
     if end + gap + length > samples { return none }

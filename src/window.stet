@@ -52,20 +52,28 @@ pub type Window {
   sizes: List<Size>,
   is_leader: List<Bool>,
 } where sizes.size == records.size and is_leader.size == records.size
-  claim every each in @records {
-    every run in each.runs { run.end <= @samples }
-  }
+  claim every each in @records { runs.are_in_order(each.runs, @samples) }
   // A follower's leader is in the window, and depends on nobody.
   claim every each in @records {
     if each.link is some(link) {
-      link.leader < @records.size and @records[link.leader].link is none
+      link.leader < @records.size and @records[link.leader].link is none and @is_leader[link.leader]
     }
   }
+  claim every sensor, each in @records { not @is_leader[sensor] or each.link is none }
+
+// The readings that the window holds for a sensor.
+pub spec fn Window.rebuilt(self, sensor: Int) -> [i32] {
+  stored = @records.get(sensor) else return []
+  link = stored.link else return stored.rebuilt(@samples, [])
+  leader = @records.get(link.leader) else return []
+  stored.rebuilt(@samples, leader.rebuilt(@samples, []))
+}
 
 pub fn Window.sensors(self) -> Size { @records.size }
 
 pub fn Window.role(self, sensor: Int) -> Role {
   require 0 <= sensor < @sensors()
+  claim never panics
 
   if @records[sensor].link is some(link) { return :follower(link.leader) }
   if @is_leader[sensor] { :leader } else { :alone }
@@ -95,6 +103,7 @@ pub fn Window.tolerance(self, sensor: Int) -> u32 {
 pub fn Window.readings(self, sensor: Int) -> List<i32> {
   require 0 <= sensor < @sensors()
   claim never panics
+  claim result == @rebuilt(sensor)
 
   stored = @records[sensor]
   link = stored.link else return stored.rebuild_alone(@samples)
@@ -103,14 +112,28 @@ pub fn Window.readings(self, sensor: Int) -> List<i32> {
 
 // Returns every sensor's readings. It's faster than asking for each, as a leader is rebuilt once.
 pub fn Window.all_readings(self) -> List<List<i32>> {
+  claim never panics
+  claim result.size == @sensors()
+  claim every sensor, readings in result { readings == @rebuilt(sensor) }
+
   rebuilder = Rebuilder(self)
   parallel.filled_by(@records.size, sensor => rebuilder.readings(sensor))
 }
 
 // Holds a window's leaders, to rebuild many sensors from.
-pub type Rebuilder { window: read Window, leaders: List<Source?> }
+pub type Rebuilder { pub readonly window: read Window, leaders: List<Source?> }
+  claim @leaders.size == @window.records.size
+  claim every sensor, leader in @leaders {
+    if @window.is_leader[sensor] {
+      leader is some(source) and source.readings == @window.rebuilt(sensor)
+    } else {
+      leader is none
+    }
+  }
 
 pub fn Rebuilder.new(window: read Window) -> Rebuilder {
+  claim identical(result.window, window)
+
   leaders = parallel.filled_by(window.records.size, sensor => {
     if not window.is_leader[sensor] { return none }
     some(Source(window.records[sensor].rebuild_alone(window.samples)))
@@ -120,6 +143,10 @@ pub fn Rebuilder.new(window: read Window) -> Rebuilder {
 }
 
 pub fn Rebuilder.readings(self, sensor: Size) -> List<i32> {
+  require sensor < @window.sensors()
+  claim never panics
+  claim result == @window.rebuilt(sensor) and result.size == @window.samples
+
   stored = @window.records[sensor]
   link = stored.link else return stored.rebuild_alone(@window.samples)
   stored.rebuild_from(@leaders[link.leader] else panic("every follower's leader was rebuilt"))
@@ -182,7 +209,13 @@ pub fn read(bytes: [u8], max_readings: Size) -> Window fails Damaged {
   for each in take found { records.push(take each.record) }
 
   var is_leader = List.filled(records.size, false)
-  for each in records {
+  for sensor, each in records {
+    invariant is_leader.size == records.size
+    invariant every i, other in records { not is_leader[i] or other.link is none }
+    invariant every other in records[..sensor] {
+      if other.link is some(link) { link.leader < records.size and is_leader[link.leader] }
+    }
+
     link = each.link else continue
     if link.leader >= records.size or records[link.leader].link is not none { fail :malformed }
     is_leader[link.leader] = true
