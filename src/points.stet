@@ -24,13 +24,18 @@ pub fn Sampler.new(samples: Size) -> Sampler {
 
   var positions = List<[Size; width]>.filled(max_points / width, [0; width])
   for i in 0..max_points {
-    (start, end) = (samples * i / max_points, samples * (i + 1) / max_points)
+    (start, end) = (share_of(samples, i, max_points), share_of(samples, i + 1, max_points))
 
     // The position varies, or a cycle as long as a stretch would look flat.
-    positions[i / width][i % width] = start + ((((i * 40_503) & 0xffff) * (end - start)) >> 16)
+    positions[i / width][i % width] = start + share_of(end - start, (i * 40_503) & 0xffff, 1 << 16)
   }
 
   Sampler { positions }
+}
+
+// A forged window can count so many samples that the product wouldn't fit in an Int.
+inline fn share_of(whole: Size, parts: Size, out_of: Size) -> Size {
+  Size(i128(whole) * parts / out_of)
 }
 
 pub simd fn Sampler.points(self, readings: [i32]) -> Points {

@@ -2,6 +2,8 @@ import racksensors { Series }
 
 import /demo/hall { Hall, Layout }
 
+import ./record
+
 const minutes = 200
 
 // A hall and its watch.
@@ -121,4 +123,13 @@ test "racks that fail one after another stay listed, and the rest find new compa
   }
 
   expect site.watch.companions(8) == [9, 10, 11]
+}
+
+// A few bytes can count this many samples, and with no sensors even max_readings lets them through.
+test "a forged window with the most samples that a header can count is watched" {
+  sensors = each(0, 1)
+  steady = record.alone([0], 0).bytes()
+  bytes = window.write(each(1 << 55, (1 << 56) - 1), List.filled_by(sensors, _ => steady[..]))
+  var watch = Watch(List.filled(sensors, 7), margin: 100)
+  expect watch.observe(racksensors.decode(bytes, max_readings: sensors << 56)) == []
 }
