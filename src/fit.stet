@@ -19,10 +19,15 @@ const loss_block = 128
 // fit. Returns none if xs is flat.
 pub simd fn fit(xs: Points, ys: Points, tolerance: u32) -> Line? {
   require xs.size == ys.size
+  claim never panics
+  claim terminates
 
   simd512.enable()
   var part_sums = [Sums {}; parts], all_sums = Sums {}
   for part in 0..parts {
+    invariant all_sums.is_of(xs, ys, xs.size * part / parts)
+    invariant every sums in part_sums { sums.is_of(xs, ys, max_points) }
+
     (start, end) = (xs.size * part / parts, xs.size * (part + 1) / parts)
     part_sums[part] = sums_where(xs, ys, start, end, _ => true)
     all_sums = all_sums.plus(part_sums[part])
@@ -50,6 +55,9 @@ pub simd fn fit(xs: Points, ys: Points, tolerance: u32) -> Line? {
 // Returns roughly the bits that a line's corrections would need. It may stop counting once that
 // reaches the loss to beat.
 simd fn loss(line: Line, xs: Points, ys: Points, tolerance: u32, to_beat: Int) -> Int {
+  require xs.size == ys.size
+  claim never panics
+
   simd512.enable()
   fast = NarrowLine.between(line, xs.range, ys.range) else return wide_loss(line, xs, ys, tolerance)
 
@@ -74,39 +82,62 @@ simd fn loss(line: Line, xs: Points, ys: Points, tolerance: u32, to_beat: Int) -
 }
 
 fn wide_loss(line: Line, xs: Points, ys: Points, tolerance: u32) -> Int {
+  claim never panics
+
   distances(line, xs, ys)
     .sum(each => (each >> tolerance.bit_width()).bit_width() + Int(each > tolerance))
 }
 
 fn distances(line: Line, xs: Points, ys: Points) -> List<Int> {
+  claim result.size == xs.size
+  claim every each in result { 0 <= each <= 1 << 48 }
+
   List.filled_by(xs.size, at => line.residual(xs.values[at], ys.values[at]).abs())
 }
 
 // Adds up the points that aren't outliers. Those are within the tolerance of the line, or within
 // twice the first power of two that half of the points are under.
 simd fn usual_sums(line: Line, xs: Points, ys: Points, tolerance: u32) -> Sums {
+  claim never panics
+  claim result.is_of(xs, ys, max_points)
+
   simd512.enable()
 
   // Any lower power would give the same band.
   var power = 1 << max(tolerance.bit_width() - 2, 0)
   fast = NarrowLine.between(line, xs.range, ys.range) else {
     found = distances(line, xs, ys)
-    while 2 * found.count(each => each < power) < xs.size { power *= 2 }
+    while 2 * found.count(each => each < power) < xs.size {
+      invariant 0 < power <= 1 << 49
+      decreases (1 << 49) - power
+
+      power *= 2
+    }
+
     return wide_sums(xs, ys, 0, xs.size, at => found[at] <= max(2 * power, tolerance))
   }
 
   var found = [u32(0); max_points]
   for at in 0..max_points {
+    invariant every distance in found { distance < 2 * narrow.limit }
+
     found[at] = narrow.size_of(fast.residual(xs.values[at], ys.values[at]))
   }
 
-  while 2 * count_under(found[..xs.size], u32(power)) < xs.size { power *= 2 }
+  while 2 * count_under(found[..xs.size], u32(power)) < xs.size {
+    invariant 0 < power < 4 * narrow.limit
+    decreases 4 * narrow.limit - power
+
+    power *= 2
+  }
 
   band = max(u32(2 * power), tolerance)
   sums_where(xs, ys, 0, xs.size, at => found[at] <= band)
 }
 
 inline fn count_under(distances: [u32], bound: u32) -> Int {
+  claim if distances.size <= max_points { result == distances.count(each => each < bound) }
+
   var count = u32(0)
   for each in distances { count = count +% u32(Int(each < bound)) }
   count
@@ -116,6 +147,19 @@ inline fn count_under(distances: [u32], bound: u32) -> Int {
 // their ranges, which keeps the numbers small.
 data Sums { count: Int = 0, x: Int = 0, y: Int = 0, xx: i128 = 0, xy: i128 = 0 }
 
+// They could be the sums of at most so many points, which keeps a line's arithmetic in range.
+spec fn Sums.is_of(self, xs: Points, ys: Points, most: Int) -> Bool {
+  0 <= @count <= most
+    and is_sum_of(@x, @count, xs.range.middle())
+    and is_sum_of(@y, @count, ys.range.middle())
+    and -most * (1 << 64) <= @xx <= most * (1 << 64)
+    and -most * (1 << 64) <= @xy <= most * (1 << 64)
+}
+
+spec fn is_sum_of(sum: Int, count: Int, middle: Int) -> Bool {
+  sum.abs() <= count * (1 << 32) and (sum + count * middle).abs() <= count * (1 << 31)
+}
+
 inline fn sums_where(
   xs: Points,
   ys: Points,
@@ -124,11 +168,15 @@ inline fn sums_where(
   is_kept: fn(Size) -> Bool,
 ) -> Sums {
   require start <= end <= max_points
+  claim result.is_of(xs, ys, end - start)
 
   // The wider the ranges are, the fewer products can be added up in 32 bits.
   reach = max(xs.range.span(), ys.range.span()) / 2 + 1
   var block = max_points
   while reach > 1 << 16 or reach * reach * block > i32.max_value() {
+    invariant block is 16 | 32 | 64 | 128 | 256
+    decreases block
+
     if block == width { return wide_sums(xs, ys, start, end, is_kept) }
     block /= 2
   }
@@ -136,8 +184,15 @@ inline fn sums_where(
   (middle_x, middle_y) = (xs.range.middle(), ys.range.middle())
   var sums = Sums {}, first = start
   while first < end {
+    invariant start <= first and sums.is_of(xs, ys, min(first, end) - start)
+    decreases end + block - first
+
     var count = i32(0), x = i32(0), y = i32(0), xx = i32(0), xy = i32(0)
     for at in first..min(first + block, end) {
+      invariant 0 <= count <= at - first
+      invariant Int(x).abs() <= count * (1 << 16) and is_sum_of(x, count, middle_x)
+      invariant Int(y).abs() <= count * (1 << 16) and is_sum_of(y, count, middle_y)
+
       is_in = is_kept(at)
       dx = if is_in { xs.values[at] -% middle_x } else { 0 }
       dy = if is_in { ys.values[at] -% middle_y } else { 0 }
@@ -153,10 +208,13 @@ inline fn sums_where(
 }
 
 fn wide_sums(xs: Points, ys: Points, start: Size, end: Size, is_kept: fn(Size) -> Bool) -> Sums {
-  require end <= max_points
+  require start <= end <= max_points
+  claim result.is_of(xs, ys, end - start)
 
   var sums = Sums {}
   for at in start..end {
+    invariant sums.is_of(xs, ys, at - start)
+
     if not is_kept(at) { continue }
     (x, y) = (Int(xs.values[at]) - xs.range.middle(), Int(ys.values[at]) - ys.range.middle())
     sums = sums.plus(Sums { count: 1, x, y, xx: x * x, xy: x * y })
@@ -176,6 +234,11 @@ inline fn Sums.plus(self, other: Sums) -> Sums {
 }
 
 fn Sums.line(self, xs: Points, ys: Points) -> Line? {
+  proved require @is_of(xs, ys, max_points)
+  claim never panics
+
+  prove @x.abs() <= 1 << 40 and @y.abs() <= 1 << 40
+  prove (@x * @x).abs() <= 1 << 80 and (@x * @y).abs() <= 1 << 80
   variance = @xx * @count - i128(@x) * @x
   covariance = @xy * @count - i128(@x) * @y
   slope = try nearest_quotient(covariance * unit_scale, variance)
@@ -187,11 +250,22 @@ fn Sums.line(self, xs: Points, ys: Points) -> Line? {
   // A prediction is rounded down, so half a unit is added here to round it to the nearest.
   (x, y) = (@x + @count * xs.range.middle(), @y + @count * ys.range.middle())
   rest = i128(y * unit_scale + @count * (unit_scale / 2 - 1)) - i128(x) * scale
-  Line { scale, offset: Int(try nearest_quotient(rest, @count * unit_scale)) }
+  prove (x * scale).abs() <= x.abs() * (1 << 31)
+  prove -@count * (3 << 61) <= rest <= @count * (3 << 61)
+  offset = try nearest_quotient(rest, @count * unit_scale)
+  prove @count > 0
+  prove -@count * (1 << 47) <= offset * @count <= @count * (1 << 47)
+  Line { scale, offset: Int(offset) }
 }
 
 // Rounds a half to the even side. Most quotients only need 64 bits, which is several times faster.
 inline fn nearest_quotient(dividend: i128, divisor: i128) -> i128? {
+  claim if result is some(quotient) and divisor > 0 {
+    (quotient * divisor - dividend).abs() <= divisor
+  }
+
+  claim if divisor == 0 { result is none }
+
   if not (-(1 << 62) < dividend < 1 << 62 and 0 < divisor < 1 << 62) {
     return dividend.div_round(divisor, :half_even)
   }

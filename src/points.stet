@@ -15,12 +15,21 @@ pub type Points {
   pub readonly size: Int where 0 <= it <= max_points,
   pub readonly range: Range,
 }
+  claim @range.low <= @range.high
+  claim every value in @values { @range.has(value) }
 
 // Where the points are in a window of some length.
-pub type Sampler { positions: List<[Size; width]> } where positions.size <= max_points / width
+pub type Sampler { pub readonly samples: Size, positions: List<[Size; width]> }
+  where positions.size <= max_points / width
+  claim every block in @positions {
+    every position in block { position < @samples }
+  }
 
 pub fn Sampler.new(samples: Size) -> Sampler {
-  if samples <= max_points { return Sampler { positions: [] } }
+  claim never panics
+  claim result.samples == samples
+
+  if samples <= max_points { return Sampler { samples, positions: [] } }
 
   var positions = List<[Size; width]>.filled(max_points / width, [0; width])
   for i in 0..max_points {
@@ -30,15 +39,21 @@ pub fn Sampler.new(samples: Size) -> Sampler {
     positions[i / width][i % width] = start + share_of(end - start, (i * 40_503) & 0xffff, 1 << 16)
   }
 
-  Sampler { positions }
+  Sampler { samples, positions }
 }
 
 // A forged window can count so many samples that the product wouldn't fit in an Int.
 inline fn share_of(whole: Size, parts: Size, out_of: Size) -> Size {
+  require parts <= out_of, out_of > 0
+
   Size(i128(whole) * parts / out_of)
 }
 
 pub simd fn Sampler.points(self, readings: [i32]) -> Points {
+  require readings.size == @samples
+  claim never panics
+  claim result.size == min(@samples, max_points)
+
   simd512.enable()
   simd.enable_gathers()
   var values = [readings.first() else 0; max_points]

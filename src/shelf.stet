@@ -2,7 +2,7 @@
 // far longer to write out and read back than to rebuild.
 
 import ./narrow { Source }
-import ./points { Points, Sampler }
+import ./points { Points, Sampler, max_points }
 import ./tie { Sensor }
 import ./window { Rebuilder }
 
@@ -12,16 +12,28 @@ pub const capacity = 256
 pub type Shelf {
   rebuilder: read Rebuilder,
   sampler: read Sampler,
-  sources: Map<Size, Source> = Map(),
-  points: Map<Size, Points> = Map(),
+  pub readonly sources: Map<Size, Source> = Map(),
+  pub readonly points: Map<Size, Points> = Map(),
 }
+  claim @sampler.samples == @rebuilder.window.samples
+  claim every _, source in @sources { source.readings.size == @sampler.samples }
+  claim every _, each in @points { each.size == min(@sampler.samples, max_points) }
 
 pub fn Shelf.new(rebuilder: read Rebuilder, sampler: read Sampler) -> Shelf {
+  require sampler.samples == rebuilder.window.samples
+  claim result.sensors() == rebuilder.window.sensors()
+
   Shelf { rebuilder, sampler }
 }
 
+pub fn Shelf.sensors(self) -> Size { @rebuilder.window.sensors() }
+
 // Gets two sensors' readings ready. That may clear away any others.
 pub fn Shelf.load(edit self, pair: [Size; 2]) {
+  require pair[0] < @sensors(), pair[1] < @sensors()
+  claim never panics
+  claim @sources.has(pair[0]) and @sources.has(pair[1])
+
   if @sources.size > capacity {
     @sources.clear()
     @points.clear()
@@ -34,6 +46,10 @@ pub fn Shelf.load(edit self, pair: [Size; 2]) {
 
 // Gets their points ready too.
 pub fn Shelf.load_points(edit self, pair: [Size; 2]) {
+  require pair[0] < @sensors(), pair[1] < @sensors()
+  claim never panics
+  claim every sensor in pair { @sources.has(sensor) and @points.has(sensor) }
+
   @load(pair)
   for sensor in pair {
     if not @points.has(sensor) { @points[sensor] = @sampler.points(@source(sensor).readings) }

@@ -6,6 +6,7 @@ import ./fit
 import ./line { Line, unit_scale }
 import ./narrow { NarrowLine, Source }
 import ./points { Points }
+import ./runs { Residual }
 import ./window { Outline }
 
 // Misses are counted in 32 bits, and tested against the limit, this many readings at a time.
@@ -19,13 +20,18 @@ pub data Strictness { margin: u32, min_readings: Size where it > 0 }
 pub data Tie { companion: Size, line: Line, is_usual: Bool = false }
 
 // The first reading that's out of step, and the one that's furthest out, as reading less expected.
-pub data Parting { first_sample: Size, deviation: Int }
+pub data Parting { first_sample: Size, deviation: Residual }
 
 // A sensor's readings, and the points that stand for them.
 pub data Sensor { source: read Source, points: read Points }
 
 // Returns a tie if one line keeps two sensors in step all through this window.
 pub fn learn(own: Sensor, companion: Size, other: Sensor, strictness: Strictness) -> Tie? {
+  require own.source.readings.size == other.source.readings.size
+  require own.points.size == other.points.size
+  claim never panics
+  claim if result is some(found) { found.companion == companion }
+
   // Half the margin is kept for what this window doesn't show.
   strict = Strictness { ..strictness, margin: strictness.margin / 2 }
   tie = Tie { companion, line: try fit.fit(other.points, own.points, strict.margin) }
@@ -34,6 +40,8 @@ pub fn learn(own: Sensor, companion: Size, other: Sensor, strictness: Strictness
 
 // Returns true if the outlines alone show that no reading is off by more than the margin.
 pub fn Tie.surely_holds(self, own: Outline, other: Outline, margin: u32) -> Bool {
+  claim never panics
+
   if own.leader != other.leader { return false }
 
   // Without rounding, a residual would be a straight line in the leader's reading and in each
@@ -54,11 +62,14 @@ pub fn Tie.surely_holds(self, own: Outline, other: Outline, margin: u32) -> Bool
 
 // Returns none if the two kept in step.
 pub simd fn Tie.parting(self, own: Source, other: Source, strictness: Strictness) -> Parting? {
+  require own.readings.size == other.readings.size
+  claim never panics
+
   simd512.enable()
   if not @has_parted(own, other, strictness) { return none }
 
   xs = other.readings
-  residuals = List.filled_by(xs.size, at => @line.residual(xs[at], own.readings[at]))
+  residuals = List<Residual>.filled_by(xs.size, at => @line.residual(xs[at], own.readings[at]))
   var furthest = 0
   for residual in residuals { furthest = max(furthest, residual.abs()) }
   Parting {
@@ -69,6 +80,7 @@ pub simd fn Tie.parting(self, own: Source, other: Source, strictness: Strictness
 
 simd fn Tie.has_parted(self, own: Source, other: Source, strictness: Strictness) -> Bool {
   require own.readings.size == other.readings.size
+  claim never panics
 
   simd512.enable()
   xs = other.readings[..]

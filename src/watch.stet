@@ -40,8 +40,13 @@ pub type Watch {
   strictness: Strictness,
   ties: List<List<Tie>>,
   is_astray: List<Bool>,
-  windows: Size = 0,
+  turn: u32 = 0,  // It counts windows, so that each one's interviews start at a different place.
 } where ties.size == racks.size and is_astray.size == racks.size
+  claim every ties in @ties { are_among(ties, @racks.size) }
+
+spec fn are_among(ties: [Tie], sensors: Int) -> Bool {
+  ties.size <= max_companions and every tie in ties { tie.companion < sensors }
+}
 
 // `racks` has the number of each sensor's rack. A sensor is out of step with a companion when
 // min_readings of a window's readings are off by more than the margin. The watch sees rebuilt
@@ -62,6 +67,9 @@ pub fn Watch.new(racks: [Int], margin: u32, min_readings: Int = 10) -> Watch {
 // Takes the next window, and returns the racks that were away from their usual companions in it, in
 // order of their numbers. A rack is listed in every window until it's back in step, or forgotten.
 pub fn Watch.observe(edit self, window: Window) -> List<Breakaway> fails WrongSensorCount {
+  claim never panics
+  claim fails == (window.sensors() != old @racks.size)
+
   if window.sensors() != @racks.size {
     fail WrongSensorCount { sensors: window.sensors(), expected: @racks.size }
   }
@@ -71,46 +79,91 @@ pub fn Watch.observe(edit self, window: Window) -> List<Breakaway> fails WrongSe
 
   rebuilder = Rebuilder(window)
   sampler = Sampler(window.samples)
-  outlines = parallel.filled_by(@ties.size, sensor => rebuilder.outline(sensor))
   groups = groups_in(window)
   jobs = jobs_for(groups)
-
-  var troubles = parallel
-    .map(jobs, job => {
-      var shelf = Shelf(rebuilder, sampler)
-      job.sensors.filter_map(sensor => @check(sensor, outlines, edit shelf))
-    })
-    .flatten()
-
-  troubles.sort_by_int(trouble => trouble.sensor)
+  troubles = @troubles(jobs, rebuilder, sampler)
   verdicts = judge(troubles, @is_astray)
   breakaways = by_rack(verdicts, @racks)
   @is_astray.fill(false)
   for (sensor, _) in verdicts { @is_astray[sensor] = true }
 
-  // A new tie becomes usual if it holds for a second window.
-  @ties.parallel_each((_, edit ties) => {
-    for edit tie in ties { tie.is_usual = true }
-  })
+  @review_ties(troubles)
+  @add_ties(jobs, Set.of(breakaways.map(breakaway => breakaway.rack)), rebuilder, sampler)
+  @turn = @turn +% 1
+  breakaways
+}
 
+// Returns the sensors that parted from a companion, in order.
+fn Watch.troubles(self, jobs: [Job], rebuilder: Rebuilder, sampler: Sampler) -> List<Trouble> {
+  require rebuilder.window.sensors() == @racks.size, sampler.samples == rebuilder.window.samples
+  proved require every job in jobs { job.is_among(@racks.size) }
+  claim never panics
+  claim every trouble in result { trouble.is_among(@racks.size) }
+
+  outlines = parallel.filled_by(@ties.size, sensor => rebuilder.outline(sensor))
+  var troubles =
+    parallel.map(jobs, job => @check_all(job, outlines, Shelf(rebuilder, sampler))).flatten()
+  troubles.sort_by_int(trouble => trouble.sensor)
+  troubles
+}
+
+fn Watch.check_all(self, job: Job, outlines: [Outline?], take empty: Shelf) -> List<Trouble> {
+  proved require job.is_among(@racks.size), @racks.size == outlines.size == empty.sensors()
+  claim never panics
+  claim every trouble in result { trouble.is_among(@racks.size) }
+
+  var shelf = empty
+  job.sensors.filter_map(sensor => @check(sensor, outlines, edit shelf))
+}
+
+fn Watch.review_ties(edit self, troubles: [Trouble]) {
+  proved require every trouble in troubles { trouble.is_among(@racks.size) }
+  claim never panics
+
+  // A new tie becomes usual if it holds for a second window.
+  @ties.parallel_each((_, edit ties) => make_usual(edit ties))
   for trouble in troubles {
     @ties[trouble.sensor] = ties_to_keep(trouble.checks, @is_astray[trouble.sensor], @is_astray)
   }
+}
 
-  listed = Set.of(breakaways.map(breakaway => breakaway.rack))
-  recruited = parallel.map(jobs, job => {
-    var shelf = Shelf(rebuilder, sampler)
-    job.sensors.filter_map(sensor => {
-      (sensor, try @recruit(sensor, job.group, listed, edit shelf))
-    })
-  })
+fn make_usual(edit ties: [Tie]) {
+  claim every i, tie in old ties { ties[i].companion == tie.companion }
 
+  for edit tie in ties { tie.is_usual = true }
+}
+
+fn Watch.add_ties(
+  edit self,
+  jobs: [Job],
+  listed: Set<Int>,
+  rebuilder: Rebuilder,
+  sampler: Sampler,
+) {
+  require rebuilder.window.sensors() == @racks.size, sampler.samples == rebuilder.window.samples
+  proved require every job in jobs { job.is_among(@racks.size) }
+  claim never panics
+
+  recruited = parallel.map(jobs, job => @recruit_all(job, listed, Shelf(rebuilder, sampler)))
   for found in take recruited {
     for (sensor, ties) in take found { @ties[sensor] = ties }
   }
+}
 
-  @windows += 1
-  breakaways
+fn Watch.recruit_all(
+  self,
+  job: Job,
+  listed: Set<Int>,
+  take empty: Shelf,
+) -> List<(Size, List<Tie>)> {
+  proved require job.is_among(@racks.size), empty.sensors() == @racks.size
+  claim never panics
+  claim every each in result { each.0 < @racks.size and are_among(each.1, @racks.size) }
+
+  var shelf = empty
+  job.sensors.filter_map(sensor => {
+    (sensor, try @recruit(sensor, job.group, listed, edit shelf))
+  })
 }
 
 // Returns the racks that this one usually moves with. If there are none, it can't be listed.
@@ -139,8 +192,19 @@ data Check { tie: Tie, parting: Parting? }
 // A sensor that parted from a companion. No other sensor can be astray, or lose a tie.
 data Trouble { sensor: Size, checks: List<Check> }
 
+spec fn Trouble.is_among(self, sensors: Int) -> Bool {
+  @sensor < sensors
+    and @checks.size <= max_companions
+    and every check in @checks { check.tie.companion < sensors }
+}
+
 // Returns none if all of a sensor's ties held.
 fn Watch.check(self, sensor: Size, outlines: [Outline?], edit shelf: Shelf) -> Trouble? {
+  proved require sensor < @racks.size, @racks.size == outlines.size == shelf.sensors()
+  claim never panics
+  claim shelf.sensors() == (old shelf).sensors()
+  claim if result is some(trouble) { trouble.is_among(@racks.size) }
+
   ties = @ties[sensor]
   var partings: [Parting?; max_companions] = [none; max_companions]
   for i, tie in ties {
@@ -165,6 +229,10 @@ fn Watch.check(self, sensor: Size, outlines: [Outline?], edit shelf: Shelf) -> T
 // other. So the vote is held again without the sensors that lost it, or that were astray in the
 // last window, until it settles.
 fn judge(troubles: [Trouble], was_astray: [Bool]) -> List<(Size, Parting)> {
+  proved require every trouble in troubles { trouble.is_among(was_astray.size) }
+  claim never panics
+  claim every verdict in result { verdict.0 < was_astray.size }
+
   var verdicts = losers(troubles, was_astray)
   for _ in 0..max_revotes {
     var is_suspect = copy was_astray
@@ -179,6 +247,10 @@ fn judge(troubles: [Trouble], was_astray: [Bool]) -> List<(Size, Parting)> {
 }
 
 fn losers(troubles: [Trouble], is_suspect: [Bool]) -> List<(Size, Parting)> {
+  proved require every trouble in troubles { trouble.is_among(is_suspect.size) }
+  claim never panics
+  claim every verdict in result { verdict.0 < is_suspect.size }
+
   troubles.filter_map(trouble => { (trouble.sensor, try vote(trouble.checks, is_suspect)) })
 }
 
@@ -201,6 +273,11 @@ fn verdict(checks: [Check], can_vote: fn(Size) -> Bool) -> Parting? {
 // companion is to blame, or a drifting sensor could swap its companions one by one and never be
 // listed.
 fn ties_to_keep(checks: [Check], is_own_fault: Bool, is_astray: [Bool]) -> List<Tie> {
+  proved require checks.size <= max_companions
+  proved require every check in checks { check.tie.companion < is_astray.size }
+  claim never panics
+  claim are_among(result, is_astray.size)
+
   checks.filter_map(check => {
     if is_own_fault {
       return if check.tie.is_usual { check.tie } else { none }
@@ -221,6 +298,12 @@ fn Watch.recruit(
   listed: Set<Int>,
   edit shelf: Shelf,
 ) -> List<Tie>? {
+  proved require sensor < @racks.size == shelf.sensors()
+  proved require every member in group { member < @racks.size }
+  claim never panics
+  claim shelf.sensors() == (old shelf).sensors()
+  claim if result is some(ties) { are_among(ties, @racks.size) }
+
   if @ties[sensor].size == max_companions or group.size == 1 or listed.has(@racks[sensor]) {
     return none
   }
@@ -234,7 +317,7 @@ fn Watch.recruit(
     if ties.size == max_companions { break }
 
     place = i * interview_stride % interviews
-    other = group[(sensor + @windows + place * group.size / interviews) % group.size]
+    other = group[(sensor + @turn + place * group.size / interviews) % group.size]
     rack = @racks[other]
     is_known = rack == @racks[sensor] or ties.any(tie => @racks[tie.companion] == rack)
     if is_known or listed.has(rack) { continue }
@@ -254,6 +337,11 @@ fn group_of(window: Window, sensor: Size) -> Size {
 }
 
 fn groups_in(window: Window) -> List<List<Size>> {
+  claim never panics
+  claim every group in result {
+    every member in group { member < window.sensors() }
+  }
+
   var groups = List.filled(window.sensors(), List<Size>())
   for sensor in 0..window.sensors() { groups[group_of(window, sensor)].push(sensor) }
   groups
@@ -263,7 +351,19 @@ fn groups_in(window: Window) -> List<List<Size>> {
 // each is only rebuilt about once.
 data Job { sensors: [Size], group: [Size] }
 
+spec fn Job.is_among(self, sensors: Int) -> Bool {
+  (every sensor in @sensors { sensor < sensors }) and every member in @group { member < sensors }
+}
+
 fn jobs_for(groups: [List<Size>]) -> List<Job> {
+  claim every sensors: Size {
+    if every group in groups {
+      every member in group { member < sensors }
+    } {
+      every job in result { job.is_among(sensors) }
+    }
+  }
+
   var jobs = List<Job>()
   for group in groups {
     for sensors in group.chunks(capacity) { jobs.push(Job { sensors, group }) }
@@ -273,8 +373,13 @@ fn jobs_for(groups: [List<Size>]) -> List<Job> {
 }
 
 fn by_rack(verdicts: [(Size, Parting)], racks: [Int]) -> List<Breakaway> {
+  proved require every verdict in verdicts { verdict.0 < racks.size }
+  claim never panics
+
   var found = Map<Int, Breakaway>()
   for (sensor, parting) in verdicts {
+    invariant every _, breakaway in found { breakaway.deviation.abs() <= 1 << 48 }
+
     Parting { first_sample, deviation } = parting
     rack = racks[sensor]
     edit breakaway =

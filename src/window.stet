@@ -74,6 +74,7 @@ pub fn Window.sensors(self) -> Size { @records.size }
 pub fn Window.role(self, sensor: Int) -> Role {
   require 0 <= sensor < @sensors()
   claim never panics
+  claim if result is :follower(leader) { leader < @sensors() }
 
   if @records[sensor].link is some(link) { return :follower(link.leader) }
   if @is_leader[sensor] { :leader } else { :alone }
@@ -154,10 +155,20 @@ pub fn Rebuilder.readings(self, sensor: Size) -> List<i32> {
 
 // What a leader or a follower reads, in brief. `ends` is what its line gives at the leader's lowest
 // and highest readings, and `corrections` includes 0.
-pub data Outline { leader: Size, ends: [i32; 2], corrections: Range }
+pub type Outline {
+  pub readonly leader: Size,
+  pub readonly ends: [i32; 2],
+  pub readonly corrections: Range,
+}
+  // Adding a correction to an end can't overflow.
+  claim every end in @ends { Int(end).abs() < narrow.limit }
+  claim -narrow.limit < @corrections.low <= @corrections.high < narrow.limit
 
 // Returns none for a sensor that's alone, or whose numbers are so large that they might be clamped.
 pub fn Rebuilder.outline(self, sensor: Size) -> Outline? {
+  require sensor < @window.sensors()
+  claim never panics
+
   link = @window.records[sensor].link
     else Link { leader: sensor, line: Line { scale: unit_scale, offset: 0 } }
   range = try @leaders[link.leader]?.range
@@ -165,6 +176,8 @@ pub fn Rebuilder.outline(self, sensor: Size) -> Outline? {
 
   var low = 0, high = 0
   for run in @window.corrections(sensor) {
+    invariant -(1 << 49) <= low <= 0 <= high
+
     (low, high) = (min(low, run.amount), max(high, run.amount))
   }
 
