@@ -85,10 +85,32 @@ pub inline fn put(edit writer: Writer, word: u64, count: Int) {
   proof put_appends(old writer, writer, word, count)
 }
 
-pub inline fn start() -> Writer {
+pub inline fn put_flag(edit writer: Writer, flag: Bool) {
+  claim output_of(writer) == output_of(old writer) + [flag]
+
+  put(edit writer, u64(Int(flag)), 1)
+}
+
+// Returns none if the bits have run out.
+pub fn get_flag(edit reader: Reader) -> Bool? {
+  claim has_advanced(old reader, reader)
+  claim every flag: Bool {
+    if comes_next(old reader, [flag]) {
+      has_read(old reader, reader, [flag], result is not none)
+        and (result is none or result == flag)
+    }
+  }
+
+  (reader.unsigned(1) catch _ { return none }) == 1
+}
+
+// Returns an empty writer with room for so many bytes.
+pub inline fn start(room: Size) -> Writer {
   claim output_of(result) == []
 
-  Writer.new()
+  var out = List<u8>()
+  out.reserve_exact(room)
+  Writer.append_to(out)
 }
 
 pub inline fn finish(take writer: Writer) -> List<u8> {
@@ -128,6 +150,7 @@ proof fn number_has_bits(writer: Writer, position: Int, word: u64, count: Int) {
 }
 
 pub proof fn agrees_in_parts(data: [u8], position: Int, first: [Bool], second: [Bool]) {
+  about agrees(data, position, first + second)
   claim agrees(data, position, first + second)
     == (agrees(data, position, first) and agrees(data, position + first.size, second))
 

@@ -145,10 +145,16 @@ pub fn size(code: Code, order: Order) -> Size {
   extra + 1 + order + max(extra - 1, 0)
 }
 
+pub spec fn usual_order(total_width: Int, count: Int) -> Order {
+  opaque
+  if count <= 0 { 0 } else { min(max(total_width - count / 4, 0) / count, max_width) }
+}
+
 // Returns a good order for some codes, given the sum of their widths. It's a little under their
 // mean width, since a code's top bit is free above it.
 pub fn order_for(total_width: Size, count: Size) -> Order {
   require count > 0, total_width <= max_width * count
+  claim result == usual_order(total_width, count)
 
   max(total_width - count / 4, 0) / count
 }

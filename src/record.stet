@@ -14,18 +14,16 @@
 import cpu/simd512
 import cursor/low_bits { Reader, Writer }
 
+import ./bits { comes_next, has_advanced, has_read, output_of }
 import ./codes { Code, Order }
+import ./format {
+  Fields, Layout, count_order, leader_order, offset_order, order_order, scale_order,
+  tolerance_order,
+}
 import ./line { Line, Offset }
 import ./measure { Measure }
 import ./narrow { NarrowLine, Range, Source }
 import ./runs { Amount, Residual, Run, Step }
-
-const tolerance_order = 4
-const leader_order = 10
-const scale_order = 14
-const offset_order = 10
-const count_order = 0
-const order_order = 2
 
 // Room for more runs than this isn't made until they've been read, in case the count is false.
 const max_reserved_runs = 4096
@@ -220,19 +218,15 @@ fn Record.has_narrow_amounts(self) -> Bool { @runs.all(run => run.amount.abs() <
 inline fn to_reading(estimate: Int) -> i32 { i32(estimate.clamp(i32.min_value(), i32.max_value())) }
 
 pub fn Record.bytes(self) -> List<u8> {
+  claim bits.holds(result, format.record_bits(self))
+
   // This is nearly always enough.
-  var out = List<u8>()
-  out.reserve_exact(16 + 3 * @runs.size)
-
-  var writer = Writer.append_to(out)
+  var writer = bits.start(16 + 3 * @runs.size)
   codes.put(edit writer, @tolerance, tolerance_order)
-  writer.put(Int(@link is not none), 1)
-  if @link is some(link) {
-    for (code, order) in link_codes(link) { codes.put(edit writer, code, order) }
-  }
-
+  put_link(edit writer, @link)
   put_runs(edit writer, @runs, runs.step_for(@tolerance))
-  writer.finish()
+  prove output_of(writer) == format.record_bits(self)
+  bits.finish(writer)
 }
 
 // Returns how many bytes a record would take, given the measure of its runs.
@@ -259,8 +253,28 @@ pub fn read(edit reader: Reader, samples: Size) -> Record? {
   claim if result is not none { reader.position / 8 > old reader.position / 8 }
   claim if result is some(found) { runs.are_in_order(found.runs, samples) }
 
+  // A record reads back, unless the bytes stop partway through it.
+  claim every stored: Record {
+    if format.can_hold(stored, samples) and comes_next(old reader, format.record_bits(stored)) {
+      if result is some(found) {
+        found == stored
+          and reader.position / 8 == (old reader.position + format.record_bits(stored).size + 7) / 8
+      } else {
+        format.record_bits(stored).size > (old reader).remaining()
+      }
+    }
+  }
+
+  prove every stored: Record {
+    format.record_bits(stored)
+      == codes.bits_of(stored.tolerance, tolerance_order) + (
+        [stored.link is not none] + format.link_bits(stored.link)
+          + format.runs_bits(stored.runs, Int(stored.tolerance) + 1)
+      )
+  }
+
   tolerance = try u32.of(try codes.get(edit reader, tolerance_order))
-  link: Link? = if try get_flag(edit reader) { try get_link(edit reader) } else { none }
+  link: Link? = if try bits.get_flag(edit reader) { try get_link(edit reader) } else { none }
   found = try get_runs(edit reader, runs.step_for(tolerance), samples)
   _ = reader.align()
   Record { tolerance, link, runs: found }
@@ -274,7 +288,27 @@ fn link_codes(link: Link) -> [(Code, Order); 3] {
   ]
 }
 
+fn put_link(edit writer: Writer, link: Link?) {
+  claim output_of(writer) == output_of(old writer) + ([link is not none] + format.link_bits(link))
+
+  bits.put_flag(edit writer, link is not none)
+  if link is some(found) {
+    [leader, scale, offset] = link_codes(found)
+    codes.put(edit writer, leader.0, leader.1)
+    codes.put(edit writer, scale.0, scale.1)
+    codes.put(edit writer, offset.0, offset.1)
+  }
+}
+
 fn get_link(edit reader: Reader) -> Link? {
+  claim has_advanced(old reader, reader)
+  claim every link: Link {
+    if link.leader < 1 << 56 and comes_next(old reader, format.link_bits(link)) {
+      has_read(old reader, reader, format.link_bits(link), result is not none)
+        and (result is none or result == link)
+    }
+  }
+
   leader = try codes.get(edit reader, leader_order)
   scale = codes.to_signed(try codes.get(edit reader, scale_order)) + line.unit_scale
   offset = codes.to_signed(try codes.get(edit reader, offset_order))
@@ -282,73 +316,241 @@ fn get_link(edit reader: Reader) -> Link? {
 }
 
 fn put_runs(edit writer: Writer, list: [Run], step: Step) {
+  claim output_of(writer) == output_of(old writer) + format.runs_bits(list, step)
+
   codes.put(edit writer, list.size, count_order)
   if list.is_empty() { return }
 
-  var fields = List<(Code, Code, Code)>(), end = 0, level = 0
+  (fields, layout) = lay_out(list, step)
+  put_layout(edit writer, layout)
+  put_fields(edit writer, fields, layout)
+}
+
+inline fn lay_out(list: [Run], step: Step) -> (List<Fields>, Layout) {
+  require not list.is_empty()
+  claim result.0 == format.all_fields(list, step) and result.1 == format.layout_for(result.0)
+
+  var fields = List<Fields>(), end = 0, level = 0
   var gap_widths = 0, length_widths = 0, change_widths = 0
   fields.reserve(list.size)
-  for run in list {
+  for i, run in list {
+    invariant end == runs.end_of(list, i) and level == format.level_of(list, i, step)
+    invariant fields.size == i and every k in 0..i { fields[k] == format.fields_of(list, k, step) }
+    invariant gap_widths == format.gap_widths(fields)
+    invariant length_widths == format.length_widths(fields)
+    invariant change_widths == format.change_widths(fields)
+
     (gap, length) = (run.start - end, run.end - run.start - 1)
     next_level = if step == 1 { run.amount } else { run.amount / step }
     change = codes.from_signed(next_level - level * Int(gap == 0))
     fields.push((gap, length, change))
+    prove fields[i] == format.fields_of(list, i, step)
     gap_widths += gap.bit_width()
     length_widths += length.bit_width()
     change_widths += change.bit_width()
     (end, level) = (run.end, next_level)
   }
 
-  has_gaps = gap_widths > 0
-  gap_order = codes.order_for(gap_widths, list.size)
-  length_order = codes.order_for(length_widths, list.size)
-  change_order = codes.order_for(change_widths, list.size)
+  layout = Layout {
+    gaps: if gap_widths > 0 { codes.order_for(gap_widths, list.size) } else { none },
+    lengths: codes.order_for(length_widths, list.size),
+    changes: codes.order_for(change_widths, list.size),
+  }
 
-  writer.put(Int(has_gaps), 1)
-  if has_gaps { codes.put(edit writer, gap_order, order_order) }
-  codes.put(edit writer, length_order, order_order)
-  codes.put(edit writer, change_order, order_order)
-  first: Order? = if has_gaps { gap_order } else { none }
-  for field in fields {
-    codes.put_three(edit writer, field, first, length_order, change_order)
+  (fields, layout)
+}
+
+inline fn put_layout(edit writer: Writer, layout: Layout) {
+  claim output_of(writer) == output_of(old writer) + format.layout_bits(layout)
+
+  bits.put_flag(edit writer, layout.gaps is not none)
+  if layout.gaps is some(order) { codes.put(edit writer, order, order_order) }
+  codes.put(edit writer, layout.lengths, order_order)
+  codes.put(edit writer, layout.changes, order_order)
+}
+
+inline fn put_fields(edit writer: Writer, fields: [Fields], layout: Layout) {
+  claim output_of(writer) == output_of(old writer) + format.bits_from(fields, 0, layout)
+
+  for i, field in fields {
+    invariant output_of(writer) + format.bits_from(fields, i, layout)
+      == output_of(old writer) + format.bits_from(fields, 0, layout)
+
+    codes.put_three(edit writer, field, layout.gaps, layout.lengths, layout.changes)
   }
 }
 
 fn get_runs(edit reader: Reader, step: Step, samples: Size) -> List<Run>? {
-  claim reader.position >= old reader.position
+  claim has_advanced(old reader, reader)
   claim if result is some(found) { runs.are_in_order(found, samples) }
+  claim every list: List<Run> {
+    if format.can_hold_runs(list, step, samples)
+        and comes_next(old reader, format.runs_bits(list, step)) {
+      has_read(old reader, reader, format.runs_bits(list, step), result is not none)
+        and (result is none or result == list)
+    }
+  }
+
+  prove every list: List<Run> {
+    if format.can_hold_runs(list, step, samples)
+        and comes_next(reader, format.runs_bits(list, step)) {
+      format.is_list_at(bits.data_of(reader), reader.position, list, step, samples)
+    }
+  } by {
+    format.list_in_parts(bits.data_of(reader), reader.position, list, step, samples)
+  }
 
   count = try codes.get(edit reader, count_order)
-  var list = List<Run>()
-  if count == 0 { return list }
+  if count == 0 { return List<Run>() }
 
   // Each run takes at least a sample and two bits.
   if count > min(samples, reader.remaining() / 2) { return none }
-  list.reserve_exact(min(count, max_reserved_runs))
+  layout = try get_layout(edit reader)
+  get_list(edit reader, count, layout, step, samples)
+}
 
-  gap_order: Order? = if try get_flag(edit reader) { try get_order(edit reader) } else { none }
-  length_order = try get_order(edit reader)
-  change_order = try get_order(edit reader)
-
-  var end: Size = 0, amount: Amount = 0
-  for _ in 0..count {
-    invariant runs.are_in_order(list, samples) and end == runs.end_of(list, list.size)
-
-    (gap, last, change) = try codes.get_three(edit reader, gap_order, length_order, change_order)
-    length = last + 1
-    if end + gap + length > samples { return none }
-
-    from = amount * Int(gap == 0)
-    amount = try Amount.of(try from.checked_add(try codes.to_signed(change).checked_mul(step)))
-    list.push(Run { start: end + gap, end: end + gap + length, amount })
-    end += gap + length
+inline fn get_layout(edit reader: Reader) -> Layout? {
+  claim has_advanced(old reader, reader)
+  claim every layout: Layout {
+    if comes_next(old reader, format.layout_bits(layout)) {
+      has_read(old reader, reader, format.layout_bits(layout), result is not none)
+        and (result is none or result == layout)
+    }
   }
 
-  list
+  gaps: Order? = if try bits.get_flag(edit reader) { try get_order(edit reader) } else { none }
+  lengths = try get_order(edit reader)
+  Layout { gaps, lengths, changes: try get_order(edit reader) }
+}
+
+inline fn get_list(
+  edit reader: Reader,
+  count: Size,
+  layout: Layout,
+  step: Step,
+  samples: Size,
+) -> List<Run>? {
+  claim has_advanced(old reader, reader)
+  claim if result is some(found) { runs.are_in_order(found, samples) }
+  claim every list: List<Run> {
+    if list.size == count
+        and format.are_runs_at(
+          bits.data_of(old reader),
+          old reader.position,
+          list,
+          0,
+          layout,
+          step,
+          samples,
+        ) {
+      has_read(
+        old reader,
+        reader,
+        format.bits_from(format.all_fields(list, step), 0, layout),
+        result is not none,
+      ) and (result is none or result == list)
+    }
+  }
+
+  var found = List<Run>(), end: Size = 0, amount: Amount = 0
+  found.reserve_exact(min(count, max_reserved_runs))
+  for i in 0..count {
+    invariant has_advanced(old reader, reader)
+    invariant runs.are_in_order(found, samples) and found.size == i
+    invariant end == runs.end_of(found, i)
+      and amount == if i == 0 { 0 } else { found[i - 1].amount }
+
+    // This is the claim, for the runs so far.
+    invariant every list: List<Run> {
+      if list.size == count
+          and format.are_runs_at(
+            bits.data_of(old reader),
+            old reader.position,
+            list,
+            0,
+            layout,
+            step,
+            samples,
+          ) {
+        found == list[..i]
+          and format.are_runs_at(
+            bits.data_of(reader),
+            reader.position,
+            list,
+            i,
+            layout,
+            step,
+            samples,
+          )
+          and reader.position + format.bits_from(format.all_fields(list, step), i, layout).size
+            == old reader.position + format.bits_from(format.all_fields(list, step), 0, layout).size
+      }
+    }
+
+    run = try get_run(edit reader, end, amount, layout, step, samples)
+    found.push(run)
+    (end, amount) = (run.end, run.amount)
+  }
+
+  found
+}
+
+// Reads the run that follows one with this end and amount.
+inline fn get_run(
+  edit reader: Reader,
+  end: Size,
+  amount: Amount,
+  layout: Layout,
+  step: Step,
+  samples: Size,
+) -> Run? {
+  claim has_advanced(old reader, reader)
+  claim if result is some(run) { end <= run.start and run.end <= samples }
+  claim every list: List<Run> {
+    every i in 0..list.size {
+      if format.are_runs_at(
+        bits.data_of(old reader),
+        old reader.position,
+        list,
+        i,
+        layout,
+        step,
+        samples,
+      )
+          and end == runs.end_of(list, i)
+          and amount == (if i == 0 { 0 } else { list[i - 1].amount }) {
+        if result is some(run) {
+          run == list[i]
+            and format.are_runs_at(
+              bits.data_of(reader),
+              reader.position,
+              list,
+              i + 1,
+              layout,
+              step,
+              samples,
+            )
+            and reader.position
+                + format.bits_from(format.all_fields(list, step), i + 1, layout).size
+              == old reader.position
+                + format.bits_from(format.all_fields(list, step), i, layout).size
+        } else {
+          format.bits_from(format.all_fields(list, step), i, layout).size > (old reader).remaining()
+        }
+      }
+    }
+  } by {
+    format.next_run(bits.data_of(old reader), old reader.position, list, i, layout, step, samples)
+  }
+
+  (gap, last, change) =
+    try codes.get_three(edit reader, layout.gaps, layout.lengths, layout.changes)
+  length = last + 1
+  if end + gap + length > samples { return none }
+
+  from = amount * Int(gap == 0)
+  next = try Amount.of(try from.checked_add(try codes.to_signed(change).checked_mul(step)))
+  Run { start: end + gap, end: end + gap + length, amount: next }
 }
 
 fn get_order(edit reader: Reader) -> Order? { Order.of(try codes.get(edit reader, order_order)) }
-
-fn get_flag(edit reader: Reader) -> Bool? {
-  (reader.unsigned(1) catch _ { return none }) == 1
-}

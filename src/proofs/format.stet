@@ -1,0 +1,85 @@
+// How a reader finds each part of a record's bits.
+
+part of format
+
+// The runs from one of them on are at this position, in a layout that leaves out no gap.
+pub spec fn are_runs_at(
+  data: [u8],
+  position: Int,
+  list: [Run],
+  first: Int,
+  layout: Layout,
+  step: Step,
+  samples: Int,
+) -> Bool {
+  opaque
+  can_hold_runs(list, step, samples)
+    and (layout.gaps is not none or every each in all_fields(list, step) { each.0 == 0 })
+    and bits.agrees(data, position, bits_from(all_fields(list, step), first, layout))
+}
+
+pub spec fn is_list_at(data: [u8], position: Int, list: [Run], step: Step, samples: Int) -> Bool {
+  layout = layout_for(all_fields(list, step))
+  count = codes.bits_of(as_code(list.size), count_order)
+  rest = bits_from(all_fields(list, step), 0, layout)
+  list.size <= max(samples, 0)
+    and bits.agrees(data, position, count)
+    and if list.size == 0 {
+      runs_bits(list, step).size == count.size
+    } else {
+      runs_bits(list, step).size == count.size + layout_bits(layout).size + rest.size
+        and bits.agrees(data, position + count.size, layout_bits(layout))
+        and are_runs_at(
+          data,
+          position + count.size + layout_bits(layout).size,
+          list,
+          0,
+          layout,
+          step,
+          samples,
+        )
+    }
+}
+
+pub proof fn list_in_parts(data: [u8], position: Int, list: [Run], step: Step, samples: Int) {
+  require can_hold_runs(list, step, samples), bits.agrees(data, position, runs_bits(list, step))
+  claim is_list_at(data, position, list, step, samples)
+
+  spec fields = all_fields(list, step)
+  prove every i in 0..list.size + 1 { i <= runs.end_of(list, i) }
+  prove every i, each in fields { each.0.bit_width() <= gap_widths(fields) } by {
+    sum_without(fields, i, other => other.0.bit_width())
+  }
+}
+
+// A run's fields come next, and give it back.
+pub proof fn next_run(
+  data: [u8],
+  position: Int,
+  list: [Run],
+  i: Int,
+  layout: Layout,
+  step: Step,
+  samples: Int,
+) {
+  require 0 <= i < list.size, are_runs_at(data, position, list, i, layout, step, samples)
+
+  spec fields = fields_of(list, i, step)
+  spec own = codes.bits_of_three(fields, layout.gaps, layout.lengths, layout.changes)
+  claim bits.agrees(data, position, own) and (layout.gaps is not none or fields.0 == 0)
+  claim are_runs_at(data, position + own.size, list, i + 1, layout, step, samples)
+  claim bits_from(all_fields(list, step), i, layout).size
+    == own.size + bits_from(all_fields(list, step), i + 1, layout).size
+  claim list[i].start == runs.end_of(list, i) + fields.0
+    and list[i].end == list[i].start + fields.1 + 1
+    and list[i].end <= samples
+  claim list[i].amount
+    == (if i > 0 and fields.0 == 0 { list[i - 1].amount } else { 0 })
+      + codes.to_signed(fields.2) * step
+
+  prove all_fields(list, step)[i] == fields
+  prove list[i].amount == level_of(list, i + 1, step) * step
+  prove i == 0 or list[i - 1].amount == level_of(list, i, step) * step
+  prove codes.to_signed(fields.2)
+    == level_of(list, i + 1, step) - if fields.0 == 0 { level_of(list, i, step) } else { 0 }
+}
