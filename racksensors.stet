@@ -12,6 +12,26 @@ import ./src/runs
 import ./src/series
 import ./src/watch
 import ./src/window
+import ./src/format
+import ./src/record
+import ./src/line
+import ./src/narrow
+
+pub type Range = narrow.Range
+
+pub type Source = narrow.Source
+
+pub type Residual = runs.Residual
+
+pub type Offset = line.Offset
+
+pub type Line = line.Line
+
+pub type Link = record.Link
+
+pub type Record = record.Record
+
+pub type Contents = format.Contents
 
 pub type Amount = runs.Amount
 

@@ -183,3 +183,13 @@ pub proof fn lowest_one(word: u64) {
   claim word.trailing_zeros() == 64 or has_bit(word, word.trailing_zeros())
   claim every i in 0..word.trailing_zeros() { not has_bit(word, i) }
 }
+
+pub proof fn slice_agrees(data: [u8], from: Int, to: Int, bits: [Bool]) {
+  require 0 <= from <= to <= data.size
+  claim if agrees(data, 8 * from, bits) { agrees(data[from..to], 0, bits) }
+  claim if holds(data[from..to], bits) { agrees(data, 8 * from, bits) }
+
+  prove every i in 0..8 * (to - from) {
+    low_bits.bit_at(data[from..to], i) == low_bits.bit_at(data, 8 * from + i)
+  }
+}

@@ -32,6 +32,40 @@ pub spec fn can_hold_runs(list: [Run], step: Step, samples: Int) -> Bool {
   samples < 1 << 56 and runs.are_in_order(list, samples) and runs.are_on_grid(list, step - 1)
 }
 
+// What a window holds.
+pub spec data Contents { samples: Int, records: List<Record> }
+
+// The records from one of them on fill the bytes from a position to the end.
+pub spec fn are_records_at(bytes: [u8], at: Int, all: Contents, first: Int) -> Bool {
+  decreases all.records.size - first
+
+  if not 0 <= first < all.records.size { return first == all.records.size and at == bytes.size }
+  stored = all.records[first]
+  is_record_at(bytes, at, stored, all.samples)
+    and are_records_at(bytes, at + size_of(stored), all, first + 1)
+}
+
+// Each part is the bytes of its record.
+pub spec fn are_bytes_of(parts: [[u8]], all: Contents) -> Bool {
+  parts.size == all.records.size and every i, stored in all.records {
+    can_hold(stored, all.samples) and bits.holds(parts[i], record_bits(stored))
+  }
+}
+
+pub spec fn is_record_at(bytes: [u8], at: Int, stored: Record, samples: Int) -> Bool {
+  0 <= at
+    and at + size_of(stored) <= bytes.size
+    and can_hold(stored, samples)
+    and bits.agrees(bytes, 8 * at, record_bits(stored))
+}
+
+// How many bytes a record takes.
+pub spec fn size_of(stored: Record) -> Int {
+  claim result > 0
+
+  (record_bits(stored).size + 7) / 8
+}
+
 pub spec fn record_bits(stored: Record) -> [Bool] {
   opaque
   codes.bits_of(stored.tolerance, tolerance_order) + (

@@ -10,7 +10,9 @@ import crc
 import parallel
 import cursor/low_bits
 
-import ./codes
+import ./bits
+import ./codes { Code }
+import ./format { Contents }
 import ./line { Line, unit_scale }
 import ./narrow { NarrowLine, Range, Source }
 import ./pieces
@@ -60,6 +62,28 @@ pub type Window {
     }
   }
   claim every sensor, each in @records { not @is_leader[sensor] or each.link is none }
+  claim every sensor in 0..@records.size {
+    not @is_leader[sensor] or has_follower(@records, sensor)
+  }
+
+pub spec fn has_follower(records: [Record], leader: Int) -> Bool {
+  any each in records { each.link is some(link) and link.leader == leader }
+}
+
+// Each follower's leader is among the records, and follows nobody.
+pub spec fn are_linked_well(records: [Record]) -> Bool {
+  every each in records {
+    if each.link is some(link) {
+      link.leader < records.size and records[link.leader].link is none
+    }
+  }
+}
+
+pub spec fn Window.has(self, all: Contents) -> Bool {
+  @samples == all.samples
+    and @records == all.records
+    and every sensor, each in @records { @sizes[sensor] == format.size_of(each) }
+}
 
 // The readings that the window holds for a sensor.
 pub spec fn Window.rebuilt(self, sensor: Int) -> [i32] {
@@ -190,59 +214,198 @@ pub fn Rebuilder.outline(self, sensor: Size) -> Outline? {
   }
 }
 
+// The bytes start as a window does, and end with the checksum of the rest.
+pub spec fn is_sealed(bytes: [u8]) -> Bool {
+  end = bytes.size - checksum_size
+  end >= header_size
+    and bytes[..header_size] == magic.bytes + [version]
+    and bytes.load_le32(end) == crc.crc32_of(0, bytes[..end])
+}
+
+// What's between the header and the checksum.
+pub spec fn body_of(bytes: [u8]) -> [u8] {
+  if bytes.size < header_size + checksum_size {
+    []
+  } else {
+    bytes[header_size..bytes.size - checksum_size]
+  }
+}
+
+pub spec fn counts_bits(sensors: Int, samples: Int) -> [Bool] {
+  codes.bits_of(format.as_code(sensors), size_order)
+    + codes.bits_of(format.as_code(samples), size_order)
+}
+
+// The bytes are the window with these contents.
+pub spec fn stores(bytes: [u8], all: Contents) -> Bool {
+  opaque
+  body = body_of(bytes)
+  counts = counts_bits(all.records.size, all.samples)
+  start = (counts.size + 7) / 8
+  is_sealed(bytes)
+    and all.records.size < 1 << 56
+    and 0 <= all.samples < 1 << 56
+    and start <= body.size
+    and bits.agrees(body, 0, counts)
+    and format.are_records_at(body[start..], 0, all, 0)
+}
+
 // Joins the bytes of each sensor's record into a window.
 pub fn write(samples: Size, records: [[u8]]) -> List<u8> {
-  var writer = low_bits.Writer.append_to(concat([magic, [u8(version)]]))
+  claim every all: Contents {
+    if all.samples == samples and format.are_bytes_of(records, all) { stores(result, all) }
+  }
+
+  var writer = bits.start(0)
   codes.put(edit writer, records.size, size_order)
   codes.put(edit writer, samples, size_order)
+  counts = bits.finish(writer)
 
-  var bytes = writer.finish()
-  for each in records { bytes.extend(each) }
+  var bytes = concat([magic, [u8(version)], counts])
+  spec head = bytes
+  for i, each in records {
+    invariant bytes + format.joined_from(records, i) == head + format.joined_from(records, 0)
+
+    bytes.extend(each)
+  }
+
+  spec unsealed = bytes
   bytes.put_le32(crc.crc32(0, bytes))
+  prove bytes[..unsealed.size] == unsealed and is_sealed(bytes)
+  spec body = body_of(bytes)
+  prove body == counts + format.joined_from(records, 0)
+  prove body[..counts.size] == counts and body[counts.size..] == format.joined_from(records, 0)
+  proof bits.slice_agrees(body, 0, counts.size, counts_bits(records.size, samples))
+  prove every all: Contents {
+    if format.are_bytes_of(records, all) { format.are_records_at(body[counts.size..], 0, all, 0) }
+  } by {
+    format.joined_records(body[counts.size..], 0, records, all, 0)
+  }
+
   bytes
 }
 
 pub fn read(bytes: [u8], max_readings: Size) -> Window fails Damaged {
   claim never panics
-  claim if succeeds { result.sensors() * result.samples <= max_readings }
+  claim if succeeds {
+    is_sealed(bytes) and result.sensors() * result.samples <= max_readings
+  }
+
+  // It has as many sensors and samples as the header counts.
+  claim every counts: (Code, Code) {
+    if succeeds and bits.agrees(body_of(bytes), 0, counts_bits(counts.0, counts.1)) {
+      result.sensors() == counts.0 and result.samples == counts.1
+    }
+  }
+
+  // A window that was written reads back, if it's within the limit.
+  claim every all: Contents {
+    if stores(bytes, all)
+        and are_linked_well(all.records)
+        and all.records.size * all.samples <= max_readings {
+      succeeds and result.has(all)
+    }
+  }
 
   contents = checked_contents(bytes)
-  var reader = low_bits.reader(contents)
-  sensors = codes.get(edit reader, size_order) else fail :malformed
-  samples = codes.get(edit reader, size_order) else fail :malformed
-  _ = reader.align()
+  Counts { sensors, samples, size } = read_counts(contents) else fail :malformed
   if i128(sensors) * samples > max_readings { fail :too_many_readings(max_readings) }
 
-  found = pieces.read_all(contents[reader.position / 8..], samples) else fail :malformed
+  found = pieces.read_all(contents[size..], samples) else fail :malformed
   if found.size != sensors { fail :malformed }
 
   sizes = found.map(each => Size(each.end - each.start))
+  records = records_in(found)
+  is_leader = find_leaders(records) else fail :malformed
+  Window { samples, records, sizes, is_leader }
+}
+
+// `size` is how many bytes the two counts take.
+data Counts { sensors: Code, samples: Code, size: Size }
+
+fn read_counts(contents: [u8]) -> Counts? {
+  claim if result is some(found) { found.size <= contents.size }
+  claim every sensors: Code {
+    every samples: Code {
+      if bits.agrees(contents, 0, counts_bits(sensors, samples)) {
+        if result is some(found) {
+          found.sensors == sensors
+            and found.samples == samples
+            and found.size == (counts_bits(sensors, samples).size + 7) / 8
+        } else {
+          counts_bits(sensors, samples).size > 8 * contents.size
+        }
+      }
+    }
+  }
+
+  var reader = low_bits.reader(contents)
+  prove bits.data_of(reader) == contents
+  sensors = try codes.get(edit reader, size_order)
+  samples = try codes.get(edit reader, size_order)
+  _ = reader.align()
+  Counts { sensors, samples, size: reader.position / 8 }
+}
+
+fn records_in(take found: List<pieces.Stored>) -> List<Record> {
+  claim result == (old found).map(each => each.record)
+
   var records = List<Record>()
-  records.reserve_exact(sensors)
+  records.reserve_exact(found.size)
   for each in take found { records.push(take each.record) }
+  records
+}
+
+// Returns whether each sensor has a follower, or none if a follower's leader is impossible.
+fn find_leaders(records: [Record]) -> List<Bool>? {
+  claim (result is not none) == are_linked_well(records)
+  claim if result is some(found) {
+    found.size == records.size
+      and every i in 0..records.size { found[i] == has_follower(records, i) }
+  }
 
   var is_leader = List.filled(records.size, false)
   for sensor, each in records {
     invariant is_leader.size == records.size
-    invariant every i, other in records { not is_leader[i] or other.link is none }
+    invariant every i in 0..records.size { not is_leader[i] or has_follower(records, i) }
     invariant every other in records[..sensor] {
-      if other.link is some(link) { link.leader < records.size and is_leader[link.leader] }
+      if other.link is some(link) {
+        link.leader < records.size and records[link.leader].link is none and is_leader[link.leader]
+      }
     }
 
     link = each.link else continue
-    if link.leader >= records.size or records[link.leader].link is not none { fail :malformed }
+    if link.leader >= records.size or records[link.leader].link is not none { return none }
     is_leader[link.leader] = true
   }
 
-  Window { samples, records, sizes, is_leader }
+  is_leader
 }
 
 // Returns what's between the header and the checksum.
 fn checked_contents(bytes: [u8]) -> [u8] fails Damaged {
+  claim succeeds == is_sealed(bytes)
+  claim if succeeds { result == body_of(bytes) }
+
   if bytes.size < header_size + checksum_size or not bytes.starts_with(magic) { fail :not_a_window }
   if bytes[magic.size] != version { fail :unknown_version(bytes[magic.size]) }
 
   end = bytes.size - checksum_size
   if bytes.load_le32(end) != crc.crc32(0, bytes[..end]) { fail :wrong_checksum }
   bytes[header_size..end]
+}
+
+// If any one byte of a window is changed, the checksum shows it.
+pub proof fn change_breaks_seal(bytes: [u8], at: Int, byte: u8) {
+  require is_sealed(bytes), 0 <= at < bytes.size, byte != bytes[at]
+  claim not is_sealed(bytes.with_item_at(at, byte))
+
+  spec changed = bytes.with_item_at(at, byte)
+  spec end = bytes.size - checksum_size
+  if at < end {
+    prove changed[..end] == bytes[..end].with_item_at(at, byte)
+    crc.crc32_shows_change(0, bytes[..end], at, byte)
+  } else {
+    prove changed[..end] == bytes[..end]
+  }
 }

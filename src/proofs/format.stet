@@ -83,3 +83,24 @@ pub proof fn next_run(
   prove codes.to_signed(fields.2)
     == level_of(list, i + 1, step) - if fields.0 == 0 { level_of(list, i, step) } else { 0 }
 }
+
+// The parts from one of them on, end to end.
+pub spec fn joined_from(parts: [[u8]], first: Int) -> [u8] {
+  decreases parts.size - first
+
+  if 0 <= first < parts.size { parts[first] + joined_from(parts, first + 1) } else { [] }
+}
+
+pub proof fn joined_records(bytes: [u8], at: Int, parts: [[u8]], all: Contents, first: Int) {
+  require are_bytes_of(parts, all), 0 <= first <= parts.size
+  require 0 <= at <= bytes.size, bytes[at..] == joined_from(parts, first)
+  claim are_records_at(bytes, at, all, first)
+  decreases parts.size - first
+
+  if first < parts.size {
+    spec end = at + parts[first].size
+    prove bytes[at..end] == parts[first] and bytes[end..] == joined_from(parts, first + 1)
+    bits.slice_agrees(bytes, at, end, record_bits(all.records[first]))
+    joined_records(bytes, end, parts, all, first + 1)
+  }
+}
