@@ -7,6 +7,7 @@ pub module
 
 import system
 
+import ./src/encoding
 import ./src/leaders
 import ./src/runs
 import ./src/series
@@ -57,12 +58,19 @@ Uneven is Shown {
 pub fn encode(sensors: [Series]) -> List<u8> fails Uneven {
   claim fails == sensors.any(each => each.readings.size != sensors[0].readings.size)
 
+  // proved.stet says what this means for a caller.
+  claim if succeeds { encoding.is_window_for(result, sensors) }
+
   samples = sensors.first()?.readings.size else 0
   if sensors.find_where(each => each.readings.size != samples) is some(sensor) {
     fail Uneven { sensor, readings: sensors[sensor].readings.size, expected: samples }
   }
 
-  window.write(samples, leaders.records(sensors).map(bytes => bytes[..]))
+  prove encoding.have_samples(sensors, samples)
+  records = leaders.records(sensors)
+  parts = records.map(bytes => bytes[..])
+  prove parts == records
+  window.write(samples, parts)
 }
 
 // Reads and checks one window. A few bytes can stand for any number of steady readings, so if they

@@ -5,8 +5,12 @@
 // becomes a leader if they save more than its exact record costs. Estimates only fall as the search
 // goes on, so an old one is an upper bound, and only the best few have to be worked out again.
 
+part proofs/leaders
+
 import parallel
 
+import ./encoding
+import ./format { Contents }
 import ./measure
 import ./plan { Plan, Slot }
 import ./points { Sampler }
@@ -15,7 +19,7 @@ import ./record
 import ./seekers { Change, Seekers }
 import ./series { Series }
 import ./sketch { Shape }
-import ./trial { Attempt, Trial }
+import ./trial { Attempt, Offer, Trial }
 
 // About what a follower with no corrections takes. A sensor that's this small has nothing to gain.
 const plain_follower_size = 8
@@ -39,22 +43,65 @@ type Search {
   shapes: [Shape],
   plan: Plan,
 }
+  claim suit(@plan.slots, @sensors)
+
+// The bytes in each slot are those of its sensor, in its form.
+spec fn suit(slots: [Slot], sensors: [Series]) -> Bool {
+  slots.size == sensors.size and every sensor, slot in slots {
+    match slot.form {
+      :alone => true
+      :leader(bytes) | :follower(_, bytes) =>
+        encoding.stand_for(bytes, sensors, part_for(slot, sensors, sensor))
+    }
+  }
+}
+
+spec fn part_for(slot: Slot, sensors: [Series], sensor: Int) -> encoding.Part {
+  if slot.is_leader() {
+    encoding.as_leader(sensor)
+  } else {
+    encoding.as_other(sensors, sensor, slot.leader())
+  }
+}
 
 // Returns each sensor's record.
 pub fn records(sensors: [Series]) -> List<List<u8>> {
-  var found = choose(sensors).into_records()
+  claim every samples: Size {
+    if encoding.have_samples(sensors, samples) {
+      any all: Contents {
+        all.samples == samples
+          and format.are_bytes_of(result, all)
+          and encoding.describe_all(all.records, sensors)
+      }
+    }
+  }
+
+  chosen = choose(sensors)
+  spec slots = chosen.slots
+  var found = chosen.into_records()
   found.parallel_each((sensor, edit bytes) => {
-    if bytes.is_empty() { bytes = alone_record(sensors[sensor]) }
+    if bytes.is_empty() { bytes = encoding.alone(sensors, sensor) }
   })
+
+  prove are_filled(found, slots, sensors)
+  prove every samples: Size {
+    if encoding.have_samples(sensors, samples) {
+      any all: Contents {
+        all.samples == samples
+          and format.are_bytes_of(found, all)
+          and encoding.describe_all(all.records, sensors)
+      }
+    }
+  } by {
+    plan_has_contents(found, slots, sensors, samples)
+  }
 
   found
 }
 
-fn alone_record(series: Series) -> List<u8> {
-  record.alone(series.readings, series.tolerance).bytes()
-}
-
 fn choose(sensors: [Series]) -> Plan {
+  claim suit(result.slots, sensors)
+
   samples = sensors.first()?.readings.size else 0
   sampler = Sampler(samples)
   var profiles = List.filled(sensors.size, Profile { alone_size: 0, exact_size_floor: 0 })
@@ -94,7 +141,7 @@ fn describe(sensors: [Series], sampler: Sampler, edit profiles: [Profile], edit 
     alone_size = if measures[i] is some(found) {
       record.size(series.tolerance, none, found)
     } else {
-      alone_record(series).size
+      encoding.alone(sensors, i).size
     }
 
     profiles[i] = Profile { alone_size, exact_size_floor: record.exact_size_floor(series.readings) }
@@ -139,9 +186,9 @@ fn Search.try_leader(edit self, leader: Size, seekers: Seekers) -> List<Change> 
 
   var changes = List<Change>()
   if savings > max(exact.size - @size_of(leader), 0) {
-    @plan.promote(leader, exact)
+    @promote(leader, exact)
     changes.push(@change(leader, 0.0))
-    for offer in take offers { _ = @plan.offer(offer.sensor, leader, take offer.bytes) }
+    for offer in take offers { @accept(leader, offer) }
   }
 
   for attempt in attempts {
@@ -154,6 +201,18 @@ fn Search.try_leader(edit self, leader: Size, seekers: Seekers) -> List<Change> 
   }
 
   changes
+}
+
+fn Search.promote(edit self, leader: Size, take exact: List<u8>) {
+  proved require encoding.stand_for(exact, @sensors, encoding.as_leader(leader))
+
+  @plan.promote(leader, exact)
+}
+
+fn Search.accept(edit self, leader: Size, take offer: Offer) {
+  proved require offer.follows(@sensors, leader)
+
+  _ = @plan.offer(offer.sensor, leader, take offer.bytes)
 }
 
 fn Search.change(self, sensor: Size, bar: F32) -> Change {
@@ -169,14 +228,17 @@ fn Search.place_loners(edit self) {
     if slot.form is :alone and stake_in(slot) > 0 { loners.push(sensor) }
   }
 
-  offers = parallel.map(loners, sensor => {
-    @closest(sensor, leaders).filter_map(((leader, mismatch)) => {
-      attempt = Attempt { sensor, mismatch, size: @size_of(sensor) }
-      (leader, try Trial(@sensors, @sampler, leader).offer(attempt))
-    })
-  })
+  offers = parallel.map(loners, sensor => @last_offers(sensor, leaders))
+  for (leader, offer) in offers.flatten() { @accept(leader, offer) }
+}
 
-  for (leader, offer) in offers.flatten() { _ = @plan.offer(offer.sensor, leader, offer.bytes) }
+fn Search.last_offers(self, sensor: Size, leaders: [Size]) -> List<(Size, Offer)> {
+  claim every each in result { each.1.follows(@sensors, each.0) }
+
+  @closest(sensor, leaders).filter_map(((leader, mismatch)) => {
+    attempt = Attempt { sensor, mismatch, size: @size_of(sensor) }
+    (leader, try Trial(@sensors, @sampler, leader).offer(attempt))
+  })
 }
 
 // Returns the few leaders that match a sensor best, with their mismatches.

@@ -33,6 +33,14 @@ pub fn Slot.leader(self) -> Size? {
 
 // Returns the records, with an empty one for each sensor that's alone.
 pub fn Plan.into_records(take self) -> List<List<u8>> {
+  claim result.size == old @slots.size
+  claim every sensor, slot in old @slots {
+    match slot.form {
+      :alone => result[sensor] == []
+      :leader(bytes) | :follower(_, bytes) => result[sensor] == bytes
+    }
+  }
+
   var records = List<List<u8>>()
   records.reserve(@slots.size)
   for slot in take @slots {
@@ -67,6 +75,11 @@ pub fn Plan.offer(edit self, sensor: Size, leader: Size, take bytes: List<u8>) -
 // Breaks up each group that takes at least as many bytes as its sensors would alone, or has no
 // followers.
 pub fn Plan.disband_losers(edit self) {
+  claim @slots.size == old @slots.size
+  claim every sensor, slot in old @slots {
+    @slots[sensor] == slot or @slots[sensor] == Slot { ..slot, form: :alone }
+  }
+
   savings = @savings()
   var has_followers = List.filled(@slots.size, false)
   for slot in @slots {

@@ -1,5 +1,6 @@
 // Encodes sensors as the followers of one leader, to see which of them would shrink.
 
+import ./encoding
 import ./fit
 import ./measure
 import ./narrow { Source }
@@ -18,12 +19,13 @@ const attempts_per_job = 4
 const cache_line = 16
 
 pub type Trial {
-  sensors: [Series],
+  pub readonly sensors: [Series],
   sampler: read Sampler,
-  leader: Size,
+  pub readonly leader: Size,
   source: Source,
   points: Points,
 }
+  claim @leader < @sensors.size and @source.readings == @sensors[@leader].readings
 
 // A sensor to be tried, with its mismatch and the bytes that it takes now.
 pub data Attempt { sensor: Size, mismatch: F32, size: Size }
@@ -31,13 +33,22 @@ pub data Attempt { sensor: Size, mismatch: F32, size: Size }
 // A sensor's record as a follower, which is smaller than the one that it has.
 pub data Offer { sensor: Size, bytes: List<u8> }
 
+pub spec fn Offer.follows(self, sensors: [Series], leader: Size) -> Bool {
+  encoding.stand_for(@bytes, sensors, encoding.as_other(sensors, @sensor, leader))
+}
+
 pub fn Trial.new(sensors: [Series], sampler: read Sampler, leader: Size) -> Trial {
+  claim result.sensors == sensors and result.leader == leader
+
   readings = sensors[leader].readings
   Trial { sensors, sampler, leader, source: Source(readings), points: sampler.points(readings) }
 }
 
 // Returns the leader's exact record, and an offer for each sensor that would shrink, in order.
 pub fn Trial.run(self, attempts: [Attempt]) -> (List<u8>, List<Offer>) {
+  claim encoding.stand_for(result.0, @sensors, encoding.as_leader(@leader))
+  claim every offer in result.1 { offer.follows(@sensors, @leader) }
+
   long_shots = attempts.filter(attempt => attempt.mismatch > long_shot)
   others = attempts.filter(attempt => attempt.mismatch <= long_shot)
 
@@ -46,48 +57,70 @@ pub fn Trial.run(self, attempts: [Attempt]) -> (List<u8>, List<Offer>) {
   for some_attempts in long_shots.chunks(measure.batch_size) { jobs.push(:measure(some_attempts)) }
   for some_attempts in others.chunks(attempts_per_job) { jobs.push(:encode(some_attempts)) }
 
-  var results = List.filled(jobs.size, List<Offer>()), offers = List<Offer>()
+  var results = List.filled(jobs.size, Work {}), offers = List<Offer>()
   results.threaded_each((i, edit found) => { found = @work(jobs[i]) })
-  for found in take results { offers.append(found) }
-  exact = offers.swap_remove(0)
+  prove every each in results { each.is_for(@sensors, @leader) }
+  exact = results[0].exact.take() else panic("the first job makes it")
+  for found in take results { offers.append(take found.offers) }
   offers.sort_by(offer => offer.sensor)
-  (take exact.bytes, offers)
+  (exact, offers)
 }
 
 type Job = exact | measure([Attempt]) | encode([Attempt])
 
-fn Trial.work(self, job: Job) -> List<Offer> {
+// What one job made.
+data Work { exact: List<u8>? = none, offers: List<Offer> = [] }
+
+spec fn Work.is_for(self, sensors: [Series], leader: Size) -> Bool {
+  (if @exact is some(bytes) {
+    encoding.stand_for(bytes, sensors, encoding.as_leader(leader))
+  } else {
+    true
+  }) and every offer in @offers { offer.follows(sensors, leader) }
+}
+
+fn Trial.work(self, job: Job) -> Work {
+  claim result.is_for(@sensors, @leader)
+
   match job {
-    :exact => [Offer { sensor: @leader, bytes: record.alone(@source.readings, 0).bytes() }]
-    :measure(attempts) => @measured_offers(attempts)
+    :exact => Work { exact: encoding.leading(@sensors, @leader) }
+    :measure(attempts) => Work { offers: @measured_offers(attempts) }
     :encode(attempts) => {
       var offers = List<Offer>()
       for attempt in attempts {
         if @offer(attempt) is some(offer) { offers.push(offer) }
       }
 
-      offers
+      Work { offers }
     }
   }
 }
 
 pub fn Trial.offer(self, attempt: Attempt) -> Offer? {
+  claim if result is some(offer) { offer.follows(@sensors, @leader) }
+
   @offer_with(attempt, try @link(attempt.sensor))
 }
 
 fn Trial.link(self, sensor: Size) -> Link? {
+  claim if result is some(link) { link.leader == @leader }
+
   Series { tolerance, readings } = @sensors[sensor]
   for at in 0..readings.size by cache_line { readings.prefetch(at) }
   Link { leader: @leader, line: try fit.fit(@points, @sampler.points(readings), tolerance) }
 }
 
 fn Trial.offer_with(self, attempt: Attempt, link: Link) -> Offer? {
-  Series { tolerance, readings } = @sensors[attempt.sensor]
-  bytes = record.following(readings, tolerance, link, @source).bytes()
+  proved require link.leader == @leader
+  claim if result is some(offer) { offer.follows(@sensors, @leader) }
+
+  bytes = encoding.following(@sensors, attempt.sensor, link, @source)
   if bytes.size < attempt.size { Offer { sensor: attempt.sensor, bytes } } else { none }
 }
 
 fn Trial.measured_offers(self, attempts: [Attempt]) -> List<Offer> {
+  claim every offer in result { offer.follows(@sensors, @leader) }
+
   var offers = List<Offer>(), linked = List<(Attempt, Link)>(), residuals = List<List<i32>>()
   for attempt in attempts {
     link = @link(attempt.sensor) else continue
