@@ -70,6 +70,7 @@ pub proof fn rebuilding_keeps_tolerance(stored: Record, readings: [i32], leader:
 // Describes readings with no help from another sensor.
 pub fn alone(readings: [i32], tolerance: u32) -> Record {
   claim result.tolerance == tolerance and result.link is none and result.describes(readings, [])
+  claim runs.are_greedy(result.runs, readings, tolerance)
 
   spec residuals = residuals_of(readings, none, [])
   if tolerance < narrow.limit and Range.of(readings).is_narrow() {

@@ -29,6 +29,7 @@ pub simd fn cover(values: [Residual], tolerance: u32) -> List<Run> {
 
   claim is_near(values, end_of(result, result.size), values.size, 0, tolerance)
   claim are_on_grid(result, tolerance)
+  claim every run in result { is_longest(run, values, tolerance) }
 
   step = step_for(tolerance)
   var runs = List<Run>(), start = reach(values, 0, 0, tolerance)
@@ -38,6 +39,7 @@ pub simd fn cover(values: [Residual], tolerance: u32) -> List<Run> {
     decreases values.size - start
 
     below = values[start].round_down(step)
+    prove below == level_below(values[start], tolerance) * step
     above = below + step
     end_below = reach(values, start + 1, below, tolerance)
     end_above = reach(values, start, above, tolerance)
@@ -76,6 +78,7 @@ pub simd fn cover_narrow(values: [i32], tolerance: u32) -> List<Run> {
 
   claim is_near(values, end_of(result, result.size), values.size, 0, tolerance)
   claim are_on_grid(result, tolerance)
+  claim every run in result { is_longest(run, values, tolerance) }
 
   simd512.enable()
   if tolerance == 0 { return cover_exactly(values) }
@@ -89,6 +92,7 @@ pub simd fn cover_narrow(values: [i32], tolerance: u32) -> List<Run> {
     decreases values.size - start
 
     below = Int(values[start]).round_down(step)
+    prove below == level_below(values[start], tolerance) * step
     above = below + step
     end_below = reach_narrow(values, start, below, tolerance)
     end_above = reach_narrow(values, start, above, tolerance)
@@ -128,6 +132,7 @@ fn cover_exactly(values: [i32]) -> List<Run> {
   claim every i in 0..result.size { is_near(values, end_of(result, i), result[i].start, 0, 0) }
 
   claim is_near(values, end_of(result, result.size), values.size, 0, 0)
+  claim every run in result { is_longest(run, values, 0) }
 
   var runs = List<Run>(), start: Size = 0
   runs.reserve(values.size)
@@ -147,13 +152,63 @@ fn cover_exactly(values: [i32]) -> List<Run> {
   runs
 }
 
-spec fn is_near(values: [Int], start: Int, end: Int, amount: Int, tolerance: Int) -> Bool {
+pub spec fn is_near(values: [Int], start: Int, end: Int, amount: Int, tolerance: Int) -> Bool {
   0 <= start <= end <= values.size
     and every at in start..end { (values[at] - amount).abs() <= tolerance }
 }
 
 spec fn is_sound(run: Run, values: [Int], tolerance: Int) -> Bool {
   is_near(values, run.start, run.end, run.amount, tolerance) and values[run.start].abs() > tolerance
+}
+
+// Of the two levels around its first value, a run has the one that lasts longer, or the lower one
+// if they tie. It goes on for as long as that lasts.
+spec fn is_longest(run: Run, values: [Int], tolerance: u32) -> Bool {
+  first = values.get(run.start) else return false
+  below = level_below(first, tolerance) * (Int(tolerance) + 1)
+  above = below + tolerance + 1
+  not is_near(values, run.start, run.end + 1, below, tolerance)
+    and not is_near(values, run.start, run.end + 1, above, tolerance)
+    and (run.amount == below
+      or run.amount == above and not is_near(values, run.start, run.end, below, tolerance))
+}
+
+// The highest level that isn't above a value, in steps.
+pub spec fn level_below(value: Int, tolerance: u32) -> Int {
+  opaque
+
+  claim result * (Int(tolerance) + 1) <= value <= result * (Int(tolerance) + 1) + tolerance
+
+  value.floor_div(Int(tolerance) + 1)
+}
+
+// They're the very runs that `cover` makes.
+pub spec fn are_greedy(runs: [Run], values: [Int], tolerance: u32) -> Bool {
+  opaque
+  (every run in runs {
+    is_sound(run, values, tolerance) and is_longest(run, values, tolerance)
+  })
+    and (every i in 0..runs.size {
+      is_near(values, end_of(runs, i), runs[i].start, 0, tolerance)
+    })
+    and is_near(values, end_of(runs, runs.size), values.size, 0, tolerance)
+}
+
+pub proof fn greedy_is_unique(a: [Run], b: [Run], values: [Int], tolerance: u32) {
+  require are_greedy(a, values, tolerance), are_greedy(b, values, tolerance)
+  claim a == b
+
+  prove every count in 0..min(a.size, b.size) + 1 { a[..count] == b[..count] } by {
+    if count > 0 {
+      prove end_of(a, count - 1) == end_of(b, count - 1)
+      prove a[count - 1].start == b[count - 1].start
+      prove a[count - 1] == b[count - 1]
+    }
+  }
+
+  spec count = min(a.size, b.size)
+  prove end_of(a, count) == end_of(b, count)
+  prove a.size == b.size
 }
 
 // Where the first so many runs end.
