@@ -9,6 +9,7 @@
 import cpu/simd512
 
 import ./codes { Order }
+import ./format { Fields }
 import ./lanes { width }
 
 // How many series are measured at once.
@@ -30,6 +31,28 @@ pub data Orders { gaps: Order, lengths: Order, changes: Order }
 
 // `extra_bits` is what the codes take, beyond the order plus one that any code does.
 pub data Measure { runs: Size, has_gaps: Bool, orders: Orders, extra_bits: Size }
+
+// It's the measure of the runs that have these fields.
+pub spec fn Measure.describes(self, fields: [Fields]) -> Bool {
+  count = max(fields.size, 1)
+  @runs == fields.size
+    and @has_gaps == (format.gap_widths(fields) > 0)
+    and @orders.gaps == codes.usual_order(format.gap_widths(fields), count)
+    and @orders.lengths == codes.usual_order(format.length_widths(fields), count)
+    and @orders.changes == codes.usual_order(format.change_widths(fields), count)
+    and @extra_bits == fields.sum(each => extra_bits_in(each, @orders))
+}
+
+pub spec fn extra_bits_in(fields: Fields, orders: Orders) -> Int {
+  beyond(fields.0.bit_width(), orders.gaps)
+    + beyond(fields.1.bit_width(), orders.lengths)
+    + beyond(fields.2.bit_width(), orders.changes)
+}
+
+// A code that's n bits wider than its order takes n extra bits, and n - 1 more (see codes.stet).
+pub spec fn beyond(code_width: Int, order: Int) -> Int {
+  max(code_width - order, 0) + max(code_width - order - 1, 0)
+}
 
 // Returns none for a series that doesn't fit in a lane.
 pub simd fn measure(series: [[i32]], tolerances: [u32]) -> List<Measure?> {
@@ -235,7 +258,7 @@ fn Widths.orders(self, lane: Size) -> Orders {
   }
 }
 
-// A code that's n bits wider than its order takes n extra bits, and n - 1 more (see codes.stet).
+// Adds up what each lane's codes take beyond their orders.
 simd fn extra_bits(entries: [[Row; width]], orders: [Orders]) -> Totals {
   simd512.enable()
   var gaps: Row = [0; batch_size], lengths: Row = [0; batch_size], changes: Row = [0; batch_size]

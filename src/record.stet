@@ -11,6 +11,8 @@
 //
 // A change is signed and in steps. It's from the run before, or from 0 after a gap.
 
+part proofs/record
+
 import cpu/simd512
 import cursor/low_bits { Reader, Writer }
 
@@ -21,7 +23,7 @@ import ./format {
   tolerance_order,
 }
 import ./line { Line, Offset }
-import ./measure { Measure }
+import ./measure { Measure, Orders }
 import ./narrow { NarrowLine, Range, Source }
 import ./runs { Amount, Residual, Run, Step }
 
@@ -232,20 +234,53 @@ pub fn Record.bytes(self) -> List<u8> {
 
 // Returns how many bytes a record would take, given the measure of its runs.
 pub fn size(tolerance: u32, link: Link?, found: Measure) -> Size {
-  var bits = codes.size(tolerance, tolerance_order) + 1 + codes.size(found.runs, count_order)
-  if link is some(each) {
-    for (code, order) in link_codes(each) { bits += codes.size(code, order) }
-  }
-
-  if found.runs > 0 {
-    orders = [found.orders.gaps, found.orders.lengths, found.orders.changes]
-    bits += 1 + found.extra_bits
-    for order in orders[Int(not found.has_gaps)..] {
-      bits += codes.size(order, order_order) + found.runs * (order + 1)
+  claim every stored: Record {
+    if stored.tolerance == tolerance
+        and stored.link == link
+        and found.describes(format.all_fields(stored.runs, Int(tolerance) + 1)) {
+      result == format.size_of(stored)
     }
   }
 
-  bits.ceil_div(8)
+  var total = codes.size(tolerance, tolerance_order) + 1
+  if link is some(each) {
+    [leader, scale, offset] = link_codes(each)
+    total += codes.size(leader.0, leader.1)
+      + codes.size(scale.0, scale.1)
+      + codes.size(offset.0, offset.1)
+  }
+
+  prove total == codes.size_of(tolerance, tolerance_order) + 1 + format.link_bits(link).size
+  (total + runs_size(found)).ceil_div(8)
+}
+
+// Returns how many bits the runs would take.
+inline fn runs_size(found: Measure) -> Size {
+  claim every list: List<Run> {
+    every step: Step {
+      if found.describes(format.all_fields(list, step)) {
+        result == format.runs_bits(list, step).size
+      }
+    }
+  } by {
+    measure_gives_size(list, step, found)
+  }
+
+  count = codes.size(found.runs, count_order)
+  if found.runs == 0 { return count }
+
+  Orders { gaps, lengths, changes } = found.orders
+  count
+    + 1
+    + found.extra_bits
+    + column_size(lengths, found.runs)
+    + column_size(changes, found.runs)
+    + if found.has_gaps { column_size(gaps, found.runs) } else { 0 }
+}
+
+// Returns the bits for an order, and the least that so many codes of that order take.
+inline fn column_size(order: Order, count: Size) -> Size {
+  codes.size(order, order_order) + count * (order + 1)
 }
 
 // Returns none if the record is cut short, or doesn't fit a window with this many samples.
