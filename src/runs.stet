@@ -157,13 +157,13 @@ pub spec fn is_near(values: [Int], start: Int, end: Int, amount: Int, tolerance:
     and every at in start..end { (values[at] - amount).abs() <= tolerance }
 }
 
-spec fn is_sound(run: Run, values: [Int], tolerance: Int) -> Bool {
+pub spec fn is_sound(run: Run, values: [Int], tolerance: Int) -> Bool {
   is_near(values, run.start, run.end, run.amount, tolerance) and values[run.start].abs() > tolerance
 }
 
 // Of the two levels around its first value, a run has the one that lasts longer, or the lower one
 // if they tie. It goes on for as long as that lasts.
-spec fn is_longest(run: Run, values: [Int], tolerance: u32) -> Bool {
+pub spec fn is_longest(run: Run, values: [Int], tolerance: u32) -> Bool {
   first = values.get(run.start) else return false
   below = level_below(first, tolerance) * (Int(tolerance) + 1)
   above = below + tolerance + 1
