@@ -6,11 +6,15 @@
 // the stretch ends at a value that suits neither. That's where runs.cover ends it. A stretch at
 // level 0 is a gap.
 
+part proofs/measure
+
 import cpu/simd512
 
 import ./codes { Order }
 import ./format { Fields }
 import ./lanes { width }
+import ./runs { Run }
+import ./stretches { Entry, Lane, Tally, Track }
 
 // How many series are measured at once.
 pub const batch_size = 2 * width
@@ -24,6 +28,7 @@ const max_tolerance = span / 8
 pub const max_samples = 0xffff
 
 type Row = [u16; batch_size]
+type Block = [Row; width]
 type Levels = [i16; batch_size]
 type Totals = [u32; batch_size]
 
@@ -43,6 +48,16 @@ pub spec fn Measure.describes(self, fields: [Fields]) -> Bool {
     and @extra_bits == fields.sum(each => extra_bits_in(each, @orders))
 }
 
+// It's the measure of the runs that runs.cover would make from these values.
+pub spec fn Measure.is_of(self, values: [Int], tolerance: u32) -> Bool {
+  opaque
+  every list: List<Run> {
+    if runs.are_greedy(list, values, tolerance) {
+      @describes(format.all_fields(list, Int(tolerance) + 1))
+    }
+  }
+}
+
 pub spec fn extra_bits_in(fields: Fields, orders: Orders) -> Int {
   beyond(fields.0.bit_width(), orders.gaps)
     + beyond(fields.1.bit_width(), orders.lengths)
@@ -57,6 +72,11 @@ pub spec fn beyond(code_width: Int, order: Int) -> Int {
 // Returns none for a series that doesn't fit in a lane.
 pub simd fn measure(series: [[i32]], tolerances: [u32]) -> List<Measure?> {
   require 0 < series.size <= batch_size, tolerances.size == series.size
+  require series.all(each => each.size == series[0].size)
+  claim result.size == series.size
+  claim every lane, each in result {
+    if each is some(found) { found.is_of(series[lane], tolerances[lane]) }
+  }
 
   simd512.enable()
   samples = series[0].size
@@ -68,34 +88,102 @@ pub simd fn measure(series: [[i32]], tolerances: [u32]) -> List<Measure?> {
 
   grids = Grids(series, tolerances)
   var walk = Walk { low: grids.zero, high: grids.zero, previous: grids.zero }, widths = Widths {}
-  var entries = List<[Row; width]>()
+  var entries = List<Block>()
   entries.reserve(samples / width + 2)
-  for first in 0..samples by width {
-    // The last block may overlap the one before.
-    start = min(first, samples - width)
-    rows = grids.block(series, start)
-    var block = [[u16(0); batch_size]; width]
-    for i in first - start..width { block[i] = walk.step(grids, rows[i]) }
-    widths.add(block)
+  for number in 0..samples.ceil_div(width) {
+    invariant entries.size == number and widths.are_of(entries)
+    invariant every lane in 0..series.size {
+      if grids.is_usable[lane] {
+        walk.place(lane).has_walked(
+          grids.zero[lane],
+          entries,
+          lane,
+          track_of(series, tolerances, lane),
+          min(number * width, samples),
+        )
+      }
+    }
+
+    spec before = walk
+    block = walk.block(grids, series, proof_only(tolerances), number * width)
+    prove every lane in 0..series.size {
+      if grids.is_usable[lane] {
+        walk.place(lane).has_walked(
+          grids.zero[lane],
+          entries + [block],
+          lane,
+          track_of(series, tolerances, lane),
+          min(number * width + width, samples),
+        )
+      }
+    } by {
+      block_is_walked(
+        before.place(lane),
+        walk.place(lane),
+        grids.zero[lane],
+        entries,
+        block,
+        lane,
+        track_of(series, tolerances, lane),
+        number * width,
+      )
+    }
+
+    widths.add(block, proof_only(entries))
     entries.push(block)
   }
 
   var last = [[u16(0); batch_size]; width]
   last[0] = walk.finish(grids)
-  widths.add(last)
+  prove every lane in 0..series.size {
+    if grids.is_usable[lane] and walk.seen[lane] < span {
+      are_counted(entries + [last], lane, track_of(series, tolerances, lane), samples + 1)
+    }
+  } by {
+    walk_is_finished(
+      walk.place(lane),
+      grids.zero[lane],
+      entries,
+      last,
+      lane,
+      track_of(series, tolerances, lane),
+    )
+  }
+
+  widths.add(last, proof_only(entries))
   entries.push(last)
 
   has_fitted = List.filled_by(series.size, lane => grids.is_usable[lane] and walk.seen[lane] < span)
-  orders = List.filled_by(series.size, lane => {
-    if has_fitted[lane] { widths.orders(lane) } else { Orders { gaps: 0, lengths: 0, changes: 0 } }
+  found = widths.measures(entries, has_fitted)
+  prove every lane, each in found {
+    if each is some(own) { own.is_of(series[lane], tolerances[lane]) }
+  } by {
+    if each is some(own) {
+      totals_are_measure(own, entries, lane, track_of(series, tolerances, lane))
+    }
+  }
+
+  found
+}
+
+inline fn Widths.measures(self, entries: [Block], has_fitted: [Bool]) -> List<Measure?> {
+  require has_fitted.size <= batch_size
+  proved require @are_of(entries)
+  claim result.size == has_fitted.size
+  claim every lane, each in result {
+    if each is some(found) { has_fitted[lane] and found.has_totals(entries, lane) }
+  }
+
+  orders = List.filled_by(has_fitted.size, lane => {
+    if has_fitted[lane] { @orders(lane) } else { Orders { gaps: 0, lengths: 0, changes: 0 } }
   })
 
   extra = extra_bits(entries, orders)
-  List<Measure?>.filled_by(series.size, lane => {
+  List<Measure?>.filled_by(has_fitted.size, lane => {
     if not has_fitted[lane] { return none }
     Measure {
-      runs: widths.runs[lane],
-      has_gaps: widths.gaps[lane] > 0,
+      runs: @runs[lane],
+      has_gaps: @gaps[lane] > 0,
       orders: orders[lane],
       extra_bits: extra[lane],
     }
@@ -114,8 +202,15 @@ data Grids {
 }
 
 fn Grids.new(series: [[i32]], tolerances: [u32]) -> Grids {
+  claim result.are_for(tolerances)
+
   var grids = Grids {}
   for lane, tolerance in tolerances {
+    invariant every k in lane..batch_size { not grids.is_usable[k] }
+    invariant every k in 0..min(lane, batch_size) {
+      not grids.is_usable[k] or grids.grid(k).is_for(tolerances[k])
+    }
+
     step = Int(tolerance) + 1
     base = (Int(series[lane][0]) - span / 2).round_down(step)
 
@@ -130,40 +225,91 @@ fn Grids.new(series: [[i32]], tolerances: [u32]) -> Grids {
     grids.tolerances[lane] = u16(tolerance)
     grids.multipliers[lane] = u16((span << shift).ceil_div(step))
     grids.shifts[lane] = u16(shift)
+    prove base == -zero * step and grids.grid(lane).is_for(tolerance)
   }
 
   grids
 }
 
-// Returns a row for each of 16 samples. A value that's out of range becomes at least `span`.
-inline fn Grids.block(self, series: [[i32]], start: Size) -> [Row; width] {
+// Returns a row for each of 16 samples.
+inline fn Grids.block(self, series: [[i32]], start: Size) -> Block {
+  claim every i in 0..width {
+    every lane in 0..min(series.size, batch_size) {
+      start + i < series[lane].size
+        and result[i][lane] == above_base(series[lane][start + i], @bases[lane])
+    }
+  }
+
   var pairs = [[u32(0); width]; width]
   for pair in 0..width {
-    for half in 0..2 {
-      lane = 2 * pair + half
-      values = series[min(lane, series.size - 1)]
-      values.prefetch(start + 4 * width)
-      some_values = values[start..start + width]
-      for k in 0..width {
-        pairs[pair][k] |= min(u32.wrap(some_values[k] -% @bases[lane]), 0xffff) << (16 * half)
-      }
-    }
+    invariant every done in 0..pair { @is_pair(pairs[done], series, start, done) }
+
+    pairs[pair] = @pair(series, start, pair)
   }
 
   turned = lanes.transposed(pairs)
   var rows = [[u16(0); batch_size]; width]
   for i in 0..width {
-    for lane in 0..batch_size {
-      rows[i][lane] = u16.wrap(turned[i][lane / 2] >> (16 * (lane % 2)))
+    invariant every done in 0..i {
+      every lane in 0..batch_size {
+        rows[done][lane] == half_of(turned[done][lane / 2], lane % 2)
+      }
     }
+
+    rows[i] = halves(turned[i])
   }
 
   rows
 }
 
-inline fn Grids.level(self, lane: Size, value: u16) -> i16 {
-  product = u16((u32(value +% value) * u32(@multipliers[lane])) >> 16)
-  i16.wrap(product >> (@shifts[lane] & 15))
+// Returns 16 values of two lanes, with one lane in the low halves and the next in the high ones.
+inline fn Grids.pair(self, series: [[i32]], start: Size, pair: Size) -> [u32; width] {
+  claim @is_pair(result, series, start, pair)
+
+  (lows, highs) = (window_on(series, 2 * pair, start), window_on(series, 2 * pair + 1, start))
+  var both = [u32(0); width]
+  for k in 0..width {
+    both[k] =
+      above_base(lows[k], @bases[2 * pair]) | above_base(highs[k], @bases[2 * pair + 1]) << 16
+  }
+
+  both
+}
+
+// A lane that has no series of its own gets the last one.
+inline fn window_on(series: [[i32]], lane: Size, start: Size) -> [i32] {
+  values = series[min(lane, series.size - 1)]
+  values.prefetch(start + 4 * width)
+  values[start..start + width]
+}
+
+// A value that's out of range becomes at least `span`.
+inline fn above_base(value: i32, base: i32) -> u32 { min(u32.wrap(value -% base), 0xffff) }
+
+inline fn halves(pairs: [u32; width]) -> Row {
+  claim every lane in 0..batch_size { result[lane] == half_of(pairs[lane / 2], lane % 2) }
+
+  var row: Row = [0; batch_size]
+  for lane in 0..batch_size { row[lane] = u16.wrap(pairs[lane / 2] >> (16 * (lane % 2))) }
+  row
+}
+
+// One lane of the grids.
+data Grid { base: i32, zero: i16, tolerance: u16, multiplier: u16, shift: u16 }
+
+inline fn Grids.grid(self, lane: Size) -> Grid {
+  Grid {
+    base: @bases[lane],
+    zero: @zero[lane],
+    tolerance: @tolerances[lane],
+    multiplier: @multipliers[lane],
+    shift: @shifts[lane],
+  }
+}
+
+inline fn Grid.level(self, value: u16) -> i16 {
+  product = u16((u32(value +% value) * u32(@multiplier)) >> 16)
+  i16.wrap(product >> (@shift & 15))
 }
 
 // Each lane's place in its series. `seen` reaches `span` if a value was out of range. That lane's
@@ -176,45 +322,177 @@ data Walk {
   seen: Row = [0; batch_size],
 }
 
+// One lane of a walk.
+data Place { low: i16, high: i16, previous: i16, length: u16, seen: u16 }
+
+inline fn Walk.place(self, lane: Size) -> Place {
+  Place {
+    low: @low[lane],
+    high: @high[lane],
+    previous: @previous[lane],
+    length: @length[lane],
+    seen: @seen[lane],
+  }
+}
+
+// Takes each lane's next 16 values, or as many as are left, and returns their entries.
+inline fn Walk.block(
+  edit self,
+  grids: Grids,
+  series: [[i32]],
+  tolerances: ProofOnly<[u32]>,
+  first: Size,
+) -> Block {
+  proved require 0 < series.size <= batch_size,
+    tolerances.size == series.size,
+    grids.are_for(tolerances)
+  proved require first < series[0].size, width <= series[0].size <= max_samples
+  proved require every each in series { each.size == series[0].size }
+  claim are_entries(result)
+  claim every lane in 0..series.size {
+    if grids.is_usable[lane] {
+      is_block(
+        (old self).place(lane),
+        @place(lane),
+        grids.zero[lane],
+        result,
+        lane,
+        track_of(series, tolerances, lane),
+        first,
+        width,
+      )
+    }
+  }
+
+  // The last block may overlap the one before.
+  start = min(first, series[0].size - width)
+  rows = grids.block(series, start)
+  var block = [[u16(0); batch_size]; width]
+  for i in first - start..width {
+    invariant are_entries(block)
+    invariant every lane in 0..series.size {
+      if grids.is_usable[lane] {
+        is_block(
+          (old self).place(lane),
+          @place(lane),
+          grids.zero[lane],
+          block,
+          lane,
+          track_of(series, tolerances, lane),
+          first,
+          i,
+        )
+      }
+    }
+
+    spec before = self
+    spec earlier = block
+    block[i] = @step(grids, rows[i])
+    prove every lane in 0..series.size {
+      if grids.is_usable[lane] {
+        is_block(
+          (old self).place(lane),
+          @place(lane),
+          grids.zero[lane],
+          block,
+          lane,
+          track_of(series, tolerances, lane),
+          first,
+          i + 1,
+        )
+      }
+    } by {
+      step_follows(
+        before.place(lane),
+        grids.grid(lane),
+        track_of(series, tolerances, lane),
+        start + i,
+        series[lane][start + i],
+        rows[i][lane],
+      )
+      prove every k in 0..i { block[k][lane] == earlier[k][lane] }
+    }
+  }
+
+  block
+}
+
 // Takes each lane's next value. Returns the entry for the stretch that it ends, or 0.
 inline fn Walk.step(edit self, grids: Grids, values: Row) -> Row {
+  claim every k in 0..batch_size {
+    (@place(k), result[k]) == (old self).place(k).step(grids.grid(k), values[k])
+  }
+
   var entries: Row = [0; batch_size]
   for k in 0..batch_size {
-    raised = values[k] +% grids.tolerances[k]
-    @seen[k] |= values[k] | raised
+    invariant every done in 0..k {
+      (@place(done), entries[done]) == (old self).place(done).step(grids.grid(done), values[done])
+    }
 
-    (below, above, zero) = (grids.level(k, values[k]), grids.level(k, raised), grids.zero[k])
-    (low, high) = (max(@low[k], below), min(@high[k], above))
-    has_ended = low > high
-    entry = entry_for(@low[k] == zero, @length[k], @low[k] -% @previous[k])
-    entries[k] = if has_ended { entry } else { 0 }
-    @previous[k] = if has_ended { @low[k] } else { @previous[k] }
-    @length[k] = if has_ended { 1 } else { @length[k] +% 1 }
+    invariant every later in k..batch_size { @place(later) == (old self).place(later) }
 
-    // A value that's near enough to 0 starts a gap, even if another level would last longer.
-    first_low = if above == zero { above } else { below }
-    first_high = if below == zero { below } else { above }
-    @low[k] = if has_ended { first_low } else { low }
-    @high[k] = if has_ended { first_high } else { high }
+    (next, entry) = @place(k).step(grids.grid(k), values[k])
+    (@low[k], @high[k], @previous[k]) = (next.low, next.high, next.previous)
+    (@length[k], @seen[k], entries[k]) = (next.length, next.seen, entry)
   }
 
   entries
 }
 
-// Ends each lane's last stretch. A gap at the end isn't written.
-inline fn Walk.finish(self, grids: Grids) -> Row {
-  var entries: Row = [0; batch_size]
-  for k in 0..batch_size {
-    entry = entry_for(false, @length[k], @low[k] -% @previous[k])
-    entries[k] = if @low[k] == grids.zero[k] { 0 } else { entry }
+inline fn Place.step(self, grid: Grid, value: u16) -> (Place, u16) {
+  claim is_entry(result.1)
+
+  raised = value +% grid.tolerance
+  (below, above, zero) = (grid.level(value), grid.level(raised), grid.zero)
+  (low, high) = (max(@low, below), min(@high, above))
+  has_ended = low > high
+  entry = entry_for(@low == zero, @length, @low -% @previous)
+
+  // A value that's near enough to 0 starts a gap, even if another level would last longer.
+  first_low = if above == zero { above } else { below }
+  first_high = if below == zero { below } else { above }
+  next = Place {
+    low: if has_ended { first_low } else { low },
+    high: if has_ended { first_high } else { high },
+    previous: if has_ended { @low } else { @previous },
+    length: if has_ended { 1 } else { @length +% 1 },
+    seen: @seen | value | raised,
   }
 
+  (next, if has_ended { entry } else { 0 })
+}
+
+// Ends each lane's last stretch.
+inline fn Walk.finish(self, grids: Grids) -> Row {
+  claim every k in 0..batch_size { result[k] == @place(k).finish(grids.zero[k]) }
+
+  var entries: Row = [0; batch_size]
+  for k in 0..batch_size { entries[k] = @place(k).finish(grids.zero[k]) }
   entries
+}
+
+// A gap at the end isn't written.
+inline fn Place.finish(self, zero: i16) -> u16 {
+  claim is_entry(result)
+
+  entry = entry_for(false, @length, @low -% @previous)
+  if @low == zero { 0 } else { entry }
 }
 
 // An entry's low byte is the width of a stretch's length code, and its high byte that of its
 // change. A run's change is never 0, so a gap is known by having none.
 inline fn entry_for(is_gap: Bool, length: u16, change: i16) -> u16 {
+  claim is_entry(result)
+  claim if is_gap {
+    entry_of(result) == Entry { length: stretches.width(length), change: 0 }
+  } else {
+    length == 0
+      or entry_of(result) == Entry {
+        length: stretches.width(length - 1),
+        change: stretches.width(format.zigzag(change)),
+      }
+  }
+
   length_width = width_of(if is_gap { length } else { length -% 1 })
   change_width = width_of(u16.wrap((change <<% 1) ^ (change >> 15)))
   if is_gap { length_width } else { length_width | (change_width <<% 8) }
@@ -230,11 +508,23 @@ data Widths {
   changes: Totals = [0; batch_size],
 }
 
-inline fn Widths.add(edit self, block: [Row; width]) {
+inline fn Widths.add(edit self, block: Block, earlier: ProofOnly<List<Block>>) {
+  proved require @are_of(earlier), are_entries(block), earlier.size < max_blocks
+  claim @are_of(earlier + [block])
+
   var runs: Row = [0; batch_size], gaps: Row = [0; batch_size], both: Row = [0; batch_size]
   var changes: Row = [0; batch_size]
-  for row in block {
+  for i, row in block {
+    invariant every k in 0..batch_size {
+      are_sums(block, k, i, runs[k], gaps[k], both[k], changes[k])
+    }
+
     for k in 0..batch_size {
+      invariant every j in 0..batch_size {
+        are_sums(block, j, i + Int(j < k), runs[j], gaps[j], both[j], changes[j])
+      }
+
+      proof sums_grow(block, k, i, runs[k], gaps[k], both[k], changes[k])
       change = row[k] >> 8
       runs[k] = if change == 0 { runs[k] } else { runs[k] +% 1 }
       gaps[k] = if change == 0 { gaps[k] +% row[k] } else { gaps[k] }
@@ -243,6 +533,24 @@ inline fn Widths.add(edit self, block: [Row; width]) {
   }
 
   for k in 0..batch_size {
+    invariant every j in 0..k {
+      are_totals(earlier + [block], j, @runs[j], @gaps[j], @lengths[j], @changes[j])
+    }
+
+    invariant every j in k..batch_size {
+      are_totals(earlier, j, @runs[j], @gaps[j], @lengths[j], @changes[j])
+    }
+
+    proof totals_grow(
+      earlier,
+      block,
+      k,
+      (@runs[k], @gaps[k], @lengths[k], @changes[k]),
+      runs[k],
+      gaps[k],
+      both[k],
+      changes[k],
+    )
     lengths = both[k] -% gaps[k] -% (changes[k] <<% 8)
     (@runs[k], @gaps[k]) = (@runs[k] +% u32(runs[k]), @gaps[k] +% u32(gaps[k]))
     (@lengths[k], @changes[k]) = (@lengths[k] +% u32(lengths), @changes[k] +% u32(changes[k]))
@@ -259,27 +567,73 @@ fn Widths.orders(self, lane: Size) -> Orders {
 }
 
 // Adds up what each lane's codes take beyond their orders.
-simd fn extra_bits(entries: [[Row; width]], orders: [Orders]) -> Totals {
+simd fn extra_bits(entries: [Block], orders: [Orders]) -> Totals {
+  require orders.size <= batch_size
+  proved require entries.size <= max_blocks, every block in entries { are_entries(block) }
+  claim every k, each in orders { result[k] == total_of(entries, k, :extra(each)) }
+
   simd512.enable()
   var gaps: Row = [0; batch_size], lengths: Row = [0; batch_size], changes: Row = [0; batch_size]
   for k, each in orders {
+    invariant every j in 0..k {
+      gaps[j] == orders[j].gaps
+        and lengths[j] == orders[j].lengths
+        and changes[j] == orders[j].changes
+    }
+
     (gaps[k], lengths[k], changes[k]) = (u16(each.gaps), u16(each.lengths), u16(each.changes))
   }
 
   var totals: Totals = [0; batch_size]
-  for block in entries {
+  for number, block in entries {
+    invariant every k, each in orders { totals[k] == total_of(entries[..number], k, :extra(each)) }
+
     var sums: Row = [0; batch_size]
-    for row in block {
+    for i, row in block {
+      invariant every k, each in orders { sums[k] == sum_of(block, k, i, :extra(each)) }
+
       for k in 0..batch_size {
-        change = row[k] >> 8
-        first = (row[k] & 0xff).saturating_sub(if change == 0 { gaps[k] } else { lengths[k] })
-        second = change.saturating_sub(changes[k])
-        sums[k] = sums[k] +% first +% first.saturating_sub(1) +% second +% second.saturating_sub(1)
+        invariant every j, each in orders {
+          sums[j] == sum_of(block, j, i + Int(j < k), :extra(each))
+        }
+
+        prove k >= orders.size
+            or sums[k] +% extra_in(row[k], gaps[k], lengths[k], changes[k])
+              == sum_of(block, k, i + 1, :extra(orders[k])) by {
+          if k < orders.size { extra_grows(block, k, i, orders[k]) }
+        }
+
+        sums[k] = sums[k] +% extra_in(row[k], gaps[k], lengths[k], changes[k])
       }
     }
 
-    for k in 0..batch_size { totals[k] = totals[k] +% u32(sums[k]) }
+    prove entries[..number + 1] == entries[..number] + [block]
+    prove every k, each in orders {
+      totals[k] +% u32(sums[k]) == total_of(entries[..number + 1], k, :extra(each))
+    } by {
+      total_grows(entries[..number], block, k, :extra(each))
+    }
+
+    for k in 0..batch_size {
+      invariant every j, each in orders {
+        if j < k {
+          totals[j] == total_of(entries[..number + 1], j, :extra(each))
+        } else {
+          totals[j] +% u32(sums[j]) == total_of(entries[..number + 1], j, :extra(each))
+        }
+      }
+
+      totals[k] = totals[k] +% u32(sums[k])
+    }
   }
 
   totals
+}
+
+// Returns an entry's extra bits, given its lane's orders.
+inline fn extra_in(entry: u16, gaps: u16, lengths: u16, changes: u16) -> u16 {
+  change = entry >> 8
+  first = (entry & 0xff).saturating_sub(if change == 0 { gaps } else { lengths })
+  second = change.saturating_sub(changes)
+  first +% first.saturating_sub(1) +% second +% second.saturating_sub(1)
 }

@@ -25,7 +25,7 @@ test "every value in a lane gets its exact level" (tolerance: u16) {
   grids = Grids([[i32(0)][..]], [u32(step - 1)])
   for start in 0..span by step {
     for value in [start, min(start + step, span) - 1] {
-      expect grids.level(0, u16(value)) == start / step
+      expect grids.grid(0).level(u16(value)) == start / step
     }
   }
 }
