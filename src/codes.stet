@@ -72,7 +72,7 @@ pub inline fn put(edit writer: Writer, code: Code, order: Order) {
   }
 }
 
-fn put_long(edit writer: Writer, code: Code, order: Order) {
+inline fn put_long(edit writer: Writer, code: Code, order: Order) {
   claim output_of(writer) == output_of(old writer) + bits_of(code, order)
 
   extra = (code >> order).bit_width()
@@ -82,7 +82,7 @@ fn put_long(edit writer: Writer, code: Code, order: Order) {
   proof code_in_parts(code, order)
 }
 
-fn put_wide(edit writer: Writer, word: u64, count: Int) {
+inline fn put_wide(edit writer: Writer, word: u64, count: Int) {
   require 0 <= count <= 64
   claim output_of(writer) == output_of(old writer) + lowest(word, count)
 

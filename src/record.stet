@@ -324,7 +324,7 @@ fn link_codes(link: Link) -> [(Code, Order); 3] {
   ]
 }
 
-fn put_link(edit writer: Writer, link: Link?) {
+inline fn put_link(edit writer: Writer, link: Link?) {
   claim output_of(writer) == output_of(old writer) + ([link is not none] + format.link_bits(link))
 
   bits.put_flag(edit writer, link is not none)
