@@ -2,6 +2,8 @@
 // this module keeps the rules. It holds the very bytes of each leader and follower. Most sensors
 // don't stay alone, so for that form it only holds the size.
 
+part proofs/plan
+
 pub type Form = alone | leader(List<u8>) | follower(Size, List<u8>)
 pub data Slot { alone_size: Size, form: Form }
 
@@ -13,8 +15,20 @@ pub type Plan { pub readonly slots: List<Slot> }
     }
   }
 
+// The slots take no more bytes than they would with every sensor alone, and no leader is idle.
+pub spec fn are_worthwhile(slots: [Slot]) -> Bool {
+  slots.sum(slot => slot.size()) <= slots.sum(slot => slot.alone_size)
+    and every sensor, slot in slots { not slot.is_leader() or has_follower(slots, sensor) }
+}
+
+pub spec fn has_follower(slots: [Slot], leader: Int) -> Bool {
+  any slot in slots { slot.leader() == leader }
+}
+
 // Starts with every sensor alone, given its record's size in that form.
 pub fn Plan.new(sizes: [Size]) -> Plan {
+  claim result.slots == sizes.map(alone_size => Slot { alone_size, form: :alone })
+
   Plan { slots: sizes.map(alone_size => Slot { alone_size, form: :alone }) }
 }
 
@@ -66,6 +80,15 @@ pub fn Plan.offer(edit self, sensor: Size, leader: Size, take bytes: List<u8>) -
   require sensor < @slots.size, leader < @slots.size
   require @slots[leader].is_leader(), not @slots[sensor].is_leader()
   claim result == ((old bytes).size < (old @slots)[sensor].size())
+  claim @slots
+    == if result {
+      (old @slots).with_item_at(sensor, Slot {
+        ..(old @slots)[sensor],
+        form: :follower(leader, old bytes),
+      })
+    } else {
+      old @slots
+    }
 
   if bytes.size >= @slots[sensor].size() { return false }
   @slots[sensor].form = :follower(leader, bytes)
@@ -80,22 +103,47 @@ pub fn Plan.disband_losers(edit self) {
     @slots[sensor] == slot or @slots[sensor] == Slot { ..slot, form: :alone }
   }
 
-  savings = @savings()
-  var has_followers = List.filled(@slots.size, false)
-  for slot in @slots {
-    if slot.leader() is some(leader) { has_followers[leader] = true }
+  claim are_worthwhile(@slots)
+
+  is_kept = @winners()
+  for sensor, edit slot in @slots {
+    if not is_kept[slot.leader() else sensor] { slot.form = :alone }
   }
 
-  for sensor, edit slot in @slots {
-    head = slot.leader() else sensor
-    if savings[head] <= 0 or not has_followers[head] { slot.form = :alone }
+  proof winners_pay(old @slots, @slots, is_kept)
+}
+
+// Returns whether each sensor leads a group that has followers, and saves bytes.
+fn Plan.winners(self) -> List<Bool> {
+  claim result.size == @slots.size
+  claim every leader, is_kept in result {
+    is_kept == (saving_of(@slots, @slots.size, leader) > 0 and has_follower(@slots, leader))
   }
+
+  savings = @savings()
+  var is_kept = List.filled(@slots.size, false)
+  for sensor, slot in @slots {
+    invariant is_kept.size == @slots.size
+    invariant every leader, each in is_kept {
+      each == (savings[leader] > 0 and any other in @slots[..sensor] { other.leader() == leader })
+    }
+
+    if slot.leader() is some(leader) { is_kept[leader] = savings[leader] > 0 }
+  }
+
+  is_kept
 }
 
 // Returns the bytes that each leader's group saves, once the leader's exact record is paid for.
 fn Plan.savings(self) -> List<Int> {
+  claim result.size == @slots.size
+  claim every leader, saving in result { saving == saving_of(@slots, @slots.size, leader) }
+
   var savings = List.filled(@slots.size, 0)
   for sensor, slot in @slots {
+    invariant savings.size == @slots.size
+    invariant every leader, saving in savings { saving == saving_of(@slots, sensor, leader) }
+
     savings[slot.leader() else sensor] += slot.alone_size - slot.size()
   }
 
