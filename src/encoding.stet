@@ -3,8 +3,10 @@
 
 import ./bits
 import ./format { Contents }
+import ./measure
 import ./narrow { Source }
 import ./record { Link, Record }
+import ./runs
 import ./series { Series }
 import ./window
 
@@ -58,7 +60,8 @@ pub spec fn have_samples(sensors: [Series], samples: Int) -> Bool {
 pub spec fn describe_all(records: [Record], sensors: [Series]) -> Bool {
   records.size == sensors.size and every sensor, stored in records {
     is_record_of(stored, sensors, sensor)
-      and stored.tolerance <= sensors[sensor].tolerance
+      and (stored.tolerance == sensors[sensor].tolerance
+        or stored.tolerance == 0 and stored.link is none)
       and if stored.link is some(link) {
         link.leader < records.size
           and records[link.leader].link is none
@@ -69,8 +72,51 @@ pub spec fn describe_all(records: [Record], sensors: [Series]) -> Bool {
   }
 }
 
+// It's the one record that stores a series with no leader, within its tolerance.
+pub spec fn is_alone(stored: Record, series: Series) -> Bool {
+  stored.tolerance == series.tolerance
+    and stored.link is none
+    and runs.are_greedy(stored.runs, series.readings, series.tolerance)
+}
+
+pub spec fn is_alone_size(size: Int, series: Series) -> Bool {
+  opaque
+  every stored: Record {
+    if is_alone(stored, series) { size == format.size_of(stored) }
+  }
+}
+
+pub spec fn are_alone(records: [Record], sensors: [Series]) -> Bool {
+  records.size == sensors.size
+    and every sensor, stored in records { is_alone(stored, sensors[sensor]) }
+}
+
+// Each follower is smaller than it would be alone, any other sensor that doesn't lead is just that
+// size, and the whole is no larger.
+pub spec fn are_smaller(records: [Record], baseline: [Record]) -> Bool {
+  records.size == baseline.size
+    and records.sum(each => format.size_of(each)) <= baseline.sum(each => format.size_of(each))
+    and every sensor, stored in records {
+      if stored.link is not none {
+        format.size_of(stored) < format.size_of(baseline[sensor])
+      } else {
+        window.has_follower(records, sensor)
+          or format.size_of(stored) == format.size_of(baseline[sensor])
+      }
+    }
+}
+
+pub spec fn save_bytes(records: [Record], sensors: [Series]) -> Bool {
+  opaque
+  every baseline: Contents {
+    if are_alone(baseline.records, sensors) { are_smaller(records, baseline.records) }
+  }
+}
+
 pub spec fn describes(all: Contents, sensors: [Series]) -> Bool {
-  have_samples(sensors, all.samples) and describe_all(all.records, sensors)
+  have_samples(sensors, all.samples)
+    and describe_all(all.records, sensors)
+    and save_bytes(all.records, sensors)
 }
 
 // The bytes are a window whose records describe these sensors.
@@ -80,11 +126,40 @@ pub spec fn is_window_for(bytes: [u8], sensors: [Series]) -> Bool {
 
 pub fn alone(sensors: [Series], sensor: Size) -> List<u8> {
   claim stand_for(result, sensors, as_other(sensors, sensor, none))
+  claim is_alone_size(result.size, sensors[sensor])
 
   stored = record.alone(sensors[sensor].readings, sensors[sensor].tolerance)
   bytes = stored.bytes()
+  prove every other: Record {
+    if is_alone(other, sensors[sensor]) { other == stored }
+  } by {
+    runs.greedy_is_unique(other.runs, stored.runs, sensors[sensor].readings, stored.tolerance)
+  }
+
   prove are_bytes_of(bytes, stored, sensors, as_other(sensors, sensor, none))
   bytes
+}
+
+// Returns how many bytes each of a few sensors takes alone, mostly without making them.
+pub fn alone_sizes(sensors: [Series]) -> List<Size> {
+  claim result.size == sensors.size
+  claim every sensor, size in result { is_alone_size(size, sensors[sensor]) }
+
+  measures =
+    measure.measure(sensors.map(each => each.readings[..]), sensors.map(each => each.tolerance))
+  List<Size>.filled_by(sensors.size, sensor => alone_size(sensors, sensor, measures[sensor]))
+}
+
+fn alone_size(sensors: [Series], sensor: Size, measured: measure.Measure?) -> Size {
+  require sensor < sensors.size
+  proved require if measured is some(found) {
+    found.is_of(sensors[sensor].readings, sensors[sensor].tolerance)
+  }
+
+  claim is_alone_size(result, sensors[sensor])
+
+  found = measured else return alone(sensors, sensor).size
+  record.size(sensors[sensor].tolerance, none, found)
 }
 
 pub fn leading(sensors: [Series], sensor: Size) -> List<u8> {

@@ -45,10 +45,10 @@ type Search {
 }
   claim suit(@plan.slots, @sensors)
 
-// The bytes in each slot are those of its sensor, in its form.
+// Each slot has its sensor's true size alone, and any bytes in it are that sensor's, in its form.
 spec fn suit(slots: [Slot], sensors: [Series]) -> Bool {
   slots.size == sensors.size and every sensor, slot in slots {
-    match slot.form {
+    encoding.is_alone_size(slot.alone_size, sensors[sensor]) and match slot.form {
       :alone => true
       :leader(bytes) | :follower(_, bytes) =>
         encoding.stand_for(bytes, sensors, part_for(slot, sensors, sensor))
@@ -71,7 +71,7 @@ pub fn records(sensors: [Series]) -> List<List<u8>> {
       any all: Contents {
         all.samples == samples
           and format.are_bytes_of(result, all)
-          and encoding.describe_all(all.records, sensors)
+          and encoding.describes(all, sensors)
       }
     }
   }
@@ -83,13 +83,13 @@ pub fn records(sensors: [Series]) -> List<List<u8>> {
     if bytes.is_empty() { bytes = encoding.alone(sensors, sensor) }
   })
 
-  prove are_filled(found, slots, sensors)
+  prove are_filled(found, slots, sensors) and are_sized(found, slots, sensors)
   prove every samples: Size {
     if encoding.have_samples(sensors, samples) {
       any all: Contents {
         all.samples == samples
           and format.are_bytes_of(found, all)
-          and encoding.describe_all(all.records, sensors)
+          and encoding.describes(all, sensors)
       }
     }
   } by {
@@ -100,25 +100,10 @@ pub fn records(sensors: [Series]) -> List<List<u8>> {
 }
 
 fn choose(sensors: [Series]) -> Plan {
-  claim suit(result.slots, sensors)
+  claim suit(result.slots, sensors) and plan.are_worthwhile(result.slots)
 
-  samples = sensors.first()?.readings.size else 0
-  sampler = Sampler(samples)
-  var profiles = List.filled(sensors.size, Profile { alone_size: 0, exact_size_floor: 0 })
-  var shapes = parallel.filled_by(sensors.size, _ => Shape.flat())
-
-  // Series that are too long to measure side by side are shared among the cores.
-  per_job = if samples > measure.max_samples { 1 } else { measure.batch_size }
-  parallel.each_index(sensors.size.ceil_div(per_job), k => {
-    some_sensors = sensors.chunk_up_to(k, per_job)
-    describe(
-      some_sensors,
-      sampler,
-      edit profiles.chunk_up_to(k, per_job),
-      edit shapes.chunk_up_to(k, per_job),
-    )
-  })
-
+  sampler = Sampler(sensors.first()?.readings.size else 0)
+  (profiles, shapes) = describe_all(sensors, sampler)
   var search = Search {
     sensors,
     sampler,
@@ -133,18 +118,46 @@ fn choose(sensors: [Series]) -> Plan {
   take search.plan
 }
 
-// Does everything that needs a few sensors' readings while those are in the cache.
-fn describe(sensors: [Series], sampler: Sampler, edit profiles: [Profile], edit shapes: [Shape]) {
-  measures =
-    measure.measure(sensors.map(each => each.readings[..]), sensors.map(each => each.tolerance))
-  for i, series in sensors {
-    alone_size = if measures[i] is some(found) {
-      record.size(series.tolerance, none, found)
-    } else {
-      encoding.alone(sensors, i).size
+fn describe_all(sensors: [Series], sampler: Sampler) -> (List<Profile>, List<Shape>) {
+  claim result.0.size == sensors.size
+  claim every i, series in sensors { encoding.is_alone_size(result.0[i].alone_size, series) }
+
+  var profiles = List.filled(sensors.size, Profile { alone_size: 0, exact_size_floor: 0 })
+  var shapes = parallel.filled_by(sensors.size, _ => Shape.flat())
+
+  // Series that are too long to measure side by side are shared among the cores.
+  per_job = if sampler.samples > measure.max_samples { 1 } else { measure.batch_size }
+  parallel.each_index(sensors.size.ceil_div(per_job), k => {
+    invariant profiles.size == sensors.size
+    invariant every i in 0..min(k * per_job, sensors.size) {
+      encoding.is_alone_size(profiles[i].alone_size, sensors[i])
     }
 
-    profiles[i] = Profile { alone_size, exact_size_floor: record.exact_size_floor(series.readings) }
+    some_sensors = sensors.chunk_up_to(k, per_job)
+    describe(
+      some_sensors,
+      sampler,
+      edit profiles.chunk_up_to(k, per_job),
+      edit shapes.chunk_up_to(k, per_job),
+    )
+  })
+
+  (profiles, shapes)
+}
+
+// Does everything that needs a few sensors' readings while those are in the cache.
+fn describe(sensors: [Series], sampler: Sampler, edit profiles: [Profile], edit shapes: [Shape]) {
+  claim every i, series in sensors { encoding.is_alone_size(profiles[i].alone_size, series) }
+
+  sizes = encoding.alone_sizes(sensors)
+  for i, series in sensors {
+    invariant i <= profiles.size and every done in 0..i { profiles[done].alone_size == sizes[done] }
+
+    profiles[i] = Profile {
+      alone_size: sizes[i],
+      exact_size_floor: record.exact_size_floor(series.readings),
+    }
+
     shapes[i] = Shape.of(sampler.points(series.readings), series.tolerance)
   }
 }
@@ -222,18 +235,41 @@ fn Search.change(self, sensor: Size, bar: F32) -> Change {
 // A sensor can be left alone because its leader didn't pay, or because it broke away so badly that
 // it matched nobody. Either may still be smaller as a follower.
 fn Search.place_loners(edit self) {
+  proved require plan.are_worthwhile(@plan.slots)
+  claim plan.are_worthwhile(@plan.slots)
+
   var leaders = List<Size>(), loners = List<Size>()
   for sensor, slot in @plan.slots {
     if slot.is_leader() { leaders.push(sensor) }
     if slot.form is :alone and stake_in(slot) > 0 { loners.push(sensor) }
   }
 
-  offers = parallel.map(loners, sensor => @last_offers(sensor, leaders))
-  for (leader, offer) in offers.flatten() { @accept(leader, offer) }
+  prove every sensor in loners {
+    sensor < @plan.slots.size and @plan.slots[sensor].form is :alone
+  }
+
+  offers = parallel.map(loners, sensor => @last_offers(sensor, leaders)).flatten()
+  prove every each in offers {
+    each.1.sensor < @plan.slots.size and @plan.slots[each.1.sensor].form is :alone
+  }
+
+  for (leader, offer) in offers {
+    invariant @plan.slots.size == (old @plan.slots).size
+    invariant @plan.slots.sum(slot => slot.size()) <= @plan.slots.sum(slot => slot.alone_size)
+    invariant every sensor, slot in old @plan.slots {
+      if slot.form is :alone {
+        not @plan.slots[sensor].is_leader()
+      } else {
+        @plan.slots[sensor] == slot
+      }
+    }
+
+    @accept(leader, offer)
+  }
 }
 
 fn Search.last_offers(self, sensor: Size, leaders: [Size]) -> List<(Size, Offer)> {
-  claim every each in result { each.1.follows(@sensors, each.0) }
+  claim every each in result { each.1.sensor == sensor and each.1.follows(@sensors, each.0) }
 
   @closest(sensor, leaders).filter_map(((leader, mismatch)) => {
     attempt = Attempt { sensor, mismatch, size: @size_of(sensor) }

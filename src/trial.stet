@@ -97,7 +97,9 @@ fn Trial.work(self, job: Job) -> Work {
 }
 
 pub fn Trial.offer(self, attempt: Attempt) -> Offer? {
-  claim if result is some(offer) { offer.follows(@sensors, @leader) }
+  claim if result is some(offer) {
+    offer.sensor == attempt.sensor and offer.follows(@sensors, @leader)
+  }
 
   @offer_with(attempt, try @link(attempt.sensor))
 }
@@ -112,7 +114,9 @@ fn Trial.link(self, sensor: Size) -> Link? {
 
 fn Trial.offer_with(self, attempt: Attempt, link: Link) -> Offer? {
   proved require link.leader == @leader
-  claim if result is some(offer) { offer.follows(@sensors, @leader) }
+  claim if result is some(offer) {
+    offer.sensor == attempt.sensor and offer.follows(@sensors, @leader)
+  }
 
   bytes = encoding.following(@sensors, attempt.sensor, link, @source)
   if bytes.size < attempt.size { Offer { sensor: attempt.sensor, bytes } } else { none }
