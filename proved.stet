@@ -3,10 +3,10 @@
 
 part src/proofs/rules
 
-import ./racksensors { Series, Window, decode, encode }
+import ./racksensors { Series, Watch, Window, decode, encode }
 import ./src/encoding { describes }
 import ./src/format { Contents }
-import ./src/record
+import ./src/record { Record }
 import ./src/window
 
 // `decode` accepts what `encode` writes, if it's allowed that many readings.
@@ -26,7 +26,7 @@ pub fn round_trip(sensors: [Series], max_readings: Size) -> Window {
   decode(bytes, max_readings)
 }
 
-// Every reading comes back within its sensor's tolerance, and a leader's come back exactly.
+// Rule 1. Every reading comes back within its sensor's tolerance.
 pub fn readings(sensors: [Series], max_readings: Size, sensor: Size) -> List<i32> {
   require sensor < sensors.size
   claim if succeeds {
@@ -52,6 +52,133 @@ pub fn all_readings(sensors: [Series], max_readings: Size) -> List<List<i32>> {
   }
 
   stored.all_readings()
+}
+
+// A leader's readings come back exactly.
+pub fn leader_is_exact(sensors: [Series], max_readings: Size, sensor: Size) -> Bool {
+  require sensor < sensors.size
+  claim if succeeds { result }
+
+  stored = round_trip(sensors, max_readings)
+  proof rebuilt_is_near(stored, sensors, sensor)
+  stored.role(sensor) is not :leader or stored.readings(sensor) == sensors[sensor].readings
+}
+
+// Rule 2. In any window that's accepted, a follower's one leader is a leader, and so follows
+// nobody.
+pub fn follows_a_leader(stored: Window, sensor: Size) -> Bool {
+  require sensor < stored.sensors()
+  claim result
+
+  :follower(leader) = stored.role(sensor) else return true
+  leader < stored.sensors() and stored.role(leader) is :leader
+}
+
+// Rule 3. A follower takes fewer bytes than it would alone. The second case shows that this is
+// really what a sensor takes when it's alone.
+pub fn following_pays(sensors: [Series], max_readings: Size, sensor: Size) -> Bool {
+  require sensor < sensors.size
+  claim if succeeds { result }
+
+  stored = round_trip(sensors, max_readings)
+  baseline = all_alone(sensors)
+  alone = baseline[sensor].bytes()
+  proof sizes_compare(stored, sensors, Contents { samples: 0, records: baseline }, sensor)
+  match stored.role(sensor) {
+    :follower(_) => stored.stored_size(sensor) < alone.size
+    :alone => stored.stored_size(sensor) == alone.size
+    :leader => true
+  }
+}
+
+// A window never takes more bytes than it would with every sensor alone.
+pub fn window_pays(sensors: [Series]) -> Bool {
+  claim if succeeds { result }
+
+  bytes = encode(sensors)
+  samples = sensors.first()?.readings.size else 0
+  baseline = all_alone(sensors)
+  alone = write_all(samples, baseline)
+  proof totals_compare(bytes, alone, sensors, Contents { samples, records: baseline })
+  bytes.size <= alone.size
+}
+
+// Rule 4. A correction only starts at a reading that the line misses by more than the tolerance.
+pub fn corrected(sensors: [Series], max_readings: Size, sensor: Size) -> Window {
+  require sensor < sensors.size
+  claim if succeeds {
+    result.sensors() == sensors.size and every run in result.corrections(sensor) {
+      is_missed(result, sensors[sensor], sensor, run.start)
+    }
+  }
+
+  stored = round_trip(sensors, max_readings)
+  prove every all: Contents {
+    if stored.has(all) and describes(all, sensors) {
+      every run in stored.corrections(sensor) {
+        is_missed(stored, sensors[sensor], sensor, run.start)
+      }
+    }
+  } by {
+    corrections_are_needed(stored, all, sensors, sensor)
+  }
+
+  stored
+}
+
+pub spec fn is_missed(stored: Window, own: Series, sensor: Int, at: Int) -> Bool {
+  0 <= at < own.readings.size
+    and (own.readings[at] - stored.predicted(sensor, at)).abs() > own.tolerance
+}
+
+// Rule 5. If a window is accepted, it's refused once any one of its bytes has been changed.
+pub fn change_is_refused(bytes: [u8], max_readings: Size, at: Size, byte: u8) -> Bool {
+  require at < bytes.size, byte != bytes[at]
+  claim never panics
+  claim result
+
+  _ = decode(bytes, max_readings) catch _ { return true }
+  var changed = copy bytes
+  changed[at] = byte
+  proof window.change_breaks_seal(bytes, at, byte)
+  _ = decode(changed, max_readings) catch _ { return true }
+  false
+}
+
+// No bytes can make any of the calls on a window panic, whatever the watch has seen before.
+pub fn read_everything(bytes: [u8], max_readings: Size, sensor: Size, edit watch: Watch) {
+  claim never panics
+
+  stored = decode(bytes, max_readings)
+  _ = stored.all_readings()
+  if sensor < stored.sensors() {
+    _ = (stored.readings(sensor), stored.role(sensor), stored.corrections(sensor))
+    _ = (stored.tolerance(sensor), stored.stored_size(sensor))
+  }
+
+  _ = watch.observe(stored)
+}
+
+// The record that the encoder would make for each sensor, if none had a leader.
+fn all_alone(sensors: [Series]) -> List<Record> {
+  claim encoding.are_alone(result, sensors)
+  claim every sensor, stored in result { stored.describes(sensors[sensor].readings, []) }
+
+  sensors.map(each => record.alone(each.readings, each.tolerance))
+}
+
+fn write_all(samples: Size, records: [Record]) -> List<u8> {
+  claim if every each in records { format.can_hold(each, samples) } {
+    window.stores(result, Contents { samples, records })
+  }
+
+  parts = records.map(each => each.bytes())
+  slices = parts.map(each => each[..])
+  prove if every each in records { format.can_hold(each, samples) } {
+    format.are_bytes_of(slices, Contents { samples, records })
+  }
+
+  window.write(samples, slices)
 }
 
 pub spec fn are_within(rebuilt: [i32], readings: [i32], tolerance: Int) -> Bool {

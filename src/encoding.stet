@@ -52,7 +52,8 @@ pub spec fn as_other(sensors: [Series], sensor: Int, leader: Size?) -> Part {
 }
 
 pub spec fn have_samples(sensors: [Series], samples: Int) -> Bool {
-  0 <= samples < 1 << 56 and every each in sensors { each.readings.size == samples }
+  samples == (sensors.first()?.readings.size else 0)
+    and every each in sensors { each.readings.size == samples }
 }
 
 // Each record describes its sensor, and each follower's leader is stored exactly and follows

@@ -93,6 +93,12 @@ pub spec fn Window.rebuilt(self, sensor: Int) -> [i32] {
   stored.rebuilt(@samples, leader.rebuilt(@samples, []))
 }
 
+// What a follower's line gives at a sample, before it's corrected.
+pub spec fn Window.predicted(self, sensor: Int, at: Int) -> Int {
+  link = @records.get(sensor)?.link else return 0
+  record.prediction(link, @rebuilt(link.leader), at)
+}
+
 pub fn Window.sensors(self) -> Size { @records.size }
 
 pub fn Window.role(self, sensor: Int) -> Role {
@@ -248,6 +254,21 @@ pub spec fn stores(bytes: [u8], all: Contents) -> Bool {
     and start <= body.size
     and bits.agrees(body, 0, counts)
     and format.are_records_at(body[start..], 0, all, 0)
+}
+
+// A window takes this many bytes besides its records.
+pub spec fn overhead(sensors: Int, samples: Int) -> Int {
+  header_size + (counts_bits(sensors, samples).size + 7) / 8 + checksum_size
+}
+
+pub proof fn size_is_sum(bytes: [u8], all: Contents) {
+  require stores(bytes, all)
+  claim bytes.size
+    == overhead(all.records.size, all.samples) + all.records.sum(each => format.size_of(each))
+
+  spec start = (counts_bits(all.records.size, all.samples).size + 7) / 8
+  format.records_fill(body_of(bytes)[start..], 0, all, 0)
+  prove all.records[0..] == all.records
 }
 
 // Joins the bytes of each sensor's record into a window.

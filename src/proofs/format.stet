@@ -104,3 +104,13 @@ pub proof fn joined_records(bytes: [u8], at: Int, parts: [[u8]], all: Contents, 
     joined_records(bytes, end, parts, all, first + 1)
   }
 }
+
+pub proof fn records_fill(bytes: [u8], at: Int, all: Contents, first: Int) {
+  require 0 <= first <= all.records.size, are_records_at(bytes, at, all, first)
+  claim bytes.size == at + all.records[first..].sum(each => size_of(each))
+  decreases all.records.size - first
+
+  if first < all.records.size {
+    records_fill(bytes, at + size_of(all.records[first]), all, first + 1)
+  }
+}

@@ -34,3 +34,40 @@ proof fn record_is_near(stored: Window, all: Contents, sensors: [Series], sensor
     record.rebuilding_keeps_tolerance(own, sensors[sensor].readings, [])
   }
 }
+
+proof fn sizes_compare(stored: Window, sensors: [Series], baseline: Contents, sensor: Size) {
+  require is_made_from(stored, sensors),
+    encoding.are_alone(baseline.records, sensors),
+    sensor < sensors.size
+  claim any all: Contents {
+    stored.has(all) and encoding.are_smaller(all.records, baseline.records)
+  }
+}
+
+proof fn totals_compare(bytes: [u8], alone: [u8], sensors: [Series], baseline: Contents) {
+  require encoding.is_window_for(bytes, sensors), encoding.are_alone(baseline.records, sensors)
+  require window.stores(alone, baseline),
+    baseline.samples == (sensors.first()?.readings.size else 0)
+  claim bytes.size <= alone.size
+
+  window.size_is_sum(alone, baseline)
+  prove every all: Contents {
+    if window.stores(bytes, all) and describes(all, sensors) { bytes.size <= alone.size }
+  } by {
+    window.size_is_sum(bytes, all)
+    prove all.samples == baseline.samples and encoding.are_smaller(all.records, baseline.records)
+  }
+}
+
+proof fn corrections_are_needed(stored: Window, all: Contents, sensors: [Series], sensor: Size) {
+  require stored.has(all), describes(all, sensors), sensor < sensors.size
+  claim every run in stored.corrections(sensor) {
+    is_missed(stored, sensors[sensor], sensor, run.start)
+  }
+
+  if all.records[sensor].link is some(link) {
+    record_is_near(stored, all, sensors, link.leader)
+    prove stored.rebuilt(link.leader) == sensors[link.leader].readings
+    prove all.records[sensor].describes(sensors[sensor].readings, sensors[link.leader].readings)
+  }
+}
