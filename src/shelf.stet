@@ -10,18 +10,21 @@ import ./window { Rebuilder }
 pub const capacity = 256
 
 pub type Shelf {
-  rebuilder: read Rebuilder,
+  pub readonly rebuilder: read Rebuilder,
   sampler: read Sampler,
   pub readonly sources: Map<Size, Source> = Map(),
   pub readonly points: Map<Size, Points> = Map(),
 }
   claim @sampler.samples == @rebuilder.window.samples
-  claim every _, source in @sources { source.readings.size == @sampler.samples }
+  claim every sensor, source in @sources {
+    source.readings == @rebuilder.window.rebuilt(sensor)
+      and source.readings.size == @sampler.samples
+  }
   claim every _, each in @points { each.size == min(@sampler.samples, max_points) }
 
 pub fn Shelf.new(rebuilder: read Rebuilder, sampler: read Sampler) -> Shelf {
   require sampler.samples == rebuilder.window.samples
-  claim result.sensors() == rebuilder.window.sensors()
+  claim identical(result.rebuilder, rebuilder)
 
   Shelf { rebuilder, sampler }
 }

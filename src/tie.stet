@@ -1,5 +1,7 @@
 // What a sensor is expected to read, given a companion in another rack.
 
+part proofs/tie
+
 import cpu/simd512
 
 import ./fit
@@ -7,7 +9,7 @@ import ./line { Line, unit_scale }
 import ./narrow { NarrowLine, Source }
 import ./points { Points }
 import ./runs { Residual }
-import ./window { Outline }
+import ./window { Outline, Rebuilder }
 
 // Misses are counted in 32 bits, and tested against the limit, this many readings at a time.
 const block_size = 512
@@ -25,6 +27,20 @@ pub data Parting { first_sample: Size, deviation: Residual }
 // A sensor's readings, and the points that stand for them.
 pub data Sensor { source: read Source, points: read Points }
 
+// How many of a sensor's first readings are off by more than the margin.
+pub spec fn Tie.misses(self, own: [i32], other: [i32], margin: Int, count: Int) -> Int {
+  decreases count
+  claim 0 <= result <= max(count, 0)
+
+  if not 0 < count <= min(own.size, other.size) { return 0 }
+  @misses(own, other, margin, count - 1)
+    + Int(@line.residual(other[count - 1], own[count - 1]).abs() > margin)
+}
+
+pub spec fn Tie.is_broken(self, own: [i32], other: [i32], strictness: Strictness) -> Bool {
+  @misses(own, other, strictness.margin, own.size) >= max(min(strictness.min_readings, own.size), 1)
+}
+
 // Returns a tie if one line keeps two sensors in step all through this window.
 pub fn learn(own: Sensor, companion: Size, other: Sensor, strictness: Strictness) -> Tie? {
   require own.source.readings.size == other.source.readings.size
@@ -41,6 +57,8 @@ pub fn learn(own: Sensor, companion: Size, other: Sensor, strictness: Strictness
 // Returns true if the outlines alone show that no reading is off by more than the margin.
 pub fn Tie.surely_holds(self, own: Outline, other: Outline, margin: u32) -> Bool {
   claim never panics
+  claim if result { own.leader == other.leader }
+  claim if result and own.range == other.range { @has_room_for(own, other, margin) }
 
   if own.leader != other.leader { return false }
 
@@ -64,6 +82,7 @@ pub fn Tie.surely_holds(self, own: Outline, other: Outline, margin: u32) -> Bool
 pub simd fn Tie.parting(self, own: Source, other: Source, strictness: Strictness) -> Parting? {
   require own.readings.size == other.readings.size
   claim never panics
+  claim (result is not none) == @is_broken(own.readings, other.readings, strictness)
 
   simd512.enable()
   if not @has_parted(own, other, strictness) { return none }
@@ -71,7 +90,17 @@ pub simd fn Tie.parting(self, own: Source, other: Source, strictness: Strictness
   xs = other.readings
   residuals = List<Residual>.filled_by(xs.size, at => @line.residual(xs[at], own.readings[at]))
   var furthest = 0
-  for residual in residuals { furthest = max(furthest, residual.abs()) }
+  for at, residual in residuals {
+    invariant at == 0 and furthest == 0 or any each in residuals { each.abs() == furthest }
+
+    furthest = max(furthest, residual.abs())
+  }
+
+  prove every count in 0..xs.size + 1 {
+    @misses(own.readings, xs, strictness.margin, count) == 0
+      or any residual in residuals { residual.abs() > strictness.margin }
+  }
+
   Parting {
     first_sample: try residuals.find_where(residual => residual.abs() > strictness.margin),
     deviation: try residuals.first_where(residual => residual.abs() == furthest),
@@ -81,6 +110,7 @@ pub simd fn Tie.parting(self, own: Source, other: Source, strictness: Strictness
 simd fn Tie.has_parted(self, own: Source, other: Source, strictness: Strictness) -> Bool {
   require own.readings.size == other.readings.size
   claim never panics
+  claim result == @is_broken(own.readings, other.readings, strictness)
 
   simd512.enable()
   xs = other.readings[..]
@@ -89,20 +119,33 @@ simd fn Tie.has_parted(self, own: Source, other: Source, strictness: Strictness)
   needed = min(strictness.min_readings, xs.size)
   fast = NarrowLine.between(@line, other.range, own.range) else {
     var misses = 0
-    for at, x in xs { misses += Int(@line.residual(x, ys[at]).abs() > margin) }
+    for at, x in xs {
+      invariant misses == @misses(ys, xs, margin, at)
+
+      misses += Int(@line.residual(x, ys[at]).abs() > margin)
+    }
+
     return misses > 0 and misses >= needed
   }
 
   var misses = 0
-  for first in 0..xs.size by block_size {
+  for block in 0..xs.size.ceil_div(block_size) {
+    invariant misses == @misses(ys, xs, margin, min(block * block_size, xs.size))
+      and (block == 0 or misses < needed)
+
+    first = block * block_size
     some_xs = xs[first..].first_items(block_size)
     some_ys = ys[first..][..some_xs.size]
     var count = u32(0)
     for at, x in some_xs {
+      invariant count <= at and misses + count == @misses(ys, xs, margin, first + at)
+
+      prove fast.residual(x, some_ys[at]) == @line.residual(xs[first + at], ys[first + at])
       count = count +% u32(Int(narrow.size_of(fast.residual(x, some_ys[at])) > margin))
     }
 
     misses += count
+    prove every end in first + some_xs.size..xs.size + 1 { @misses(ys, xs, margin, end) >= misses }
     if misses >= needed { return true }
   }
 

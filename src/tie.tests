@@ -1,5 +1,4 @@
 import ./record { Link }
-import ./window { Rebuilder }
 
 const strictness = Strictness { margin: 10, min_readings: 2 }
 const other = [i32(100), 300, 200, 500, 400, 600]

@@ -109,6 +109,7 @@ fn Watch.troubles(self, jobs: [Job], rebuilder: Rebuilder, sampler: Sampler) -> 
 
 fn Watch.check_all(self, job: Job, outlines: [Outline?], take empty: Shelf) -> List<Trouble> {
   proved require job.is_among(@racks.size), @racks.size == outlines.size == empty.sensors()
+  proved require are_outlines(outlines, empty.rebuilder)
   claim never panics
   claim every trouble in result { trouble.is_among(@racks.size) }
 
@@ -198,19 +199,44 @@ spec fn Trouble.is_among(self, sensors: Int) -> Bool {
     and every check in @checks { check.tie.companion < sensors }
 }
 
+spec fn are_outlines(outlines: [Outline?], rebuilder: Rebuilder) -> Bool {
+  every sensor, each in outlines {
+    if each is some(found) { rebuilder.has_outline(sensor, found) }
+  }
+}
+
+spec fn Watch.has_broken(self, each: Tie, sensor: Int, window: Window) -> Bool {
+  each.is_broken(window.rebuilt(sensor), window.rebuilt(each.companion), @strictness)
+}
+
 // Returns none if all of a sensor's ties held.
 fn Watch.check(self, sensor: Size, outlines: [Outline?], edit shelf: Shelf) -> Trouble? {
   proved require sensor < @racks.size, @racks.size == outlines.size == shelf.sensors()
+  proved require are_outlines(outlines, shelf.rebuilder)
   claim never panics
-  claim shelf.sensors() == (old shelf).sensors()
+  claim identical(shelf.rebuilder, old shelf.rebuilder)
   claim if result is some(trouble) { trouble.is_among(@racks.size) }
+
+  // It finds exactly the ties that broke, even those that it only looks at in outline.
+  claim every i, each in @ties[sensor] {
+    @has_broken(each, sensor, shelf.rebuilder.window)
+      == (result is some(trouble)
+        and i < trouble.checks.size
+        and trouble.checks[i].parting is not none)
+  }
 
   ties = @ties[sensor]
   var partings: [Parting?; max_companions] = [none; max_companions]
   for i, tie in ties {
+    invariant identical(shelf.rebuilder, old shelf.rebuilder)
+    invariant every k in 0..max_companions {
+      (partings[k] is not none) == (k < i and @has_broken(ties[k], sensor, shelf.rebuilder.window))
+    }
+
     if outlines[sensor] is some(own)
         and outlines[tie.companion] is some(other)
         and tie.surely_holds(own, other, @strictness.margin) {
+      proof tie.holds_in_outline(shelf.rebuilder, sensor, own, other, @strictness)
       continue
     }
 

@@ -189,15 +189,38 @@ pub type Outline {
   pub readonly leader: Size,
   pub readonly ends: [i32; 2],
   pub readonly corrections: Range,
+  pub readonly line: ProofOnly<Line>,
+  pub readonly range: ProofOnly<Range>,  // Of the leader's readings.
 }
+  claim @ends[0] == @line.predict(@range.low) and @ends[1] == @line.predict(@range.high)
   // Adding a correction to an end can't overflow.
   claim every end in @ends { Int(end).abs() < narrow.limit }
   claim -narrow.limit < @corrections.low <= @corrections.high < narrow.limit
+
+// The sensor can read y where its leader reads x.
+pub spec fn Outline.allows(self, x: i32, y: i32) -> Bool {
+  @range.has(x) and @corrections.has(y - @line.predict(x))
+}
+
+pub spec fn Outline.describes(self, readings: [i32], leader: [i32]) -> Bool {
+  readings.size == leader.size and every at, x in leader { @allows(x, readings[at]) }
+}
+
+// The outline is true of one of the window's sensors.
+pub spec fn Rebuilder.has_outline(self, sensor: Int, outline: Outline) -> Bool {
+  @range_of(outline.leader) == outline.range
+    and outline.describes(@window.rebuilt(sensor), @window.rebuilt(outline.leader))
+}
+
+pub spec fn Rebuilder.range_of(self, leader: Size) -> Range? {
+  if leader < @leaders.size { @leaders[leader]?.range } else { none }
+}
 
 // Returns none for a sensor that's alone, or whose numbers are so large that they might be clamped.
 pub fn Rebuilder.outline(self, sensor: Size) -> Outline? {
   require sensor < @window.sensors()
   claim never panics
+  claim if result is some(found) { @has_outline(sensor, found) }
 
   link = @window.records[sensor].link
     else Link { leader: sensor, line: Line { scale: unit_scale, offset: 0 } }
@@ -205,8 +228,10 @@ pub fn Rebuilder.outline(self, sensor: Size) -> Outline? {
   fast = try NarrowLine.of(link.line, range)
 
   var low = 0, high = 0
-  for run in @window.corrections(sensor) {
+  corrections = @window.corrections(sensor)
+  for i, run in corrections {
     invariant -(1 << 49) <= low <= 0 <= high
+    invariant every at in 0..@window.samples { low <= runs.amount_at(corrections, i, at) <= high }
 
     (low, high) = (min(low, run.amount), max(high, run.amount))
   }
@@ -217,6 +242,8 @@ pub fn Rebuilder.outline(self, sensor: Size) -> Outline? {
     leader: link.leader,
     ends: [fast.predict(range.low), fast.predict(range.high)],
     corrections: Range { low: i32(low), high: i32(high) },
+    line: proof_only(link.line),
+    range: proof_only(range),
   }
 }
 
