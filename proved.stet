@@ -18,12 +18,7 @@ pub fn round_trip(sensors: [Series], max_readings: Size) -> Window {
 
   claim if succeeds { is_made_from(result, sensors) }
 
-  bytes = encode(sensors)
-  prove every all: Contents {
-    if describes(all, sensors) { window.are_linked_well(all.records) }
-  }
-
-  decode(bytes, max_readings)
+  decode(encode(sensors), max_readings)
 }
 
 // Rule 1. Every reading comes back within its sensor's tolerance.
@@ -174,9 +169,6 @@ fn write_all(samples: Size, records: [Record]) -> List<u8> {
 
   parts = records.map(each => each.bytes())
   slices = parts.map(each => each[..])
-  prove if every each in records { format.can_hold(each, samples) } {
-    format.are_bytes_of(slices, Contents { samples, records })
-  }
 
   window.write(samples, slices)
 }

@@ -66,11 +66,8 @@ pub fn encode(sensors: [Series]) -> List<u8> fails Uneven {
     fail Uneven { sensor, readings: sensors[sensor].readings.size, expected: samples }
   }
 
-  prove encoding.have_samples(sensors, samples)
   records = leaders.records(sensors)
-  parts = records.map(bytes => bytes[..])
-  prove parts == records
-  window.write(samples, parts)
+  window.write(samples, records.map(bytes => bytes[..]))
 }
 
 // Reads and checks one window. A few bytes can stand for any number of steady readings, so if they

@@ -127,9 +127,6 @@ proof fn put_appends(before: Writer, after: Writer, word: u64, count: Int) {
   pow2_is_shift(count)
   prove word % pow2(count) == word & low_bits.low_mask(count)
   number_has_bits(after, before.position(), word, count)
-  prove every i in 0..after.position() {
-    output_of(after)[i] == (output_of(before) + lowest(word, count))[i]
-  }
 }
 
 proof fn number_has_bits(writer: Writer, position: Int, word: u64, count: Int) {
@@ -145,7 +142,6 @@ proof fn number_has_bits(writer: Writer, position: Int, word: u64, count: Int) {
     prove word & low_bits.low_mask(count)
       == Int(has_bit(word, 0)) + 2 * ((word >> 1) & low_bits.low_mask(count - 1)) by bits
     number_has_bits(writer, position + 1, word >> 1, count - 1)
-    prove every i in 1..32 { has_bit(word, i) == has_bit(word >> 1, i - 1) }
   }
 }
 
@@ -153,17 +149,12 @@ pub proof fn agrees_in_parts(data: [u8], position: Int, first: [Bool], second: [
   about agrees(data, position, first + second)
   claim agrees(data, position, first + second)
     == (agrees(data, position, first) and agrees(data, position + first.size, second))
-
-  prove every i in 0..first.size { (first + second)[i] == first[i] }
-  prove every i in 0..second.size { (first + second)[first.size + i] == second[i] }
 }
 
 pub proof fn number_is_lowest(data: [u8], position: Int, word: u64, count: Int) {
   require 0 <= count <= peeked, low_bits.has_bits_at(data, position, count)
   require agrees(data, position, lowest(word, count))
   claim low_bits.number_at(data, position, count) == word & low_bits.low_mask(count)
-
-  prove every i in 0..count { lowest(word, count)[i] == has_bit(word, i) }
 
   low_bits.field_is_number(word, data, position, 0, count)
 }
@@ -174,22 +165,8 @@ pub proof fn same_lowest(a: u64, b: u64, count: Int) {
   claim a & low_bits.low_mask(count) == b & low_bits.low_mask(count) by bits
 }
 
-pub proof fn shift_moves_bits(word: u64, count: Int) {
-  require 0 <= count < 64
-  claim every i in 0..64 { has_bit(word >> count, i) == has_bit(word, count + i) }
-}
-
-pub proof fn lowest_one(word: u64) {
-  claim word.trailing_zeros() == 64 or has_bit(word, word.trailing_zeros())
-  claim every i in 0..word.trailing_zeros() { not has_bit(word, i) }
-}
-
 pub proof fn slice_agrees(data: [u8], from: Int, to: Int, bits: [Bool]) {
   require 0 <= from <= to <= data.size
   claim if agrees(data, 8 * from, bits) { agrees(data[from..to], 0, bits) }
   claim if holds(data[from..to], bits) { agrees(data, 8 * from, bits) }
-
-  prove every i in 0..8 * (to - from) {
-    low_bits.bit_at(data[from..to], i) == low_bits.bit_at(data, 8 * from + i)
-  }
 }

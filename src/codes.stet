@@ -66,7 +66,6 @@ pub inline fn put(edit writer: Writer, code: Code, order: Order) {
   if extra + 1 + width <= 32 {
     // Nearly every code fits in one write.
     bits.put(edit writer, (u64(code) <<% 1 | 1) <<% extra, extra + 1 + width)
-    proof short_code_bits(code, order)
   } else {
     put_long(edit writer, code, order)
   }
@@ -76,7 +75,6 @@ inline fn put_long(edit writer: Writer, code: Code, order: Order) {
   claim output_of(writer) == output_of(old writer) + bits_of(code, order)
 
   extra = (code >> order).bit_width()
-  prove extra == extra_of(code, order)
   put_wide(edit writer, u64(1) << extra, extra + 1)
   put_wide(edit writer, u64(code), order + max(extra - 1, 0))
   proof code_in_parts(code, order)
@@ -88,10 +86,6 @@ inline fn put_wide(edit writer: Writer, word: u64, count: Int) {
 
   bits.put(edit writer, word, min(count, 32))
   bits.put(edit writer, word >> 32, max(count - 32, 0))
-  prove lowest(word, count)
-      == lowest(word, min(count, 32)) + lowest(word >> 32, max(count - 32, 0)) by {
-    bits.shift_moves_bits(word, 32)
-  }
 }
 
 // Writes three codes, or just the last two if the first has no order. They nearly always fit in one
@@ -126,7 +120,6 @@ inline fn add_code(edit word: u64, edit used: Int, code: Code, order: Order) {
 
   extra = (code >> order).bit_width()
   width = order + max(extra - 1, 0)
-  prove extra == extra_of(code, order)
   low = u64(code) & ((u64(1) << (width & 63)) - 1)
   word |= (low <<% 1 | 1) <<% ((used + extra) & 63)
   used += extra + 1 + width
@@ -248,14 +241,6 @@ pub inline fn get_three(
   if used <= bits.peeked {
     reader.skip(used) catch _ { return none }
     return found
-  }
-
-  prove every codes: (Code, Code, Code) {
-    if bits.comes_next(reader, bits_of_three(codes, first, second, third)) {
-      are_three_at(bits.data_of(reader), reader.position, codes, first, second, third)
-    }
-  } by {
-    three_in_parts(bits.data_of(reader), reader.position, codes, first, second, third)
   }
 
   wide = if first is some(order) { try get(edit reader, order) } else { 0 }

@@ -137,7 +137,6 @@ pub fn alone(sensors: [Series], sensor: Size) -> List<u8> {
     runs.greedy_is_unique(other.runs, stored.runs, sensors[sensor].readings, stored.tolerance)
   }
 
-  prove are_bytes_of(bytes, stored, sensors, as_other(sensors, sensor, none))
   bytes
 }
 
@@ -168,7 +167,6 @@ pub fn leading(sensors: [Series], sensor: Size) -> List<u8> {
 
   stored = record.alone(sensors[sensor].readings, 0)
   bytes = stored.bytes()
-  prove are_bytes_of(bytes, stored, sensors, as_leader(sensor))
   bytes
 }
 
@@ -178,6 +176,5 @@ pub fn following(sensors: [Series], sensor: Size, link: Link, leader: Source) ->
 
   stored = record.following(sensors[sensor].readings, sensors[sensor].tolerance, link, leader)
   bytes = stored.bytes()
-  prove are_bytes_of(bytes, stored, sensors, as_other(sensors, sensor, link.leader))
   bytes
 }

@@ -125,7 +125,6 @@ simd fn usual_sums(line: Line, xs: Points, ys: Points, tolerance: u32) -> Sums {
   }
 
   while 2 * count_under(found[..xs.size], u32(power)) < xs.size {
-    invariant 0 < power < 4 * narrow.limit
     decreases 4 * narrow.limit - power
 
     power *= 2
@@ -238,7 +237,6 @@ fn Sums.line(self, xs: Points, ys: Points) -> Line? {
   claim never panics
 
   prove @x.abs() <= 1 << 40 and @y.abs() <= 1 << 40
-  prove (@x * @x).abs() <= 1 << 80 and (@x * @y).abs() <= 1 << 80
   variance = @xx * @count - i128(@x) * @x
   covariance = @xy * @count - i128(@x) * @y
   slope = try nearest_quotient(covariance * unit_scale, variance)
@@ -251,7 +249,6 @@ fn Sums.line(self, xs: Points, ys: Points) -> Line? {
   (x, y) = (@x + @count * xs.range.middle(), @y + @count * ys.range.middle())
   rest = i128(y * unit_scale + @count * (unit_scale / 2 - 1)) - i128(x) * scale
   prove (x * scale).abs() <= x.abs() * (1 << 31)
-  prove -@count * (3 << 61) <= rest <= @count * (3 << 61)
   offset = try nearest_quotient(rest, @count * unit_scale)
   prove @count > 0
   prove -@count * (1 << 47) <= offset * @count <= @count * (1 << 47)

@@ -83,6 +83,7 @@ pub fn records(sensors: [Series]) -> List<List<u8>> {
     if bytes.is_empty() { bytes = encoding.alone(sensors, sensor) }
   })
 
+  // A sensor that's alone now has a record of just the size that was measured.
   prove are_filled(found, slots, sensors) and are_sized(found, slots, sensors)
   prove every samples: Size {
     if encoding.have_samples(sensors, samples) {
@@ -128,7 +129,6 @@ fn describe_all(sensors: [Series], sampler: Sampler) -> (List<Profile>, List<Sha
   // Series that are too long to measure side by side are shared among the cores.
   per_job = if sampler.samples > measure.max_samples { 1 } else { measure.batch_size }
   parallel.each_index(sensors.size.ceil_div(per_job), k => {
-    invariant profiles.size == sensors.size
     invariant every i in 0..min(k * per_job, sensors.size) {
       encoding.is_alone_size(profiles[i].alone_size, sensors[i])
     }
@@ -151,8 +151,6 @@ fn describe(sensors: [Series], sampler: Sampler, edit profiles: [Profile], edit 
 
   sizes = encoding.alone_sizes(sensors)
   for i, series in sensors {
-    invariant i <= profiles.size and every done in 0..i { profiles[done].alone_size == sizes[done] }
-
     profiles[i] = Profile {
       alone_size: sizes[i],
       exact_size_floor: record.exact_size_floor(series.readings),
@@ -254,7 +252,6 @@ fn Search.place_loners(edit self) {
   }
 
   for (leader, offer) in offers {
-    invariant @plan.slots.size == (old @plan.slots).size
     invariant @plan.slots.sum(slot => slot.size()) <= @plan.slots.sum(slot => slot.alone_size)
     invariant every sensor, slot in old @plan.slots {
       if slot.form is :alone {

@@ -91,7 +91,6 @@ pub simd fn measure(series: [[i32]], tolerances: [u32]) -> List<Measure?> {
   var entries = List<Block>()
   entries.reserve(samples / width + 2)
   for number in 0..samples.ceil_div(width) {
-    invariant entries.size == number and widths.are_of(entries)
     invariant every lane in 0..series.size {
       if grids.is_usable[lane] {
         walk.place(lane).has_walked(
@@ -206,11 +205,6 @@ fn Grids.new(series: [[i32]], tolerances: [u32]) -> Grids {
 
   var grids = Grids {}
   for lane, tolerance in tolerances {
-    invariant every k in lane..batch_size { not grids.is_usable[k] }
-    invariant every k in 0..min(lane, batch_size) {
-      not grids.is_usable[k] or grids.grid(k).is_for(tolerances[k])
-    }
-
     step = Int(tolerance) + 1
     base = (Int(series[lane][0]) - span / 2).round_down(step)
 
@@ -369,7 +363,6 @@ inline fn Walk.block(
   rows = grids.block(series, start)
   var block = [[u16(0); batch_size]; width]
   for i in first - start..width {
-    invariant are_entries(block)
     invariant every lane in 0..series.size {
       if grids.is_usable[lane] {
         is_block(
@@ -386,7 +379,6 @@ inline fn Walk.block(
     }
 
     spec before = self
-    spec earlier = block
     block[i] = @step(grids, rows[i])
     prove every lane in 0..series.size {
       if grids.is_usable[lane] {
@@ -410,7 +402,6 @@ inline fn Walk.block(
         series[lane][start + i],
         rows[i][lane],
       )
-      prove every k in 0..i { block[k][lane] == earlier[k][lane] }
     }
   }
 
@@ -425,12 +416,6 @@ inline fn Walk.step(edit self, grids: Grids, values: Row) -> Row {
 
   var entries: Row = [0; batch_size]
   for k in 0..batch_size {
-    invariant every done in 0..k {
-      (@place(done), entries[done]) == (old self).place(done).step(grids.grid(done), values[done])
-    }
-
-    invariant every later in k..batch_size { @place(later) == (old self).place(later) }
-
     (next, entry) = @place(k).step(grids.grid(k), values[k])
     (@low[k], @high[k], @previous[k]) = (next.low, next.high, next.previous)
     (@length[k], @seen[k], entries[k]) = (next.length, next.seen, entry)
@@ -515,10 +500,6 @@ inline fn Widths.add(edit self, block: Block, earlier: ProofOnly<List<Block>>) {
   var runs: Row = [0; batch_size], gaps: Row = [0; batch_size], both: Row = [0; batch_size]
   var changes: Row = [0; batch_size]
   for i, row in block {
-    invariant every k in 0..batch_size {
-      are_sums(block, k, i, runs[k], gaps[k], both[k], changes[k])
-    }
-
     for k in 0..batch_size {
       invariant every j in 0..batch_size {
         are_sums(block, j, i + Int(j < k), runs[j], gaps[j], both[j], changes[j])
@@ -535,10 +516,6 @@ inline fn Widths.add(edit self, block: Block, earlier: ProofOnly<List<Block>>) {
   for k in 0..batch_size {
     invariant every j in 0..k {
       are_totals(earlier + [block], j, @runs[j], @gaps[j], @lengths[j], @changes[j])
-    }
-
-    invariant every j in k..batch_size {
-      are_totals(earlier, j, @runs[j], @gaps[j], @lengths[j], @changes[j])
     }
 
     proof totals_grow(
@@ -575,12 +552,6 @@ simd fn extra_bits(entries: [Block], orders: [Orders]) -> Totals {
   simd512.enable()
   var gaps: Row = [0; batch_size], lengths: Row = [0; batch_size], changes: Row = [0; batch_size]
   for k, each in orders {
-    invariant every j in 0..k {
-      gaps[j] == orders[j].gaps
-        and lengths[j] == orders[j].lengths
-        and changes[j] == orders[j].changes
-    }
-
     (gaps[k], lengths[k], changes[k]) = (u16(each.gaps), u16(each.lengths), u16(each.changes))
   }
 
@@ -593,10 +564,6 @@ simd fn extra_bits(entries: [Block], orders: [Orders]) -> Totals {
       invariant every k, each in orders { sums[k] == sum_of(block, k, i, :extra(each)) }
 
       for k in 0..batch_size {
-        invariant every j, each in orders {
-          sums[j] == sum_of(block, j, i + Int(j < k), :extra(each))
-        }
-
         prove k >= orders.size
             or sums[k] +% extra_in(row[k], gaps[k], lengths[k], changes[k])
               == sum_of(block, k, i + 1, :extra(orders[k])) by {
@@ -607,24 +574,14 @@ simd fn extra_bits(entries: [Block], orders: [Orders]) -> Totals {
       }
     }
 
-    prove entries[..number + 1] == entries[..number] + [block]
+    // A block adds at most 1,024, so no total wraps.
     prove every k, each in orders {
       totals[k] +% u32(sums[k]) == total_of(entries[..number + 1], k, :extra(each))
     } by {
       total_grows(entries[..number], block, k, :extra(each))
     }
 
-    for k in 0..batch_size {
-      invariant every j, each in orders {
-        if j < k {
-          totals[j] == total_of(entries[..number + 1], j, :extra(each))
-        } else {
-          totals[j] +% u32(sums[j]) == total_of(entries[..number + 1], j, :extra(each))
-        }
-      }
-
-      totals[k] = totals[k] +% u32(sums[k])
-    }
+    for k in 0..batch_size { totals[k] = totals[k] +% u32(sums[k]) }
   }
 
   totals

@@ -75,15 +75,9 @@ pub inline fn NarrowLine.of(line: Line, xs: Range) -> NarrowLine? {
     }
   } by {
     prove (Int(line.scale) * x - product).abs() <= rise.abs()
-    wrapped_sum_fits(line.scale, x, product.round_down(unit_scale))
   }
 
   fast
-}
-
-proof fn wrapped_sum_fits(scale: i32, x: i32, less: Int) {
-  require less.abs() <= 1 << 62, i32.min_value() <= Int(scale) * x - less <= i32.max_value()
-  claim scale *% x +% i32.wrap(-less) == Int(scale) * x - less
 }
 
 // The same, but also none if a residual of these ys could wrap.

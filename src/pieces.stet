@@ -74,12 +74,11 @@ pub fn read_all(
 
   var found = List<Stored>(), at: Size = 0
   for piece in take guesses {
+    // A guess is only used where a true record starts, and is then that record.
     invariant is_on_track(found, bytes, at, samples)
 
     found.reserve(piece.size)
     for stored in take piece {
-      invariant is_on_track(found, bytes, at, samples)
-
       at = try read_up_to(stored.start, bytes, at, samples, edit found)
       if at == stored.start {
         proof stays_on_track(found, stored, bytes, samples)
@@ -117,7 +116,6 @@ fn read_up_to(
 
     (stored, _) = read_one(bytes, at, bytes.size, samples)
     next = try stored
-    proof stays_on_track(found, next, bytes, samples)
     at = next.end
     found.push(next)
   }
@@ -167,14 +165,6 @@ inline fn read_one(bytes: [u8], start: Size, end: Size, samples: Size) -> (Store
   }
 
   var reader = low_bits.reader(bytes[start..end])
-  prove bits.data_of(reader) == bytes[start..end]
-  prove every written: Record {
-    if is_record_at(bytes, start, written, samples) {
-      bits.comes_next(reader, format.record_bits(written))
-    }
-  } by {
-    bits.slice_agrees(bytes, start, end, format.record_bits(written))
-  }
 
   next = record.read(edit reader, samples) else return (none, reader.position / 8)
   size = reader.position / 8

@@ -123,7 +123,6 @@ fn Plan.winners(self) -> List<Bool> {
   savings = @savings()
   var is_kept = List.filled(@slots.size, false)
   for sensor, slot in @slots {
-    invariant is_kept.size == @slots.size
     invariant every leader, each in is_kept {
       each == (savings[leader] > 0 and any other in @slots[..sensor] { other.leader() == leader })
     }
@@ -142,7 +141,6 @@ fn Plan.savings(self) -> List<Int> {
   var savings = List.filled(@slots.size, 0)
   for sensor, slot in @slots {
     invariant savings.size == @slots.size
-    invariant every leader, saving in savings { saving == saving_of(@slots, sensor, leader) }
 
     savings[slot.leader() else sensor] += slot.alone_size - slot.size()
   }

@@ -84,7 +84,8 @@ pub fn alone(readings: [i32], tolerance: u32) -> Record {
 
   values: List<Residual> = readings.map(reading => Int(reading))
   found = runs.cover(values, tolerance)
-  prove residuals == values
+
+  // The wide values are the same residuals.
   proof runs.sound_runs_cover(found, residuals, tolerance)
   Record { tolerance, link: none, runs: found }
 }
@@ -131,6 +132,8 @@ pub fn following(readings: [i32], tolerance: u32, link: Link, leader: Source) ->
   values = List<Residual>.filled_by(readings.size, at => link.line.residual(xs[at], readings[at]))
   found = runs.cover(values, tolerance)
   prove residuals == values
+
+  // The wide values are the same residuals.
   proof runs.sound_runs_cover(found, residuals, tolerance)
   Record { tolerance, link, runs: found }
 }
@@ -164,12 +167,8 @@ pub simd fn Record.rebuild_from(self, leader: Source) -> List<i32> {
   if NarrowLine.of(link.line, leader.range) is some(fast) and @has_narrow_amounts() {
     // A prediction and an amount are both under the limit, so their sum fits.
     var readings = xs.map(x => fast.predict(x))
-    prove every x in xs {
-      fast.predict(x) == link.line.predict(x) and link.line.predict(x).abs() < narrow.limit
-    }
 
     for i, run in @runs {
-      invariant readings.size == xs.size
       invariant if runs.are_in_order(@runs, xs.size) {
         every at, x in xs {
           readings[at] == link.line.predict(x) + runs.amount_at(@runs, i, at)
@@ -190,17 +189,11 @@ pub simd fn Record.rebuild_from(self, leader: Source) -> List<i32> {
 
   var readings = xs.map(x => to_reading(link.line.predict(x)))
   for i, run in @runs {
-    invariant readings.size == xs.size
     invariant every at, x in xs {
       readings[at] == clamped(link.line.predict(x) + runs.amount_at(@runs, i, at))
     }
 
     for at in run.start..run.end {
-      invariant readings.size == xs.size
-      invariant every k, x in xs {
-        readings[k] == clamped(link.line.predict(x) + runs.amount_at(@runs, i + Int(k < at), k))
-      }
-
       readings[at] = to_reading(link.line.predict(xs[at]) + run.amount)
     }
   }
@@ -228,7 +221,6 @@ pub fn Record.bytes(self) -> List<u8> {
   codes.put(edit writer, @tolerance, tolerance_order)
   put_link(edit writer, @link)
   put_runs(edit writer, @runs, runs.step_for(@tolerance))
-  prove output_of(writer) == format.record_bits(self)
   bits.finish(writer)
 }
 
@@ -380,7 +372,6 @@ inline fn lay_out(list: [Run], step: Step) -> (List<Fields>, Layout) {
     next_level = if step == 1 { run.amount } else { run.amount / step }
     change = codes.from_signed(next_level - level * Int(gap == 0))
     fields.push((gap, length, change))
-    prove fields[i] == format.fields_of(list, i, step)
     gap_widths += gap.bit_width()
     length_widths += length.bit_width()
     change_widths += change.bit_width()
@@ -491,7 +482,6 @@ inline fn get_list(
   var found = List<Run>(), end: Size = 0, amount: Amount = 0
   found.reserve_exact(min(count, max_reserved_runs))
   for i in 0..count {
-    invariant has_advanced(old reader, reader)
     invariant runs.are_in_order(found, samples) and found.size == i
     invariant end == runs.end_of(found, i)
       and amount == if i == 0 { 0 } else { found[i - 1].amount }

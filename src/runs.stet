@@ -201,14 +201,9 @@ pub proof fn greedy_is_unique(a: [Run], b: [Run], values: [Int], tolerance: u32)
   prove every count in 0..min(a.size, b.size) + 1 { a[..count] == b[..count] } by {
     if count > 0 {
       prove end_of(a, count - 1) == end_of(b, count - 1)
-      prove a[count - 1].start == b[count - 1].start
       prove a[count - 1] == b[count - 1]
     }
   }
-
-  spec count = min(a.size, b.size)
-  prove end_of(a, count) == end_of(b, count)
-  prove a.size == b.size
 }
 
 // Where the first so many runs end.
@@ -260,7 +255,6 @@ pub proof fn sound_runs_cover(runs: [Run], values: [Int], tolerance: Int) {
   require are_on_grid(runs, tolerance)
   claim covers(runs, values, tolerance)
 
-  prove are_in_order(runs, values.size)
   prove every count in 0..runs.size + 1 {
     every at in 0..end_of(runs, count) {
       (values[at] - amount_at(runs, count, at)).abs() <= tolerance
@@ -268,6 +262,4 @@ pub proof fn sound_runs_cover(runs: [Run], values: [Int], tolerance: Int) {
   } by {
     if count > 0 { nothing_follows_runs(runs, values.size, count - 1) }
   }
-
-  nothing_follows_runs(runs, values.size, runs.size)
 }

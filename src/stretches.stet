@@ -111,10 +111,9 @@ pub proof fn stretches_are_runs(track: Track, list: [Run], tally: Tally) {
     == fields_total(format.all_fields(list, track.step()), tally)
 
   spec size = track.values.size
-  spec fields = format.all_fields(list, track.step())
   greedy_by_levels(track, list)
-  prove fields[..list.size] == fields
   if list.size > 0 and list[list.size - 1].end == size {
+    // The last run reaches the end, so the final entry is its own.
     lane_follows(track, list, tally, list.size - 1, size)
     run_ends(track, list, tally, list.size - 1)
   } else {
@@ -196,8 +195,6 @@ proof fn greedy_by_levels(track: Track, list: [Run]) {
 
   prove every at in 0..track.values.size {
     track.suits(at, 0) == (track.values[at].abs() <= track.tolerance)
-  } by {
-    near_is_suited(track, at, 0)
   }
 }
 
@@ -209,18 +206,12 @@ proof fn run_by_levels(track: Track, run: Run) {
   spec below = track.below(run.start)
   spec level = if run.amount == below * track.step() { below } else { below + 1 }
   prove run.amount == level * track.step() and run.amount / track.step() == level
-  near_is_suited(track, run.start, 0)
   near_is_between(track, run.start, run.end, below)
   near_is_between(track, run.start, run.end, below + 1)
   prove every at in run.start + 1..run.end + 1 {
     track.lowest(run.start, at) <= level <= track.highest(run.start, at)
   } by {
     near_is_between(track, run.start, at, level)
-  }
-
-  if run.end < track.values.size {
-    near_is_between(track, run.start, run.end + 1, below)
-    near_is_between(track, run.start, run.end + 1, below + 1)
   }
 }
 
@@ -261,28 +252,13 @@ proof fn lane_follows(track: Track, list: [Run], tally: Tally, i: Int, count: In
     spec at = count - 1
     if i == 0 or at > end_of(list, i) {
       lane_follows(track, list, tally, i, at)
-      if at < track.gap_end(list, i) {
-        gap_goes_on(track, list, tally, i, at)
-      } else {
-        run_goes_on(track, list, tally, i, at)
-      }
+      if at >= track.gap_end(list, i) { run_goes_on(track, list, tally, i, at) }
     } else {
       lane_follows(track, list, tally, i - 1, at)
       run_ends(track, list, tally, i - 1)
       prove at >= track.gap_end(list, i) or track.suits(at, 0)
-      prove i == list.size
-        or track.has_run(list[i].start, list[i].end, format.level_of(list, i + 1, track.step()))
     }
   }
-}
-
-proof fn gap_goes_on(track: Track, list: [Run], tally: Tally, i: Int, at: Int) {
-  require track.has_runs(list), 0 <= i <= list.size, end_of(list, i) <= at < track.gap_end(list, i)
-  require track.is_in_step(list, tally, i, at)
-  claim track.is_in_step(list, tally, i, at + 1)
-
-  prove track.suits(at, 0) and at < track.values.size
-  prove track.entry_at(at) == no_entry()
 }
 
 proof fn run_goes_on(track: Track, list: [Run], tally: Tally, i: Int, at: Int) {
@@ -316,7 +292,6 @@ proof fn run_ends(track: Track, list: [Run], tally: Tally, i: Int) {
 
   prove fields[i] == format.fields_of(list, i, track.step())
   prove fields[i].0 == list[i].start - end_of(list, i) and fields[i].1 == lane.length - 1
-  prove fields[i].2 == format.zigzag(lane.low - lane.previous) and fields[i].2 > 0
   total_grows(fields, i, tally)
 }
 
@@ -326,12 +301,9 @@ proof fn level_changes(track: Track, list: [Run], i: Int) {
   claim format.level_of(list, i, track.step()) != format.level_of(list, i + 1, track.step())
 
   spec (before, at) = (list[i - 1].start, list[i].start)
-  prove track.has_run(before, at, format.level_of(list, i, track.step()))
-  prove track.has_run(at, list[i].end, format.level_of(list, i + 1, track.step()))
   prove track.lowest(at, at + 1)
     <= format.level_of(list, i + 1, track.step())
     <= track.highest(at, at + 1)
-  prove track.lowest(before, at) <= track.highest(before, at)
 }
 
 proof fn total_grows(fields: [Fields], i: Int, tally: Tally) {

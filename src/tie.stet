@@ -96,11 +96,6 @@ pub simd fn Tie.parting(self, own: Source, other: Source, strictness: Strictness
     furthest = max(furthest, residual.abs())
   }
 
-  prove every count in 0..xs.size + 1 {
-    @misses(own.readings, xs, strictness.margin, count) == 0
-      or any residual in residuals { residual.abs() > strictness.margin }
-  }
-
   Parting {
     first_sample: try residuals.find_where(residual => residual.abs() > strictness.margin),
     deviation: try residuals.first_where(residual => residual.abs() == furthest),
@@ -145,7 +140,6 @@ simd fn Tie.has_parted(self, own: Source, other: Source, strictness: Strictness)
     }
 
     misses += count
-    prove every end in first + some_xs.size..xs.size + 1 { @misses(ys, xs, margin, end) >= misses }
     if misses >= needed { return true }
   }
 

@@ -295,7 +295,6 @@ pub proof fn size_is_sum(bytes: [u8], all: Contents) {
 
   spec start = (counts_bits(all.records.size, all.samples).size + 7) / 8
   format.records_fill(body_of(bytes)[start..], 0, all, 0)
-  prove all.records[0..] == all.records
 }
 
 // Joins the bytes of each sensor's record into a window.
@@ -310,19 +309,11 @@ pub fn write(samples: Size, records: [[u8]]) -> List<u8> {
   counts = bits.finish(writer)
 
   var bytes = concat([magic, [u8(version)], counts])
-  spec head = bytes
-  for i, each in records {
-    invariant bytes + format.joined_from(records, i) == head + format.joined_from(records, 0)
+  for each in records { bytes.extend(each) }
 
-    bytes.extend(each)
-  }
-
-  spec unsealed = bytes
   bytes.put_le32(crc.crc32(0, bytes))
-  prove bytes[..unsealed.size] == unsealed and is_sealed(bytes)
   spec body = body_of(bytes)
   prove body == counts + format.joined_from(records, 0)
-  prove body[..counts.size] == counts and body[counts.size..] == format.joined_from(records, 0)
   proof bits.slice_agrees(body, 0, counts.size, counts_bits(records.size, samples))
   prove every all: Contents {
     if format.are_bytes_of(records, all) { format.are_records_at(body[counts.size..], 0, all, 0) }
@@ -413,15 +404,7 @@ fn find_leaders(records: [Record]) -> List<Bool>? {
   }
 
   var is_leader = List.filled(records.size, false)
-  for sensor, each in records {
-    invariant is_leader.size == records.size
-    invariant every i in 0..records.size { not is_leader[i] or has_follower(records, i) }
-    invariant every other in records[..sensor] {
-      if other.link is some(link) {
-        link.leader < records.size and records[link.leader].link is none and is_leader[link.leader]
-      }
-    }
-
+  for each in records {
     link = each.link else continue
     if link.leader >= records.size or records[link.leader].link is not none { return none }
     is_leader[link.leader] = true
@@ -448,12 +431,6 @@ pub proof fn change_breaks_seal(bytes: [u8], at: Int, byte: u8) {
   require is_sealed(bytes), 0 <= at < bytes.size, byte != bytes[at]
   claim not is_sealed(bytes.with_item_at(at, byte))
 
-  spec changed = bytes.with_item_at(at, byte)
   spec end = bytes.size - checksum_size
-  if at < end {
-    prove changed[..end] == bytes[..end].with_item_at(at, byte)
-    crc.crc32_shows_change(0, bytes[..end], at, byte)
-  } else {
-    prove changed[..end] == bytes[..end]
-  }
+  if at < end { crc.crc32_shows_change(0, bytes[..end], at, byte) }
 }

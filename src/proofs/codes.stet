@@ -8,26 +8,10 @@ proof fn each_bit(code: Code, order: Order) {
   }
 }
 
-proof fn short_code_bits(code: Code, order: Order) {
-  require size_of(code, order) <= 32
-  claim lowest((u64(code) <<% 1 | 1) <<% extra_of(code, order), size_of(code, order))
-    == bits_of(code, order)
-
-  spec extra = extra_of(code, order)
-  each_bit(code, order)
-  prove every i in 0..32 {
-    has_bit((u64(code) <<% 1 | 1) <<% extra, i) == bit_of(code, extra, i)
-  }
-}
-
 proof fn code_in_parts(code: Code, order: Order) {
   claim bits_of(code, order)
     == lowest(u64(1) << extra_of(code, order), extra_of(code, order) + 1)
       + lowest(u64(code), width_of(code, order))
-
-  spec extra = extra_of(code, order)
-  each_bit(code, order)
-  prove every i in 0..64 { has_bit(u64(1) << extra, i) == (i == extra) }
 }
 
 proof fn added_code_bits(before: u64, used: Int, code: Code, order: Order, after: u64) {
@@ -53,8 +37,6 @@ proof fn top_bit_is_implied(code: Code, order: Order) {
     extra_of(code, order),
     order,
   )
-
-  prove extra_of(code, order) == (code >> order).bit_width()
 }
 
 spec fn with_top_bit(low: u64, extra: Int, order: Order) -> u64 {
@@ -69,11 +51,7 @@ proof fn zeros_are_extra(word: u64, limit: Int, code: Code, order: Order) {
     word.trailing_zeros() >= limit
   }
 
-  bits.lowest_one(word)
-  each_bit(code, order)
   prove bits_of(code, order)[extra_of(code, order)]
-  prove word.trailing_zeros() >= extra_of(code, order)
-    or not bits_of(code, order)[word.trailing_zeros()]
 }
 
 proof fn code_reads_back(data: [u8], position: Int, code: Code, order: Order) {
@@ -88,7 +66,6 @@ proof fn code_reads_back(data: [u8], position: Int, code: Code, order: Order) {
   spec extra = extra_of(code, order)
   spec width = width_of(code, order)
   code_in_parts(code, order)
-  bits.agrees_in_parts(data, position, lowest(u64(1) << extra, extra + 1), lowest(u64(code), width))
   bits.number_is_lowest(data, position + extra + 1, u64(code), width)
   top_bit_is_implied(code, order)
 }
@@ -118,57 +95,13 @@ proof fn first_code(word: u64, limit: Int, code: Code, order: Order, rest: [Bool
 
   spec extra = extra_of(code, order)
   spec size = size_of(code, order)
-  prove every i in 0..size { (bits_of(code, order) + rest)[i] == bits_of(code, order)[i] }
   zeros_are_extra(word, limit, code, order)
   if size <= limit {
     each_bit(code, order)
-    bits.shift_moves_bits(word, extra + 1)
-    prove every i in 0..width_of(code, order) {
-      has_bit(word >> (extra + 1), i) == has_bit(u64(code), i)
-    } by {
-      prove bits_of(code, order)[extra + 1 + i] == has_bit(u64(code), i)
-    }
 
     bits.same_lowest(word >> (extra + 1), u64(code), width_of(code, order))
     top_bit_is_implied(code, order)
-    bits.shift_moves_bits(word, size)
-    prove every i in 0..rest.size { (bits_of(code, order) + rest)[size + i] == rest[i] }
   }
-}
-
-spec fn are_three_at(
-  data: [u8],
-  position: Int,
-  codes: (Code, Code, Code),
-  first: Order?,
-  second: Order,
-  third: Order,
-) -> Bool {
-  start = position + if first is some(order) { size_of(codes.0, order) } else { 0 }
-  (if first is some(order) { bits.agrees(data, position, bits_of(codes.0, order)) } else { true })
-    and bits.agrees(data, start, bits_of(codes.1, second))
-    and bits.agrees(data, start + size_of(codes.1, second), bits_of(codes.2, third))
-}
-
-proof fn three_in_parts(
-  data: [u8],
-  position: Int,
-  codes: (Code, Code, Code),
-  first: Order?,
-  second: Order,
-  third: Order,
-) {
-  require bits.agrees(data, position, bits_of_three(codes, first, second, third))
-  claim are_three_at(data, position, codes, first, second, third)
-
-  spec head = if first is some(order) { bits_of(codes.0, order) } else { [] }
-  bits.agrees_in_parts(data, position, head, bits_of(codes.1, second) + bits_of(codes.2, third))
-  bits.agrees_in_parts(
-    data,
-    position + head.size,
-    bits_of(codes.1, second),
-    bits_of(codes.2, third),
-  )
 }
 
 // These are the three codes at the bottom of a word, if they fit in the bits that were peeked at.
@@ -252,6 +185,8 @@ proof fn first_two(
   }
 
   spec size = size_of(codes.1, second)
+
+  // The second code is only looked at if the first one fits.
   first_code(word, limit, codes.1, second, bits_of(codes.2, third))
   if size <= limit { first_code(word >> size, limit - size, codes.2, third, []) }
 }

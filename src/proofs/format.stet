@@ -80,8 +80,6 @@ pub proof fn next_run(
   prove all_fields(list, step)[i] == fields
   prove list[i].amount == level_of(list, i + 1, step) * step
   prove i == 0 or list[i - 1].amount == level_of(list, i, step) * step
-  prove codes.to_signed(fields.2)
-    == level_of(list, i + 1, step) - if fields.0 == 0 { level_of(list, i, step) } else { 0 }
 }
 
 // The parts from one of them on, end to end.
@@ -99,8 +97,6 @@ pub proof fn joined_records(bytes: [u8], at: Int, parts: [[u8]], all: Contents, 
 
   if first < parts.size {
     spec end = at + parts[first].size
-    prove bytes[at..end] == parts[first] and bytes[end..] == joined_from(parts, first + 1)
-    bits.slice_agrees(bytes, at, end, record_bits(all.records[first]))
     joined_records(bytes, end, parts, all, first + 1)
   }
 }

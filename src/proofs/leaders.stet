@@ -145,8 +145,6 @@ proof fn plan_is_smaller(
     slot.alone_size == format.size_of(baseline[sensor])
       and slot.size() == format.size_of(all.records[sensor])
       and slot.leader() == encoding.leader_of(all.records[sensor])
-  } by {
-    prove encoding.is_alone(baseline[sensor], sensors[sensor])
   }
 
   prove slots.sum(slot => slot.alone_size) == baseline.sum(each => format.size_of(each))

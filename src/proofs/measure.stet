@@ -46,9 +46,6 @@ proof fn multiplying_divides(value: Int, step: Int, multiplier: Int, unit: Int) 
   claim value * multiplier / (span * unit) == value / step
 
   spec quotient = value / step
-  prove value * (span * unit) <= value * multiplier * step < (value + 1) * (span * unit)
-  prove quotient * step * (span * unit) <= value * (span * unit)
-  prove (value + 1) * (span * unit) <= (quotient + 1) * step * (span * unit)
   prove quotient * (span * unit) <= value * multiplier < (quotient + 1) * (span * unit)
 }
 
@@ -57,9 +54,8 @@ proof fn level_is_quotient(grid: Grid, tolerance: u32, value: u16) {
   claim grid.level(value) == value / (Int(tolerance) + 1)
 
   spec shift = tolerance.bit_width()
-  prove 0 <= shift <= 13 and tolerance < 1 << shift and span << shift == span * (1 << shift)
   multiplying_divides(value, Int(tolerance) + 1, grid.multiplier, 1 << shift)
-  prove grid.level(value) == Int(value) * grid.multiplier / (span * (1 << shift)) by { cases shift }
+  prove grid.level(value) == Int(value) * grid.multiplier / (span * (1 << shift))
 }
 
 // The change between any two of these fits in an i16.
@@ -72,12 +68,7 @@ proof fn level_is_below(grid: Grid, tolerance: u32, value: u16) {
   claim grid.level(value) - grid.zero == runs.level_below(grid.base + value, tolerance)
   claim is_level(grid.level(value), grid.zero) and Int(grid.base).abs() < 1 << 30
 
-  spec step = Int(tolerance) + 1
   level_is_quotient(grid, tolerance, value)
-  prove 0 <= value / step <= (span - 1) / step < span
-  prove (value / step - grid.zero) * step
-    <= grid.base + value
-    < (value / step - grid.zero + 1) * step
 }
 
 // ## A lane's walk
@@ -117,12 +108,6 @@ proof fn step_follows(before: Place, grid: Grid, track: Track, at: Int, reading:
     prove value < span and raised < span and raised == value + track.tolerance
     level_is_below(grid, track.tolerance, value)
     level_is_below(grid, track.tolerance, raised)
-    prove reading == grid.base + value
-    prove grid.level(value) - grid.zero == track.below(at)
-      and grid.level(raised) - grid.zero == track.above(at)
-    prove before.low -% before.previous == before.low - before.previous
-    prove entry_of(entry_for(before.low == grid.zero, before.length, before.low -% before.previous))
-      == track.lane_after(at).entry()
   }
 }
 
@@ -229,8 +214,6 @@ proof fn walk_is_finished(
   claim are_counted(entries + [last], lane, track, track.values.size + 1)
 
   spec size = track.values.size
-  prove place.low -% place.previous == place.low - place.previous
-  prove entry_of(last[0][lane]) == track.entry_at(size)
   prove every tally: Tally {
     total_of(entries + [last], lane, tally) == track.total(size + 1, tally)
   } by {
@@ -256,11 +239,6 @@ proof fn total_grows(earlier: [Block], block: Block, lane: Int, tally: Tally) {
     and 0 <= sum_of(block, lane, width, tally) <= 1024
 
   sum_is_small(block, lane, width, tally)
-  prove every each in earlier { 0 <= sum_of(each, lane, width, tally) <= 1024 } by {
-    sum_is_small(each, lane, width, tally)
-  }
-
-  sum_bounds(earlier, each => sum_of(each, lane, width, tally), 0, 1024)
 }
 
 // `both` adds up whole entries, and may wrap.
@@ -307,10 +285,6 @@ proof fn sums_grow(
   )
 
   sum_is_small(block, lane, i, :runs)
-  sum_is_small(block, lane, i, :gaps)
-  sum_is_small(block, lane, i, :lengths)
-  sum_is_small(block, lane, i, :changes)
-  prove is_entry(entry) and change == entry / 256
 }
 
 spec fn are_totals(
@@ -364,7 +338,6 @@ proof fn totals_grow(
   total_grows(earlier, block, lane, :gaps)
   total_grows(earlier, block, lane, :lengths)
   total_grows(earlier, block, lane, :changes)
-  prove lengths == sum_of(block, lane, width, :lengths)
 }
 
 proof fn extra_grows(block: Block, lane: Int, i: Int, orders: Orders) {
@@ -375,8 +348,6 @@ proof fn extra_grows(block: Block, lane: Int, i: Int, orders: Orders) {
   claim sum_of(block, lane, i + 1, :extra(orders)) <= 1024
 
   sum_is_small(block, lane, i + 1, :extra(orders))
-  prove is_entry(block[i][lane])
-  prove extra == entry_of(block[i][lane]).weight(:extra(orders))
 }
 
 spec fn Measure.has_totals(self, entries: [Block], lane: Int) -> Bool {

@@ -33,12 +33,9 @@ proof fn measure_gives_size(list: [Run], step: Step, found: Measure) {
   spec fields = format.all_fields(list, step)
   if found.runs > 0 {
     prove format.layout_for(fields) == layout_of(found)
-    prove every i, each in fields { each.0.bit_width() <= format.gap_widths(fields) } by {
-      sum_without(fields, i, other => other.0.bit_width())
-    }
+    prove every i, each in fields { each.0.bit_width() <= format.gap_widths(fields) }
 
     fields_add_up(fields, 0, found)
-    prove fields[0..] == fields
   }
 }
 

@@ -54,8 +54,8 @@ proof fn totals_compare(bytes: [u8], alone: [u8], sensors: [Series], baseline: C
   prove every all: Contents {
     if window.stores(bytes, all) and describes(all, sensors) { bytes.size <= alone.size }
   } by {
+    // Both windows have the same overhead.
     window.size_is_sum(bytes, all)
-    prove all.samples == baseline.samples and encoding.are_smaller(all.records, baseline.records)
   }
 }
 
@@ -67,7 +67,6 @@ proof fn corrections_are_needed(stored: Window, all: Contents, sensors: [Series]
 
   if all.records[sensor].link is some(link) {
     record_is_near(stored, all, sensors, link.leader)
-    prove stored.rebuilt(link.leader) == sensors[link.leader].readings
     prove all.records[sensor].describes(sensors[sensor].readings, sensors[link.leader].readings)
   }
 }

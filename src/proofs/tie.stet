@@ -22,14 +22,6 @@ proof fn rounding_is_small(line: Line, own: Line, other: Line, x: i32, correctio
   claim min(line.scale, 0) * unit_scale - (1 << 32)
     <= error
     <= max(line.scale, 0) * unit_scale + (1 << 32)
-
-  spec scale = Int(line.scale)
-  spec first = Int(own.scale) * x - (own.predict(x) - own.offset) * unit_scale
-  spec second = Int(other.scale) * x - (other.predict(x) - other.offset) * unit_scale
-  spec third = (scale * (other.predict(x) + correction)).floor_mod(unit_scale)
-  prove 0 <= first < unit_scale and 0 <= second < unit_scale
-  prove error == (third - first) * unit_scale + scale * second
-  prove min(scale, 0) * unit_scale <= scale * second <= max(scale, 0) * unit_scale
 }
 
 proof fn ends_are_furthest(factor: Int, low: Int, x: Int, high: Int) {
@@ -84,12 +76,12 @@ proof fn corners_decide(
   )
   ends_are_furthest(Int(line.scale) * unit_scale, least, correction, most)
   rounding_is_small(line, own.line, other.line, x, correction)
+
+  // Rounding is just as small at each of the four corners.
   rounding_is_small(line, own.line, other.line, low, least)
   rounding_is_small(line, own.line, other.line, low, most)
   rounding_is_small(line, own.line, other.line, high, least)
   rounding_is_small(line, own.line, other.line, high, most)
-  prove line.residual(z, y)
-    == rounded(line, own.line, other.line, x, correction) + y - own.line.predict(x)
 }
 
 pub proof fn Tie.holds_in_outline(
