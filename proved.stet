@@ -9,13 +9,17 @@ import ./src/format { Contents }
 import ./src/record { Record }
 import ./src/window
 
-// `decode` accepts what `encode` writes, if it's allowed that many readings.
-pub fn round_trip(sensors: [Series], max_readings: Size) -> Window {
-  claim succeeds == every each in sensors {
+// The sensors all have the same number of readings, and there are no more than the limit in all.
+pub spec fn is_allowed(sensors: [Series], max_readings: Int) -> Bool {
+  every each in sensors {
     each.readings.size == sensors[0].readings.size
       and sensors.size * each.readings.size <= max_readings
   }
+}
 
+// `decode` accepts what `encode` writes, if it's allowed that many readings.
+pub fn round_trip(sensors: [Series], max_readings: Size) -> Window {
+  claim succeeds == is_allowed(sensors, max_readings)
   claim if succeeds { is_made_from(result, sensors) }
 
   decode(encode(sensors), max_readings)
@@ -24,6 +28,7 @@ pub fn round_trip(sensors: [Series], max_readings: Size) -> Window {
 // Rule 1. Every reading comes back within its sensor's tolerance.
 pub fn readings(sensors: [Series], max_readings: Size, sensor: Size) -> List<i32> {
   require sensor < sensors.size
+  claim succeeds == is_allowed(sensors, max_readings)
   claim if succeeds {
     are_within(result, sensors[sensor].readings, sensors[sensor].tolerance)
   }
@@ -34,6 +39,7 @@ pub fn readings(sensors: [Series], max_readings: Size, sensor: Size) -> List<i32
 }
 
 pub fn all_readings(sensors: [Series], max_readings: Size) -> List<List<i32>> {
+  claim succeeds == is_allowed(sensors, max_readings)
   claim if succeeds {
     result.size == sensors.size
       and every sensor, own in sensors { are_within(result[sensor], own.readings, own.tolerance) }
@@ -52,6 +58,7 @@ pub fn all_readings(sensors: [Series], max_readings: Size) -> List<List<i32>> {
 // A leader's readings come back exactly.
 pub fn leader_is_exact(sensors: [Series], max_readings: Size, sensor: Size) -> Bool {
   require sensor < sensors.size
+  claim succeeds == is_allowed(sensors, max_readings)
   claim if succeeds { result }
 
   stored = round_trip(sensors, max_readings)
@@ -73,6 +80,7 @@ pub fn follows_a_leader(stored: Window, sensor: Size) -> Bool {
 // really what a sensor takes when it's alone.
 pub fn following_pays(sensors: [Series], max_readings: Size, sensor: Size) -> Bool {
   require sensor < sensors.size
+  claim succeeds == is_allowed(sensors, max_readings)
   claim if succeeds { result }
 
   stored = round_trip(sensors, max_readings)
@@ -88,6 +96,7 @@ pub fn following_pays(sensors: [Series], max_readings: Size, sensor: Size) -> Bo
 
 // A window never takes more bytes than it would with every sensor alone.
 pub fn window_pays(sensors: [Series]) -> Bool {
+  claim succeeds == every each in sensors { each.readings.size == sensors[0].readings.size }
   claim if succeeds { result }
 
   bytes = encode(sensors)
@@ -101,6 +110,7 @@ pub fn window_pays(sensors: [Series]) -> Bool {
 // Rule 4. A correction only starts at a reading that the line misses by more than the tolerance.
 pub fn corrected(sensors: [Series], max_readings: Size, sensor: Size) -> Window {
   require sensor < sensors.size
+  claim succeeds == is_allowed(sensors, max_readings)
   claim if succeeds {
     result.sensors() == sensors.size and every run in result.corrections(sensor) {
       is_missed(result, sensors[sensor], sensor, run.start)

@@ -87,68 +87,23 @@ pub simd fn measure(series: [[i32]], tolerances: [u32]) -> List<Measure?> {
   }
 
   grids = Grids(series, tolerances)
+  spec batch = Batch { series, tolerances, grids }
   var walk = Walk { low: grids.zero, high: grids.zero, previous: grids.zero }, widths = Widths {}
   var entries = List<Block>()
   entries.reserve(samples / width + 2)
   for number in 0..samples.ceil_div(width) {
-    invariant every lane in 0..series.size {
-      if grids.is_usable[lane] {
-        walk.place(lane).has_walked(
-          grids.zero[lane],
-          entries,
-          lane,
-          track_of(series, tolerances, lane),
-          min(number * width, samples),
-        )
-      }
-    }
+    invariant batch.is_walked(walk, entries, min(number * width, samples))
 
     spec before = walk
     block = walk.block(grids, series, proof_only(tolerances), number * width)
-    prove every lane in 0..series.size {
-      if grids.is_usable[lane] {
-        walk.place(lane).has_walked(
-          grids.zero[lane],
-          entries + [block],
-          lane,
-          track_of(series, tolerances, lane),
-          min(number * width + width, samples),
-        )
-      }
-    } by {
-      block_is_walked(
-        before.place(lane),
-        walk.place(lane),
-        grids.zero[lane],
-        entries,
-        block,
-        lane,
-        track_of(series, tolerances, lane),
-        number * width,
-      )
-    }
-
+    proof batch.block_is_walked(before, walk, entries, block, number * width)
     widths.add(block, proof_only(entries))
     entries.push(block)
   }
 
   var last = [[u16(0); batch_size]; width]
   last[0] = walk.finish(grids)
-  prove every lane in 0..series.size {
-    if grids.is_usable[lane] and walk.seen[lane] < span {
-      are_counted(entries + [last], lane, track_of(series, tolerances, lane), samples + 1)
-    }
-  } by {
-    walk_is_finished(
-      walk.place(lane),
-      grids.zero[lane],
-      entries,
-      last,
-      lane,
-      track_of(series, tolerances, lane),
-    )
-  }
-
+  proof batch.walk_is_finished(walk, entries, last)
   widths.add(last, proof_only(entries))
   entries.push(last)
 
@@ -157,9 +112,7 @@ pub simd fn measure(series: [[i32]], tolerances: [u32]) -> List<Measure?> {
   prove every lane, each in found {
     if each is some(own) { own.is_of(series[lane], tolerances[lane]) }
   } by {
-    if each is some(own) {
-      totals_are_measure(own, entries, lane, track_of(series, tolerances, lane))
-    }
+    if each is some(own) { totals_are_measure(own, entries, lane, batch.track(lane)) }
   }
 
   found
@@ -337,71 +290,22 @@ inline fn Walk.block(
   tolerances: ProofOnly<[u32]>,
   first: Size,
 ) -> Block {
-  proved require 0 < series.size <= batch_size,
-    tolerances.size == series.size,
-    grids.are_for(tolerances)
-  proved require first < series[0].size, width <= series[0].size <= max_samples
-  proved require every each in series { each.size == series[0].size }
-  claim are_entries(result)
-  claim every lane in 0..series.size {
-    if grids.is_usable[lane] {
-      is_block(
-        (old self).place(lane),
-        @place(lane),
-        grids.zero[lane],
-        result,
-        lane,
-        track_of(series, tolerances, lane),
-        first,
-        width,
-      )
-    }
-  }
+  spec batch = Batch { series, tolerances, grids }
+
+  proved require batch.is_sound() and first < series[0].size
+  claim are_entries(result) and batch.has_block(old self, self, result, first, width)
 
   // The last block may overlap the one before.
   start = min(first, series[0].size - width)
   rows = grids.block(series, start)
   var block = [[u16(0); batch_size]; width]
   for i in first - start..width {
-    invariant every lane in 0..series.size {
-      if grids.is_usable[lane] {
-        is_block(
-          (old self).place(lane),
-          @place(lane),
-          grids.zero[lane],
-          block,
-          lane,
-          track_of(series, tolerances, lane),
-          first,
-          i,
-        )
-      }
-    }
+    invariant batch.has_block(old self, self, block, first, i)
 
     spec before = self
     block[i] = @step(grids, rows[i])
-    prove every lane in 0..series.size {
-      if grids.is_usable[lane] {
-        is_block(
-          (old self).place(lane),
-          @place(lane),
-          grids.zero[lane],
-          block,
-          lane,
-          track_of(series, tolerances, lane),
-          first,
-          i + 1,
-        )
-      }
-    } by {
-      step_follows(
-        before.place(lane),
-        grids.grid(lane),
-        track_of(series, tolerances, lane),
-        start + i,
-        series[lane][start + i],
-        rows[i][lane],
-      )
+    prove batch.has_block(old self, self, block, first, i + 1) by {
+      batch.row_follows(before, rows[i], start + i)
     }
   }
 

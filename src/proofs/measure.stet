@@ -5,8 +5,124 @@ part of measure
 
 const max_blocks = max_samples / width + 2
 
-spec fn track_of(series: [[i32]], tolerances: [u32], lane: Int) -> Track {
-  Track { values: series.get(lane) else [], tolerance: tolerances.get(lane) else 0 }
+// ## All of the lanes
+
+spec data Batch { series: List<List<i32>>, tolerances: List<u32>, grids: Grids }
+
+spec fn Batch.track(self, lane: Int) -> Track {
+  Track { values: @series.get(lane) else [], tolerance: @tolerances.get(lane) else 0 }
+}
+
+spec fn Batch.is_sound(self) -> Bool {
+  0 < @series.size <= batch_size
+    and @tolerances.size == @series.size
+    and @grids.are_for(@tolerances)
+    and width <= @series[0].size <= max_samples
+    and every each in @series { each.size == @series[0].size }
+}
+
+spec fn Batch.uses(self, lane: Int) -> Bool {
+  0 <= lane < min(@series.size, batch_size) and @grids.is_usable[lane]
+}
+
+spec fn Batch.is_walked(self, walk: Walk, entries: [Block], count: Int) -> Bool {
+  every lane in 0..batch_size {
+    not @uses(lane)
+      or walk.place(lane).has_walked(@grids.zero[lane], entries, lane, @track(lane), count)
+  }
+}
+
+spec fn Batch.has_block(
+  self,
+  before: Walk,
+  after: Walk,
+  block: Block,
+  first: Int,
+  end: Int,
+) -> Bool {
+  every lane in 0..batch_size {
+    not @uses(lane)
+      or is_block(
+        before.place(lane),
+        after.place(lane),
+        @grids.zero[lane],
+        block,
+        lane,
+        @track(lane),
+        first,
+        end,
+      )
+  }
+}
+
+proof fn Batch.row_follows(self, before: Walk, row: Row, at: Int) {
+  require @is_sound(), 0 <= at < @series[0].size
+  require every lane in 0..@series.size {
+    row[lane] == above_base(@series[lane][at], @grids.bases[lane])
+  }
+
+  claim every lane in 0..batch_size {
+    if @uses(lane) {
+      is_step(before.place(lane), @grids.grid(lane), @track(lane), at, row[lane])
+    }
+  } by {
+    step_follows(
+      before.place(lane),
+      @grids.grid(lane),
+      @track(lane),
+      at,
+      @series[lane][at],
+      row[lane],
+    )
+  }
+}
+
+proof fn Batch.block_is_walked(
+  self,
+  before: Walk,
+  after: Walk,
+  entries: [Block],
+  block: Block,
+  first: Int,
+) {
+  require @is_sound(), 0 <= first < @series[0].size
+  require @is_walked(before, entries, first), @has_block(before, after, block, first, width)
+
+  spec end = min(first + width, @series[0].size)
+  claim @is_walked(after, entries + [block], end)
+
+  prove every lane in 0..batch_size {
+    if @uses(lane) {
+      after.place(lane).has_walked(@grids.zero[lane], entries + [block], lane, @track(lane), end)
+    }
+  } by {
+    lane_is_walked(
+      before.place(lane),
+      after.place(lane),
+      @grids.zero[lane],
+      entries,
+      block,
+      lane,
+      @track(lane),
+      first,
+    )
+  }
+}
+
+proof fn Batch.walk_is_finished(self, walk: Walk, entries: [Block], last: Block) {
+  require @is_sound(), @is_walked(walk, entries, @series[0].size)
+  require every lane in 0..batch_size {
+    last[0][lane] == walk.place(lane).finish(@grids.zero[lane])
+      and every i in 1..width { last[i][lane] == 0 }
+  }
+
+  claim every lane in 0..batch_size {
+    if @uses(lane) and walk.seen[lane] < span {
+      are_counted(entries + [last], lane, @track(lane), @series[0].size + 1)
+    }
+  } by {
+    lane_is_finished(walk.place(lane), @grids.zero[lane], entries, last, lane, @track(lane))
+  }
 }
 
 // ## A value's level
@@ -93,17 +209,22 @@ spec fn Place.follows(self, zero: Int, track: Track, count: Int) -> Bool {
     and (@low == zero or @length > 0)
 }
 
+// A step keeps the lane in line with its track, unless the lane is out of range by then.
+spec fn is_step(before: Place, grid: Grid, track: Track, at: Int, value: u16) -> Bool {
+  (after, entry) = before.step(grid, value)
+  after.seen >= span
+    or before.seen < span
+      and (not before.follows(grid.zero, track, at)
+        or after.follows(grid.zero, track, at + 1) and entry_of(entry) == track.entry_at(at))
+}
+
 proof fn step_follows(before: Place, grid: Grid, track: Track, at: Int, reading: i32, value: u16) {
   require grid.is_for(track.tolerance), 0 <= at < track.values.size <= max_samples
   require reading == track.values[at], value == above_base(reading, grid.base)
 
-  spec (after, entry) = (before.step(grid, value).0, before.step(grid, value).1)
-  claim after.seen >= span or before.seen < span
-  claim if after.seen < span and before.follows(grid.zero, track, at) {
-    after.follows(grid.zero, track, at + 1) and entry_of(entry) == track.entry_at(at)
-  }
+  claim is_step(before, grid, track, at, value)
 
-  if after.seen < span and before.follows(grid.zero, track, at) {
+  if before.step(grid, value).0.seen < span and before.follows(grid.zero, track, at) {
     spec raised = value +% grid.tolerance
     prove value < span and raised < span and raised == value + track.tolerance
     level_is_below(grid, track.tolerance, value)
@@ -165,7 +286,7 @@ spec fn Place.has_walked(
   @seen >= span or @follows(zero, track, count) and are_counted(entries, lane, track, count)
 }
 
-proof fn block_is_walked(
+proof fn lane_is_walked(
   before: Place,
   after: Place,
   zero: Int,
@@ -199,7 +320,7 @@ proof fn block_is_walked(
   }
 }
 
-proof fn walk_is_finished(
+proof fn lane_is_finished(
   place: Place,
   zero: i16,
   entries: [Block],
