@@ -178,9 +178,7 @@ fn write_all(samples: Size, records: [Record]) -> List<u8> {
   }
 
   parts = records.map(each => each.bytes())
-  slices = parts.map(each => each[..])
-
-  window.write(samples, slices)
+  window.write(samples, parts.map(each => each[..]))
 }
 
 pub spec fn are_within(rebuilt: [i32], readings: [i32], tolerance: Int) -> Bool {

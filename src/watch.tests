@@ -133,3 +133,28 @@ test "a forged window with the most samples that a header can count is watched" 
   var watch = Watch(List.filled(sensors, 7), margin: 100)
   expect watch.observe(racksensors.decode(bytes, max_readings: sensors << 56)) == []
 }
+
+test "a rack that's forgotten is nobody's companion, and the others keep the rest of theirs" {
+  var site = Site.settled(Layout { zones: 1, racks: 4 })
+  site.watch.forget(2)
+  expect [0, 1, 2, 3].map(rack => site.watch.companions(rack)) == [[1, 3], [0, 3], [], [0, 1]]
+}
+
+test "a sensor has up to five companions, each in a different rack and none in its own" {
+  racks = each(3, 6, 20)
+  var site = Site.settled(Layout { zones: 1, racks, wander: 10.0 })
+  for _ in 0..3 { expect site.next() == [] }
+  for sensor, ties in site.watch.ties {
+    others = Set.of(ties.map(tie => tie.companion / 4))
+    expect ties.size == min(racks - 1, 5)
+      and others.size == ties.size
+      and not others.has(sensor / 4)
+  }
+}
+
+test "a listed rack gains no companions, and becomes nobody's" {
+  var site = Site.settled(Layout { zones: 1, racks: 5 })
+  site.watch.forget(0)
+  for _ in 0..3 { expect site.next([4], 300) == [4] }
+  expect site.watch.companions(4) == [1, 2, 3] and site.watch.companions(0) == [1, 2, 3]
+}

@@ -1,0 +1,30 @@
+import ./demo/hall { Hall, Layout }
+
+// The proofs say nothing about a call that panics, and some say nothing unless there's a follower.
+test "the rules' calls return for a hall that has every role, and corrections" {
+  var room = Hall(Layout { zones: 1, racks: 4, wander: 10.0 })
+  room.break_fan(3, 200)
+  var sensors = room.next_window(300)
+  sensors.push(Series { tolerance: 5, readings: List.filled(300, i32(2200)) })
+  limit = sensors.size * 300
+
+  stored = round_trip(sensors, limit)
+  roles = List.filled_by(sensors.size, sensor => stored.role(sensor))
+  expect roles.has(:leader) and roles.has(:alone) and roles[12] is :follower(_)
+  expect not corrected(sensors, limit, 12).corrections(12).is_empty()
+  expect window_pays(sensors)
+
+  rebuilt = all_readings(sensors, limit)
+  for sensor in 0..sensors.size {
+    expect readings(sensors, limit, sensor) == rebuilt[sensor]
+    expect leader_is_exact(sensors, limit, sensor) and follows_a_leader(stored, sensor)
+    expect following_pays(sensors, limit, sensor)
+  }
+
+  bytes = encode(sensors)
+  expect change_is_refused(bytes, limit, 9, ~bytes[9])
+
+  var watch = Watch(List.filled(sensors.size, 0), margin: 100)
+  read_everything(bytes, limit, 12, edit watch)
+  expect round_trip(sensors, limit - 1) fails _
+}
