@@ -3,6 +3,7 @@
 ## Open questions
 - **Does "stored in full" mean exactly?** We assume so. A leader is stored with no error at all, so that its rounding doesn't turn into corrections for its followers. A sensor that neither leads nor follows is "alone", and is stored within its own tolerance. That smaller form is the one that a follower has to beat.
 - **What are a rack's "usual companions", and when has it stopped following them?** The spec doesn't say. We take them to be sensors in other racks that shared a leader with it and then kept in step for a further window. The caller says how far out of step is too far.
+- **Should a sound rack be listed when its own load takes it past the margin?** Today it is, since the watch can't tell that from a fault. With a margin of four times the tolerance, that happens now and then to racks that wander by 0.1 °C, and often at 0.2 °C. README.md says how much margin to add. Learning each rack's own margin would avoid it, but would change which racks are listed.
 - **Can a reading be missing?** We assume not. A caller fills the gap, and a marker such as -127 °C is stored like any other reading.
 
 ## Rules that must always hold

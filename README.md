@@ -51,7 +51,7 @@ Readings are `i32`s in any unit, and a sensor is known by its position in the li
 | `watch.companions(rack)` | Returns the racks that it usually moves with. |
 | `watch.forget(rack)` | Lets a rack that was changed on purpose find new companions. |
 
-The format is described at the top of src/window.stet, src/record.stet and src/codes.stet.
+The format is described at the top of src/window.stet, src/record.stet and src/codes.stet, and src/format.stet has a record's bits in full.
 
 ## What the watch can't see
 It compares racks with each other, so it doesn't replace an alarm on temperature.
@@ -79,16 +79,28 @@ Encoding time depends on how many pairs of sensors move alike, since most other 
 It's fastest when a sensor's readings in one window stay within about 16,000 units of its first, and the window has under 65,536 of them. Other readings get the same answers more slowly.
 
 ## What's proved
-- Corrections bring each value that they're given to within the tolerance, and each one starts at a value that was outside it. Taking the line off beforehand, the bytes, and adding it all back are only tested.
-- In the encoder's plan, each follower has one leader, which follows nobody, and its record is shorter than the size that the plan holds for storing it alone. That the right sizes and records go into the plan, and from it into the window, is only tested.
-- In any window that `decode` accepts, each follower's leader is in the window and follows nobody, and there are at most `max_readings` readings.
-- No bytes can make `decode` panic, or `readings` for a sensor that's in the window, short of running out of memory. That `decode` accepts what `encode` writes is only tested.
-- `encode` reports a failure exactly when the sensors have different numbers of readings.
+proved.stet states these in terms of the public calls. They hold for every input, and cover the 16-bit and 32-bit code that really runs.
+- **A window reads back.** `encode` reports a failure exactly when the sensors have different numbers of readings. `decode` accepts what it writes, unless that has more than `max_readings` readings.
+- **Every reading comes back within its sensor's tolerance,** through `encode`, the bytes, `decode`, and `readings` or `all_readings`. A leader's come back exactly.
+- **A follower has one leader, which follows nobody,** in any window that `decode` accepts.
+- **A follower takes fewer bytes than the record that the encoder would make for it alone,** and a window never takes more than it would with every sensor alone.
+- **A correction only starts at a reading that the follower's line misses** by more than the tolerance.
+- **If any one byte of an accepted window is changed, it's refused.**
+- **No bytes can make a reader panic,** short of running out of memory. That's `decode`, `all_readings`, `observe`, and each call about a sensor that's in the window. Without `max_readings`, a forged window can still ask for any amount of memory.
+
+Two more are claimed where their code is.
+- An accepted window has just as many sensors and samples as its header counts, and at most `max_readings` readings (`read` in src/window.stet).
+- When the watch checks a sensor against a companion, it finds that they've parted exactly when enough of their rebuilt readings are off by more than the margin. That includes its shortcut for racks that are clearly in step (`Watch.check` in src/watch.stet).
+
+### Where the proofs stop
+- They're about the calls of `encode` that return. That it never panics or runs forever is only tested. Its indexes and its plain arithmetic are checked as it runs, and so is each offer of a follower, which has to be to a leader.
+- An encoder that stored every sensor alone would satisfy them. That it finds good leaders and lines is only tested.
+- They stop before the watch's vote, so rule 6 in NOTES.md is only tested.
+- They assume the claims of Stet's own libraries, and that parallel work gives a plain loop's result.
 
 ## What's only tested
-- Every reading comes back within its tolerance through `encode` and `decode`, leaders come back exactly, and a window is never larger than with every sensor alone. These run on generated windows and made-up halls, and the first also at the sizes above.
-- A flipped bit or a lost ending is refused.
-- The fast code gives the same bytes, readings and breakaways as the plain versions in tests/plain, on generated windows and made-up halls. That covers ruling out pairs, measuring a record without making it, reading a window on several cores, and the watch's shortcut for racks that are clearly in step.
-- How good the leaders and lines are, and everything that the watch does.
-
-Vector loops work in 16 or 32 bits with no overflow checks. The sums that compare sensors are scaled to fit, and the other loops test their input's range, and leave what's outside it to wider code that is checked as it runs. That those ranges are right is only tested.
+- **The right racks are listed, and no others.** That runs on made-up halls, in windows from an hour to a day, both with and without loads of the racks' own. It includes a leader's rack failing, nearly a third of a zone failing at once, and each day of bench/week.stet. The choice of companions, `forget`, and a breakaway's first sample and deviation are only tested too.
+- A lost ending is refused, and so is a field that's out of range in a window with a valid checksum. Damage to several bytes is left to the CRC-32, which misses about one random change in four billion.
+- The bytes are those of version 1 of the format. The proofs would still pass if the writer, the reader and src/format.stet all changed together.
+- The fast code gives the same bytes and breakaways as the plain versions in tests/plain, on generated windows and made-up halls, and the same on one core as on all.
+- The sums that compare sensors, fit lines and estimate savings work in 16 or 32 bits with no overflow checks, and that they're right is only tested. A slip there could give a worse leader, line or companion, but couldn't break anything that's proved above.
