@@ -99,7 +99,7 @@ Two more are claimed where their code is.
 - They assume the claims of Stet's own libraries, and that parallel work gives a plain loop's result.
 
 ## What's only tested
-- **The right racks are listed, and no others.** That runs on made-up halls, in windows from an hour to a day, both with and without loads of the racks' own. It includes a leader's rack failing, nearly a third of a zone failing at once, and each day of bench/week.stet. The choice of companions, `forget`, and a breakaway's first sample and deviation are only tested too.
+- **The right racks are listed, and no others.** That runs on made-up halls, in windows of 100 to 1,440 readings, both with and without loads of the racks' own. It includes a leader's rack failing, nearly a third of a zone failing at once, and each day of bench/week.stet. The choice of companions, `forget`, and a breakaway's first sample and deviation are only tested too.
 - A lost ending is refused, and so is a field that's out of range in a window with a valid checksum. Damage to several bytes is left to the CRC-32, which misses about one random change in four billion.
 - The bytes are those of version 1 of the format. The proofs would still pass if the writer, the reader and src/format.stet all changed together.
 - The fast code gives the same bytes and breakaways as the plain versions in tests/plain, on generated windows and made-up halls, and the same on one core as on all.
