@@ -92,3 +92,12 @@ test "nearly a third of a wandering zone can fail at once" {
   for rack in failed { site.room.break_fan(rack, 300) }
   expect site.next() == failed and site.next() == failed
 }
+
+test "the end rack of every row is listed, and no other" {
+  set_time_limit(120s)
+  (racks, row) = each((256, 16), (64, 8))
+  var site = Site.settled(Layout { zones: 1, racks }, 100)
+  failed = List.filled_by(racks / row, i => i * row)
+  for rack in failed { site.room.break_fan(rack, 0) }
+  expect site.next() == failed
+}
