@@ -101,3 +101,15 @@ test "the end rack of every row is listed, and no other" {
   for rack in failed { site.room.break_fan(rack, 0) }
   expect site.next() == failed
 }
+
+// A zone's racks stand in rows, and the one at the same place in each row fails.
+data Rows { count: Int where 4 <= it <= 16, length: Int where 6 <= it <= 16, place: Size }
+  where place < length
+
+test "racks that fail at any regular spacing are listed, and no others" (rows: Rows) {
+  set_time_limit(120s)
+  var site = Site.settled(Layout { zones: 1, racks: rows.count * rows.length }, 100)
+  failed = List.filled_by(rows.count, row => row * rows.length + rows.place)
+  for rack in failed { site.room.break_fan(rack, 0) }
+  expect site.next() == failed
+}
