@@ -3,6 +3,7 @@
 // find companions. After that, a sensor is judged by a vote of its own companions.
 
 import parallel
+import random
 
 import ./points { Sampler }
 import ./shelf { Shelf, capacity }
@@ -16,7 +17,7 @@ const max_companions = 5
 const max_interviews = 16
 
 // Neighbors tend to fail together, so interviews jump around the group. This is a prime that's
-// above max_interviews, so no place is missed.
+// above max_interviews, so no stretch of it is missed.
 const interview_stride = 23
 
 // A vote could go back and forth forever, though it nearly always settles before this.
@@ -339,11 +340,15 @@ fn Watch.recruit(
   ties.extend(@ties[sensor])
 
   interviews = min(group.size, max_interviews)
+  var rng = random.new(sensor)
   for i in 0..interviews {
     if ties.size == max_companions { break }
 
-    place = i * interview_stride % interviews
-    other = group[(sensor + @turn + place * group.size / interviews) % group.size]
+    // Racks stand in rows, and can fail at a regular spacing. So each sensor picks its own place in
+    // each stretch of the group, or a row's end might only be compared with other rows' ends.
+    stretch = i * interview_stride % interviews
+    (start, end) = (stretch * group.size / interviews, (stretch + 1) * group.size / interviews)
+    other = group[(sensor + @turn + start + rng.below(end - start)) % group.size]
     rack = @racks[other]
     is_known = rack == @racks[sensor] or ties.any(tie => @racks[tie.companion] == rack)
     if is_known or listed.has(rack) { continue }

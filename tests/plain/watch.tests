@@ -1,6 +1,7 @@
 // The watch, with every sensor rebuilt, and every tie checked at every reading.
 
 import racksensors { Breakaway, Window }
+import random
 
 import /src/line { Line }
 
@@ -118,8 +119,12 @@ fn PlainWatch.recruit(
   listed: [Int],
 ) {
   interviews = min(group.size, 16)
+  bounds = List.filled_by(interviews + 1, i => i * group.size / interviews)
+  var rng = random.new(sensor)
   for i in 0..interviews {
-    other = group[(sensor + @windows + i * 23 % interviews * group.size / interviews) % group.size]
+    stretch = i * 23 % interviews
+    place = bounds[stretch] + rng.below(bounds[stretch + 1] - bounds[stretch])
+    other = group[(sensor + @windows + place) % group.size]
     taken = @ties[sensor].map(tie => @racks[tie.companion]) + listed + [@racks[sensor]]
     if @ties[sensor].size == 5 or taken.has(@racks[other]) { continue }
 
