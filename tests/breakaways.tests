@@ -113,3 +113,11 @@ test "racks that fail at any regular spacing are listed, and no others" (rows: R
   for rack in failed { site.room.break_fan(rack, 0) }
   expect site.next() == failed
 }
+
+// Sensor 289, in rack 72, has all five of its companions among the failed racks.
+test "a sound rack isn't blamed when one of its sensors has only failed companions" {
+  var site = Site.settled(Layout { zones: 1, racks: 96 }, 100)
+  failed = List.filled_by(16, row => 6 * row + 2)
+  for rack in failed { site.room.break_fan(rack, 0) }
+  expect site.next() == failed and site.next() == failed
+}
