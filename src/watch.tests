@@ -158,3 +158,17 @@ test "a listed rack gains no companions, and becomes nobody's" {
   for _ in 0..3 { expect site.next([4], 300) == [4] }
   expect site.watch.companions(4) == [1, 2, 3] and site.watch.companions(0) == [1, 2, 3]
 }
+
+data Pick { racks: Int where 20 <= it <= 48, sensor: Size } where sensor < 4 * racks
+
+test "a sensor that a sound rack still follows isn't blamed for its companions" (pick: Pick) {
+  set_time_limit(120s)
+  var site = Site.settled(Layout { zones: 1, racks: pick.racks })
+  failed = site.watch.ties[pick.sensor].map(tie => tie.companion / 4).sorted()
+  for sensor, ties in site.watch.ties {
+    if not failed.has(sensor / 4) and ties.any(tie => tie.companion == pick.sensor) {
+      expect site.next(failed, 300) == failed
+      return
+    }
+  }
+}
