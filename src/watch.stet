@@ -105,7 +105,25 @@ fn Watch.troubles(self, jobs: [Job], rebuilder: Rebuilder, sampler: Sampler) -> 
   var troubles =
     parallel.map(jobs, job => @check_all(job, outlines, Shelf(rebuilder, sampler))).flatten()
   troubles.sort_by_int(trouble => trouble.sensor)
+  @add_witnesses(edit troubles)
   troubles
+}
+
+fn Watch.add_witnesses(self, edit troubles: [Trouble]) {
+  proved require every trouble in troubles { trouble.is_among(@racks.size) }
+  claim never panics
+  claim every trouble in troubles { trouble.is_among(@racks.size) }
+
+  var places = List<Size?>.filled(@racks.size, none)
+  for place, trouble in troubles { places[trouble.sensor] = place }
+
+  for sensor, ties in @ties {
+    for tie in ties {
+      place = places[tie.companion] else continue
+      has_parted = places[sensor] is some(own) and troubles[own].has_parted_from(tie.companion)
+      if tie.is_usual and not has_parted { troubles[place].witnesses.push(sensor) }
+    }
+  }
 }
 
 fn Watch.check_all(self, job: Job, outlines: [Outline?], take empty: Shelf) -> List<Trouble> {
@@ -191,13 +209,19 @@ pub fn Watch.forget(edit self, rack: Int) {
 // How a tie fared in this window.
 data Check { tie: Tie, parting: Parting? }
 
-// A sensor that parted from a companion. No other sensor can be astray, or lose a tie.
-data Trouble { sensor: Size, checks: List<Check> }
+// A sensor that parted from a companion. No other sensor can be astray, or lose a tie. Its
+// witnesses are the sensors that have it as a usual companion, and kept in step with it.
+data Trouble { sensor: Size, checks: List<Check>, witnesses: List<Size> = [] }
+
+fn Trouble.has_parted_from(self, companion: Size) -> Bool {
+  @checks.any(check => check.tie.companion == companion and check.parting is not none)
+}
 
 spec fn Trouble.is_among(self, sensors: Int) -> Bool {
   @sensor < sensors
     and @checks.size <= max_companions
-    and every check in @checks { check.tie.companion < sensors }
+    and (every check in @checks { check.tie.companion < sensors })
+    and every witness in @witnesses { witness < sensors }
 }
 
 spec fn are_outlines(outlines: [Outline?], rebuilder: Rebuilder) -> Bool {
@@ -278,12 +302,15 @@ fn losers(troubles: [Trouble], is_suspect: [Bool]) -> List<(Size, Parting)> {
   claim never panics
   claim every verdict in result { verdict.0 < is_suspect.size }
 
-  troubles.filter_map(trouble => { (trouble.sensor, try vote(trouble.checks, is_suspect)) })
+  troubles.filter_map(trouble => { (trouble.sensor, try vote(trouble, is_suspect)) })
 }
 
+// If all of a sensor's usual companions are suspects, one witness that isn't is enough to clear it.
 // Suspects only vote if there's nobody else.
-fn vote(checks: [Check], is_suspect: [Bool]) -> Parting? {
+fn vote(trouble: Trouble, is_suspect: [Bool]) -> Parting? {
+  checks = trouble.checks
   has_voters = checks.any(check => check.tie.is_usual and not is_suspect[check.tie.companion])
+  if not has_voters and trouble.witnesses.any(witness => not is_suspect[witness]) { return none }
   verdict(checks, companion => not has_voters or not is_suspect[companion])
 }
 

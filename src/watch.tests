@@ -161,14 +161,37 @@ test "a listed rack gains no companions, and becomes nobody's" {
 
 data Pick { racks: Int where 20 <= it <= 48, sensor: Size } where sensor < 4 * racks
 
+// Returns whether a sensor is compared with any in a sound rack, in either direction.
+fn Watch.has_sound_partner(self, sensor: Size, failed: [Int]) -> Bool {
+  for other, ties in @ties {
+    if not failed.has(other / 4) and ties.any(tie => tie.companion == sensor) { return true }
+  }
+
+  @ties[sensor].any(tie => not failed.has(tie.companion / 4))
+}
+
 test "a sensor that a sound rack still follows isn't blamed for its companions" (pick: Pick) {
   set_time_limit(120s)
   var site = Site.settled(Layout { zones: 1, racks: pick.racks })
   failed = site.watch.ties[pick.sensor].map(tie => tie.companion / 4).sorted()
-  for sensor, ties in site.watch.ties {
-    if not failed.has(sensor / 4) and ties.any(tie => tie.companion == pick.sensor) {
-      expect site.next(failed, 300) == failed
-      return
-    }
+
+  // A sensor with no sound partner looks just like one that has failed, and is listed to be safe.
+  unproven = List<Size>
+    .filled_by(4 * pick.racks, sensor => sensor)
+    .filter(sensor => not site.watch.has_sound_partner(sensor, failed))
+  expect site.next(failed, 300)
+    == Set.of(failed + unproven.map(sensor => sensor / 4)).keys().sorted()
+}
+
+test "a sensor that fails in its own way is listed, though all of its companions fail too" {
+  var site = Site.settled(Layout { zones: 1, racks: 24 })
+  sensor = 7 * each(0..14)
+  failed = site.watch.ties[sensor].map(tie => tie.companion / 4)
+  var sensors = site.room.next_window(minutes)
+  for other, edit series in sensors {
+    change: i32 = if other == sensor { -400 } else if failed.has(other / 4) { 300 } else { 0 }
+    for edit reading in series.readings { reading += change }
   }
+
+  expect site.observe(sensors).map(found => found.rack) == (failed + [sensor / 4]).sorted()
 }

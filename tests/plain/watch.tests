@@ -39,10 +39,10 @@ pub fn PlainWatch.observe(edit self, window: Window) -> List<Breakaway> {
     Check { tie, parting: @parting(tie.line, readings[sensor], readings[tie.companion], @margin) }
   }))
 
-  var verdicts = checks.map(own => vote(own, @is_astray))
+  var verdicts = List.filled_by(checks.size, sensor => vote(sensor, checks, @is_astray))
   for _ in 0..8 {
     is_suspect = List.filled_by(checks.size, i => @is_astray[i] or verdicts[i] is not none)
-    verdicts = checks.map(own => vote(own, is_suspect))
+    verdicts = List.filled_by(checks.size, sensor => vote(sensor, checks, is_suspect))
   }
 
   @is_astray = verdicts.map(each => each is not none)
@@ -83,9 +83,23 @@ fn PlainWatch.parting(self, line: Line, own: [i32], other: [i32], margin: u32) -
   Parting { first_sample, deviation: try residuals.min_by(each => -each.abs()) }
 }
 
-fn vote(checks: [Check], is_suspect: [Bool]) -> Parting? {
-  usual = checks.filter(check => check.tie.is_usual)
+fn has_witness(sensor: Size, checks: [List<Check>], is_suspect: [Bool]) -> Bool {
+  for other, own in checks {
+    for Check { tie, parting } in own {
+      if tie.companion == sensor and tie.is_usual and parting is none and not is_suspect[other] {
+        return true
+      }
+    }
+  }
+
+  false
+}
+
+fn vote(sensor: Size, checks: [List<Check>], is_suspect: [Bool]) -> Parting? {
+  usual = checks[sensor].filter(check => check.tie.is_usual)
   trusted = usual.filter(check => not is_suspect[check.tie.companion])
+  if trusted.is_empty() and has_witness(sensor, checks, is_suspect) { return none }
+
   voters = if trusted.is_empty() { usual } else { trusted }
   partings = voters.filter_map(check => check.parting)
   if 2 * partings.size <= voters.size { return none }
