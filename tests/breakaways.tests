@@ -121,3 +121,35 @@ test "a sound rack isn't blamed when one of its sensors has only failed companio
   for rack in failed { site.room.break_fan(rack, 0) }
   expect site.next() == failed and site.next() == failed
 }
+
+test "a rack isn't blamed when one neighbor fails just after another is mended" {
+  var site = Site.settled(Layout { zones: 1, racks: 3 }, 100)
+  site.room.break_fan(0, 0)
+  expect site.next() == [0]
+  site.room.mend_fan(0)
+  expect site.next() == []
+  site.room.break_fan(1, 0)
+  expect site.next() == [1] and site.next() == [1]
+}
+
+// Returns the racks that are listed in the next window, with each warmer by some amount.
+fn Site.next_warmed(edit self, heat: [i32]) -> List<Int> {
+  var sensors = @room.next_window(@minutes)
+  for sensor, edit series in sensors {
+    for edit reading in series.readings { reading += heat[sensor / sensors_per_rack] }
+  }
+
+  @observe(sensors).map(breakaway => breakaway.rack)
+}
+
+test "a slow drift is listed, though the other racks each have a bad window meanwhile" {
+  var site = Site.settled(Layout { zones: 1, racks: 8 }, 100)
+  for window in 0..40 {
+    var heat = List.filled(8, i32(0))
+    heat[0] = i32(5 * window)
+    if window % 2 == 0 { heat[1 + window / 2 % 7] = 400 }
+    _ = site.next_warmed(heat)
+  }
+
+  expect site.next_warmed([200, 0, 0, 0, 0, 0, 0, 0]) == [0]
+}
