@@ -153,3 +153,29 @@ test "a slow drift is listed, though the other racks each have a bad window mean
 
   expect site.next_warmed([200, 0, 0, 0, 0, 0, 0, 0]) == [0]
 }
+
+// In each window, at most one rack is far too warm or cold. Rack 0 may also be drifting, if that
+// leaves a sound majority.
+data History { racks: Int where 3 <= it <= 9, is_drifting: Bool, faults: [Fault?; 20] }
+data Fault { rack: u8, is_cold: Bool }
+
+test "whatever has failed before, the racks that are off now are listed" (history: History) {
+  set_time_limit(120s)
+  var site = Site.settled(Layout { zones: 1, racks: history.racks }, 100)
+  is_drifting = history.is_drifting and history.racks >= 5
+  for window, fault in history.faults {
+    var heat = List.filled(history.racks, i32(0))
+    if fault is some(found) {
+      heat[found.rack % heat.size] = if found.is_cold { -400 } else { 400 }
+    }
+
+    if is_drifting { heat[0] = i32(12 * window) }
+
+    // The margin is 132, and a drift that's near it may be listed or not.
+    listed = site.next_warmed(heat)
+    for rack, amount in heat {
+      if amount.abs() <= 60 { expect not listed.has(rack) }
+      if amount.abs() >= 200 { expect listed.has(rack) }
+    }
+  }
+}
