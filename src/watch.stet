@@ -13,6 +13,9 @@ import ./window { Outline, Rebuilder, Window }
 // Each is in a different rack, so that one or two failures can't outvote the rest.
 const max_companions = 5
 
+// A sensor keeps a companion that's astray, and takes a stand-in for it until it's back in step.
+const max_ties = 2 * max_companions
+
 // How many of its group a sensor that needs companions looks at in one window.
 const max_interviews = 16
 
@@ -39,14 +42,14 @@ WrongSensorCount is Shown {
 pub type Watch {
   racks: List<Int>,
   strictness: Strictness,
-  ties: List<List<Tie>>,
+  ties: List<List<Tie>>,  // Each sensor's oldest come first, so any stand-ins are last.
   is_astray: List<Bool>,
   turn: u32 = 0,  // It counts windows, so that each one's interviews start at a different place.
 } where ties.size == racks.size and is_astray.size == racks.size
   claim every ties in @ties { are_among(ties, @racks.size) }
 
 spec fn are_among(ties: [Tie], sensors: Int) -> Bool {
-  ties.size <= max_companions and every tie in ties { tie.companion < sensors }
+  ties.size <= max_ties and every tie in ties { tie.companion < sensors }
 }
 
 // `racks` has the number of each sensor's rack. A sensor is out of step with a companion when
@@ -143,8 +146,33 @@ fn Watch.review_ties(edit self, troubles: [Trouble]) {
   // A new tie becomes usual if it holds for a second window.
   @ties.parallel_each((_, edit ties) => make_usual(edit ties))
   for trouble in troubles {
-    @ties[trouble.sensor] = ties_to_keep(trouble.checks, @is_astray[trouble.sensor], @is_astray)
+    @ties[trouble.sensor] = ties_to_keep(trouble.checks, @is_astray[trouble.sensor])
   }
+
+  for sensor, edit ties in @ties {
+    if not @is_astray[sensor] { dismiss_stand_ins(edit ties, @is_astray) }
+  }
+}
+
+// Returns how many ties a sensor may have, counting the stand-ins.
+fn room_in(ties: [Tie], is_astray: [Bool]) -> Size {
+  claim result <= max_ties
+
+  max_companions + ties.first_items(max_companions).count(tie => is_astray[tie.companion])
+}
+
+// Drops the stand-ins that are astray themselves, or aren't needed any more.
+fn dismiss_stand_ins(edit ties: List<Tie>, is_astray: [Bool]) {
+  proved require are_among(ties, is_astray.size)
+  claim never panics
+  claim are_among(ties, is_astray.size)
+  claim ties.first_items(max_companions) == (old ties).first_items(max_companions)
+
+  if ties.size <= max_companions { return }
+
+  stand_ins = ties.split_off(max_companions)
+  ties.extend(stand_ins.filter(tie => not is_astray[tie.companion]))
+  ties.truncate(room_in(ties, is_astray))
 }
 
 fn make_usual(edit ties: [Tie]) {
@@ -186,13 +214,15 @@ fn Watch.recruit_all(
   })
 }
 
-// Returns the racks that this one usually moves with. If there are none, it can't be listed.
+// Returns the racks that this one usually moves with, apart from any that have left it. If it has
+// found none, it can't be listed.
 pub fn Watch.companions(self, rack: Int) -> List<Int> {
   var found = Set<Int>()
   for sensor, ties in @ties {
     if @racks[sensor] != rack { continue }
     for tie in ties {
-      if tie.is_usual { found.add(@racks[tie.companion]) }
+      has_left = @is_astray[tie.companion] and not @is_astray[sensor]
+      if tie.is_usual and not has_left { found.add(@racks[tie.companion]) }
     }
   }
 
@@ -209,8 +239,8 @@ pub fn Watch.forget(edit self, rack: Int) {
 // How a tie fared in this window.
 data Check { tie: Tie, parting: Parting? }
 
-// A sensor that parted from a companion. No other sensor can be astray, or lose a tie. Its
-// witnesses are the sensors that have it as a usual companion, and kept in step with it.
+// A sensor that parted from a companion. No other sensor can be astray. Its witnesses are the
+// sensors that have it as a usual companion, and kept in step with it.
 data Trouble { sensor: Size, checks: List<Check>, witnesses: List<Size> = [] }
 
 fn Trouble.has_parted_from(self, companion: Size) -> Bool {
@@ -219,7 +249,7 @@ fn Trouble.has_parted_from(self, companion: Size) -> Bool {
 
 spec fn Trouble.is_among(self, sensors: Int) -> Bool {
   @sensor < sensors
-    and @checks.size <= max_companions
+    and @checks.size <= max_ties
     and (every check in @checks { check.tie.companion < sensors })
     and every witness in @witnesses { witness < sensors }
 }
@@ -251,10 +281,10 @@ fn Watch.check(self, sensor: Size, outlines: [Outline?], edit shelf: Shelf) -> T
   }
 
   ties = @ties[sensor]
-  var partings: [Parting?; max_companions] = [none; max_companions]
+  var partings: [Parting?; max_ties] = [none; max_ties]
   for i, tie in ties {
     invariant identical(shelf.rebuilder, old shelf.rebuilder)
-    invariant every k in 0..max_companions {
+    invariant every k in 0..max_ties {
       (partings[k] is not none) == (k < i and @has_broken(ties[k], sensor, shelf.rebuilder.window))
     }
 
@@ -323,22 +353,18 @@ fn verdict(checks: [Check], can_vote: fn(Size) -> Bool) -> Parting? {
   partings.min_by(parting => parting.deviation.abs())
 }
 
-// A new tie becomes usual if it holds for a second window. A usual one is only given up when the
-// companion is to blame, or a drifting sensor could swap its companions one by one and never be
-// listed.
-fn ties_to_keep(checks: [Check], is_own_fault: Bool, is_astray: [Bool]) -> List<Tie> {
-  proved require checks.size <= max_companions
-  proved require every check in checks { check.tie.companion < is_astray.size }
+// A new tie becomes usual if it holds for a second window. A usual one is kept whoever is to blame,
+// or a drifting sensor could swap its companions one by one and never be listed.
+fn ties_to_keep(checks: [Check], is_own_fault: Bool) -> List<Tie> {
   claim never panics
-  claim are_among(result, is_astray.size)
+  claim result.size <= checks.size
+  claim every tie in result {
+    any check in checks { check.tie.companion == tie.companion }
+  }
 
   checks.filter_map(check => {
-    if is_own_fault {
-      return if check.tie.is_usual { check.tie } else { none }
-    }
-
-    if check.parting is none { return Tie { ..check.tie, is_usual: true } }
-    if check.tie.is_usual and not is_astray[check.tie.companion] { check.tie } else { none }
+    has_held = check.parting is none and not is_own_fault
+    if check.tie.is_usual or has_held { Tie { ..check.tie, is_usual: true } } else { none }
   })
 }
 
@@ -358,18 +384,19 @@ fn Watch.recruit(
   claim shelf.sensors() == (old shelf).sensors()
   claim if result is some(ties) { are_among(ties, @racks.size) }
 
-  if @ties[sensor].size == max_companions or group.size == 1 or listed.has(@racks[sensor]) {
-    return none
-  }
+  room = room_in(@ties[sensor], @is_astray)
+  if @ties[sensor].size >= room or group.size == 1 or listed.has(@racks[sensor]) { return none }
 
   var ties = List<Tie>()
-  ties.reserve_exact(max_companions)
+  ties.reserve_exact(room)
   ties.extend(@ties[sensor])
 
   interviews = min(group.size, max_interviews)
   var rng = random.new(sensor)
   for i in 0..interviews {
-    if ties.size == max_companions { break }
+    invariant are_among(ties, @racks.size) and shelf.sensors() == @racks.size
+
+    if ties.size >= room { break }
 
     // Racks stand in rows, and can fail at a regular spacing. So each sensor picks its own place in
     // each stretch of the group, or a row's end might only be compared with other rows' ends.

@@ -195,3 +195,15 @@ test "a sensor that fails in its own way is listed, though all of its companions
 
   expect site.observe(sensors).map(found => found.rack) == (failed + [sensor / 4]).sorted()
 }
+
+test "a companion that fails has a stand-in, until it's back in step" {
+  var site = Site.settled(Layout { zones: 1, racks: 12 })
+  usual = copy site.watch.ties[0]
+  failed = usual[1].companion / 4
+  for _ in 0..2 { expect site.next([failed], 300) == [failed] }
+  expect site.watch.ties[0].size == 6 and site.watch.ties[0][..5] == usual
+  expect not site.watch.companions(0).has(failed)
+
+  expect site.next() == []
+  expect site.watch.ties[0] == usual and site.watch.companions(0).has(failed)
+}

@@ -55,7 +55,7 @@ pub fn PlainWatch.observe(edit self, window: Window) -> List<Breakaway> {
   })
 
   for sensor, own in checks {
-    @ties[sensor] = own.filter_map(check => @kept(sensor, check))
+    @ties[sensor] = @kept(sensor, own)
     group = List<Size>.filled_by(heads.size, i => i).filter(i => heads[i] == heads[sensor])
     if not listed.has(@racks[sensor]) { @recruit(sensor, group, readings, listed) }
   }
@@ -68,6 +68,7 @@ pub fn PlainWatch.companions(self, rack: Int) -> List<Int> {
   var found = Set<Int>()
   for sensor, ties in @ties {
     for tie in ties {
+      if @is_astray[tie.companion] and not @is_astray[sensor] { continue }
       if @racks[sensor] == rack and tie.is_usual { found.add(@racks[tie.companion]) }
     }
   }
@@ -116,14 +117,21 @@ fn PlainWatch.breakaway(self, rack: Int, verdicts: [Parting?]) -> Breakaway? {
   Breakaway { rack, sensors, first_sample, deviation }
 }
 
-fn PlainWatch.kept(self, sensor: Size, check: Check) -> Tie? {
+fn PlainWatch.kept(self, sensor: Size, checks: [Check]) -> List<Tie> {
   if @is_astray[sensor] {
-    return if check.tie.is_usual { check.tie } else { none }
+    return checks.map(check => check.tie).filter(tie => tie.is_usual)
   }
 
-  if check.parting is none { return Tie { ..check.tie, is_usual: true } }
-  if check.tie.is_usual and not @is_astray[check.tie.companion] { check.tie } else { none }
+  var ties = List<Tie>()
+  for Check { tie, parting } in checks {
+    is_wanted = ties.size < 5 or (@sound(ties) < 5 and not @is_astray[tie.companion])
+    if is_wanted and (tie.is_usual or parting is none) { ties.push(Tie { ..tie, is_usual: true }) }
+  }
+
+  ties
 }
+
+fn PlainWatch.sound(self, ties: [Tie]) -> Int { ties.count(tie => not @is_astray[tie.companion]) }
 
 fn PlainWatch.recruit(
   edit self,
@@ -140,7 +148,7 @@ fn PlainWatch.recruit(
     place = bounds[stretch] + rng.below(bounds[stretch + 1] - bounds[stretch])
     other = group[(sensor + @windows + place) % group.size]
     taken = @ties[sensor].map(tie => @racks[tie.companion]) + listed + [@racks[sensor]]
-    if @ties[sensor].size == 5 or taken.has(@racks[other]) { continue }
+    if @sound(@ties[sensor]) == 5 or taken.has(@racks[other]) { continue }
 
     line = fit.fit(shapes.points(readings[other]), shapes.points(readings[sensor]), @margin / 2)
       else continue
