@@ -145,3 +145,9 @@ test "a sensor that swings wildly for a third of the window still follows for th
   expect stored.role(5) is :follower(leader) and leader < 32
   expect stored.corrections(5).all(correction => correction.start >= 400)
 }
+
+test "a watch can be told that every reading has to be off, however long the window" {
+  var watch = Watch([0, 1], margin: 100, min_readings: Int.max_value())
+  series = Series { tolerance: 0, readings: [2100, 2200] }
+  expect watch.observe(decode(encode([series, series]))) == []
+}
