@@ -164,6 +164,15 @@ pub fn read_everything(bytes: [u8], max_readings: Size, sensor: Size, edit watch
   _ = watch.observe(stored)
 }
 
+// Nor can the watch's other calls panic, whatever it's given and has seen.
+pub fn manage_watch(racks: [Int], margin: u32, min_readings: Int, rack: Int, edit watch: Watch) {
+  claim never panics
+
+  if min_readings > 0 { _ = Watch(racks, margin, min_readings) }
+  _ = watch.companions(rack)
+  watch.forget(rack)
+}
+
 // The record that the encoder would make for each sensor, if none had a leader.
 fn all_alone(sensors: [Series]) -> List<Record> {
   claim encoding.are_alone(result, sensors)

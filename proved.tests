@@ -26,5 +26,6 @@ test "the rules' calls return for a hall that has every role, and corrections" {
 
   var watch = Watch(List.filled(sensors.size, 0), margin: 100)
   read_everything(bytes, limit, 12, edit watch)
+  manage_watch([0, 1], 100, 10, 0, edit watch)
   expect round_trip(sensors, limit - 1) fails _
 }
