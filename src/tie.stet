@@ -16,7 +16,7 @@ const block_size = 512
 
 // How far out of step two sensors may be. They part company in a window if at least min_readings of
 // their readings are off by more than the margin, or all of them are in a shorter window.
-pub data Strictness { margin: u32, min_readings: Size where it > 0 }
+pub data Strictness { margin: u32, min_readings: Int where it > 0 }
 
 // The line is never fitted again, so a drift adds up until it's noticed, however slow it is.
 pub data Tie { companion: Size, line: Line, is_usual: Bool = false }

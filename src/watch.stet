@@ -59,10 +59,9 @@ spec fn are_among(ties: [Tie], sensors: Int) -> Bool {
 pub fn Watch.new(racks: [Int], margin: u32, min_readings: Int = 10) -> Watch {
   require min_readings > 0
 
-  strictness = Strictness { margin, min_readings: Size(min_readings) }
   Watch {
     racks,
-    strictness,
+    strictness: Strictness { margin, min_readings },
     ties: List.filled(racks.size, List<Tie>()),
     is_astray: List.filled(racks.size, false),
   }
