@@ -271,6 +271,11 @@ fn Watch.check(self, sensor: Size, outlines: [Outline?], edit shelf: Shelf) -> T
   claim identical(shelf.rebuilder, old shelf.rebuilder)
   claim if result is some(trouble) { trouble.is_among(@racks.size) }
 
+  // The vote and the next window get this sensor's own ties, and all of them.
+  claim if result is some(trouble) {
+    trouble.sensor == sensor and trouble.checks.map(check => check.tie) == @ties[sensor]
+  }
+
   // It finds exactly the ties that broke, even those that it only looks at in outline.
   claim every i, each in @ties[sensor] {
     @has_broken(each, sensor, shelf.rebuilder.window)
