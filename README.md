@@ -42,21 +42,24 @@ Readings are `i32`s in any unit, and a sensor is known by its position in the li
 | Call | What it does |
 |-|-|
 | `encode(sensors)` | Returns one window's bytes. It fails if the sensors have different numbers of readings. |
-| `decode(bytes, max_readings)` | Checks the bytes, and returns a `Window` or fails with `Damaged`. A few bytes can stand for any number of steady readings, so pass the limit if you don't trust them. |
+| `decode(bytes, max_readings)` | Checks the bytes, and returns a `Window` or fails with `Damaged`. A few bytes can stand for any number of steady readings, so pass the limit if you don't trust them. Limit their size too, as checking them can take 100 times that much memory or more, whatever `max_readings` is. |
 | `window.readings(sensor)`, `all_readings()` | Rebuild one sensor, or all of them. |
 | `window.role(sensor)` | Returns `:leader`, `:follower(leader)` or `:alone`. |
 | `window.corrections(sensor)`, `tolerance(sensor)`, `stored_size(sensor)` | Say where a follower left its line, how far off its readings can be, and how many bytes it takes. |
 | `Watch(racks, margin, min_readings)` | Starts a watch, given each sensor's rack. Two sensors are out of step if `min_readings` (10 by default) of a window's readings are off by more than `margin`. Make that at least four times the tolerance, and see below if racks have loads of their own. |
 | `watch.observe(window)` | Lists each rack that's away from its companions, with its sensors, since when and by how much. It's listed until it's back in step. |
-| `watch.companions(rack)` | Returns the racks that it usually moves with. |
+| `watch.companions(rack)` | Returns the racks that it usually moves with, apart from any that have left it. |
 | `watch.forget(rack)` | Lets a rack that was changed on purpose find new companions. |
 
 The format is described at the top of src/window.stet, src/record.stet and src/codes.stet, and src/format.stet has a record's bits in full.
 
 ## What the watch can't see
 It compares racks with each other, so it doesn't replace an alarm on temperature.
-- If a whole zone warms together, nobody has broken away. If a third or more of it fails in the same way at once, sound racks may be listed, and if most of it does, they may be listed in place of the failed ones. Two racks that only have each other are both listed.
-- It can't tell a rack's own load or noise from a fault. In the made-up halls, no sound rack was listed when the margin was four times the tolerance, plus eight times the standard deviations of those two. With less, a sound rack may be listed now and then, more often in a long window or a small zone, and racks that wander far may find no companions.
+- If a whole zone warms together, nobody has broken away. If most of it fails in the same way, sound racks may be listed in place of the failed ones. Two racks that only have each other are both listed.
+- Each sensor is only compared with a few others, so a sound rack can be listed if most of those fail. In the made-up halls that didn't happen with a tenth of a zone failed at once. With a fifth to a third failed, it happened to at most about one sound rack in 400.
+- It can't tell a rack's own load or noise from a fault. In made-up halls with nothing failed and windows of 100 readings or more, no sound rack was listed when the margin was four times the tolerance, plus eight times the standard deviations of those two. With less, a sound rack may be listed now and then, more often in a long window or a small zone, and racks that wander far may find no companions.
+- It sees rebuilt readings, and a companion's error is scaled with it. Four times the tolerance is enough for a sensor that moves up to three times as far as its companions. For one that moves more, allow its own tolerance plus that many times theirs.
+- **Don't have it learn from short windows.** Racks in different zones can move alike for a while by chance, and are then companions for good. With a reading a minute, windows of 30 readings got between 1 and 19 sound racks in 100 listed, and windows of 60 got the odd one. Encode at least 100 readings at a time for the watch.
 - It learns companions from two windows in which racks share a leader. Windows that are too short or too steady for a leader to pay teach it nothing. A rack with no `companions` is never listed.
 - It isn't saved. After a restart, have it observe the stored windows again, starting from before any fault that's still there, and repeat any `forget`.
 
@@ -78,6 +81,8 @@ Encoding time depends on how many pairs of sensors move alike, since most other 
 
 It's fastest when a sensor's readings in one window stay within about 16,000 units of its first, and the window has under 65,536 of them. Other readings get the same answers more slowly.
 
+Sensors are matched by how they change over a 32nd of the window. If all that they share is a cycle of just that length, such as 8 readings in a window of 256, no leader is found and they're stored alone.
+
 ## What's proved
 proved.stet states these in terms of the public calls. They hold for every input, and cover the 16-bit and 32-bit code that really runs.
 - **A window reads back.** `encode` reports a failure exactly when the sensors have different numbers of readings. `decode` accepts what it writes, unless that has more than `max_readings` readings.
@@ -86,7 +91,7 @@ proved.stet states these in terms of the public calls. They hold for every input
 - **A follower takes fewer bytes than the record that the encoder would make for it alone,** and a window never takes more than it would with every sensor alone.
 - **A correction only starts at a reading that the follower's line misses** by more than the tolerance.
 - **If any one byte of an accepted window is changed, it's refused.**
-- **No bytes can make a reader panic,** short of running out of memory. That's `decode`, `all_readings`, `observe`, and each call about a sensor that's in the window. Without `max_readings`, a forged window can still ask for any amount of memory.
+- **No bytes can make a reader panic,** short of running out of memory. That's `decode`, `all_readings`, `observe`, and each call about a sensor that's in the window. Nor can `companions` or `forget` panic, or `Watch` with a `min_readings` above zero. Without `max_readings`, a forged window can still ask for any amount of memory.
 
 Two more are claimed where their code is.
 - An accepted window has just as many sensors and samples as its header counts, and at most `max_readings` readings (`read` in src/window.stet).
@@ -95,11 +100,11 @@ Two more are claimed where their code is.
 ### Where the proofs stop
 - They're about the calls of `encode` that return. That it never panics or runs forever is only tested. Its indexes and its plain arithmetic are checked as it runs, and so is each offer of a follower, which has to be to a leader.
 - An encoder that stored every sensor alone would satisfy them. That it finds good leaders and lines is only tested.
-- They stop before the watch's vote, so rule 6 in NOTES.md is only tested.
+- They don't say that the watch checks every sensor, and they stop before its vote, so rule 6 in NOTES.md is only tested.
 - They assume the claims of Stet's own libraries, and that parallel work gives a plain loop's result.
 
 ## What's only tested
-- **The right racks are listed, and no others.** That runs on made-up halls, in windows of 100 to 1,440 readings, both with and without loads of the racks' own. It includes a leader's rack failing, nearly a third of a zone failing at once, and each day of bench/week.stet. The choice of companions, `forget`, and a breakaway's first sample and deviation are only tested too.
+- **The right racks are listed, and no others.** That runs on made-up halls, in windows of 100 to 1,440 readings, both with and without loads of the racks' own. It includes a leader's rack failing, nearly a third of a zone failing at once, the same place failing in every row, all of a sensor's companions failing, drawn histories of faults, repairs and drift, and each day of bench/week.stet. The choice of companions and stand-ins, what `forget` does, and a breakaway's first sample and deviation are only tested too.
 - A lost ending is refused, and so is a field that's out of range in a window with a valid checksum. Damage to several bytes is left to the CRC-32, which misses about one random change in four billion.
 - The bytes are those of version 1 of the format. The proofs would still pass if the writer, the reader and src/format.stet all changed together.
 - The fast code gives the same bytes and breakaways as the plain versions in tests/plain, on generated windows and made-up halls, and the same on one core as on all.

@@ -55,7 +55,7 @@ spec fn are_among(ties: [Tie], sensors: Int) -> Bool {
 // `racks` has the number of each sensor's rack. A sensor is out of step with a companion when
 // min_readings of a window's readings are off by more than the margin. The watch sees rebuilt
 // readings, so make the margin at least four times the sensors' tolerance, and add room for what a
-// sound rack does by itself (see README.md).
+// sound rack does by itself. Have it learn from windows of at least 100 readings (see README.md).
 pub fn Watch.new(racks: [Int], margin: u32, min_readings: Int = 10) -> Watch {
   require min_readings > 0
 
