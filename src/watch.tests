@@ -207,3 +207,12 @@ test "a companion that fails has a stand-in, until it's back in step" {
   expect site.next() == []
   expect site.watch.ties[0] == usual and site.watch.companions(0).has(failed)
 }
+
+// Noise can leave a sensor with few companions, or with none and so no way to be found astray.
+test "a sensor isn't blamed by its only companion, when that one fails unnoticed" {
+  var site = Site.settled(Layout { zones: 1, racks: 8 })
+  companion = site.watch.ties[0][0].companion
+  site.watch.ties[0].truncate(1)
+  site.watch.ties[companion].clear()
+  expect site.next([companion / 4], 300) == [companion / 4]
+}
