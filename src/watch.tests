@@ -216,3 +216,36 @@ test "a sensor isn't blamed by its only companion, when that one fails unnoticed
   site.watch.ties[companion].clear()
   expect site.next([companion / 4], 300) == [companion / 4]
 }
+
+type TieCount = Int where 0 <= it <= 5
+
+// Each sensor of a zone of 8 racks keeps only so many of its companions.
+data Thinning { kept: [TieCount; 32], failed: Int where 0 <= it < 8 }
+
+test "however few companions sensors have, one failure doesn't outvote two followers" (
+  thinning: Thinning,
+) {
+  var site = Site.settled(Layout { zones: 1, racks: 8 })
+  for sensor, edit ties in site.watch.ties { ties.truncate(thinning.kept[sensor]) }
+
+  // A follower with fewer than three companions could be in doubt itself.
+  var sound_followers = List.filled(32, 0)
+  for sensor, ties in site.watch.ties {
+    if sensor / 4 == thinning.failed or ties.size < 3 { continue }
+    for tie in ties { sound_followers[tie.companion] += 1 }
+  }
+
+  var sensors = site.room.next_window(minutes)
+  for edit series in sensors.chunk(thinning.failed, 4) {
+    for edit reading in series.readings { reading += 500 }
+  }
+
+  astray = site.observe(sensors).flat_map(found => found.sensors)
+  for sensor in 0..32 {
+    if sensor / 4 == thinning.failed {
+      expect astray.has(sensor) == (thinning.kept[sensor] > 0)
+    } else if sound_followers[sensor] >= 2 {
+      expect not astray.has(sensor)
+    }
+  }
+}
