@@ -20,7 +20,7 @@
 ## Other rules
 - A sensor has up to five companions, each in a different rack, and never in its own. It keeps them until `forget`. While one is astray, it may take a stand-in, and `companions` leaves the one that's astray out.
 - A companion is only taken on if the two stay within half the margin, and counts as usual after one more window within the whole margin.
-- A sensor is astray if it parts from more than half of its usual companions. Companions that look astray themselves, or were in the last window, don't vote unless there are no others. Even then, it's cleared if a sensor that looks sound has it as a usual companion, and kept in step with it. The vote is repeated until it settles.
+- A sensor is astray if it parts from more than half of its usual companions. Companions that look astray themselves, were in the last window, or have no usual companions of their own don't vote unless there are no others. Even then, it's cleared if a sensor that looks sound has it as a usual companion, and kept in step with it. The vote is repeated until it settles.
 - A rack is listed if any of its sensors is astray, whether too warm or too cold. While it's listed, it gains no companions and becomes nobody's.
 - In a window that's shorter than `min_readings`, all of the readings have to be off. A window with no readings lists nothing and teaches nothing.
 - The same readings always give the same bytes, on any number of cores.

@@ -60,7 +60,7 @@ It compares racks with each other, so it doesn't replace an alarm on temperature
 - It can't tell a rack's own load or noise from a fault. In made-up halls with nothing failed and windows of 100 readings or more, no sound rack was listed when the margin was four times the tolerance, plus eight times the standard deviations of those two. With less, a sound rack may be listed now and then, more often in a long window or a small zone, and racks that wander far may find no companions.
 - It sees rebuilt readings, and a companion's error is scaled with it. Four times the tolerance is enough for a sensor that moves up to three times as far as its companions. For one that moves more, allow its own tolerance plus that many times theirs.
 - **Don't have it learn from short windows.** Racks in different zones can move alike for a while by chance, and are then companions for good. With a reading a minute, windows of 30 readings got between 1 and 19 sound racks in 100 listed, and windows of 60 got the odd one. Encode at least 100 readings at a time for the watch.
-- It learns companions from two windows in which racks share a leader. Windows that are too short or too steady for a leader to pay teach it nothing. A rack with no `companions` is never listed.
+- It learns companions from two windows in which racks share a leader. Windows that are too short or too steady for a leader to pay teach it nothing. A rack that has found no `companions` is never listed.
 - It isn't saved. After a restart, have it observe the stored windows again, starting from before any fault that's still there, and repeat any `forget`.
 
 ## Size and speed

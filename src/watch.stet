@@ -85,7 +85,7 @@ pub fn Watch.observe(edit self, window: Window) -> List<Breakaway> fails WrongSe
   groups = groups_in(window)
   jobs = jobs_for(groups)
   troubles = @troubles(jobs, rebuilder, sampler)
-  verdicts = judge(troubles, @is_astray)
+  verdicts = judge(troubles, @doubts())
   breakaways = by_rack(verdicts, @racks)
   @is_astray.fill(false)
   for (sensor, _) in verdicts { @is_astray[sensor] = true }
@@ -310,17 +310,27 @@ fn Watch.check(self, sensor: Size, outlines: [Outline?], edit shelf: Shelf) -> T
   }
 }
 
-// Returns the sensors that are astray. Failed racks could outvote a sound one, or vouch for each
-// other. So the vote is held again without the sensors that lost it, or that were astray in the
-// last window, until it settles.
-fn judge(troubles: [Trouble], was_astray: [Bool]) -> List<(Size, Parting)> {
-  proved require every trouble in troubles { trouble.is_among(was_astray.size) }
-  claim never panics
-  claim every verdict in result { verdict.0 < was_astray.size }
+// Returns whether each sensor is a suspect from the start. It is if it was astray in the last
+// window, or has no usual companion to show that it has failed.
+fn Watch.doubts(self) -> List<Bool> {
+  claim result.size == @racks.size
 
-  var verdicts = losers(troubles, was_astray)
+  List.filled_by(@racks.size, sensor => {
+    @is_astray[sensor] or not @ties[sensor].any(tie => tie.is_usual)
+  })
+}
+
+// Returns the sensors that are astray. Failed racks could outvote a sound one, or vouch for each
+// other. So the vote is held again, with the sensors that lost it as suspects too, until it
+// settles.
+fn judge(troubles: [Trouble], is_doubted: [Bool]) -> List<(Size, Parting)> {
+  proved require every trouble in troubles { trouble.is_among(is_doubted.size) }
+  claim never panics
+  claim every verdict in result { verdict.0 < is_doubted.size }
+
+  var verdicts = losers(troubles, is_doubted)
   for _ in 0..max_revotes {
-    var is_suspect = copy was_astray
+    var is_suspect = copy is_doubted
     for (sensor, _) in verdicts { is_suspect[sensor] = true }
 
     next = losers(troubles, is_suspect)

@@ -39,9 +39,11 @@ pub fn PlainWatch.observe(edit self, window: Window) -> List<Breakaway> {
     Check { tie, parting: @parting(tie.line, readings[sensor], readings[tie.companion], @margin) }
   }))
 
-  var verdicts = List.filled_by(checks.size, sensor => vote(sensor, checks, @is_astray))
+  is_doubted =
+    List.filled_by(checks.size, i => @is_astray[i] or @ties[i].all(tie => not tie.is_usual))
+  var verdicts = List.filled_by(checks.size, sensor => vote(sensor, checks, is_doubted))
   for _ in 0..8 {
-    is_suspect = List.filled_by(checks.size, i => @is_astray[i] or verdicts[i] is not none)
+    is_suspect = List.filled_by(checks.size, i => is_doubted[i] or verdicts[i] is not none)
     verdicts = List.filled_by(checks.size, sensor => vote(sensor, checks, is_suspect))
   }
 
