@@ -52,6 +52,12 @@ spec fn are_among(ties: [Tie], sensors: Int) -> Bool {
   ties.size <= max_ties and every tie in ties { tie.companion < sensors }
 }
 
+spec fn has_no_new_ties(now: [List<Tie>], before: [List<Tie>]) -> Bool {
+  now.size == before.size and every sensor, ties in now {
+    every tie in ties { before[sensor].has(tie) }
+  }
+}
+
 // `racks` has the number of each sensor's rack. A sensor is out of step with a companion when
 // min_readings of a window's readings are off by more than the margin. The watch sees rebuilt
 // readings, so make the margin at least four times the sensors' tolerance, and add room for what a
@@ -72,6 +78,10 @@ pub fn Watch.new(racks: [Int], margin: u32, min_readings: Int = 10) -> Watch {
 pub fn Watch.observe(edit self, window: Window) -> List<Breakaway> fails WrongSensorCount {
   claim never panics
   claim fails == (window.sensors() != old @racks.size)
+
+  // After a window of under 60 readings, each tie is one that the sensor had before, and is no more
+  // usual than it was.
+  claim if window.samples < 60 { has_no_new_ties(@ties, old @ties) }
 
   if window.sensors() != @racks.size {
     fail WrongSensorCount { sensors: window.sensors(), expected: @racks.size }
