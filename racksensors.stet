@@ -44,6 +44,7 @@ pub type Damaged = window.Damaged
 pub type Watch = watch.Watch
 pub type Breakaway = watch.Breakaway
 pub type WrongSensorCount = watch.WrongSensorCount
+pub type TooShortToLearn = watch.TooShortToLearn
 
 // A sensor whose number of readings isn't the same as the first sensor's.
 pub data Uneven { sensor: Size, readings: Size, expected: Size }

@@ -148,6 +148,6 @@ test "a sensor that swings wildly for a third of the window still follows for th
 
 test "a watch can be told that every reading has to be off, however long the window" {
   var watch = Watch([0, 1], margin: 100, min_readings: Int.max_value())
-  series = Series { tolerance: 0, readings: [2100, 2200] }
+  series = Series { tolerance: 0, readings: List.filled_by(60, at => i32(2100 + 100 * (at % 2))) }
   expect watch.observe(decode(encode([series, series]))) == []
 }

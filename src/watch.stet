@@ -23,6 +23,9 @@ const max_interviews = 16
 // above max_interviews, so no stretch of it is missed.
 const interview_stride = 23
 
+// Over fewer readings than this, racks in different zones often move alike by chance.
+const min_samples_to_learn = 60
+
 // A vote could go back and forth forever, though it nearly always settles before this.
 const max_revotes = 8
 
@@ -39,12 +42,22 @@ WrongSensorCount is Shown {
   }
 }
 
+// A window that's too short to learn from, when the watch has no usual companions to check it with.
+pub data TooShortToLearn { samples: Size }
+
+TooShortToLearn is Shown {
+  fn text(self) -> Text {
+    length = @samples.with_noun("reading", "readings")
+    "the window has {length}, but the watch must first learn from windows of at least {min_samples_to_learn}"
+  }
+}
+
 pub type Watch {
   racks: List<Int>,
   strictness: Strictness,
   ties: List<List<Tie>>,  // Each sensor's oldest come first, so any stand-ins are last.
   is_astray: List<Bool>,
-  turn: u32 = 0,  // It counts windows, so that each one's interviews start at a different place.
+  turn: u32 = 0,  // It counts long windows, so each one's interviews start at a different place.
 } where ties.size == racks.size and is_astray.size == racks.size
   claim every ties in @ties { are_among(ties, @racks.size) }
 
@@ -61,7 +74,7 @@ spec fn has_no_new_ties(now: [List<Tie>], before: [List<Tie>]) -> Bool {
 // `racks` has the number of each sensor's rack. A sensor is out of step with a companion when
 // min_readings of a window's readings are off by more than the margin. The watch sees rebuilt
 // readings, so make the margin at least four times the sensors' tolerance, and add room for what a
-// sound rack does by itself. Have it learn from windows of at least 100 readings (see README.md).
+// sound rack does by itself. It learns from windows of at least 60 readings, and 100 are safer.
 pub fn Watch.new(racks: [Int], margin: u32, min_readings: Int = 10) -> Watch {
   require min_readings > 0
 
@@ -75,9 +88,16 @@ pub fn Watch.new(racks: [Int], margin: u32, min_readings: Int = 10) -> Watch {
 
 // Takes the next window, and returns the racks that were away from their usual companions in it, in
 // order of their numbers. A rack is listed in every window until it's back in step, or forgotten.
-pub fn Watch.observe(edit self, window: Window) -> List<Breakaway> fails WrongSensorCount {
+// A window of under 60 readings teaches nothing, and is refused if no sensor has a usual companion.
+pub fn Watch.observe(edit self, window: Window) -> List<Breakaway>
+    fails WrongSensorCount | TooShortToLearn {
   claim never panics
-  claim fails == (window.sensors() != old @racks.size)
+  claim fails WrongSensorCount == (window.sensors() != old @racks.size)
+  claim fails TooShortToLearn
+    == (window.sensors() == old @racks.size
+      and 0 < window.samples < 60
+      and not (old self).has_learned())
+  claim if fails { identical(self, old self) }
 
   // After a window of under 60 readings, each tie is one that the sensor had before, and is no more
   // usual than it was.
@@ -90,6 +110,10 @@ pub fn Watch.observe(edit self, window: Window) -> List<Breakaway> fails WrongSe
   // An empty window mustn't count as keeping in step.
   if window.samples == 0 { return [] }
 
+  // With nothing to check a short window against, an empty list would read as "all is well".
+  is_short = window.samples < min_samples_to_learn
+  if is_short and not @has_learned() { fail TooShortToLearn { samples: window.samples } }
+
   rebuilder = Rebuilder(window)
   sampler = Sampler(window.samples)
   groups = groups_in(window)
@@ -100,11 +124,19 @@ pub fn Watch.observe(edit self, window: Window) -> List<Breakaway> fails WrongSe
   @is_astray.fill(false)
   for (sensor, _) in verdicts { @is_astray[sensor] = true }
 
+  if is_short {
+    @review_stand_ins()
+    return breakaways
+  }
+
   @review_ties(troubles)
+  @review_stand_ins()
   @add_ties(jobs, Set.of(breakaways.map(breakaway => breakaway.rack)), rebuilder, sampler)
   @turn = @turn +% 1
   breakaways
 }
+
+fn Watch.has_learned(self) -> Bool { @ties.any(ties => ties.any(tie => tie.is_usual)) }
 
 // Returns the sensors that parted from a companion, in order.
 fn Watch.troubles(self, jobs: [Job], rebuilder: Rebuilder, sampler: Sampler) -> List<Trouble> {
@@ -157,6 +189,11 @@ fn Watch.review_ties(edit self, troubles: [Trouble]) {
   for trouble in troubles {
     @ties[trouble.sensor] = ties_to_keep(trouble.checks, @is_astray[trouble.sensor])
   }
+}
+
+fn Watch.review_stand_ins(edit self) {
+  claim never panics
+  claim has_no_new_ties(@ties, old @ties)
 
   for sensor, edit ties in @ties {
     if not @is_astray[sensor] { dismiss_stand_ins(edit ties, @is_astray) }
@@ -176,6 +213,7 @@ fn dismiss_stand_ins(edit ties: List<Tie>, is_astray: [Bool]) {
   claim never panics
   claim are_among(ties, is_astray.size)
   claim ties.first_items(max_companions) == (old ties).first_items(max_companions)
+  claim every tie in ties { (old ties).has(tie) }
 
   if ties.size <= max_companions { return }
 

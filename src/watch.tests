@@ -208,6 +208,39 @@ test "a companion that fails has a stand-in, until it's back in step" {
   expect site.watch.ties[0] == usual and site.watch.companions(0).has(failed)
 }
 
+// Returns the racks that are listed in a window of 30 readings, with some racks far too warm.
+fn Site.next_short(edit self, warmer: [Int] = []) -> List<Int> {
+  var sensors = @room.next_window(30)
+  for rack in warmer {
+    for edit series in sensors.chunk(rack, 4) {
+      for edit reading in series.readings { reading += 300 }
+    }
+  }
+
+  @observe(sensors).map(breakaway => breakaway.rack)
+}
+
+test "a short window brings no stand-in, but sends one away once it isn't needed" {
+  var site = Site.settled(Layout { zones: 1, racks: 12 })
+  usual = copy site.watch.ties[0]
+  failed = usual[1].companion / 4
+  expect site.next_short([failed]) == [failed] and site.watch.ties[0] == usual
+
+  expect site.next([failed], 300) == [failed] and site.watch.ties[0].size == 6
+  expect site.next_short() == [] and site.watch.ties[0] == usual
+}
+
+test "a new companion waits for the next long window, whatever short ones show" {
+  var site = Site.settled(Layout { zones: 1, racks: 4 })
+  site.watch.forget(2)
+  expect site.next() == []
+
+  before = copy site.watch
+  expect site.next_short([2]) == [] and site.next_short() == []
+  expect site.watch == before
+  expect site.next() == [] and site.watch.companions(2) == [0, 1, 3]
+}
+
 // Noise can leave a sensor with few companions, or with none and so no way to be found astray.
 test "a sensor isn't blamed by its only companion, when that one fails unnoticed" {
   var site = Site.settled(Layout { zones: 1, racks: 8 })

@@ -5,9 +5,14 @@ import random { Rng }
 
 // Draws a window whose sensors each mix two of a few signals, so that they match in every degree.
 // It may have glitches, jumps, flat sensors, exact twins, and readings of any size or around zero.
-pub fn any_window(seed: Int, max_sensors: Size, max_samples: Size) -> List<Series> {
+pub fn any_window(
+  seed: Int,
+  max_sensors: Size,
+  max_samples: Size,
+  min_samples: Size = 0,
+) -> List<Series> {
   var rng = random.new(seed), signals = List<List<Int>>(), sensors = List<Series>()
-  samples = rng.below(max_samples + 1)
+  samples = min_samples + rng.below(max_samples - min_samples + 1)
   for _ in 0..=rng.below(6) { signals.push(walk(edit rng, samples)) }
 
   unit = pick(edit rng, [1, 1, 1, 10, 300, 5000, 1 << 20])

@@ -1,6 +1,6 @@
 // A window of under 60 readings is checked, but teaches the watch nothing.
 
-import racksensors { Series, Watch }
+import racksensors { Series, TooShortToLearn, Watch, WrongSensorCount }
 
 import /demo/hall { Hall, Layout }
 
@@ -22,15 +22,25 @@ fn Site.next(edit self, minutes: Size) -> List<Int> { @observe(@room.next_window
 test "a new watch refuses short windows, and learns nothing from them" {
   set_time_limit(120s)
   var site = Site()
-  for _ in 0..96 { expect site.next(15) fails _ }
+  for _ in 0..96 { expect site.next(15) fails TooShortToLearn { samples: 15 } }
   expect racks.all_below(rack => site.watch.companions(rack) == [])
 
-  expect site.next(59) fails _
+  expect site.next(59) fails TooShortToLearn { samples: 59 }
   expect site.next(0) == []
-  expect site.observe(site.room.next_window(15)[1..]) fails racksensors.WrongSensorCount {
+  expect site.observe(site.room.next_window(15)[1..]) fails WrongSensorCount {
     sensors: 511,
     expected: 512,
   }
+}
+
+test "one long window isn't enough, and the refusal says what's needed" {
+  var site = Site()
+  expect site.next(120) == []
+  expect site.next(15) fails TooShortToLearn { samples: 15 }
+  expect "{TooShortToLearn { samples: 15 }}"
+    == "the window has 15 readings, but the watch must first learn from windows of at least 60"
+
+  expect site.next(120) == [] and site.next(15) == []
 }
 
 test "a watch that learned from long windows gives quick warnings from short ones" {

@@ -1,6 +1,6 @@
 // The watch has to say exactly what the plain one does.
 
-import racksensors { Series, Watch }
+import racksensors { Series, TooShortToLearn, Watch }
 import random
 
 import /demo/hall { Hall, Layout }
@@ -14,10 +14,14 @@ fn compare(days: [List<Series>], racks: [Int], margin: u32, min_readings: Int) -
   var listings = 0
   for sensors in days {
     window = racksensors.decode(racksensors.encode(sensors))
-    breakaways = plain.observe(window)
-    expect fast.observe(window) == breakaways
+    if plain.observe(window) is some(breakaways) {
+      expect fast.observe(window) == breakaways
+      listings += breakaways.size
+    } else {
+      expect fast.observe(window) fails TooShortToLearn { samples: window.samples }
+    }
+
     for rack in Set.of(racks) { expect fast.companions(rack) == plain.companions(rack) }
-    listings += breakaways.size
   }
 
   listings
@@ -26,11 +30,15 @@ fn compare(days: [List<Series>], racks: [Int], margin: u32, min_readings: Int) -
 test "any history gets the plain watch's answers" (seed: u32) {
   set_time_limit(120s)
   var rng = random.new(seed)
-  history = samples.any_window(seed, 40, 400)
+
+  // Five windows are long enough to learn from, and four short ones come anywhere among them.
+  var lengths = List.filled_by(9, i => if i < 5 { 60 + rng.below(21) } else { rng.below(60) })
+  rng.shuffle(edit lengths)
+  history = samples.any_window(seed, 40, lengths.sum(), min_samples: lengths.sum())
   first = history.first() else return
-  length = first.readings.size / 5
-  days = List.filled_by(5, day => {
-    history.map(each => Series { ..each, readings: each.readings.chunk(day, length) })
+  days = List.filled_by(lengths.size, day => {
+    start = lengths[..day].sum()
+    history.map(each => Series { ..each, readings: each.readings[start..start + lengths[day]] })
   })
 
   margin = u32.wrap(Int(first.tolerance) * (1 + rng.below(8)) + rng.below(200))

@@ -31,8 +31,10 @@ pub fn PlainWatch.new(racks: [Int], margin: u32, min_readings: Int) -> PlainWatc
   }
 }
 
-pub fn PlainWatch.observe(edit self, window: Window) -> List<Breakaway> {
-  if window.samples == 0 { return [] }
+// Returns none if the window is refused.
+pub fn PlainWatch.observe(edit self, window: Window) -> List<Breakaway>? {
+  if window.samples == 0 { return List<Breakaway>() }
+  if window.samples < 60 and @ties.flatten().all(tie => not tie.is_usual) { return none }
 
   readings = List.filled_by(window.sensors(), sensor => window.readings(sensor))
   checks = List.filled_by(@ties.size, sensor => @ties[sensor].map(tie => {
@@ -49,6 +51,11 @@ pub fn PlainWatch.observe(edit self, window: Window) -> List<Breakaway> {
 
   @is_astray = verdicts.map(each => each is not none)
   breakaways = Set.of(@racks).keys().sorted().filter_map(rack => @breakaway(rack, verdicts))
+  if window.samples < 60 {
+    @ties = List.filled_by(@ties.size, sensor => @still_wanted(sensor))
+    return breakaways
+  }
+
   listed = breakaways.map(each => each.rack)
   heads = List.filled_by(window.sensors(), i => if window.role(i) is :follower(leader) {
     leader
@@ -126,11 +133,27 @@ fn PlainWatch.kept(self, sensor: Size, checks: [Check]) -> List<Tie> {
 
   var ties = List<Tie>()
   for Check { tie, parting } in checks {
-    is_wanted = ties.size < 5 or (@sound(ties) < 5 and not @is_astray[tie.companion])
-    if is_wanted and (tie.is_usual or parting is none) { ties.push(Tie { ..tie, is_usual: true }) }
+    if @is_wanted(tie, ties) and (tie.is_usual or parting is none) {
+      ties.push(Tie { ..tie, is_usual: true })
+    }
   }
 
   ties
+}
+
+fn PlainWatch.still_wanted(self, sensor: Size) -> List<Tie> {
+  if @is_astray[sensor] { return @ties[sensor] }
+
+  var ties = List<Tie>()
+  for tie in @ties[sensor] {
+    if @is_wanted(tie, ties) { ties.push(tie) }
+  }
+
+  ties
+}
+
+fn PlainWatch.is_wanted(self, tie: Tie, older: [Tie]) -> Bool {
+  older.size < 5 or (@sound(older) < 5 and not @is_astray[tie.companion])
 }
 
 fn PlainWatch.sound(self, ties: [Tie]) -> Int { ties.count(tie => not @is_astray[tie.companion]) }
