@@ -1,0 +1,35 @@
+// What storage rounds away mustn't get a rack listed, however far a sensor moves.
+
+import racksensors { Breakaway, Series, Watch }
+
+// Eight racks with one sensor each. They're exactly in step, but rack 7 moves eight times as far.
+fn window_with(step: Int) -> List<Series> {
+  List.filled_by(8, rack => {
+    gain = if rack == 7 { 8 } else { 1 }
+    readings = List.filled_by(240, at => i32(2000 + gain * step * ((at % 40 - 20).abs() - 10)))
+    Series { tolerance: 25, readings }
+  })
+}
+
+fn observe(edit watch: Watch, sensors: [Series]) -> List<Breakaway> {
+  watch.observe(racksensors.decode(racksensors.encode(sensors)))
+}
+
+fn taught_watch() -> Watch {
+  var watch = Watch([0, 1, 2, 3, 4, 5, 6, 7], margin: 100)
+  for _ in 0..2 { expect observe(edit watch, window_with(10)) == [] }
+  watch
+}
+
+test "a sensor that moves far isn't listed for its companions' rounding" {
+  var watch = taught_watch()
+  expect watch.companions(7) != []
+  expect observe(edit watch, window_with(2)) == []
+}
+
+test "a real fault is still listed, and alone" {
+  (rack, heat) = each((7, i32(600)), (3, i32(200)))
+  var watch = taught_watch(), sensors = window_with(2)
+  for edit reading in sensors[rack].readings { reading += heat }
+  expect observe(edit watch, sensors).map(found => (found.rack, found.first_sample)) == [(rack, 0)]
+}
