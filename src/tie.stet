@@ -41,6 +41,20 @@ pub spec fn Tie.is_broken(self, own: [i32], other: [i32], strictness: Strictness
   @misses(own, other, strictness.margin, own.size) >= max(min(strictness.min_readings, own.size), 1)
 }
 
+// The true readings behind these rebuilt ones could have been exactly in step.
+pub spec fn Tie.is_explained(
+  self,
+  own: i32,
+  other: i32,
+  own_tolerance: u32,
+  other_tolerance: u32,
+) -> Bool {
+  any truth: i32 {
+    (Int(truth) - other).abs() <= other_tolerance
+      and @line.residual(truth, own).abs() <= own_tolerance
+  }
+}
+
 // Returns a tie if one line keeps two sensors in step all through this window.
 pub fn learn(own: Sensor, companion: Size, other: Sensor, strictness: Strictness) -> Tie? {
   require own.source.readings.size == other.source.readings.size

@@ -311,6 +311,20 @@ spec fn Watch.has_broken(self, each: Tie, sensor: Int, window: Window) -> Bool {
   each.is_broken(window.rebuilt(sensor), window.rebuilt(each.companion), @strictness)
 }
 
+// The two sensors' tolerances can't explain how far apart they were at this sample.
+spec fn is_real(each: Tie, sensor: Int, window: Window, at: Int) -> Bool {
+  (own, other) = (window.rebuilt(sensor), window.rebuilt(each.companion))
+  0 <= sensor < window.sensors()
+    and each.companion < window.sensors()
+    and 0 <= at < min(own.size, other.size)
+    and not each.is_explained(
+      own[at],
+      other[at],
+      window.tolerance(sensor),
+      window.tolerance(each.companion),
+    )
+}
+
 // Returns none if all of a sensor's ties held.
 fn Watch.check(self, sensor: Size, outlines: [Outline?], edit shelf: Shelf) -> Trouble? {
   proved require sensor < @racks.size, @racks.size == outlines.size == shelf.sensors()
@@ -330,6 +344,15 @@ fn Watch.check(self, sensor: Size, outlines: [Outline?], edit shelf: Shelf) -> T
       == (result is some(trouble)
         and i < trouble.checks.size
         and trouble.checks[i].parting is not none)
+  }
+
+  // No parting starts at a difference that storage could have made.
+  claim if result is some(trouble) {
+    every check in trouble.checks {
+      if check.parting is some(found) {
+        is_real(check.tie, sensor, shelf.rebuilder.window, found.first_sample)
+      }
+    }
   }
 
   ties = @ties[sensor]

@@ -33,3 +33,30 @@ test "a real fault is still listed, and alone" {
   for edit reading in sensors[rack].readings { reading += heat }
   expect observe(edit watch, sensors).map(found => (found.rack, found.first_sample)) == [(rack, 0)]
 }
+
+// A sensor that's an exact copy of the air. Its gain is a power of two, so that the watch can learn
+// its lines with no error of their own. Its tolerance only applies after that.
+data Probe { doublings: Int where 0 <= it <= 5, is_inverted: Bool, tolerance: u8 }
+
+fn copies(probes: [Probe], air: [i8], is_exact: Bool) -> List<Series> {
+  probes.map(probe => {
+    gain = (if probe.is_inverted { -1 } else { 1 }) * (1 << probe.doublings)
+    Series {
+      tolerance: if is_exact { 0 } else { probe.tolerance },
+      readings: air.map(value => i32(2000 + gain * value)),
+    }
+  })
+}
+
+test "exact copies are never listed, whatever their gains and tolerances" (
+  probes: [Probe; 6],
+  air: List<i8>,
+) {
+  var watch = Watch([0, 1, 2, 3, 4, 5], margin: 2)
+  lesson = List.filled_by(100, at => i8.wrap(at * at))
+  for _ in 0..2 {
+    expect observe(edit watch, copies(probes, lesson, is_exact: true)) == []
+  }
+
+  expect observe(edit watch, copies(probes, air, is_exact: false)) == []
+}
