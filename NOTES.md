@@ -5,7 +5,6 @@
 - **What are a rack's "usual companions", and when has it stopped following them?** The spec doesn't say. We take them to be sensors in other racks that shared a leader with it and then kept in step for a further window. The caller says how far out of step is too far.
 - **Should a sound rack be listed when its own load takes it past the margin?** Today it is, since the watch can't tell that from a fault. With a margin of four times the tolerance, that happens now and then to racks that wander by 0.1 °C, and often at 0.2 °C. README.md says how much margin to add. Learning each rack's own margin would avoid it, but would change which racks are listed.
 - **Should a sensor be listed when everything that it's compared with has failed?** Today it is, since a wrong listing costs less than a missed one. Comparing each sensor with more racks would make it rarer, and the watch slower.
-- **Should the margin grow for a sensor that moves much further than its companions?** Today it doesn't, so their rounding alone can get it listed. Growing it would hide that sensor's smaller faults.
 - **Can a reading be missing?** We assume not. A caller fills the gap, and a marker such as -127 °C is stored like any other reading.
 
 ## Rules that must always hold
@@ -16,10 +15,11 @@
 5. Damaged bytes are refused, and no bytes can crash the reader.
 6. A rack that leaves its usual companions is listed, and the racks that it left aren't blamed, even if it was their leader. This needs a sound majority to compare with (see README.md).
 7. A window of under 60 readings never gives a sensor a new usual companion.
+8. A difference that the two tolerances can explain never counts against a rack.
 
 ## Other rules
 - A sensor has up to five companions, each in a different rack, and never in its own. It keeps them until `forget`. While one is astray, it may take a stand-in, and `companions` leaves the one that's astray out. A window of any length sends away a stand-in that's astray or no longer needed.
-- A companion is only taken on if the two stay within half the margin, and counts as usual after one more window within the whole margin. Both windows need at least 60 readings. Shorter ones in between neither confirm it nor rule it out.
+- A companion is only taken on if the two stay within half the margin, with no allowance for rounding. It counts as usual after one more window in step, which does allow for it. Both windows need at least 60 readings. Shorter ones in between neither confirm it nor rule it out.
 - A sensor is astray if it parts from more than half of its usual companions. Companions that look astray themselves, were in the last window, or have no usual companions of their own don't vote unless there are no others. Even then, it's cleared if a sensor that looks sound has it as a usual companion, and kept in step with it. The vote is repeated until it settles.
 - A rack is listed if any of its sensors is astray, whether too warm or too cold. While it's listed, it gains no companions and becomes nobody's.
 - In a window that's shorter than `min_readings`, all of the readings have to be off. A window with no readings lists nothing and teaches nothing.

@@ -46,7 +46,7 @@ Readings are `i32`s in any unit, and a sensor is known by its position in the li
 | `window.readings(sensor)`, `all_readings()` | Rebuild one sensor, or all of them. |
 | `window.role(sensor)` | Returns `:leader`, `:follower(leader)` or `:alone`. |
 | `window.corrections(sensor)`, `tolerance(sensor)`, `stored_size(sensor)` | Say where a follower left its line, how far off its readings can be, and how many bytes it takes. |
-| `Watch(racks, margin, min_readings)` | Starts a watch, given each sensor's rack. Two sensors are out of step if `min_readings` (10 by default) of a window's readings are off by more than `margin`. Make that at least four times the tolerance, and see below if racks have loads of their own. |
+| `Watch(racks, margin, min_readings)` | Starts a watch, given each sensor's rack. Two sensors are out of step if `min_readings` (10 by default) of a window's readings are off by more than both `margin` and what rounding could explain. Make the margin at least four times the tolerance, and see below if racks have loads of their own. |
 | `watch.observe(window)` | Lists each rack that's away from its companions, with its sensors, since when and by how much. It's listed until it's back in step. It fails with `WrongSensorCount`, or else with `TooShortToLearn` if the window has 1 to 59 readings and no sensor has a usual companion. Either leaves the watch as it was. |
 | `watch.companions(rack)` | Returns the racks that it usually moves with, apart from any that have left it. |
 | `watch.forget(rack)` | Lets a rack that was changed on purpose find new companions. |
@@ -58,7 +58,7 @@ It compares racks with each other, so it doesn't replace an alarm on temperature
 - If a whole zone warms together, nobody has broken away. If most of it fails in the same way, sound racks may be listed in place of the failed ones. Two racks that only have each other are both listed.
 - Each sensor is only compared with a few others, so a sound rack can be listed if most of those fail. In the made-up halls that didn't happen with a tenth of a zone failed at once. With a fifth to a third failed, it happened to at most about one sound rack in 400.
 - It can't tell a rack's own load or noise from a fault. In made-up halls with nothing failed and windows of 100 readings or more, no sound rack was listed when the margin was four times the tolerance, plus eight times the standard deviations of those two. With less, a sound rack may be listed now and then, more often in a long window or a small zone, and racks that wander far may find no companions.
-- It sees rebuilt readings, and a companion's error is scaled with it. Four times the tolerance is enough for a sensor that moves up to three times as far as its companions. For one that moves more, allow its own tolerance plus that many times theirs.
+- It sees rebuilt readings, so it ignores what rounding could explain. That's a sensor's own tolerance, plus its companion's times the size of the scale between them, rounded up, using the tolerances that the window reports. So a sensor that moves eight times as far as its companions may have to be off by nine times the tolerance. This doesn't cover an error in the scale itself, which was learned from rebuilt readings too.
 - **It only learns from windows of at least 60 readings, and 100 are safer.** Racks in different zones can move alike for a while by chance, and are then companions for good. With a reading a minute, windows of 60 got the odd sound rack listed, and windows of 100 got none. A shorter window is still checked against the usual companions, so you can teach with long windows and get quick warnings from short ones.
 - It learns companions from two windows in which racks share a leader. Windows that are too steady for a leader to pay teach it nothing. A rack that has found no `companions` is never listed.
 - It isn't saved. After a restart, have it observe the stored windows again, starting from before any fault that's still there, and repeat any `forget`.
@@ -96,7 +96,7 @@ proved.stet states these in terms of the public calls. They hold for every input
 These are claimed where their code is.
 - An accepted window has just as many sensors and samples as its header counts, and at most `max_readings` readings (`read` in src/window.stet).
 - A window of under 60 readings gives no sensor a new companion or stand-in, and makes none usual. `observe` refuses just the windows that the table of calls says, and the watch is then unchanged (`Watch.observe` in src/watch.stet).
-- When the watch checks a sensor against a companion, it finds that they've parted exactly when enough of their rebuilt readings are off by more than the margin. That includes its shortcut for racks that are clearly in step (`Watch.check` in src/watch.stet).
+- When the watch checks a sensor against a companion, it finds that they've parted exactly when enough of their rebuilt readings are off by more than both the margin and the rounding. That includes its shortcut for racks that are clearly in step. A difference that the two tolerances can explain is never one of those, and is never where a parting starts (`Watch.check` in src/watch.stet, and `Tie.rounding` in src/tie.stet).
 
 ### Where the proofs stop
 - They're about the calls of `encode` that return. That it never panics or runs forever is only tested. Its indexes and its plain arithmetic are checked as it runs, and so is each offer of a follower, which has to be to a leader.

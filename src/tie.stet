@@ -14,9 +14,12 @@ import ./window { Outline, Rebuilder }
 // Misses are counted in 32 bits, and tested against the limit, this many readings at a time.
 const block_size = 512
 
-// How far out of step two sensors may be. They part company in a window if at least min_readings of
-// their readings are off by more than the margin, or all of them are in a shorter window.
-pub data Strictness { margin: u32, min_readings: Int where it > 0 }
+// How far out of step two sensors may be. A reading is off if it's beyond both the margin and what
+// rounding could explain. They part company in a window if at least min_readings of their readings
+// are off, or all of them are in a shorter window. `rounding` is set for each tie as it's checked.
+pub data Strictness { margin: u32, min_readings: Int where it > 0, rounding: Size = 0 }
+
+pub fn Strictness.limit(self) -> Size { max(@rounding, @margin) }
 
 // The line is never fitted again, so a drift adds up until it's noticed, however slow it is.
 pub data Tie { companion: Size, line: Line, is_usual: Bool = false }
@@ -27,18 +30,19 @@ pub data Parting { first_sample: Size, deviation: Residual }
 // A sensor's readings, and the points that stand for them.
 pub data Sensor { source: read Source, points: read Points }
 
-// How many of a sensor's first readings are off by more than the margin.
-pub spec fn Tie.misses(self, own: [i32], other: [i32], margin: Int, count: Int) -> Int {
+// How many of a sensor's first readings are off by more than the limit.
+pub spec fn Tie.misses(self, own: [i32], other: [i32], limit: Int, count: Int) -> Int {
   decreases count
   claim 0 <= result <= max(count, 0)
 
   if not 0 < count <= min(own.size, other.size) { return 0 }
-  @misses(own, other, margin, count - 1)
-    + Int(@line.residual(other[count - 1], own[count - 1]).abs() > margin)
+  @misses(own, other, limit, count - 1)
+    + Int(@line.residual(other[count - 1], own[count - 1]).abs() > limit)
 }
 
 pub spec fn Tie.is_broken(self, own: [i32], other: [i32], strictness: Strictness) -> Bool {
-  @misses(own, other, strictness.margin, own.size) >= max(min(strictness.min_readings, own.size), 1)
+  limit = max(strictness.rounding, strictness.margin)
+  @misses(own, other, limit, own.size) >= max(min(strictness.min_readings, own.size), 1)
 }
 
 // The true readings behind these rebuilt ones could have been exactly in step.
@@ -53,6 +57,27 @@ pub spec fn Tie.is_explained(
     (Int(truth) - other).abs() <= other_tolerance
       and @line.residual(truth, own).abs() <= own_tolerance
   }
+}
+
+// Returns the most that two sensors' tolerances could add to a residual.
+pub fn Tie.rounding(self, own_tolerance: u32, other_tolerance: u32) -> Size {
+  claim never panics
+
+  // It's the sensor's own tolerance, plus the companion's times the size of the scale, rounded up.
+  claim 0
+    <= (result - own_tolerance) * unit_scale - other_tolerance * Int(@line.scale).abs()
+    < unit_scale
+
+  // It covers every difference that they can explain.
+  claim every own: i32 {
+    every other: i32 {
+      if @is_explained(own, other, own_tolerance, other_tolerance) {
+        @line.residual(other, own).abs() <= result
+      }
+    }
+  }
+
+  own_tolerance + (Int(@line.scale).abs() * other_tolerance).ceil_div(unit_scale)
 }
 
 // Returns a tie if one line keeps two sensors in step all through this window.
@@ -97,6 +122,11 @@ pub simd fn Tie.parting(self, own: Source, other: Source, strictness: Strictness
   require own.readings.size == other.readings.size
   claim never panics
   claim (result is not none) == @is_broken(own.readings, other.readings, strictness)
+  claim if result is some(found) {
+    at = found.first_sample
+    at < own.readings.size
+      and @line.residual(other.readings[at], own.readings[at]).abs() > strictness.limit()
+  }
 
   simd512.enable()
   if not @has_parted(own, other, strictness) { return none }
@@ -111,7 +141,7 @@ pub simd fn Tie.parting(self, own: Source, other: Source, strictness: Strictness
   }
 
   Parting {
-    first_sample: try residuals.find_where(residual => residual.abs() > strictness.margin),
+    first_sample: try residuals.find_where(residual => residual.abs() > strictness.limit()),
     deviation: try residuals.first_where(residual => residual.abs() == furthest),
   }
 }
@@ -124,22 +154,24 @@ simd fn Tie.has_parted(self, own: Source, other: Source, strictness: Strictness)
   simd512.enable()
   xs = other.readings[..]
   ys = own.readings[..]
-  margin = strictness.margin
+  limit = strictness.limit()
   needed = min(strictness.min_readings, xs.size)
   fast = NarrowLine.between(@line, other.range, own.range) else {
     var misses = 0
     for at, x in xs {
-      invariant misses == @misses(ys, xs, margin, at)
+      invariant misses == @misses(ys, xs, limit, at)
 
-      misses += Int(@line.residual(x, ys[at]).abs() > margin)
+      misses += Int(@line.residual(x, ys[at]).abs() > limit)
     }
 
     return misses > 0 and misses >= needed
   }
 
+  // Every residual fits in 32 bits here, so none can be past a limit that doesn't.
+  narrow_limit = u32.of(limit) else u32.max_value()
   var misses = 0
   for block in 0..xs.size.ceil_div(block_size) {
-    invariant misses == @misses(ys, xs, margin, min(block * block_size, xs.size))
+    invariant misses == @misses(ys, xs, limit, min(block * block_size, xs.size))
       and (block == 0 or misses < needed)
 
     first = block * block_size
@@ -147,10 +179,10 @@ simd fn Tie.has_parted(self, own: Source, other: Source, strictness: Strictness)
     some_ys = ys[first..][..some_xs.size]
     var count = u32(0)
     for at, x in some_xs {
-      invariant count <= at and misses + count == @misses(ys, xs, margin, first + at)
+      invariant count <= at and misses + count == @misses(ys, xs, limit, first + at)
 
       prove fast.residual(x, some_ys[at]) == @line.residual(xs[first + at], ys[first + at])
-      count = count +% u32(Int(narrow.size_of(fast.residual(x, some_ys[at])) > margin))
+      count = count +% u32(Int(narrow.size_of(fast.residual(x, some_ys[at])) > narrow_limit))
     }
 
     misses += count

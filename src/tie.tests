@@ -28,6 +28,25 @@ test "sensors part when enough readings are past the margin" {
     == Parting { first_sample: 2, deviation: -30 }
 }
 
+test "rounding is the sensor's tolerance, and its companion's scaled and rounded up" {
+  halved = Tie { companion: 7, line: Line { scale: each(i32(32_768), -32_768), offset: 0 } }
+  expect halved.rounding(3, 25) == 16
+    and halved.rounding(3, 0) == 3
+    and halved.rounding(0, 24) == 12
+
+  steepest = Tie { companion: 7, line: Line { scale: i32.min_value(), offset: 0 } }
+  expect steepest.rounding(u32.max_value(), u32.max_value()) == 32_769 * Int(u32.max_value())
+}
+
+test "a reading is only off if it's past the rounding too" {
+  own = Source([211, 630, 431, 1000, 760, 1200])
+  allowing = Strictness { ..strictness, rounding: 30 }
+  expect doubled.parting(own, Source(other), allowing)
+    == Parting { first_sample: 2, deviation: -40 }
+  expect doubled.parting(own, Source(other), Strictness { ..allowing, rounding: each(31, 1 << 32) })
+    is none
+}
+
 test "in a short window, all of the readings are enough" {
   expect parted([250], [100]) == Parting { first_sample: 0, deviation: 50 }
   expect parted([], []) is none

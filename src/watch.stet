@@ -72,9 +72,10 @@ spec fn has_no_new_ties(now: [List<Tie>], before: [List<Tie>]) -> Bool {
 }
 
 // `racks` has the number of each sensor's rack. A sensor is out of step with a companion when
-// min_readings of a window's readings are off by more than the margin. The watch sees rebuilt
-// readings, so make the margin at least four times the sensors' tolerance, and add room for what a
-// sound rack does by itself. It learns from windows of at least 60 readings, and 100 are safer.
+// min_readings of a window's readings are off by more than both the margin and what their two
+// tolerances could explain. Make the margin at least four times the sensors' tolerance, and add
+// room for what a sound rack does by itself. It learns from windows of at least 60 readings, and
+// 100 are safer.
 pub fn Watch.new(racks: [Int], margin: u32, min_readings: Int = 10) -> Watch {
   require min_readings > 0
 
@@ -308,7 +309,11 @@ spec fn are_outlines(outlines: [Outline?], rebuilder: Rebuilder) -> Bool {
 }
 
 spec fn Watch.has_broken(self, each: Tie, sensor: Int, window: Window) -> Bool {
-  each.is_broken(window.rebuilt(sensor), window.rebuilt(each.companion), @strictness)
+  0 <= sensor < window.sensors() and each.companion < window.sensors() and {
+    rounding = each.rounding(window.tolerance(sensor), window.tolerance(each.companion))
+    strictness = Strictness { ..@strictness, rounding }
+    each.is_broken(window.rebuilt(sensor), window.rebuilt(each.companion), strictness)
+  }
 }
 
 // The two sensors' tolerances can't explain how far apart they were at this sample.
@@ -363,15 +368,24 @@ fn Watch.check(self, sensor: Size, outlines: [Outline?], edit shelf: Shelf) -> T
       (partings[k] is not none) == (k < i and @has_broken(ties[k], sensor, shelf.rebuilder.window))
     }
 
+    invariant every k in 0..max_ties {
+      if partings[k] is some(found) {
+        is_real(ties[k], sensor, shelf.rebuilder.window, found.first_sample)
+      }
+    }
+
+    window = shelf.rebuilder.window
+    rounding = tie.rounding(window.tolerance(sensor), window.tolerance(tie.companion))
+    strictness = Strictness { ..@strictness, rounding }
     if outlines[sensor] is some(own)
         and outlines[tie.companion] is some(other)
-        and tie.surely_holds(own, other, @strictness.margin) {
-      proof tie.holds_in_outline(shelf.rebuilder, sensor, own, other, @strictness)
+        and tie.surely_holds(own, other, strictness.margin) {
+      proof tie.holds_in_outline(shelf.rebuilder, sensor, own, other, strictness)
       continue
     }
 
     shelf.load([sensor, tie.companion])
-    partings[i] = tie.parting(shelf.source(sensor), shelf.source(tie.companion), @strictness)
+    partings[i] = tie.parting(shelf.source(sensor), shelf.source(tie.companion), strictness)
   }
 
   if partings.all(parting => parting is none) { return none }

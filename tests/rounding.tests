@@ -34,6 +34,13 @@ test "a real fault is still listed, and alone" {
   expect observe(edit watch, sensors).map(found => (found.rack, found.first_sample)) == [(rack, 0)]
 }
 
+test "the tolerances that count are those of the window that's being checked" {
+  var watch = taught_watch()
+  var sensors = window_with(2).map(series => Series { ..series, tolerance: 0 })
+  for edit reading in sensors[7].readings[30..] { reading += 101 }
+  expect observe(edit watch, sensors).map(found => (found.rack, found.first_sample)) == [(7, 30)]
+}
+
 // A sensor that's an exact copy of the air. Its gain is a power of two, so that the watch can learn
 // its lines with no error of their own. Its tolerance only applies after that.
 data Probe { doublings: Int where 0 <= it <= 5, is_inverted: Bool, tolerance: u8 }

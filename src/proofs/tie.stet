@@ -103,5 +103,5 @@ pub proof fn Tie.holds_in_outline(
     corners_decide(self, own, other, strictness.margin, x, ys[at], zs[at])
   }
 
-  prove every count in 0..ys.size + 1 { @misses(ys, zs, strictness.margin, count) == 0 }
+  prove every count in 0..ys.size + 1 { @misses(ys, zs, strictness.limit(), count) == 0 }
 }

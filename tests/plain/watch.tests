@@ -38,7 +38,9 @@ pub fn PlainWatch.observe(edit self, window: Window) -> List<Breakaway>? {
 
   readings = List.filled_by(window.sensors(), sensor => window.readings(sensor))
   checks = List.filled_by(@ties.size, sensor => @ties[sensor].map(tie => {
-    Check { tie, parting: @parting(tie.line, readings[sensor], readings[tie.companion], @margin) }
+    scaled = Int(window.tolerance(tie.companion)) * Int(tie.line.scale).abs()
+    limit = max(Int(@margin), window.tolerance(sensor) + (scaled + 65_535) / 65_536)
+    Check { tie, parting: @parting(tie.line, readings[sensor], readings[tie.companion], limit) }
   }))
 
   is_doubted =
@@ -85,11 +87,11 @@ pub fn PlainWatch.companions(self, rack: Int) -> List<Int> {
   found.keys().sorted()
 }
 
-fn PlainWatch.parting(self, line: Line, own: [i32], other: [i32], margin: u32) -> Parting? {
+fn PlainWatch.parting(self, line: Line, own: [i32], other: [i32], limit: Int) -> Parting? {
   residuals = List.filled_by(own.size, at => own[at] - fit.predict(line, other[at]))
-  if residuals.count(each => each.abs() > margin) < min(@min_readings, own.size) { return none }
+  if residuals.count(each => each.abs() > limit) < min(@min_readings, own.size) { return none }
 
-  first_sample = try residuals.find_where(each => each.abs() > margin)
+  first_sample = try residuals.find_where(each => each.abs() > limit)
   Parting { first_sample, deviation: try residuals.min_by(each => -each.abs()) }
 }
 
