@@ -49,6 +49,12 @@ test "a window can have no sensors, no samples or one sample" {
   }
 }
 
+test "a sensor with no readings counts as one against max_readings" {
+  bytes = encode(List.filled(3, Series { tolerance: 25, readings: [] }))
+  expect decode(bytes, max_readings: 3).sensors() == 3
+  expect decode(bytes, max_readings: 2) fails :too_many_readings(2)
+}
+
 test "sensors with different numbers of readings are refused" {
   sensors = [Series { tolerance: 0, readings: [1, 2] }, Series { tolerance: 0, readings: [1] }]
   expect encode(sensors) fails Uneven { sensor: 1, readings: 1, expected: 2 }

@@ -1,0 +1,5 @@
+#!/bin/sh
+# Forged windows can't make the optimized package take much memory. The program checks its own peak.
+set -e
+stet build bench/forged.stet -o tmp/forged
+tmp/forged
