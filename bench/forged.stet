@@ -1,8 +1,13 @@
 // Measures the memory that `decode` takes on forged windows. It exits with 1 if that's too much, or
 // a window isn't refused as it should be.
+//
+// Given a seed, it draws one forgery and checks README.md's bound. A process only has one peak, so
+// each needs its own run.
 
+import cores
 import crc
 import racksensors { Damaged }
+import random { Rng }
 import unix { Process }
 import cursor/low_bits { Writer }
 
@@ -13,6 +18,11 @@ import ./checks { WrongAnswer }
 const megabyte = 1_000_000
 
 fn main() {
+  [seed] = Env.args() else return check_ten_megabytes()
+  check_drawn(seed.to_int() else panic("a seed is a number"))
+}
+
+fn check_ten_megabytes() {
   // Each of these bytes is a sensor with a tolerance of 0 and no runs.
   expect_refusal(forge(1, 1, [0x41], 10 * megabyte), :malformed)
   expect_refusal(forge(10_000_000, 0, [0x41], 10 * megabyte), :too_many_readings(1000))
@@ -28,6 +38,51 @@ fn expect_refusal(bytes: [u8], expected: Damaged) {
   }
 
   fail WrongAnswer { case: "a forged window", problem: "it wasn't refused with \"{expected}\"" }
+}
+
+// The records may be far more than the header counts, or just as many. They're as dense as they can
+// be, or else noise. The limit is the lowest that lets the header through.
+fn check_drawn(seed: Int) {
+  var rng = random.new(seed)
+  runs = pick(edit rng, [0, 0, 1, 5, 100, 1000, 4097, 33_000, 130_000, 1_000_000])
+  unit = if rng.below(6) == 0 {
+    List.filled_by(100_000, _ => u8(rng.below(256)))
+  } else {
+    dense_record(runs)
+  }
+
+  copies = pick(edit rng, [30_000, megabyte, 10 * megabyte]).ceil_div(unit.size)
+  sensors = pick(edit rng, [0, 1, 1, 3, 30, 300, 10_000, copies / 3, copies])
+  samples = runs + pick(edit rng, [0, 0, 1])
+  max_readings = sensors * max(samples, 1)
+  bytes = forge(sensors, samples, unit, copies)
+
+  before = peak_memory()
+  _ = racksensors.decode(bytes, max_readings) catch _ {}
+  taken = peak_memory() - before
+
+  case = "seed {seed}, {sensors} x {samples} in {bytes.size.with_commas()} bytes"
+  bound = 1000 * max_readings + bytes.size + cores.count() * megabyte
+  report = "took {taken.with_commas()} of {bound.with_commas()}"
+  if taken > bound { fail WrongAnswer { case, problem: report } }
+  Console.print("{case}: {report}")
+}
+
+fn pick(edit rng: Rng, choices: [Size]) -> Size { choices[rng.below(choices.size)] }
+
+// A sensor that's alone, with runs of two bits each.
+fn dense_record(runs: Code) -> List<u8> {
+  var writer = Writer.new()
+  codes.put(edit writer, 0, 4)
+  writer.put(0, 1)
+  codes.put(edit writer, runs, 0)
+  if runs > 0 {
+    writer.put(0, 1)
+    for _ in 0..2 { codes.put(edit writer, 0, 2) }
+    for _ in 0..2 * runs { codes.put(edit writer, 0, 0) }
+  }
+
+  writer.finish()
 }
 
 // Returns a window with a right checksum, whose records are so many copies of some bytes.
