@@ -16,6 +16,7 @@
 6. A rack that leaves its usual companions is listed, and the racks that it left aren't blamed, even if it was their leader. This needs a sound majority to compare with (see README.md).
 7. A window of under 60 readings never gives a sensor a new usual companion.
 8. A difference that the two tolerances can explain never counts against a rack.
+9. No bytes make `decode` take more memory than README.md's bound.
 
 ## Other rules
 - A sensor has up to five companions, each in a different rack, and never in its own. It keeps them until `forget`. While one is astray, it may take a stand-in, and `companions` leaves the one that's astray out. A window of any length sends away a stand-in that's astray or no longer needed.

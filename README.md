@@ -42,7 +42,7 @@ Readings are `i32`s in any unit, and a sensor is known by its position in the li
 | Call | What it does |
 |-|-|
 | `encode(sensors)` | Returns one window's bytes. It fails if the sensors have different numbers of readings. |
-| `decode(bytes, max_readings)` | Checks the bytes, and returns a `Window` or fails with `Damaged`. A few bytes can stand for any number of steady readings, so pass the limit if you don't trust them. Limit their size too, as checking them can take 100 times that much memory or more, whatever `max_readings` is. |
+| `decode(bytes, max_readings)` | Checks the bytes, and returns a `Window` or fails with `Damaged`. A few bytes can stand for any number of steady readings, so pass the limit if you don't trust them. A sensor with no readings counts as one. Whatever the bytes are, `decode` takes at most 1,000 bytes of memory for each of `max_readings`, plus the size of the bytes and 1 MB for each core. |
 | `window.readings(sensor)`, `all_readings()` | Rebuild one sensor, or all of them. |
 | `window.role(sensor)` | Returns `:leader`, `:follower(leader)` or `:alone`. |
 | `window.corrections(sensor)`, `tolerance(sensor)`, `stored_size(sensor)` | Say where a follower left its line, how far off its readings can be, and how many bytes it takes. |
@@ -85,7 +85,7 @@ Sensors are matched by how they change over a 32nd of the window. If all that th
 
 ## What's proved
 proved.stet states these in terms of the public calls. They hold for every input, and cover the 16-bit and 32-bit code that really runs.
-- **A window reads back.** `encode` reports a failure exactly when the sensors have different numbers of readings. `decode` accepts what it writes, unless that has more than `max_readings` readings.
+- **A window reads back.** `encode` reports a failure exactly when the sensors have different numbers of readings. `decode` accepts what it writes, unless that has more than `max_readings` readings, counting a sensor with none as one.
 - **Every reading comes back within its sensor's tolerance,** through `encode`, the bytes, `decode`, and `readings` or `all_readings`. A leader's come back exactly.
 - **A follower has one leader, which follows nobody,** in any window that `decode` accepts.
 - **A follower takes fewer bytes than the record that the encoder would make for it alone,** and a window never takes more than it would with every sensor alone.
@@ -94,7 +94,7 @@ proved.stet states these in terms of the public calls. They hold for every input
 - **No bytes can make a reader panic,** short of running out of memory. That's `decode`, `all_readings`, `observe`, and each call about a sensor that's in the window. Nor can `companions` or `forget` panic, or `Watch` with a `min_readings` above zero. Without `max_readings`, a forged window can still ask for any amount of memory.
 
 These are claimed where their code is.
-- An accepted window has just as many sensors and samples as its header counts, and at most `max_readings` readings (`read` in src/window.stet).
+- An accepted window has just as many sensors and samples as its header counts, and at most `max_readings` readings, counted in the same way (`read` in src/window.stet).
 - A window of under 60 readings gives no sensor a new companion or stand-in, and makes none usual. `observe` refuses just the windows that the table of calls says, and the watch is then unchanged (`Watch.observe` in src/watch.stet).
 - When the watch checks a sensor against a companion, it finds that they've parted exactly when enough of their rebuilt readings are off by more than both the margin and the rounding. That includes its shortcut for racks that are clearly in step. A difference that the two tolerances can explain is never one of those, and is never where a parting starts (`Watch.check` in src/watch.stet, and `Tie.rounding` in src/tie.stet).
 
@@ -107,6 +107,7 @@ These are claimed where their code is.
 ## What's only tested
 - **The right racks are listed, and no others.** That runs on made-up halls, in windows of 100 to 1,440 readings, both with and without loads of the racks' own. It includes a leader's rack failing, nearly a third of a zone failing at once, the same place failing in every row, all of a sensor's companions failing, drawn histories of faults, repairs and drift, and each day of bench/week.stet. The choice of companions and stand-ins, what `forget` does, and a breakaway's first sample and deviation are only tested too.
 - A lost ending is refused, and so is a field that's out of range in a window with a valid checksum. Damage to several bytes is left to the CRC-32, which misses about one random change in four billion.
+- The bound on `decode`'s memory is measured on the built package, for 200 drawn forgeries of up to 10 MB (test/forged.sh). The most that any has taken is about 300 bytes a reading, with one reading to a sensor.
 - The bytes are those of version 1 of the format. The proofs would still pass if the writer, the reader and src/format.stet all changed together.
 - The fast code gives the same bytes and breakaways as the plain versions in tests/plain, on generated windows and made-up halls, and the same on one core as on all.
 - The sums that compare sensors, fit lines and estimate savings work in 16 or 32 bits with no overflow checks, and that they're right is only tested. A slip there could give a worse leader, line or companion, but couldn't break anything that's proved above.

@@ -10,10 +10,11 @@ import ./src/record { Record }
 import ./src/window
 
 // The sensors all have the same number of readings, and there are no more than the limit in all.
+// A sensor with no readings counts as one.
 pub spec fn is_allowed(sensors: [Series], max_readings: Int) -> Bool {
   every each in sensors {
     each.readings.size == sensors[0].readings.size
-      and sensors.size * each.readings.size <= max_readings
+      and sensors.size * max(each.readings.size, 1) <= max_readings
   }
 }
 

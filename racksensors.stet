@@ -72,8 +72,8 @@ pub fn encode(sensors: [Series]) -> List<u8> fails Uneven {
 }
 
 // Reads and checks one window. A few bytes can stand for any number of steady readings, so if they
-// come from someone you don't trust, set max_readings to the most that you'd hold in memory. Limit
-// their size too, as checking them can take 100 times that much memory or more.
+// come from someone you don't trust, set max_readings to the most that you'd hold in memory. A
+// sensor with no readings counts as one. README.md says how much memory decoding can then take.
 pub fn decode(bytes: [u8], max_readings: Size = system.default_decode_limit) -> Window
     fails Damaged {
   window.read(bytes, max_readings)

@@ -67,7 +67,7 @@ test "outlines never vouch for a margin that a reading is past" (
     record.following(companion, 0, Link { leader: 0, line: lines[1] }, leader).bytes(),
   ])
 
-  stored = window.read(bytes, 3 * readings.size)
+  stored = window.read(bytes, 3 * max(readings.size, 1))
   rebuilder = Rebuilder(stored)
   outlines = [1, 2].map(sensor => rebuilder.outline(sensor) else panic("it's a follower"))
   tie = Tie { companion: 2, line: lines[2] }

@@ -327,7 +327,7 @@ pub fn write(samples: Size, records: [[u8]]) -> List<u8> {
 pub fn read(bytes: [u8], max_readings: Size) -> Window fails Damaged {
   claim never panics
   claim if succeeds {
-    is_sealed(bytes) and result.sensors() * result.samples <= max_readings
+    is_sealed(bytes) and result.sensors() * max(result.samples, 1) <= max_readings
   }
 
   // It has as many sensors and samples as the header counts.
@@ -341,18 +341,18 @@ pub fn read(bytes: [u8], max_readings: Size) -> Window fails Damaged {
   claim every all: Contents {
     if stores(bytes, all)
         and are_linked_well(all.records)
-        and all.records.size * all.samples <= max_readings {
+        and all.records.size * max(all.samples, 1) <= max_readings {
       succeeds and result.has(all)
     }
   }
 
   contents = checked_contents(bytes)
   Counts { sensors, samples, size } = read_counts(contents) else fail :malformed
-  if i128(sensors) * samples > max_readings { fail :too_many_readings(max_readings) }
 
-  found = pieces.read_all(contents[size..], samples) else fail :malformed
-  if found.size != sensors { fail :malformed }
+  // A sensor takes memory even if it has no readings, so it counts as at least one.
+  if i128(sensors) * max(samples, 1) > max_readings { fail :too_many_readings(max_readings) }
 
+  found = pieces.read_all(contents[size..], sensors, samples) else fail :malformed
   sizes = found.map(each => Size(each.end - each.start))
   records = records_in(found)
   is_leader = find_leaders(records) else fail :malformed

@@ -100,7 +100,8 @@ test "records that the header doesn't count can't get past max_readings" {
 
 test "a header's counts can be as large as a code" {
   most = (1 << 56) - 1
-  expect read(with_header(most, 0, []), 0) fails :malformed
+  expect read(with_header(most, 0, []), most) fails :malformed
+  expect read(with_header(most, 0, []), 0) fails :too_many_readings(0)
   expect read(with_header(most, most, []), 1 << 56) fails :too_many_readings(_)
   expect read(with_header(0, most, []), 0).all_readings() == []
 }
