@@ -1,6 +1,7 @@
 // Copies have to find a leader, whatever the length of the cycle that they share.
 
 import racksensors { Series }
+import random
 
 fn copies(count: Size, signal: [Int]) -> List<Series> {
   List.filled_by(count, sensor => {
@@ -25,4 +26,37 @@ test "copies of a short cycle find a leader" {
 test "so do copies of a pulse that falls between the points of a long window" {
   bytes = racksensors.encode(copies(96, List.filled_by(512, at => 4 * Int(at % 68 == 34))))
   expect followers_in(bytes) >= 90 and bytes.size < 1500
+}
+
+// A cycle is at one level for part of its length, and at another for the rest. It comes round often
+// enough for a leader to pay.
+data Cycle {
+  length: Int where 2 <= it <= 200,
+  high_for: Int where it > 0,
+  phase: u8,
+  repeats: Int where 8 <= it <= 40,
+  extra_samples: u8,
+} where high_for < length
+
+test "copies of any cycle find a leader" (cycle: Cycle) {
+  samples = cycle.repeats * cycle.length + cycle.extra_samples
+  signal =
+    List.filled_by(samples, at => 4 * Int((at + cycle.phase) % cycle.length < cycle.high_for))
+  expect followers_in(racksensors.encode(copies(8, signal))) == 7
+}
+
+test "copies of every short cycle find a leader in a window of any length, even with noise" {
+  set_time_limit(120s)
+  var rng = random.new(1)
+  noise = each(0, 12)
+  for cycle in 2..=9 {
+    for samples in 60..=300 {
+      var sensors = copies(8, List.filled_by(samples, at => 4 * (at % cycle)))
+      for edit series in sensors {
+        for edit reading in series.readings { reading += i32(rng.below(noise + 1)) }
+      }
+
+      expect followers_in(racksensors.encode(sensors)) == 7
+    }
+  }
 }
