@@ -81,7 +81,7 @@ Encoding time depends on how many pairs of sensors move alike, since most other 
 
 It's fastest when a sensor's readings in one window stay within about 16,000 units of its first, and the window has under 65,536 of them. Other readings get the same answers more slowly.
 
-Sensors are matched by how they change over a 32nd of the window. If all that they share is a cycle of just that length, such as 8 readings in a window of 256, no leader is found and they're stored alone.
+Sensors are matched by how they change over a 32nd of the window, or over a little less where that would hide a cycle, so copies find a leader whatever the length of their cycle. A change that shows in under an eighth of those comparisons is taken for a glitch. So noisy sensors that share nothing else, such as a brief pulse now and then, may be stored alone.
 
 ## What's proved
 proved.stet states these in terms of the public calls. They hold for every input, and cover the 16-bit and 32-bit code that really runs.
@@ -106,6 +106,7 @@ These are claimed where their code is.
 
 ## What's only tested
 - **The right racks are listed, and no others.** That runs on made-up halls, in windows of 100 to 1,440 readings, both with and without loads of the racks' own. It includes a leader's rack failing, nearly a third of a zone failing at once, the same place failing in every row, all of a sensor's companions failing, drawn histories of faults, repairs and drift, and each day of bench/week.stet. The choice of companions and stand-ins, what `forget` does, and a breakaway's first sample and deviation are only tested too.
+- Copies find a leader. That runs on drawn cycles of up to 200 readings, and on each cycle of up to 9 in every window of 60 to 300.
 - A lost ending is refused, and so is a field that's out of range in a window with a valid checksum. Damage to several bytes is left to the CRC-32, which misses about one random change in four billion.
 - The bound on `decode`'s memory is measured on the built package, for 200 drawn forgeries of up to 10 MB (test/forged.sh). The most that any has taken is about 300 bytes a reading, with one reading to a sensor.
 - The bytes are those of version 1 of the format. The proofs would still pass if the writer, the reader and src/format.stet all changed together.

@@ -65,7 +65,15 @@ pub simd fn Sampler.points(self, readings: [i32]) -> Points {
     }
   }
 
-  Points { range: Range.of(values), values, size: min(readings.size, max_points) }
+  // A brief pulse can fall between all of the points. The first reading that differs then takes
+  // the place of a point near it. That's the same reading in any copy.
+  var range = Range.of(values)
+  if range.span() == 0 and readings.find_where(reading => reading != range.low) is some(at) {
+    values[share_of(max_points, at, readings.size)] = readings[at]
+    range = Range.of(values)
+  }
+
+  Points { range, values, size: min(readings.size, max_points) }
 }
 
 // For more than one sensor, it's faster to keep the Sampler.

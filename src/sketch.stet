@@ -13,6 +13,9 @@ const shape_length = 32_000.0
 // from noise, and short enough that a rack's slow drift barely changes them.
 const lag_divisor = 32
 
+// This many changes span several of any cycle that divides the lag, and nearly always rule one out.
+const glance = 32
+
 // An F64 holds any sum of the squares of changes up to this size exactly.
 const exact_change = 1 << 22
 
@@ -34,12 +37,14 @@ pub simd fn Shape.of(picked: Points, tolerance: u32) -> Shape {
   simd512.enable()
   lag = max(picked.size / lag_divisor, 1)
   count = max(picked.size - lag, 0)
-  before = picked.values[..count]
   after = picked.values[lag..lag + count]
 
-  // The distance between any two i32s fits in a u32.
+  // No cycle divides both the lag and one point fewer, so one of the two shows it.
+  is_hidden = hides_cycle(picked, lag, min(count, glance)) and hides_cycle(picked, lag, count)
+  before = picked.values[Int(is_hidden)..][..count]
+
   var sizes = [u32(0); max_points]
-  for i, x in before { sizes[i] = u32.wrap(max(x, after[i]) -% min(x, after[i])) }
+  for i, x in before { sizes[i] = distance(x, after[i]) }
   largest = tame(edit sizes, count, tolerance)
 
   var shape = Shape { ..Shape.flat(), size: u16(count) }
@@ -56,6 +61,22 @@ pub simd fn Shape.of(picked: Points, tolerance: u32) -> Shape {
 }
 
 pub fn Shape.is_flat(self) -> Bool { @inverse_length == 0.0 }
+
+// The distance between any two i32s fits in a u32.
+inline fn distance(a: i32, b: i32) -> u32 { u32.wrap(max(a, b) -% min(a, b)) }
+
+// A cycle that divides the lag looks flat, or like noise. Returns whether the first `count` changes
+// would be over twice as large with a lag that's one shorter, which doesn't depend on their scale.
+inline fn hides_cycle(picked: Points, lag: Size, count: Size) -> Bool {
+  // These never wrap, and without guards they're vector sums.
+  var usual = u64(0), shorter = u64(0)
+  for i, x in picked.values[lag..lag + count] {
+    usual = usual +% distance(picked.values[i], x)
+    shorter = shorter +% distance(picked.values[i + 1], x)
+  }
+
+  shorter > 2 * usual
+}
 
 // Cuts changes down to twice the size that seven in eight of them are within, so that one glitch or
 // jump can't outweigh all the others. Sizes past the count are 0. Returns the largest that's left.

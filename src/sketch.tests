@@ -66,6 +66,11 @@ test "any readings get the plain version's shape" (readings: List<i32>, toleranc
   expect_plain_shape(readings, tolerance)
 }
 
+test "so does a cycle, whether or not it divides the lag" {
+  (size, cycle) = (each(64, 120, 256, 512), each(2..=9))
+  expect_plain_shape(List.filled_by(size, at => i32(100 * (at % cycle) + at * at % 7)), 25)
+}
+
 test "likely readings get the plain version's shape" (seed: u32) {
   for each in samples.any_window(seed, 12, 400) {
     expect_plain_shape(each.readings, each.tolerance)

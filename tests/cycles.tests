@@ -56,7 +56,12 @@ test "copies of every short cycle find a leader in a window of any length, even 
         for edit reading in series.readings { reading += i32(rng.below(noise + 1)) }
       }
 
-      expect followers_in(racksensors.encode(sensors)) == 7
+      // Where a cycle is only half hidden, noise can tip some copies to each lag, and so to a
+      // leader of their own.
+      window = racksensors.decode(racksensors.encode(sensors))
+      roles = List.filled_by(8, sensor => window.role(sensor))
+      expect not roles.has(:alone)
+      expect roles.count(role => role is :leader) <= if noise == 0 { 1 } else { 2 }
     }
   }
 }

@@ -5,16 +5,30 @@ pub data Shape { changes: List<i32>, inverse_length: F32 }
 pub fn points(readings: [i32]) -> List<i32> {
   if readings.size <= 256 { return readings }
 
-  List.filled_by(256, i => {
+  var picked = List.filled_by(256, i => {
     (start, end) = (readings.size * i / 256, readings.size * (i + 1) / 256)
     readings[start + i * 40_503 % 65_536 * (end - start) / 65_536]
   })
+
+  if picked.min() == picked.max() and readings.find_where(x => x != picked[0]) is some(at) {
+    picked[at * 256 / readings.size] = readings[at]
+  }
+
+  picked
 }
 
 pub fn shape_of(readings: [i32], tolerance: u32) -> Shape {
   picked = points(readings)
   lag = max(picked.size / 32, 1)
-  changes = List.filled_by(max(picked.size - lag, 0), i => Int(picked[i + lag]) - picked[i])
+  count = max(picked.size - lag, 0)
+  usual = List.filled_by(count, i => Int(picked[i + lag]) - picked[i])
+  shorter = List.filled_by(count, i => Int(picked[i + lag]) - picked[i + 1])
+  is_hidden = [32, count].all(n => {
+    shorter.first_items(n).sum(each => each.abs())
+      > 2 * usual.first_items(n).sum(each => each.abs())
+  })
+
+  changes = if is_hidden { shorter } else { usual }
   sizes = changes.map(change => change.abs()).sorted()
   limit = max(2 * (sizes.get(sizes.size * 7 / 8) else 0), Int(tolerance) + 1)
   tamed = changes.map(change => F64(change.clamp(-limit, limit)))
