@@ -65,6 +65,12 @@ spec fn are_among(ties: [Tie], sensors: Int) -> Bool {
   ties.size <= max_ties and every tie in ties { tie.companion < sensors }
 }
 
+spec fn has_no_usual_ties(all: [List<Tie>]) -> Bool {
+  every ties in all {
+    every tie in ties { not tie.is_usual }
+  }
+}
+
 spec fn has_no_new_ties(now: [List<Tie>], before: [List<Tie>]) -> Bool {
   now.size == before.size and every sensor, ties in now {
     every tie in ties { before[sensor].has(tie) }
@@ -97,7 +103,7 @@ pub fn Watch.observe(edit self, window: Window) -> List<Breakaway>
   claim fails TooShortToLearn
     == (window.sensors() == old @racks.size
       and 0 < window.samples < 60
-      and not (old self).has_learned())
+      and has_no_usual_ties(old @ties))
   claim if fails { identical(self, old self) }
 
   // After a window of under 60 readings, each tie is one that the sensor had before, and is no more
