@@ -1,11 +1,7 @@
 # Notes
 
 ## Open questions
-- **Does "stored in full" mean exactly?** We assume so. A leader is stored with no error at all, so that its rounding doesn't turn into corrections for its followers. A sensor that neither leads nor follows is "alone", and is stored within its own tolerance. That smaller form is the one that a follower has to beat.
-- **What are a rack's "usual companions", and when has it stopped following them?** The spec doesn't say. We take them to be sensors in other racks that shared a leader with it and then kept in step for a further window. The caller says how far out of step is too far.
-- **Should a sound rack be listed when its own load takes it past the margin?** Today it is, since the watch can't tell that from a fault. With a margin of four times the tolerance, that happens now and then to racks that wander by 0.1 °C, and often at 0.2 °C. README.md says how much margin to add. Learning each rack's own margin would avoid it, but would change which racks are listed.
-- **Should a sensor be listed when everything that it's compared with has failed?** Today it is, since a wrong listing costs less than a missed one. Comparing each sensor with more racks would make it rarer, and the watch slower.
-- **Can a reading be missing?** We assume not. A caller fills the gap, and a marker such as -127 °C is stored like any other reading.
+- **Should a short window be able to rule out a companion that isn't usual yet?** We assume not, since it "teaches nothing". The companion waits for the next window of at least 60 readings, even if the two were out of step in between.
 
 ## Rules that must always hold
 1. Every reading comes back within its sensor's tolerance.
@@ -19,8 +15,13 @@
 9. No bytes make `decode` take more memory than README.md's bound.
 
 ## Other rules
+- A leader is stored with no error at all, so that its rounding doesn't turn into corrections for its followers. A sensor that's alone is stored within its own tolerance, and that smaller form is the one that a follower has to beat.
+- For now, no reading is missing. A caller fills any gap, and a marker such as -127 °C is stored like any other reading.
+- A rack's usual companions are sensors in other racks that shared a leader with it, and then kept in step for a further window. The caller says how far out of step is too far.
+- The caller's margin has to cover a rack's own load. The watch can't tell that from a fault, and doesn't learn a margin for each rack.
+- A sensor may be listed when all that it's compared with has failed, since a wrong listing costs less than a missed one.
 - A sensor has up to five companions, each in a different rack, and never in its own. It keeps them until `forget`. While one is astray, it may take a stand-in, and `companions` leaves the one that's astray out. A window of any length sends away a stand-in that's astray or no longer needed.
-- A companion is only taken on if the two stay within half the margin, with no allowance for rounding. It counts as usual after one more window in step, which does allow for it. Both windows need at least 60 readings. Shorter ones in between neither confirm it nor rule it out.
+- A companion is only taken on if the two stay within half the margin, with no allowance for rounding. It counts as usual after one more window in step, which does allow for it. Both windows need at least 60 readings.
 - A sensor is astray if it parts from more than half of its usual companions. Companions that look astray themselves, were in the last window, or have no usual companions of their own don't vote unless there are no others. Even then, it's cleared if a sensor that looks sound has it as a usual companion, and kept in step with it. The vote is repeated until it settles.
 - A rack is listed if any of its sensors is astray, whether too warm or too cold. While it's listed, it gains no companions and becomes nobody's.
 - In a window that's shorter than `min_readings`, all of the readings have to be off. A window with no readings lists nothing and teaches nothing.
