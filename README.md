@@ -108,7 +108,7 @@ These are claimed where their code is.
 - **The right racks are listed, and no others.** That runs on made-up halls, in windows of 100 to 1,440 readings, both with and without loads of the racks' own. It includes a leader's rack failing, nearly a third of a zone failing at once, the same place failing in every row, all of a sensor's companions failing, drawn histories of faults, repairs and drift, and each day of bench/week.stet. The choice of companions and stand-ins, what `forget` does, and a breakaway's first sample and deviation are only tested too.
 - Copies find a leader. That runs on drawn cycles of up to 200 readings, and on each cycle of up to 9 in every window of 60 to 300.
 - A lost ending is refused, and so is a field that's out of range in a window with a valid checksum. Damage to several bytes is left to the CRC-32, which misses about one random change in four billion.
-- The bound on `decode`'s memory is measured on the built package, for 200 drawn forgeries of up to 10 MB (test/forged.sh). The most that any has taken is about 300 bytes a reading, with one reading to a sensor.
+- The bound on `decode`'s memory is measured on the built package, for 200 drawn forgeries of up to 10 MB (test/forged.sh). Large windows took up to about 300 bytes a reading, at worst with one reading to a sensor.
 - The bytes are those of version 1 of the format. The proofs would still pass if the writer, the reader and src/format.stet all changed together.
 - The fast code gives the same bytes and breakaways as the plain versions in tests/plain, on generated windows and made-up halls, and the same on one core as on all.
 - The sums that compare sensors, fit lines and estimate savings work in 16 or 32 bits with no overflow checks, and that they're right is only tested. A slip there could give a worse leader, line or companion, but couldn't break anything that's proved above.
