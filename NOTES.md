@@ -1,28 +1,39 @@
 # Notes
 
 ## Open questions
-- **Should a short window be able to rule out a companion that isn't usual yet?** We assume not, since it "teaches nothing". The companion waits for the next window of at least 60 readings, even if the two were out of step in between.
+- **Should a failed companion be able to clear an astray sensor whose sound companions are all silent?** We assume so, since it still has a usual companion to compare with, and suspects vote when there's nobody else. So two racks that failed alike can leave the list while all of their other companions are silent.
+- **Are 60 shared readings enough to learn from if `min_readings` is higher?** We assume not. Two sensors that don't share enough to be compared can't be seen to keep in step.
 
 ## Rules that must always hold
-1. Every reading comes back within its sensor's tolerance.
+1. Exactly the readings that went in missing come back missing, and every other comes back within its sensor's tolerance.
 2. A follower depends on exactly one leader, and a leader depends on nobody.
 3. A sensor only becomes a follower when that takes fewer bytes than storing it alone, and a window never takes more bytes than it would with every sensor alone.
 4. A correction only starts at a reading that the follower's line misses by more than the tolerance.
 5. Damaged bytes are refused, and no bytes can crash the reader.
 6. A rack that leaves its usual companions is listed, and the racks that it left aren't blamed, even if it was their leader. This needs a sound majority to compare with (see README.md).
-7. A window of under 60 readings never gives a sensor a new usual companion.
+7. A window in which two sensors share under 60 readings never makes one the other's companion, or makes it usual.
 8. A difference that the two tolerances can explain never counts against a rack.
 9. No bytes make `decode` take more memory than README.md's bound.
+10. A missing reading never counts for or against a rack, and any value left in its place changes no byte and no answer.
+11. A listed rack never leaves the list by falling silent.
+12. No call passes off an invented number as a reading. It shows the gap, or refuses.
 
 ## Other rules
 - A leader is stored with no error at all, so that its rounding doesn't turn into corrections for its followers. A sensor that's alone is stored within its own tolerance, and that smaller form is the one that a follower has to beat.
-- For now, no reading is missing. A caller fills any gap, and a marker such as -127 °C is stored like any other reading.
+- Any of a sensor's readings can be marked as missing, even all. No value is reserved, so an unmarked -127 °C is a reading. Missing readings count against `max_readings`.
+- A window with gaps has version 2 of the format, which older readers refuse. Any other still has version 1.
+- Sensors with gaps can lead and follow. Where a leader has a gap, its followers' lines start from its last reading before the gap, or from its first if there's none before.
+- "Enough" readings is `min_readings`, or the window's length if that's less. Two sensors are only compared at samples where both have readings, and samples keep their numbers. If they don't share enough, neither accuses nor clears the other, even as a witness.
+- A sensor is silent in a window if it doesn't have enough readings.
 - A rack's usual companions are sensors in other racks that shared a leader with it, and then kept in step for a further window. The caller says how far out of step is too far.
 - The caller's margin has to cover a rack's own load. The watch can't tell that from a fault, and doesn't learn a margin for each rack.
 - A sensor may be listed when all that it's compared with has failed, since a wrong listing costs less than a missed one.
-- A sensor has up to five companions, each in a different rack, and never in its own. It keeps them until `forget`. While one is astray, it may take a stand-in, and `companions` leaves the one that's astray out. A window of any length sends away a stand-in that's astray or no longer needed.
-- A companion is only taken on if the two stay within half the margin, with no allowance for rounding. It counts as usual after one more window in step, which does allow for it. Both windows need at least 60 readings.
-- A sensor is astray if it parts from more than half of its usual companions. Companions that look astray themselves, were in the last window, or have no usual companions of their own don't vote unless there are no others. Even then, it's cleared if a sensor that looks sound has it as a usual companion, and kept in step with it. The vote is repeated until it settles.
+- A sensor has up to five companions, each in a different rack, and never in its own. It keeps them until `forget`. While one is astray or silent, it may take a stand-in. `companions` leaves out one that's astray, but not one that's silent. A window of any length sends away a stand-in that's astray or no longer needed. A silent stand-in is kept like any silent companion, and may get a stand-in of its own.
+- A companion is only taken on if the two stay within half the margin, with no allowance for rounding. It counts as usual after one more window in step, which does allow for it. The two need 60 shared readings in each window. With fewer, in a window of any length, a new companion waits, neither confirmed nor ruled out.
+- A sensor is astray if it parts from more than half of the usual companions that it was compared with. Companions that look astray themselves, were in the last window, or weren't compared with any usual companion of their own don't vote unless there are no others. Even then, it's cleared if a sensor that looks sound has it as a usual companion, and kept in step with it. The vote is repeated until it settles.
+- An astray sensor stays astray if gaps leave it no usual companion to compare with, whatever any witness says. So does a silent one whose companions have all been forgotten. Forgetting its own rack ends that.
+- If all of a rack's astray sensors are like that, its listing is carried over, with first sample 0 and the deviation last listed for the rack. Otherwise those two figures come from the sensors that were compared.
+- A rack is unchecked if none of its sensors was compared with a companion that was usual when the latest window began. The reason is "silent" if all of its sensors were, and otherwise "no companion". Before any window, every rack is unchecked, with no companion. `forget` doesn't change what the latest window left unchecked.
 - A rack is listed if any of its sensors is astray, whether too warm or too cold. While it's listed, it gains no companions and becomes nobody's.
-- In a window that's shorter than `min_readings`, all of the readings have to be off. A window with no readings lists nothing and teaches nothing.
+- In a window that's shorter than `min_readings`, all of the readings have to be off. A window with no samples lists nothing, and like a refused one, changes nothing. Being too short to learn from goes by a window's length, and not by how much of it is missing.
 - The same readings always give the same bytes, on any number of cores.
