@@ -156,9 +156,12 @@ pub fn read_everything(bytes: [u8], max_readings: Size, sensor: Size, edit watch
   claim never panics
 
   stored = decode(bytes, max_readings)
-  _ = stored.all_readings()
+  _ = stored.all_readings() catch _ {}
+  _ = stored.all_readings_with_gaps()
   if sensor < stored.sensors() {
-    _ = (stored.readings(sensor), stored.role(sensor), stored.corrections(sensor))
+    _ = stored.readings(sensor) catch _ {}
+    _ = (stored.readings_with_gaps(sensor), stored.missing(sensor))
+    _ = (stored.role(sensor), stored.corrections(sensor))
     _ = (stored.tolerance(sensor), stored.stored_size(sensor))
   }
 
@@ -184,7 +187,7 @@ fn all_alone(sensors: [Series]) -> List<Record> {
 
 fn write_all(samples: Size, records: [Record]) -> List<u8> {
   claim if every each in records { format.can_hold(each, samples) } {
-    window.stores(result, Contents { samples, records })
+    window.stores(result, Contents { samples, records }, [])
   }
 
   parts = records.map(each => each.bytes())

@@ -41,6 +41,7 @@ pub type Window = window.Window
 pub type Role = window.Role
 pub type Correction = runs.Run
 pub type Damaged = window.Damaged
+pub type HasGaps = window.HasGaps
 pub type Watch = watch.Watch
 pub type Breakaway = watch.Breakaway
 pub type WrongSensorCount = watch.WrongSensorCount

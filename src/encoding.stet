@@ -122,7 +122,7 @@ pub spec fn describes(all: Contents, sensors: [Series]) -> Bool {
 
 // The bytes are a window whose records describe these sensors.
 pub spec fn is_window_for(bytes: [u8], sensors: [Series]) -> Bool {
-  any all: Contents { window.stores(bytes, all) and describes(all, sensors) }
+  any all: Contents { window.stores(bytes, all, []) and describes(all, sensors) }
 }
 
 pub fn alone(sensors: [Series], sensor: Size) -> List<u8> {

@@ -343,7 +343,7 @@ fn get_link(edit reader: Reader) -> Link? {
   Link { leader, line: Line { scale: try i32.of(scale), offset: try Offset.of(offset) } }
 }
 
-fn put_runs(edit writer: Writer, list: [Run], step: Step) {
+pub fn put_runs(edit writer: Writer, list: [Run], step: Step) {
   claim output_of(writer) == output_of(old writer) + format.runs_bits(list, step)
 
   codes.put(edit writer, list.size, count_order)
@@ -407,7 +407,7 @@ inline fn put_fields(edit writer: Writer, fields: [Fields], layout: Layout) {
   }
 }
 
-fn get_runs(edit reader: Reader, step: Step, samples: Size) -> List<Run>? {
+pub fn get_runs(edit reader: Reader, step: Step, samples: Size) -> List<Run>? {
   claim has_advanced(old reader, reader)
   claim if result is some(found) { runs.are_in_order(found, samples) }
   claim every list: List<Run> {

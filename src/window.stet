@@ -1,10 +1,14 @@
 // A stored window, and its bytes:
 //
 //   3 bytes   "RSL"
-//   1 byte    the version, 1
+//   1 byte    the version, which is 2 if any reading is missing, and otherwise 1
 //   the number of sensors, and then of samples, as codes of order 12, padded to a whole byte
+//   in version 2, each sensor's gaps (see gap_table.stet)
 //   a record for each sensor, in order (see record.stet)
 //   4 bytes   the CRC-32 of all that came before, lowest byte first
+//
+// A record rebuilds to a value at every sample. One that's in a gap is only a filler, which a
+// leader's followers are predicted from, and no caller is ever given it.
 
 import crc
 import parallel
@@ -13,6 +17,8 @@ import cursor/low_bits
 import ./bits
 import ./codes { Code }
 import ./format { Contents }
+import ./gap_table { Table }
+import ./gaps
 import ./line { Line, unit_scale }
 import ./narrow { NarrowLine, Range, Source }
 import ./pieces
@@ -20,7 +26,8 @@ import ./record { Link, Record }
 import ./runs { Run }
 
 const magic = "RSL"
-const version = 1
+const complete_version = 1
+const gaps_version = 2
 const header_size = 4
 const checksum_size = 4
 const size_order = 12
@@ -36,11 +43,21 @@ Damaged is Shown {
   fn text(self) -> Text {
     match self {
       :not_a_window => "these bytes aren't a window of readings"
-      :unknown_version(found) => "the window has version {found}, and only {version} can be read"
+      :unknown_version(found) =>
+        "the window has version {found}, and only {complete_version} and {gaps_version} can be read"
       :wrong_checksum => "the window's checksum is wrong, so it was changed or cut short"
       :malformed => "the window's checksum is right, but its contents are impossible"
       :too_many_readings(limit) => "the window has more than max_readings, which is {limit}"
     }
+  }
+}
+
+// A sensor with missing readings, for which a call that returns only numbers has no answer.
+pub data HasGaps { sensor: Size }
+
+HasGaps is Shown {
+  fn text(self) -> Text {
+    "sensor {@sensor} has missing readings, which only readings_with_gaps can show"
   }
 }
 
@@ -53,7 +70,9 @@ pub type Window {
   records: List<Record>,
   sizes: List<Size>,
   is_leader: List<Bool>,
+  table: Table,
 } where sizes.size == records.size and is_leader.size == records.size
+  claim gap_table.is_valid(@table, @samples)
   claim every each in @records { runs.are_in_order(each.runs, @samples) }
   // A follower's leader is in the window, and depends on nobody.
   claim every each in @records {
@@ -85,7 +104,11 @@ pub spec fn Window.has(self, all: Contents) -> Bool {
     and every sensor, each in @records { @sizes[sensor] == format.size_of(each) }
 }
 
-// The readings that the window holds for a sensor.
+pub spec fn Window.has_table(self, table: [List<Run>]) -> Bool { @table == table }
+
+pub spec fn Window.is_missing(self, sensor: Int, at: Int) -> Bool { gaps.has(@gaps(sensor), at) }
+
+// The readings that the window holds for a sensor, with fillers in its gaps.
 pub spec fn Window.rebuilt(self, sensor: Int) -> [i32] {
   stored = @records.get(sensor) else return []
   link = stored.link else return stored.rebuilt(@samples, [])
@@ -117,11 +140,11 @@ pub fn Window.corrections(self, sensor: Int) -> [Run] {
   if @records[sensor].link is none { [] } else { @records[sensor].runs }
 }
 
-// Returns how many of the window's bytes are this sensor's.
+// Returns how many of the window's bytes are this sensor's, with the list of its gaps.
 pub fn Window.stored_size(self, sensor: Int) -> Size {
   require 0 <= sensor < @sensors()
 
-  @sizes[sensor]
+  @sizes[sensor] + gap_table.share_of(@gaps(sensor))
 }
 
 // Returns how far this sensor's rebuilt readings can be from the true ones.
@@ -131,24 +154,79 @@ pub fn Window.tolerance(self, sensor: Int) -> u32 {
   @records[sensor].tolerance
 }
 
-pub fn Window.readings(self, sensor: Int) -> List<i32> {
+// A window in which nothing is missing has an empty table.
+internal fn Window.gaps(self, sensor: Int) -> [Run] {
+  claim gaps.fit(result, @samples)
+
+  if 0 <= sensor < @table.size { @table[sensor] } else { [] }
+}
+
+// Returns the samples at which a sensor has no reading, in order.
+pub fn Window.missing(self, sensor: Int) -> List<Size> {
   require 0 <= sensor < @sensors()
   claim never panics
-  claim result == @rebuilt(sensor)
+  claim every at: Size { result.has(at) == @is_missing(sensor, at) }
+
+  is_missing = gaps.mask(@gaps(sensor), @samples)
+  List<Size>.filled_by(@samples, at => at).filter(at => is_missing[at])
+}
+
+// Fails if any of the sensor's readings is missing.
+pub fn Window.readings(self, sensor: Int) -> List<i32> fails HasGaps {
+  require 0 <= sensor < @sensors()
+  claim never panics
+  claim succeeds == @gaps(sensor).is_empty()
+  claim if succeeds { result == @rebuilt(sensor) }
+
+  if not @gaps(sensor).is_empty() { fail HasGaps { sensor } }
+  @rebuild(sensor)
+}
+
+// Has none for each reading that's missing.
+pub fn Window.readings_with_gaps(self, sensor: Int) -> List<i32?> {
+  require 0 <= sensor < @sensors()
+  claim never panics
+  claim gaps.are_shown(result, @rebuilt(sensor), @gaps(sensor))
+
+  gaps.shown_in(@rebuild(sensor), @gaps(sensor))
+}
+
+fn Window.rebuild(self, sensor: Int) -> List<i32> {
+  require 0 <= sensor < @sensors()
+  claim never panics
+  claim result == @rebuilt(sensor) and result.size == @samples
 
   stored = @records[sensor]
   link = stored.link else return stored.rebuild_alone(@samples)
   stored.rebuild_from(Source(@records[link.leader].rebuild_alone(@samples)))
 }
 
-// Returns every sensor's readings. It's faster than asking for each, as a leader is rebuilt once.
-pub fn Window.all_readings(self) -> List<List<i32>> {
+// Returns every sensor's readings, or fails if any is missing. It's faster than asking for each, as
+// a leader is rebuilt once.
+pub fn Window.all_readings(self) -> List<List<i32>> fails HasGaps {
   claim never panics
-  claim result.size == @sensors()
-  claim every sensor, readings in result { readings == @rebuilt(sensor) }
+  claim succeeds == every each in @table { each.is_empty() }
+  claim if succeeds {
+    result.size == @sensors() and every sensor, readings in result { readings == @rebuilt(sensor) }
+  }
+
+  if @table.find_where(each => not each.is_empty()) is some(sensor) { fail HasGaps { sensor } }
 
   rebuilder = Rebuilder(self)
   parallel.filled_by(@records.size, sensor => rebuilder.readings(sensor))
+}
+
+// The same, but with none for each reading that's missing.
+pub fn Window.all_readings_with_gaps(self) -> List<List<i32?>> {
+  claim never panics
+  claim result.size == @sensors()
+  claim every sensor, shown in result { gaps.are_shown(shown, @rebuilt(sensor), @gaps(sensor)) }
+
+  rebuilder = Rebuilder(self)
+  parallel.filled_by(
+    @records.size,
+    sensor => gaps.shown_in(rebuilder.readings(sensor), @gaps(sensor)),
+  )
 }
 
 // Holds a window's leaders, to rebuild many sensors from.
@@ -251,7 +329,8 @@ pub fn Rebuilder.outline(self, sensor: Size) -> Outline? {
 pub spec fn is_sealed(bytes: [u8]) -> Bool {
   end = bytes.size - checksum_size
   end >= header_size
-    and bytes[..header_size] == magic.bytes + [version]
+    and bytes[..magic.size] == magic.bytes
+    and (bytes[magic.size] == complete_version or bytes[magic.size] == gaps_version)
     and bytes.load_le32(end) == crc.crc32_of(0, bytes[..end])
 }
 
@@ -269,38 +348,52 @@ pub spec fn counts_bits(sensors: Int, samples: Int) -> [Bool] {
     + codes.bits_of(format.as_code(samples), size_order)
 }
 
-// The bytes are the window with these contents.
-pub spec fn stores(bytes: [u8], all: Contents) -> Bool {
+// The bytes are the window with these contents and gaps.
+pub spec fn stores(bytes: [u8], all: Contents, table: [List<Run>]) -> Bool {
   opaque
   body = body_of(bytes)
   counts = counts_bits(all.records.size, all.samples)
   start = (counts.size + 7) / 8
   is_sealed(bytes)
+    and bytes[magic.size] == version_for(table)
+    and (table.size == 0 or table.size == all.records.size)
     and all.records.size < 1 << 56
     and 0 <= all.samples < 1 << 56
     and start <= body.size
     and bits.agrees(body, 0, counts)
-    and format.are_records_at(body[start..], 0, all, 0)
+    and gap_table.is_at(body[start..], table, all.samples)
+    and format.are_records_at(body[start + gap_table.size_of(table)..], 0, all, 0)
 }
 
-// A window takes this many bytes besides its records.
+fn version_for(table: [List<Run>]) -> u8 {
+  if table.is_empty() { complete_version } else { gaps_version }
+}
+
+// A window takes this many bytes besides its gaps and its records.
 pub spec fn overhead(sensors: Int, samples: Int) -> Int {
   header_size + (counts_bits(sensors, samples).size + 7) / 8 + checksum_size
 }
 
-pub proof fn size_is_sum(bytes: [u8], all: Contents) {
-  require stores(bytes, all)
+pub proof fn size_is_sum(bytes: [u8], all: Contents, table: [List<Run>]) {
+  require stores(bytes, all, table)
   claim bytes.size
-    == overhead(all.records.size, all.samples) + all.records.sum(each => format.size_of(each))
+    == overhead(all.records.size, all.samples)
+      + gap_table.size_of(table)
+      + all.records.sum(each => format.size_of(each))
 
-  spec start = (counts_bits(all.records.size, all.samples).size + 7) / 8
+  spec start = (counts_bits(all.records.size, all.samples).size + 7) / 8 + gap_table.size_of(table)
   format.records_fill(body_of(bytes)[start..], 0, all, 0)
 }
 
-// Joins the bytes of each sensor's record into a window.
-pub fn write(samples: Size, records: [[u8]]) -> List<u8> {
+// Joins the bytes of each sensor's record into a window, with its gaps if any reading is missing.
+pub fn write(samples: Size, records: [[u8]], table: [List<Run>] = []) -> List<u8> {
+  require table.is_empty() or table.size == records.size
   claim every all: Contents {
-    if all.samples == samples and format.are_bytes_of(records, all) { stores(result, all) }
+    if all.samples == samples
+        and format.are_bytes_of(records, all)
+        and gap_table.is_valid(table, samples) {
+      stores(result, all, table)
+    }
   }
 
   var writer = bits.start(0)
@@ -308,17 +401,20 @@ pub fn write(samples: Size, records: [[u8]]) -> List<u8> {
   codes.put(edit writer, samples, size_order)
   counts = bits.finish(writer)
 
-  var bytes = concat([magic, [u8(version)], counts])
+  missing = gap_table.write(table)
+  var bytes = concat([magic, [version_for(table)], counts, missing])
   for each in records { bytes.extend(each) }
 
   bytes.put_le32(crc.crc32(0, bytes))
   spec body = body_of(bytes)
-  prove body == counts + format.joined_from(records, 0)
+  prove body == counts + missing + format.joined_from(records, 0)
   proof bits.slice_agrees(body, 0, counts.size, counts_bits(records.size, samples))
+  spec start = counts.size + missing.size
+  proof bits.slice_agrees(body[counts.size..], 0, missing.size, gap_table.bits_from(table, 0))
   prove every all: Contents {
-    if format.are_bytes_of(records, all) { format.are_records_at(body[counts.size..], 0, all, 0) }
+    if format.are_bytes_of(records, all) { format.are_records_at(body[start..], 0, all, 0) }
   } by {
-    format.joined_records(body[counts.size..], 0, records, all, 0)
+    format.joined_records(body[start..], 0, records, all, 0)
   }
 
   bytes
@@ -339,10 +435,12 @@ pub fn read(bytes: [u8], max_readings: Size) -> Window fails Damaged {
 
   // A window that was written reads back, if it's within the limit.
   claim every all: Contents {
-    if stores(bytes, all)
-        and are_linked_well(all.records)
-        and all.records.size * max(all.samples, 1) <= max_readings {
-      succeeds and result.has(all)
+    every table: Table {
+      if stores(bytes, all, table)
+          and are_linked_well(all.records)
+          and all.records.size * max(all.samples, 1) <= max_readings {
+        succeeds and result.has(all) and result.has_table(table)
+      }
     }
   }
 
@@ -352,11 +450,13 @@ pub fn read(bytes: [u8], max_readings: Size) -> Window fails Damaged {
   // A sensor takes memory even if it has no readings, so it counts as at least one.
   if i128(sensors) * max(samples, 1) > max_readings { fail :too_many_readings(max_readings) }
 
-  found = pieces.read_all(contents[size..], sensors, samples) else fail :malformed
+  listed = if bytes[magic.size] == gaps_version { sensors } else { 0 }
+  (table, table_size) = gap_table.read(contents[size..], listed, samples) else fail :malformed
+  found = pieces.read_all(contents[size + table_size..], sensors, samples) else fail :malformed
   sizes = found.map(each => Size(each.end - each.start))
   records = records_in(found)
   is_leader = find_leaders(records) else fail :malformed
-  Window { samples, records, sizes, is_leader }
+  Window { samples, records, sizes, is_leader, table }
 }
 
 // `size` is how many bytes the two counts take.
@@ -419,7 +519,8 @@ fn checked_contents(bytes: [u8]) -> [u8] fails Damaged {
   claim if succeeds { result == body_of(bytes) }
 
   if bytes.size < header_size + checksum_size or not bytes.starts_with(magic) { fail :not_a_window }
-  if bytes[magic.size] != version { fail :unknown_version(bytes[magic.size]) }
+  version = bytes[magic.size]
+  if version != complete_version and version != gaps_version { fail :unknown_version(version) }
 
   end = bytes.size - checksum_size
   if bytes.load_le32(end) != crc.crc32(0, bytes[..end]) { fail :wrong_checksum }

@@ -5,17 +5,21 @@ fn follower_of(leader: Size) -> List<u8> {
   record.following([110, 90, 150], 1, link, Source([5, -5, 5])).bytes()
 }
 
-fn sample_window() -> List<u8> {
-  write(3, [
-    record.alone([210, 215, 260], 9).bytes(),
-    follower_of(2),
-    record.alone([5, -5, 5], 0).bytes(),
-  ])
+fn gap(start: Size, end: Size) -> Run { Run { start, end, amount: 0 } }
+
+const sample_gaps: Table = [[], [gap(0, 1), gap(2, 3)], [gap(1, 2)]]
+
+fn sample_window(table: Table = []) -> List<u8> {
+  write(
+    3,
+    [record.alone([210, 215, 260], 9).bytes(), follower_of(2), record.alone([5, -5, 5], 0).bytes()],
+    table,
+  )
 }
 
 // Gives contents a valid header and checksum, as an attacker could.
-fn sealed(contents: [u8]) -> List<u8> {
-  var bytes = concat(["RSL", [u8(1)], contents])
+fn sealed(contents: [u8], version: u8 = 1) -> List<u8> {
+  var bytes = concat(["RSL", [version], contents])
   bytes.put_le32(crc.crc32(0, bytes))
   bytes
 }
@@ -40,7 +44,7 @@ test "a follower of itself, of a follower or of a missing sensor is refused" {
 }
 
 test "any flipped bit or lost ending is refused" {
-  bytes = sample_window()
+  bytes = sample_window(each(Table(), sample_gaps))
   for size in 0..bytes.size { expect read(bytes[..size], 9) fails _ }
   for bit in 0..8 * bytes.size {
     var flipped = copy bytes
@@ -53,7 +57,7 @@ test "a refusal says why" {
   bytes = sample_window()
   contents = bytes[4..bytes.size - 4]
   expect read("sensor,reading", 9) fails :not_a_window
-  expect read(concat(["RSL", [u8(2)], bytes[4..]]), 9) fails :unknown_version(2)
+  expect read(concat(["RSL", [u8(3)], bytes[4..]]), 9) fails :unknown_version(3)
   expect read(bytes[..bytes.size - 1], 9) fails :wrong_checksum
   expect read(sealed(contents[..contents.size - 1]), 9) fails :malformed
   expect read(sealed(concat([contents, [u8(0)]])), 9) fails :malformed
@@ -110,4 +114,46 @@ test "a header that's cut short, or has fewer samples than a record, is refused"
   header = copy checked_contents(with_header(0, 0, []))
   expect read(sealed(header[..each(0..header.size)]), 9) fails :malformed
   expect read(with_header(1, 2, [record.alone([210, 215, 260], 9).bytes()]), 9) fails :malformed
+}
+
+test "a window with gaps shows them, or refuses" {
+  window = read(sample_window(sample_gaps), 9)
+  shown: List<List<i32?>> = [[210, 210, 260], [none, 90, none], [5, none, 5]]
+  expect window.all_readings_with_gaps() == shown
+  expect [0, 1, 2].map(sensor => window.readings_with_gaps(sensor)) == shown
+  expect [0, 1, 2].map(sensor => window.missing(sensor)) == [[], [0, 2], [1]]
+
+  expect window.readings(0) == [210, 210, 260]
+  expect window.readings(2) fails HasGaps { sensor: 2 }
+  expect window.all_readings() fails HasGaps { sensor: 1 }
+}
+
+test "a sensor's size includes its gaps" {
+  (complete, window) = (read(sample_window(), 9), read(sample_window(sample_gaps), 9))
+  expect [0, 1, 2].map(sensor => window.stored_size(sensor) - complete.stored_size(sensor))
+    == [0, 2, 2]
+}
+
+test "version 2 of the format" {
+  expect codec.hex(sample_window(sample_gaps))
+    == "52534c0207e000006992bb973c1389a95a016301200080c8b8d18e02018bac9d1260565272"
+}
+
+test "gaps that are past the end, have an amount or are cut short are refused" {
+  last = each(gap(2, 4), Run { start: 1, end: 2, amount: 1 })
+  expect read(sample_window([[], [], [last]]), 9) fails :malformed
+
+  contents = copy checked_contents(sample_window(sample_gaps))
+  for size in 0..contents.size { expect read(sealed(contents[..size], 2), 9) fails :malformed }
+}
+
+test "a forged window with gaps is refused, or can be rebuilt" (changes: List<(u8, u8)>) {
+  var contents = copy checked_contents(sample_window(sample_gaps))
+  for (at, byte) in changes { contents[at % contents.size] = byte }
+
+  window = read(sealed(contents, 2), 10_000) catch _ { return }
+  for sensor, shown in window.all_readings_with_gaps() {
+    expect shown.size == window.samples and window.stored_size(sensor) > 0
+    expect shown.count(each => each is none) == window.missing(sensor).size
+  }
 }

@@ -46,16 +46,16 @@ proof fn sizes_compare(stored: Window, sensors: [Series], baseline: Contents, se
 
 proof fn totals_compare(bytes: [u8], alone: [u8], sensors: [Series], baseline: Contents) {
   require encoding.is_window_for(bytes, sensors), encoding.are_alone(baseline.records, sensors)
-  require window.stores(alone, baseline),
+  require window.stores(alone, baseline, []),
     baseline.samples == (sensors.first()?.readings.size else 0)
   claim bytes.size <= alone.size
 
-  window.size_is_sum(alone, baseline)
+  window.size_is_sum(alone, baseline, [])
   prove every all: Contents {
-    if window.stores(bytes, all) and describes(all, sensors) { bytes.size <= alone.size }
+    if window.stores(bytes, all, []) and describes(all, sensors) { bytes.size <= alone.size }
   } by {
     // Both windows have the same overhead.
-    window.size_is_sum(bytes, all)
+    window.size_is_sum(bytes, all, [])
   }
 }
 

@@ -1,0 +1,51 @@
+// A gap is a stretch of a sensor's missing readings. It's held as a run whose amount is 0, so that
+// a list of gaps can be written and read as a record's runs are.
+
+import ./runs { Run }
+
+pub spec fn has(gaps: [Run], at: Int) -> Bool {
+  any gap in gaps { gap.start <= at < gap.end }
+}
+
+// They can be in any order, and overlap, as those of two sensors do.
+pub spec fn fit(gaps: [Run], samples: Int) -> Bool {
+  every gap in gaps { gap.end <= samples }
+}
+
+// Returns whether each sample is in a gap.
+pub fn mask(gaps: [Run], samples: Size) -> List<Bool> {
+  proved require fit(gaps, samples)
+  claim never panics
+  claim result.size == samples and every at, is_missing in result { is_missing == has(gaps, at) }
+
+  var found = List.filled(samples, false)
+  for i, gap in gaps {
+    invariant found.size == samples and every at, each in found { each == has(gaps[..i], at) }
+
+    found[gap.start..gap.end].fill(true)
+  }
+
+  found
+}
+
+// Returns the values, with none in place of each that's in a gap.
+pub fn shown_in(values: [i32], gaps: [Run]) -> List<i32?> {
+  proved require fit(gaps, values.size)
+  claim never panics
+  claim are_shown(result, values, gaps)
+
+  var found = values.map(value => some(value))
+  for i, gap in gaps {
+    invariant are_shown(found, values, gaps[..i])
+
+    found[gap.start..gap.end].fill(none)
+  }
+
+  found
+}
+
+pub spec fn are_shown(shown: [i32?], values: [i32], gaps: [Run]) -> Bool {
+  shown.size == values.size and every at, value in values {
+    shown[at] == if has(gaps, at) { none } else { some(value) }
+  }
+}
