@@ -56,25 +56,53 @@ Uneven is Shown {
   }
 }
 
+// A sample that's marked as missing, but is past the end of its sensor's readings.
+pub data NoSuchSample { sensor: Size, sample: Size }
+
+NoSuchSample is Shown {
+  fn text(self) -> Text {
+    "sensor {@sensor} has sample {@sample} marked as missing, which is past the window's end"
+  }
+}
+
 // Compresses one window. A sensor is known by its position, and all are read at the same times.
-pub fn encode(sensors: [Series]) -> List<u8> fails Uneven {
-  claim fails == sensors.any(each => each.readings.size != sensors[0].readings.size)
+pub fn encode(sensors: [Series]) -> List<u8> fails Uneven | NoSuchSample {
+  spec is_uneven = sensors.any(each => each.readings.size != sensors[0].readings.size)
+
+  claim fails Uneven == is_uneven
+  claim fails NoSuchSample == (not is_uneven and any each in sensors { not each.has_valid_marks() })
 
   // proved.stet says what this means for a caller.
-  claim if succeeds { encoding.is_window_for(result, sensors) }
+  claim if succeeds {
+    encoding.is_window_for(result, series.fill_all(sensors), series.table_of(sensors))
+  }
 
   samples = sensors.first()?.readings.size else 0
   if sensors.find_where(each => each.readings.size != samples) is some(sensor) {
     fail Uneven { sensor, readings: sensors[sensor].readings.size, expected: samples }
   }
 
-  records = leaders.records(sensors)
-  window.write(samples, records.map(bytes => bytes[..]))
+  for sensor, each in sensors {
+    if each.missing.first_where(at => at >= samples) is some(sample) {
+      fail NoSuchSample { sensor, sample }
+    }
+  }
+
+  // With nothing to fill, the readings needn't be copied.
+  table = series.table_of(sensors)
+  records = if table.is_empty() {
+    leaders.records(sensors)
+  } else {
+    leaders.records(series.fill_all(sensors))
+  }
+
+  window.write(samples, records.map(bytes => bytes[..]), table)
 }
 
 // Reads and checks one window. A few bytes can stand for any number of steady readings, so if they
 // come from someone you don't trust, set max_readings to the most that you'd hold in memory. A
-// sensor with no readings counts as one. README.md says how much memory decoding can then take.
+// sensor with no readings counts as one, and a missing reading counts too. README.md says how much
+// memory decoding can then take.
 pub fn decode(bytes: [u8], max_readings: Size = system.default_decode_limit) -> Window
     fails Damaged {
   window.read(bytes, max_readings)

@@ -6,7 +6,7 @@ import ./format { Contents }
 import ./measure
 import ./narrow { Source }
 import ./record { Link, Record }
-import ./runs
+import ./runs { Run }
 import ./series { Series }
 import ./window
 
@@ -120,9 +120,9 @@ pub spec fn describes(all: Contents, sensors: [Series]) -> Bool {
     and save_bytes(all.records, sensors)
 }
 
-// The bytes are a window whose records describe these sensors.
-pub spec fn is_window_for(bytes: [u8], sensors: [Series]) -> Bool {
-  any all: Contents { window.stores(bytes, all, []) and describes(all, sensors) }
+// The bytes are a window whose records describe these sensors, once their gaps are filled.
+pub spec fn is_window_for(bytes: [u8], sensors: [Series], table: [List<Run>]) -> Bool {
+  any all: Contents { window.stores(bytes, all, table) and describes(all, sensors) }
 }
 
 pub fn alone(sensors: [Series], sensor: Size) -> List<u8> {

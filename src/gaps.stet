@@ -12,6 +12,39 @@ pub spec fn fit(gaps: [Run], samples: Int) -> Bool {
   every gap in gaps { gap.end <= samples }
 }
 
+// Returns the gaps that some missing samples make, in order. The samples can be in any order.
+pub fn of(missing: [Size]) -> List<Run> {
+  claim every at: Int { has(result, at) == missing.has(at) }
+  claim every gap in result { gap.amount == 0 }
+  claim every i in 1..result.size { result[i - 1].end < result[i].start }
+
+  in_order = missing.sorted()
+  var found = List<Run>()
+  for at in in_order {
+    if edit found.last() is some(gap) and at <= gap.end {
+      gap.end = at + 1
+    } else {
+      found.push(Run { start: at, end: at + 1, amount: 0 })
+    }
+  }
+
+  found
+}
+
+// Carries the value before each gap across it. A gap at the very start gets `first`.
+pub fn bridge<T: Plain + Equal>(edit values: [T], gaps: [Run], first: T) {
+  proved require runs.are_in_order(gaps, values.size)
+  claim every at, value in values {
+    value
+      == if not has(gaps, at) { (old values)[at] } else if at == 0 { first } else { values[at - 1] }
+  }
+
+  for gap in gaps {
+    before = if gap.start == 0 { first } else { values[gap.start - 1] }
+    values[gap.start..gap.end].fill(before)
+  }
+}
+
 // Returns whether each sample is in a gap.
 pub fn mask(gaps: [Run], samples: Size) -> List<Bool> {
   proved require fit(gaps, samples)

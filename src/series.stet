@@ -1,3 +1,52 @@
+import parallel
+
+import ./gap_table { Table }
+import ./gaps
+
 // One sensor's readings in a window, oldest first. They can be in any unit, such as hundredths of a
-// degree. The tolerance is in the same unit, and 0 keeps the readings exactly.
-pub data Series { tolerance: u32, readings: List<i32> }
+// degree. The tolerance is in the same unit, and 0 keeps the readings exactly. `missing` has the
+// samples at which there's no reading, in any order, and whatever `readings` has there is ignored.
+pub data Series { tolerance: u32, readings: List<i32>, missing: List<Size> = [] }
+
+pub spec fn Series.has_valid_marks(self) -> Bool {
+  every at in @missing { at < @readings.size }
+}
+
+// It's the same as the other, but for what's in place of the missing readings.
+pub spec fn Series.matches(self, other: Series) -> Bool {
+  @tolerance == other.tolerance
+    and @missing == other.missing
+    and @readings.size == other.readings.size
+    and every at, reading in @readings { @missing.has(at) or reading == other.readings[at] }
+}
+
+// Returns the sensors with a filler in place of each missing reading. The rest of the encoder only
+// sees these, so nothing that a caller left in those places can change a byte.
+pub fn fill_all(sensors: [Series]) -> List<Series> {
+  proved require every each in sensors { each.has_valid_marks() }
+  claim result.size == sensors.size
+  claim every sensor, own in sensors { result[sensor].matches(own) }
+
+  parallel.map(sensors, own => own.filled())
+}
+
+// A filler repeats the last reading, or the first if there's none before it, so it needs no run.
+fn Series.filled(self) -> Series {
+  proved require @has_valid_marks()
+  claim result.matches(self)
+
+  missing = gaps.of(@missing)
+  first = if missing.first() is some(gap) and gap.start == 0 { gap.end } else { 0 }
+  var readings = copy @readings
+  gaps.bridge(edit readings, missing, @readings.get(first) else 0)
+  Series { tolerance: @tolerance, readings, missing: @missing }
+}
+
+// Returns each sensor's gaps, or an empty table if nothing is missing.
+pub fn table_of(sensors: [Series]) -> Table {
+  claim result.is_empty() == every each in sensors { each.missing.is_empty() }
+  claim result.is_empty() or result == sensors.map(each => gaps.of(each.missing))
+
+  if sensors.all(each => each.missing.is_empty()) { return [] }
+  parallel.map(sensors, each => gaps.of(each.missing))
+}

@@ -107,7 +107,7 @@ pub fn Trial.offer(self, attempt: Attempt) -> Offer? {
 fn Trial.link(self, sensor: Size) -> Link? {
   claim if result is some(link) { link.leader == @leader }
 
-  Series { tolerance, readings } = @sensors[sensor]
+  Series { tolerance, readings, missing: _ } = @sensors[sensor]
   for at in 0..readings.size by cache_line { readings.prefetch(at) }
   Link { leader: @leader, line: try fit.fit(@points, @sampler.points(readings), tolerance) }
 }

@@ -45,7 +45,7 @@ proof fn sizes_compare(stored: Window, sensors: [Series], baseline: Contents, se
 }
 
 proof fn totals_compare(bytes: [u8], alone: [u8], sensors: [Series], baseline: Contents) {
-  require encoding.is_window_for(bytes, sensors), encoding.are_alone(baseline.records, sensors)
+  require encoding.is_window_for(bytes, sensors, []), encoding.are_alone(baseline.records, sensors)
   require window.stores(alone, baseline, []),
     baseline.samples == (sensors.first()?.readings.size else 0)
   claim bytes.size <= alone.size

@@ -105,7 +105,7 @@ fn Search.try_leader(edit self, leader: Size) {
 }
 
 fn Search.as_follower(self, sensor: Size, leader: Size) -> List<u8>? {
-  Series { tolerance, readings } = @sensors[sensor].series
+  Series { tolerance, readings, missing: _ } = @sensors[sensor].series
   xs = @sensors[leader].series.readings
   line = try fit.fit(shapes.points(xs), shapes.points(readings), tolerance)
   records.following(readings, tolerance, Link { leader, line }, xs)
