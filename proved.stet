@@ -180,7 +180,7 @@ pub fn manage_watch(racks: [Int], margin: u32, min_readings: Int, rack: Int, edi
 // The record that the encoder would make for each sensor, if none had a leader.
 fn all_alone(sensors: [Series]) -> List<Record> {
   claim encoding.are_alone(result, sensors)
-  claim every sensor, stored in result { stored.describes(sensors[sensor].readings, []) }
+  claim every sensor, stored in result { stored.describes(sensors[sensor].readings, [], []) }
 
   sensors.map(each => record.alone(each.readings, each.tolerance))
 }

@@ -1,24 +1,37 @@
 import random
 import ./demo/hall { Hall, Layout }
+import ./tests/samples as drawn
 
 // Encodes and decodes a window, and checks every rule from the outside.
 fn checked_round_trip(sensors: [Series]) -> Window {
   stored = decode(encode(sensors))
   expect stored.sensors() == sensors.size
-  expect stored.all_readings() == List.filled_by(sensors.size, sensor => stored.readings(sensor))
+  shown = stored.all_readings_with_gaps()
+  expect shown == List.filled_by(sensors.size, sensor => stored.readings_with_gaps(sensor))
+  if sensors.all(each => each.missing.is_empty()) {
+    expect stored.all_readings() == List.filled_by(sensors.size, sensor => stored.readings(sensor))
+  }
 
   roles = roles_in(stored)
   var total = 0, total_alone = 0
   for sensor, each in sensors {
-    rebuilt = stored.readings(sensor)
+    rebuilt = shown[sensor]
     expect rebuilt.size == each.readings.size and stored.tolerance(sensor) <= each.tolerance
-    expect rebuilt.size.all_below(
-      at => (Int(rebuilt[at]) - each.readings[at]).abs() <= stored.tolerance(sensor)
-    )
+    expect rebuilt.size.all_below(at => match rebuilt[at] {
+      none => each.missing.has(at)
+      some(reading) => not each.missing.has(at)
+        and (Int(reading) - each.readings[at]).abs() <= stored.tolerance(sensor)
+    })
+
+    if each.missing.is_empty() {
+      expect stored.readings(sensor).map(reading => some(reading)) == rebuilt
+    }
+
+    expect stored.corrections(sensor).all(correction => not each.missing.has(correction.start))
 
     size_alone = decode(encode([each])).stored_size(0)
     match roles[sensor] {
-      :leader => expect rebuilt == each.readings and roles.has(:follower(sensor))
+      :leader => expect stored.tolerance(sensor) == 0 and roles.has(:follower(sensor))
       :follower(leader) =>
         expect roles[leader] is :leader and stored.stored_size(sensor) < size_alone
       :alone => expect stored.stored_size(sensor) == size_alone
@@ -156,4 +169,18 @@ test "a watch can be told that every reading has to be off, however long the win
   var watch = Watch([0, 1], margin: 100, min_readings: Int.max_value())
   series = Series { tolerance: 0, readings: List.filled_by(60, at => i32(2100 + 100 * (at % 2))) }
   expect watch.observe(decode(encode([series, series]))) == []
+}
+
+test "windows with gaps keep every rule" (seed: u32) {
+  _ = checked_round_trip(drawn.with_gaps(drawn.any_window(seed, 24, 200), seed))
+}
+
+test "a follower's own gaps need no corrections, however much of it is missing" {
+  var room = Hall(Layout { zones: 1, racks: 8, noise: 1.0 })
+  var sensors = room.next_window(600)
+  (start, end) = each((0, 120), (200, 320), (100, 600), (30, 570))
+  sensors[5].missing = List<Size>.filled_by(end - start, i => start + i)
+
+  stored = checked_round_trip(sensors)
+  expect stored.role(5) is :follower(_) and stored.corrections(5) == []
 }

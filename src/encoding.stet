@@ -14,12 +14,14 @@ pub spec fn leader_of(stored: Record) -> Size? {
   if stored.link is some(link) { link.leader } else { none }
 }
 
-// The record describes a sensor's readings, given the true readings of any leader that it has.
+// The record describes a sensor's readings, given the true readings of any leader that it has. One
+// that follows nobody describes its fillers too, since a follower may be predicted from them.
 pub spec fn is_record_of(stored: Record, sensors: [Series], sensor: Int) -> Bool {
   opaque
   own = sensors.get(sensor) else return false
-  link = stored.link else return stored.describes(own.readings, [])
-  link.leader < sensors.size and stored.describes(own.readings, sensors[link.leader].readings)
+  link = stored.link else return stored.describes(own.readings, [], [])
+  link.leader < sensors.size
+    and stored.describes(own.readings, sensors[link.leader].readings, own.missing)
 }
 
 // One sensor's part of a window: whom it follows, and how closely it's stored.
@@ -174,7 +176,8 @@ pub fn following(sensors: [Series], sensor: Size, link: Link, leader: Source) ->
   proved require link.leader < sensors.size and leader.readings == sensors[link.leader].readings
   claim stand_for(result, sensors, as_other(sensors, sensor, link.leader))
 
-  stored = record.following(sensors[sensor].readings, sensors[sensor].tolerance, link, leader)
+  Series { tolerance, readings, missing } = sensors[sensor]
+  stored = record.following(readings, tolerance, link, leader, missing)
   bytes = stored.bytes()
   bytes
 }

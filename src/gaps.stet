@@ -33,7 +33,7 @@ pub fn of(missing: [Size]) -> List<Run> {
 
 // Carries the value before each gap across it. A gap at the very start gets `first`.
 pub fn bridge<T: Plain + Equal>(edit values: [T], gaps: [Run], first: T) {
-  proved require runs.are_in_order(gaps, values.size)
+  proved require every i in 1..gaps.size { gaps[i - 1].end < gaps[i].start }
   claim every at, value in values {
     value
       == if not has(gaps, at) { (old values)[at] } else if at == 0 { first } else { values[at - 1] }
@@ -43,6 +43,29 @@ pub fn bridge<T: Plain + Equal>(edit values: [T], gaps: [Run], first: T) {
     before = if gap.start == 0 { first } else { values[gap.start - 1] }
     values[gap.start..gap.end].fill(before)
   }
+}
+
+// Returns two sensors' readings at just the samples that are outside the gaps.
+pub fn outside(xs: [i32], ys: [i32], gaps: [Run]) -> (List<i32>, List<i32>) {
+  require xs.size == ys.size, gaps.all(gap => gap.end <= xs.size)
+  claim never panics
+  claim result.0.size == result.1.size
+
+  var kept_xs = List<i32>(), kept_ys = List<i32>(), start: Size = 0
+  kept_xs.reserve_exact(xs.size)
+  kept_ys.reserve_exact(xs.size)
+  for gap in gaps.sorted_by(gap => gap.start) {
+    if start < gap.start {
+      kept_xs.extend(xs[start..gap.start])
+      kept_ys.extend(ys[start..gap.start])
+    }
+
+    start = max(start, gap.end)
+  }
+
+  kept_xs.extend(xs[start..])
+  kept_ys.extend(ys[start..])
+  (kept_xs, kept_ys)
 }
 
 // Returns whether each sample is in a gap.

@@ -156,7 +156,8 @@ fn describe(sensors: [Series], sampler: Sampler, edit profiles: [Profile], edit 
       exact_size_floor: record.exact_size_floor(series.readings),
     }
 
-    shapes[i] = Shape.of(sampler.points(series.readings), series.tolerance)
+    shapes[i] =
+      Shape.of(sampler.points(series.readings), series.tolerance, not series.missing.is_empty())
   }
 }
 

@@ -22,6 +22,7 @@ import ./format {
   Fields, Layout, count_order, leader_order, offset_order, order_order, scale_order,
   tolerance_order,
 }
+import ./gaps
 import ./line { Line, Offset }
 import ./measure { Measure, Orders }
 import ./narrow { NarrowLine, Range, Source }
@@ -46,9 +47,10 @@ pub spec fn prediction(link: Link?, leader: [i32], at: Int) -> Int {
   if link is some(each) and 0 <= at < leader.size { each.line.predict(leader[at]) } else { 0 }
 }
 
-// The record stands for these readings. One with no link ignores the leader's.
-pub spec fn Record.describes(self, readings: [i32], leader: [i32]) -> Bool {
-  runs.covers(@runs, residuals_of(readings, @link, leader), @tolerance)
+// The record stands for these readings, but for any that are missing. One with no link ignores the
+// leader's.
+pub spec fn Record.describes(self, readings: [i32], leader: [i32], missing: [Size]) -> Bool {
+  runs.covers(@runs, residuals_of(readings, @link, leader), @tolerance, missing)
 }
 
 // The readings that the record gives back.
@@ -59,19 +61,25 @@ pub spec fn Record.rebuilt(self, samples: Size, leader: [i32]) -> [i32] {
 
 spec fn clamped(estimate: Int) -> i32 { i32(min(max(estimate, i32.min_value()), i32.max_value())) }
 
-pub spec fn are_within(rebuilt: [i32], readings: [i32], tolerance: Int) -> Bool {
-  rebuilt.size == readings.size
-    and every at in 0..readings.size { (Int(rebuilt[at]) - readings[at]).abs() <= tolerance }
+pub spec fn are_within(rebuilt: [i32], readings: [i32], tolerance: Int, missing: [Size]) -> Bool {
+  rebuilt.size == readings.size and every at in 0..readings.size {
+    missing.has(at) or (Int(rebuilt[at]) - readings[at]).abs() <= tolerance
+  }
 }
 
-pub proof fn rebuilding_keeps_tolerance(stored: Record, readings: [i32], leader: [i32]) {
-  require stored.describes(readings, leader), readings.size <= 1 << 56
-  claim are_within(stored.rebuilt(readings.size, leader), readings, stored.tolerance)
+pub proof fn rebuilding_keeps_tolerance(
+  stored: Record,
+  readings: [i32],
+  leader: [i32],
+  missing: [Size],
+) {
+  require stored.describes(readings, leader, missing), readings.size <= 1 << 56
+  claim are_within(stored.rebuilt(readings.size, leader), readings, stored.tolerance, missing)
 }
 
 // Describes readings with no help from another sensor.
 pub fn alone(readings: [i32], tolerance: u32) -> Record {
-  claim result.tolerance == tolerance and result.link is none and result.describes(readings, [])
+  claim result.tolerance == tolerance and result.link is none and result.describes(readings, [], [])
   claim runs.are_greedy(result.runs, readings, tolerance)
 
   spec residuals = residuals_of(readings, none, [])
@@ -115,26 +123,39 @@ pub simd fn exact_size_floor(readings: [i32]) -> Size {
 }
 
 // Describes readings as a copy of a leader's. Any line will do, but a poor one needs more runs.
-pub fn following(readings: [i32], tolerance: u32, link: Link, leader: Source) -> Record {
+// A missing reading takes the residual before it, so that it neither starts a run nor ends one.
+pub fn following(
+  readings: [i32],
+  tolerance: u32,
+  link: Link,
+  leader: Source,
+  missing: [Size] = [],
+) -> Record {
   require leader.readings.size == readings.size
   claim result.tolerance == tolerance and result.link == link
-  claim result.describes(readings, leader.readings)
+  claim result.describes(readings, leader.readings, missing)
 
   xs = leader.readings
+  own_gaps = gaps.of(missing)
   spec residuals = residuals_of(readings, link, xs)
-  if tolerance < narrow.limit and narrow.residuals(link.line, leader, readings) is some(values) {
-    found = runs.cover_narrow(values, tolerance)
+  if tolerance < narrow.limit
+      and take narrow.residuals(link.line, leader, readings) is some(exact) {
+    var values = exact
     prove residuals == values
-    proof runs.sound_runs_cover(found, residuals, tolerance)
+    gaps.bridge(edit values, own_gaps, 0)
+    found = runs.cover_narrow(values, tolerance)
+    proof runs.bridged_runs_cover(found, values, residuals, tolerance, missing)
     return Record { tolerance, link, runs: found }
   }
 
-  values = List<Residual>.filled_by(readings.size, at => link.line.residual(xs[at], readings[at]))
-  found = runs.cover(values, tolerance)
+  var values =
+    List<Residual>.filled_by(readings.size, at => link.line.residual(xs[at], readings[at]))
   prove residuals == values
+  gaps.bridge(edit values, own_gaps, 0)
+  found = runs.cover(values, tolerance)
 
   // The wide values are the same residuals.
-  proof runs.sound_runs_cover(found, residuals, tolerance)
+  proof runs.bridged_runs_cover(found, values, residuals, tolerance, missing)
   Record { tolerance, link, runs: found }
 }
 

@@ -230,11 +230,16 @@ pub spec fn amount_at(runs: [Run], count: Int, at: Int) -> Int {
 }
 
 // The runs bring every value to within the tolerance, and each starts at one that was outside it.
-pub spec fn covers(runs: [Run], values: [Int], tolerance: Int) -> Bool {
+// The values at the missing positions don't count, and no run starts at one.
+pub spec fn covers(runs: [Run], values: [Int], tolerance: Int, missing: [Size]) -> Bool {
   are_in_order(runs, values.size)
     and are_on_grid(runs, tolerance)
-    and (every run in runs { values[run.start].abs() > tolerance })
-    and every at, value in values { (value - amount_at(runs, runs.size, at)).abs() <= tolerance }
+    and (every run in runs {
+      values[run.start].abs() > tolerance and not missing.has(run.start)
+    })
+    and every at, value in values {
+      missing.has(at) or (value - amount_at(runs, runs.size, at)).abs() <= tolerance
+    }
 }
 
 pub proof fn nothing_follows_runs(runs: [Run], samples: Int, count: Int) {
@@ -253,7 +258,7 @@ pub proof fn sound_runs_cover(runs: [Run], values: [Int], tolerance: Int) {
 
   require is_near(values, end_of(runs, runs.size), values.size, 0, tolerance)
   require are_on_grid(runs, tolerance)
-  claim covers(runs, values, tolerance)
+  claim covers(runs, values, tolerance, [])
 
   prove every count in 0..runs.size + 1 {
     every at in 0..end_of(runs, count) {
@@ -261,5 +266,31 @@ pub proof fn sound_runs_cover(runs: [Run], values: [Int], tolerance: Int) {
     }
   } by {
     if count > 0 { nothing_follows_runs(runs, values.size, count - 1) }
+  }
+}
+
+// No run starts at a value that repeats the one before, so it doesn't matter what was really there.
+pub proof fn bridged_runs_cover(
+  runs: [Run],
+  bridged: [Int],
+  values: [Int],
+  tolerance: u32,
+  missing: [Size],
+) {
+  require are_greedy(runs, bridged, tolerance),
+    are_on_grid(runs, tolerance),
+    bridged.size == values.size
+  require every at, value in bridged {
+    value == if not missing.has(at) { values[at] } else if at == 0 { 0 } else { bridged[at - 1] }
+  }
+
+  claim covers(runs, values, tolerance, missing)
+
+  sound_runs_cover(runs, bridged, tolerance)
+  prove every i, run in runs { not missing.has(run.start) } by {
+    if i > 0 {
+      prove is_sound(runs[i - 1], bridged, tolerance)
+        and is_longest(runs[i - 1], bridged, tolerance)
+    }
   }
 }

@@ -33,14 +33,16 @@ pub fn Shape.flat() -> Shape {
   Shape { changes: [0; max_points], size: 0, inverse_length: 0.0 }
 }
 
-pub simd fn Shape.of(picked: Points, tolerance: u32) -> Shape {
+pub simd fn Shape.of(picked: Points, tolerance: u32, has_gaps: Bool = false) -> Shape {
   simd512.enable()
   lag = max(picked.size / lag_divisor, 1)
   count = max(picked.size - lag, 0)
   after = picked.values[lag..lag + count]
 
-  // No cycle divides both the lag and one point fewer, so one of the two shows it.
-  is_hidden = hides_cycle(picked, lag, min(count, glance)) and hides_cycle(picked, lag, count)
+  // No cycle divides both the lag and one point fewer, so one of the two shows it. A glance
+  // could land on a gap, whose fillers show no cycle.
+  is_hidden =
+    (has_gaps or hides_cycle(picked, lag, min(count, glance))) and hides_cycle(picked, lag, count)
   before = picked.values[Int(is_hidden)..][..count]
 
   var sizes = [u32(0); max_points]

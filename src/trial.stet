@@ -2,6 +2,7 @@
 
 import ./encoding
 import ./fit
+import ./gaps
 import ./measure
 import ./narrow { Source }
 import ./points { Points, Sampler }
@@ -107,9 +108,21 @@ pub fn Trial.offer(self, attempt: Attempt) -> Offer? {
 fn Trial.link(self, sensor: Size) -> Link? {
   claim if result is some(link) { link.leader == @leader }
 
-  Series { tolerance, readings, missing: _ } = @sensors[sensor]
+  Series { tolerance, readings, missing } = @sensors[sensor]
   for at in 0..readings.size by cache_line { readings.prefetch(at) }
-  Link { leader: @leader, line: try fit.fit(@points, @sampler.points(readings), tolerance) }
+
+  either = gaps.of(missing + @sensors[@leader].missing)
+  if either.is_empty() {
+    return Link {
+      leader: @leader,
+      line: try fit.fit(@points, @sampler.points(readings), tolerance),
+    }
+  }
+
+  // Fillers would pull the line off the readings.
+  (xs, ys) = gaps.outside(@source.readings, readings, either)
+  sampler = Sampler(xs.size)
+  Link { leader: @leader, line: try fit.fit(sampler.points(xs), sampler.points(ys), tolerance) }
 }
 
 fn Trial.offer_with(self, attempt: Attempt, link: Link) -> Offer? {
@@ -130,8 +143,10 @@ fn Trial.measured_offers(self, attempts: [Attempt]) -> List<Offer> {
     link = @link(attempt.sensor) else continue
     readings = @sensors[attempt.sensor].readings
     if take narrow.residuals(link.line, @source, readings) is some(found) {
+      var values = found
+      gaps.bridge(edit values, gaps.of(@sensors[attempt.sensor].missing), 0)
       linked.push((attempt, link))
-      residuals.push(found)
+      residuals.push(values)
     } else if @offer_with(attempt, link) is some(offer) {
       offers.push(offer)
     }

@@ -28,6 +28,28 @@ test "so do copies of a pulse that falls between the points of a long window" {
   expect followers_in(bytes) >= 90 and bytes.size < 1500
 }
 
+test "copies find a leader though any leader has a gap where the others have readings" {
+  var sensors = copies(96, List.filled_by(256, at => at % 8))
+  for sensor, edit series in sensors {
+    series.missing = List<Size>.filled_by(8, i => 2 * sensor + i)
+  }
+
+  bytes = racksensors.encode(sensors)
+  expect followers_in(bytes) >= 85
+  for sensor, shown in racksensors.decode(bytes).all_readings_with_gaps() {
+    for at, each in shown {
+      expect (each is none) == (2 * sensor <= at <= 2 * sensor + 7)
+      if each is some(reading) { expect (reading - sensors[sensor].readings[at]).abs() <= 25 }
+    }
+  }
+}
+
+test "so do copies of a short cycle, in a window that starts with an outage" {
+  var sensors = copies(32, List.filled_by(256, at => at % 8))
+  for edit series in sensors { series.missing = List<Size>.filled_by(50, at => at) }
+  expect followers_in(racksensors.encode(sensors)) == 31
+}
+
 // A cycle is at one level for part of its length, and at another for the rest. It comes round often
 // enough for a leader to pay.
 data Cycle {

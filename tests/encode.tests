@@ -3,6 +3,7 @@
 import racksensors { Series }
 
 import /demo/hall { Hall, Layout }
+import /src/series
 import /src/window
 
 import ./plain/search
@@ -11,7 +12,7 @@ import ./samples
 fn expect_plain_bytes(sensors: [Series]) {
   size = sensors.first()?.readings.size else 0
   expect racksensors.encode(sensors)
-    == window.write(size, search.choose(sensors).map(each => each[..]))
+    == window.write(size, search.choose(sensors).map(each => each[..]), series.table_of(sensors))
 }
 
 test "a few long series get the plain encoder's bytes" (seed: u32) {
@@ -22,6 +23,11 @@ test "a few long series get the plain encoder's bytes" (seed: u32) {
 test "many short series get the plain encoder's bytes" (seed: u32) {
   set_time_limit(120s)
   expect_plain_bytes(samples.any_window(seed, 200, 48))
+}
+
+test "series with gaps get the plain encoder's bytes" (seed: u32) {
+  set_time_limit(120s)
+  expect_plain_bytes(samples.with_gaps(samples.any_window(seed, 24, 400), seed))
 }
 
 test "a hall whose racks wander and fail gets the plain encoder's bytes" {

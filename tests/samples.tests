@@ -31,6 +31,25 @@ pub fn any_window(
   sensors
 }
 
+// Gives most of the sensors lost polls or outages of any length, and leaves junk in their places.
+pub fn with_gaps(sensors: [Series], seed: Int) -> List<Series> {
+  var rng = random.new(seed), marked = copy sensors
+  for edit series in marked {
+    samples = series.readings.size
+    if samples == 0 { break }
+    for _ in 0..pick(edit rng, [0, 0, 1, 1, 2, 5]) {
+      start = pick(edit rng, [0, rng.below(samples), rng.below(samples), rng.below(samples)])
+      length = pick(edit rng, [1, 1, 1, 3, 12, samples / 10, rng.below(samples), samples])
+      for at in start..min(start + length, samples) {
+        series.missing.push(at)
+        series.readings[at] = i32.wrap(rng.below(1 << 32))
+      }
+    }
+  }
+
+  marked
+}
+
 fn pick(edit rng: Rng, choices: [Int]) -> Int { choices[rng.below(choices.size)] }
 
 fn walk(edit rng: Rng, samples: Size) -> List<Int> {

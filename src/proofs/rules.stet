@@ -27,11 +27,11 @@ proof fn record_is_near(stored: Window, all: Contents, sensors: [Series], sensor
   spec own = all.records[sensor]
   if own.link is some(link) {
     spec exact = sensors[link.leader].readings
-    record.rebuilding_keeps_tolerance(all.records[link.leader], exact, [])
+    record.rebuilding_keeps_tolerance(all.records[link.leader], exact, [], [])
     prove all.records[link.leader].rebuilt(stored.samples, []) == exact
-    record.rebuilding_keeps_tolerance(own, sensors[sensor].readings, exact)
+    record.rebuilding_keeps_tolerance(own, sensors[sensor].readings, exact, sensors[sensor].missing)
   } else {
-    record.rebuilding_keeps_tolerance(own, sensors[sensor].readings, [])
+    record.rebuilding_keeps_tolerance(own, sensors[sensor].readings, [], [])
   }
 }
 
@@ -67,6 +67,10 @@ proof fn corrections_are_needed(stored: Window, all: Contents, sensors: [Series]
 
   if all.records[sensor].link is some(link) {
     record_is_near(stored, all, sensors, link.leader)
-    prove all.records[sensor].describes(sensors[sensor].readings, sensors[link.leader].readings)
+    prove all.records[sensor].describes(
+      sensors[sensor].readings,
+      sensors[link.leader].readings,
+      sensors[sensor].missing,
+    )
   }
 }

@@ -33,8 +33,16 @@ pub fn alone(readings: [i32], tolerance: u32) -> List<u8> {
   bytes_of(tolerance, none, cover(readings.map(reading => Int(reading)), tolerance))
 }
 
-pub fn following(readings: [i32], tolerance: u32, link: Link, leader: [i32]) -> List<u8> {
-  residuals = List.filled_by(readings.size, at => readings[at] - fit.predict(link.line, leader[at]))
+pub fn following(
+  readings: [i32],
+  tolerance: u32,
+  link: Link,
+  leader: [i32],
+  missing: [Size] = [],
+) -> List<u8> {
+  var residuals =
+    List.filled_by(readings.size, at => readings[at] - fit.predict(link.line, leader[at]))
+  for at in missing.sorted() { residuals[at] = residuals.get(at - 1) else 0 }
   bytes_of(tolerance, link, cover(residuals, tolerance))
 }
 

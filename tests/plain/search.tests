@@ -22,9 +22,10 @@ type Search { sensors: List<Sensor>, seekers: List<Seeker> }
 
 // Returns each sensor's record.
 pub fn choose(window: [Series]) -> List<List<u8>> {
-  sensors = window.map(series => {
+  sensors = window.map(given => {
+    series = filled(given)
     alone = records.alone(series.readings, series.tolerance)
-    shape = shapes.shape_of(series.readings, series.tolerance)
+    shape = shapes.shape_of(series.readings, series.tolerance, not series.missing.is_empty())
     Sensor { series, shape, alone, bytes: alone, head: none }
   })
 
@@ -38,6 +39,23 @@ pub fn choose(window: [Series]) -> List<List<u8>> {
   search.disband_losers()
   search.place_loners()
   search.sensors.map(each => each.bytes)
+}
+
+// Each missing reading repeats the last one that's there, or else the first.
+fn filled(series: Series) -> Series {
+  present = present_in(series.readings.size, series.missing)
+  readings = List.filled_by(series.readings.size, at => {
+    count = present.partition_point(each => each <= at)
+    if present.get(max(count - 1, 0)) is some(source) { series.readings[source] } else { i32(0) }
+  })
+
+  Series { ..series, readings }
+}
+
+fn present_in(samples: Size, missing: [Size]) -> List<Size> {
+  if missing.is_empty() { return List<Size>.filled_by(samples, at => at) }
+  marked = Set.of(missing)
+  List<Size>.filled_by(samples, at => at).filter(at => not marked.has(at))
 }
 
 fn Search.stake(self, sensor: Size) -> Size {
@@ -105,10 +123,15 @@ fn Search.try_leader(edit self, leader: Size) {
 }
 
 fn Search.as_follower(self, sensor: Size, leader: Size) -> List<u8>? {
-  Series { tolerance, readings, missing: _ } = @sensors[sensor].series
+  Series { tolerance, readings, missing } = @sensors[sensor].series
   xs = @sensors[leader].series.readings
-  line = try fit.fit(shapes.points(xs), shapes.points(readings), tolerance)
-  records.following(readings, tolerance, Link { leader, line }, xs)
+  shared = present_in(xs.size, missing + @sensors[leader].series.missing)
+  line = try fit.fit(
+    shapes.points(shared.map(at => xs[at])),
+    shapes.points(shared.map(at => readings[at])),
+    tolerance,
+  )
+  records.following(readings, tolerance, Link { leader, line }, xs, missing)
 }
 
 fn Search.offer(edit self, sensor: Size, leader: Size, bytes: [u8]) -> Bool {

@@ -17,13 +17,13 @@ pub fn points(readings: [i32]) -> List<i32> {
   picked
 }
 
-pub fn shape_of(readings: [i32], tolerance: u32) -> Shape {
+pub fn shape_of(readings: [i32], tolerance: u32, has_gaps: Bool = false) -> Shape {
   picked = points(readings)
   lag = max(picked.size / 32, 1)
   count = max(picked.size - lag, 0)
   usual = List.filled_by(count, i => Int(picked[i + lag]) - picked[i])
   shorter = List.filled_by(count, i => Int(picked[i + lag]) - picked[i + 1])
-  is_hidden = [32, count].all(n => {
+  is_hidden = [if has_gaps { count } else { 32 }, count].all(n => {
     shorter.first_items(n).sum(each => each.abs())
       > 2 * usual.first_items(n).sum(each => each.abs())
   })
