@@ -84,6 +84,15 @@ pub fn mask(gaps: [Run], samples: Size) -> List<Bool> {
   found
 }
 
+// Returns how many samples are outside the gaps.
+pub fn count_outside(gaps: [Run], samples: Size) -> Size {
+  proved require fit(gaps, samples)
+  claim never panics
+  claim result == range_list(0, samples).count(at => not has(gaps, at))
+
+  if gaps.is_empty() { samples } else { mask(gaps, samples).count(is_missing => not is_missing) }
+}
+
 // Returns the values, with none in place of each that's in a gap.
 pub fn shown_in(values: [i32], gaps: [Run]) -> List<i32?> {
   proved require fit(gaps, values.size)

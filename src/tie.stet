@@ -5,10 +5,11 @@ part proofs/tie
 import cpu/simd512
 
 import ./fit
+import ./gaps
 import ./line { Line, unit_scale }
 import ./narrow { NarrowLine, Source }
-import ./points { Points }
-import ./runs { Residual }
+import ./points { Points, Sampler }
+import ./runs { Residual, Run }
 import ./window { Outline, Rebuilder }
 
 // Misses are counted in 32 bits, and tested against the limit, this many readings at a time.
@@ -21,6 +22,9 @@ pub data Strictness { margin: u32, min_readings: Int where it > 0, rounding: Siz
 
 pub fn Strictness.limit(self) -> Size { max(@rounding, @margin) }
 
+// How many readings are enough to compare two sensors by, or to part them, in a window.
+pub fn Strictness.enough(self, samples: Size) -> Size { min(@min_readings, samples) }
+
 // The line is never fitted again, so a drift adds up until it's noticed, however slow it is.
 pub data Tie { companion: Size, line: Line, is_usual: Bool = false }
 
@@ -30,19 +34,33 @@ pub data Parting { first_sample: Size, deviation: Residual }
 // A sensor's readings, and the points that stand for them.
 pub data Sensor { source: read Source, points: read Points }
 
-// How many of a sensor's first readings are off by more than the limit.
-pub spec fn Tie.misses(self, own: [i32], other: [i32], limit: Int, count: Int) -> Int {
+// How many of a sensor's first readings are off by more than the limit, outside the pair's gaps.
+pub spec fn Tie.misses(
+  self,
+  own: [i32],
+  other: [i32],
+  skipped: [Run],
+  limit: Int,
+  count: Int,
+) -> Int {
   decreases count
   claim 0 <= result <= max(count, 0)
 
   if not 0 < count <= min(own.size, other.size) { return 0 }
-  @misses(own, other, limit, count - 1)
-    + Int(@line.residual(other[count - 1], own[count - 1]).abs() > limit)
+  at = count - 1
+  @misses(own, other, skipped, limit, at)
+    + Int(not gaps.has(skipped, at) and @line.residual(other[at], own[at]).abs() > limit)
 }
 
-pub spec fn Tie.is_broken(self, own: [i32], other: [i32], strictness: Strictness) -> Bool {
+pub spec fn Tie.is_broken(
+  self,
+  own: [i32],
+  other: [i32],
+  skipped: [Run],
+  strictness: Strictness,
+) -> Bool {
   limit = max(strictness.rounding, strictness.margin)
-  @misses(own, other, limit, own.size) >= max(min(strictness.min_readings, own.size), 1)
+  @misses(own, other, skipped, limit, own.size) >= max(min(strictness.min_readings, own.size), 1)
 }
 
 // The true readings behind these rebuilt ones could have been exactly in step.
@@ -93,6 +111,30 @@ pub fn learn(own: Sensor, companion: Size, other: Sensor, strictness: Strictness
   if tie.has_parted(own.source, other.source, strict) { none } else { tie }
 }
 
+// The same, from just the readings that are outside the pair's gaps.
+pub fn learn_around(
+  skipped: [Run],
+  own: [i32],
+  companion: Size,
+  other: [i32],
+  strictness: Strictness,
+) -> Tie? {
+  proved require own.size == other.size, gaps.fit(skipped, own.size)
+  claim never panics
+  claim if result is some(found) { found.companion == companion }
+
+  (xs, ys) = gaps.outside(other, own, skipped)
+  sampler = Sampler(xs.size)
+  (x_points, y_points) = (sampler.points(xs), sampler.points(ys))
+  (x_source, y_source) = (Source(xs), Source(ys))
+  learn(
+    Sensor { source: y_source, points: y_points },
+    companion,
+    Sensor { source: x_source, points: x_points },
+    strictness,
+  )
+}
+
 // Returns true if the outlines alone show that no reading is off by more than the margin.
 pub fn Tie.surely_holds(self, own: Outline, other: Outline, margin: u32) -> Bool {
   claim never panics
@@ -117,22 +159,40 @@ pub fn Tie.surely_holds(self, own: Outline, other: Outline, margin: u32) -> Bool
   true
 }
 
-// Returns none if the two kept in step.
-pub simd fn Tie.parting(self, own: Source, other: Source, strictness: Strictness) -> Parting? {
+// Returns none if the two kept in step, outside the gaps that either has.
+pub simd fn Tie.parting(
+  self,
+  own: Source,
+  other: Source,
+  strictness: Strictness,
+  skipped: [Run] = [],
+) -> Parting? {
   require own.readings.size == other.readings.size
+  proved require gaps.fit(skipped, own.readings.size)
   claim never panics
-  claim (result is not none) == @is_broken(own.readings, other.readings, strictness)
+  claim (result is not none) == @is_broken(own.readings, other.readings, skipped, strictness)
   claim if result is some(found) {
     at = found.first_sample
     at < own.readings.size
+      and not gaps.has(skipped, at)
       and @line.residual(other.readings[at], own.readings[at]).abs() > strictness.limit()
   }
 
   simd512.enable()
+
+  // This quick count includes fillers, so it can only be too high.
+  proof @gaps_only_hide_misses(own.readings, other.readings, skipped, strictness.limit())
   if not @has_parted(own, other, strictness) { return none }
 
   xs = other.readings
-  residuals = List<Residual>.filled_by(xs.size, at => @line.residual(xs[at], own.readings[at]))
+  is_skipped = gaps.mask(skipped, xs.size)
+  residuals = List<Residual>.filled_by(xs.size, at => {
+    if is_skipped[at] { 0 } else { @line.residual(xs[at], own.readings[at]) }
+  })
+
+  misses = residuals.count(residual => residual.abs() > strictness.limit())
+  if misses < strictness.enough(xs.size) { return none }
+
   var furthest = 0
   for at, residual in residuals {
     invariant at == 0 and furthest == 0 or any each in residuals { each.abs() == furthest }
@@ -149,17 +209,17 @@ pub simd fn Tie.parting(self, own: Source, other: Source, strictness: Strictness
 simd fn Tie.has_parted(self, own: Source, other: Source, strictness: Strictness) -> Bool {
   require own.readings.size == other.readings.size
   claim never panics
-  claim result == @is_broken(own.readings, other.readings, strictness)
+  claim result == @is_broken(own.readings, other.readings, [], strictness)
 
   simd512.enable()
   xs = other.readings[..]
   ys = own.readings[..]
   limit = strictness.limit()
-  needed = min(strictness.min_readings, xs.size)
+  needed = strictness.enough(xs.size)
   fast = NarrowLine.between(@line, other.range, own.range) else {
     var misses = 0
     for at, x in xs {
-      invariant misses == @misses(ys, xs, limit, at)
+      invariant misses == @misses(ys, xs, [], limit, at)
 
       misses += Int(@line.residual(x, ys[at]).abs() > limit)
     }
@@ -171,7 +231,7 @@ simd fn Tie.has_parted(self, own: Source, other: Source, strictness: Strictness)
   narrow_limit = u32.of(limit) else u32.max_value()
   var misses = 0
   for block in 0..xs.size.ceil_div(block_size) {
-    invariant misses == @misses(ys, xs, limit, min(block * block_size, xs.size))
+    invariant misses == @misses(ys, xs, [], limit, min(block * block_size, xs.size))
       and (block == 0 or misses < needed)
 
     first = block * block_size
@@ -179,7 +239,7 @@ simd fn Tie.has_parted(self, own: Source, other: Source, strictness: Strictness)
     some_ys = ys[first..][..some_xs.size]
     var count = u32(0)
     for at, x in some_xs {
-      invariant count <= at and misses + count == @misses(ys, xs, limit, first + at)
+      invariant count <= at and misses + count == @misses(ys, xs, [], limit, first + at)
 
       prove fast.residual(x, some_ys[at]) == @line.residual(xs[first + at], ys[first + at])
       count = count +% u32(Int(narrow.size_of(fast.residual(x, some_ys[at])) > narrow_limit))

@@ -23,7 +23,7 @@ const max_interviews = 16
 // above max_interviews, so no stretch of it is missed.
 const interview_stride = 23
 
-// Over fewer readings than this, racks in different zones often move alike by chance.
+// Over fewer shared readings than this, racks in different zones often move alike by chance.
 const min_samples_to_learn = 60
 
 // A vote could go back and forth forever, though it nearly always settles before this.
@@ -51,6 +51,10 @@ TooShortToLearn is Shown {
     "the window has {length}, but the watch must first learn from windows of at least {min_samples_to_learn}"
   }
 }
+
+// What a window showed of a sensor. It was compared with a companion that was already usual, or it
+// didn't have enough readings, or it had them but no such companion shared enough.
+type Coverage = compared | silent | no_companion
 
 pub type Watch {
   racks: List<Int>,
@@ -126,7 +130,8 @@ pub fn Watch.observe(edit self, window: Window) -> List<Breakaway>
   groups = groups_in(window)
   jobs = jobs_for(groups)
   troubles = @troubles(jobs, rebuilder, sampler)
-  verdicts = judge(troubles, @doubts())
+  coverage = parallel.filled_by(@racks.size, sensor => @coverage_of(sensor, window))
+  verdicts = judge(troubles, @doubts(coverage))
   breakaways = by_rack(verdicts, @racks)
   @is_astray.fill(false)
   for (sensor, _) in verdicts { @is_astray[sensor] = true }
@@ -136,7 +141,7 @@ pub fn Watch.observe(edit self, window: Window) -> List<Breakaway>
     return breakaways
   }
 
-  @review_ties(troubles)
+  @review_ties(troubles, window)
   @review_stand_ins()
   @add_ties(jobs, Set.of(breakaways.map(breakaway => breakaway.rack)), rebuilder, sampler)
   @turn = @turn +% 1
@@ -144,6 +149,24 @@ pub fn Watch.observe(edit self, window: Window) -> List<Breakaway>
 }
 
 fn Watch.has_learned(self) -> Bool { @ties.any(ties => ties.any(tie => tie.is_usual)) }
+
+fn Watch.can_compare(self, sensor: Size, other: Size, window: Window) -> Bool {
+  window.shared(sensor, other) >= @strictness.enough(window.samples)
+}
+
+// Two sensors that can't be compared can't be seen to keep in step, however much they share.
+fn can_learn(sensor: Size, other: Size, window: Window, strictness: Strictness) -> Bool {
+  window.shared(sensor, other) >= max(min_samples_to_learn, strictness.enough(window.samples))
+}
+
+fn Watch.coverage_of(self, sensor: Size, window: Window) -> Coverage {
+  require sensor < @racks.size
+
+  if window.shared(sensor, sensor) < @strictness.enough(window.samples) { return :silent }
+  is_compared =
+    @ties[sensor].any(tie => tie.is_usual and @can_compare(sensor, tie.companion, window))
+  if is_compared { :compared } else { :no_companion }
+}
 
 // Returns the sensors that parted from a companion, in order.
 fn Watch.troubles(self, jobs: [Job], rebuilder: Rebuilder, sampler: Sampler) -> List<Trouble> {
@@ -156,11 +179,11 @@ fn Watch.troubles(self, jobs: [Job], rebuilder: Rebuilder, sampler: Sampler) -> 
   var troubles =
     parallel.map(jobs, job => @check_all(job, outlines, Shelf(rebuilder, sampler))).flatten()
   troubles.sort_by_int(trouble => trouble.sensor)
-  @add_witnesses(edit troubles)
+  @add_witnesses(edit troubles, rebuilder.window)
   troubles
 }
 
-fn Watch.add_witnesses(self, edit troubles: [Trouble]) {
+fn Watch.add_witnesses(self, edit troubles: [Trouble], window: Window) {
   proved require every trouble in troubles { trouble.is_among(@racks.size) }
   claim never panics
   claim every trouble in troubles { trouble.is_among(@racks.size) }
@@ -172,7 +195,9 @@ fn Watch.add_witnesses(self, edit troubles: [Trouble]) {
     for tie in ties {
       place = places[tie.companion] else continue
       has_parted = places[sensor] is some(own) and troubles[own].has_parted_from(tie.companion)
-      if tie.is_usual and not has_parted { troubles[place].witnesses.push(sensor) }
+      if tie.is_usual and not has_parted and @can_compare(sensor, tie.companion, window) {
+        troubles[place].witnesses.push(sensor)
+      }
     }
   }
 }
@@ -187,14 +212,15 @@ fn Watch.check_all(self, job: Job, outlines: [Outline?], take empty: Shelf) -> L
   job.sensors.filter_map(sensor => @check(sensor, outlines, edit shelf))
 }
 
-fn Watch.review_ties(edit self, troubles: [Trouble]) {
+fn Watch.review_ties(edit self, troubles: [Trouble], window: Window) {
   proved require every trouble in troubles { trouble.is_among(@racks.size) }
   claim never panics
 
   // A new tie becomes usual if it holds for a second window.
-  @ties.parallel_each((_, edit ties) => make_usual(edit ties))
+  strictness = @strictness
+  @ties.parallel_each((sensor, edit ties) => make_usual(edit ties, sensor, window, strictness))
   for trouble in troubles {
-    @ties[trouble.sensor] = ties_to_keep(trouble.checks, @is_astray[trouble.sensor])
+    @ties[trouble.sensor] = ties_to_keep(trouble, @is_astray[trouble.sensor], window, strictness)
   }
 }
 
@@ -229,10 +255,14 @@ fn dismiss_stand_ins(edit ties: List<Tie>, is_astray: [Bool]) {
   ties.truncate(room_in(ties, is_astray))
 }
 
-fn make_usual(edit ties: [Tie]) {
+fn make_usual(edit ties: [Tie], sensor: Size, window: Window, strictness: Strictness) {
   claim every i, tie in old ties { ties[i].companion == tie.companion }
 
-  for edit tie in ties { tie.is_usual = true }
+  for edit tie in ties {
+    if not tie.is_usual and can_learn(sensor, tie.companion, window, strictness) {
+      tie.is_usual = true
+    }
+  }
 }
 
 fn Watch.add_ties(
@@ -290,8 +320,11 @@ pub fn Watch.forget(edit self, rack: Int) {
   }
 }
 
-// How a tie fared in this window.
-data Check { tie: Tie, parting: Parting? }
+// How a tie fared in this window. If the two weren't compared, they neither parted nor kept in
+// step.
+data Check { tie: Tie, is_compared: Bool, parting: Parting? }
+
+fn Check.can_vote(self) -> Bool { @tie.is_usual and @is_compared }
 
 // A sensor that parted from a companion. No other sensor can be astray. Its witnesses are the
 // sensors that have it as a usual companion, and kept in step with it.
@@ -318,16 +351,23 @@ spec fn Watch.has_broken(self, each: Tie, sensor: Int, window: Window) -> Bool {
   0 <= sensor < window.sensors() and each.companion < window.sensors() and {
     rounding = each.rounding(window.tolerance(sensor), window.tolerance(each.companion))
     strictness = Strictness { ..@strictness, rounding }
-    each.is_broken(window.rebuilt(sensor), window.rebuilt(each.companion), strictness)
+    each.is_broken(
+      window.rebuilt(sensor),
+      window.rebuilt(each.companion),
+      window.gaps_of_pair(sensor, each.companion),
+      strictness,
+    )
   }
 }
 
-// The two sensors' tolerances can't explain how far apart they were at this sample.
+// Both sensors have readings at this sample, and their tolerances can't explain how far apart.
 spec fn is_real(each: Tie, sensor: Int, window: Window, at: Int) -> Bool {
   (own, other) = (window.rebuilt(sensor), window.rebuilt(each.companion))
   0 <= sensor < window.sensors()
     and each.companion < window.sensors()
     and 0 <= at < min(own.size, other.size)
+    and not window.is_missing(sensor, at)
+    and not window.is_missing(each.companion, at)
     and not each.is_explained(
       own[at],
       other[at],
@@ -386,29 +426,41 @@ fn Watch.check(self, sensor: Size, outlines: [Outline?], edit shelf: Shelf) -> T
     if outlines[sensor] is some(own)
         and outlines[tie.companion] is some(other)
         and tie.surely_holds(own, other, strictness.margin) {
-      proof tie.holds_in_outline(shelf.rebuilder, sensor, own, other, strictness)
+      proof tie.holds_in_outline(
+        shelf.rebuilder,
+        sensor,
+        own,
+        other,
+        window.gaps_of_pair(sensor, tie.companion),
+        strictness,
+      )
       continue
     }
 
     shelf.load([sensor, tie.companion])
-    partings[i] = tie.parting(shelf.source(sensor), shelf.source(tie.companion), strictness)
+    skipped = window.gaps_of_pair(sensor, tie.companion)
+    partings[i] =
+      tie.parting(shelf.source(sensor), shelf.source(tie.companion), strictness, skipped)
   }
 
   if partings.all(parting => parting is none) { return none }
   Trouble {
     sensor,
-    checks: List.filled_by(ties.size, i => Check { tie: ties[i], parting: partings[i] }),
+    checks: List.filled_by(ties.size, i => Check {
+      tie: ties[i],
+      is_compared: @can_compare(sensor, ties[i].companion, shelf.rebuilder.window),
+      parting: partings[i],
+    }),
   }
 }
 
 // Returns whether each sensor is a suspect from the start. It is if it was astray in the last
-// window, or has no usual companion to show that it has failed.
-fn Watch.doubts(self) -> List<Bool> {
+// window, or wasn't compared with a usual companion that could show that it has failed.
+fn Watch.doubts(self, coverage: [Coverage]) -> List<Bool> {
+  require coverage.size == @racks.size
   claim result.size == @racks.size
 
-  List.filled_by(@racks.size, sensor => {
-    @is_astray[sensor] or not @ties[sensor].any(tie => tie.is_usual)
-  })
+  List.filled_by(@racks.size, sensor => @is_astray[sensor] or coverage[sensor] is not :compared)
 }
 
 // Returns the sensors that are astray. Failed racks could outvote a sound one, or vouch for each
@@ -440,11 +492,11 @@ fn losers(troubles: [Trouble], is_suspect: [Bool]) -> List<(Size, Parting)> {
   troubles.filter_map(trouble => { (trouble.sensor, try vote(trouble, is_suspect)) })
 }
 
-// If all of a sensor's usual companions are suspects, one witness that isn't is enough to clear it.
-// Suspects only vote if there's nobody else.
+// If all of the companions that can vote are suspects, one witness that isn't is enough to clear
+// it. Suspects only vote if there's nobody else.
 fn vote(trouble: Trouble, is_suspect: [Bool]) -> Parting? {
   checks = trouble.checks
-  has_voters = checks.any(check => check.tie.is_usual and not is_suspect[check.tie.companion])
+  has_voters = checks.any(check => check.can_vote() and not is_suspect[check.tie.companion])
   if not has_voters and trouble.witnesses.any(witness => not is_suspect[witness]) { return none }
   verdict(checks, companion => not has_voters or not is_suspect[companion])
 }
@@ -452,24 +504,35 @@ fn vote(trouble: Trouble, is_suspect: [Bool]) -> Parting? {
 // A sensor is astray if it parted from most of the usual companions that can vote. Returns the
 // mildest of those partings, as a worse one may be partly the companion's doing.
 fn verdict(checks: [Check], can_vote: fn(Size) -> Bool) -> Parting? {
-  voters = checks.filter(check => check.tie.is_usual and can_vote(check.tie.companion))
+  voters = checks.filter(check => check.can_vote() and can_vote(check.tie.companion))
   partings = voters.filter_map(check => check.parting)
   if 2 * partings.size <= voters.size { return none }
   partings.min_by(parting => parting.deviation.abs())
 }
 
-// A new tie becomes usual if it holds for a second window. A usual one is kept whoever is to blame,
-// or a drifting sensor could swap its companions one by one and never be listed.
-fn ties_to_keep(checks: [Check], is_own_fault: Bool) -> List<Tie> {
+// A new tie becomes usual if it holds for a second window, and waits if there's too little to learn
+// from. A usual one is kept whoever is to blame, or a drifting sensor could swap its companions one
+// by one and never be listed.
+fn ties_to_keep(
+  trouble: Trouble,
+  is_own_fault: Bool,
+  window: Window,
+  strictness: Strictness,
+) -> List<Tie> {
   claim never panics
-  claim result.size <= checks.size
+  claim result.size <= trouble.checks.size
   claim every tie in result {
-    any check in checks { check.tie.companion == tie.companion }
+    any check in trouble.checks { check.tie.companion == tie.companion }
   }
 
-  checks.filter_map(check => {
+  trouble.checks.filter_map(check => {
+    if check.tie.is_usual
+        or not can_learn(trouble.sensor, check.tie.companion, window, strictness) {
+      return check.tie
+    }
+
     has_held = check.parting is none and not is_own_fault
-    if check.tie.is_usual or has_held { Tie { ..check.tie, is_usual: true } } else { none }
+    if has_held { Tie { ..check.tie, is_usual: true } } else { none }
   })
 }
 
@@ -512,13 +575,36 @@ fn Watch.recruit(
     is_known = rack == @racks[sensor] or ties.any(tie => @racks[tie.companion] == rack)
     if is_known or listed.has(rack) { continue }
 
-    shelf.load_points([sensor, other])
-    if tie.learn(shelf.sensor(sensor), other, shelf.sensor(other), @strictness) is some(new) {
-      ties.push(new)
-    }
+    if @interview(sensor, other, edit shelf) is some(new) { ties.push(new) }
   }
 
   ties
+}
+
+// Returns a tie if two sensors share enough readings to learn from, and keep in step in those.
+fn Watch.interview(self, sensor: Size, other: Size, edit shelf: Shelf) -> Tie? {
+  proved require sensor < shelf.sensors(), other < shelf.sensors()
+  claim never panics
+  claim identical(shelf.rebuilder, old shelf.rebuilder)
+  claim if result is some(found) { found.companion == other }
+
+  window = shelf.rebuilder.window
+  if not can_learn(sensor, other, window, @strictness) { return none }
+
+  skipped = window.gaps_of_pair(sensor, other)
+  if skipped.is_empty() {
+    shelf.load_points([sensor, other])
+    return tie.learn(shelf.sensor(sensor), other, shelf.sensor(other), @strictness)
+  }
+
+  shelf.load([sensor, other])
+  tie.learn_around(
+    skipped,
+    shelf.source(sensor).readings,
+    other,
+    shelf.source(other).readings,
+    @strictness,
+  )
 }
 
 // A group is a leader and its followers, and is known by that leader.

@@ -161,6 +161,23 @@ internal fn Window.gaps(self, sensor: Int) -> [Run] {
   if 0 <= sensor < @table.size { @table[sensor] } else { [] }
 }
 
+// Returns the stretches in which either of two sensors has no readings.
+internal fn Window.gaps_of_pair(self, first: Int, second: Int) -> List<Run> {
+  claim gaps.fit(result, @samples)
+
+  @gaps(first) + @gaps(second)
+}
+
+// Returns at how many samples both sensors have readings.
+internal fn Window.shared(self, first: Int, second: Int) -> Size {
+  claim never panics
+  claim result == range_list(0, @samples)
+    .count(at => not @is_missing(first, at) and not @is_missing(second, at))
+
+  if @table.is_empty() { return @samples }
+  gaps.count_outside(@gaps_of_pair(first, second), @samples)
+}
+
 // Returns the samples at which a sensor has no reading, in order.
 pub fn Window.missing(self, sensor: Int) -> List<Size> {
   require 0 <= sensor < @sensors()

@@ -53,3 +53,24 @@ test "a hall whose racks wander and fail gets the plain watch's answers" {
   days = List.filled_by(4, _ => room.next_window(300))
   expect compare(days, room.rack_of_each_sensor(), each(u32(60), 100), 10) > 0
 }
+
+test "so does a hall with gaps, whose racks fail and are mended" (seed: u32) {
+  set_time_limit(120s)
+  var rng = random.new(seed), days = List<List<Series>>()
+  racks = 3 + rng.below(14)
+  var room = Hall(Layout { zones: 1, racks, tolerance: 10, seed })
+  for day in 0..9 {
+    if day >= 2 and rng.below(2) == 0 { room.break_fan(rng.below(racks), 0) }
+    room.mend_fan(rng.below(racks))
+
+    // Most racks have just one sensor here, so that a few gaps can leave one with nobody to ask.
+    all = room.next_window(if rng.below(5) == 0 { rng.below(60) } else { 60 + rng.below(60) })
+    sensors = List.filled_by(racks, rack => all[4 * rack]) + all[1..3]
+    days.push(
+      if rng.below(4) == 0 { sensors } else { samples.with_gaps(sensors, rng.below(1 << 32)) }
+    )
+  }
+
+  min_readings = if rng.below(4) == 0 { 1 + rng.below(90) } else { 10 }
+  _ = compare(days, List.filled_by(racks, rack => rack) + [0, 0], 100, min_readings)
+}

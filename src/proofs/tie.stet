@@ -90,18 +90,25 @@ pub proof fn Tie.holds_in_outline(
   sensor: Int,
   own: Outline,
   other: Outline,
+  skipped: [Run],
   strictness: Strictness,
 ) {
   require rebuilder.has_outline(sensor, own), rebuilder.has_outline(@companion, other)
   require own.leader == other.leader, @has_room_for(own, other, strictness.margin)
 
   spec (ys, zs) = (rebuilder.window.rebuilt(sensor), rebuilder.window.rebuilt(@companion))
-  claim not @is_broken(ys, zs, strictness)
+  claim not @is_broken(ys, zs, skipped, strictness)
 
   spec leader = rebuilder.window.rebuilt(own.leader)
   prove every at, x in leader { @line.residual(zs[at], ys[at]).abs() <= strictness.margin } by {
     corners_decide(self, own, other, strictness.margin, x, ys[at], zs[at])
   }
 
-  prove every count in 0..ys.size + 1 { @misses(ys, zs, strictness.limit(), count) == 0 }
+  prove every count in 0..ys.size + 1 { @misses(ys, zs, skipped, strictness.limit(), count) == 0 }
+}
+
+proof fn Tie.gaps_only_hide_misses(self, own: [i32], other: [i32], skipped: [Run], limit: Int) {
+  claim every count in 0..own.size + 1 {
+    @misses(own, other, skipped, limit, count) <= @misses(own, other, [], limit, count)
+  }
 }

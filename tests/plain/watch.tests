@@ -10,7 +10,7 @@ import ./shapes
 
 data Tie { companion: Size, line: Line, is_usual: Bool }
 data Parting { first_sample: Size, deviation: Int }
-data Check { tie: Tie, parting: Parting? }
+data Check { tie: Tie, shared: Int, parting: Parting? }
 
 pub type PlainWatch {
   racks: List<Int>,
@@ -36,19 +36,22 @@ pub fn PlainWatch.observe(edit self, window: Window) -> List<Breakaway>? {
   if window.samples == 0 { return List<Breakaway>() }
   if window.samples < 60 and @ties.flatten().all(tie => not tie.is_usual) { return none }
 
-  readings = List.filled_by(window.sensors(), sensor => window.readings(sensor))
+  readings = List.filled_by(window.sensors(), sensor => window.readings_with_gaps(sensor))
+  enough = min(@min_readings, window.samples)
   checks = List.filled_by(@ties.size, sensor => @ties[sensor].map(tie => {
     scaled = Int(window.tolerance(tie.companion)) * Int(tie.line.scale).abs()
     limit = max(Int(@margin), window.tolerance(sensor) + (scaled + 65_535) / 65_536)
-    Check { tie, parting: @parting(tie.line, readings[sensor], readings[tie.companion], limit) }
+    pairs = pairs_of(readings[sensor], readings[tie.companion])
+    Check { tie, shared: pairs.size, parting: parting_in(pairs, tie.line, limit, enough) }
   }))
 
-  is_doubted =
-    List.filled_by(checks.size, i => @is_astray[i] or @ties[i].all(tie => not tie.is_usual))
-  var verdicts = List.filled_by(checks.size, sensor => vote(sensor, checks, is_doubted))
+  compared = checks.map(own => own.filter(check => check.tie.is_usual and check.shared >= enough))
+
+  is_doubted = List.filled_by(checks.size, i => @is_astray[i] or compared[i].is_empty())
+  var verdicts = List.filled_by(checks.size, sensor => vote(sensor, compared, is_doubted))
   for _ in 0..8 {
     is_suspect = List.filled_by(checks.size, i => is_doubted[i] or verdicts[i] is not none)
-    verdicts = List.filled_by(checks.size, sensor => vote(sensor, checks, is_suspect))
+    verdicts = List.filled_by(checks.size, sensor => vote(sensor, compared, is_suspect))
   }
 
   @is_astray = verdicts.map(each => each is not none)
@@ -66,9 +69,9 @@ pub fn PlainWatch.observe(edit self, window: Window) -> List<Breakaway>? {
   })
 
   for sensor, own in checks {
-    @ties[sensor] = @kept(sensor, own)
+    @ties[sensor] = @kept(sensor, own, enough)
     group = List<Size>.filled_by(heads.size, i => i).filter(i => heads[i] == heads[sensor])
-    if not listed.has(@racks[sensor]) { @recruit(sensor, group, readings, listed) }
+    if not listed.has(@racks[sensor]) { @recruit(sensor, group, readings, listed, enough) }
   }
 
   @windows += 1
@@ -87,28 +90,39 @@ pub fn PlainWatch.companions(self, rack: Int) -> List<Int> {
   found.keys().sorted()
 }
 
-fn PlainWatch.parting(self, line: Line, own: [i32], other: [i32], limit: Int) -> Parting? {
-  residuals = List.filled_by(own.size, at => own[at] - fit.predict(line, other[at]))
-  if residuals.count(each => each.abs() > limit) < min(@min_readings, own.size) { return none }
+// A sample at which two sensors both have readings.
+data Pair { at: Size, own: i32, other: i32 }
 
-  first_sample = try residuals.find_where(each => each.abs() > limit)
+fn pairs_of(own: [i32?], other: [i32?]) -> List<Pair> {
+  var pairs = List<Pair>()
+  for at in 0..own.size {
+    if own[at] is some(y) and other[at] is some(x) { pairs.push(Pair { at, own: y, other: x }) }
+  }
+
+  pairs
+}
+
+fn parting_in(pairs: [Pair], line: Line, limit: Int, enough: Int) -> Parting? {
+  residuals = pairs.map(pair => pair.own - fit.predict(line, pair.other))
+  if residuals.count(each => each.abs() > limit) < enough { return none }
+
+  first_sample = pairs[try residuals.find_where(each => each.abs() > limit)].at
   Parting { first_sample, deviation: try residuals.min_by(each => -each.abs()) }
 }
 
 fn has_witness(sensor: Size, checks: [List<Check>], is_suspect: [Bool]) -> Bool {
   for other, own in checks {
-    for Check { tie, parting } in own {
-      if tie.companion == sensor and tie.is_usual and parting is none and not is_suspect[other] {
-        return true
-      }
+    for Check { tie, parting, shared: _ } in own {
+      if tie.companion == sensor and parting is none and not is_suspect[other] { return true }
     }
   }
 
   false
 }
 
+// It's only given the usual companions that were compared.
 fn vote(sensor: Size, checks: [List<Check>], is_suspect: [Bool]) -> Parting? {
-  usual = checks[sensor].filter(check => check.tie.is_usual)
+  usual = checks[sensor]
   trusted = usual.filter(check => not is_suspect[check.tie.companion])
   if trusted.is_empty() and has_witness(sensor, checks, is_suspect) { return none }
 
@@ -128,14 +142,13 @@ fn PlainWatch.breakaway(self, rack: Int, verdicts: [Parting?]) -> Breakaway? {
   Breakaway { rack, sensors, first_sample, deviation }
 }
 
-fn PlainWatch.kept(self, sensor: Size, checks: [Check]) -> List<Tie> {
-  if @is_astray[sensor] {
-    return checks.map(check => check.tie).filter(tie => tie.is_usual)
-  }
-
+fn PlainWatch.kept(self, sensor: Size, checks: [Check], enough: Int) -> List<Tie> {
   var ties = List<Tie>()
-  for Check { tie, parting } in checks {
-    if @is_wanted(tie, ties) and (tie.is_usual or parting is none) {
+  for Check { tie, shared, parting } in checks {
+    if not @is_astray[sensor] and not @is_wanted(tie, ties) { continue }
+    if tie.is_usual or shared < 60 or shared < enough {
+      ties.push(tie)
+    } else if parting is none and not @is_astray[sensor] {
       ties.push(Tie { ..tie, is_usual: true })
     }
   }
@@ -164,8 +177,9 @@ fn PlainWatch.recruit(
   edit self,
   sensor: Size,
   group: [Size],
-  readings: [List<i32>],
+  readings: [List<i32?>],
   listed: [Int],
+  enough: Int,
 ) {
   interviews = min(group.size, 16)
   bounds = List.filled_by(interviews + 1, i => i * group.size / interviews)
@@ -177,9 +191,12 @@ fn PlainWatch.recruit(
     taken = @ties[sensor].map(tie => @racks[tie.companion]) + listed + [@racks[sensor]]
     if @sound(@ties[sensor]) == 5 or taken.has(@racks[other]) { continue }
 
-    line = fit.fit(shapes.points(readings[other]), shapes.points(readings[sensor]), @margin / 2)
-      else continue
-    if @parting(line, readings[sensor], readings[other], @margin / 2) is none {
+    pairs = pairs_of(readings[sensor], readings[other])
+    if pairs.size < 60 or pairs.size < enough { continue }
+
+    (xs, ys) = (pairs.map(pair => pair.other), pairs.map(pair => pair.own))
+    line = fit.fit(shapes.points(xs), shapes.points(ys), @margin / 2) else continue
+    if parting_in(pairs, line, @margin / 2, enough) is none {
       @ties[sensor].push(Tie { companion: other, line, is_usual: false })
     }
   }

@@ -1,0 +1,97 @@
+// The watch on windows with gaps. "The row" is 16 racks with one sensor each, exactly in step.
+
+import racksensors { Breakaway, Series, Watch }
+
+const racks = 16
+const samples = 240
+
+type Row { sensors: List<Series> }
+
+fn Row.new() -> Row {
+  sensors = List.filled_by(racks, rack => {
+    readings =
+      List.filled_by(samples, at => i32(2000 + 10 * rack + 10 * ((at % 40 - 20).abs() - 10)))
+    Series { tolerance: 0, readings }
+  })
+
+  Row { sensors }
+}
+
+// These ranges include both ends.
+fn Row.without(take self, rack: Int, first: Size = 0, last: Size = samples - 1) -> Row {
+  var row = self
+  for at in first..=last { row.sensors[rack].missing.push(at) }
+  row
+}
+
+fn Row.warmed(take self, rack: Int, first: Size = 0, last: Size = samples - 1) -> Row {
+  var row = self
+  for at in first..=last { row.sensors[rack].readings[at] += 400 }
+  row
+}
+
+fn show(edit watch: Watch, row: Row) -> List<Breakaway> {
+  watch.observe(racksensors.decode(racksensors.encode(row.sensors)))
+}
+
+fn watch_after(windows: Int, min_readings: Int = 10) -> Watch {
+  var watch = Watch(List.filled_by(racks, rack => rack), margin: 100, min_readings)
+  for _ in 0..windows { expect show(edit watch, Row()) == [] }
+  watch
+}
+
+fn all_companions(watch: Watch) -> List<List<Int>> {
+  List.filled_by(racks, rack => watch.companions(rack))
+}
+
+fn listing(rack: Size, first_sample: Size) -> Breakaway {
+  Breakaway { rack, sensors: [rack], first_sample, deviation: 400 }
+}
+
+test "gaps get nobody listed, and cost nobody a companion" {
+  var watch = watch_after(2)
+  before = all_companions(watch)
+  expect show(edit watch, Row().without(3, 50, 169).without(5)) == []
+  expect show(edit watch, Row()) == []
+  expect all_companions(watch) == before
+}
+
+test "only the readings that are there count against a rack, and they keep their numbers" {
+  var watch = watch_after(2)
+  last = each(239, 128, 129)
+  listed = show(edit watch, Row().warmed(3, 100, last).without(3, 100, 119))
+  if last == 128 { expect listed == [] } else { expect listed == [listing(3, 120)] }
+}
+
+test "silent companions don't outvote the one that's left" {
+  var watch = watch_after(2), row = Row().warmed(3)
+  for rack in watch.companions(3)[1..] { row = row.without(rack) }
+  expect show(edit watch, row) == [listing(3, 0)]
+}
+
+test "a new companion waits for a window with 60 shared readings" {
+  var watch = watch_after(1)
+  expect show(edit watch, Row().without(3, first: 59)) == []
+  expect watch.companions(3) == [] and all_companions(watch).all(each => not each.has(3))
+  expect show(edit watch, Row()) == []
+  expect watch.companions(3) != []
+
+  var other = watch_after(1)
+  expect show(edit other, Row().without(3, first: 60)) == []
+  expect other.companions(3) != []
+}
+
+test "it isn't ruled out meanwhile, even if it's out of step" {
+  var watch = watch_after(1)
+  expect show(edit watch, Row().warmed(3).without(3, first: 59)) == []
+  expect show(edit watch, Row()) == []
+  expect all_companions(watch) == all_companions(watch_after(2))
+}
+
+test "taking one on needs 60 too, or min_readings if that's more" {
+  (min_readings, needed) = each((10, 60), (100, 100))
+  shared = needed - each(0, 1)
+  var watch = watch_after(0, min_readings)
+  expect show(edit watch, Row().without(3, first: shared)) == [] and show(edit watch, Row()) == []
+  expect (watch.companions(3) != []) == (shared == needed)
+}
