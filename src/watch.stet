@@ -10,11 +10,9 @@ import ./shelf { Shelf, capacity }
 import ./tie { Parting, Strictness, Tie }
 import ./window { Outline, Rebuilder, Window }
 
-// Each is in a different rack, so that one or two failures can't outvote the rest.
+// Each is in a different rack, so that one or two failures can't outvote the rest. A sensor
+// keeps one that's away, which is astray or silent, and takes a stand-in for it until it's back.
 const max_companions = 5
-
-// A sensor keeps a companion that's astray, and takes a stand-in for it until it's back in step.
-const max_ties = 2 * max_companions
 
 // How many of its group a sensor that needs companions looks at in one window.
 const max_interviews = 16
@@ -66,7 +64,7 @@ pub type Watch {
   claim every ties in @ties { are_among(ties, @racks.size) }
 
 spec fn are_among(ties: [Tie], sensors: Int) -> Bool {
-  ties.size <= max_ties and every tie in ties { tie.companion < sensors }
+  every tie in ties { tie.companion < sensors }
 }
 
 spec fn has_no_usual_ties(all: [List<Tie>]) -> Bool {
@@ -136,14 +134,15 @@ pub fn Watch.observe(edit self, window: Window) -> List<Breakaway>
   @is_astray.fill(false)
   for (sensor, _) in verdicts { @is_astray[sensor] = true }
 
+  is_away = List.filled_by(@racks.size, sensor => @is_astray[sensor] or coverage[sensor] is :silent)
   if is_short {
-    @review_stand_ins()
+    @review_stand_ins(is_away)
     return breakaways
   }
 
   @review_ties(troubles, window)
-  @review_stand_ins()
-  @add_ties(jobs, Set.of(breakaways.map(breakaway => breakaway.rack)), rebuilder, sampler)
+  @review_stand_ins(is_away)
+  @add_ties(jobs, Set.of(breakaways.map(breakaway => breakaway.rack)), is_away, rebuilder, sampler)
   @turn = @turn +% 1
   breakaways
 }
@@ -224,25 +223,25 @@ fn Watch.review_ties(edit self, troubles: [Trouble], window: Window) {
   }
 }
 
-fn Watch.review_stand_ins(edit self) {
+fn Watch.review_stand_ins(edit self, is_away: [Bool]) {
+  proved require is_away.size == @racks.size
   claim never panics
   claim has_no_new_ties(@ties, old @ties)
 
   for sensor, edit ties in @ties {
-    if not @is_astray[sensor] { dismiss_stand_ins(edit ties, @is_astray) }
+    if not @is_astray[sensor] { dismiss_stand_ins(edit ties, @is_astray, is_away) }
   }
 }
 
-// Returns how many ties a sensor may have, counting the stand-ins.
-fn room_in(ties: [Tie], is_astray: [Bool]) -> Size {
-  claim result <= max_ties
-
-  max_companions + ties.first_items(max_companions).count(tie => is_astray[tie.companion])
+// Returns whether a sensor with these ties has room for another.
+fn has_room(ties: [Tie], is_away: [Bool]) -> Bool {
+  ties.count(tie => not is_away[tie.companion]) < max_companions
 }
 
-// Drops the stand-ins that are astray themselves, or aren't needed any more.
-fn dismiss_stand_ins(edit ties: List<Tie>, is_astray: [Bool]) {
-  proved require are_among(ties, is_astray.size)
+// Drops the stand-ins that are astray themselves, or aren't needed any more. Silence alone doesn't
+// send one away, or an outage of the whole hall would undo what was learned.
+fn dismiss_stand_ins(edit ties: List<Tie>, is_astray: [Bool], is_away: [Bool]) {
+  proved require are_among(ties, is_astray.size), is_away.size == is_astray.size
   claim never panics
   claim are_among(ties, is_astray.size)
   claim ties.first_items(max_companions) == (old ties).first_items(max_companions)
@@ -250,9 +249,9 @@ fn dismiss_stand_ins(edit ties: List<Tie>, is_astray: [Bool]) {
 
   if ties.size <= max_companions { return }
 
-  stand_ins = ties.split_off(max_companions)
-  ties.extend(stand_ins.filter(tie => not is_astray[tie.companion]))
-  ties.truncate(room_in(ties, is_astray))
+  for tie in ties.split_off(max_companions) {
+    if not is_astray[tie.companion] and has_room(ties, is_away) { ties.push(tie) }
+  }
 }
 
 fn make_usual(edit ties: [Tie], sensor: Size, window: Window, strictness: Strictness) {
@@ -269,14 +268,17 @@ fn Watch.add_ties(
   edit self,
   jobs: [Job],
   listed: Set<Int>,
+  is_away: [Bool],
   rebuilder: Rebuilder,
   sampler: Sampler,
 ) {
   require rebuilder.window.sensors() == @racks.size, sampler.samples == rebuilder.window.samples
   proved require every job in jobs { job.is_among(@racks.size) }
+  proved require is_away.size == @racks.size
   claim never panics
 
-  recruited = parallel.map(jobs, job => @recruit_all(job, listed, Shelf(rebuilder, sampler)))
+  recruited =
+    parallel.map(jobs, job => @recruit_all(job, listed, is_away, Shelf(rebuilder, sampler)))
   for found in take recruited {
     for (sensor, ties) in take found { @ties[sensor] = ties }
   }
@@ -286,15 +288,16 @@ fn Watch.recruit_all(
   self,
   job: Job,
   listed: Set<Int>,
+  is_away: [Bool],
   take empty: Shelf,
 ) -> List<(Size, List<Tie>)> {
-  proved require job.is_among(@racks.size), empty.sensors() == @racks.size
+  proved require job.is_among(@racks.size), empty.sensors() == @racks.size == is_away.size
   claim never panics
   claim every each in result { each.0 < @racks.size and are_among(each.1, @racks.size) }
 
   var shelf = empty
   job.sensors.filter_map(sensor => {
-    (sensor, try @recruit(sensor, job.group, listed, edit shelf))
+    (sensor, try @recruit(sensor, job.group, listed, is_away, edit shelf))
   })
 }
 
@@ -336,7 +339,6 @@ fn Trouble.has_parted_from(self, companion: Size) -> Bool {
 
 spec fn Trouble.is_among(self, sensors: Int) -> Bool {
   @sensor < sensors
-    and @checks.size <= max_ties
     and (every check in @checks { check.tie.companion < sensors })
     and every witness in @witnesses { witness < sensors }
 }
@@ -407,14 +409,14 @@ fn Watch.check(self, sensor: Size, outlines: [Outline?], edit shelf: Shelf) -> T
   }
 
   ties = @ties[sensor]
-  var partings: [Parting?; max_ties] = [none; max_ties]
+  var partings = List<Parting?>.filled(ties.size, none)
   for i, tie in ties {
     invariant identical(shelf.rebuilder, old shelf.rebuilder)
-    invariant every k in 0..max_ties {
+    invariant every k in 0..ties.size {
       (partings[k] is not none) == (k < i and @has_broken(ties[k], sensor, shelf.rebuilder.window))
     }
 
-    invariant every k in 0..max_ties {
+    invariant every k in 0..ties.size {
       if partings[k] is some(found) {
         is_real(ties[k], sensor, shelf.rebuilder.window, found.first_sample)
       }
@@ -544,19 +546,21 @@ fn Watch.recruit(
   sensor: Size,
   group: [Size],
   listed: Set<Int>,
+  is_away: [Bool],
   edit shelf: Shelf,
 ) -> List<Tie>? {
-  proved require sensor < @racks.size == shelf.sensors()
+  proved require sensor < @racks.size == shelf.sensors(), is_away.size == @racks.size
   proved require every member in group { member < @racks.size }
   claim never panics
   claim shelf.sensors() == (old shelf).sensors()
   claim if result is some(ties) { are_among(ties, @racks.size) }
 
-  room = room_in(@ties[sensor], @is_astray)
-  if @ties[sensor].size >= room or group.size == 1 or listed.has(@racks[sensor]) { return none }
+  if not has_room(@ties[sensor], is_away) or group.size == 1 or listed.has(@racks[sensor]) {
+    return none
+  }
 
   var ties = List<Tie>()
-  ties.reserve_exact(room)
+  ties.reserve_exact(max(max_companions, @ties[sensor].size + 1))
   ties.extend(@ties[sensor])
 
   interviews = min(group.size, max_interviews)
@@ -564,7 +568,7 @@ fn Watch.recruit(
   for i in 0..interviews {
     invariant are_among(ties, @racks.size) and shelf.sensors() == @racks.size
 
-    if ties.size >= room { break }
+    if not has_room(ties, is_away) { break }
 
     // Racks stand in rows, and can fail at a regular spacing. So each sensor picks its own place in
     // each stretch of the group, or a row's end might only be compared with other rows' ends.

@@ -95,3 +95,35 @@ test "taking one on needs 60 too, or min_readings if that's more" {
   expect show(edit watch, Row().without(3, first: shared)) == [] and show(edit watch, Row()) == []
   expect (watch.companions(3) != []) == (shared == needed)
 }
+
+fn Row.without_all(take self, silent: [Int]) -> Row {
+  var row = self
+  for rack in silent { row = row.without(rack) }
+  row
+}
+
+test "a rack whose companions all fall silent is watched by stand-ins, until they're back" {
+  var watch = watch_after(2)
+  before = all_companions(watch)
+  silent = before[0]
+  expect silent.size == 5
+  for _ in 0..2 { expect show(edit watch, Row().without_all(silent)) == [] }
+  expect show(edit watch, Row().without_all(silent).warmed(0)) == [listing(0, 0)]
+  expect silent.all(rack => watch.companions(0).has(rack))
+
+  expect show(edit watch, Row()) == [] and all_companions(watch) == before
+}
+
+test "a silent stand-in is kept, and gets a stand-in of its own" {
+  var watch = watch_after(2)
+  first = watch.companions(0)
+  for _ in 0..2 { _ = show(edit watch, Row().without_all(first)) }
+  both = watch.companions(0)
+  expect both.size == 10
+
+  _ = show(edit watch, Row().without_all(List.filled_by(racks, rack => rack)))
+  expect watch.companions(0) == both
+
+  for _ in 0..2 { _ = show(edit watch, Row().without_all(both)) }
+  expect show(edit watch, Row().without_all(both).warmed(0)) == [listing(0, 0)]
+}

@@ -18,6 +18,7 @@ pub type PlainWatch {
   min_readings: Int,
   ties: List<List<Tie>>,
   is_astray: List<Bool>,
+  is_silent: List<Bool> = [],
   windows: Size = 0,
 }
 
@@ -38,6 +39,7 @@ pub fn PlainWatch.observe(edit self, window: Window) -> List<Breakaway>? {
 
   readings = List.filled_by(window.sensors(), sensor => window.readings_with_gaps(sensor))
   enough = min(@min_readings, window.samples)
+  @is_silent = readings.map(own => own.count(each => each is not none) < enough)
   checks = List.filled_by(@ties.size, sensor => @ties[sensor].map(tie => {
     scaled = Int(window.tolerance(tie.companion)) * Int(tie.line.scale).abs()
     limit = max(Int(@margin), window.tolerance(sensor) + (scaled + 65_535) / 65_536)
@@ -171,7 +173,9 @@ fn PlainWatch.is_wanted(self, tie: Tie, older: [Tie]) -> Bool {
   older.size < 5 or (@sound(older) < 5 and not @is_astray[tie.companion])
 }
 
-fn PlainWatch.sound(self, ties: [Tie]) -> Int { ties.count(tie => not @is_astray[tie.companion]) }
+fn PlainWatch.sound(self, ties: [Tie]) -> Int {
+  ties.count(tie => not @is_astray[tie.companion] and not @is_silent[tie.companion])
+}
 
 fn PlainWatch.recruit(
   edit self,
