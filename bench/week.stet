@@ -6,7 +6,7 @@
 
 import codec
 import crc
-import racksensors { Watch }
+import racksensors { Breakaway, Watch }
 
 import /demo/hall { Hall, Layout }
 
@@ -73,7 +73,7 @@ fn main() {
 
     size += bytes.size
     totals = readings.map(each => each.sum(reading => Int(reading)))
-    checksum = crc.crc32(checksum, "{codec.hex(bytes)} {totals} {breakaways}")
+    checksum = crc.crc32(checksum, "{codec.hex(bytes)} {totals} {text_of(breakaways)}")
   }
 
   if listed != failures.map(failure => failure.rack) {
@@ -87,6 +87,11 @@ fn main() {
   Console.print(
     "{size.with_commas()} bytes, {listed.size} racks listed, checksum {checksum.hex(8)}"
   )
+}
+
+// It's how a list printed before listings could be carried over, so old checksums still compare.
+fn text_of(breakaways: [Breakaway]) -> Text {
+  "{breakaways}".replace(", is_carried_over: false", "")
 }
 
 // Only racks that have failed by now are listed, and none is left out once it has had time to show.

@@ -29,8 +29,15 @@ const max_revotes = 8
 
 // A rack with sensors that have left their usual companions. The first sample is where that first
 // shows in this window. The deviation is the furthest that a reading was above what the companions
-// suggest, or below if it's negative.
-pub data Breakaway { rack: Int, sensors: List<Size>, first_sample: Size, deviation: Int }
+// suggest, or below if it's negative. If gaps kept all of those sensors from being compared, the
+// listing is carried over, with a first sample of 0 and the deviation that was last listed.
+pub data Breakaway {
+  rack: Int,
+  sensors: List<Size>,
+  first_sample: Size,
+  deviation: Int,
+  is_carried_over: Bool = false,
+}
 
 pub data WrongSensorCount { sensors: Size, expected: Size }
 
@@ -59,9 +66,17 @@ pub type Watch {
   strictness: Strictness,
   ties: List<List<Tie>>,  // Each sensor's oldest come first, so any stand-ins are last.
   is_astray: List<Bool>,
+  listed: List<Breakaway> = [],  // The latest window's, apart from racks that have been forgotten.
   turn: u32 = 0,  // It counts long windows, so each one's interviews start at a different place.
 } where ties.size == racks.size and is_astray.size == racks.size
   claim every ties in @ties { are_among(ties, @racks.size) }
+  claim are_listed_among(@listed, @racks.size)
+
+spec fn are_listed_among(listed: [Breakaway], sensors: Int) -> Bool {
+  every each in listed {
+    every sensor in each.sensors { sensor < sensors }
+  }
+}
 
 spec fn are_among(ties: [Tie], sensors: Int) -> Bool {
   every tie in ties { tie.companion < sensors }
@@ -130,9 +145,8 @@ pub fn Watch.observe(edit self, window: Window) -> List<Breakaway>
   troubles = @troubles(jobs, rebuilder, sampler)
   coverage = parallel.filled_by(@racks.size, sensor => @coverage_of(sensor, window))
   verdicts = judge(troubles, @doubts(coverage))
-  breakaways = by_rack(verdicts, @racks)
-  @is_astray.fill(false)
-  for (sensor, _) in verdicts { @is_astray[sensor] = true }
+  breakaways = merged(by_rack(verdicts, @racks), @carried_over(coverage))
+  @list(breakaways)
 
   is_away = List.filled_by(@racks.size, sensor => @is_astray[sensor] or coverage[sensor] is :silent)
   if is_short {
@@ -145,6 +159,42 @@ pub fn Watch.observe(edit self, window: Window) -> List<Breakaway>
   @add_ties(jobs, Set.of(breakaways.map(breakaway => breakaway.rack)), is_away, rebuilder, sampler)
   @turn = @turn +% 1
   breakaways
+}
+
+fn Watch.list(edit self, breakaways: [Breakaway]) {
+  proved require are_listed_among(breakaways, @racks.size)
+  claim never panics
+
+  @listed = breakaways
+  @is_astray.fill(false)
+  for breakaway in breakaways {
+    for sensor in breakaway.sensors { @is_astray[sensor] = true }
+  }
+}
+
+// Returns the last listings, each with just those of its sensors that gaps kept from being
+// compared. Overheating can kill a sensor, so those stay astray.
+fn Watch.carried_over(self, coverage: [Coverage]) -> List<Breakaway> {
+  proved require coverage.size == @racks.size
+  claim never panics
+  claim are_listed_among(result, @racks.size)
+
+  @listed.filter_map(last => {
+    sensors = last.sensors.filter(sensor => match coverage[sensor] {
+      :compared => false
+      :silent => true
+      :no_companion => @ties[sensor].any(tie => tie.is_usual)
+    })
+
+    if sensors.is_empty() { return none }
+    Breakaway {
+      rack: last.rack,
+      sensors,
+      first_sample: 0,
+      deviation: last.deviation,
+      is_carried_over: true,
+    }
+  })
 }
 
 fn Watch.has_learned(self) -> Bool { @ties.any(ties => ties.any(tie => tie.is_usual)) }
@@ -318,6 +368,7 @@ pub fn Watch.companions(self, rack: Int) -> List<Int> {
 
 // Lets a rack find new companions. Call it when a rack has been moved or changed on purpose.
 pub fn Watch.forget(edit self, rack: Int) {
+  @listed.retain(breakaway => breakaway.rack != rack)
   for sensor, edit ties in @ties {
     ties.retain(tie => @racks[sensor] != rack and @racks[tie.companion] != rack)
   }
@@ -652,7 +703,7 @@ fn jobs_for(groups: [List<Size>]) -> List<Job> {
   jobs
 }
 
-fn by_rack(verdicts: [(Size, Parting)], racks: [Int]) -> List<Breakaway> {
+fn by_rack(verdicts: [(Size, Parting)], racks: [Int]) -> Map<Int, Breakaway> {
   proved require every verdict in verdicts { verdict.0 < racks.size }
   claim never panics
 
@@ -669,5 +720,21 @@ fn by_rack(verdicts: [(Size, Parting)], racks: [Int]) -> List<Breakaway> {
     if deviation.abs() > breakaway.deviation.abs() { breakaway.deviation = deviation }
   }
 
-  found.values().sorted_by(breakaway => breakaway.rack)
+  found
+}
+
+// Returns one listing for each rack, in order. Where there's a fresh one, its figures are kept.
+fn merged(take fresh: Map<Int, Breakaway>, carried: [Breakaway]) -> List<Breakaway> {
+  claim never panics
+
+  var all = fresh
+  for each in carried {
+    if edit all.get(each.rack) is some(breakaway) {
+      breakaway.sensors = (breakaway.sensors + each.sensors).sorted()
+    } else {
+      all[each.rack] = each
+    }
+  }
+
+  all.values().sorted_by(breakaway => breakaway.rack)
 }

@@ -127,3 +127,55 @@ test "a silent stand-in is kept, and gets a stand-in of its own" {
   for _ in 0..2 { _ = show(edit watch, Row().without_all(both)) }
   expect show(edit watch, Row().without_all(both).warmed(0)) == [listing(0, 0)]
 }
+
+fn carried(rack: Size) -> Breakaway { Breakaway { ..listing(rack, 0), is_carried_over: true } }
+
+fn watch_that_listed_rack_3() -> Watch {
+  var watch = watch_after(2)
+  expect show(edit watch, Row().warmed(3, first: 100).without(3, 100, 119)) == [listing(3, 120)]
+  watch
+}
+
+test "a listed rack that falls silent is carried over, until it's seen in step" {
+  var watch = watch_that_listed_rack_3()
+  for _ in 0..each(1, 3) {
+    expect show(edit watch, Row().without(3, first: 9)) == [carried(3)]
+  }
+
+  expect show(edit watch, Row().without(3, first: 10)) == []
+}
+
+test "so is one whose companions fall silent, whoever else keeps in step with it" {
+  var watch = watch_that_listed_rack_3()
+  silent = watch.companions(3)
+  for _ in 0..3 {
+    expect show(edit watch, Row().without_all(silent)) == [carried(3)]
+  }
+
+  expect show(edit watch, Row()) == []
+}
+
+test "forgetting it ends that" {
+  var watch = watch_that_listed_rack_3()
+  watch.forget(3)
+  expect show(edit watch, Row().without(3, first: 9)) == []
+}
+
+test "forgetting its companions only ends that once it isn't silent" {
+  var watch = watch_that_listed_rack_3()
+  for rack in watch.companions(3) { watch.forget(rack) }
+  expect show(edit watch, Row().without(3)) == [carried(3)]
+  expect show(edit watch, Row().warmed(3)) == []
+}
+
+test "a listing's figures come from the sensors that were compared, if there are any" {
+  // Sensors 2 and 3 share a rack.
+  var watch =
+    Watch(List.filled_by(racks, sensor => if sensor == 2 { 3 } else { sensor }), margin: 100)
+  for _ in 0..2 { _ = show(edit watch, Row()) }
+  both = Breakaway { rack: 3, sensors: [2, 3], first_sample: 0, deviation: 800 }
+  expect show(edit watch, Row().warmed(2).warmed(2).warmed(3)) == [both]
+  expect show(edit watch, Row().without(2).warmed(3, first: 70))
+    == [Breakaway { ..both, first_sample: 70, deviation: 400 }]
+  expect show(edit watch, Row().without(2)) == [Breakaway { ..carried(3), sensors: [2] }]
+}

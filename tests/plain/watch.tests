@@ -19,6 +19,7 @@ pub type PlainWatch {
   ties: List<List<Tie>>,
   is_astray: List<Bool>,
   is_silent: List<Bool> = [],
+  deviations: Map<Int, Int> = Map(),
   windows: Size = 0,
 }
 
@@ -56,8 +57,12 @@ pub fn PlainWatch.observe(edit self, window: Window) -> List<Breakaway>? {
     verdicts = List.filled_by(checks.size, sensor => vote(sensor, compared, is_suspect))
   }
 
-  @is_astray = verdicts.map(each => each is not none)
+  @is_astray = List.filled_by(checks.size, i => {
+    verdicts[i] is not none or (@is_astray[i] and compared[i].is_empty())
+  })
+
   breakaways = Set.of(@racks).keys().sorted().filter_map(rack => @breakaway(rack, verdicts))
+  for each in breakaways { @deviations[each.rack] = each.deviation }
   if window.samples < 60 {
     @ties = List.filled_by(@ties.size, sensor => @still_wanted(sensor))
     return breakaways
@@ -135,10 +140,14 @@ fn vote(sensor: Size, checks: [List<Check>], is_suspect: [Bool]) -> Parting? {
 }
 
 fn PlainWatch.breakaway(self, rack: Int, verdicts: [Parting?]) -> Breakaway? {
-  sensors = List<Size>
-    .filled_by(@racks.size, i => i)
-    .filter(i => @racks[i] == rack and verdicts[i] is not none)
+  sensors =
+    List<Size>.filled_by(@racks.size, i => i).filter(i => @racks[i] == rack and @is_astray[i])
   partings = sensors.filter_map(sensor => verdicts[sensor])
+  if partings.is_empty() and not sensors.is_empty() {
+    deviation = @deviations.get(rack) else panic("it was listed")
+    return Breakaway { rack, sensors, first_sample: 0, deviation, is_carried_over: true }
+  }
+
   first_sample = try partings.map(each => each.first_sample).min()
   deviation = try partings.map(each => each.deviation).min_by(each => -each.abs())
   Breakaway { rack, sensors, first_sample, deviation }
