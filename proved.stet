@@ -173,7 +173,7 @@ pub fn manage_watch(racks: [Int], margin: u32, min_readings: Int, rack: Int, edi
   claim never panics
 
   if min_readings > 0 { _ = Watch(racks, margin, min_readings) }
-  _ = watch.companions(rack)
+  _ = (watch.companions(rack), watch.unchecked())
   watch.forget(rack)
 }
 

@@ -44,6 +44,8 @@ pub type Damaged = window.Damaged
 pub type HasGaps = window.HasGaps
 pub type Watch = watch.Watch
 pub type Breakaway = watch.Breakaway
+pub type Unchecked = watch.Unchecked
+pub type Reason = watch.Reason
 pub type WrongSensorCount = watch.WrongSensorCount
 pub type TooShortToLearn = watch.TooShortToLearn
 

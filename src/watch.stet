@@ -39,6 +39,10 @@ pub data Breakaway {
   is_carried_over: Bool = false,
 }
 
+// A rack none of whose sensors was compared with a usual companion. It's silent if they all were.
+pub data Unchecked { rack: Int, reason: Reason }
+pub type Reason = silent | no_companion
+
 pub data WrongSensorCount { sensors: Size, expected: Size }
 
 WrongSensorCount is Shown {
@@ -66,9 +70,10 @@ pub type Watch {
   strictness: Strictness,
   ties: List<List<Tie>>,  // Each sensor's oldest come first, so any stand-ins are last.
   is_astray: List<Bool>,
+  coverage: List<Coverage>,  // In the latest window.
   listed: List<Breakaway> = [],  // The latest window's, apart from racks that have been forgotten.
   turn: u32 = 0,  // It counts long windows, so each one's interviews start at a different place.
-} where ties.size == racks.size and is_astray.size == racks.size
+} where ties.size == racks.size and is_astray.size == racks.size and coverage.size == racks.size
   claim every ties in @ties { are_among(ties, @racks.size) }
   claim are_listed_among(@listed, @racks.size)
 
@@ -107,6 +112,7 @@ pub fn Watch.new(racks: [Int], margin: u32, min_readings: Int = 10) -> Watch {
     strictness: Strictness { margin, min_readings },
     ties: List.filled(racks.size, List<Tie>()),
     is_astray: List.filled(racks.size, false),
+    coverage: List.filled(racks.size, Coverage.no_companion),
   }
 }
 
@@ -143,12 +149,13 @@ pub fn Watch.observe(edit self, window: Window) -> List<Breakaway>
   groups = groups_in(window)
   jobs = jobs_for(groups)
   troubles = @troubles(jobs, rebuilder, sampler)
-  coverage = parallel.filled_by(@racks.size, sensor => @coverage_of(sensor, window))
-  verdicts = judge(troubles, @doubts(coverage))
-  breakaways = merged(by_rack(verdicts, @racks), @carried_over(coverage))
+  @coverage = parallel.filled_by(@racks.size, sensor => @coverage_of(sensor, window))
+  verdicts = judge(troubles, @doubts())
+  breakaways = merged(by_rack(verdicts, @racks), @carried_over())
   @list(breakaways)
 
-  is_away = List.filled_by(@racks.size, sensor => @is_astray[sensor] or coverage[sensor] is :silent)
+  is_away =
+    List.filled_by(@racks.size, sensor => @is_astray[sensor] or @coverage[sensor] is :silent)
   if is_short {
     @review_stand_ins(is_away)
     return breakaways
@@ -174,13 +181,12 @@ fn Watch.list(edit self, breakaways: [Breakaway]) {
 
 // Returns the last listings, each with just those of its sensors that gaps kept from being
 // compared. Overheating can kill a sensor, so those stay astray.
-fn Watch.carried_over(self, coverage: [Coverage]) -> List<Breakaway> {
-  proved require coverage.size == @racks.size
+fn Watch.carried_over(self) -> List<Breakaway> {
   claim never panics
   claim are_listed_among(result, @racks.size)
 
   @listed.filter_map(last => {
-    sensors = last.sensors.filter(sensor => match coverage[sensor] {
+    sensors = last.sensors.filter(sensor => match @coverage[sensor] {
       :compared => false
       :silent => true
       :no_companion => @ties[sensor].any(tie => tie.is_usual)
@@ -366,6 +372,20 @@ pub fn Watch.companions(self, rack: Int) -> List<Int> {
   found.keys().sorted()
 }
 
+// Returns the racks that the latest window left unchecked, in order of their numbers. That one
+// wasn't listed says nothing about it. Before any window, that's all of them.
+pub fn Watch.unchecked(self) -> List<Unchecked> {
+  var checked = Set<Int>(), heard = Set<Int>()
+  for sensor, rack in @racks {
+    if @coverage[sensor] is :compared { checked.add(rack) }
+    if @coverage[sensor] is not :silent { heard.add(rack) }
+  }
+
+  Set.of(@racks).keys().sorted().filter(rack => not checked.has(rack)).map(rack => {
+    Unchecked { rack, reason: if heard.has(rack) { :no_companion } else { :silent } }
+  })
+}
+
 // Lets a rack find new companions. Call it when a rack has been moved or changed on purpose.
 pub fn Watch.forget(edit self, rack: Int) {
   @listed.retain(breakaway => breakaway.rack != rack)
@@ -509,11 +529,10 @@ fn Watch.check(self, sensor: Size, outlines: [Outline?], edit shelf: Shelf) -> T
 
 // Returns whether each sensor is a suspect from the start. It is if it was astray in the last
 // window, or wasn't compared with a usual companion that could show that it has failed.
-fn Watch.doubts(self, coverage: [Coverage]) -> List<Bool> {
-  require coverage.size == @racks.size
+fn Watch.doubts(self) -> List<Bool> {
   claim result.size == @racks.size
 
-  List.filled_by(@racks.size, sensor => @is_astray[sensor] or coverage[sensor] is not :compared)
+  List.filled_by(@racks.size, sensor => @is_astray[sensor] or @coverage[sensor] is not :compared)
 }
 
 // Returns the sensors that are astray. Failed racks could outvote a sound one, or vouch for each

@@ -1,6 +1,6 @@
 // The watch on windows with gaps. "The row" is 16 racks with one sensor each, exactly in step.
 
-import racksensors { Breakaway, Series, Watch }
+import racksensors { Breakaway, Reason, Series, TooShortToLearn, Unchecked, Watch }
 
 const racks = 16
 const samples = 240
@@ -48,11 +48,46 @@ fn listing(rack: Size, first_sample: Size) -> Breakaway {
   Breakaway { rack, sensors: [rack], first_sample, deviation: 400 }
 }
 
+fn unchecked(numbers: [Int], reason: Reason) -> List<Unchecked> {
+  numbers.map(rack => Unchecked { rack, reason })
+}
+
+test "every rack is unchecked until a window begins with usual companions" {
+  expect watch_after(each(0, 1, 2)).unchecked()
+    == unchecked(List.filled_by(racks, rack => rack), :no_companion)
+  expect watch_after(3).unchecked() == []
+}
+
+test "a refused window, or one with no samples, leaves the unchecked racks as they were" {
+  var watch = watch_after(0)
+  _ = show(edit watch, Row().without(5))
+  before = copy watch
+  expect before.unchecked()[5] == Unchecked { rack: 5, reason: :silent }
+
+  expect show(edit watch, Row {
+    sensors: List.filled(racks, Series { tolerance: 0, readings: [] }),
+  }) == []
+
+  expect show(edit watch, Row {
+    sensors: List.filled(racks, Series { tolerance: 0, readings: [1] }),
+  }) fails TooShortToLearn { samples: 1 }
+
+  expect show(edit watch, Row { sensors: Row().sensors[1..] }) fails _
+  expect watch == before
+}
+
+test "a rack is only silent if all of its sensors are, and racks come in order" {
+  var watch = Watch([9, 9, -4, -4, 2], margin: 100)
+  _ = show(edit watch, Row { sensors: Row().without(0).without(1).without(2).sensors[..5] })
+  expect watch.unchecked() == unchecked([-4, 2], :no_companion) + unchecked([9], :silent)
+}
+
 test "gaps get nobody listed, and cost nobody a companion" {
   var watch = watch_after(2)
   before = all_companions(watch)
   expect show(edit watch, Row().without(3, 50, 169).without(5)) == []
-  expect show(edit watch, Row()) == []
+  expect watch.unchecked() == unchecked([5], :silent)
+  expect show(edit watch, Row()) == [] and watch.unchecked() == []
   expect all_companions(watch) == before
 }
 
@@ -74,7 +109,7 @@ test "a new companion waits for a window with 60 shared readings" {
   expect show(edit watch, Row().without(3, first: 59)) == []
   expect watch.companions(3) == [] and all_companions(watch).all(each => not each.has(3))
   expect show(edit watch, Row()) == []
-  expect watch.companions(3) != []
+  expect watch.unchecked() == unchecked([3], :no_companion) and watch.companions(3) != []
 
   var other = watch_after(1)
   expect show(edit other, Row().without(3, first: 60)) == []
@@ -107,8 +142,15 @@ test "a rack whose companions all fall silent is watched by stand-ins, until the
   before = all_companions(watch)
   silent = before[0]
   expect silent.size == 5
-  for _ in 0..2 { expect show(edit watch, Row().without_all(silent)) == [] }
+  stranded = List.filled_by(racks, rack => rack).filter(rack => before[rack] == silent)
+  expected = unchecked(silent, :silent) + unchecked(stranded, :no_companion)
+  for _ in 0..2 {
+    expect show(edit watch, Row().without_all(silent)) == []
+    expect watch.unchecked() == expected.sorted_by(each => each.rack)
+  }
+
   expect show(edit watch, Row().without_all(silent).warmed(0)) == [listing(0, 0)]
+  expect watch.unchecked() == unchecked(silent, :silent)
   expect silent.all(rack => watch.companions(0).has(rack))
 
   expect show(edit watch, Row()) == [] and all_companions(watch) == before
@@ -142,7 +184,8 @@ test "a listed rack that falls silent is carried over, until it's seen in step" 
     expect show(edit watch, Row().without(3, first: 9)) == [carried(3)]
   }
 
-  expect show(edit watch, Row().without(3, first: 10)) == []
+  expect watch.unchecked() == unchecked([3], :silent)
+  expect show(edit watch, Row().without(3, first: 10)) == [] and watch.unchecked() == []
 }
 
 test "so is one whose companions fall silent, whoever else keeps in step with it" {

@@ -21,6 +21,7 @@ fn compare(days: [List<Series>], racks: [Int], margin: u32, min_readings: Int) -
       expect fast.observe(window) fails TooShortToLearn { samples: window.samples }
     }
 
+    expect fast.unchecked() == plain.unchecked
     for rack in Set.of(racks) { expect fast.companions(rack) == plain.companions(rack) }
   }
 

@@ -1,6 +1,6 @@
 // The watch, with every sensor rebuilt, and every tie checked at every reading.
 
-import racksensors { Breakaway, Window }
+import racksensors { Breakaway, Unchecked, Window }
 import random
 
 import /src/line { Line }
@@ -20,6 +20,7 @@ pub type PlainWatch {
   is_astray: List<Bool>,
   is_silent: List<Bool> = [],
   deviations: Map<Int, Int> = Map(),
+  pub readonly unchecked: List<Unchecked>,
   windows: Size = 0,
 }
 
@@ -30,6 +31,7 @@ pub fn PlainWatch.new(racks: [Int], margin: u32, min_readings: Int) -> PlainWatc
     min_readings,
     ties: racks.map(_ => List<Tie>()),
     is_astray: racks.map(_ => false),
+    unchecked: Set.of(racks).keys().sorted().map(rack => Unchecked { rack, reason: :no_companion }),
   }
 }
 
@@ -49,6 +51,15 @@ pub fn PlainWatch.observe(edit self, window: Window) -> List<Breakaway>? {
   }))
 
   compared = checks.map(own => own.filter(check => check.tie.is_usual and check.shared >= enough))
+
+  @unchecked = Set.of(@racks).keys().sorted().filter_map(rack => {
+    sensors = List<Size>.filled_by(@racks.size, i => i).filter(i => @racks[i] == rack)
+    if sensors.any(i => not compared[i].is_empty()) { return none }
+    Unchecked {
+      rack,
+      reason: if sensors.all(i => @is_silent[i]) { :silent } else { :no_companion },
+    }
+  })
 
   is_doubted = List.filled_by(checks.size, i => @is_astray[i] or compared[i].is_empty())
   var verdicts = List.filled_by(checks.size, sensor => vote(sensor, compared, is_doubted))
