@@ -2,11 +2,14 @@
 // to the watch. Making up the readings isn't timed. It exits with 1 if a reading is out of
 // tolerance, or the racks that are listed on any day aren't the ones that have failed.
 //
+// Given a number n, it loses one reading in n, and then no rack may be left unchecked either.
+//
 // Its last line is a checksum of every answer, for comparing one build with another.
 
 import codec
 import crc
-import racksensors { Breakaway, Watch }
+import racksensors { Breakaway, Series, Watch }
+import random
 
 import /demo/hall { Hall, Layout }
 
@@ -33,7 +36,25 @@ data Times {
   watch: Duration = 0s,
 }
 
+type Readings = complete(List<List<i32>>) | with_gaps(List<List<i32?>>)
+
+fn Readings.are_right(self, sensors: [Series]) -> Bool {
+  match self {
+    :complete(all) => checks.is_within_tolerance(sensors, all)
+    :with_gaps(all) => checks.shows_gaps(sensors, all)
+  }
+}
+
+fn Readings.totals(self) -> List<Int> {
+  match self {
+    :complete(all) => all.map(each => each.sum(reading => Int(reading)))
+    :with_gaps(all) => all.map(each => each.sum(reading => Int(reading else 0)))
+  }
+}
+
 fn main() {
+  one_in = Env.args().first().map(arg => arg.to_int() else panic("n is a number"))
+  var rng = random.new(1)
   var room = Hall(layout), failures = List<Failure>()
   for rack in 0..layout.racks by failure_interval {
     // The failures are scattered over the other days, and the last has an hour to show.
@@ -46,13 +67,20 @@ fn main() {
   var watch = Watch(room.rack_of_each_sensor(), margin: 100)
   var times = Times {}, listed = List<Int>(), size = 0, checksum = u32(0)
   for day in 1..=days {
-    sensors = room.next_window(hall.minutes_per_day)
+    var sensors = room.next_window(hall.minutes_per_day)
+    if one_in is some(n) { hall.lose_readings(edit sensors, n, edit rng) }
+
     started = Clock.monotonic()
     bytes = racksensors.encode(sensors)
     encoded = Clock.monotonic()
     window = racksensors.decode(bytes)
     decoded = Clock.monotonic()
-    readings = window.all_readings()
+    readings: Readings = if one_in is none {
+      :complete(window.all_readings())
+    } else {
+      :with_gaps(window.all_readings_with_gaps())
+    }
+
     rebuilt = Clock.monotonic()
     breakaways = watch.observe(window)
     watched = Clock.monotonic()
@@ -62,7 +90,7 @@ fn main() {
     times.rebuild += rebuilt - decoded
     times.watch += watched - rebuilt
 
-    if not checks.is_within_tolerance(sensors, readings) {
+    if not readings.are_right(sensors) {
       fail WrongAnswer { case: "day {day}", problem: "a reading is off" }
     }
 
@@ -71,9 +99,12 @@ fn main() {
       fail WrongAnswer { case: "day {day}", problem: "listed {listed}" }
     }
 
+    if one_in is not none and day > quiet_days and not watch.unchecked().is_empty() {
+      fail WrongAnswer { case: "day {day}", problem: "left {watch.unchecked()} unchecked" }
+    }
+
     size += bytes.size
-    totals = readings.map(each => each.sum(reading => Int(reading)))
-    checksum = crc.crc32(checksum, "{codec.hex(bytes)} {totals} {text_of(breakaways)}")
+    checksum = crc.crc32(checksum, "{codec.hex(bytes)} {readings.totals()} {text_of(breakaways)}")
   }
 
   if listed != failures.map(failure => failure.rack) {

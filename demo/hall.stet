@@ -89,6 +89,17 @@ pub fn Hall.next_window(edit self, minutes: Size) -> List<Series> {
   sensors
 }
 
+// Marks each reading as missing with a chance of one in so many, and leaves -127 degrees there.
+pub fn lose_readings(edit sensors: [Series], one_in: Int, edit rng: Rng) {
+  for edit series in sensors {
+    for at, edit reading in series.readings {
+      if rng.below(one_in) != 0 { continue }
+      series.missing.push(at)
+      reading = -12_700
+    }
+  }
+}
+
 // The whole hall warms by day. On top of that come the zone's own load and its cooler's cycle.
 fn Zone.air(edit self, start: Int, minutes: Size, edit rng: Rng) -> List<F64> {
   var air = List<F64>()

@@ -2,6 +2,7 @@
 // from which fans were broken, and not from another watch.
 
 import racksensors { Breakaway, Series, Watch, Window }
+import random
 
 import /demo/hall { Hall, Layout, sensors_per_rack }
 
@@ -177,5 +178,43 @@ test "whatever has failed before, the racks that are off now are listed" (histor
       if amount.abs() <= 60 { expect not listed.has(rack) }
       if amount.abs() >= 200 { expect listed.has(rack) }
     }
+  }
+}
+
+test "lost polls hide no broken fan, leave no rack unchecked, and take few bytes" {
+  set_time_limit(120s)
+  var room = Hall(Layout { zones: 8, racks: 128, seed: 1 }), rng = random.new(each(1, 2))
+  var watch = Watch(room.rack_of_each_sensor(), margin: 150)
+  room.break_fan(40, 2 * hall.minutes_per_day + 600)
+  for day in 1..=4 {
+    var sensors = room.next_window(hall.minutes_per_day)
+    complete = racksensors.encode(sensors).size
+    hall.lose_readings(edit sensors, 100, edit rng)
+    bytes = racksensors.encode(sensors)
+    expect bytes.size <= complete + 3 * sensors.sum(each => each.missing.size)
+
+    listed = watch.observe(racksensors.decode(bytes)).map(breakaway => breakaway.rack)
+    if day <= 2 { expect listed == [] } else { expect listed == [40] and watch.unchecked() == [] }
+  }
+}
+
+test "two-hour outages get no sound rack listed, and hide no failed one" {
+  set_time_limit(120s)
+  seed = each(1, 2, 3)
+  var site = Site.settled(Layout { zones: 2, racks: 24, wander: 10.0, seed }, hall.minutes_per_day)
+  var rng = random.new(seed)
+  site.room.break_fan(7, site.minutes + 600)
+  for day in 0..3 {
+    var sensors = site.room.next_window(site.minutes)
+    for rack in 0..24 {
+      start = rng.below(site.minutes - 120)
+      for edit series in sensors.chunk(rack, sensors_per_rack) {
+        series.missing = List<Size>.filled_by(120, i => start + i)
+      }
+    }
+
+    listed = site.observe(sensors).map(breakaway => breakaway.rack)
+    if day == 0 { expect listed == [] } else { expect listed == [7] }
+    expect site.watch.unchecked() == []
   }
 }
