@@ -2,7 +2,7 @@
 // a window isn't refused as it should be.
 //
 // Given a seed, it draws one forgery and checks README.md's bound. A process only has one peak, so
-// each needs its own run.
+// each needs its own run. With a second argument, the forgery has gaps too.
 
 import cores
 import crc
@@ -18,8 +18,9 @@ import ./checks { WrongAnswer }
 const megabyte = 1_000_000
 
 fn main() {
-  [seed] = Env.args() else return check_ten_megabytes()
-  check_drawn(seed.to_int() else panic("a seed is a number"))
+  args = Env.args()
+  seed = args.first() else return check_ten_megabytes()
+  check_drawn(seed.to_int() else panic("a seed is a number"), has_gaps: args.size > 1)
 }
 
 fn check_ten_megabytes() {
@@ -42,7 +43,7 @@ fn expect_refusal(bytes: [u8], expected: Damaged) {
 
 // The records may be far more than the header counts, or just as many. They're as dense as they can
 // be, or else noise. The limit is the lowest that lets the header through.
-fn check_drawn(seed: Int) {
+fn check_drawn(seed: Int, has_gaps: Bool) {
   var rng = random.new(seed)
   runs = pick(edit rng, [0, 0, 1, 5, 100, 1000, 4097, 33_000, 130_000, 1_000_000])
   unit = if rng.below(6) == 0 {
@@ -55,7 +56,8 @@ fn check_drawn(seed: Int) {
   sensors = pick(edit rng, [0, 1, 1, 3, 30, 300, 10_000, copies / 3, copies])
   samples = runs + pick(edit rng, [0, 0, 1])
   max_readings = sensors * max(samples, 1)
-  bytes = forge(sensors, samples, unit, copies)
+  gaps = if has_gaps { dense_gaps(pick(edit rng, [sensors, copies]), runs) } else { [] }
+  bytes = forge(sensors, samples, unit, copies, gaps)
 
   before = peak_memory()
   _ = racksensors.decode(bytes, max_readings) catch _ {}
@@ -75,24 +77,39 @@ fn dense_record(runs: Code) -> List<u8> {
   var writer = Writer.new()
   codes.put(edit writer, 0, 4)
   writer.put(0, 1)
+  put_dense_runs(edit writer, runs)
+  writer.finish()
+}
+
+// So many sensors' gaps, or as many as fit in 10 MB, with two bits to a gap.
+fn dense_gaps(sensors: Size, gaps: Code) -> List<u8> {
+  var writer = Writer.new()
+  for _ in 0..sensors {
+    if writer.out.size > 10 * megabyte { break }
+    put_dense_runs(edit writer, gaps)
+  }
+
+  writer.finish()
+}
+
+fn put_dense_runs(edit writer: Writer, runs: Code) {
   codes.put(edit writer, runs, 0)
   if runs > 0 {
     writer.put(0, 1)
     for _ in 0..2 { codes.put(edit writer, 0, 2) }
     for _ in 0..2 * runs { codes.put(edit writer, 0, 0) }
   }
-
-  writer.finish()
 }
 
 // Returns a window with a right checksum, whose records are so many copies of some bytes.
-fn forge(sensors: Code, samples: Code, unit: [u8], copies: Size) -> List<u8> {
+fn forge(sensors: Code, samples: Code, unit: [u8], copies: Size, gaps: [u8] = []) -> List<u8> {
   var writer = Writer.new()
   for count in [sensors, samples] { codes.put(edit writer, count, 12) }
 
   // With no spare room, making it doesn't raise the peak past what's still in use.
-  var bytes = concat(["RSL", [u8(1)], writer.finish()])
-  bytes.reserve_exact(unit.size * copies + 4)
+  var bytes = concat(["RSL", [if gaps.is_empty() { u8(1) } else { 2 }], writer.finish()])
+  bytes.reserve_exact(gaps.size + unit.size * copies + 4)
+  bytes.extend(gaps)
   for _ in 0..copies { bytes.extend(unit) }
   bytes.put_le32(crc.crc32(0, bytes))
   bytes
