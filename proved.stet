@@ -6,14 +6,19 @@ part src/proofs/rules
 import ./racksensors { Series, Watch, Window, decode, encode }
 import ./src/encoding { describes }
 import ./src/format { Contents }
+import ./src/gap_table
+import ./src/gaps
 import ./src/record { Record }
+import ./src/runs { Run }
+import ./src/series
 import ./src/window
 
 // The sensors all have the same number of readings, and there are no more than the limit in all.
-// A sensor with no readings counts as one.
+// A sensor with no readings counts as one. No sample that's marked as missing is past the end.
 pub spec fn is_allowed(sensors: [Series], max_readings: Int) -> Bool {
   every each in sensors {
     each.readings.size == sensors[0].readings.size
+      and each.has_valid_marks()
       and sensors.size * max(each.readings.size, 1) <= max_readings
   }
 }
@@ -21,39 +26,82 @@ pub spec fn is_allowed(sensors: [Series], max_readings: Int) -> Bool {
 // `decode` accepts what `encode` writes, if it's allowed that many readings.
 pub fn round_trip(sensors: [Series], max_readings: Size) -> Window {
   claim succeeds == is_allowed(sensors, max_readings)
-  claim if succeeds { is_made_from(result, sensors) }
+  claim if succeeds { is_made_from(result, series.fill_all(sensors)) }
+  claim if succeeds {
+    result.has_table(series.table_of(sensors)) and has_gaps_of(result, sensors)
+  }
 
   decode(encode(sensors), max_readings)
 }
 
-// Rule 1. Every reading comes back within its sensor's tolerance.
-pub fn readings(sensors: [Series], max_readings: Size, sensor: Size) -> List<i32> {
+// Rule 1. Exactly the readings that went in missing come back missing, and every other comes back
+// within its sensor's tolerance.
+pub fn readings_with_gaps(sensors: [Series], max_readings: Size, sensor: Size) -> List<i32?> {
   require sensor < sensors.size
   claim succeeds == is_allowed(sensors, max_readings)
+  claim if succeeds { shows(result, sensors[sensor], sensors[sensor].tolerance) }
+
+  stored = round_trip(sensors, max_readings)
+  proof rebuilt_is_near(stored, series.fill_all(sensors), sensor)
+  stored.readings_with_gaps(sensor)
+}
+
+pub fn all_readings_with_gaps(sensors: [Series], max_readings: Size) -> List<List<i32?>> {
+  claim succeeds == is_allowed(sensors, max_readings)
+  claim if succeeds {
+    result.size == sensors.size
+      and every sensor, own in sensors { shows(result[sensor], own, own.tolerance) }
+  }
+
+  stored = round_trip(sensors, max_readings)
+  proof all_are_near(stored, series.fill_all(sensors), sensors)
+  stored.all_readings_with_gaps()
+}
+
+pub fn missing(sensors: [Series], max_readings: Size, sensor: Size) -> List<Size> {
+  require sensor < sensors.size
+  claim succeeds == is_allowed(sensors, max_readings)
+  claim if succeeds {
+    every at: Size { result.has(at) == sensors[sensor].missing.has(at) }
+  }
+
+  round_trip(sensors, max_readings).missing(sensor)
+}
+
+// Rule 12. The calls that can't show a gap refuse just when there is one.
+pub fn readings(sensors: [Series], max_readings: Size, sensor: Size) -> List<i32> {
+  require sensor < sensors.size
+  claim succeeds == (is_allowed(sensors, max_readings) and sensors[sensor].missing.is_empty())
   claim if succeeds {
     are_within(result, sensors[sensor].readings, sensors[sensor].tolerance)
   }
 
   stored = round_trip(sensors, max_readings)
-  proof rebuilt_is_near(stored, sensors, sensor)
+  proof rebuilt_is_near(stored, series.fill_all(sensors), sensor)
   stored.readings(sensor)
 }
 
 pub fn all_readings(sensors: [Series], max_readings: Size) -> List<List<i32>> {
-  claim succeeds == is_allowed(sensors, max_readings)
+  claim succeeds
+    == (is_allowed(sensors, max_readings) and every each in sensors { each.missing.is_empty() })
   claim if succeeds {
     result.size == sensors.size
       and every sensor, own in sensors { are_within(result[sensor], own.readings, own.tolerance) }
   }
 
   stored = round_trip(sensors, max_readings)
-  prove every sensor, own in sensors {
-    are_within(stored.rebuilt(sensor), own.readings, own.tolerance)
-  } by {
-    rebuilt_is_near(stored, sensors, sensor)
-  }
-
+  proof all_are_near(stored, series.fill_all(sensors), sensors)
   stored.all_readings()
+}
+
+// Rule 10. What's left in place of the missing readings changes no byte, and so no answer.
+pub fn placeholders_are_ignored(first: [Series], second: [Series]) -> Bool {
+  proved require first.size == second.size, every i, each in first { each.matches(second[i]) }
+  claim if succeeds { result }
+
+  (bytes, other) = (encode(first), encode(second))
+  proof series.filling_hides_placeholders(first, second)
+  bytes == other
 }
 
 // A leader's readings come back exactly.
@@ -63,8 +111,10 @@ pub fn leader_is_exact(sensors: [Series], max_readings: Size, sensor: Size) -> B
   claim if succeeds { result }
 
   stored = round_trip(sensors, max_readings)
-  proof rebuilt_is_near(stored, sensors, sensor)
-  stored.role(sensor) is not :leader or stored.readings(sensor) == sensors[sensor].readings
+  proof rebuilt_is_near(stored, series.fill_all(sensors), sensor)
+  Series { readings: given, missing: marks, .. } = sensors[sensor]
+  exact = List<i32?>.filled_by(given.size, at => if marks.has(at) { none } else { some(given[at]) })
+  stored.role(sensor) is not :leader or stored.readings_with_gaps(sensor) == exact
 }
 
 // Rule 2. In any window that's accepted, a follower's one leader is a leader, and so follows
@@ -78,33 +128,38 @@ pub fn follows_a_leader(stored: Window, sensor: Size) -> Bool {
 }
 
 // Rule 3. A follower takes fewer bytes than it would alone. The second case shows that this is
-// really what a sensor takes when it's alone.
+// really what a sensor takes when it's alone. The list of its gaps is the same either way.
 pub fn following_pays(sensors: [Series], max_readings: Size, sensor: Size) -> Bool {
   require sensor < sensors.size
   claim succeeds == is_allowed(sensors, max_readings)
   claim if succeeds { result }
 
   stored = round_trip(sensors, max_readings)
-  baseline = all_alone(sensors)
-  alone = baseline[sensor].bytes()
-  proof sizes_compare(stored, sensors, Contents { samples: 0, records: baseline }, sensor)
+  filled = series.fill_all(sensors)
+  baseline = all_alone(filled)
+  alone = baseline[sensor].bytes().size + gap_table.share_of(gaps.of(sensors[sensor].missing))
+  proof sizes_compare(stored, filled, Contents { samples: 0, records: baseline }, sensor)
   match stored.role(sensor) {
-    :follower(_) => stored.stored_size(sensor) < alone.size
-    :alone => stored.stored_size(sensor) == alone.size
+    :follower(_) => stored.stored_size(sensor) < alone
+    :alone => stored.stored_size(sensor) == alone
     :leader => true
   }
 }
 
 // A window never takes more bytes than it would with every sensor alone.
 pub fn window_pays(sensors: [Series]) -> Bool {
-  claim succeeds == every each in sensors { each.readings.size == sensors[0].readings.size }
+  claim succeeds == every each in sensors {
+    each.readings.size == sensors[0].readings.size and each.has_valid_marks()
+  }
+
   claim if succeeds { result }
 
   bytes = encode(sensors)
   samples = sensors.first()?.readings.size else 0
-  baseline = all_alone(sensors)
-  alone = write_all(samples, baseline)
-  proof totals_compare(bytes, alone, sensors, Contents { samples, records: baseline })
+  (filled, table) = (series.fill_all(sensors), series.table_of(sensors))
+  baseline = all_alone(filled)
+  alone = write_all(samples, baseline, table)
+  proof totals_compare(bytes, alone, filled, table, Contents { samples, records: baseline })
   bytes.size <= alone.size
 }
 
@@ -119,14 +174,15 @@ pub fn corrected(sensors: [Series], max_readings: Size, sensor: Size) -> Window 
   }
 
   stored = round_trip(sensors, max_readings)
+  spec filled = series.fill_all(sensors)
   prove every all: Contents {
-    if stored.has(all) and describes(all, sensors) {
+    if stored.has(all) and describes(all, filled) {
       every run in stored.corrections(sensor) {
-        is_missed(stored, sensors[sensor], sensor, run.start)
+        is_missed(stored, filled[sensor], sensor, run.start)
       }
     }
   } by {
-    corrections_are_needed(stored, all, sensors, sensor)
+    corrections_are_needed(stored, all, filled, sensor)
   }
 
   stored
@@ -134,6 +190,7 @@ pub fn corrected(sensors: [Series], max_readings: Size, sensor: Size) -> Window 
 
 pub spec fn is_missed(stored: Window, own: Series, sensor: Int, at: Int) -> Bool {
   0 <= at < own.readings.size
+    and not own.missing.has(at)
     and (own.readings[at] - stored.predicted(sensor, at)).abs() > own.tolerance
 }
 
@@ -185,16 +242,26 @@ fn all_alone(sensors: [Series]) -> List<Record> {
   sensors.map(each => record.alone(each.readings, each.tolerance))
 }
 
-fn write_all(samples: Size, records: [Record]) -> List<u8> {
-  claim if every each in records { format.can_hold(each, samples) } {
-    window.stores(result, Contents { samples, records }, [])
+fn write_all(samples: Size, records: [Record], table: [List<Run>]) -> List<u8> {
+  claim if gap_table.is_valid(table, samples)
+      and every each in records { format.can_hold(each, samples) } {
+    window.stores(result, Contents { samples, records }, table)
   }
 
   parts = records.map(each => each.bytes())
-  window.write(samples, parts.map(each => each[..]))
+  window.write(samples, parts.map(each => each[..]), table)
 }
 
 pub spec fn are_within(rebuilt: [i32], readings: [i32], tolerance: Int) -> Bool {
   rebuilt.size == readings.size
     and every at in 0..readings.size { (Int(rebuilt[at]) - readings[at]).abs() <= tolerance }
+}
+
+pub spec fn shows(shown: [i32?], own: Series, tolerance: Int) -> Bool {
+  shown.size == own.readings.size and every at, reading in own.readings {
+    match shown[at] {
+      none => own.missing.has(at)
+      some(rebuilt) => not own.missing.has(at) and (Int(rebuilt) - reading).abs() <= tolerance
+    }
+  }
 }

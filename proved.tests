@@ -29,3 +29,21 @@ test "the rules' calls return for a hall that has every role, and corrections" {
   manage_watch([0, 1], 100, 10, 0, edit watch)
   expect round_trip(sensors, limit - 1) fails _
 }
+
+test "so do the calls about gaps, when a leader and a follower both have some" {
+  var room = Hall(Layout { zones: 1, racks: 4, wander: 10.0 })
+  var sensors = room.next_window(300)
+  for sensor, edit each in sensors { each.missing = [9 * sensor, 200] }
+  limit = sensors.size * 300
+
+  shown = all_readings_with_gaps(sensors, limit)
+  for sensor, each in sensors {
+    expect readings_with_gaps(sensors, limit, sensor) == shown[sensor]
+    expect missing(sensors, limit, sensor) == each.missing
+    expect leader_is_exact(sensors, limit, sensor) and following_pays(sensors, limit, sensor)
+  }
+
+  expect corrected(sensors, limit, 12).role(12) is :follower(_)
+  expect window_pays(sensors) and placeholders_are_ignored(sensors, sensors)
+  expect all_readings(sensors, limit) fails _
+}

@@ -8,6 +8,7 @@ pub module
 import system
 
 import ./src/encoding
+import ./src/gap_table { Table }
 import ./src/leaders
 import ./src/runs
 import ./src/series
@@ -74,7 +75,11 @@ pub fn encode(sensors: [Series]) -> List<u8> fails Uneven | NoSuchSample {
   claim fails Uneven == is_uneven
   claim fails NoSuchSample == (not is_uneven and any each in sensors { not each.has_valid_marks() })
 
-  // proved.stet says what this means for a caller.
+  // proved.stet says what these mean for a caller.
+  claim if succeeds {
+    result == bytes_for(series.fill_all(sensors), series.table_of(sensors))
+  }
+
   claim if succeeds {
     encoding.is_window_for(result, series.fill_all(sensors), series.table_of(sensors))
   }
@@ -92,13 +97,22 @@ pub fn encode(sensors: [Series]) -> List<u8> fails Uneven | NoSuchSample {
 
   // With nothing to fill, the readings needn't be copied.
   table = series.table_of(sensors)
-  records = if table.is_empty() {
-    leaders.records(sensors)
+  if table.is_empty() {
+    bytes_for(sensors, table)
   } else {
-    leaders.records(series.fill_all(sensors))
+    bytes_for(series.fill_all(sensors), table)
+  }
+}
+
+fn bytes_for(filled: [Series], table: Table) -> List<u8> {
+  claim every samples: Size {
+    if encoding.have_samples(filled, samples) and gap_table.is_valid(table, samples) {
+      encoding.is_window_for(result, filled, table)
+    }
   }
 
-  window.write(samples, records.map(bytes => bytes[..]), table)
+  records = leaders.records(filled)
+  window.write(filled.first()?.readings.size else 0, records.map(bytes => bytes[..]), table)
 }
 
 // Reads and checks one window. A few bytes can stand for any number of steady readings, so if they

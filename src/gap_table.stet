@@ -43,6 +43,10 @@ pub fn write(table: [List<Run>]) -> List<u8> {
 
 // Returns how many whole bytes one sensor's gaps take.
 pub fn share_of(gaps: [Run]) -> Size {
+  proved require runs.are_in_order(gaps, (1 << 56) - 1)
+  claim never panics
+  claim result <= 1 << 49
+
   var writer = bits.start(0)
   record.put_runs(edit writer, gaps, 1)
   writer.out.size + writer.pending / 8

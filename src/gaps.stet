@@ -14,13 +14,26 @@ pub spec fn fit(gaps: [Run], samples: Int) -> Bool {
 
 // Returns the gaps that some missing samples make, in order. The samples can be in any order.
 pub fn of(missing: [Size]) -> List<Run> {
-  claim every at: Int { has(result, at) == missing.has(at) }
-  claim every gap in result { gap.amount == 0 }
+  require missing.all(at => at < 1 << 56)
+  claim never panics
+  claim result.is_empty() == missing.is_empty()
+  claim every at: Size { has(result, at) == missing.has(at) }
+  claim every gap in result {
+    gap.amount == 0 and missing.has(gap.start) and missing.has(gap.end - 1)
+  }
+
   claim every i in 1..result.size { result[i - 1].end < result[i].start }
 
   in_order = missing.sorted()
   var found = List<Run>()
-  for at in in_order {
+  for i, at in in_order {
+    invariant every each: Size { has(found, each) == in_order[..i].has(each) }
+    invariant if i == 0 {
+      found.size == 0
+    } else {
+      found.size > 0 and found[found.size - 1].end == in_order[i - 1] + 1
+    }
+
     if edit found.last() is some(gap) and at <= gap.end {
       gap.end = at + 1
     } else {
@@ -33,7 +46,9 @@ pub fn of(missing: [Size]) -> List<Run> {
 
 // Carries the value before each gap across it. A gap at the very start gets `first`.
 pub fn bridge<T: Plain + Equal>(edit values: [T], gaps: [Run], first: T) {
+  require gaps.all(gap => gap.end <= values.size)
   proved require every i in 1..gaps.size { gaps[i - 1].end < gaps[i].start }
+  claim never panics
   claim every at, value in values {
     value
       == if not has(gaps, at) { (old values)[at] } else if at == 0 { first } else { values[at - 1] }

@@ -21,7 +21,7 @@ const default_piece_size = 32 * 1024
 const record_weight = 4
 
 // A record, and the bytes that it takes.
-pub data Stored { record: Record, start: Size, end: Size } where start <= end
+pub data Stored { record: Record, start: Size, end: Size } where start <= end <= 1 << 48
 
 pub spec fn Stored.fits(self, samples: Int) -> Bool { runs.are_in_order(@record.runs, samples) }
 

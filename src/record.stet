@@ -388,6 +388,7 @@ inline fn lay_out(list: [Run], step: Step) -> (List<Fields>, Layout) {
     invariant gap_widths == format.gap_widths(fields)
     invariant length_widths == format.length_widths(fields)
     invariant change_widths == format.change_widths(fields)
+    invariant max(gap_widths, max(length_widths, change_widths)) <= 56 * i
 
     (gap, length) = (run.start - end, run.end - run.start - 1)
     next_level = if step == 1 { run.amount } else { run.amount / step }

@@ -24,15 +24,23 @@ pub spec fn Series.matches(self, other: Series) -> Bool {
 // sees these, so nothing that a caller left in those places can change a byte.
 pub fn fill_all(sensors: [Series]) -> List<Series> {
   proved require every each in sensors { each.has_valid_marks() }
+  claim never panics
+  claim terminates
   claim result.size == sensors.size
-  claim every sensor, own in sensors { result[sensor].matches(own) }
+  claim every sensor, own in sensors {
+    result[sensor] == own.filled() and result[sensor].matches(own)
+  }
 
-  parallel.map(sensors, own => own.filled())
+  claim if every each in sensors { each.missing.is_empty() } { result == sensors }
+
+  parallel.filled_by(sensors.size, sensor => sensors[sensor].filled())
 }
 
 // A filler repeats the last reading, or the first if there's none before it, so it needs no run.
 fn Series.filled(self) -> Series {
   proved require @has_valid_marks()
+  claim never panics
+  claim terminates
   claim result.matches(self)
 
   missing = gaps.of(@missing)
@@ -44,9 +52,38 @@ fn Series.filled(self) -> Series {
 
 // Returns each sensor's gaps, or an empty table if nothing is missing.
 pub fn table_of(sensors: [Series]) -> Table {
+  proved require every each in sensors { each.has_valid_marks() }
+  claim never panics
+  claim terminates
   claim result.is_empty() == every each in sensors { each.missing.is_empty() }
-  claim result.is_empty() or result == sensors.map(each => gaps.of(each.missing))
+  claim result.is_empty()
+    or (result.size == sensors.size
+      and every sensor, each in sensors { result[sensor] == gaps.of(each.missing) })
+  claim every samples: Size {
+    if every each in sensors { each.readings.size == samples } {
+      gap_table.is_valid(result, samples)
+    }
+  }
 
   if sensors.all(each => each.missing.is_empty()) { return [] }
-  parallel.map(sensors, each => gaps.of(each.missing))
+  parallel.filled_by(sensors.size, sensor => gaps.of(sensors[sensor].missing))
+}
+
+pub proof fn filling_hides_placeholders(first: [Series], second: [Series]) {
+  require first.size == second.size
+  require every i, each in first { each.has_valid_marks() and each.matches(second[i]) }
+  claim fill_all(first) == fill_all(second) and table_of(first) == table_of(second)
+
+  prove every i, each in first { each.filled() == second[i].filled() } by {
+    fillers_match(each, second[i])
+  }
+}
+
+proof fn fillers_match(first: Series, second: Series) {
+  require first.has_valid_marks(), first.matches(second)
+  claim first.filled() == second.filled()
+
+  prove every at in 0..first.readings.size {
+    first.filled().readings[at] == second.filled().readings[at]
+  }
 }

@@ -99,6 +99,25 @@ spec fn has_no_new_ties(now: [List<Tie>], before: [List<Tie>]) -> Bool {
   }
 }
 
+spec fn shared_by(sensor: Int, other: Int, window: Window) -> Int {
+  range_list(0, window.samples)
+    .count(at => not window.is_missing(sensor, at) and not window.is_missing(other, at))
+}
+
+spec fn is_silent(sensor: Int, window: Window, min_readings: Int) -> Bool {
+  shared_by(sensor, sensor, window) < min(min_readings, window.samples)
+}
+
+spec fn is_earned(tie: Tie, sensor: Int, before: [Tie], window: Window) -> Bool {
+  before.has(tie) or shared_by(sensor, tie.companion, window) >= 60
+}
+
+spec fn are_earned(now: [List<Tie>], before: [List<Tie>], window: Window) -> Bool {
+  now.size == before.size and every sensor, ties in now {
+    every tie in ties { is_earned(tie, sensor, before[sensor], window) }
+  }
+}
+
 // `racks` has the number of each sensor's rack. A sensor is out of step with a companion when
 // min_readings of a window's readings are off by more than both the margin and what their two
 // tolerances could explain. Make the margin at least four times the sensors' tolerance, and add
@@ -133,6 +152,18 @@ pub fn Watch.observe(edit self, window: Window) -> List<Breakaway>
   // usual than it was.
   claim if window.samples < 60 { has_no_new_ties(@ties, old @ties) }
 
+  // Nor does any other window change that for two sensors that share under 60 readings.
+  claim are_earned(@ties, old @ties, window)
+
+  // A listed rack never leaves the list by falling silent.
+  claim if succeeds and window.samples > 0 {
+    @listed == result and every last in old @listed {
+      if any sensor in last.sensors { is_silent(sensor, window, @strictness.min_readings) } {
+        any each in result { each.rack == last.rack }
+      }
+    }
+  }
+
   if window.sensors() != @racks.size {
     fail WrongSensorCount { sensors: window.sensors(), expected: @racks.size }
   }
@@ -151,7 +182,7 @@ pub fn Watch.observe(edit self, window: Window) -> List<Breakaway>
   troubles = @troubles(jobs, rebuilder, sampler)
   @coverage = parallel.filled_by(@racks.size, sensor => @coverage_of(sensor, window))
   verdicts = judge(troubles, @doubts())
-  breakaways = merged(by_rack(verdicts, @racks), @carried_over())
+  breakaways = listings(verdicts, @carried_over(), @racks)
   @list(breakaways)
 
   is_away =
@@ -171,6 +202,7 @@ pub fn Watch.observe(edit self, window: Window) -> List<Breakaway>
 fn Watch.list(edit self, breakaways: [Breakaway]) {
   proved require are_listed_among(breakaways, @racks.size)
   claim never panics
+  claim @listed == breakaways
 
   @listed = breakaways
   @is_astray.fill(false)
@@ -184,6 +216,11 @@ fn Watch.list(edit self, breakaways: [Breakaway]) {
 fn Watch.carried_over(self) -> List<Breakaway> {
   claim never panics
   claim are_listed_among(result, @racks.size)
+  claim every last in @listed {
+    if any sensor in last.sensors { @coverage[sensor] is :silent } {
+      any each in result { each.rack == last.rack }
+    }
+  }
 
   @listed.filter_map(last => {
     sensors = last.sensors.filter(sensor => match @coverage[sensor] {
@@ -211,11 +248,14 @@ fn Watch.can_compare(self, sensor: Size, other: Size, window: Window) -> Bool {
 
 // Two sensors that can't be compared can't be seen to keep in step, however much they share.
 fn can_learn(sensor: Size, other: Size, window: Window, strictness: Strictness) -> Bool {
+  claim if result { shared_by(sensor, other, window) >= 60 }
+
   window.shared(sensor, other) >= max(min_samples_to_learn, strictness.enough(window.samples))
 }
 
 fn Watch.coverage_of(self, sensor: Size, window: Window) -> Coverage {
   require sensor < @racks.size
+  claim (result is :silent) == is_silent(sensor, window, @strictness.min_readings)
 
   if window.shared(sensor, sensor) < @strictness.enough(window.samples) { return :silent }
   is_compared =
@@ -267,16 +307,26 @@ fn Watch.check_all(self, job: Job, outlines: [Outline?], take empty: Shelf) -> L
   job.sensors.filter_map(sensor => @check(sensor, outlines, edit shelf))
 }
 
+// A new tie becomes usual if it holds for a second window, and waits if there's too little to learn
+// from. A usual one is kept whoever is to blame, or a drifting sensor could swap its companions one
+// by one and never be listed.
 fn Watch.review_ties(edit self, troubles: [Trouble], window: Window) {
   proved require every trouble in troubles { trouble.is_among(@racks.size) }
   claim never panics
+  claim are_earned(@ties, old @ties, window)
 
-  // A new tie becomes usual if it holds for a second window.
   strictness = @strictness
-  @ties.parallel_each((sensor, edit ties) => make_usual(edit ties, sensor, window, strictness))
   for trouble in troubles {
-    @ties[trouble.sensor] = ties_to_keep(trouble, @is_astray[trouble.sensor], window, strictness)
+    invariant has_no_new_ties(@ties, old @ties)
+
+    sensor = trouble.sensor
+    @ties[sensor].retain(tie => {
+      has_held = not @is_astray[sensor] and not trouble.has_parted_from(tie.companion)
+      tie.is_usual or has_held or not can_learn(sensor, tie.companion, window, strictness)
+    })
   }
+
+  @ties.parallel_each((sensor, edit ties) => make_usual(edit ties, sensor, window, strictness))
 }
 
 fn Watch.review_stand_ins(edit self, is_away: [Bool]) {
@@ -312,6 +362,7 @@ fn dismiss_stand_ins(edit ties: List<Tie>, is_astray: [Bool], is_away: [Bool]) {
 
 fn make_usual(edit ties: [Tie], sensor: Size, window: Window, strictness: Strictness) {
   claim every i, tie in old ties { ties[i].companion == tie.companion }
+  claim every tie in ties { is_earned(tie, sensor, old ties, window) }
 
   for edit tie in ties {
     if not tie.is_usual and can_learn(sensor, tie.companion, window, strictness) {
@@ -332,6 +383,7 @@ fn Watch.add_ties(
   proved require every job in jobs { job.is_among(@racks.size) }
   proved require is_away.size == @racks.size
   claim never panics
+  claim are_earned(@ties, old @ties, rebuilder.window)
 
   recruited =
     parallel.map(jobs, job => @recruit_all(job, listed, is_away, Shelf(rebuilder, sampler)))
@@ -350,6 +402,11 @@ fn Watch.recruit_all(
   proved require job.is_among(@racks.size), empty.sensors() == @racks.size == is_away.size
   claim never panics
   claim every each in result { each.0 < @racks.size and are_among(each.1, @racks.size) }
+  claim every each in result {
+    every tie in each.1 {
+      is_earned(tie, each.0, @ties[each.0], (old empty).rebuilder.window)
+    }
+  }
 
   var shelf = empty
   job.sensors.filter_map(sensor => {
@@ -388,6 +445,8 @@ pub fn Watch.unchecked(self) -> List<Unchecked> {
 
 // Lets a rack find new companions. Call it when a rack has been moved or changed on purpose.
 pub fn Watch.forget(edit self, rack: Int) {
+  claim @listed == (old @listed).filter(breakaway => breakaway.rack != rack)
+
   @listed.retain(breakaway => breakaway.rack != rack)
   for sensor, edit ties in @ties {
     ties.retain(tie => @racks[sensor] != rack and @racks[tie.companion] != rack)
@@ -582,32 +641,6 @@ fn verdict(checks: [Check], can_vote: fn(Size) -> Bool) -> Parting? {
   partings.min_by(parting => parting.deviation.abs())
 }
 
-// A new tie becomes usual if it holds for a second window, and waits if there's too little to learn
-// from. A usual one is kept whoever is to blame, or a drifting sensor could swap its companions one
-// by one and never be listed.
-fn ties_to_keep(
-  trouble: Trouble,
-  is_own_fault: Bool,
-  window: Window,
-  strictness: Strictness,
-) -> List<Tie> {
-  claim never panics
-  claim result.size <= trouble.checks.size
-  claim every tie in result {
-    any check in trouble.checks { check.tie.companion == tie.companion }
-  }
-
-  trouble.checks.filter_map(check => {
-    if check.tie.is_usual
-        or not can_learn(trouble.sensor, check.tie.companion, window, strictness) {
-      return check.tie
-    }
-
-    has_held = check.parting is none and not is_own_fault
-    if has_held { Tie { ..check.tie, is_usual: true } } else { none }
-  })
-}
-
 // Returns a sensor's ties with new ones added, or none if it can't have more. It looks at members
 // that are spread across its group, and at different ones in each window. A listed rack gets no new
 // ties in either direction, or its fault would be learned as usual.
@@ -622,8 +655,12 @@ fn Watch.recruit(
   proved require sensor < @racks.size == shelf.sensors(), is_away.size == @racks.size
   proved require every member in group { member < @racks.size }
   claim never panics
-  claim shelf.sensors() == (old shelf).sensors()
-  claim if result is some(ties) { are_among(ties, @racks.size) }
+  claim identical(shelf.rebuilder, old shelf.rebuilder)
+  claim if result is some(ties) {
+    are_among(ties, @racks.size) and every tie in ties {
+      is_earned(tie, sensor, @ties[sensor], shelf.rebuilder.window)
+    }
+  }
 
   if not has_room(@ties[sensor], is_away) or group.size == 1 or listed.has(@racks[sensor]) {
     return none
@@ -636,7 +673,10 @@ fn Watch.recruit(
   interviews = min(group.size, max_interviews)
   var rng = random.new(sensor)
   for i in 0..interviews {
-    invariant are_among(ties, @racks.size) and shelf.sensors() == @racks.size
+    invariant are_among(ties, @racks.size) and identical(shelf.rebuilder, old shelf.rebuilder)
+    invariant every tie in ties {
+      is_earned(tie, sensor, @ties[sensor], shelf.rebuilder.window)
+    }
 
     if not has_room(ties, is_away) { break }
 
@@ -660,7 +700,9 @@ fn Watch.interview(self, sensor: Size, other: Size, edit shelf: Shelf) -> Tie? {
   proved require sensor < shelf.sensors(), other < shelf.sensors()
   claim never panics
   claim identical(shelf.rebuilder, old shelf.rebuilder)
-  claim if result is some(found) { found.companion == other }
+  claim if result is some(found) {
+    found.companion == other and shared_by(sensor, other, shelf.rebuilder.window) >= 60
+  }
 
   window = shelf.rebuilder.window
   if not can_learn(sensor, other, window, @strictness) { return none }
@@ -722,13 +764,21 @@ fn jobs_for(groups: [List<Size>]) -> List<Job> {
   jobs
 }
 
+spec fn are_by_rack(listed: Map<Int, Breakaway>, sensors: Int) -> Bool {
+  every rack, each in listed {
+    each.rack == rack and every sensor in each.sensors { sensor < sensors }
+  }
+}
+
 fn by_rack(verdicts: [(Size, Parting)], racks: [Int]) -> Map<Int, Breakaway> {
   proved require every verdict in verdicts { verdict.0 < racks.size }
   claim never panics
+  claim are_by_rack(result, racks.size)
 
   var found = Map<Int, Breakaway>()
   for (sensor, parting) in verdicts {
     invariant every _, breakaway in found { breakaway.deviation.abs() <= 1 << 48 }
+    invariant are_by_rack(found, racks.size)
 
     Parting { first_sample, deviation } = parting
     rack = racks[sensor]
@@ -743,11 +793,20 @@ fn by_rack(verdicts: [(Size, Parting)], racks: [Int]) -> Map<Int, Breakaway> {
 }
 
 // Returns one listing for each rack, in order. Where there's a fresh one, its figures are kept.
-fn merged(take fresh: Map<Int, Breakaway>, carried: [Breakaway]) -> List<Breakaway> {
+fn listings(verdicts: [(Size, Parting)], carried: [Breakaway], racks: [Int]) -> List<Breakaway> {
+  proved require are_listed_among(carried, racks.size),
+    every verdict in verdicts { verdict.0 < racks.size }
   claim never panics
+  claim are_listed_among(result, racks.size)
+  claim every each in carried {
+    any found in result { found.rack == each.rack }
+  }
 
-  var all = fresh
-  for each in carried {
+  var all = by_rack(verdicts, racks)
+  for i, each in carried {
+    invariant are_by_rack(all, racks.size)
+      and every earlier in carried[..i] { all.has(earlier.rack) }
+
     if edit all.get(each.rack) is some(breakaway) {
       breakaway.sensors = (breakaway.sensors + each.sensors).sorted()
     } else {

@@ -72,7 +72,8 @@ pub type Window {
   is_leader: List<Bool>,
   table: Table,
 } where sizes.size == records.size and is_leader.size == records.size
-  claim gap_table.is_valid(@table, @samples)
+  claim every size in @sizes { size <= 1 << 48 }
+  claim gap_table.is_valid(@table, @samples) and @samples < 1 << 56
   claim every each in @records { runs.are_in_order(each.runs, @samples) }
   // A follower's leader is in the window, and depends on nobody.
   claim every each in @records {
@@ -143,6 +144,7 @@ pub fn Window.corrections(self, sensor: Int) -> [Run] {
 // Returns how many of the window's bytes are this sensor's, with the list of its gaps.
 pub fn Window.stored_size(self, sensor: Int) -> Size {
   require 0 <= sensor < @sensors()
+  claim never panics
 
   @sizes[sensor] + gap_table.share_of(@gaps(sensor))
 }
@@ -156,7 +158,7 @@ pub fn Window.tolerance(self, sensor: Int) -> u32 {
 
 // A window in which nothing is missing has an empty table.
 internal fn Window.gaps(self, sensor: Int) -> [Run] {
-  claim gaps.fit(result, @samples)
+  claim runs.are_in_order(result, @samples) and gaps.fit(result, @samples)
 
   if 0 <= sensor < @table.size { @table[sensor] } else { [] }
 }

@@ -6,14 +6,33 @@ spec fn is_made_from(stored: Window, sensors: [Series]) -> Bool {
   any all: Contents { stored.has(all) and describes(all, sensors) }
 }
 
+spec fn has_gaps_of(stored: Window, sensors: [Series]) -> Bool {
+  every sensor, own in sensors {
+    every at: Size { stored.is_missing(sensor, at) == own.missing.has(at) }
+  }
+}
+
+spec fn is_near(stored: Window, sensor: Int, own: Series, tolerance: Int) -> Bool {
+  record.are_within(stored.rebuilt(sensor), own.readings, tolerance, own.missing)
+}
+
+proof fn all_are_near(stored: Window, filled: [Series], sensors: [Series]) {
+  require is_made_from(stored, filled), filled.size == sensors.size
+  require every sensor, own in sensors { filled[sensor].matches(own) }
+  claim stored.sensors() == sensors.size
+  claim every sensor, own in sensors { is_near(stored, sensor, own, own.tolerance) } by {
+    rebuilt_is_near(stored, filled, sensor)
+  }
+}
+
 proof fn rebuilt_is_near(stored: Window, sensors: [Series], sensor: Size) {
   require is_made_from(stored, sensors), sensor < sensors.size
   claim stored.sensors() == sensors.size and stored.tolerance(sensor) <= sensors[sensor].tolerance
-  claim are_within(stored.rebuilt(sensor), sensors[sensor].readings, stored.tolerance(sensor))
+  claim is_near(stored, sensor, sensors[sensor], stored.tolerance(sensor))
 
   prove every all: Contents {
     if stored.has(all) and describes(all, sensors) {
-      are_within(stored.rebuilt(sensor), sensors[sensor].readings, stored.tolerance(sensor))
+      is_near(stored, sensor, sensors[sensor], stored.tolerance(sensor))
     }
   } by {
     record_is_near(stored, all, sensors, sensor)
@@ -22,7 +41,7 @@ proof fn rebuilt_is_near(stored: Window, sensors: [Series], sensor: Size) {
 
 proof fn record_is_near(stored: Window, all: Contents, sensors: [Series], sensor: Size) {
   require stored.has(all), describes(all, sensors), sensor < sensors.size
-  claim are_within(stored.rebuilt(sensor), sensors[sensor].readings, stored.tolerance(sensor))
+  claim is_near(stored, sensor, sensors[sensor], stored.tolerance(sensor))
 
   spec own = all.records[sensor]
   if own.link is some(link) {
@@ -44,18 +63,25 @@ proof fn sizes_compare(stored: Window, sensors: [Series], baseline: Contents, se
   }
 }
 
-proof fn totals_compare(bytes: [u8], alone: [u8], sensors: [Series], baseline: Contents) {
-  require encoding.is_window_for(bytes, sensors, []), encoding.are_alone(baseline.records, sensors)
-  require window.stores(alone, baseline, []),
+proof fn totals_compare(
+  bytes: [u8],
+  alone: [u8],
+  sensors: [Series],
+  table: [List<Run>],
+  baseline: Contents,
+) {
+  require encoding.is_window_for(bytes, sensors, table),
+    encoding.are_alone(baseline.records, sensors)
+  require window.stores(alone, baseline, table),
     baseline.samples == (sensors.first()?.readings.size else 0)
   claim bytes.size <= alone.size
 
-  window.size_is_sum(alone, baseline, [])
+  window.size_is_sum(alone, baseline, table)
   prove every all: Contents {
-    if window.stores(bytes, all, []) and describes(all, sensors) { bytes.size <= alone.size }
+    if window.stores(bytes, all, table) and describes(all, sensors) { bytes.size <= alone.size }
   } by {
     // Both windows have the same overhead.
-    window.size_is_sum(bytes, all, [])
+    window.size_is_sum(bytes, all, table)
   }
 }
 
@@ -66,7 +92,13 @@ proof fn corrections_are_needed(stored: Window, all: Contents, sensors: [Series]
   }
 
   if all.records[sensor].link is some(link) {
-    record_is_near(stored, all, sensors, link.leader)
+    record.rebuilding_keeps_tolerance(
+      all.records[link.leader],
+      sensors[link.leader].readings,
+      [],
+      [],
+    )
+    prove stored.rebuilt(link.leader) == sensors[link.leader].readings
     prove all.records[sensor].describes(
       sensors[sensor].readings,
       sensors[link.leader].readings,
