@@ -2,6 +2,8 @@
 
 import racksensors { Breakaway, Reason, Series, TooShortToLearn, Unchecked, Watch }
 
+import ./samples as drawn
+
 const racks = 16
 const samples = 240
 
@@ -221,4 +223,16 @@ test "a listing's figures come from the sensors that were compared, if there are
   expect show(edit watch, Row().without(2).warmed(3, first: 70))
     == [Breakaway { ..both, first_sample: 70, deviation: 400 }]
   expect show(edit watch, Row().without(2)) == [Breakaway { ..carried(3), sensors: [2] }]
+}
+
+test "whatever is missing, a sound row is never listed, and a hot rack never leaves the list" (
+  seeds: [u32; 4],
+) {
+  set_time_limit(120s)
+  var sound = watch_after(0), hot = watch_that_listed_rack_3()
+  for seed in seeds {
+    expect show(edit sound, Row { sensors: drawn.with_gaps(Row().sensors, seed) }) == []
+    listed = show(edit hot, Row { sensors: drawn.with_gaps(Row().warmed(3).sensors, seed) })
+    expect listed.any(found => found.rack == 3 and found.deviation == 400)
+  }
 }
