@@ -41,17 +41,34 @@ Readings are `i32`s in any unit, and a sensor is known by its position in the li
 
 | Call | What it does |
 |-|-|
-| `encode(sensors)` | Returns one window's bytes. It fails if the sensors have different numbers of readings. |
-| `decode(bytes, max_readings)` | Checks the bytes, and returns a `Window` or fails with `Damaged`. A few bytes can stand for any number of steady readings, so pass the limit if you don't trust them. A sensor with no readings counts as one. Whatever the bytes are, `decode` takes at most 1,000 bytes of memory for each of `max_readings`, plus the size of the bytes and 1 MB for each core. |
-| `window.readings(sensor)`, `all_readings()` | Rebuild one sensor, or all of them. |
+| `encode(sensors)` | Returns one window's bytes. It fails with `Uneven` if the sensors have different numbers of readings, or else with `NoSuchSample` if a sample past the end is marked as missing. |
+| `decode(bytes, max_readings)` | Checks the bytes, and returns a `Window` or fails with `Damaged`. A few bytes can stand for any number of steady readings, so pass the limit if you don't trust them. A sensor with no readings counts as one, and missing readings count too. Whatever the bytes are, `decode` takes at most 1,000 bytes of memory for each of `max_readings`, plus the size of the bytes and 1 MB for each core. |
+| `window.readings(sensor)`, `all_readings()` | Rebuild one sensor, or all of them. They fail with `HasGaps` if any of those readings is missing. |
+| `window.readings_with_gaps(sensor)`, `all_readings_with_gaps()` | Do the same, with `none` for each missing reading. |
+| `window.missing(sensor)` | Returns the samples at which it has no reading, in order. |
 | `window.role(sensor)` | Returns `:leader`, `:follower(leader)` or `:alone`. |
-| `window.corrections(sensor)`, `tolerance(sensor)`, `stored_size(sensor)` | Say where a follower left its line, how far off its readings can be, and how many bytes it takes. |
+| `window.corrections(sensor)`, `tolerance(sensor)`, `stored_size(sensor)` | Say where a follower left its line, how far off its readings can be, and how many whole bytes it takes, with the list of its gaps. A correction can span a gap. |
 | `Watch(racks, margin, min_readings)` | Starts a watch, given each sensor's rack. Two sensors are out of step if `min_readings` (10 by default) of a window's readings are off by more than both `margin` and what rounding could explain. Make the margin at least four times the tolerance, and see below if racks have loads of their own. |
-| `watch.observe(window)` | Lists each rack that's away from its companions, with its sensors, since when and by how much. It's listed until it's back in step. It fails with `WrongSensorCount`, or else with `TooShortToLearn` if the window has 1 to 59 readings and no sensor has a usual companion. Either leaves the watch as it was. |
+| `watch.observe(window)` | Lists each rack that's away from its companions, with its sensors, since when and by how much. It's listed until it's seen back in step. It fails with `WrongSensorCount`, or else with `TooShortToLearn` if the window has 1 to 59 samples and no sensor has a usual companion. Either leaves the watch as it was. |
+| `watch.unchecked()` | Returns the racks that the latest window left unchecked, in order, each with the reason `:silent` or `:no_companion`. An empty list from `observe` says nothing about these. |
 | `watch.companions(rack)` | Returns the racks that it usually moves with, apart from any that have left it. |
 | `watch.forget(rack)` | Lets a rack that was changed on purpose find new companions. |
 
-The format is described at the top of src/window.stet, src/record.stet and src/codes.stet, and src/format.stet has a record's bits in full.
+The format is described at the top of src/window.stet, src/gap_table.stet, src/record.stet and src/codes.stet, and src/format.stet has a record's bits in full.
+
+## Missing readings
+List the samples that a sensor lacks in `missing`, in any order. Whatever `readings` has in those places is ignored, and no value is reserved.
+
+```stet
+series = Series { tolerance: 0, readings: [2000, 0, 0, 2030], missing: [1, 2] }
+racksensors.decode(racksensors.encode([series])).readings_with_gaps(0)  // [2000, none, none, 2030]
+```
+
+- A window with gaps has version 2 of the format, which earlier releases refuse. With nothing missing, it's still version 1.
+- The watch only compares two sensors where both have readings, and only if they share **enough**. That's `min_readings`, or the window's length if that's less. To learn a companion, they also need 60.
+- A sensor that doesn't have enough readings is **silent**. Those that it's a companion of keep it, and look for stand-ins, which take two windows to count.
+- A rack is **unchecked** if none of its sensors was compared with a companion that was usual when the window began. The reason is `:silent` if all of its sensors were. Every rack is unchecked until the third window.
+- A sensor that's astray stays so while gaps keep it from being compared, since overheating can kill a sensor. If that goes for all of a rack's astray sensors, its listing has `is_carried_over` set, a first sample of 0 and the deviation that was last listed. `forget` ends that.
 
 ## What the watch can't see
 It compares racks with each other, so it doesn't replace an alarm on temperature.
@@ -59,8 +76,9 @@ It compares racks with each other, so it doesn't replace an alarm on temperature
 - Each sensor is only compared with a few others, so a sound rack can be listed if most of those fail. In the made-up halls that didn't happen with a tenth of a zone failed at once. With a fifth to a third failed, it happened to at most about one sound rack in 400.
 - It can't tell a rack's own load or noise from a fault. In made-up halls with nothing failed and windows of 100 readings or more, no sound rack was listed when the margin was four times the tolerance, plus eight times the standard deviations of those two. With less, a sound rack may be listed now and then, more often in a long window or a small zone, and racks that wander far may find no companions.
 - It sees rebuilt readings, so it ignores what rounding could explain. That's a sensor's own tolerance, plus its companion's times the size of the scale between them, rounded up, using the tolerances that the window reports. So a sensor that moves eight times as far as its companions may have to be off by nine times the tolerance. This doesn't cover an error in the scale itself, which was learned from rebuilt readings too.
-- **It only learns from windows of at least 60 readings, and 100 are safer.** Racks in different zones can move alike for a while by chance, and are then companions for good. With a reading a minute, windows of 60 got the odd sound rack listed, and windows of 100 got none. A shorter window is still checked against the usual companions, so you can teach with long windows and get quick warnings from short ones.
+- **It only learns from windows of at least 60 readings, and 100 are safer.** Racks in different zones can move alike for a while by chance, and are then companions for good. With a reading a minute, windows of 60 got the odd sound rack listed, and windows of 100 got none. The same goes for two sensors that share only a short part of a long window. A shorter window is still checked against the usual companions, so you can teach with long windows and get quick warnings from short ones.
 - It learns companions from two windows in which racks share a leader. Windows that are too steady for a leader to pay teach it nothing. A rack that has found no `companions` is never listed.
+- A fault that starts while a rack is unchecked can be learned as usual by its stand-ins. And if gaps leave a sensor only failed companions to compare with, they decide whether it's listed.
 - It isn't saved. After a restart, have it observe the stored windows again, starting from before any fault that's still there, and repeat any `forget`.
 
 ## Size and speed
@@ -77,6 +95,8 @@ These are from `stet build bench/main.stet -o tmp/bench && tmp/bench`, on four c
 
 bench/week.stet times a week of the larger hall, with each rack also wandering by about 0.1 °C. Encoding, decoding, rebuilding and watching all seven days takes 0.6 to 0.9 s, depending on how busy the machine is, and about 30% longer without AVX-512. It peaks at about 305 MB, of which 260 MB is the caller's own readings and the rebuilt ones.
 
+With one reading in 100 missing (`tmp/week 100`), that week takes about twice as long, and each missing reading adds under 2 bytes. If anything is missing, `encode` works on a copy of the readings. A sensor that has only a small part of a window may be stored alone, and then finds no companions in it.
+
 Encoding time depends on how many pairs of sensors move alike, since most other pairs are ruled out without being compared. A day of 65,536 sensors in 512 zones takes 0.7 s. If nearly all of the sensors move alike, or none do, the time grows with the square of their number, so split a very large site like that by hall. The search remembers the pairs that match, which takes about 1 KB for each sensor in the week above, and at most 16 KB.
 
 It's fastest when a sensor's readings in one window stay within about 16,000 units of its first, and the window has under 65,536 of them. Other readings get the same answers more slowly.
@@ -85,30 +105,33 @@ Sensors are matched by how they change over a 32nd of the window, or over a litt
 
 ## What's proved
 proved.stet states these in terms of the public calls. They hold for every input, and cover the 16-bit and 32-bit code that really runs.
-- **A window reads back.** `encode` reports a failure exactly when the sensors have different numbers of readings. `decode` accepts what it writes, unless that has more than `max_readings` readings, counting a sensor with none as one.
-- **Every reading comes back within its sensor's tolerance,** through `encode`, the bytes, `decode`, and `readings` or `all_readings`. A leader's come back exactly.
+- **A window reads back.** `encode` reports a failure exactly when the sensors have different numbers of readings, or a sample past the end is marked as missing. `decode` accepts what it writes, unless that has more than `max_readings` readings, counting a sensor with none as one.
+- **Exactly the readings that went in missing come back missing, and every other comes back within its sensor's tolerance,** through `encode`, the bytes, `decode`, and any of the calls that rebuild them. A leader's come back exactly. `readings` and `all_readings` refuse just when one of theirs is missing.
+- **What's left in place of a missing reading changes no byte,** and so no answer.
 - **A follower has one leader, which follows nobody,** in any window that `decode` accepts.
 - **A follower takes fewer bytes than the record that the encoder would make for it alone,** and a window never takes more than it would with every sensor alone.
-- **A correction only starts at a reading that the follower's line misses** by more than the tolerance.
+- **A correction only starts at a reading that the follower's line misses** by more than the tolerance, and never at a missing one.
 - **If any one byte of an accepted window is changed, it's refused.**
-- **No bytes can make a reader panic,** short of running out of memory. That's `decode`, `all_readings`, `observe`, and each call about a sensor that's in the window. Nor can `companions` or `forget` panic, or `Watch` with a `min_readings` above zero. Without `max_readings`, a forged window can still ask for any amount of memory.
+- **No bytes can make a reader panic,** short of running out of memory. That's `decode`, `all_readings`, `all_readings_with_gaps`, `observe`, and each call about a sensor that's in the window. Nor can `companions`, `unchecked` or `forget` panic, or `Watch` with a `min_readings` above zero. Without `max_readings`, a forged window can still ask for any amount of memory.
 
 These are claimed where their code is.
 - An accepted window has just as many sensors and samples as its header counts, and at most `max_readings` readings, counted in the same way (`read` in src/window.stet).
-- A window of under 60 readings gives no sensor a new companion or stand-in, and makes none usual. `observe` refuses just the windows that the table of calls says, and the watch is then unchanged (`Watch.observe` in src/watch.stet).
-- When the watch checks a sensor against a companion, it finds that they've parted exactly when enough of their rebuilt readings are off by more than both the margin and the rounding. That includes its shortcut for racks that are clearly in step. A difference that the two tolerances can explain is never one of those, and is never where a parting starts (`Watch.check` in src/watch.stet, and `Tie.rounding` in src/tie.stet).
+- A window of under 60 readings gives no sensor a new companion or stand-in, and makes none usual. Nor does any window do that for two sensors that share under 60 readings in it. `observe` refuses just the windows that the table of calls says, and the watch is then unchanged (`Watch.observe` in src/watch.stet).
+- A rack that was listed and hasn't been forgotten is listed again in any window with samples in which one of its astray sensors is silent (`Watch.observe`).
+- When the watch checks a sensor against a companion, it finds that they've parted exactly when enough of the rebuilt readings that both have are off by more than both the margin and the rounding. That includes its shortcut for racks that are clearly in step. A difference that the two tolerances can explain is never one of those, and is never where a parting starts. Nor is a missing reading (`Watch.check` in src/watch.stet, and `Tie.rounding` in src/tie.stet).
 
 ### Where the proofs stop
 - They're about the calls of `encode` that return. That it never panics or runs forever is only tested. Its indexes and its plain arithmetic are checked as it runs, and so is each offer of a follower, which has to be to a leader.
 - An encoder that stored every sensor alone would satisfy them. That it finds good leaders and lines is only tested.
-- They don't say that the watch checks every sensor, and they stop before its vote, so rule 6 in NOTES.md is only tested.
+- They don't say that the watch checks every sensor, and they stop before its vote, so rule 6 in NOTES.md is only tested. So is the part of rule 10 that's about the vote and the learning of lines.
 - They assume the claims of Stet's own libraries, and that parallel work gives a plain loop's result.
 
 ## What's only tested
 - **The right racks are listed, and no others.** That runs on made-up halls, in windows of 100 to 1,440 readings, both with and without loads of the racks' own. It includes a leader's rack failing, nearly a third of a zone failing at once, the same place failing in every row, all of a sensor's companions failing, drawn histories of faults, repairs and drift, and each day of bench/week.stet. The choice of companions and stand-ins, what `forget` does, and a breakaway's first sample and deviation are only tested too.
+- With gaps, the right racks are listed in made-up halls with lost polls and two-hour outages. Drawn gaps never get a row of exact copies listed, or its hot rack off the list. Which racks are unchecked, a carried-over listing's figures, stand-ins for silent companions, that a new companion waits, and the bytes that gaps take are only tested.
 - Copies find a leader. That runs on drawn cycles of up to 200 readings, and on each cycle of up to 9 in every window of 60 to 300.
 - A lost ending is refused, and so is a field that's out of range in a window with a valid checksum. Damage to several bytes is left to the CRC-32, which misses about one random change in four billion.
-- The bound on `decode`'s memory is measured on the built package, for 200 drawn forgeries of up to 10 MB (test/forged.sh). Large windows took up to about 300 bytes a reading, at worst with one reading to a sensor.
-- The bytes are those of version 1 of the format. The proofs would still pass if the writer, the reader and src/format.stet all changed together.
-- The fast code gives the same bytes and breakaways as the plain versions in tests/plain, on generated windows and made-up halls, and the same on one core as on all.
+- The bound on `decode`'s memory is measured on the built package, for 300 drawn forgeries of up to 20 MB (test/forged.sh). Large windows took up to about 300 bytes a reading, at worst with one reading to a sensor.
+- The bytes are those of versions 1 and 2 of the format. The proofs would still pass if the writer, the reader and src/format.stet all changed together.
+- The fast code gives the same bytes and breakaways as the plain versions in tests/plain, on generated windows and made-up halls, with and without gaps, and the same on one core as on all.
 - The sums that compare sensors, fit lines and estimate savings work in 16 or 32 bits with no overflow checks, and that they're right is only tested. A slip there could give a worse leader, line or companion, but couldn't break anything that's proved above.
