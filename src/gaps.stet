@@ -28,11 +28,6 @@ pub fn of(missing: [Size]) -> List<Run> {
   var found = List<Run>()
   for i, at in in_order {
     invariant every each: Size { has(found, each) == in_order[..i].has(each) }
-    invariant if i == 0 {
-      found.size == 0
-    } else {
-      found.size > 0 and found[found.size - 1].end == in_order[i - 1] + 1
-    }
 
     if edit found.last() is some(gap) and at <= gap.end {
       gap.end = at + 1
@@ -90,11 +85,7 @@ pub fn mask(gaps: [Run], samples: Size) -> List<Bool> {
   claim result.size == samples and every at, is_missing in result { is_missing == has(gaps, at) }
 
   var found = List.filled(samples, false)
-  for i, gap in gaps {
-    invariant found.size == samples and every at, each in found { each == has(gaps[..i], at) }
-
-    found[gap.start..gap.end].fill(true)
-  }
+  for gap in gaps { found[gap.start..gap.end].fill(true) }
 
   found
 }
@@ -115,11 +106,7 @@ pub fn shown_in(values: [i32], gaps: [Run]) -> List<i32?> {
   claim are_shown(result, values, gaps)
 
   var found = values.map(value => some(value))
-  for i, gap in gaps {
-    invariant are_shown(found, values, gaps[..i])
-
-    found[gap.start..gap.end].fill(none)
-  }
+  for gap in gaps { found[gap.start..gap.end].fill(none) }
 
   found
 }

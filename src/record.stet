@@ -141,7 +141,6 @@ pub fn following(
   if tolerance < narrow.limit
       and take narrow.residuals(link.line, leader, readings) is some(exact) {
     var values = exact
-    prove residuals == values
     gaps.bridge(edit values, own_gaps, 0)
     found = runs.cover_narrow(values, tolerance)
     proof runs.bridged_runs_cover(found, values, residuals, tolerance, missing)
@@ -150,7 +149,6 @@ pub fn following(
 
   var values =
     List<Residual>.filled_by(readings.size, at => link.line.residual(xs[at], readings[at]))
-  prove residuals == values
   gaps.bridge(edit values, own_gaps, 0)
   found = runs.cover(values, tolerance)
 

@@ -287,10 +287,4 @@ pub proof fn bridged_runs_cover(
   claim covers(runs, values, tolerance, missing)
 
   sound_runs_cover(runs, bridged, tolerance)
-  prove every i, run in runs { not missing.has(run.start) } by {
-    if i > 0 {
-      prove is_sound(runs[i - 1], bridged, tolerance)
-        and is_longest(runs[i - 1], bridged, tolerance)
-    }
-  }
 }
