@@ -136,8 +136,9 @@ pub fn Watch.new(racks: [Int], margin: u32, min_readings: Int = 10) -> Watch {
 }
 
 // Takes the next window, and returns the racks that were away from their usual companions in it, in
-// order of their numbers. A rack is listed in every window until it's back in step, or forgotten.
-// A window of under 60 readings teaches nothing, and is refused if no sensor has a usual companion.
+// order of their numbers. A rack is listed in every window until it's seen back in step, or is
+// forgotten. `unchecked` says which racks couldn't be looked at. A window of under 60 readings
+// teaches nothing, and is refused if no sensor has a usual companion.
 pub fn Watch.observe(edit self, window: Window) -> List<Breakaway>
     fails WrongSensorCount | TooShortToLearn {
   claim never panics
