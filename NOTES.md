@@ -1,8 +1,8 @@
 # Notes
 
 ## Open questions
-- **Should a failed companion be able to clear an astray sensor whose sound companions are all silent?** We assume so, since it still has a usual companion to compare with, and suspects vote when there's nobody else. So two racks that failed alike can leave the list while all of their other companions are silent.
-- **Are 60 shared readings enough to learn from if `min_readings` is higher?** We assume not. Two sensors that don't share enough to be compared can't be seen to keep in step.
+- **Should a sensor follow the leader that it names even when that costs bytes?** The ticket on naming leaders makes no exception, but it doesn't lift rule 3, so we keep the rule. A sensor that's no smaller as a follower is stored alone, and so is a named group that would make the window larger than with every sensor alone. So a rack that's far enough from its cooler's air shows as `:alone`, with no corrections.
+- **What should happen when a named sensor names another?** By rule 2 it can't both lead and follow, and the ticket doesn't refuse it. We assume that leading comes first, as below.
 
 ## Rules that must always hold
 1. Exactly the readings that went in missing come back missing, and every other comes back within its sensor's tolerance.
@@ -17,20 +17,27 @@
 10. A missing reading never counts for or against a rack, and any value left in its place changes no byte and no answer.
 11. A listed rack never leaves the list by falling silent.
 12. No call passes off an invented number as a reading. It shows the gap, or refuses.
+13. A sensor that names a leader never follows a different one.
+14. A sensor never has more than ten companions and stand-ins together.
 
 ## Other rules
 - A leader is stored with no error at all, so that its rounding doesn't turn into corrections for its followers. A sensor that's alone is stored within its own tolerance, and that smaller form is the one that a follower has to beat.
 - Any of a sensor's readings can be marked as missing, even all. No value is reserved, so an unmarked -127 °C is a reading. Missing readings count against `max_readings`.
 - A window with gaps has version 2 of the format, which older readers refuse. Any other still has version 1.
 - Sensors with gaps can lead and follow. Where a leader has a gap, its followers' lines start from its last reading before the gap, or from its first if there's none before.
+- A sensor can name its leader, by position. It follows that one unless rule 2 or 3 forbids it, or no line can be fitted because the leader doesn't change over the readings that they share. Then it's stored alone, unless it was named itself.
+- A window in which a sensor names itself, or a position past the last, is refused for the first such sensor. Uneven readings and marks past the end are reported before that.
+- A named leader's group is kept even if it loses bytes, so long as the window's other groups save as many. If they don't, the groups that lose most are broken up.
+- Sensors that name nobody are offered the named leaders before any others are chosen. A named sensor that's left with no followers is placed like one that wasn't named.
+- Chains and rings of names are settled from the names alone. The sensors that nobody names go first, and then the rest, in order of position. Each is to follow, unless it's already to lead, or the one that it names is already to follow.
 - "Enough" readings is `min_readings`, or the window's length if that's less. Two sensors are only compared at samples where both have readings, and samples keep their numbers. If they don't share enough, neither accuses nor clears the other, even as a witness.
 - A sensor is silent in a window if it doesn't have enough readings.
 - A rack's usual companions are sensors in other racks that shared a leader with it, and then kept in step for a further window. The caller says how far out of step is too far.
 - The caller's margin has to cover a rack's own load. The watch can't tell that from a fault, and doesn't learn a margin for each rack.
 - A sensor may be listed when all that it's compared with has failed, since a wrong listing costs less than a missed one.
-- A sensor has up to five companions, each in a different rack, and never in its own. It keeps them until `forget`. While one is astray or silent, it may take a stand-in. `companions` leaves out one that's astray, but not one that's silent. A window of any length sends away a stand-in that's astray or no longer needed. A silent stand-in is kept like any silent companion, and may get a stand-in of its own.
-- A companion is only taken on if the two stay within half the margin, with no allowance for rounding. It counts as usual after one more window in step, which does allow for it. The two need 60 shared readings in each window. With fewer, in a window of any length, a new companion waits, neither confirmed nor ruled out.
-- A sensor is astray if it parts from more than half of the usual companions that it was compared with. Companions that look astray themselves, were in the last window, or weren't compared with any usual companion of their own don't vote unless there are no others. Even then, it's cleared if a sensor that looks sound has it as a usual companion, and kept in step with it. The vote is repeated until it settles.
+- A sensor has up to five companions, each in a different rack, and never in its own. It keeps them until `forget`. While one is astray or silent, it may take a stand-in. `companions` leaves out one that's astray, but not one that's silent. A window of any length sends away a stand-in that's astray or no longer needed. A silent stand-in is kept, and may get a stand-in of its own. If a sensor that has ten in all takes on another, its oldest silent stand-in gives way.
+- A companion is only taken on if the two stay within half the margin, with no allowance for rounding. It counts as usual after one more window in step, which does allow for it. The two need 60 shared readings in each window, or enough to be compared if that's more. With fewer, in a window of any length, a new companion waits, neither confirmed nor ruled out.
+- A sensor is astray if it parts from more than half of the usual companions that it was compared with. Companions that look astray themselves, were in the last window, or weren't compared with any usual companion of their own don't vote unless there are no others. So a failed companion can clear an astray sensor whose sound companions are all silent. If only such companions can vote, a sensor is also cleared if one that looks sound has it as a usual companion, and kept in step with it. The vote is repeated until it settles.
 - An astray sensor stays astray if gaps leave it no usual companion to compare with, whatever any witness says. So does a silent one whose companions have all been forgotten. Forgetting its own rack ends that.
 - If all of a rack's astray sensors are like that, its listing is carried over, with first sample 0 and the deviation last listed for the rack. Otherwise those two figures come from the sensors that were compared.
 - A rack is unchecked if none of its sensors was compared with a companion that was usual when the latest window began. The reason is "silent" if all of its sensors were, and otherwise "no companion". Before any window, every rack is unchecked, with no companion. `forget` doesn't change what the latest window left unchecked.
