@@ -14,6 +14,9 @@ import ./window { Outline, Rebuilder, Window }
 // keeps one that's away, which is astray or silent, and takes a stand-in for it until it's back.
 const max_companions = 5
 
+// Companions and stand-ins together.
+const max_ties = 2 * max_companions
+
 // How many of its group a sensor that needs companions looks at in one window.
 const max_interviews = 16
 
@@ -76,6 +79,9 @@ pub type Watch {
 } where ties.size == racks.size and is_astray.size == racks.size and coverage.size == racks.size
   claim every ties in @ties { are_among(ties, @racks.size) }
   claim are_listed_among(@listed, @racks.size)
+
+  // A sensor never has more than ten companions and stand-ins together.
+  claim every ties in @ties { ties.size <= 10 }
 
 spec fn are_listed_among(listed: [Breakaway], sensors: Int) -> Bool {
   every each in listed {
@@ -342,6 +348,9 @@ fn Watch.review_stand_ins(edit self, is_away: [Bool]) {
 
 // Returns whether a sensor with these ties has room for another.
 fn has_room(ties: [Tie], is_away: [Bool]) -> Bool {
+  proved require are_among(ties, is_away.size)
+  claim never panics
+
   ties.count(tie => not is_away[tie.companion]) < max_companions
 }
 
@@ -350,7 +359,7 @@ fn has_room(ties: [Tie], is_away: [Bool]) -> Bool {
 fn dismiss_stand_ins(edit ties: List<Tie>, is_astray: [Bool], is_away: [Bool]) {
   proved require are_among(ties, is_astray.size), is_away.size == is_astray.size
   claim never panics
-  claim are_among(ties, is_astray.size)
+  claim are_among(ties, is_astray.size) and ties.size <= old ties.size
   claim ties.first_items(max_companions) == (old ties).first_items(max_companions)
   claim every tie in ties { (old ties).has(tie) }
 
@@ -403,6 +412,7 @@ fn Watch.recruit_all(
   proved require job.is_among(@racks.size), empty.sensors() == @racks.size == is_away.size
   claim never panics
   claim every each in result { each.0 < @racks.size and are_among(each.1, @racks.size) }
+  claim every each in result { each.1.size <= max_ties }
   claim every each in result {
     every tie in each.1 {
       is_earned(tie, each.0, @ties[each.0], (old empty).rebuilder.window)
@@ -657,6 +667,7 @@ fn Watch.recruit(
   proved require every member in group { member < @racks.size }
   claim never panics
   claim identical(shelf.rebuilder, old shelf.rebuilder)
+  claim if result is some(ties) { ties.size <= max_ties }
   claim if result is some(ties) {
     are_among(ties, @racks.size) and every tie in ties {
       is_earned(tie, sensor, @ties[sensor], shelf.rebuilder.window)
@@ -674,7 +685,8 @@ fn Watch.recruit(
   interviews = min(group.size, max_interviews)
   var rng = random.new(sensor)
   for i in 0..interviews {
-    invariant are_among(ties, @racks.size) and identical(shelf.rebuilder, old shelf.rebuilder)
+    invariant are_among(ties, @racks.size) and ties.size <= max_ties
+    invariant identical(shelf.rebuilder, old shelf.rebuilder)
     invariant every tie in ties {
       is_earned(tie, sensor, @ties[sensor], shelf.rebuilder.window)
     }
@@ -687,13 +699,32 @@ fn Watch.recruit(
     (start, end) = (stretch * group.size / interviews, (stretch + 1) * group.size / interviews)
     other = group[(sensor + @turn + start + rng.below(end - start)) % group.size]
     rack = @racks[other]
+    prove every tie in ties { tie.companion < @racks.size }
     is_known = rack == @racks[sensor] or ties.any(tie => @racks[tie.companion] == rack)
     if is_known or listed.has(rack) { continue }
 
-    if @interview(sensor, other, edit shelf) is some(new) { ties.push(new) }
+    if @interview(sensor, other, edit shelf) is some(new) { take_on(edit ties, new, is_away) }
   }
 
   ties
+}
+
+// Adds a tie, and if that would be one too many, the oldest silent stand-in gives way. The astray
+// ones have been dismissed by now, so any stand-in that's away is silent.
+fn take_on(edit ties: List<Tie>, new: Tie, is_away: [Bool]) {
+  proved require are_among(ties, is_away.size), new.companion < is_away.size
+  proved require has_room(ties, is_away), ties.size <= max_ties
+  claim never panics
+  claim are_among(ties, is_away.size) and ties.size <= max_ties
+  claim every tie in ties { tie == new or (old ties).has(tie) }
+
+  if ties.size == max_ties {
+    oldest = ties[max_companions..].find_where(tie => is_away[tie.companion])
+      else panic("five stand-ins that aren't away would leave no room")
+    _ = ties.remove(max_companions + oldest)
+  }
+
+  ties.push(new)
 }
 
 // Returns a tie if two sensors share enough readings to learn from, and keep in step in those.

@@ -208,6 +208,32 @@ test "a companion that fails has a stand-in, until it's back in step" {
   expect site.watch.ties[0] == usual and site.watch.companions(0).has(failed)
 }
 
+fn Site.next_without(edit self, silent: [Size]) -> List<Breakaway> {
+  var sensors = @room.next_window(minutes)
+  for sensor in silent {
+    sensors[sensor].missing = List<Size>.filled_by(minutes, at => at)
+  }
+
+  @observe(sensors)
+}
+
+test "only the oldest silent stand-in gives way, and only to one that's taken on" {
+  var site = Site.settled(Layout { zones: 1, racks: 24 })
+  first = site.watch.ties[0].map(tie => tie.companion)
+  for _ in 0..2 { expect site.next_without(first) == [] }
+  ten = site.watch.ties[0].map(tie => tie.companion)
+  expect ten.size == 10
+
+  // With every other rack silent, there's nobody to take on.
+  expect site.next_without(List<Size>.filled_by(92, i => 4 + i)) == []
+  expect site.watch.ties[0].map(tie => tie.companion) == ten
+
+  // One companion is back, so two silent stand-ins only need one in their place.
+  expect site.next_without(first[1..] + [ten[6], ten[8]]) == []
+  now = site.watch.ties[0].map(tie => tie.companion)
+  expect now[..9] == ten[..6] + ten[7..] and now.size == 10 and not ten.has(now[9])
+}
+
 // Returns the racks that are listed in a window of 30 readings, with some racks far too warm.
 fn Site.next_short(edit self, warmer: [Int] = []) -> List<Int> {
   var sensors = @room.next_window(30)

@@ -172,6 +172,19 @@ test "a silent stand-in is kept, and gets a stand-in of its own" {
   expect show(edit watch, Row().without_all(both).warmed(0)) == [listing(0, 0)]
 }
 
+test "silent stand-ins give way to new ones, so that a sensor has no more than ten" {
+  var watch = watch_after(2)
+  first = watch.companions(0)
+  for _ in 0..2 { expect show(edit watch, Row().without_all(first)) == [] }
+  both = watch.companions(0)
+  expect first.size == 5 and both.size == 10
+
+  for _ in 0..2 { expect show(edit watch, Row().without_all(both)) == [] }
+  others = List.filled_by(racks - 1, i => i + 1).filter(rack => not both.has(rack))
+  expect others.size == 5 and watch.companions(0) == (first + others).sorted()
+  expect show(edit watch, Row().without_all(both).warmed(0)) == [listing(0, 0)]
+}
+
 fn carried(rack: Size) -> Breakaway { Breakaway { ..listing(rack, 0), is_carried_over: true } }
 
 fn watch_that_listed_rack_3() -> Watch {

@@ -75,3 +75,25 @@ test "so does a hall with gaps, whose racks fail and are mended" (seed: u32) {
   min_readings = if rng.below(4) == 0 { 1 + rng.below(90) } else { 10 }
   _ = compare(days, List.filled_by(racks, rack => rack) + [0, 0], 100, min_readings)
 }
+
+test "so does a hall whose racks fall silent in turn, until stand-ins have to give way" (
+  seed: u32,
+) {
+  set_time_limit(120s)
+  var rng = random.new(seed), days = List<List<Series>>()
+  var room = Hall(Layout { zones: 1, racks: 30, tolerance: 10, seed })
+  var order = List.filled_by(30, rack => rack)
+  rng.shuffle(edit order)
+  for day in 0..10 {
+    if rng.below(4) == 0 { room.break_fan(rng.below(30), 0) }
+    all = room.next_window(60)
+    var sensors = List.filled_by(30, rack => all[4 * rack])
+    for rack in order[..3 * day] {
+      if rng.below(10) > 0 { sensors[rack].missing = List<Size>.filled_by(60, at => at) }
+    }
+
+    days.push(sensors)
+  }
+
+  _ = compare(days, List.filled_by(30, rack => rack), 100, 10)
+}

@@ -221,6 +221,11 @@ fn PlainWatch.recruit(
     (xs, ys) = (pairs.map(pair => pair.other), pairs.map(pair => pair.own))
     line = fit.fit(shapes.points(xs), shapes.points(ys), @margin / 2) else continue
     if parting_in(pairs, line, @margin / 2, enough) is none {
+      if @ties[sensor].size == 10 {
+        oldest = @ties[sensor][5..].filter(tie => @is_silent[tie.companion])[0]
+        @ties[sensor].retain(tie => tie != oldest)
+      }
+
       @ties[sensor].push(Tie { companion: other, line, is_usual: false })
     }
   }
