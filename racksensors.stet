@@ -68,12 +68,24 @@ NoSuchSample is Shown {
   }
 }
 
+// A sensor that names itself as its leader, or a position that isn't in the window.
+pub data InvalidLeader { sensor: Size, leader: Size }
+
+InvalidLeader is Shown {
+  fn text(self) -> Text {
+    "sensor {@sensor} names {@leader} as its leader, which isn't another sensor in the window"
+  }
+}
+
 // Compresses one window. A sensor is known by its position, and all are read at the same times.
-pub fn encode(sensors: [Series]) -> List<u8> fails Uneven | NoSuchSample {
+pub fn encode(sensors: [Series]) -> List<u8> fails Uneven | NoSuchSample | InvalidLeader {
   spec is_uneven = sensors.any(each => each.readings.size != sensors[0].readings.size)
+  spec has_bad_mark = any each in sensors { not each.has_valid_marks() }
 
   claim fails Uneven == is_uneven
-  claim fails NoSuchSample == (not is_uneven and any each in sensors { not each.has_valid_marks() })
+  claim fails NoSuchSample == (not is_uneven and has_bad_mark)
+  claim fails InvalidLeader
+    == (not is_uneven and not has_bad_mark and not series.have_valid_leaders(sensors))
 
   // proved.stet says what these mean for a caller.
   claim if succeeds {
@@ -92,6 +104,12 @@ pub fn encode(sensors: [Series]) -> List<u8> fails Uneven | NoSuchSample {
   for sensor, each in sensors {
     if each.missing.first_where(at => at >= samples) is some(sample) {
       fail NoSuchSample { sensor, sample }
+    }
+  }
+
+  for sensor, each in sensors {
+    if each.leader is some(leader) and (leader == sensor or leader >= sensors.size) {
+      fail InvalidLeader { sensor, leader }
     }
   }
 

@@ -6,7 +6,7 @@ pub data WrongAnswer { case: Text, problem: Text }
 
 pub fn is_within_tolerance(sensors: [Series], rebuilt: [List<i32>]) -> Bool {
   sensors.size.all_below(sensor => {
-    Series { tolerance, readings, missing: _ } = sensors[sensor]
+    Series { tolerance, readings, .. } = sensors[sensor]
     readings.size.all_below(at => (Int(rebuilt[sensor][at]) - readings[at]).abs() <= tolerance)
   })
 }
@@ -14,7 +14,7 @@ pub fn is_within_tolerance(sensors: [Series], rebuilt: [List<i32>]) -> Bool {
 // Exactly the readings that were marked are missing, and the others are within their tolerances.
 pub fn shows_gaps(sensors: [Series], rebuilt: [List<i32?>]) -> Bool {
   sensors.size.all_below(sensor => {
-    Series { tolerance, readings, missing } = sensors[sensor]
+    Series { tolerance, readings, missing, .. } = sensors[sensor]
     shown = rebuilt[sensor]
     shown.count(each => each is none) == missing.size
       and missing.all(at => shown[at] is none)

@@ -176,7 +176,7 @@ pub fn following(sensors: [Series], sensor: Size, link: Link, leader: Source) ->
   proved require link.leader < sensors.size and leader.readings == sensors[link.leader].readings
   claim stand_for(result, sensors, as_other(sensors, sensor, link.leader))
 
-  Series { tolerance, readings, missing } = sensors[sensor]
+  Series { tolerance, readings, missing, .. } = sensors[sensor]
   stored = record.following(readings, tolerance, link, leader, missing)
   bytes = stored.bytes()
   bytes

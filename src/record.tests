@@ -80,7 +80,7 @@ test "a record has the plain version's bytes and readings" (
   window = samples.any_window(seed, 6, 300)
   link = Link { leader: 0, line: Line { scale: 65_536 + (scale >> (1 + shift % 31)), offset } }
   for each in window {
-    Series { tolerance, readings, missing: _ } = each
+    Series { tolerance, readings, .. } = each
     leader = window[0].readings
     expect alone(readings, tolerance).bytes() == records.alone(readings, tolerance)
     stored = following(readings, tolerance, link, Source(leader))

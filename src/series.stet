@@ -6,16 +6,31 @@ import ./gaps
 // One sensor's readings in a window, oldest first. They can be in any unit, such as hundredths of a
 // degree. The tolerance is in the same unit, and 0 keeps the readings exactly. `missing` has the
 // samples at which there's no reading, in any order, and whatever `readings` has there is ignored.
-pub data Series { tolerance: u32, readings: List<i32>, missing: List<Size> = [] }
+// `leader` is the position of the sensor that it's to follow, or none to let the encoder choose. It
+// never follows any other, but it's stored alone if following wouldn't save bytes (see README.md).
+pub data Series {
+  tolerance: u32,
+  readings: List<i32>,
+  missing: List<Size> = [],
+  leader: Size? = none,
+}
 
 pub spec fn Series.has_valid_marks(self) -> Bool {
   every at in @missing { at < @readings.size }
+}
+
+// Each leader that's named is another sensor in the window.
+pub spec fn have_valid_leaders(sensors: [Series]) -> Bool {
+  every sensor, each in sensors {
+    if each.leader is some(leader) { leader != sensor and leader < sensors.size }
+  }
 }
 
 // It's the same as the other, but for what's in place of the missing readings.
 pub spec fn Series.matches(self, other: Series) -> Bool {
   @tolerance == other.tolerance
     and @missing == other.missing
+    and @leader == other.leader
     and @readings.size == other.readings.size
     and every at, reading in @readings { @missing.has(at) or reading == other.readings[at] }
 }
@@ -47,7 +62,7 @@ fn Series.filled(self) -> Series {
   first = if missing.first() is some(gap) and gap.start == 0 { gap.end } else { 0 }
   var readings = copy @readings
   gaps.bridge(edit readings, missing, @readings.get(first) else 0)
-  Series { tolerance: @tolerance, readings, missing: @missing }
+  Series { tolerance: @tolerance, readings, missing: @missing, leader: @leader }
 }
 
 // Returns each sensor's gaps, or an empty table if nothing is missing.

@@ -108,7 +108,7 @@ pub fn Trial.offer(self, attempt: Attempt) -> Offer? {
 fn Trial.link(self, sensor: Size) -> Link? {
   claim if result is some(link) { link.leader == @leader }
 
-  Series { tolerance, readings, missing } = @sensors[sensor]
+  Series { tolerance, readings, missing, .. } = @sensors[sensor]
   for at in 0..readings.size by cache_line { readings.prefetch(at) }
 
   either = gaps.of(missing + @sensors[@leader].missing)

@@ -10,7 +10,7 @@ test "a sensor gets an offer exactly when it would shrink, even if it's a long s
   leader = window[0].readings
   var attempts = List<Attempt>(), expected = List<Offer>()
   for sensor in 1..window.size {
-    Series { tolerance, readings, missing: _ } = window[sensor]
+    Series { tolerance, readings, .. } = window[sensor]
     line = plain_fit.fit(shapes.points(leader), shapes.points(readings), tolerance) else continue
     bytes = records.following(readings, tolerance, Link { leader: 0, line }, leader)
 

@@ -7,9 +7,9 @@ import ./samples as drawn
 const racks = 16
 const samples = 240
 
-type Row { sensors: List<Series> }
+pub data Row { sensors: List<Series> }
 
-fn Row.new() -> Row {
+pub fn Row.new() -> Row {
   sensors = List.filled_by(racks, rack => {
     readings =
       List.filled_by(samples, at => i32(2000 + 10 * rack + 10 * ((at % 40 - 20).abs() - 10)))
@@ -20,13 +20,13 @@ fn Row.new() -> Row {
 }
 
 // These ranges include both ends.
-fn Row.without(take self, rack: Int, first: Size = 0, last: Size = samples - 1) -> Row {
+pub fn Row.without(take self, rack: Int, first: Size = 0, last: Size = samples - 1) -> Row {
   var row = self
   for at in first..=last { row.sensors[rack].missing.push(at) }
   row
 }
 
-fn Row.warmed(take self, rack: Int, first: Size = 0, last: Size = samples - 1) -> Row {
+pub fn Row.warmed(take self, rack: Int, first: Size = 0, last: Size = samples - 1) -> Row {
   var row = self
   for at in first..=last { row.sensors[rack].readings[at] += 400 }
   row

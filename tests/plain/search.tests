@@ -123,7 +123,7 @@ fn Search.try_leader(edit self, leader: Size) {
 }
 
 fn Search.as_follower(self, sensor: Size, leader: Size) -> List<u8>? {
-  Series { tolerance, readings, missing } = @sensors[sensor].series
+  Series { tolerance, readings, missing, .. } = @sensors[sensor].series
   xs = @sensors[leader].series.readings
   shared = present_in(xs.size, missing + @sensors[leader].series.missing)
   line = try fit.fit(
