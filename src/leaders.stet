@@ -4,6 +4,8 @@
 // leader, and the best one gets a trial, in which its likely followers are really encoded. It
 // becomes a leader if they save more than its exact record costs. Estimates only fall as the search
 // goes on, so an old one is an upper bound, and only the best few have to be worked out again.
+//
+// Leaders that the caller named are put in place first, and the search starts from there.
 
 part proofs/leaders
 
@@ -113,6 +115,12 @@ fn choose(sensors: [Series]) -> Plan {
     plan: Plan(profiles.map(profile => profile.alone_size)),
   }
 
+  named = Set.of(sensors.filter_map(each => each.leader)).keys().sorted()
+  if not named.is_empty() {
+    search.follow_names(named)
+    search.place_loners()
+  }
+
   search.add_leaders()
   search.plan.disband_losers()
   search.place_loners()
@@ -161,8 +169,23 @@ fn describe(sensors: [Series], sampler: Sampler, edit profiles: [Profile], edit 
   }
 }
 
+// Makes leaders of the sensors that were named, and followers of those that named them.
+fn Search.follow_names(edit self, named: [Size]) {
+  offers = parallel
+    .filled_by(@sensors.size, sensor => {
+      if @sensors[sensor].leader is some(leader) { @offers_to(sensor, [leader]) } else { [] }
+    })
+    .flatten()
+
+  exact = parallel.map(named, leader => encoding.leading(@sensors, leader))
+  for i, bytes in take exact { @promote(named[i], bytes) }
+  for (leader, offer) in take offers {
+    if not @plan.slots[offer.sensor].is_leader() { @accept(leader, offer) }
+  }
+}
+
 fn Search.add_leaders(edit self) {
-  stakes = @plan.slots.map(slot => stake_in(slot))
+  stakes = List<Size>.filled_by(@sensors.size, sensor => @stake_of(sensor))
   costs = List.filled_by(@sensors.size, sensor => @cost_to_lead(sensor))
   (found, candidates) = Seekers.survey(@shapes, stakes, costs)
 
@@ -183,7 +206,13 @@ fn Search.add_leaders(edit self) {
 // follower, so that includes its own stake.
 fn Search.cost_to_lead(self, sensor: Size) -> F32 {
   growth = @profiles[sensor].exact_size_floor - @size_of(sensor)
-  F32(max(growth, 0) + stake_in(@plan.slots[sensor]))
+  F32(max(growth, 0) + @stake_of(sensor))
+}
+
+// A sensor that names a leader has no part in the search.
+fn Search.stake_of(self, sensor: Size) -> Size {
+  if @plan.slots[sensor].is_leader() or @sensors[sensor].leader is not none { return 0 }
+  max(@size_of(sensor) - plain_follower_size, 0)
 }
 
 fn Search.size_of(self, sensor: Size) -> Size { @plan.slots[sensor].size() }
@@ -228,32 +257,36 @@ fn Search.accept(edit self, leader: Size, take offer: Offer) {
 }
 
 fn Search.change(self, sensor: Size, bar: F32) -> Change {
-  Change { sensor, bar, stake: stake_in(@plan.slots[sensor]), cost: @cost_to_lead(sensor) }
+  Change { sensor, bar, stake: @stake_of(sensor), cost: @cost_to_lead(sensor) }
 }
 
-// A sensor can be left alone because its leader didn't pay, or because it broke away so badly that
-// it matched nobody. Either may still be smaller as a follower.
+// Offers the leaders so far to the sensors that are alone. The search can leave one alone because
+// its leader didn't pay, or because it broke away so badly that it matched nobody. Either may still
+// be smaller as a follower.
 fn Search.place_loners(edit self) {
-  proved require plan.are_worthwhile(@plan.slots)
-  claim plan.are_worthwhile(@plan.slots)
+  claim if plan.are_worthwhile(old @plan.slots) { plan.are_worthwhile(@plan.slots) }
 
   var leaders = List<Size>(), loners = List<Size>()
   for sensor, slot in @plan.slots {
     if slot.is_leader() { leaders.push(sensor) }
-    if slot.form is :alone and stake_in(slot) > 0 { loners.push(sensor) }
+    wants_leader = @stake_of(sensor) > 0 or @sensors[sensor].leader is not none
+    if slot.form is :alone and wants_leader { loners.push(sensor) }
   }
 
   prove every sensor in loners {
     sensor < @plan.slots.size and @plan.slots[sensor].form is :alone
   }
 
-  offers = parallel.map(loners, sensor => @last_offers(sensor, leaders)).flatten()
+  offers = parallel.map(loners, sensor => @offers_to(sensor, leaders)).flatten()
   prove every each in offers {
     each.1.sensor < @plan.slots.size and @plan.slots[each.1.sensor].form is :alone
   }
 
   for (leader, offer) in offers {
-    invariant @plan.slots.sum(slot => slot.size()) <= @plan.slots.sum(slot => slot.alone_size)
+    invariant if plan.are_worthwhile(old @plan.slots) {
+      @plan.slots.sum(slot => slot.size()) <= @plan.slots.sum(slot => slot.alone_size)
+    }
+
     invariant every sensor, slot in old @plan.slots {
       if slot.form is :alone {
         not @plan.slots[sensor].is_leader()
@@ -266,7 +299,7 @@ fn Search.place_loners(edit self) {
   }
 }
 
-fn Search.last_offers(self, sensor: Size, leaders: [Size]) -> List<(Size, Offer)> {
+fn Search.offers_to(self, sensor: Size, leaders: [Size]) -> List<(Size, Offer)> {
   claim every each in result { each.1.sensor == sensor and each.1.follows(@sensors, each.0) }
 
   @closest(sensor, leaders).filter_map(((leader, mismatch)) => {
@@ -275,18 +308,16 @@ fn Search.last_offers(self, sensor: Size, leaders: [Size]) -> List<(Size, Offer)
   })
 }
 
-// Returns the few leaders that match a sensor best, with their mismatches.
+// Returns the few leaders that match a sensor best, of those that it may follow, with their
+// mismatches.
 fn Search.closest(self, sensor: Size, leaders: [Size]) -> List<(Size, F32)> {
   var found = List<(Size, F32)>()
   for leader in leaders {
+    if not @sensors[sensor].may_follow(leader) { continue }
     mismatch = @shapes[sensor].mismatch(@shapes[leader])
     found.insert(found.count(each => each.1 <= mismatch), (leader, mismatch))
     found.truncate(last_chances)
   }
 
   found
-}
-
-fn stake_in(slot: Slot) -> Size {
-  if slot.is_leader() { 0 } else { max(slot.size() - plain_follower_size, 0) }
 }

@@ -19,6 +19,8 @@ pub spec fn Series.has_valid_marks(self) -> Bool {
   every at in @missing { at < @readings.size }
 }
 
+pub fn Series.may_follow(self, leader: Size) -> Bool { @leader is none or @leader == leader }
+
 // Each leader that's named is another sensor in the window.
 pub spec fn have_valid_leaders(sensors: [Series]) -> Bool {
   every sensor, each in sensors {

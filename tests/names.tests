@@ -1,8 +1,38 @@
 // Sensors that name their leaders.
 
-import racksensors { InvalidLeader, NoSuchSample, Uneven }
+import racksensors { Correction, InvalidLeader, NoSuchSample, Role, Series, Uneven, Watch, Window }
 
 import ./row { Row }
+
+fn all_naming(sensors: [Series], leader: Size) -> List<Series> {
+  var named = sensors.map(each => Series { ..each, leader })
+  named[leader].leader = none
+  named
+}
+
+// Stores a window, and checks that its readings come back.
+fn stored(sensors: [Series]) -> Window {
+  window = racksensors.decode(racksensors.encode(sensors))
+  for sensor, shown in window.all_readings_with_gaps() {
+    Series { tolerance, readings, missing, .. } = sensors[sensor]
+    for at, reading in readings {
+      expect (shown[at] is none) == missing.has(at)
+      if shown[at] is some(rebuilt) { expect (Int(rebuilt) - reading).abs() <= tolerance }
+    }
+  }
+
+  window
+}
+
+fn roles_in(window: Window) -> List<Role> {
+  List.filled_by(window.sensors(), sensor => window.role(sensor))
+}
+
+fn led_by(leader: Size, sensors: Size = 16) -> List<Role> {
+  var roles = List.filled(sensors, Role.follower(leader))
+  roles[leader] = :leader
+  roles
+}
 
 test "the first sensor that names itself, or nobody in the window, has the window refused" {
   var sensors = Row().sensors
@@ -17,4 +47,71 @@ test "the first sensor that names itself, or nobody in the window, has the windo
   sensors[14].missing = []
   sensors[15].readings.truncate(239)
   expect racksensors.encode(sensors) fails Uneven { sensor: 15, readings: 239, expected: 240 }
+}
+
+test "with no names, the row is stored as it was before there were any" {
+  expect racksensors.encode(Row().sensors).size == 318
+  expect roles_in(stored(Row().sensors)) == led_by(0)
+}
+
+test "sensors follow the leader that they name" {
+  window = stored(all_naming(Row().sensors, 9))
+  expect roles_in(window) == led_by(9)
+  expect window.sensors().all_below(sensor => window.corrections(sensor).is_empty())
+}
+
+test "those that name nobody may follow it too" {
+  var sensors = Row().sensors
+  sensors[3].leader = 9
+  expect roles_in(stored(sensors)) == led_by(9)
+}
+
+test "a sensor is corrected just where it left the leader that it names" {
+  window = stored(all_naming(Row().warmed(3, 100, 129).sensors, 9))
+  expect roles_in(window) == led_by(9)
+  expect window.corrections(3) == [Correction { start: 100, end: 130, amount: 400 }]
+  expect window.sensors().all_below(sensor => sensor == 3 or window.corrections(sensor).is_empty())
+}
+
+test "a named leader and its follower can both have gaps" {
+  sensors = all_naming(Row().without(9, 50, 59).without(3, 100, 119).sensors, 9)
+  expect roles_in(stored(sensors)) == led_by(9)
+}
+
+test "a named leader is stored exactly, whatever its tolerance" {
+  sensors = List.filled_by(96, sensor => Series {
+    tolerance: 25,
+    readings: List.filled_by(256, at => i32(2000 + 10 * sensor + (40 + sensor) * (at % 8))),
+  })
+
+  window = stored(all_naming(sensors, 50))
+  expect roles_in(window) == led_by(50, 96) and window.readings(50) == sensors[50].readings
+}
+
+test "the watch finds a rack's companions in its named group" {
+  var sensors = Row().sensors
+  for sensor in 1..8 {
+    (sensors[sensor].leader, sensors[8 + sensor].leader) = (0, 8)
+  }
+
+  window = stored(sensors)
+  expect roles_in(window) == led_by(0)[..8] + led_by(8)[8..]
+
+  var watch = Watch(List.filled_by(16, rack => rack), margin: 100)
+  for _ in 0..2 { expect watch.observe(window) == [] }
+  expect watch.companions(1).size == 5 and watch.companions(1).all(rack => rack < 8)
+  expect watch.companions(9).size == 5 and watch.companions(9).all(rack => rack >= 8)
+}
+
+// It moves like nothing in the row.
+fn stranger() -> Series {
+  Series { tolerance: 0, readings: List.filled_by(240, at => i32(2000 + at * at * 37 % 1009)) }
+}
+
+test "a sensor that wouldn't shrink under its named leader is alone, though another would suit it" {
+  var sensors = Row().sensors + [stranger(), Series { ..stranger(), leader: 16 }]
+  sensors[3].leader = 16
+  roles = roles_in(stored(sensors))
+  expect roles[2..5] == [:follower(0), :alone, :follower(0)]
+  expect roles[16..] == [:leader, :follower(16)]
 }
