@@ -122,7 +122,7 @@ fn choose(sensors: [Series]) -> Plan {
   }
 
   search.add_leaders()
-  search.plan.disband_losers()
+  search.disband_losers()
   search.place_loners()
   take search.plan
 }
@@ -258,6 +258,11 @@ fn Search.accept(edit self, leader: Size, take offer: Offer) {
 
 fn Search.change(self, sensor: Size, bar: F32) -> Change {
   Change { sensor, bar, stake: @stake_of(sensor), cost: @cost_to_lead(sensor) }
+}
+
+fn Search.disband_losers(edit self) {
+  pinned = List<Size>.filled_by(@sensors.size, i => i).filter(i => @sensors[i].leader is not none)
+  @plan.disband_losers(pinned)
 }
 
 // Offers the leaders so far to the sensors that are alone. The search can leave one alone because

@@ -96,8 +96,9 @@ pub fn Plan.offer(edit self, sensor: Size, leader: Size, take bytes: List<u8>) -
 }
 
 // Breaks up each group that takes at least as many bytes as its sensors would alone, or has no
-// followers.
-pub fn Plan.disband_losers(edit self) {
+// followers. A group that one of the pinned sensors follows in is spared if the rest can pay for
+// it.
+pub fn Plan.disband_losers(edit self, pinned: [Size] = []) {
   claim @slots.size == old @slots.size
   claim every sensor, slot in old @slots {
     @slots[sensor] == slot or @slots[sensor] == Slot { ..slot, form: :alone }
@@ -105,7 +106,8 @@ pub fn Plan.disband_losers(edit self) {
 
   claim are_worthwhile(@slots)
 
-  is_kept = @winners()
+  var is_kept = @winners()
+  @spare(pinned.filter_map(sensor => @slots[sensor].leader()), edit is_kept)
   for sensor, edit slot in @slots {
     if not is_kept[slot.leader() else sensor] { slot.form = :alone }
   }
@@ -131,6 +133,22 @@ fn Plan.winners(self) -> List<Bool> {
   }
 
   is_kept
+}
+
+// Keeps as many of these leaders' groups as the kept ones can pay for, cheapest first.
+fn Plan.spare(self, leaders: [Size], edit is_kept: [Bool]) {
+  savings = @savings()
+  var total = 0
+  for leader, saving in savings {
+    if is_kept[leader] { total += saving }
+  }
+
+  for leader in leaders.sorted_by(leader => (-savings[leader], leader)) {
+    if not is_kept[leader] and total + savings[leader] >= 0 {
+      is_kept[leader] = true
+      total += savings[leader]
+    }
+  }
 }
 
 // Returns the bytes that each leader's group saves, once the leader's exact record is paid for.

@@ -24,3 +24,17 @@ test "a group that doesn't pay for its leader is broken up" {
   expect plan.sizes() == [15, 4, 10, 10, 10, 10]
   expect plan.slots[2..].all(slot => slot.form is :alone)
 }
+
+test "pinned sensors' groups are spared, cheapest first, while the rest can pay for them" {
+  // The first group saves 4 or 5 bytes, and the others lose 3, 2 and 1.
+  saving = each(4, 5)
+  var plan = Plan(List<Size>.filled(8, 10))
+  for i, size in [16 - saving, 19, 18, 17] {
+    plan.promote(2 * i, sized(size))
+    expect plan.offer(2 * i + 1, 2 * i, sized(4))
+  }
+
+  plan.disband_losers(pinned: [3, 5])
+  expect plan.slots[2].is_leader() == (saving == 5)
+  expect plan.sizes()[4..] == [18, 4, 10, 10]
+}

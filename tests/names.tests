@@ -115,3 +115,15 @@ test "a sensor that wouldn't shrink under its named leader is alone, though anot
   expect roles[2..5] == [:follower(0), :alone, :follower(0)]
   expect roles[16..] == [:leader, :follower(16)]
 }
+
+// Its noise is within its tolerance, so it's far larger as a leader than it is alone.
+fn noisy_step() -> Series {
+  readings = List.filled_by(240, at => i32(2000 + 300 * (at / 40 % 2) + at * at * 37 % 19))
+  Series { tolerance: 25, readings }
+}
+
+test "a named group that loses bytes is kept only if the rest of the window saves as many" {
+  pair = all_naming([noisy_step(), noisy_step()], 0)
+  expect roles_in(stored(pair)) == [:alone, :alone]
+  expect roles_in(stored(pair + Row().sensors))[..3] == [:leader, :follower(0), :leader]
+}
