@@ -123,6 +123,13 @@ fn choose(sensors: [Series]) -> Plan {
 
   search.add_leaders()
   search.disband_losers()
+
+  // Sensors that were in a named leader's group haven't had their turn in the search.
+  if named.any(leader => search.plan.slots[leader].form is :alone) {
+    search.add_leaders()
+    search.disband_losers()
+  }
+
   search.place_loners()
   take search.plan
 }

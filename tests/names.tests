@@ -127,3 +127,14 @@ test "a named group that loses bytes is kept only if the rest of the window save
   expect roles_in(stored(pair)) == [:alone, :alone]
   expect roles_in(stored(pair + Row().sensors))[..3] == [:leader, :follower(0), :leader]
 }
+
+test "if a named group is broken up, those in it that name nobody find a leader of their own" {
+  step = Series {
+    tolerance: 25,
+    readings: List.filled_by(240, at => i32(300 * (at / 40 % 2) + 2000)),
+  }
+
+  var sensors = [noisy_step()] + List.filled(5, step)
+  sensors[1].leader = 0
+  expect roles_in(stored(sensors)) == [Role.follower(2), :alone] + led_by(2, 6)[2..]
+}
