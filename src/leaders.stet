@@ -14,6 +14,7 @@ import parallel
 import ./encoding
 import ./format { Contents }
 import ./measure
+import ./names { Name }
 import ./plan { Plan, Slot }
 import ./points { Sampler }
 import ./queue { Queue }
@@ -184,10 +185,16 @@ fn Search.follow_names(edit self, named: [Size]) {
     })
     .flatten()
 
-  exact = parallel.map(named, leader => encoding.leading(@sensors, leader))
-  for i, bytes in take exact { @promote(named[i], bytes) }
+  // A sensor that wouldn't shrink has no offer, so its name stands in nobody's way.
+  follows = names.settle(
+    offers.map(((leader, offer)) => Name { sensor: offer.sensor, leader }),
+    @sensors.size,
+  )
+  leaders = named.filter(leader => not follows[leader])
+  exact = parallel.map(leaders, leader => encoding.leading(@sensors, leader))
+  for i, bytes in take exact { @promote(leaders[i], bytes) }
   for (leader, offer) in take offers {
-    if not @plan.slots[offer.sensor].is_leader() { @accept(leader, offer) }
+    if follows[offer.sensor] { @accept(leader, offer) }
   }
 }
 

@@ -138,3 +138,22 @@ test "if a named group is broken up, those in it that name nobody find a leader 
   sensors[1].leader = 0
   expect roles_in(stored(sensors)) == [Role.follower(2), :alone] + led_by(2, 6)[2..]
 }
+
+test "a sensor that's named and names another leads" {
+  var sensors = Row().sensors
+  (sensors[5].leader, sensors[3].leader) = (3, 9)
+  window = stored(sensors)
+  expect window.role(5) == :follower(3) and window.role(3) is :leader
+}
+
+test "but it follows if the one that names it wouldn't shrink" {
+  var sensors = Row().sensors + [Series { ..stranger(), leader: 3 }]
+  sensors[3].leader = 9
+  expect roles_in(stored(sensors)) == led_by(9) + [:alone]
+}
+
+test "every other name is followed in a long chain, or a ring" {
+  var sensors = copy Row().sensors[..4]
+  for sensor in 0..each(3, 4) { sensors[sensor].leader = (sensor + 1) % 4 }
+  expect roles_in(stored(sensors)) == [:follower(1), :leader, :follower(3), :leader]
+}
