@@ -25,7 +25,8 @@
 - Any of a sensor's readings can be marked as missing, even all. No value is reserved, so an unmarked -127 °C is a reading. Missing readings count against `max_readings`.
 - A window with gaps has version 2 of the format, which older readers refuse. Any other still has version 1.
 - Sensors with gaps can lead and follow. Where a leader has a gap, its followers' lines start from its last reading before the gap, or from its first if there's none before.
-- A sensor can name its leader, by position. It follows that one unless rule 2 or 3 forbids it, or no line can be fitted because the leader doesn't change over the readings that they share. Then it's stored alone, unless it was named itself.
+- A sensor can name its leader, by position. It follows that one unless rule 2 or 3 forbids it, or they share no readings to fit a line to. Then it's stored alone, unless it was named itself.
+- If a named leader doesn't change over the readings that they share, its follower's line has a scale of 1 and their median difference.
 - A window in which a sensor names itself, or a position past the last, is refused for the first such sensor. Uneven readings and marks past the end are reported before that.
 - A named leader's group is kept even if it loses bytes, so long as the window's other groups save as many. If they don't, the groups that lose most are broken up.
 - Sensors that name nobody are offered the named leaders before any others are chosen. A named sensor that's left with no followers is placed like one that wasn't named.

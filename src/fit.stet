@@ -52,6 +52,14 @@ pub simd fn fit(xs: Points, ys: Points, tolerance: u32) -> Line? {
   best
 }
 
+// Returns the line with a scale of 1 and the median offset, or none if there are no points.
+pub fn shift(xs: Points, ys: Points) -> Line? {
+  require xs.size == ys.size
+
+  offsets = List.filled_by(xs.size, at => Int(ys.values[at]) - xs.values[at]).sorted()
+  Line { scale: unit_scale, offset: try offsets.get(offsets.size / 2) }
+}
+
 // Returns roughly the bits that a line's corrections would need. It may stop counting once that
 // reaches the loss to beat.
 simd fn loss(line: Line, xs: Points, ys: Points, tolerance: u32, to_beat: Int) -> Int {

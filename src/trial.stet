@@ -3,6 +3,7 @@
 import ./encoding
 import ./fit
 import ./gaps
+import ./line { Line }
 import ./measure
 import ./narrow { Source }
 import ./points { Points, Sampler }
@@ -108,21 +109,24 @@ pub fn Trial.offer(self, attempt: Attempt) -> Offer? {
 fn Trial.link(self, sensor: Size) -> Link? {
   claim if result is some(link) { link.leader == @leader }
 
-  Series { tolerance, readings, missing, .. } = @sensors[sensor]
+  Series { readings, missing, .. } = @sensors[sensor]
   for at in 0..readings.size by cache_line { readings.prefetch(at) }
 
   either = gaps.of(missing + @sensors[@leader].missing)
   if either.is_empty() {
-    return Link {
-      leader: @leader,
-      line: try fit.fit(@points, @sampler.points(readings), tolerance),
-    }
+    return Link { leader: @leader, line: try @line(sensor, @points, @sampler.points(readings)) }
   }
 
   // Fillers would pull the line off the readings.
   (xs, ys) = gaps.outside(@source.readings, readings, either)
   sampler = Sampler(xs.size)
-  Link { leader: @leader, line: try fit.fit(sampler.points(xs), sampler.points(ys), tolerance) }
+  Link { leader: @leader, line: try @line(sensor, sampler.points(xs), sampler.points(ys)) }
+}
+
+// A steady leader gives no scale to fit, but a sensor that names it has no other to turn to.
+fn Trial.line(self, sensor: Size, xs: Points, ys: Points) -> Line? {
+  own = @sensors[sensor]
+  fit.fit(xs, ys, own.tolerance) else if own.leader == @leader { fit.shift(xs, ys) } else { none }
 }
 
 fn Trial.offer_with(self, attempt: Attempt, link: Link) -> Offer? {

@@ -157,3 +157,14 @@ test "every other name is followed in a long chain, or a ring" {
   for sensor in 0..each(3, 4) { sensors[sensor].leader = (sensor + 1) % 4 }
   expect roles_in(stored(sensors)) == [:follower(1), :leader, :follower(3), :leader]
 }
+
+test "a steady leader can be named, but one with no readings gives no line" {
+  steady = Series { tolerance: 0, readings: List.filled(240, i32(1800)) }
+  readings = List.filled_by(240, at => i32(if at % 80 >= 70 { 2400 } else { 2000 }))
+  rack = Series { tolerance: 0, readings, leader: 0 }
+  expect stored([steady, rack]).corrections(1)
+    == [70, 150, 230].map(start => Correction { start, end: start + 10, amount: 400 })
+
+  silent = Series { ..steady, missing: List<Size>.filled_by(240, at => at) }
+  expect roles_in(stored([silent, rack])) == [:alone, :alone]
+}
