@@ -29,13 +29,15 @@ fn checked_round_trip(sensors: [Series]) -> Window {
 
     expect stored.corrections(sensor).all(correction => not each.missing.has(correction.start))
 
-    size_alone = decode(encode([each])).stored_size(0)
+    size_alone = decode(encode([Series { ..each, leader: none }])).stored_size(0)
     match roles[sensor] {
       :leader => expect stored.tolerance(sensor) == 0 and roles.has(:follower(sensor))
       :follower(leader) =>
         expect roles[leader] is :leader and stored.stored_size(sensor) < size_alone
       :alone => expect stored.stored_size(sensor) == size_alone
     }
+
+    if each.leader is some(named) and roles[sensor] is :follower(leader) { expect leader == named }
 
     total += stored.stored_size(sensor)
     total_alone += size_alone
@@ -173,6 +175,12 @@ test "a watch can be told that every reading has to be off, however long the win
 
 test "windows with gaps keep every rule" (seed: u32) {
   _ = checked_round_trip(drawn.with_gaps(drawn.any_window(seed, 24, 200), seed))
+}
+
+test "so do windows with names" (seed: u32) {
+  set_time_limit(120s)
+  sensors = drawn.with_names(drawn.any_window(seed, 24, 200), seed)
+  _ = checked_round_trip(drawn.with_gaps(sensors, seed))
 }
 
 test "a follower's own gaps need no corrections, however much of it is missing" {

@@ -30,6 +30,12 @@ test "series with gaps get the plain encoder's bytes" (seed: u32) {
   expect_plain_bytes(samples.with_gaps(samples.any_window(seed, 24, 400), seed))
 }
 
+test "series that name leaders get the plain encoder's bytes" (seed: u32, has_gaps: Bool) {
+  set_time_limit(120s)
+  sensors = samples.with_names(samples.any_window(seed, 24, 400), seed)
+  expect_plain_bytes(if has_gaps { samples.with_gaps(sensors, seed) } else { sensors })
+}
+
 test "a hall whose racks wander and fail gets the plain encoder's bytes" {
   set_time_limit(120s)
   var room = Hall(Layout { zones: 7, racks: 100, wander: 10.0, tolerance: each(u32(0), 25) })

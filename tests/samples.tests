@@ -50,6 +50,19 @@ pub fn with_gaps(sensors: [Series], seed: Int) -> List<Series> {
   marked
 }
 
+// Has some or all of the sensors name leaders, among a few or many, so there may be chains and
+// rings.
+pub fn with_names(sensors: [Series], seed: Int) -> List<Series> {
+  var rng = random.new(seed), named = copy sensors
+  (one_in, leaders) = (pick(edit rng, [1, 2, 8]), pick(edit rng, [1, 3, sensors.size]))
+  for sensor, edit series in named {
+    leader = rng.below(min(leaders, sensors.size))
+    if leader != sensor and rng.below(one_in) == 0 { series.leader = leader }
+  }
+
+  named
+}
+
 fn pick(edit rng: Rng, choices: [Int]) -> Int { choices[rng.below(choices.size)] }
 
 fn walk(edit rng: Rng, samples: Size) -> List<Int> {

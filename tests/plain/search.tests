@@ -1,6 +1,7 @@
 // The greedy search for leaders, in which each estimate looks at every seeker, and each attempt
 // makes a whole record. The package has to choose exactly what this does.
 
+import /src/line { Line }
 import /src/record { Link }
 import /src/series { Series }
 
@@ -29,14 +30,16 @@ pub fn choose(window: [Series]) -> List<List<u8>> {
     Sensor { series, shape, alone, bytes: alone, head: none }
   })
 
-  var search = Search {
-    seekers: List.filled_by(sensors.size, sensor => Seeker { sensor, bar: 0.8 }),
-    sensors,
-  }
-
-  search.drop_seekers()
+  var search = Search { sensors, seekers: [] }
+  search.follow_names()
+  search.place_loners()
   search.add_leaders()
   search.disband_losers()
+  if window.any(each => each.leader is some(leader) and search.sensors[leader].head is none) {
+    search.add_leaders()
+    search.disband_losers()
+  }
+
   search.place_loners()
   search.sensors.map(each => each.bytes)
 }
@@ -58,7 +61,36 @@ fn present_in(samples: Size, missing: [Size]) -> List<Size> {
   List<Size>.filled_by(samples, at => at).filter(at => not marked.has(at))
 }
 
+fn Search.follow_names(edit self) {
+  var names = List<(Size, Size, List<u8>)>()
+  for sensor, own in @sensors {
+    leader = own.series.leader else continue
+    bytes = @as_follower(sensor, leader) else continue
+    if bytes.size < own.alone.size { names.push((sensor, leader, bytes)) }
+  }
+
+  for is_named in [false, true] {
+    for (sensor, leader, bytes) in names {
+      if names.any(name => name.1 == sensor) != is_named { continue }
+      if @sensors[sensor].head is none and (@sensors[leader].head else leader) == leader {
+        @lead(leader)
+        _ = @offer(sensor, leader, bytes)
+      }
+    }
+  }
+
+  for leader in @sensors.filter_map(each => each.series.leader) {
+    if @sensors[leader].head is none { @lead(leader) }
+  }
+}
+
+fn Search.lead(edit self, leader: Size) {
+  @sensors[leader].bytes = records.alone(@sensors[leader].series.readings, 0)
+  @sensors[leader].head = leader
+}
+
 fn Search.stake(self, sensor: Size) -> Size {
+  if @sensors[sensor].series.leader is not none { return 0 }
   if @sensors[sensor].head == sensor { 0 } else { max(@sensors[sensor].bytes.size - 8, 0) }
 }
 
@@ -67,6 +99,8 @@ fn Search.drop_seekers(edit self) {
 }
 
 fn Search.add_leaders(edit self) {
+  @seekers = List.filled_by(@sensors.size, sensor => Seeker { sensor, bar: 0.8 })
+  @drop_seekers()
   var queue = @seekers.map(seeker => Candidate { sensor: seeker.sensor, profit: F32.infinity() })
   while not queue.is_empty() {
     batch = queue.first_items(16).map(candidate => candidate.sensor)
@@ -109,9 +143,7 @@ fn Search.try_leader(edit self, leader: Size) {
 
   exact = records.alone(@sensors[leader].series.readings, 0)
   is_chosen = savings > max(exact.size - @sensors[leader].bytes.size, 0)
-  if is_chosen {
-    (@sensors[leader].bytes, @sensors[leader].head) = (exact, leader)
-  }
+  if is_chosen { @lead(leader) }
 
   for (position, mismatch, attempt) in attempts {
     Seeker { sensor, bar } = @seekers[position]
@@ -123,14 +155,16 @@ fn Search.try_leader(edit self, leader: Size) {
 }
 
 fn Search.as_follower(self, sensor: Size, leader: Size) -> List<u8>? {
-  Series { tolerance, readings, missing, .. } = @sensors[sensor].series
+  Series { tolerance, readings, missing, leader: named } = @sensors[sensor].series
   xs = @sensors[leader].series.readings
   shared = present_in(xs.size, missing + @sensors[leader].series.missing)
-  line = try fit.fit(
-    shapes.points(shared.map(at => xs[at])),
-    shapes.points(shared.map(at => readings[at])),
-    tolerance,
-  )
+  from = shapes.points(shared.map(at => xs[at]))
+  to = shapes.points(shared.map(at => readings[at]))
+  line = fit.fit(from, to, tolerance) else {
+    if named != leader or shared.is_empty() { return none }
+    Line { scale: 65_536, offset: Int(to.sorted()[to.size / 2]) - from[0] }
+  }
+
   records.following(readings, tolerance, Link { leader, line }, xs, missing)
 }
 
@@ -141,21 +175,40 @@ fn Search.offer(edit self, sensor: Size, leader: Size, bytes: [u8]) -> Bool {
   true
 }
 
+fn Search.leaders(self) -> List<Size> {
+  List<Size>.filled_by(@sensors.size, i => i).filter(i => @sensors[i].head == i)
+}
+
+fn Search.saving(self, leader: Size) -> Int {
+  @sensors.sum(each => if each.head == leader { each.alone.size - each.bytes.size } else { 0 })
+}
+
+fn Search.disband(edit self, leader: Size) {
+  for edit each in @sensors {
+    if each.head == leader { each = Sensor { ..each, bytes: each.alone, head: none } }
+  }
+}
+
 fn Search.disband_losers(edit self) {
-  for leader in 0..@sensors.size {
-    group = @sensors.filter(each => each.head == leader)
-    if group.size > 1 and group.sum(each => each.alone.size - each.bytes.size) > 0 { continue }
-    for edit each in @sensors {
-      if each.head == leader { each = Sensor { ..each, bytes: each.alone, head: none } }
-    }
+  for leader in @leaders() {
+    is_named = @sensors.any(each => each.head == leader and each.series.leader == leader)
+    pays = @sensors.count(each => each.head == leader) > 1 and @saving(leader) > 0
+    if not is_named and not pays { @disband(leader) }
+  }
+
+  while @sensors.sum(each => each.bytes.size) > @sensors.sum(each => each.alone.size) {
+    @disband(@leaders().sorted_by(leader => (@saving(leader), -leader))[0])
   }
 }
 
 fn Search.place_loners(edit self) {
-  leaders = List<Size>.filled_by(@sensors.size, i => i).filter(i => @sensors[i].head == i)
+  leaders = @leaders()
   for sensor in 0..@sensors.size {
-    if @sensors[sensor].head is not none or @stake(sensor) == 0 { continue }
-    closest = leaders.sorted_by(i => shapes.mismatch(@sensors[sensor].shape, @sensors[i].shape))
+    named = @sensors[sensor].series.leader
+    if @sensors[sensor].head is not none or (named is none and @stake(sensor) == 0) { continue }
+    closest = leaders
+      .filter(i => (named else i) == i)
+      .sorted_by(i => shapes.mismatch(@sensors[sensor].shape, @sensors[i].shape))
     for leader in closest.first_items(3) {
       if @as_follower(sensor, leader) is some(bytes) { _ = @offer(sensor, leader, bytes) }
     }
