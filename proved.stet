@@ -3,7 +3,7 @@
 
 part src/proofs/rules
 
-import ./racksensors { Series, Watch, Window, decode, encode }
+import ./racksensors { Role, Series, Watch, Window, decode, encode }
 import ./src/encoding { describes }
 import ./src/format { Contents }
 import ./src/gap_table
@@ -14,9 +14,10 @@ import ./src/series
 import ./src/window
 
 // The sensors all have the same number of readings, and there are no more than the limit in all.
-// A sensor with no readings counts as one. No sample that's marked as missing is past the end.
+// A sensor with no readings counts as one. No sample that's marked as missing is past the end, and
+// each leader that's named is another of the sensors.
 pub spec fn is_allowed(sensors: [Series], max_readings: Int) -> Bool {
-  every each in sensors {
+  series.have_valid_leaders(sensors) and every each in sensors {
     each.readings.size == sensors[0].readings.size
       and each.has_valid_marks()
       and sensors.size * max(each.readings.size, 1) <= max_readings
@@ -127,6 +128,17 @@ pub fn follows_a_leader(stored: Window, sensor: Size) -> Bool {
   leader < stored.sensors() and stored.role(leader) is :leader
 }
 
+// Rule 13. A sensor that names a leader never follows a different one.
+pub fn role(sensors: [Series], max_readings: Size, sensor: Size) -> Role {
+  require sensor < sensors.size
+  claim succeeds == is_allowed(sensors, max_readings)
+  claim if succeeds and result is :follower(leader) and sensors[sensor].leader is some(named) {
+    leader == named
+  }
+
+  round_trip(sensors, max_readings).role(sensor)
+}
+
 // Rule 3. A follower takes fewer bytes than it would alone. The second case shows that this is
 // really what a sensor takes when it's alone. The list of its gaps is the same either way.
 pub fn following_pays(sensors: [Series], max_readings: Size, sensor: Size) -> Bool {
@@ -148,9 +160,10 @@ pub fn following_pays(sensors: [Series], max_readings: Size, sensor: Size) -> Bo
 
 // A window never takes more bytes than it would with every sensor alone.
 pub fn window_pays(sensors: [Series]) -> Bool {
-  claim succeeds == every each in sensors {
-    each.readings.size == sensors[0].readings.size and each.has_valid_marks()
-  }
+  claim succeeds
+    == (series.have_valid_leaders(sensors) and every each in sensors {
+      each.readings.size == sensors[0].readings.size and each.has_valid_marks()
+    })
 
   claim if succeeds { result }
 

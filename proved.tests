@@ -28,6 +28,9 @@ test "the rules' calls return for a hall that has every role, and corrections" {
   read_everything(bytes, limit, 12, edit watch)
   manage_watch([0, 1], 100, 10, 0, edit watch)
   expect round_trip(sensors, limit - 1) fails _
+
+  sensors[2].leader = 7
+  expect role(sensors, limit, 2) == :follower(7)
 }
 
 test "so do the calls about gaps, when a leader and a follower both have some" {

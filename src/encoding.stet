@@ -15,12 +15,14 @@ pub spec fn leader_of(stored: Record) -> Size? {
 }
 
 // The record describes a sensor's readings, given the true readings of any leader that it has. One
-// that follows nobody describes its fillers too, since a follower may be predicted from them.
+// that follows nobody describes its fillers too, since a follower may be predicted from them. If
+// the sensor names a leader, the record has no other.
 pub spec fn is_record_of(stored: Record, sensors: [Series], sensor: Int) -> Bool {
   opaque
   own = sensors.get(sensor) else return false
   link = stored.link else return stored.describes(own.readings, [], [])
   link.leader < sensors.size
+    and own.may_follow(link.leader)
     and stored.describes(own.readings, sensors[link.leader].readings, own.missing)
 }
 
@@ -174,6 +176,7 @@ pub fn leading(sensors: [Series], sensor: Size) -> List<u8> {
 
 pub fn following(sensors: [Series], sensor: Size, link: Link, leader: Source) -> List<u8> {
   proved require link.leader < sensors.size and leader.readings == sensors[link.leader].readings
+  proved require sensor < sensors.size and sensors[sensor].may_follow(link.leader)
   claim stand_for(result, sensors, as_other(sensors, sensor, link.leader))
 
   Series { tolerance, readings, missing, .. } = sensors[sensor]

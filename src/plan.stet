@@ -107,12 +107,13 @@ pub fn Plan.disband_losers(edit self, pinned: [Size] = []) {
   claim are_worthwhile(@slots)
 
   var is_kept = @winners()
+  proof winners_can_be_kept(@slots, is_kept)
   @spare(pinned.filter_map(sensor => @slots[sensor].leader()), edit is_kept)
   for sensor, edit slot in @slots {
     if not is_kept[slot.leader() else sensor] { slot.form = :alone }
   }
 
-  proof winners_pay(old @slots, @slots, is_kept)
+  proof kept_groups_pay(old @slots, @slots, is_kept)
 }
 
 // Returns whether each sensor leads a group that has followers, and saves bytes.
@@ -137,14 +138,23 @@ fn Plan.winners(self) -> List<Bool> {
 
 // Keeps as many of these leaders' groups as the kept ones can pay for, cheapest first.
 fn Plan.spare(self, leaders: [Size], edit is_kept: [Bool]) {
+  proved require can_keep(@slots, is_kept), every leader in leaders { has_follower(@slots, leader) }
+  claim can_keep(@slots, is_kept)
+
   savings = @savings()
   var total = 0
   for leader, saving in savings {
+    invariant total == kept_saving(@slots, @slots.size, is_kept, leader)
+
     if is_kept[leader] { total += saving }
   }
 
   for leader in leaders.sorted_by(leader => (-savings[leader], leader)) {
+    invariant can_keep(@slots, is_kept)
+    invariant total == kept_saving(@slots, @slots.size, is_kept, @slots.size)
+
     if not is_kept[leader] and total + savings[leader] >= 0 {
+      proof one_more_group(@slots, is_kept, leader, @slots.size)
       is_kept[leader] = true
       total += savings[leader]
     }

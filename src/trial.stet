@@ -106,8 +106,14 @@ pub fn Trial.offer(self, attempt: Attempt) -> Offer? {
   @offer_with(attempt, try @link(attempt.sensor))
 }
 
+spec fn Trial.allows(self, sensor: Size, link: Link) -> Bool {
+  link.leader == @leader and sensor < @sensors.size and @sensors[sensor].may_follow(@leader)
+}
+
 fn Trial.link(self, sensor: Size) -> Link? {
-  claim if result is some(link) { link.leader == @leader }
+  claim if result is some(link) { @allows(sensor, link) }
+
+  if not @sensors[sensor].may_follow(@leader) { return none }
 
   Series { readings, missing, .. } = @sensors[sensor]
   for at in 0..readings.size by cache_line { readings.prefetch(at) }
@@ -130,7 +136,7 @@ fn Trial.line(self, sensor: Size, xs: Points, ys: Points) -> Line? {
 }
 
 fn Trial.offer_with(self, attempt: Attempt, link: Link) -> Offer? {
-  proved require link.leader == @leader
+  proved require @allows(attempt.sensor, link)
   claim if result is some(offer) {
     offer.sensor == attempt.sensor and offer.follows(@sensors, @leader)
   }

@@ -39,7 +39,36 @@ proof fn one_more_sensor(slots: [Slot], count: Int, is_kept: [Bool], groups: Int
   if groups > 0 { one_more_sensor(slots, count, is_kept, groups - 1) }
 }
 
-proof fn winners_pay(before: [Slot], after: [Slot], is_kept: [Bool]) {
+// Each group that's kept has a follower, and together they lose no bytes.
+spec fn can_keep(slots: [Slot], is_kept: [Bool]) -> Bool {
+  is_kept.size == slots.size
+    and kept_saving(slots, slots.size, is_kept, slots.size) >= 0
+    and every leader, each in is_kept { not each or has_follower(slots, leader) }
+}
+
+proof fn winners_can_be_kept(slots: [Slot], is_kept: [Bool]) {
+  require is_kept.size == slots.size
+  require every leader, each in is_kept {
+    not each or saving_of(slots, slots.size, leader) > 0 and has_follower(slots, leader)
+  }
+
+  claim can_keep(slots, is_kept)
+
+  prove every groups in 0..slots.size + 1 { kept_saving(slots, slots.size, is_kept, groups) >= 0 }
+}
+
+proof fn one_more_group(slots: [Slot], is_kept: [Bool], leader: Int, groups: Int) {
+  require 0 <= leader < is_kept.size, not is_kept[leader], 0 <= groups <= is_kept.size
+  claim kept_saving(slots, slots.size, is_kept.with_item_at(leader, true), groups)
+    == kept_saving(slots, slots.size, is_kept, groups)
+      + if leader < groups { saving_of(slots, slots.size, leader) } else { 0 }
+
+  decreases groups
+
+  if groups > 0 { one_more_group(slots, is_kept, leader, groups - 1) }
+}
+
+proof fn kept_groups_pay(before: [Slot], after: [Slot], is_kept: [Bool]) {
   require before.size == after.size, is_kept.size == before.size
   require every sensor in 0..before.size { head_of(before, sensor) < before.size }
   require every sensor, slot in before {
@@ -47,16 +76,11 @@ proof fn winners_pay(before: [Slot], after: [Slot], is_kept: [Bool]) {
       == if is_kept[head_of(before, sensor)] { slot } else { Slot { ..slot, form: :alone } }
   }
 
-  require every leader, each in is_kept {
-    not each or saving_of(before, before.size, leader) > 0 and has_follower(before, leader)
-  }
-
+  require can_keep(before, is_kept)
   claim are_worthwhile(after)
 
   spec size = before.size
-  prove every groups in 0..size + 1 {
-    kept_saving(before, 0, is_kept, groups) == 0 and kept_saving(before, size, is_kept, groups) >= 0
-  }
+  prove every groups in 0..size + 1 { kept_saving(before, 0, is_kept, groups) == 0 }
 
   prove every count in 0..size + 1 {
     after[..count].sum(slot => slot.alone_size) - after[..count].sum(slot => slot.size())
