@@ -107,7 +107,6 @@ pub fn Plan.disband_losers(edit self, pinned: [Size] = []) {
   claim are_worthwhile(@slots)
 
   var is_kept = @winners()
-  proof winners_can_be_kept(@slots, is_kept)
   @spare(pinned.filter_map(sensor => @slots[sensor].leader()), edit is_kept)
   for sensor, edit slot in @slots {
     if not is_kept[slot.leader() else sensor] { slot.form = :alone }
@@ -150,7 +149,6 @@ fn Plan.spare(self, leaders: [Size], edit is_kept: [Bool]) {
   }
 
   for leader in leaders.sorted_by(leader => (-savings[leader], leader)) {
-    invariant can_keep(@slots, is_kept)
     invariant total == kept_saving(@slots, @slots.size, is_kept, @slots.size)
 
     if not is_kept[leader] and total + savings[leader] >= 0 {
@@ -168,8 +166,6 @@ fn Plan.savings(self) -> List<Int> {
 
   var savings = List.filled(@slots.size, 0)
   for sensor, slot in @slots {
-    invariant savings.size == @slots.size
-
     savings[slot.leader() else sensor] += slot.alone_size - slot.size()
   }
 

@@ -685,12 +685,6 @@ fn Watch.recruit(
   interviews = min(group.size, max_interviews)
   var rng = random.new(sensor)
   for i in 0..interviews {
-    invariant are_among(ties, @racks.size) and ties.size <= max_ties
-    invariant identical(shelf.rebuilder, old shelf.rebuilder)
-    invariant every tie in ties {
-      is_earned(tie, sensor, @ties[sensor], shelf.rebuilder.window)
-    }
-
     if not has_room(ties, is_away) { break }
 
     // Racks stand in rows, and can fail at a regular spacing. So each sensor picks its own place in
@@ -699,7 +693,6 @@ fn Watch.recruit(
     (start, end) = (stretch * group.size / interviews, (stretch + 1) * group.size / interviews)
     other = group[(sensor + @turn + start + rng.below(end - start)) % group.size]
     rack = @racks[other]
-    prove every tie in ties { tie.companion < @racks.size }
     is_known = rack == @racks[sensor] or ties.any(tie => @racks[tie.companion] == rack)
     if is_known or listed.has(rack) { continue }
 

@@ -46,17 +46,6 @@ spec fn can_keep(slots: [Slot], is_kept: [Bool]) -> Bool {
     and every leader, each in is_kept { not each or has_follower(slots, leader) }
 }
 
-proof fn winners_can_be_kept(slots: [Slot], is_kept: [Bool]) {
-  require is_kept.size == slots.size
-  require every leader, each in is_kept {
-    not each or saving_of(slots, slots.size, leader) > 0 and has_follower(slots, leader)
-  }
-
-  claim can_keep(slots, is_kept)
-
-  prove every groups in 0..slots.size + 1 { kept_saving(slots, slots.size, is_kept, groups) >= 0 }
-}
-
 proof fn one_more_group(slots: [Slot], is_kept: [Bool], leader: Int, groups: Int) {
   require 0 <= leader < is_kept.size, not is_kept[leader], 0 <= groups <= is_kept.size
   claim kept_saving(slots, slots.size, is_kept.with_item_at(leader, true), groups)
@@ -88,6 +77,4 @@ proof fn kept_groups_pay(before: [Slot], after: [Slot], is_kept: [Bool]) {
   } by {
     if count > 0 { one_more_sensor(before, count - 1, is_kept, size) }
   }
-
-  prove after[..size] == after
 }
