@@ -28,8 +28,8 @@
 - A sensor can name its leader, by position. It follows that one unless rule 2 or 3 forbids it, or they share no readings to fit a line to. Then it's stored alone, unless it was named itself.
 - If a named leader doesn't change over the readings that they share, its follower's line has a scale of 1 and their median difference.
 - A window in which a sensor names itself, or a position past the last, is refused for the first such sensor. Uneven readings and marks past the end are reported before that.
-- A named leader's group is kept even if it loses bytes, so long as the window's other groups save as many. If they don't, the groups that lose most are broken up.
-- Sensors that name nobody are offered the named leaders before any others are chosen. A named sensor that's left with no followers is placed like one that wasn't named.
+- A named leader's group is kept even if it loses bytes, so long as the window's other groups save as many. If they don't, the groups that lose most are broken up. Their sensors that name nobody are then placed again, and what that saves brings no group back.
+- Sensors that name nobody are offered the named leaders before any others are chosen. A named sensor that's left with no followers is placed like one that wasn't named, but if it names a leader itself, it only follows one that still leads.
 - Chains and rings of names are settled among the sensors that would be smaller as followers. Those that none of the others names go first, and then the rest, in order of position. Each is to follow, unless it's already to lead, or the one that it names is already to follow.
 - "Enough" readings is `min_readings`, or the window's length if that's less. Two sensors are only compared at samples where both have readings, and samples keep their numbers. If they don't share enough, neither accuses nor clears the other, even as a witness.
 - A sensor is silent in a window if it doesn't have enough readings.

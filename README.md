@@ -41,7 +41,7 @@ Readings are `i32`s in any unit, and a sensor is known by its position in the li
 
 | Call | What it does |
 |-|-|
-| `encode(sensors)` | Returns one window's bytes. It fails with `Uneven` if the sensors have different numbers of readings, or else with `NoSuchSample` if a sample past the end is marked as missing. |
+| `encode(sensors)` | Returns one window's bytes. It fails with `Uneven` if the sensors have different numbers of readings, or else with `NoSuchSample` if a sample past the end is marked as missing, or else with `InvalidLeader` for the first sensor that names itself or a position that isn't in the window. |
 | `decode(bytes, max_readings)` | Checks the bytes, and returns a `Window` or fails with `Damaged`. A few bytes can stand for any number of steady readings, so pass the limit if you don't trust them. A sensor with no readings counts as one, and missing readings count too. Whatever the bytes are, `decode` takes at most 1,000 bytes of memory for each of `max_readings`, plus the size of the bytes and 1 MB for each core. |
 | `window.readings(sensor)`, `all_readings()` | Rebuild one sensor, or all of them. They fail with `HasGaps` if any of those readings is missing. |
 | `window.readings_with_gaps(sensor)`, `all_readings_with_gaps()` | Do the same, with `none` for each missing reading. |
@@ -56,6 +56,23 @@ Readings are `i32`s in any unit, and a sensor is known by its position in the li
 
 The format is described at the top of src/window.stet, src/gap_table.stet, src/record.stet and src/codes.stet, and src/format.stet has a record's bits in full.
 
+## Naming a leader
+The leaders are whichever are cheapest, so they change from window to window. To have a sensor's corrections mean "left its cooler's supply air", set its `leader` to the position of that cooler's sensor. Either may have gaps.
+
+```stet
+air = List.filled_by(100, minute => i32(1800 + minute * 37 % 101))
+rack = Series { tolerance: 10, readings: air.map(reading => reading + 500), leader: 1 }
+cooler = Series { tolerance: 10, readings: air }
+racksensors.decode(racksensors.encode([rack, cooler])).role(0)  // :follower(1)
+```
+
+Sensors that name nobody are placed as usual, and may follow a named leader. One that names a leader never follows another. But **check its `role` before you take no corrections as good news,** since a name isn't followed in these cases.
+- The sensor would be no smaller as a follower, or shares no readings with its leader. It's then `:alone`. That can happen to a rack that has left its cooler altogether, and to a steady one, more often in a short window.
+- The window would be larger than with every sensor alone. A leader is stored exactly, so a small group may lose bytes. It's kept if the other groups save as many, and otherwise those that lose most are broken up.
+- It's in a chain or a ring of names, since no sensor can both lead and follow. If A names B and B names C, then B leads A, and doesn't follow C.
+
+A named sensor that's left with no followers isn't a leader.
+
 ## Missing readings
 List the samples that a sensor lacks in `missing`, in any order. Whatever `readings` has in those places is ignored, and no value is reserved.
 
@@ -66,7 +83,7 @@ racksensors.decode(racksensors.encode([series])).readings_with_gaps(0)  // [2000
 
 - A window with gaps has version 2 of the format, which earlier releases refuse. With nothing missing, it's still version 1.
 - The watch only compares two sensors where both have readings, and only if they share **enough**. That's `min_readings`, or the window's length if that's less. To learn a companion, they also need 60.
-- A sensor that doesn't have enough readings is **silent**. Those that it's a companion of keep it, and look for stand-ins, which take two windows to count.
+- A sensor that doesn't have enough readings is **silent**. Those that it's a companion of keep it, and look for stand-ins, which take two windows to count. A sensor has at most ten companions and stand-ins together. If it has ten and takes on another, its oldest silent stand-in gives way.
 - A rack is **unchecked** if none of its sensors was compared with a companion that was usual when the window began. The reason is `:silent` if all of its sensors were. Every rack is unchecked until the third window.
 - A sensor that's astray stays so while gaps keep it from being compared, since overheating can kill a sensor. If that goes for all of a rack's astray sensors, its listing has `is_carried_over` set, a first sample of 0 and the deviation that was last listed. `forget` ends that.
 
@@ -92,12 +109,13 @@ These are from `stet build bench/main.stet -o tmp/bench && tmp/bench`, on four c
 | A tolerance of 0 | 4,096 × 1,440 | 23.6 MB | 5,457 KB | 4,612 KB | 60 ms | 45 ms |
 | A cooler for each rack | 4,096 × 1,440 | 23.6 MB | 1,020 KB | 1,020 KB | 105 ms | 15 ms |
 | A larger hall | 16,384 × 1,440 | 94.4 MB | 4,064 KB | 292 KB | 45 ms | 12 ms |
+| The same, with a named leader for each cooler | 16,384 × 1,440 | 94.4 MB | 4,064 KB | 363 KB | 20 ms | 12 ms |
 
 bench/week.stet times a week of the larger hall, with each rack also wandering by about 0.1 °C. Encoding, decoding, rebuilding and watching all seven days takes 0.6 to 0.9 s, depending on how busy the machine is, and about 30% longer without AVX-512. It peaks at about 305 MB, of which 260 MB is the caller's own readings and the rebuilt ones.
 
 With one reading in 100 missing (`tmp/week 100`), that week takes about twice as long, and each missing reading adds under 2 bytes. If anything is missing, `encode` works on a copy of the readings. A sensor that has only a small part of a window may be stored alone, and then finds no companions in it.
 
-Encoding time depends on how many pairs of sensors move alike, since most other pairs are ruled out without being compared. A day of 65,536 sensors in 512 zones takes 0.7 s. If nearly all of the sensors move alike, or none do, the time grows with the square of their number, so split a very large site like that by hall. The search remembers the pairs that match, which takes about 1 KB for each sensor in the week above, and at most 16 KB.
+Encoding time depends on how many pairs of sensors move alike, since most other pairs are ruled out without being compared. A day of 65,536 sensors in 512 zones takes 0.7 s. If nearly all of the sensors move alike, or none do, the time grows with the square of their number, so split a very large site like that by hall. The search remembers the pairs that match, which takes about 1 KB for each sensor in the week above, and at most 16 KB. Sensors that name a leader skip the search, but each of the others is compared with every named leader. That day takes 0.15 s if each zone's sensors all name one of them, and 5 s if a third of the sensors name another third.
 
 It's fastest when a sensor's readings in one window stay within about 16,000 units of its first, and the window has under 65,536 of them. Other readings get the same answers more slowly.
 
@@ -105,10 +123,11 @@ Sensors are matched by how they change over a 32nd of the window, or over a litt
 
 ## What's proved
 proved.stet states these in terms of the public calls. They hold for every input, and cover the 16-bit and 32-bit code that really runs.
-- **A window reads back.** `encode` reports a failure exactly when the sensors have different numbers of readings, or a sample past the end is marked as missing. `decode` accepts what it writes, unless that has more than `max_readings` readings, counting a sensor with none as one.
+- **A window reads back.** `encode` reports a failure exactly when the sensors have different numbers of readings, a sample past the end is marked as missing, or a sensor names itself or a position that isn't in the window. `decode` accepts what it writes, unless that has more than `max_readings` readings, counting a sensor with none as one.
 - **Exactly the readings that went in missing come back missing, and every other comes back within its sensor's tolerance,** through `encode`, the bytes, `decode`, and any of the calls that rebuild them. A leader's come back exactly. `readings` and `all_readings` refuse just when one of theirs is missing.
 - **What's left in place of a missing reading changes no byte,** and so no answer.
 - **A follower has one leader, which follows nobody,** in any window that `decode` accepts.
+- **A sensor that names a leader never follows a different one.**
 - **A follower takes fewer bytes than the record that the encoder would make for it alone,** and a window never takes more than it would with every sensor alone.
 - **A correction only starts at a reading that the follower's line misses** by more than the tolerance, and never at a missing one.
 - **If any one byte of an accepted window is changed, it's refused.**
@@ -117,21 +136,23 @@ proved.stet states these in terms of the public calls. They hold for every input
 These are claimed where their code is.
 - An accepted window has just as many sensors and samples as its header counts, and at most `max_readings` readings, counted in the same way (`read` in src/window.stet).
 - A window of under 60 readings gives no sensor a new companion or stand-in, and makes none usual. Nor does any window do that for two sensors that share under 60 readings in it. `observe` refuses just the windows that the table of calls says, and the watch is then unchanged (`Watch.observe` in src/watch.stet).
+- A sensor never has more than ten companions and stand-ins together (`Watch` in src/watch.stet).
 - A rack that was listed and hasn't been forgotten is listed again in any window with samples in which one of its astray sensors is silent (`Watch.observe`).
 - When the watch checks a sensor against a companion, it finds that they've parted exactly when enough of the rebuilt readings that both have are off by more than both the margin and the rounding. That includes its shortcut for racks that are clearly in step. A difference that the two tolerances can explain is never one of those, and is never where a parting starts. Nor is a missing reading (`Watch.check` in src/watch.stet, and `Tie.rounding` in src/tie.stet).
 
 ### Where the proofs stop
 - They're about the calls of `encode` that return. That it never panics or runs forever is only tested. Its indexes and its plain arithmetic are checked as it runs, and so is each offer of a follower, which has to be to a leader.
-- An encoder that stored every sensor alone would satisfy them. That it finds good leaders and lines is only tested.
+- An encoder that stored every sensor alone would satisfy them. That it finds good leaders and lines is only tested, and so is that a sensor does follow the leader that it names.
 - They don't say that the watch checks every sensor, and they stop before its vote, so rule 6 in NOTES.md is only tested. So is the part of rule 10 that's about the vote and the learning of lines.
 - They assume the claims of Stet's own libraries, and that parallel work gives a plain loop's result.
 
 ## What's only tested
 - **The right racks are listed, and no others.** That runs on made-up halls, in windows of 100 to 1,440 readings, both with and without loads of the racks' own. It includes a leader's rack failing, nearly a third of a zone failing at once, the same place failing in every row, all of a sensor's companions failing, drawn histories of faults, repairs and drift, and each day of bench/week.stet. The choice of companions and stand-ins, what `forget` does, and a breakaway's first sample and deviation are only tested too.
 - With gaps, the right racks are listed in made-up halls with lost polls and two-hour outages. Drawn gaps never get a row of exact copies listed, or its hot rack off the list. Which racks are unchecked, a carried-over listing's figures, stand-ins for silent companions, that a new companion waits, and the bytes that gaps take are only tested.
+- Names are followed, apart from the cases under "Naming a leader". Which sensor an `InvalidLeader` reports, and which stand-in gives way, are only tested too.
 - Copies find a leader. That runs on drawn cycles of up to 200 readings, and on each cycle of up to 9 in every window of 60 to 300.
 - A lost ending is refused, and so is a field that's out of range in a window with a valid checksum. Damage to several bytes is left to the CRC-32, which misses about one random change in four billion.
 - The bound on `decode`'s memory is measured on the built package, for 300 drawn forgeries of up to 20 MB (test/forged.sh). Large windows took up to about 300 bytes a reading, at worst with one reading to a sensor.
 - The bytes are those of versions 1 and 2 of the format. The proofs would still pass if the writer, the reader and src/format.stet all changed together.
-- The fast code gives the same bytes and breakaways as the plain versions in tests/plain, on generated windows and made-up halls, with and without gaps, and the same on one core as on all.
+- The fast code gives the same bytes and breakaways as the plain versions in tests/plain, on generated windows and made-up halls, with and without gaps, and the same on one core as on all. The bytes are compared with drawn names too.
 - The sums that compare sensors, fit lines and estimate savings work in 16 or 32 bits with no overflow checks, and that they're right is only tested. A slip there could give a worse leader, line or companion, but couldn't break anything that's proved above.
