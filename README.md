@@ -133,17 +133,18 @@ proved.stet states these in terms of the public calls. They hold for every input
 - **If any one byte of an accepted window is changed, it's refused.**
 - **No bytes can make a reader panic,** short of running out of memory. That's `decode`, `all_readings`, `all_readings_with_gaps`, `observe`, and each call about a sensor that's in the window. Nor can `companions`, `unchecked` or `forget` panic, or `Watch` with a `min_readings` above zero. Without `max_readings`, a forged window can still ask for any amount of memory.
 
-These are claimed where their code is.
+These are proved too, by claims in the files named.
 - An accepted window has just as many sensors and samples as its header counts, and at most `max_readings` readings, counted in the same way (`read` in src/window.stet).
 - A window of under 60 readings gives no sensor a new companion or stand-in, and makes none usual. Nor does any window do that for two sensors that share under 60 readings in it. `observe` refuses just the windows that the table of calls says, and the watch is then unchanged (`Watch.observe` in src/watch.stet).
 - A sensor never has more than ten companions and stand-ins together (`Watch` in src/watch.stet).
 - A rack that was listed and hasn't been forgotten is listed again in any window with samples in which one of its astray sensors is silent (`Watch.observe`).
-- When the watch checks a sensor against a companion, it finds that they've parted exactly when enough of the rebuilt readings that both have are off by more than both the margin and the rounding. That includes its shortcut for racks that are clearly in step. A difference that the two tolerances can explain is never one of those, and is never where a parting starts. Nor is a missing reading (`Watch.check` in src/watch.stet, and `Tie.rounding` in src/tie.stet).
+- The watch finds a sensor out of step with a companion exactly when enough of its rebuilt readings miss the line that it learned for the pair, by more than both the margin and the rounding. A miss that the two tolerances can explain never counts, and nor does a sample that either sensor lacks. The first sample that it finds for the pair is never one of those (`Watch.check` in src/watch.stet, and `Tie.rounding` in src/tie.stet).
 
 ### Where the proofs stop
-- They're about the calls of `encode` that return. That it never panics or runs forever is only tested. Its indexes and its plain arithmetic are checked as it runs, and so is each offer of a follower, which has to be to a leader.
+- They're about the calls of `encode` that return. That it never panics or runs forever is only tested. It checks its indexes, its plain arithmetic and that each follower's leader really leads as it runs, and would panic if one were wrong.
 - An encoder that stored every sensor alone would satisfy them. That it finds good leaders and lines is only tested, and so is that a sensor does follow the leader that it names.
-- They don't say that the watch checks every sensor, and they stop before its vote, so rule 6 in NOTES.md is only tested. So is the part of rule 10 that's about the vote and the learning of lines.
+- **It isn't proved that a rack that breaks away is listed, or that a sound one isn't.** The proofs cover comparing one pair of sensors. It's only tested that the watch checks every sensor, that its vote blames the right rack, and that missing readings sway neither the vote nor the lines that it learns.
+- Nothing proves that the line learned for a pair is right, and a wrong one puts sound racks out of step. That can happen if it's learned under a named leader while the air is nearly steady (see REVIEWS.md).
 - They assume the claims of Stet's own libraries, and that parallel work gives a plain loop's result.
 
 ## What's only tested
