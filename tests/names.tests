@@ -168,3 +168,15 @@ test "a steady leader can be named, but one with no readings gives no line" {
   silent = Series { ..steady, missing: List<Size>.filled_by(240, at => at) }
   expect roles_in(stored([silent, rack])) == [:alone, :alone]
 }
+
+test "four stray readings in a named leader cost its followers four corrections" {
+  (stray, amount) = each((i32(8500), -6410), (0, 2090))
+  places = [30, 90, 150, 210]
+  var sensors = all_naming(Row().sensors, 9)
+  for at in places { sensors[9].readings[at] = stray }
+
+  window = stored(sensors)
+  expect roles_in(window) == led_by(9)
+  expected = places.map(start => Correction { start, end: start + 1, amount })
+  expect window.sensors().all_below(sensor => sensor == 9 or window.corrections(sensor) == expected)
+}
