@@ -1,6 +1,7 @@
 // Sensors that name their leaders.
 
 import racksensors { Correction, InvalidLeader, NoSuchSample, Role, Series, Uneven, Watch, Window }
+import random { Rng }
 
 import ./row { Row }
 
@@ -179,4 +180,57 @@ test "four stray readings in a named leader cost its followers four corrections"
   expect roles_in(window) == led_by(9)
   expected = places.map(start => Correction { start, end: start + 1, amount })
   expect window.sensors().all_below(sensor => sensor == 9 or window.corrections(sensor) == expected)
+}
+
+// A cooler's air may cycle, wander, switch between two levels, or be steady but for short pulses.
+type Air = cycling | wandering | switching | pulsing
+
+fn Air.levels(self, samples: Size, edit rng: Rng) -> List<Int> {
+  var levels = List<Int>()
+  for at in 0..samples {
+    levels.push(match self {
+      :cycling => 20 * (at % 40 - 20).abs()
+      :wandering => (levels.last() else 0) * 7 / 8 + rng.below(301)
+      :switching => 300 * (at / 2 % 2)
+      :pulsing => if at % 10 == 3 { 2000 } else { 0 }
+    })
+  }
+
+  levels
+}
+
+data Strays { air: Air, count: Int where 1 <= it <= 9, is_noisy: Bool, seed: u32 }
+
+test "a few stray readings in a named leader only cost a correction each, wherever they fall" (
+  strays: Strays,
+) {
+  var rng = random.new(strays.seed), sensors = List<Series>()
+  samples = [240, 240, 300, 1440][rng.below(4)]
+  levels = strays.air.levels(samples, edit rng)
+  (tolerance, noise) = if strays.is_noisy { (u32(25), 5) } else { (u32(0), 1) }
+  for gain in [1, 1, 2, -1] {
+    var readings = List<i32>()
+    for level in levels { readings.push(i32(2000 + gain * level + rng.below(noise))) }
+    sensors.push(Series { tolerance, readings })
+  }
+
+  // They're spread through the window, and are wild or look like ordinary readings.
+  var places = List<Int>()
+  for i in 0..strays.count {
+    at = i * samples / strays.count + rng.below(samples / strays.count)
+    near = sensors[0].readings[at] + [-2, 1, 60, 400][rng.below(4)]
+    sensors[0].readings[at] = i32([8500, 0, -12_700, i32.max_value(), near, near][rng.below(6)])
+    places.push(at)
+  }
+
+  // The row saves enough to pay for the leader's exact record.
+  padding = Row().sensors.map(each => {
+    Series { ..each, readings: List.filled_by(samples, at => each.readings[at % 240]) }
+  })
+
+  window = stored(all_naming(sensors, 0) + padding)
+  expect roles_in(window)[..4] == led_by(0, 4)
+  for sensor in 1..4 {
+    expect window.corrections(sensor).all(correction => places.has(correction.start))
+  }
 }
