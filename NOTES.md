@@ -1,8 +1,7 @@
 # Notes
 
 ## Open questions
-- **Should a sensor follow the leader that it names even when that costs bytes?** The ticket on naming leaders makes no exception, but it doesn't lift rule 3, so we keep the rule. A sensor that's no smaller as a follower is stored alone, and so is a named group that would make the window larger than with every sensor alone. So a rack that's far enough from its cooler's air shows as `:alone`, with no corrections.
-- **What should happen when a named sensor names another?** By rule 2 it can't both lead and follow, and the ticket doesn't refuse it. We assume that leading comes first, as below.
+None.
 
 ## Rules that must always hold
 1. Exactly the readings that went in missing come back missing, and every other comes back within its sensor's tolerance.
@@ -26,6 +25,7 @@
 - A window with gaps has version 2 of the format, which older readers refuse. Any other still has version 1.
 - Sensors with gaps can lead and follow. Where a leader has a gap, its followers' lines start from its last reading before the gap, or from its first if there's none before.
 - A sensor can name its leader, by position. It follows that one unless rule 2 or 3 forbids it, or they share no readings to fit a line to. Then it's stored alone, unless it was named itself.
+- Up to nine stray readings in a named leader cost each of its followers a correction apiece, wherever they fall.
 - If a named leader doesn't change over the readings that they share, its follower's line has a scale of 1 and their median difference.
 - A window in which a sensor names itself, or a position past the last, is refused for the first such sensor. Uneven readings and marks past the end are reported before that.
 - A named leader's group is kept even if it loses bytes, so long as the window's other groups save as many. If they don't, the groups that lose most are broken up. Their sensors that name nobody are then placed again, and what that saves brings no group back.

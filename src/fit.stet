@@ -11,6 +11,9 @@ import ./points { Points, max_points }
 const parts = 4
 const max_refits = 3
 
+// This many stray readings can't keep the right line from being found, wherever they fall.
+const max_strays = 9
+
 // How many points are added to a loss before it's compared with the one to beat.
 const loss_block = 128
 
@@ -41,6 +44,60 @@ pub simd fn fit(xs: Points, ys: Points, tolerance: u32) -> Line? {
     if found < least_loss { (best, least_loss) = (line, found) }
   }
 
+  (best, least_loss) = refined(best, least_loss, xs, ys, tolerance)
+
+  // A stray reading in xs drags the line of its whole part to itself, and every part may have one.
+  // That's only worth the time to look for if the line is poor.
+  if least_loss <= xs.size { return best }
+  for line in far_lines(xs, ys, max_strays + 1) {
+    found = loss(line, xs, ys, tolerance, least_loss)
+    if found < least_loss { (best, least_loss) = refined(line, found, xs, ys, tolerance) }
+  }
+
+  best
+}
+
+// The same, but it always looks for a line that misses nothing but stray readings, and takes that
+// however far off they are. So corrections to it show where the two sensors really differed.
+pub fn fit_despite_strays(xs: Points, ys: Points, tolerance: u32) -> Line? {
+  require xs.size == ys.size
+
+  cheapest = try fit(xs, ys, tolerance)
+  least_loss = loss(cheapest, xs, ys, tolerance, Int.max_value())
+  if least_loss == 0 { return cheapest }
+
+  lines = [cheapest] + far_lines(xs, ys, max_strays + 1)
+  rough = try lines.min_by(line => miss_count(line, xs, ys, tolerance))
+
+  // That may be tilted as far as these points allow, and miss the readings between them.
+  refit = usual_sums(rough, xs, ys, tolerance).line(xs, ys) else rough
+  best = try [refit, rough].min_by(line => miss_count(line, xs, ys, tolerance))
+  is_better = miss_count(best, xs, ys, tolerance) <= max_strays
+    or loss(best, xs, ys, tolerance, least_loss) < least_loss
+  if is_better { best } else { cheapest }
+}
+
+simd fn miss_count(line: Line, xs: Points, ys: Points, tolerance: u32) -> Int {
+  simd512.enable()
+  fast = NarrowLine.between(line, xs.range, ys.range)
+    else return distances(line, xs, ys).count(each => each > tolerance)
+
+  var count = u32(0)
+  for at in 0..xs.size {
+    distance = narrow.size_of(fast.residual(xs.values[at], ys.values[at]))
+    count = count +% u32(Int(distance > tolerance))
+  }
+
+  count
+}
+
+// Fits a line again without its outliers, so long as that lowers its loss.
+simd fn refined(line: Line, its_loss: Int, xs: Points, ys: Points, tolerance: u32) -> (Line, Int) {
+  require xs.size == ys.size
+  claim never panics
+
+  simd512.enable()
+  var best = line, least_loss = its_loss
   for _ in 0..max_refits {
     refit = usual_sums(best, xs, ys, tolerance).line(xs, ys) else break
     if refit == best { break }
@@ -49,7 +106,17 @@ pub simd fn fit(xs: Points, ys: Points, tolerance: u32) -> Line? {
     (best, least_loss) = (refit, found)
   }
 
-  best
+  (best, least_loss)
+}
+
+// Returns the lines through so many pairs of a low and a high point, apart from any that are flat.
+fn far_lines(xs: Points, ys: Points, count: Size) -> List<Line> {
+  claim never panics
+
+  xs.far_pairs(count).filter_map(((low, high)) => {
+    sums = wide_sums(xs, ys, low, low + 1, _ => true)
+    sums.plus(wide_sums(xs, ys, high, high + 1, _ => true)).line(xs, ys)
+  })
 }
 
 // Returns the line with a scale of 1 and the median offset, or none if there are no points.

@@ -78,3 +78,59 @@ pub simd fn Sampler.points(self, readings: [i32]) -> Points {
 
 // For more than one sensor, it's faster to keep the Sampler.
 pub fn Points.of(readings: [i32]) -> Points { Sampler(readings.size).points(readings) }
+
+// Returns the value that would be at this position if they were sorted. They're all in the range.
+pub inline fn value_of_rank(values: [i32], range: Range, rank: Size) -> i32 {
+  var low = range.low, high = range.high
+  while low < high {
+    decreases Int(high) - low
+
+    middle = i32((Int(low) + high) >> 1)
+    var count = u32(0)
+    for value in values { count = count +% u32(Int(value <= middle)) }
+    if count > rank { high = middle } else { low = middle + 1 }
+  }
+
+  low
+}
+
+// Pairs the positions of so many of the lowest points with those of as many of the highest. Each
+// pair is far apart, and a stray reading can only spoil the one that it's in.
+pub simd fn Points.far_pairs(self, count: Size) -> List<(Size, Size)> {
+  claim never panics
+  claim every pair in result { pair.0 < @size and pair.1 < @size }
+
+  simd512.enable()
+  values = @values[..@size]
+  wanted = min(count, @size / 2)
+  if wanted == 0 { return [] }
+
+  low = value_of_rank(values, @range, wanted - 1)
+  high = value_of_rank(values, @range, @size - wanted)
+  lows = positions_past(values, low, wanted, value => value <= low)
+  highs = positions_past(values, high, wanted, value => value >= high)
+  List.filled_by(min(lows.size, highs.size), i => (lows[i], highs[i]))
+}
+
+// Returns where the values that reach an edge are. Those just at it are only taken to make up the
+// count.
+inline fn positions_past(
+  values: [i32],
+  edge: i32,
+  count: Size,
+  reaches: fn(i32) -> Bool,
+) -> List<Size> {
+  var past = u32(0)
+  for value in values { past = past +% u32(Int(reaches(value) & (value != edge))) }
+
+  var found = List<Size>(), spare = count - past
+  found.reserve_exact(count)
+  for at, value in values {
+    if reaches(value) and (value != edge or spare > 0) {
+      found.push(at)
+      if value == edge { spare -= 1 }
+    }
+  }
+
+  found
+}

@@ -129,10 +129,12 @@ fn Trial.link(self, sensor: Size) -> Link? {
   Link { leader: @leader, line: try @line(sensor, sampler.points(xs), sampler.points(ys)) }
 }
 
-// A steady leader gives no scale to fit, but a sensor that names it has no other to turn to.
+// A sensor that names its leader has no other to turn to, if that one has stray readings or is too
+// steady to give a scale.
 fn Trial.line(self, sensor: Size, xs: Points, ys: Points) -> Line? {
   own = @sensors[sensor]
-  fit.fit(xs, ys, own.tolerance) else if own.leader == @leader { fit.shift(xs, ys) } else { none }
+  if own.leader != @leader { return fit.fit(xs, ys, own.tolerance) }
+  fit.fit_despite_strays(xs, ys, own.tolerance) else fit.shift(xs, ys)
 }
 
 fn Trial.offer_with(self, attempt: Attempt, link: Link) -> Offer? {

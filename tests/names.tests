@@ -201,9 +201,7 @@ fn Air.levels(self, samples: Size, edit rng: Rng) -> List<Int> {
 
 data Strays { air: Air, count: Int where 1 <= it <= 9, is_noisy: Bool, seed: u32 }
 
-test "a few stray readings in a named leader only cost a correction each, wherever they fall" (
-  strays: Strays,
-) {
+fn expect_a_correction_each(strays: Strays) {
   var rng = random.new(strays.seed), sensors = List<Series>()
   samples = [240, 240, 300, 1440][rng.below(4)]
   levels = strays.air.levels(samples, edit rng)
@@ -233,4 +231,33 @@ test "a few stray readings in a named leader only cost a correction each, wherev
   for sensor in 1..4 {
     expect window.corrections(sensor).all(correction => places.has(correction.start))
   }
+}
+
+test "a few stray readings in a named leader only cost a correction each, wherever they fall" (
+  strays: Strays,
+) {
+  expect_a_correction_each(strays)
+}
+
+test "nor do they tilt a line off the readings that it wasn't fitted to" {
+  expect_a_correction_each(Strays { air: :wandering, count: 7, is_noisy: true, seed: 10 })
+}
+
+test "nor does a flat line win because they're far larger than the air's own changes" {
+  readings = List.filled_by(240, at => i32(if at % 10 == 3 { 4000 } else { 2000 }))
+  var sensors = all_naming(List.filled(2, Series { tolerance: 25, readings }), 0) + Row().sensors
+  places = [8, 38, 70, 104, 107, 175, 191]
+  for at in places { sensors[0].readings[at] = i32.max_value() }
+  expect stored(sensors).corrections(1).map(correction => correction.start) == places
+}
+
+test "with no names, a leader is found though every sensor has a stray reading in each quarter" {
+  var sensors = Row().sensors
+  for sensor, edit series in sensors {
+    for at in 30 + sensor..240 by 60 { series.readings[at] = 8500 }
+  }
+
+  window = stored(sensors)
+  expect roles_in(window).count(role => role is :follower(_)) == 15
+  expect window.sensors().all_below(sensor => window.corrections(sensor).size <= 8)
 }

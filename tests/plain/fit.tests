@@ -24,17 +24,63 @@ pub fn fit(xs: [i32], ys: [i32], tolerance: u32) -> Line? {
     if sums.line() is some(line) { best = better(best, score(line, xs, ys, tolerance)) }
   }
 
-  for _ in 0..max_refits {
-    near = sums_where(xs, ys, (x, y) => (y - predict(best.line, x)).abs() <= best.band)
-    refit = score(near.line() else break, xs, ys, tolerance)
-    if refit.loss >= best.loss { break }
-    best = refit
+  best = refined(best, xs, ys, tolerance)
+  if best.loss <= xs.size { return best.line }
+
+  for line in far_lines(xs, ys, 10) {
+    found = score(line, xs, ys, tolerance)
+    if found.loss < best.loss { best = refined(found, xs, ys, tolerance) }
   }
 
   best.line
 }
 
-data Scored { line: Line, loss: Int, band: Int }
+pub fn fit_despite_strays(xs: [i32], ys: [i32], tolerance: u32) -> Line? {
+  cheapest = score(try fit(xs, ys, tolerance), xs, ys, tolerance)
+  if cheapest.misses == 0 { return cheapest.line }
+
+  var best = cheapest
+  for line in far_lines(xs, ys, 10) {
+    found = score(line, xs, ys, tolerance)
+    if found.misses < best.misses { best = found }
+  }
+
+  if refit_of(best, xs, ys, tolerance) is some(refit) and refit.misses <= best.misses {
+    best = refit
+  }
+
+  if best.misses <= 9 or best.loss < cheapest.loss { best.line } else { cheapest.line }
+}
+
+fn refit_of(first: Scored, xs: [i32], ys: [i32], tolerance: u32) -> Scored? {
+  near = sums_where(xs, ys, (x, y) => (y - predict(first.line, x)).abs() <= first.band)
+  score(try near.line(), xs, ys, tolerance)
+}
+
+fn refined(first: Scored, xs: [i32], ys: [i32], tolerance: u32) -> Scored {
+  var best = first
+  for _ in 0..max_refits {
+    refit = refit_of(best, xs, ys, tolerance) else break
+    if refit.loss >= best.loss { break }
+    best = refit
+  }
+
+  best
+}
+
+// Returns the lines from so many of the lowest points to as many of the highest.
+fn far_lines(xs: [i32], ys: [i32], count: Size) -> List<Line> {
+  positions = List.filled_by(xs.size, at => at)
+  wanted = min(count, xs.size / 2)
+  lows = positions.sorted_by(at => Int(xs[at]))[..wanted].sorted()
+  highs = positions.sorted_by(at => -Int(xs[at]))[..wanted].sorted()
+  positions[..wanted].filter_map(i => {
+    ends = [lows[i], highs[i]]
+    sums_where(ends.map(at => xs[at]), ends.map(at => ys[at]), (_, _) => true).line()
+  })
+}
+
+data Scored { line: Line, loss: Int, misses: Int, band: Int }
 
 fn better(a: Scored, b: Scored) -> Scored {
   if b.loss < a.loss { b } else { a }
@@ -55,7 +101,7 @@ fn score(line: Line, xs: [i32], ys: [i32], tolerance: u32) -> Scored {
     seen += count
   }
 
-  Scored { line, loss, band: max(2 << median_width, tolerance) }
+  Scored { line, loss, misses, band: max(2 << median_width, tolerance) }
 }
 
 data Sums { count: Int = 0, x: Int = 0, y: Int = 0, xx: i128 = 0, xy: i128 = 0 }

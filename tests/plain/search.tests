@@ -160,7 +160,13 @@ fn Search.as_follower(self, sensor: Size, leader: Size) -> List<u8>? {
   shared = present_in(xs.size, missing + @sensors[leader].series.missing)
   from = shapes.points(shared.map(at => xs[at]))
   to = shapes.points(shared.map(at => readings[at]))
-  line = fit.fit(from, to, tolerance) else {
+  fitted = if named == leader {
+    fit.fit_despite_strays(from, to, tolerance)
+  } else {
+    fit.fit(from, to, tolerance)
+  }
+
+  line = fitted else {
     if named != leader or shared.is_empty() { return none }
     Line { scale: 65_536, offset: Int(to.sorted()[to.size / 2]) - from[0] }
   }
