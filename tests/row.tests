@@ -9,10 +9,11 @@ const samples = 240
 
 pub data Row { sensors: List<Series> }
 
-pub fn Row.new() -> Row {
-  sensors = List.filled_by(racks, rack => {
-    readings =
-      List.filled_by(samples, at => i32(2000 + 10 * rack + 10 * ((at % 40 - 20).abs() - 10)))
+pub fn wave(at: Int) -> Int { (at % 40 - 20).abs() - 10 }
+
+pub fn Row.new(width: Size = racks, gain: Int = 10) -> Row {
+  sensors = List.filled_by(width, rack => {
+    readings = List.filled_by(samples, at => i32(2000 + 10 * rack + gain * wave(at)))
     Series { tolerance: 0, readings }
   })
 
@@ -32,12 +33,16 @@ pub fn Row.warmed(take self, rack: Int, first: Size = 0, last: Size = samples - 
   row
 }
 
-fn show(edit watch: Watch, row: Row) -> List<Breakaway> {
+pub fn show(edit watch: Watch, row: Row) -> List<Breakaway> {
   watch.observe(racksensors.decode(racksensors.encode(row.sensors)))
 }
 
+pub fn new_watch(width: Size = racks, min_readings: Int = 10) -> Watch {
+  Watch(List.filled_by(width, rack => rack), margin: 100, min_readings)
+}
+
 fn watch_after(windows: Int, min_readings: Int = 10) -> Watch {
-  var watch = Watch(List.filled_by(racks, rack => rack), margin: 100, min_readings)
+  var watch = new_watch(racks, min_readings)
   for _ in 0..windows { expect show(edit watch, Row()) == [] }
   watch
 }
@@ -46,11 +51,11 @@ fn all_companions(watch: Watch) -> List<List<Int>> {
   List.filled_by(racks, rack => watch.companions(rack))
 }
 
-fn listing(rack: Size, first_sample: Size) -> Breakaway {
+pub fn listing(rack: Size, first_sample: Size) -> Breakaway {
   Breakaway { rack, sensors: [rack], first_sample, deviation: 400 }
 }
 
-fn unchecked(numbers: [Int], reason: Reason) -> List<Unchecked> {
+pub fn unchecked(numbers: [Int], reason: Reason) -> List<Unchecked> {
   numbers.map(rack => Unchecked { rack, reason })
 }
 
