@@ -1,6 +1,9 @@
 // Nearly steady air can't show how two sensors move together, so it mustn't teach the watch.
 
 import racksensors { Series, Watch }
+import random
+
+import /demo/hall { Hall, Layout }
 
 import ./row { Row, new_watch, show, wave }
 
@@ -58,4 +61,60 @@ test "calm air with no names gets no rack listed when the zone warms" {
   var watch = new_watch(64)
   for window in 0..3 { expect show(edit watch, noisy_row(64, window, 2)) == [] }
   expect show(edit watch, noisy_row(64, 3, 2, rise: 1000)) == []
+}
+
+// How far the air moves while the watch learns, and the noise that comes with it.
+data Spell {
+  swing: Int where 0 <= it <= 150,
+  shape: Shape,
+  tolerance: u32 where it <= 15,
+  noise: Int where 0 <= it <= 8,
+  is_named: Bool,
+  seed: u32,
+}
+
+type Shape = cycle | ramp | step | pulse
+
+fn Spell.air(self, at: Int, samples: Size) -> Int {
+  match @shape {
+    :cycle => @swing * wave(at) / 20
+    :ramp => @swing * at / samples
+    :step => if 2 * at >= samples { @swing } else { 0 }
+    :pulse => if at % 50 < 4 { @swing } else { 0 }
+  }
+}
+
+// The margin of 100 is what README.md advises for the most noise and the widest tolerance here.
+test "whatever air it learned from, a rise of three margins gets no rack listed" (spell: Spell) {
+  set_time_limit(120s)
+  var rng = random.new(spell.seed), watch = new_watch(12), gains = List<Int>()
+  for _ in 0..12 { gains.push(6 + rng.below(9)) }
+  samples = [100, 240][rng.below(2)]
+  for window in 0..4 {
+    var sensors = List<Series>()
+    for gain in gains {
+      var readings = List<i32>()
+      for at in 0..samples {
+        air = if window < 3 { spell.air(at, samples) } else { 300 * at / samples }
+        readings.push(i32(2000 + gain * air / 10 + rng.below(2 * spell.noise + 1)))
+      }
+
+      sensors.push(Series { tolerance: spell.tolerance, readings })
+    }
+
+    expect show(edit watch, if spell.is_named { named(Row { sensors }) } else { Row { sensors } })
+      == []
+  }
+}
+
+test "an ordinary hall is checked from its third window on" {
+  set_time_limit(120s)
+  (minutes, seed) = (each(100, 240, 1440), each(1, 2, 3))
+  var room = Hall(Layout { zones: 4, racks: 32, seed })
+  var watch = Watch(room.rack_of_each_sensor(), margin: 150)
+  for _ in 0..3 {
+    expect show(edit watch, Row { sensors: room.next_window(minutes) }) == []
+  }
+
+  expect watch.unchecked() == []
 }
