@@ -79,8 +79,20 @@ pub simd fn Sampler.points(self, readings: [i32]) -> Points {
 // For more than one sensor, it's faster to keep the Sampler.
 pub fn Points.of(readings: [i32]) -> Points { Sampler(readings.size).points(readings) }
 
+// Returns how far apart the points are, once the highest and the lowest sixth are left out.
+pub simd fn Points.swing(self) -> Int {
+  claim never panics
+  claim 0 <= result < 1 << 32
+
+  simd512.enable()
+  if @size == 0 { return 0 }
+  values = @values[..@size]
+  low = value_of_rank(values, @range, @size / 6)
+  Int(value_of_rank(values, Range { low, high: @range.high }, @size - 1 - @size / 6)) - low
+}
+
 // Returns the value that would be at this position if they were sorted. They're all in the range.
-pub inline fn value_of_rank(values: [i32], range: Range, rank: Size) -> i32 {
+inline fn value_of_rank(values: [i32], range: Range, rank: Size) -> i32 {
   var low = range.low, high = range.high
   while low < high {
     decreases Int(high) - low

@@ -2,8 +2,8 @@
 // far longer to write out and read back than to rebuild.
 
 import ./narrow { Source }
-import ./points { Points, Sampler, max_points }
-import ./tie { Sensor }
+import ./points { Sampler, max_points }
+import ./tie { Movement, Sensor }
 import ./window { Rebuilder }
 
 // A day's readings for this many sensors fit in a core's cache.
@@ -13,14 +13,14 @@ pub type Shelf {
   pub readonly rebuilder: read Rebuilder,
   sampler: read Sampler,
   pub readonly sources: Map<Size, Source> = Map(),
-  pub readonly points: Map<Size, Points> = Map(),
+  pub readonly movements: Map<Size, Movement> = Map(),
 }
   claim @sampler.samples == @rebuilder.window.samples
   claim every sensor, source in @sources {
     source.readings == @rebuilder.window.rebuilt(sensor)
       and source.readings.size == @sampler.samples
   }
-  claim every _, each in @points { each.size == min(@sampler.samples, max_points) }
+  claim every _, each in @movements { each.points.size == min(@sampler.samples, max_points) }
 
 pub fn Shelf.new(rebuilder: read Rebuilder, sampler: read Sampler) -> Shelf {
   require sampler.samples == rebuilder.window.samples
@@ -39,7 +39,7 @@ pub fn Shelf.load(edit self, pair: [Size; 2]) {
 
   if @sources.size > capacity {
     @sources.clear()
-    @points.clear()
+    @movements.clear()
   }
 
   for sensor in pair {
@@ -47,15 +47,16 @@ pub fn Shelf.load(edit self, pair: [Size; 2]) {
   }
 }
 
-// Gets their points ready too.
-pub fn Shelf.load_points(edit self, pair: [Size; 2]) {
+// Gets their movements ready too.
+pub fn Shelf.load_movements(edit self, pair: [Size; 2]) {
   require pair[0] < @sensors(), pair[1] < @sensors()
   claim never panics
-  claim every sensor in pair { @sources.has(sensor) and @points.has(sensor) }
+  claim every sensor in pair { @sources.has(sensor) and @movements.has(sensor) }
 
   @load(pair)
   for sensor in pair {
-    if not @points.has(sensor) { @points[sensor] = @sampler.points(@source(sensor).readings) }
+    if @movements.has(sensor) { continue }
+    @movements[sensor] = Movement.of(@sampler.points(@source(sensor).readings))
   }
 }
 
@@ -66,6 +67,6 @@ pub fn Shelf.source(self, sensor: Size) -> read Source {
 pub fn Shelf.sensor(self, sensor: Size) -> Sensor {
   Sensor {
     source: @source(sensor),
-    points: @points.get(sensor) else panic("its points were loaded"),
+    movement: @movements.get(sensor) else panic("its movement was loaded"),
   }
 }

@@ -31,8 +31,15 @@ pub data Tie { companion: Size, line: Line, is_usual: Bool = false }
 // The first reading that's out of step, and the one that's furthest out, as reading less expected.
 pub data Parting { first_sample: Size, deviation: Residual }
 
-// A sensor's readings, and the points that stand for them.
-pub data Sensor { source: read Source, points: read Points }
+// The points that stand for a sensor's readings, and how far those move.
+pub data Movement { points: Points, swing: Int }
+
+pub fn Movement.of(points: Points) -> Movement { Movement { points, swing: points.swing() } }
+
+// Noise alone can move a sensor this far, so such readings can't show how two move together.
+pub fn Movement.is_calm(self, margin: u32) -> Bool { @swing < Int(margin).ceil_div(3) }
+
+pub data Sensor { source: read Source, movement: read Movement }
 
 // How many of a sensor's first readings are off by more than the limit, outside the pair's gaps.
 pub spec fn Tie.misses(
@@ -98,16 +105,23 @@ pub fn Tie.rounding(self, own_tolerance: u32, other_tolerance: u32) -> Size {
   own_tolerance + (Int(@line.scale).abs() * other_tolerance).ceil_div(unit_scale)
 }
 
-// Returns a tie if one line keeps two sensors in step all through this window.
+// Returns a tie if neither sensor is calm, and one line keeps them in step all through this window.
 pub fn learn(own: Sensor, companion: Size, other: Sensor, strictness: Strictness) -> Tie? {
   require own.source.readings.size == other.source.readings.size
-  require own.points.size == other.points.size
+  require own.movement.points.size == other.movement.points.size
   claim never panics
   claim if result is some(found) { found.companion == companion }
 
+  margin = strictness.margin
+  if own.movement.is_calm(margin) or other.movement.is_calm(margin) { return none }
+
   // Half the margin is kept for what this window doesn't show.
-  strict = Strictness { ..strictness, margin: strictness.margin / 2 }
-  tie = Tie { companion, line: try fit.fit(other.points, own.points, strict.margin) }
+  strict = Strictness { ..strictness, margin: margin / 2 }
+  tie = Tie {
+    companion,
+    line: try fit.fit(other.movement.points, own.movement.points, strict.margin),
+  }
+
   if tie.has_parted(own.source, other.source, strict) { none } else { tie }
 }
 
@@ -125,14 +139,24 @@ pub fn learn_around(
 
   (xs, ys) = gaps.outside(other, own, skipped)
   sampler = Sampler(xs.size)
-  (x_points, y_points) = (sampler.points(xs), sampler.points(ys))
+  (x_movement, y_movement) = (Movement.of(sampler.points(xs)), Movement.of(sampler.points(ys)))
   (x_source, y_source) = (Source(xs), Source(ys))
   learn(
-    Sensor { source: y_source, points: y_points },
+    Sensor { source: y_source, movement: y_movement },
     companion,
-    Sensor { source: x_source, points: x_points },
+    Sensor { source: x_source, movement: x_movement },
     strictness,
   )
+}
+
+// Returns whether either of two sensors is calm, in the readings that are outside the pair's gaps.
+pub fn is_calm_around(skipped: [Run], own: [i32], other: [i32], margin: u32) -> Bool {
+  proved require own.size == other.size, gaps.fit(skipped, own.size)
+  claim never panics
+
+  (xs, ys) = gaps.outside(other, own, skipped)
+  sampler = Sampler(xs.size)
+  Movement.of(sampler.points(xs)).is_calm(margin) or Movement.of(sampler.points(ys)).is_calm(margin)
 }
 
 // Returns true if the outlines alone show that no reading is off by more than the margin.

@@ -6,9 +6,9 @@ const doubled = Tie { companion: 7, line: Line { scale: 131_072, offset: 0 } }
 
 fn learned(own: [i32], from: [i32]) -> Tie? {
   sources = [Source(own), Source(from)]
-  points = [Points.of(own), Points.of(from)]
-  first = Sensor { source: sources[0], points: points[0] }
-  learn(first, 7, Sensor { source: sources[1], points: points[1] }, strictness)
+  movements = [Movement.of(Points.of(own)), Movement.of(Points.of(from))]
+  first = Sensor { source: sources[0], movement: movements[0] }
+  learn(first, 7, Sensor { source: sources[1], movement: movements[1] }, strictness)
 }
 
 fn parted(own: [i32], from: [i32]) -> Parting? {

@@ -199,7 +199,8 @@ pub fn Watch.observe(edit self, window: Window) -> List<Breakaway>
     return breakaways
   }
 
-  @review_ties(troubles, window)
+  calm = parallel.map(jobs, job => @calm_pairs(job, Shelf(rebuilder, sampler))).flatten()
+  @review_ties(troubles, window, Set.of(calm))
   @review_stand_ins(is_away)
   @add_ties(jobs, Set.of(breakaways.map(breakaway => breakaway.rack)), is_away, rebuilder, sampler)
   @turn = @turn +% 1
@@ -314,10 +315,44 @@ fn Watch.check_all(self, job: Job, outlines: [Outline?], take empty: Shelf) -> L
   job.sensors.filter_map(sensor => @check(sensor, outlines, edit shelf))
 }
 
+// Returns each sensor and new companion for which this window is too calm to learn from.
+fn Watch.calm_pairs(self, job: Job, take empty: Shelf) -> List<(Size, Size)> {
+  proved require job.is_among(@racks.size), empty.sensors() == @racks.size
+  claim never panics
+
+  var shelf = empty, found = List<(Size, Size)>()
+  for sensor in job.sensors {
+    for tie in @ties[sensor] {
+      if not tie.is_usual and @is_calm(sensor, tie.companion, edit shelf) {
+        found.push((sensor, tie.companion))
+      }
+    }
+  }
+
+  found
+}
+
+fn Watch.is_calm(self, sensor: Size, other: Size, edit shelf: Shelf) -> Bool {
+  proved require sensor < shelf.sensors(), other < shelf.sensors()
+  claim never panics
+  claim identical(shelf.rebuilder, old shelf.rebuilder)
+
+  margin = @strictness.margin
+  skipped = shelf.rebuilder.window.gaps_of_pair(sensor, other)
+  if skipped.is_empty() {
+    shelf.load_movements([sensor, other])
+    return shelf.sensor(sensor).movement.is_calm(margin)
+      or shelf.sensor(other).movement.is_calm(margin)
+  }
+
+  shelf.load([sensor, other])
+  tie.is_calm_around(skipped, shelf.source(sensor).readings, shelf.source(other).readings, margin)
+}
+
 // A new tie becomes usual if it holds for a second window, and waits if there's too little to learn
 // from. A usual one is kept whoever is to blame, or a drifting sensor could swap its companions one
 // by one and never be listed.
-fn Watch.review_ties(edit self, troubles: [Trouble], window: Window) {
+fn Watch.review_ties(edit self, troubles: [Trouble], window: Window, calm: Set<(Size, Size)>) {
   proved require every trouble in troubles { trouble.is_among(@racks.size) }
   claim never panics
   claim are_earned(@ties, old @ties, window)
@@ -329,11 +364,23 @@ fn Watch.review_ties(edit self, troubles: [Trouble], window: Window) {
     sensor = trouble.sensor
     @ties[sensor].retain(tie => {
       has_held = not @is_astray[sensor] and not trouble.has_parted_from(tie.companion)
-      tie.is_usual or has_held or not can_learn(sensor, tie.companion, window, strictness)
+      tie.is_usual or has_held or not can_review(sensor, tie.companion, window, strictness, calm)
     })
   }
 
-  @ties.parallel_each((sensor, edit ties) => make_usual(edit ties, sensor, window, strictness))
+  @ties.parallel_each(
+    (sensor, edit ties) => make_usual(edit ties, sensor, window, strictness, calm)
+  )
+}
+
+fn can_review(
+  sensor: Size,
+  other: Size,
+  window: Window,
+  strictness: Strictness,
+  calm: Set<(Size, Size)>,
+) -> Bool {
+  can_learn(sensor, other, window, strictness) and not calm.has((sensor, other))
 }
 
 fn Watch.review_stand_ins(edit self, is_away: [Bool]) {
@@ -370,12 +417,18 @@ fn dismiss_stand_ins(edit ties: List<Tie>, is_astray: [Bool], is_away: [Bool]) {
   }
 }
 
-fn make_usual(edit ties: [Tie], sensor: Size, window: Window, strictness: Strictness) {
+fn make_usual(
+  edit ties: [Tie],
+  sensor: Size,
+  window: Window,
+  strictness: Strictness,
+  calm: Set<(Size, Size)>,
+) {
   claim every i, tie in old ties { ties[i].companion == tie.companion }
   claim every tie in ties { is_earned(tie, sensor, old ties, window) }
 
   for edit tie in ties {
-    if not tie.is_usual and can_learn(sensor, tie.companion, window, strictness) {
+    if not tie.is_usual and can_review(sensor, tie.companion, window, strictness, calm) {
       tie.is_usual = true
     }
   }
@@ -734,7 +787,7 @@ fn Watch.interview(self, sensor: Size, other: Size, edit shelf: Shelf) -> Tie? {
 
   skipped = window.gaps_of_pair(sensor, other)
   if skipped.is_empty() {
-    shelf.load_points([sensor, other])
+    shelf.load_movements([sensor, other])
     return tie.learn(shelf.sensor(sensor), other, shelf.sensor(other), @strictness)
   }
 

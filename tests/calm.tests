@@ -118,3 +118,26 @@ test "an ordinary hall is checked from its third window on" {
 
   expect watch.unchecked() == []
 }
+
+// The middle two thirds of these readings span 42.
+test "a window is too calm if most of a sensor's readings span under a third of the margin" {
+  margin = each(u32(126), 127)
+  var watch = Watch(List.filled_by(16, rack => rack), margin), sensors = Row(gain: 3).sensors
+  sensors[4].missing = copy each(List<Size>(), [13, 33])
+  for _ in 0..2 { expect show(edit watch, Row { sensors }) == [] }
+  expect 16.all_below(rack => watch.companions(rack).is_empty() == (margin == 127))
+}
+
+test "a calm window neither confirms a new companion nor rules it out" {
+  var watch = new_watch(), usual = new_watch()
+  for _ in 0..2 { expect show(edit usual, Row()) == [] }
+
+  calm = Row(gain: 2).warmed(3).without(3, first: each(240, 200))
+  expect show(edit watch, Row()) == [] and show(edit watch, calm) == []
+  expect 16.all_below(rack => watch.companions(rack).is_empty())
+  expect show(edit watch, Row()) == []
+  expect 16.all_below(rack => watch.companions(rack) == usual.companions(rack))
+
+  // Usual companions are still checked in one.
+  expect show(edit watch, calm) == [row.listing(3, 0)]
+}

@@ -10,7 +10,7 @@ import ./shapes
 
 data Tie { companion: Size, line: Line, is_usual: Bool }
 data Parting { first_sample: Size, deviation: Int }
-data Check { tie: Tie, shared: Int, parting: Parting? }
+data Check { tie: Tie, shared: Int, is_calm: Bool, parting: Parting? }
 
 pub type PlainWatch {
   racks: List<Int>,
@@ -47,7 +47,8 @@ pub fn PlainWatch.observe(edit self, window: Window) -> List<Breakaway>? {
     scaled = Int(window.tolerance(tie.companion)) * Int(tie.line.scale).abs()
     limit = max(Int(@margin), window.tolerance(sensor) + (scaled + 65_535) / 65_536)
     pairs = pairs_of(readings[sensor], readings[tie.companion])
-    Check { tie, shared: pairs.size, parting: parting_in(pairs, tie.line, limit, enough) }
+    parting = parting_in(pairs, tie.line, limit, enough)
+    Check { tie, shared: pairs.size, is_calm: not tie.is_usual and @is_calm(pairs), parting }
   }))
 
   compared = checks.map(own => own.filter(check => check.tie.is_usual and check.shared >= enough))
@@ -120,6 +121,15 @@ fn pairs_of(own: [i32?], other: [i32?]) -> List<Pair> {
   pairs
 }
 
+// The middle two thirds of either one's points span under a third of the margin.
+fn PlainWatch.is_calm(self, pairs: [Pair]) -> Bool {
+  [pairs.map(pair => pair.own), pairs.map(pair => pair.other)].any(readings => {
+    points = shapes.points(readings).sorted()
+    middle = points[points.size / 6..points.size - points.size / 6]
+    middle.is_empty() or 3 * (Int(middle[middle.size - 1]) - middle[0]) < @margin
+  })
+}
+
 fn parting_in(pairs: [Pair], line: Line, limit: Int, enough: Int) -> Parting? {
   residuals = pairs.map(pair => pair.own - fit.predict(line, pair.other))
   if residuals.count(each => each.abs() > limit) < enough { return none }
@@ -130,7 +140,7 @@ fn parting_in(pairs: [Pair], line: Line, limit: Int, enough: Int) -> Parting? {
 
 fn has_witness(sensor: Size, checks: [List<Check>], is_suspect: [Bool]) -> Bool {
   for other, own in checks {
-    for Check { tie, parting, shared: _ } in own {
+    for Check { tie, parting, .. } in own {
       if tie.companion == sensor and parting is none and not is_suspect[other] { return true }
     }
   }
@@ -166,9 +176,9 @@ fn PlainWatch.breakaway(self, rack: Int, verdicts: [Parting?]) -> Breakaway? {
 
 fn PlainWatch.kept(self, sensor: Size, checks: [Check], enough: Int) -> List<Tie> {
   var ties = List<Tie>()
-  for Check { tie, shared, parting } in checks {
+  for Check { tie, shared, is_calm, parting } in checks {
     if not @is_astray[sensor] and not @is_wanted(tie, ties) { continue }
-    if tie.is_usual or shared < 60 or shared < enough {
+    if tie.is_usual or shared < 60 or shared < enough or is_calm {
       ties.push(tie)
     } else if parting is none and not @is_astray[sensor] {
       ties.push(Tie { ..tie, is_usual: true })
@@ -216,7 +226,7 @@ fn PlainWatch.recruit(
     if @sound(@ties[sensor]) == 5 or taken.has(@racks[other]) { continue }
 
     pairs = pairs_of(readings[sensor], readings[other])
-    if pairs.size < 60 or pairs.size < enough { continue }
+    if pairs.size < 60 or pairs.size < enough or @is_calm(pairs) { continue }
 
     (xs, ys) = (pairs.map(pair => pair.other), pairs.map(pair => pair.own))
     line = fit.fit(shapes.points(xs), shapes.points(ys), @margin / 2) else continue
