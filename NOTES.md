@@ -18,7 +18,7 @@ None.
 12. No call passes off an invented number as a reading. It shows the gap, or refuses.
 13. A sensor that names a leader never follows a different one.
 14. A sensor never has more than ten companions and stand-ins together.
-15. A calm spell while the watch learns gets no sound rack listed later, within README.md's limit.
+15. Neither a brief blip nor a calm spell while the watch learns gets a sound rack listed later, within README.md's limit.
 
 ## Other rules
 - A leader is stored with no error at all, so that its rounding doesn't turn into corrections for its followers. A sensor that's alone is stored within its own tolerance, and that smaller form is the one that a follower has to beat.
@@ -38,6 +38,7 @@ None.
 - The caller's margin has to cover a rack's own load. The watch can't tell that from a fault, and doesn't learn a margin for each rack.
 - A sensor may be listed when all that it's compared with has failed, since a wrong listing costs less than a missed one.
 - A sensor has up to five companions, each in a different rack, and never in its own. It keeps them until `forget`. While one is astray or silent, it may take a stand-in. `companions` leaves out one that's astray, but not one that's silent. A window of any length sends away a stand-in that's astray or no longer needed. A silent stand-in is kept, and may get a stand-in of its own. If a sensor that has ten in all takes on another, its oldest silent stand-in gives way.
+- A pair's line needs ten of 19 pairs of the companion's lowest and highest readings to agree on its scale, to within an eighth. That doesn't change with `min_readings`.
 - A companion is only taken on if the two stay within half the margin, with no allowance for rounding. It counts as usual after one more window in step, which does allow for it. The two need 60 shared readings in each window, or enough to be compared if that's more. With fewer, in a window of any length, a new companion waits, neither confirmed nor ruled out. It also waits if the window is too calm for the pair, but usual companions are still compared in one.
 - A sensor is astray if it parts from more than half of the usual companions that it was compared with. Companions that look astray themselves, were in the last window, or weren't compared with any usual companion of their own don't vote unless there are no others. So a failed companion can clear an astray sensor whose sound companions are all silent. If only such companions can vote, a sensor is also cleared if one that looks sound has it as a usual companion, and kept in step with it. The vote is repeated until it settles.
 - An astray sensor stays astray if gaps leave it no usual companion to compare with, whatever any witness says. So does a silent one whose companions have all been forgotten. Forgetting its own rack ends that.

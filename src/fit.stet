@@ -3,7 +3,7 @@
 import cpu/simd512
 
 import ./lanes { width }
-import ./line { Line, unit_scale }
+import ./line { Line, Offset, unit_scale }
 import ./narrow { NarrowLine, Range }
 import ./points { Points, max_points }
 
@@ -75,6 +75,43 @@ pub fn fit_despite_strays(xs: Points, ys: Points, tolerance: u32) -> Line? {
   is_better = miss_count(best, xs, ys, tolerance) <= max_strays
     or loss(best, xs, ys, tolerance, least_loss) < least_loss
   if is_better { best } else { cheapest }
+}
+
+// Finds the line that two sensors truly keep to, which needn't be the one with the fewest
+// corrections. Pairs of a low and a high point each give a scale. The median is taken if more of
+// them are within an eighth of it than strays could account for, and least squares then uses the
+// points that are near it.
+pub simd fn agreed_line(xs: Points, ys: Points) -> Line? {
+  claim never panics
+
+  simd512.enable()
+  pairs = xs.far_pairs(2 * max_strays + 1)
+  scales = pairs.filter_map(((low, high)) => {
+    (run, rise) = (Int(xs.values[high]) - xs.values[low], Int(ys.values[high]) - ys.values[low])
+    if run <= 0 { none } else { i32.of(rise * unit_scale / run) }
+  })
+
+  scale = try median(scales)
+  agreeing = scales.count(each => 8 * (Int(each) - scale).abs() <= Int(scale).abs())
+  if agreeing <= max_strays { return none }
+
+  slope = Line { scale, offset: 0 }
+  offsets = pairs.map(((low, high)) => {
+    [low, high].sum(at => slope.residual(xs.values[at], ys.values[at])) / 2
+  })
+
+  rough = Line { scale, offset: try Offset.of(try median(offsets)) }
+  usual_sums(rough, xs, ys, 0).line(xs, ys) else rough
+}
+
+// For so few values, counting is faster than sorting.
+inline fn median<T: Plain + Ordered>(values: [T]) -> T? {
+  var found = try values.min()
+  for value in values {
+    if values.count(each => each < value) <= values.size / 2 { found = max(found, value) }
+  }
+
+  found
 }
 
 simd fn miss_count(line: Line, xs: Points, ys: Points, tolerance: u32) -> Int {

@@ -1,6 +1,7 @@
 // The readings that stand for a sensor's window: one from each of up to max_points equal stretches.
 // Sketching or fitting them takes the same time in any window.
 
+import masks
 import cpu/simd
 import cpu/simd512
 
@@ -119,28 +120,35 @@ pub simd fn Points.far_pairs(self, count: Size) -> List<(Size, Size)> {
 
   low = value_of_rank(values, @range, wanted - 1)
   high = value_of_rank(values, @range, @size - wanted)
-  lows = positions_past(values, low, wanted, value => value <= low)
-  highs = positions_past(values, high, wanted, value => value >= high)
+  lows = @positions_past(low, wanted, value => value <= low)
+  highs = @positions_past(high, wanted, value => value >= high)
   List.filled_by(min(lows.size, highs.size), i => (lows[i], highs[i]))
 }
 
-// Returns where the values that reach an edge are. Those just at it are only taken to make up the
+// Returns where the points that reach an edge are. Those just at it are only taken to make up the
 // count.
-inline fn positions_past(
-  values: [i32],
+inline fn Points.positions_past(
+  self,
   edge: i32,
   count: Size,
   reaches: fn(i32) -> Bool,
 ) -> List<Size> {
   var past = u32(0)
-  for value in values { past = past +% u32(Int(reaches(value) & (value != edge))) }
+  for value in @values[..@size] { past = past +% u32(Int(reaches(value) & (value != edge))) }
 
   var found = List<Size>(), spare = count - past
   found.reserve_exact(count)
-  for at, value in values {
-    if reaches(value) and (value != edge or spare > 0) {
-      found.push(at)
-      if value == edge { spare -= 1 }
+  for block in 0..max_points / 64 {
+    var reaching = masks.bitmask_x64(k => reaches(@values[64 * block + k]))
+    while reaching != 0 {
+      decreases reaching
+
+      at = 64 * block + masks.first_set_bit(reaching)
+      reaching = masks.clear_first_set_bit(reaching)
+      if at >= @size { break }
+      is_at_edge = @values[at] == edge
+      if spare > 0 or not is_at_edge { found.push(at) }
+      spare -= Int(is_at_edge)
     }
   }
 

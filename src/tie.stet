@@ -117,11 +117,7 @@ pub fn learn(own: Sensor, companion: Size, other: Sensor, strictness: Strictness
 
   // Half the margin is kept for what this window doesn't show.
   strict = Strictness { ..strictness, margin: margin / 2 }
-  tie = Tie {
-    companion,
-    line: try fit.fit(other.movement.points, own.movement.points, strict.margin),
-  }
-
+  tie = Tie { companion, line: try fit.agreed_line(other.movement.points, own.movement.points) }
   if tie.has_parted(own.source, other.source, strict) { none } else { tie }
 }
 

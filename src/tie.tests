@@ -4,7 +4,10 @@ const strictness = Strictness { margin: 10, min_readings: 2 }
 const other = [i32(100), 300, 200, 500, 400, 600]
 const doubled = Tie { companion: 7, line: Line { scale: 131_072, offset: 0 } }
 
-fn learned(own: [i32], from: [i32]) -> Tie? {
+// The readings come ten times over, as in the shortest window that the watch learns from.
+fn learned(own_once: [i32], from_once: [i32]) -> Tie? {
+  own = List.filled_by(60, at => own_once[at % 6])
+  from = List.filled_by(60, at => from_once[at % 6])
   sources = [Source(own), Source(from)]
   movements = [Movement.of(Points.of(own)), Movement.of(Points.of(from))]
   first = Sensor { source: sources[0], movement: movements[0] }

@@ -1,6 +1,6 @@
 // Fits a line a point at a time, in numbers that are wide enough for any readings.
 
-import /src/line { Line }
+import /src/line { Line, Offset }
 
 const unit_scale = 65_536
 const parts = 4
@@ -68,14 +68,33 @@ fn refined(first: Scored, xs: [i32], ys: [i32], tolerance: u32) -> Scored {
   best
 }
 
-// Returns the lines from so many of the lowest points to as many of the highest.
-fn far_lines(xs: [i32], ys: [i32], count: Size) -> List<Line> {
+// Returns none unless ten of nineteen far pairs have about the median scale.
+pub fn agreed_line(xs: [i32], ys: [i32]) -> Line? {
+  pairs = far_pairs(xs, 19)
+  scales = pairs
+    .filter(ends => xs[ends[0]] != xs[ends[1]])
+    .filter_map(([a, b]) => i32.of((Int(ys[b]) - ys[a]) * unit_scale / (Int(xs[b]) - xs[a])))
+  scale = try scales.sorted().get(scales.size / 2)
+  if scales.count(each => (Int(each) - scale).abs() <= Int(scale).abs() / 8) < 10 { return none }
+
+  offsets =
+    pairs.map(ends => ends.sum(at => ys[at] - predict(Line { scale, offset: 0 }, xs[at])) / 2)
+  offset = try Offset.of(offsets.sorted()[pairs.size / 2])
+  rough = score(Line { scale, offset }, xs, ys, 0)
+  (refit_of(rough, xs, ys, 0) else rough).line
+}
+
+// Pairs so many of the lowest points with as many of the highest.
+fn far_pairs(xs: [i32], count: Size) -> List<[Int; 2]> {
   positions = List.filled_by(xs.size, at => at)
   wanted = min(count, xs.size / 2)
   lows = positions.sorted_by(at => Int(xs[at]))[..wanted].sorted()
   highs = positions.sorted_by(at => -Int(xs[at]))[..wanted].sorted()
-  positions[..wanted].filter_map(i => {
-    ends = [lows[i], highs[i]]
+  List.filled_by(wanted, i => [lows[i], highs[i]])
+}
+
+fn far_lines(xs: [i32], ys: [i32], count: Size) -> List<Line> {
+  far_pairs(xs, count).filter_map(ends => {
     sums_where(ends.map(at => xs[at]), ends.map(at => ys[at]), (_, _) => true).line()
   })
 }

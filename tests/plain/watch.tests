@@ -229,7 +229,7 @@ fn PlainWatch.recruit(
     if pairs.size < 60 or pairs.size < enough or @is_calm(pairs) { continue }
 
     (xs, ys) = (pairs.map(pair => pair.other), pairs.map(pair => pair.own))
-    line = fit.fit(shapes.points(xs), shapes.points(ys), @margin / 2) else continue
+    line = fit.agreed_line(shapes.points(xs), shapes.points(ys)) else continue
     if parting_in(pairs, line, @margin / 2, enough) is none {
       if @ties[sensor].size == 10 {
         oldest = @ties[sensor][5..].filter(tie => @is_silent[tie.companion])[0]
