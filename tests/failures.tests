@@ -1,6 +1,7 @@
 // Many racks of a zone fail alike, and are mended.
 
 import racksensors { Breakaway, Watch }
+import random
 
 import ./row { Row, listing, new_watch, show }
 
@@ -28,4 +29,44 @@ test "once a wide failure is mostly mended, the racks that are still hot are lis
     listed = show_hot(edit watch, 16, hot)
     if window >= 13 { expect listed == listings(hot) }
   }
+}
+
+// Racks fail and are mended in any order and number, until at most a quarter are left hot.
+data History {
+  width: Int where 8 <= it <= 40,
+  counts: List<u8> where it.size <= 6,
+  is_gradual: Bool,
+  seed: u32,
+}
+
+// Returns which racks are hot in each window. The last have the same ones three times.
+fn History.windows(self) -> List<List<Size>> {
+  var rng = random.new(@seed), order = first(@width), windows = List<List<Size>>(), count = 0
+  rng.shuffle(edit order)
+  left = @width / 4 - rng.below(2)
+  for each in @counts {
+    if rng.below(3) == 0 { rng.shuffle(edit order) }
+    count = @width - each % @width
+    windows.push(copy order[..count])
+  }
+
+  while @is_gradual and count > left {
+    count -= 1 + rng.below(2)
+    windows.push(copy order[..max(count, left)])
+  }
+
+  windows + List.filled(3, copy order[..left])
+}
+
+test "whatever failed before, just the hot racks are listed once three quarters are sound" (
+  history: History,
+) {
+  set_time_limit(120s)
+  var watch = taught_watch(history.width), listed = List<Breakaway>(), hot = List<Size>()
+  for each in history.windows() {
+    hot = each
+    listed = show_hot(edit watch, history.width, hot)
+  }
+
+  expect listed == listings(hot)
 }
