@@ -70,3 +70,18 @@ test "whatever failed before, just the hot racks are listed once three quarters 
 
   expect listed == listings(hot)
 }
+
+test "a hot rack stays listed while its companions are hot too, and after" {
+  var watch = taught_watch(64)
+  companions: List<Size> = watch.companions(0).map(rack => Size(rack))
+  expect companions.size == 5
+  for window in 2..=9 {
+    hot: List<Size> = match window {
+      3..=6 => [0] + companions
+      9 => []
+      else => [0]
+    }
+
+    expect show_hot(edit watch, 64, hot) == listings(hot)
+  }
+}
