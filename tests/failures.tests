@@ -1,6 +1,6 @@
 // Many racks of a zone fail alike, and are mended.
 
-import racksensors { Breakaway, Watch }
+import racksensors { Breakaway, Series, Watch }
 import random
 
 import ./row { Row, listing, new_watch, show }
@@ -83,5 +83,48 @@ test "a hot rack stays listed while its companions are hot too, and after" {
     }
 
     expect show_hot(edit watch, 64, hot) == listings(hot)
+  }
+}
+
+// A fault spreads from a listed rack to its companions and then to theirs, and stops within a
+// quarter of the zone. Racks may move by different amounts, and some may fall silent.
+data Spread {
+  width: Int where 24 <= it <= 64,
+  heat: Int where 200 <= it <= 400,
+  has_gains: Bool,
+  silent: Int where 0 <= it <= 12,
+  seed: u32,
+}
+
+test "while three quarters of a zone are sound, a listed rack that's as hot stays listed" (
+  spread: Spread,
+) {
+  set_time_limit(120s)
+  var rng = random.new(spread.seed), watch = new_watch(spread.width), sound = List<Series>()
+  for rack in 0..spread.width {
+    gain = if spread.has_gains { 7 + rng.below(7) } else { 10 }
+    sound.push(Row(rack + 1, gain).sensors[rack])
+  }
+
+  for _ in 0..2 { expect show(edit watch, Row { sensors: sound }) == [] }
+
+  var order = [rng.below(spread.width)] + List<Int>()
+  for i in 0..spread.width / 4 {
+    for rack in watch.companions(order[i]) { order.push_unique(rack) }
+    if order.size > spread.width / 4 { break }
+  }
+
+  for window in 0..5 {
+    hot = order.first_items(if window % 4 == 0 { 1 } else { 6 + rng.below(spread.width / 4 - 5) })
+    var row = Row { sensors: sound }
+    for rack in hot {
+      for edit reading in row.sensors[rack].readings { reading += i32(spread.heat) }
+    }
+
+    for _ in 0..if window == 0 { 0 } else { spread.silent } {
+      row = row.without(rng.below(spread.width))
+    }
+
+    expect show(edit watch, row).any(found => found.rack == order[0] and found.deviation > 100)
   }
 }
