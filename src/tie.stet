@@ -105,6 +105,15 @@ pub fn Tie.rounding(self, own_tolerance: u32, other_tolerance: u32) -> Size {
   own_tolerance + (Int(@line.scale).abs() * other_tolerance).ceil_div(unit_scale)
 }
 
+// Returns what a companion's parting means for a sensor that kept in step with it, or none if no
+// reading could be that far off.
+pub fn Tie.passed_on(self, parting: Parting) -> Parting? {
+  claim never panics
+
+  scaled = try parting.deviation.mul_div(@line.scale, unit_scale, :half_even)
+  Parting { ..parting, deviation: try Residual.of(scaled) }
+}
+
 // Returns a tie if neither sensor is calm, and one line keeps them in step all through this window.
 pub fn learn(own: Sensor, companion: Size, other: Sensor, strictness: Strictness) -> Tie? {
   require own.source.readings.size == other.source.readings.size

@@ -1,10 +1,12 @@
 // Remembers each sensor's usual companions from window to window, and lists the racks that leave
 // them. Leaders change between windows, and a leader's own rack can fail, so they're only used to
-// find companions. After that, a sensor is judged by a vote of its own companions.
+// find companions. After that, a sensor is judged by a vote of its own companions, and its zone's
+// sound majority decides which of those can be trusted.
 
 import parallel
 import random
 
+import ./camps { Bond, Outcome, Standing }
 import ./points { Sampler }
 import ./shelf { Shelf, capacity }
 import ./tie { Parting, Strictness, Tie }
@@ -188,7 +190,7 @@ pub fn Watch.observe(edit self, window: Window) -> List<Breakaway>
   jobs = jobs_for(groups)
   troubles = @troubles(jobs, rebuilder, sampler)
   @coverage = parallel.filled_by(@racks.size, sensor => @coverage_of(sensor, window))
-  verdicts = judge(troubles, @doubts())
+  verdicts = @verdicts(troubles, window)
   breakaways = listings(verdicts, @carried_over(), @racks)
   @list(breakaways)
 
@@ -291,9 +293,7 @@ fn Watch.add_witnesses(self, edit troubles: [Trouble], window: Window) {
   claim never panics
   claim every trouble in troubles { trouble.is_among(@racks.size) }
 
-  var places = List<Size?>.filled(@racks.size, none)
-  for place, trouble in troubles { places[trouble.sensor] = place }
-
+  places = places_in(troubles, @racks.size)
   for sensor, ties in @ties {
     for tie in ties {
       place = places[tie.companion] else continue
@@ -303,6 +303,20 @@ fn Watch.add_witnesses(self, edit troubles: [Trouble], window: Window) {
       }
     }
   }
+}
+
+// Returns where each sensor is among the troubles.
+fn places_in(troubles: [Trouble], sensors: Size) -> List<Size?> {
+  proved require every trouble in troubles { trouble.sensor < sensors }
+  claim never panics
+  claim result.size == sensors
+  claim every each in result {
+    if each is some(place) { place < troubles.size }
+  }
+
+  var places = List<Size?>.filled(sensors, none)
+  for place, trouble in troubles { places[trouble.sensor] = place }
+  places
 }
 
 fn Watch.check_all(self, job: Job, outlines: [Outline?], take empty: Shelf) -> List<Trouble> {
@@ -523,7 +537,7 @@ data Check { tie: Tie, is_compared: Bool, parting: Parting? }
 
 fn Check.can_vote(self) -> Bool { @tie.is_usual and @is_compared }
 
-// A sensor that parted from a companion. No other sensor can be astray. Its witnesses are the
+// A sensor that may be astray, most often because it parted from a companion. Its witnesses are the
 // sensors that have it as a usual companion, and kept in step with it.
 data Trouble { sensor: Size, checks: List<Check>, witnesses: List<Size> = [] }
 
@@ -640,22 +654,147 @@ fn Watch.check(self, sensor: Size, outlines: [Outline?], edit shelf: Shelf) -> T
   }
 
   if partings.all(parting => parting is none) { return none }
+  @trouble(sensor, partings, shelf.rebuilder.window)
+}
+
+// There's a parting, or none, for each of the sensor's ties.
+inline fn Watch.trouble(self, sensor: Size, partings: [Parting?], window: Window) -> Trouble {
+  ties = @ties[sensor]
   Trouble {
     sensor,
     checks: List.filled_by(ties.size, i => Check {
       tie: ties[i],
-      is_compared: @can_compare(sensor, ties[i].companion, shelf.rebuilder.window),
+      is_compared: @can_compare(sensor, ties[i].companion, window),
       parting: partings[i],
     }),
   }
 }
 
-// Returns whether each sensor is a suspect from the start. It is if it was astray in the last
-// window, or wasn't compared with a usual companion that could show that it has failed.
-fn Watch.doubts(self) -> List<Bool> {
+// Returns the sensors that are astray, in order.
+fn Watch.verdicts(self, troubles: [Trouble], window: Window) -> List<(Size, Parting)> {
+  proved require every trouble in troubles { trouble.is_among(@racks.size) }
+  claim never panics
+  claim every verdict in result { verdict.0 < @racks.size }
+
+  if troubles.is_empty() { return [] }
+
+  places = places_in(troubles, @racks.size)
+  standings = camps.standings(@bonds(troubles, places, window), @racks)
+
+  // Keeping in step with failed companions isn't enough to clear these.
+  is_accused = List.filled_by(@racks.size, sensor => standings[sensor] is :outside)
+  var all = troubles.map(trouble => trouble.without_false_stand_ins(standings))
+  for sensor, ties in @ties {
+    if is_accused[sensor] and places[sensor] is none {
+      all.push(@trouble(sensor, List<Parting?>.filled(ties.size, none), window))
+    }
+  }
+
+  is_doubted = @doubts(standings)
+  var verdicts = judge(all, is_doubted)
+  accused = all.filter(trouble => is_accused[trouble.sensor])
+  add_accomplices(edit verdicts, accused, is_doubted, @strictness.margin)
+  verdicts.sorted_by(verdict => verdict.0)
+}
+
+// Stand-ins are left out, since they're learned while something is wrong.
+fn Watch.bonds(self, troubles: [Trouble], places: [Size?], window: Window) -> List<Bond> {
+  proved require places.size == @racks.size
+  proved require every each in places {
+    if each is some(place) { place < troubles.size }
+  }
+
+  claim never panics
+  claim camps.are_among(result, @racks.size)
+
+  parallel
+    .filled_by(@racks.size, sensor => {
+      @ties[sensor].first_items(max_companions).filter_map(tie => {
+        if not tie.is_usual { return none }
+
+        companion = tie.companion
+        outcome: Outcome = if not @can_compare(sensor, companion, window) {
+          :not_compared
+        } else if places[sensor] is some(place) and troubles[place].has_parted_from(companion) {
+          :parted
+        } else {
+          :in_step
+        }
+
+        Bond { sensor, companion, outcome }
+      })
+    })
+    .flatten()
+}
+
+// A stand-in's line is wrong if it was learned while either sensor had a fault that wasn't listed.
+// So one in the majority doesn't vote against where the sensor's own companions put it.
+fn Trouble.without_false_stand_ins(self, standings: [Standing]) -> Trouble {
+  proved require @is_among(standings.size)
+  claim never panics
+  claim result.is_among(standings.size)
+
+  var checks = @checks.first_items(max_companions).map(check => check)
+  is_placed = checks.any(check => check.can_vote())
+  for check in @checks[checks.size..] {
+    denied = if check.parting is none { Standing.outside } else { Standing.in_majority }
+    is_false = standings[check.tie.companion] is :in_majority and standings[@sensor] == denied
+    if not (is_placed and is_false) { checks.push(check) }
+  }
+
+  Trouble { sensor: @sensor, checks, witnesses: @witnesses }
+}
+
+// Returns whether each sensor is a suspect from the start. It is if it wasn't compared with a usual
+// companion that could show that it has failed. Otherwise its zone's majority decides, and only
+// where that says nothing does it count that it was astray in the last window.
+fn Watch.doubts(self, standings: [Standing]) -> List<Bool> {
+  proved require standings.size == @racks.size
   claim result.size == @racks.size
 
-  List.filled_by(@racks.size, sensor => @is_astray[sensor] or @coverage[sensor] is not :compared)
+  List.filled_by(@racks.size, sensor => {
+    @coverage[sensor] is not :compared or match standings[sensor] {
+      :in_majority => false
+      :outside => true
+      :unknown => @is_astray[sensor]
+    }
+  })
+}
+
+// Adds each accused sensor that only has suspects to vote on it, and kept in step with one that's
+// astray. It's then off by as much as its line makes of that one's deviation.
+fn add_accomplices(
+  edit verdicts: List<(Size, Parting)>,
+  accused: [Trouble],
+  is_doubted: [Bool],
+  margin: u32,
+) {
+  proved require every trouble in accused { trouble.is_among(is_doubted.size) }
+  proved require every verdict in verdicts { verdict.0 < is_doubted.size }
+  claim never panics
+  claim every verdict in verdicts { verdict.0 < is_doubted.size }
+
+  for _ in 0..max_revotes {
+    astray = Map.of_pairs(verdicts)
+    found = accused.filter_map(trouble => {
+      if astray.has(trouble.sensor) { return none }
+      voters = trouble.checks.filter(check => check.can_vote())
+      if voters.any(
+        check => not is_doubted[check.tie.companion] and not astray.has(check.tie.companion)
+      ) {
+        return none
+      }
+
+      shared = voters
+        .filter(check => check.parting is none)
+        .filter_map(check => check.tie.passed_on(try astray.get(check.tie.companion)))
+        .filter(parting => parting.deviation.abs() > margin)
+      (trouble.sensor, try shared.min_by(parting => parting.deviation.abs()))
+    })
+
+    if found.is_empty() { break }
+    verdicts.append(found)
+  }
 }
 
 // Returns the sensors that are astray. Failed racks could outvote a sound one, or vouch for each

@@ -71,6 +71,13 @@ test "whatever failed before, just the hot racks are listed once three quarters 
   expect listed == listings(hot)
 }
 
+test "racks that fail one by one stay listed while under seven in ten have" {
+  var watch = taught_watch(16)
+  for count in 1..=11 {
+    expect show_hot(edit watch, 16, first(count)) == listings(first(count))
+  }
+}
+
 test "a hot rack stays listed while its companions are hot too, and after" {
   var watch = taught_watch(64)
   companions: List<Size> = watch.companions(0).map(rack => Size(rack))

@@ -3,8 +3,10 @@
 import racksensors { Breakaway, Unchecked, Window }
 import random
 
+import /src/camps { Bond, Outcome, Standing }
 import /src/line { Line }
 
+import ./camps as plain_camps
 import ./fit
 import ./shapes
 
@@ -62,11 +64,25 @@ pub fn PlainWatch.observe(edit self, window: Window) -> List<Breakaway>? {
     }
   })
 
-  is_doubted = List.filled_by(checks.size, i => @is_astray[i] or compared[i].is_empty())
-  var verdicts = List.filled_by(checks.size, sensor => vote(sensor, compared, is_doubted))
+  standings = plain_camps.standings(bonds_in(checks, enough), @racks)
+  is_doubted = List.filled_by(checks.size, i => {
+    compared[i].is_empty()
+      or standings[i] is :outside
+      or (@is_astray[i] and standings[i] is not :in_majority)
+  })
+
+  ballots = List.filled_by(checks.size, i => @without_false_stand_ins(i, compared[i], standings))
+  var verdicts = List.filled_by(checks.size, i => vote(i, ballots[i], compared, is_doubted))
   for _ in 0..8 {
     is_suspect = List.filled_by(checks.size, i => is_doubted[i] or verdicts[i] is not none)
-    verdicts = List.filled_by(checks.size, sensor => vote(sensor, compared, is_suspect))
+    verdicts = List.filled_by(checks.size, i => vote(i, ballots[i], compared, is_suspect))
+  }
+
+  for _ in 0..8 {
+    verdicts = List.filled_by(checks.size, i => {
+      if verdicts[i] is not none or standings[i] is not :outside { return verdicts[i] }
+      @shared_parting(ballots[i], verdicts, is_doubted)
+    })
   }
 
   @is_astray = List.filled_by(checks.size, i => {
@@ -148,9 +164,61 @@ fn has_witness(sensor: Size, checks: [List<Check>], is_suspect: [Bool]) -> Bool 
   false
 }
 
+fn bonds_in(checks: [List<Check>], enough: Int) -> List<Bond> {
+  var bonds = List<Bond>()
+  for sensor, own in checks {
+    for Check { tie, shared, parting, .. } in own.first_items(5) {
+      var outcome = if parting is none { Outcome.in_step } else { Outcome.parted }
+      if shared < enough { outcome = :not_compared }
+      if tie.is_usual {
+        bonds.push(Bond { sensor, companion: tie.companion, outcome })
+      }
+    }
+  }
+
+  bonds
+}
+
+fn PlainWatch.without_false_stand_ins(
+  self,
+  sensor: Size,
+  compared: [Check],
+  standings: [Standing],
+) -> List<Check> {
+  companions = @ties[sensor].first_items(5)
+  if not compared.any(check => companions.has(check.tie)) { return compared }
+
+  compared.filter(check => {
+    found = (standings[sensor], standings[check.tie.companion], check.parting is none)
+    companions.has(check.tie)
+      or found is not (:in_majority, :in_majority, false) | (:outside, :in_majority, true)
+  })
+}
+
+// A sensor with no sound companion is as far off as an astray one that it kept in step with.
+fn PlainWatch.shared_parting(
+  self,
+  checks: [Check],
+  verdicts: [Parting?],
+  is_doubted: [Bool],
+) -> Parting? {
+  var shared = List<Parting>()
+  for Check { tie, parting, .. } in checks {
+    if verdicts[tie.companion] is some(theirs) {
+      deviation = theirs.deviation.mul_div(tie.line.scale, 65_536, :half_even) else continue
+      if parting is none and @margin < deviation.abs() <= 1 << 48 {
+        shared.push(Parting { ..theirs, deviation })
+      }
+    } else if not is_doubted[tie.companion] {
+      return none
+    }
+  }
+
+  shared.min_by(each => each.deviation.abs())
+}
+
 // It's only given the usual companions that were compared.
-fn vote(sensor: Size, checks: [List<Check>], is_suspect: [Bool]) -> Parting? {
-  usual = checks[sensor]
+fn vote(sensor: Size, usual: [Check], checks: [List<Check>], is_suspect: [Bool]) -> Parting? {
   trusted = usual.filter(check => not is_suspect[check.tie.companion])
   if trusted.is_empty() and has_witness(sensor, checks, is_suspect) { return none }
 

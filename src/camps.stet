@@ -1,0 +1,146 @@
+// Finds the sound majority of each zone. A sensor's own companions can all fail alike, or all be
+// listed by mistake, so the vote among them needs this wider view.
+//
+// A camp is a set of sensors that kept in step, directly or through others. Its zone is its own
+// racks and those that it has bonds with.
+
+// A majority has this many of every ten racks in its zone. That's a little under three quarters,
+// since the odd sound sensor is only compared with failed ones.
+const majority_in_ten = 7
+
+// How a sensor and a usual companion of its own fared in a window.
+pub data Bond { sensor: Size, companion: Size, outcome: Outcome }
+pub type Outcome = in_step | parted | not_compared
+
+// A sensor's camp is a majority, or has left one, or is neither.
+pub type Standing = in_majority | outside | unknown
+
+pub spec fn are_among(bonds: [Bond], sensors: Int) -> Bool {
+  every bond in bonds { bond.sensor < sensors and bond.companion < sensors }
+}
+
+// Returns each sensor's standing, given each one's rack.
+pub fn standings(bonds: [Bond], racks: [Int]) -> List<Standing> {
+  proved require are_among(bonds, racks.size)
+  claim never panics
+  claim result.size == racks.size
+
+  camps = camps_of(bonds, racks.size)
+  is_majority = majorities(bonds, camps, racks)
+
+  // A few chance bonds can join two zones, so a camp has only left a majority if it parted from
+  // that more often than it kept in step with anyone.
+  var partings = List.filled(racks.size, 0), in_step = List.filled(racks.size, 0)
+  for bond in bonds {
+    (own, other) = (camps[bond.sensor], camps[bond.companion])
+    if bond.outcome is :in_step {
+      in_step[own] += 1
+      if other != own { in_step[other] += 1 }
+    } else if bond.outcome is :parted and is_majority[own] != is_majority[other] {
+      partings[if is_majority[own] { other } else { own }] += 1
+    }
+  }
+
+  camps.map(camp => {
+    if is_majority[camp] { return Standing.in_majority }
+    if partings[camp] > in_step[camp] { :outside } else { :unknown }
+  })
+}
+
+// Returns each sensor's camp, which is known by its first sensor. A mild fault can leave a sensor
+// in step with both sides. So one that parted from most of its bonds in its camp joins nobody.
+fn camps_of(bonds: [Bond], sensors: Size) -> List<Size> {
+  proved require are_among(bonds, sensors)
+  claim never panics
+  claim result.size == sensors and every camp in result { camp < sensors }
+
+  camps = joined(bonds, List.filled(sensors, 0))
+  balances = balances_in(camps, bonds, weight: 1)
+  if balances.any(balance => balance < 0) { joined(bonds, balances) } else { camps }
+}
+
+// For each sensor's bonds within its camp, returns those in step less so much for each parting.
+fn balances_in(camps: [Size], bonds: [Bond], weight: u8) -> List<Int> {
+  proved require are_among(bonds, camps.size)
+  claim never panics
+  claim result.size == camps.size
+
+  var balances = List.filled(camps.size, 0)
+  for bond in bonds {
+    if bond.outcome is :not_compared or camps[bond.sensor] != camps[bond.companion] { continue }
+    change = if bond.outcome is :in_step { 1 } else { -Int(weight) }
+    balances[bond.sensor] += change
+    balances[bond.companion] += change
+  }
+
+  balances
+}
+
+// Joins the sensors that kept in step, apart from those with a negative balance.
+fn joined(bonds: [Bond], balances: [Int]) -> List<Size> {
+  proved require are_among(bonds, balances.size)
+  claim never panics
+  claim result.size == balances.size and point_back(result)
+
+  var earlier = List<Size>.filled_by(balances.size, sensor => sensor)
+  for Bond { sensor, companion, outcome } in bonds {
+    invariant earlier.size == balances.size and point_back(earlier)
+
+    if outcome is not :in_step or balances[sensor] < 0 or balances[companion] < 0 { continue }
+    (own, other) = (first_in_camp(edit earlier, sensor), first_in_camp(edit earlier, companion))
+    earlier[max(own, other)] = min(own, other)
+  }
+
+  for sensor in 0..earlier.size { earlier[sensor] = earlier[earlier[sensor]] }
+  earlier
+}
+
+// Each sensor points to an earlier one in its camp, or to itself if it's the first.
+spec fn point_back(earlier: [Size]) -> Bool {
+  every sensor, other in earlier { other <= sensor }
+}
+
+fn first_in_camp(edit earlier: [Size], sensor: Size) -> Size {
+  proved require sensor < earlier.size, point_back(earlier)
+  claim never panics
+  claim result <= sensor and point_back(earlier)
+
+  var at = sensor
+  while earlier[at] != at {
+    invariant at <= sensor and point_back(earlier)
+    decreases at
+
+    earlier[at] = earlier[earlier[at]]
+    at = earlier[at]
+  }
+
+  at
+}
+
+// Returns whether each camp is a majority. A rack counts for a camp if it has a sensor in it, so a
+// silent rack only counts for its zone. But it doesn't if another of its sensors parted from the
+// camp, or one in the camp parted from over a third of its bonds there.
+fn majorities(bonds: [Bond], camps: [Size], racks: [Int]) -> List<Bool> {
+  proved require are_among(bonds, racks.size), camps.size == racks.size
+  proved require every camp in camps { camp < racks.size }
+  claim never panics
+  claim result.size == racks.size
+
+  var counts_for = Map<(Size, Int), Bool>()
+  for sensor, balance in balances_in(camps, bonds, weight: 2) {
+    edit counts = counts_for.get_or_insert((camps[sensor], racks[sensor]), true)
+    if balance < 0 { counts = false }
+  }
+
+  for bond in bonds {
+    if camps[bond.sensor] == camps[bond.companion] { continue }
+    for (inside, outside) in [(bond.sensor, bond.companion), (bond.companion, bond.sensor)] {
+      edit counts = counts_for.get_or_insert((camps[inside], racks[outside]), false)
+      if bond.outcome is :parted { counts = false }
+    }
+  }
+
+  var leads = List.filled(racks.size, 0)
+  for (camp, _), counts in counts_for { leads[camp] += 10 * Int(counts) - majority_in_ten }
+  leads.map(lead => lead >= 0)
+}
