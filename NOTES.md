@@ -1,7 +1,7 @@
 # Notes
 
 ## Open questions
-None.
+- **Does a silent rack count toward the three quarters of a zone that are sound?** We assume not, since the watch can't tell. So wrong listings from a wider failure only end once about three quarters are both heard and sound. And if gaps leave a listed rack and its failed companions almost nobody else to be compared with, they can clear each other.
 
 ## Rules that must always hold
 1. Exactly the readings that went in missing come back missing, and every other comes back within its sensor's tolerance.
@@ -19,7 +19,7 @@ None.
 13. A sensor that names a leader never follows a different one.
 14. A sensor never has more than ten companions and stand-ins together.
 15. Neither a brief blip nor a calm spell while the watch learns gets a sound rack listed later, within README.md's limit.
-16. While three quarters of a zone are sound, an earlier, wider failure leaves no lasting wrong listing.
+16. While three quarters of a zone are sound, a listed rack that's still as far off stays listed, and an earlier, wider failure leaves no lasting wrong listing.
 
 ## Other rules
 - A leader is stored with no error at all, so that its rounding doesn't turn into corrections for its followers. A sensor that's alone is stored within its own tolerance, and that smaller form is the one that a follower has to beat.
@@ -41,10 +41,12 @@ None.
 - A sensor has up to five companions, each in a different rack, and never in its own. It keeps them until `forget`. While one is astray or silent, it may take a stand-in. `companions` leaves out one that's astray, but not one that's silent. A window of any length sends away a stand-in that's astray or no longer needed. A silent stand-in is kept, and may get a stand-in of its own. If a sensor that has ten in all takes on another, its oldest silent stand-in gives way.
 - A pair's line needs ten of 19 pairs of the companion's lowest and highest readings to agree on its scale, to within an eighth. That doesn't change with `min_readings`.
 - A companion is only taken on if the two stay within half the margin, with no allowance for rounding. It counts as usual after one more window in step, which does allow for it. The two need 60 shared readings in each window, or enough to be compared if that's more. With fewer, in a window of any length, a new companion waits, neither confirmed nor ruled out. It also waits if the window is too calm for the pair, but usual companions are still compared in one.
-- Sensors that kept in step with their first five companions, directly or through others, are a camp. Its zone is its own racks and those that it shares such companions with, either way, even if they're silent. A camp with seven in ten of those racks is the majority. Another camp has left it if it parted from it more often than it kept in step with anyone.
-- A sensor in a camp that has left is a suspect. If it only has suspects to vote on it, and kept in step with an astray one, it's astray too. Its first sample is then that one's, and its deviation is that one's times the scale between them, which has to be over the margin.
+- Sensors that kept in step with their first five companions, directly or through others, are a camp. A companion whose scale is under 7/8 joins no two sensors. A camp's zone is its own racks and those that it shares such companions with, either way, even if they're silent. A camp that seven in ten of those racks go along with is the majority.
+- Another camp has left if it parted from the majority more often than it kept in step with that or itself. If it has a sensor that was astray, partings from sensors of any larger camp count too, unless those were astray.
+- A sensor that was astray, or whose camp has left, is astray if it only has suspects to vote on it, and kept in step with one that's astray. Its first sample is then that one's, and its deviation is that one's times the scale between them, which has to be over the margin.
+- An astray sensor whose camp has left stays astray unless it kept in step with a companion in the majority. If the vote gives it no figures, it's carried over.
 - A stand-in in the majority can't accuse a sensor that's in it too, or clear one that has left it, if any of the sensor's first five companions was compared.
-- A sensor is astray if it parts from more than half of the usual companions that it was compared with. Companions that look astray themselves, have left the majority, were astray in the last window and aren't in the majority now, or weren't compared with any usual companion of their own don't vote unless there are no others. So a failed companion can clear an astray sensor whose sound companions are all silent. If only such companions can vote, a sensor is also cleared if one that looks sound has it as a usual companion, and kept in step with it. The vote is repeated until it settles.
+- A sensor is astray if it parts from more than half of the usual companions that it was compared with. Companions that look astray themselves, have left the majority, were astray in the last window and aren't in the majority now, or weren't compared with any usual companion of their own don't vote unless there are no others. If only such companions can vote, a sensor is also cleared if one that looks sound has it as a usual companion, and kept in step with it. The vote is repeated until it settles.
 - An astray sensor stays astray if gaps leave it no usual companion to compare with, whatever any witness says. So does a silent one whose companions have all been forgotten. Forgetting its own rack ends that.
 - If all of a rack's astray sensors are like that, its listing is carried over, with first sample 0 and the deviation last listed for the rack. Otherwise those two figures come from the sensors that were compared.
 - A rack is unchecked if none of its sensors was compared with a companion that was usual when the latest window began. The reason is "silent" if all of its sensors were, and otherwise "no companion". Before any window, every rack is unchecked, with no companion. `forget` doesn't change what the latest window left unchecked.

@@ -8,36 +8,51 @@
 // since the odd sound sensor is only compared with failed ones.
 const majority_in_ten = 7
 
-// How a sensor and a usual companion of its own fared in a window.
-pub data Bond { sensor: Size, companion: Size, outcome: Outcome }
+// How a sensor and a usual companion of its own fared in a window. A weak bond can stay in step
+// when only the companion has failed, so it doesn't put the two in one camp.
+pub data Bond { sensor: Size, companion: Size, outcome: Outcome, is_weak: Bool = false }
 pub type Outcome = in_step | parted | not_compared
 
-// A sensor's camp is a majority, or has left one, or is neither.
+inline fn Bond.both_ways(self) -> [(Size, Size); 2] {
+  [(@sensor, @companion), (@companion, @sensor)]
+}
+
+// A sensor's camp is a majority, or has left the sound sensors, or is neither.
 pub type Standing = in_majority | outside | unknown
 
 pub spec fn are_among(bonds: [Bond], sensors: Int) -> Bool {
   every bond in bonds { bond.sensor < sensors and bond.companion < sensors }
 }
 
-// Returns each sensor's standing, given each one's rack.
-pub fn standings(bonds: [Bond], racks: [Int]) -> List<Standing> {
-  proved require are_among(bonds, racks.size)
+// Returns each sensor's standing, given each one's rack and whether it was astray until now.
+pub fn standings(bonds: [Bond], racks: [Int], was_astray: [Bool]) -> List<Standing> {
+  proved require are_among(bonds, racks.size), was_astray.size == racks.size
   claim never panics
   claim result.size == racks.size
 
   camps = camps_of(bonds, racks.size)
   is_majority = majorities(bonds, camps, racks)
 
-  // A few chance bonds can join two zones, so a camp has only left a majority if it parted from
-  // that more often than it kept in step with anyone.
+  var sizes = List.filled(racks.size, 0), has_astray = List.filled(racks.size, false)
+  for sensor, camp in camps {
+    sizes[camp] += 1
+    if was_astray[sensor] { has_astray[camp] = true }
+  }
+
+  // A few chance bonds can join two zones, so a camp has only left if it parted from sound sensors
+  // more often than it kept in step with itself or a majority.
   var partings = List.filled(racks.size, 0), in_step = List.filled(racks.size, 0)
   for bond in bonds {
-    (own, other) = (camps[bond.sensor], camps[bond.companion])
     if bond.outcome is :in_step {
-      in_step[own] += 1
-      if other != own { in_step[other] += 1 }
-    } else if bond.outcome is :parted and is_majority[own] != is_majority[other] {
-      partings[if is_majority[own] { other } else { own }] += 1
+      (own, other) = (camps[bond.sensor], camps[bond.companion])
+      if own == other or is_majority[other] { in_step[own] += 1 }
+    } else if bond.outcome is :parted {
+      for (member, other) in bond.both_ways() {
+        // Gaps can leave no majority. A camp with an astray sensor then answers to any larger one.
+        (camp, theirs) = (camps[member], camps[other])
+        is_outnumbered = has_astray[camp] and not was_astray[other] and sizes[theirs] > sizes[camp]
+        if is_majority[theirs] or is_outnumbered { partings[camp] += 1 }
+      }
     }
   }
 
@@ -47,8 +62,9 @@ pub fn standings(bonds: [Bond], racks: [Int]) -> List<Standing> {
   })
 }
 
-// Returns each sensor's camp, which is known by its first sensor. A mild fault can leave a sensor
-// in step with both sides. So one that parted from most of its bonds in its camp joins nobody.
+// Returns each sensor's camp, which is known by its first sensor. A sensor that's halfway between
+// can be in step with both sides. So one that parted from most of its bonds in its camp joins
+// nobody.
 fn camps_of(bonds: [Bond], sensors: Size) -> List<Size> {
   proved require are_among(bonds, sensors)
   claim never panics
@@ -83,10 +99,13 @@ fn joined(bonds: [Bond], balances: [Int]) -> List<Size> {
   claim result.size == balances.size and point_back(result)
 
   var earlier = List<Size>.filled_by(balances.size, sensor => sensor)
-  for Bond { sensor, companion, outcome } in bonds {
+  for Bond { sensor, companion, outcome, is_weak } in bonds {
     invariant earlier.size == balances.size and point_back(earlier)
 
-    if outcome is not :in_step or balances[sensor] < 0 or balances[companion] < 0 { continue }
+    if outcome is not :in_step or is_weak or balances[sensor] < 0 or balances[companion] < 0 {
+      continue
+    }
+
     (own, other) = (first_in_camp(edit earlier, sensor), first_in_camp(edit earlier, companion))
     earlier[max(own, other)] = min(own, other)
   }
@@ -117,30 +136,42 @@ fn first_in_camp(edit earlier: [Size], sensor: Size) -> Size {
   at
 }
 
-// Returns whether each camp is a majority. A rack counts for a camp if it has a sensor in it, so a
-// silent rack only counts for its zone. But it doesn't if another of its sensors parted from the
-// camp, or one in the camp parted from over a third of its bonds there.
+// Returns whether each camp is a majority. A rack goes along with a camp if one of its sensors is
+// in it, or kept in step with a companion that is, so a silent rack is only nearby. It's against if
+// a sensor outside the camp parted from it, or one inside parted from over a third of it.
 fn majorities(bonds: [Bond], camps: [Size], racks: [Int]) -> List<Bool> {
   proved require are_among(bonds, racks.size), camps.size == racks.size
   proved require every camp in camps { camp < racks.size }
   claim never panics
   claim result.size == racks.size
 
-  var counts_for = Map<(Size, Int), Bool>()
+  var sides = Map<(Size, Int), Side>()
   for sensor, balance in balances_in(camps, bonds, weight: 2) {
-    edit counts = counts_for.get_or_insert((camps[sensor], racks[sensor]), true)
-    if balance < 0 { counts = false }
+    take_side(edit sides, camps[sensor], racks[sensor], if balance < 0 { :against } else { :along })
   }
 
   for bond in bonds {
     if camps[bond.sensor] == camps[bond.companion] { continue }
-    for (inside, outside) in [(bond.sensor, bond.companion), (bond.companion, bond.sensor)] {
-      edit counts = counts_for.get_or_insert((camps[inside], racks[outside]), false)
-      if bond.outcome is :parted { counts = false }
+    for (member, other) in bond.both_ways() {
+      side: Side = match bond.outcome {
+        :parted => :against
+        :in_step if other == bond.sensor => :along
+        else => :nearby
+      }
+
+      take_side(edit sides, camps[member], racks[other], side)
     }
   }
 
   var leads = List.filled(racks.size, 0)
-  for (camp, _), counts in counts_for { leads[camp] += 10 * Int(counts) - majority_in_ten }
+  for (camp, _), side in sides { leads[camp] += 10 * Int(side is :along) - majority_in_ten }
   leads.map(lead => lead >= 0)
+}
+
+// How a rack stands to a camp whose zone it's in. A later one outweighs an earlier one.
+type Side = nearby | along | against
+
+fn take_side(edit sides: Map<(Size, Int), Side>, camp: Size, rack: Int, side: Side) {
+  edit known = sides.get_or_insert((camp, rack), side)
+  if Int(side) > Int(known) { known = side }
 }

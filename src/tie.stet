@@ -105,6 +105,9 @@ pub fn Tie.rounding(self, own_tolerance: u32, other_tolerance: u32) -> Size {
   own_tolerance + (Int(@line.scale).abs() * other_tolerance).ceil_div(unit_scale)
 }
 
+// With a scale well under 1, it can hold while the companion is off by more than the margin.
+pub fn Tie.is_weak(self) -> Bool { 8 * Int(@line.scale).abs() < 7 * unit_scale }
+
 // Returns what a companion's parting means for a sensor that kept in step with it, or none if no
 // reading could be that far off.
 pub fn Tie.passed_on(self, parting: Parting) -> Parting? {

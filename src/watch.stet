@@ -34,8 +34,8 @@ const max_revotes = 8
 
 // A rack with sensors that have left their usual companions. The first sample is where that first
 // shows in this window. The deviation is the furthest that a reading was above what the companions
-// suggest, or below if it's negative. If gaps kept all of those sensors from being compared, the
-// listing is carried over, with a first sample of 0 and the deviation that was last listed.
+// suggest, or below if it's negative. If none of those sensors had a companion to measure it by,
+// the listing is carried over, with a first sample of 0 and the deviation that was last listed.
 pub data Breakaway {
   rack: Int,
   sensors: List<Size>,
@@ -190,8 +190,8 @@ pub fn Watch.observe(edit self, window: Window) -> List<Breakaway>
   jobs = jobs_for(groups)
   troubles = @troubles(jobs, rebuilder, sampler)
   @coverage = parallel.filled_by(@racks.size, sensor => @coverage_of(sensor, window))
-  verdicts = @verdicts(troubles, window)
-  breakaways = listings(verdicts, @carried_over(), @racks)
+  (verdicts, uncleared) = @verdicts(troubles, window)
+  breakaways = listings(verdicts, @carried_over(uncleared), @racks)
   @list(breakaways)
 
   is_away =
@@ -222,8 +222,9 @@ fn Watch.list(edit self, breakaways: [Breakaway]) {
 }
 
 // Returns the last listings, each with just those of its sensors that gaps kept from being
-// compared. Overheating can kill a sensor, so those stay astray.
-fn Watch.carried_over(self) -> List<Breakaway> {
+// compared, or that no sound companion cleared. Overheating can kill a sensor, so those stay
+// astray.
+fn Watch.carried_over(self, uncleared: Set<Size>) -> List<Breakaway> {
   claim never panics
   claim are_listed_among(result, @racks.size)
   claim every last in @listed {
@@ -234,7 +235,7 @@ fn Watch.carried_over(self) -> List<Breakaway> {
 
   @listed.filter_map(last => {
     sensors = last.sensors.filter(sensor => match @coverage[sensor] {
-      :compared => false
+      :compared => uncleared.has(sensor)
       :silent => true
       :no_companion => @ties[sensor].any(tie => tie.is_usual)
     })
@@ -670,19 +671,21 @@ inline fn Watch.trouble(self, sensor: Size, partings: [Parting?], window: Window
   }
 }
 
-// Returns the sensors that are astray, in order.
-fn Watch.verdicts(self, troubles: [Trouble], window: Window) -> List<(Size, Parting)> {
+// Returns the sensors that are found astray, in order. Then come any others that were astray, and
+// are still away from the sound ones, though their own companions can't say how far.
+fn Watch.verdicts(self, troubles: [Trouble], window: Window) -> (List<(Size, Parting)>, Set<Size>) {
   proved require every trouble in troubles { trouble.is_among(@racks.size) }
   claim never panics
-  claim every verdict in result { verdict.0 < @racks.size }
+  claim every verdict in result.0 { verdict.0 < @racks.size }
 
-  if troubles.is_empty() { return [] }
+  if troubles.is_empty() { return ([], Set()) }
 
   places = places_in(troubles, @racks.size)
-  standings = camps.standings(@bonds(troubles, places, window), @racks)
+  standings = camps.standings(@bonds(troubles, places, window), @racks, @is_astray)
 
   // Keeping in step with failed companions isn't enough to clear these.
-  is_accused = List.filled_by(@racks.size, sensor => standings[sensor] is :outside)
+  is_accused =
+    List.filled_by(@racks.size, sensor => @is_astray[sensor] or standings[sensor] is :outside)
   var all = troubles.map(trouble => trouble.without_false_stand_ins(standings))
   for sensor, ties in @ties {
     if is_accused[sensor] and places[sensor] is none {
@@ -694,7 +697,25 @@ fn Watch.verdicts(self, troubles: [Trouble], window: Window) -> List<(Size, Part
   var verdicts = judge(all, is_doubted)
   accused = all.filter(trouble => is_accused[trouble.sensor])
   add_accomplices(edit verdicts, accused, is_doubted, @strictness.margin)
-  verdicts.sorted_by(verdict => verdict.0)
+
+  found = Set.of(verdicts.map(verdict => verdict.0))
+  uncleared = accused
+    .filter(trouble => not trouble.has_held_with_majority(standings))
+    .map(trouble => trouble.sensor)
+    .filter(
+      sensor => @is_astray[sensor] and standings[sensor] is :outside and not found.has(sensor)
+    )
+  (verdicts.sorted_by(verdict => verdict.0), Set.of(uncleared))
+}
+
+fn Trouble.has_held_with_majority(self, standings: [Standing]) -> Bool {
+  proved require @is_among(standings.size)
+
+  @checks.any(
+    check => check.can_vote()
+      and check.parting is none
+      and standings[check.tie.companion] is :in_majority
+  )
 }
 
 // Stand-ins are left out, since they're learned while something is wrong.
@@ -721,7 +742,7 @@ fn Watch.bonds(self, troubles: [Trouble], places: [Size?], window: Window) -> Li
           :in_step
         }
 
-        Bond { sensor, companion, outcome }
+        Bond { sensor, companion, outcome, is_weak: tie.is_weak() }
       })
     })
     .flatten()
@@ -793,7 +814,7 @@ fn add_accomplices(
     })
 
     if found.is_empty() { break }
-    verdicts.append(found)
+    verdicts.extend(found)
   }
 }
 

@@ -97,9 +97,9 @@ test "a hot rack stays listed while its companions are hot too, and after" {
 // quarter of the zone. Racks may move by different amounts, and some may fall silent.
 data Spread {
   width: Int where 24 <= it <= 64,
-  heat: Int where 200 <= it <= 400,
+  heat: Int where 150 <= it <= 400,
   has_gains: Bool,
-  silent: Int where 0 <= it <= 12,
+  silent: Int where 0 <= it <= 4,
   seed: u32,
 }
 
@@ -132,6 +132,8 @@ test "while three quarters of a zone are sound, a listed rack that's as hot stay
       row = row.without(rng.below(spread.width))
     }
 
-    expect show(edit watch, row).any(found => found.rack == order[0] and found.deviation > 100)
+    // With gains, it can part from its failed companions, and is then measured against those.
+    [found] = show(edit watch, row).filter(each => each.rack == order[0]) else panic("it's listed")
+    expect spread.has_gains or found.deviation == spread.heat
   }
 }

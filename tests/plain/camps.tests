@@ -2,23 +2,33 @@
 
 import /src/camps { Bond, Standing }
 
-pub fn standings(bonds: [Bond], racks: [Int]) -> List<Standing> {
+pub fn standings(bonds: [Bond], racks: [Int], was_astray: [Bool]) -> List<Standing> {
   held = bonds.filter(bond => bond.outcome is :in_step)
   parted = bonds.filter(bond => bond.outcome is :parted)
-  rough = camps_of(held, racks.size)
+  strong = held.filter(bond => not bond.is_weak)
+  rough = camps_of(strong, racks.size)
   is_loose = List.filled_by(racks.size, sensor => {
     count_within(parted, sensor, rough) > count_within(held, sensor, rough)
   })
 
   camps = camps_of(
-    held.filter(bond => not is_loose[bond.sensor] and not is_loose[bond.companion]),
+    strong.filter(bond => not is_loose[bond.sensor] and not is_loose[bond.companion]),
     racks.size,
   )
   all = Set.of(camps).keys()
   majorities = Set.of(all.filter(camp => is_majority(camp, camps, bonds, racks)))
   left = all.filter(camp => {
-    from_majority = neighbors(camp, camps, parted).count(other => majorities.has(camps[other]))
-    from_majority > held.count(bond => camps[bond.sensor] == camp or camps[bond.companion] == camp)
+    members = List.filled_by(racks.size, i => i).filter(i => camps[i] == camp)
+    from_sound = neighbors(camp, camps, parted).count(other => {
+      is_larger = camps.count(each => each == camps[other]) > members.size
+      majorities.has(camps[other])
+        or (is_larger and not was_astray[other] and members.any(i => was_astray[i]))
+    })
+
+    from_sound > held.count(bond => {
+      camps[bond.sensor] == camp
+        and (camps[bond.companion] == camp or majorities.has(camps[bond.companion]))
+    })
   })
 
   camps.map(camp => {
@@ -57,7 +67,8 @@ fn is_majority(camp: Int, camps: [Int], bonds: [Bond], racks: [Int]) -> Bool {
   held = bonds.filter(bond => bond.outcome is :in_step)
   parted = bonds.filter(bond => bond.outcome is :parted)
   members = List.filled_by(racks.size, i => i).filter(i => camps[i] == camp)
-  own = members.map(i => racks[i])
+  along = held.filter(bond => camps[bond.companion] == camp).map(bond => bond.sensor)
+  own = (members + along.map(i => Int(i))).map(i => racks[i])
   zone = Set.of(own + neighbors(camp, camps, bonds).map(i => racks[i]))
   split = neighbors(camp, camps, parted).map(i => racks[i])
   torn = members.filter(i => 2 * count_within(parted, i, camps) > count_within(held, i, camps))

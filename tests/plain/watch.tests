@@ -64,7 +64,7 @@ pub fn PlainWatch.observe(edit self, window: Window) -> List<Breakaway>? {
     }
   })
 
-  standings = plain_camps.standings(bonds_in(checks, enough), @racks)
+  standings = plain_camps.standings(bonds_in(checks, enough), @racks, @is_astray)
   is_doubted = List.filled_by(checks.size, i => {
     compared[i].is_empty()
       or standings[i] is :outside
@@ -80,13 +80,18 @@ pub fn PlainWatch.observe(edit self, window: Window) -> List<Breakaway>? {
 
   for _ in 0..8 {
     verdicts = List.filled_by(checks.size, i => {
-      if verdicts[i] is not none or standings[i] is not :outside { return verdicts[i] }
+      is_accused = @is_astray[i] or standings[i] is :outside
+      if verdicts[i] is not none or not is_accused { return verdicts[i] }
       @shared_parting(ballots[i], verdicts, is_doubted)
     })
   }
 
   @is_astray = List.filled_by(checks.size, i => {
-    verdicts[i] is not none or (@is_astray[i] and compared[i].is_empty())
+    is_cleared = standings[i] is not :outside
+      or ballots[i].any(
+        check => check.parting is none and standings[check.tie.companion] is :in_majority
+      )
+    verdicts[i] is not none or (@is_astray[i] and (compared[i].is_empty() or not is_cleared))
   })
 
   breakaways = Set.of(@racks).keys().sorted().filter_map(rack => @breakaway(rack, verdicts))
@@ -170,8 +175,9 @@ fn bonds_in(checks: [List<Check>], enough: Int) -> List<Bond> {
     for Check { tie, shared, parting, .. } in own.first_items(5) {
       var outcome = if parting is none { Outcome.in_step } else { Outcome.parted }
       if shared < enough { outcome = :not_compared }
+      is_weak = Int(tie.line.scale).abs() < 57_344
       if tie.is_usual {
-        bonds.push(Bond { sensor, companion: tie.companion, outcome })
+        bonds.push(Bond { sensor, companion: tie.companion, outcome, is_weak })
       }
     }
   }
