@@ -137,3 +137,18 @@ test "while three quarters of a zone are sound, a listed rack that's as hot stay
     expect spread.has_gains or found.deviation == spread.heat
   }
 }
+
+test "a rack that's listed doesn't have its new companions confirmed, though it parted from none" {
+  var watch = taught_watch(64)
+  companions = watch.companions(0)
+
+  // It takes on a stand-in just before it fails, and then keeps in step with them all.
+  expect show(edit watch, Row(64).without(companions[0])) == []
+  var probe = copy watch
+  expect show(edit probe, Row(64).without(companions[0])) == []
+  hot = [0] + probe.companions(0).map(rack => Size(rack))
+  expect hot.size == 7
+
+  expect show_hot(edit watch, 64, hot) == listings(hot)
+  expect watch.companions(0) == companions
+}
