@@ -372,6 +372,13 @@ fn Watch.review_ties(edit self, troubles: [Trouble], window: Window, calm: Set<(
   claim never panics
   claim are_earned(@ties, old @ties, window)
 
+  // No tie of an astray sensor's becomes usual.
+  claim every sensor, ties in @ties {
+    if @is_astray[sensor] {
+      every tie in ties { (old @ties)[sensor].has(tie) }
+    }
+  }
+
   strictness = @strictness
   for trouble in troubles {
     invariant has_no_new_ties(@ties, old @ties)
