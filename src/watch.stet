@@ -379,30 +379,20 @@ fn Watch.review_ties(edit self, troubles: [Trouble], window: Window, calm: Set<(
     }
   }
 
-  strictness = @strictness
-  for trouble in troubles {
-    invariant has_no_new_ties(@ties, old @ties)
+  (strictness, is_astray) = (@strictness, @is_astray)
+  places = places_in(troubles, @racks.size)
+  @ties.parallel_each((sensor, edit ties) => {
+    if ties.all(tie => tie.is_usual) { return }
 
-    sensor = trouble.sensor
-    @ties[sensor].retain(tie => {
-      has_held = not @is_astray[sensor] and not trouble.has_parted_from(tie.companion)
-      tie.is_usual or has_held or not can_review(sensor, tie.companion, window, strictness, calm)
+    ties = ties.filter_map(tie => {
+      if tie.is_usual { return tie }
+      if not can_learn(sensor, tie.companion, window, strictness) { return tie }
+      if calm.has((sensor, tie.companion)) { return tie }
+
+      has_parted = places[sensor] is some(place) and troubles[place].has_parted_from(tie.companion)
+      if is_astray[sensor] or has_parted { none } else { Tie { ..tie, is_usual: true } }
     })
-  }
-
-  @ties.parallel_each(
-    (sensor, edit ties) => make_usual(edit ties, sensor, window, strictness, calm)
-  )
-}
-
-fn can_review(
-  sensor: Size,
-  other: Size,
-  window: Window,
-  strictness: Strictness,
-  calm: Set<(Size, Size)>,
-) -> Bool {
-  can_learn(sensor, other, window, strictness) and not calm.has((sensor, other))
+  })
 }
 
 fn Watch.review_stand_ins(edit self, is_away: [Bool]) {
@@ -436,23 +426,6 @@ fn dismiss_stand_ins(edit ties: List<Tie>, is_astray: [Bool], is_away: [Bool]) {
 
   for tie in ties.split_off(max_companions) {
     if not is_astray[tie.companion] and has_room(ties, is_away) { ties.push(tie) }
-  }
-}
-
-fn make_usual(
-  edit ties: [Tie],
-  sensor: Size,
-  window: Window,
-  strictness: Strictness,
-  calm: Set<(Size, Size)>,
-) {
-  claim every i, tie in old ties { ties[i].companion == tie.companion }
-  claim every tie in ties { is_earned(tie, sensor, old ties, window) }
-
-  for edit tie in ties {
-    if not tie.is_usual and can_review(sensor, tie.companion, window, strictness, calm) {
-      tie.is_usual = true
-    }
   }
 }
 
@@ -803,7 +776,7 @@ fn add_accomplices(
   claim every verdict in verdicts { verdict.0 < is_doubted.size }
 
   for _ in 0..max_revotes {
-    astray = Map.of_pairs(verdicts)
+    astray = Map.of(verdicts, verdict => verdict)
     found = accused.filter_map(trouble => {
       if astray.has(trouble.sensor) { return none }
       voters = trouble.checks.filter(check => check.can_vote())
