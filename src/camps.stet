@@ -56,7 +56,8 @@ pub fn standings(bonds: [Bond], racks: [Int], was_astray: [Bool]) -> List<Standi
     }
   }
 
-  camps.map(camp => {
+  List.filled_by(racks.size, sensor => {
+    camp = camps[sensor]
     if is_majority[camp] { return Standing.in_majority }
     if partings[camp] > in_step[camp] { :outside } else { :unknown }
   })
@@ -138,40 +139,40 @@ fn first_in_camp(edit earlier: [Size], sensor: Size) -> Size {
 
 // Returns whether each camp is a majority. A rack goes along with a camp if one of its sensors is
 // in it, or kept in step with a companion that is, so a silent rack is only nearby. It's against if
-// a sensor outside the camp parted from it, or one inside parted from over a third of it.
+// a sensor outside the camp parted from it, or one inside parted in over a third of its
+// bonds there.
 fn majorities(bonds: [Bond], camps: [Size], racks: [Int]) -> List<Bool> {
   proved require are_among(bonds, racks.size), camps.size == racks.size
   proved require every camp in camps { camp < racks.size }
   claim never panics
   claim result.size == racks.size
 
-  var sides = Map<(Size, Int), Side>()
+  var zones = List.filled(racks.size, Zone {})
   for sensor, balance in balances_in(camps, bonds, weight: 2) {
-    take_side(edit sides, camps[sensor], racks[sensor], if balance < 0 { :against } else { :along })
+    zones[camps[sensor]].add(racks[sensor], if balance < 0 { :against } else { :along })
   }
 
   for bond in bonds {
     if camps[bond.sensor] == camps[bond.companion] { continue }
     for (member, other) in bond.both_ways() {
-      side: Side = match bond.outcome {
+      zones[camps[member]].add(racks[other], match bond.outcome {
         :parted => :against
         :in_step if other == bond.sensor => :along
         else => :nearby
-      }
-
-      take_side(edit sides, camps[member], racks[other], side)
+      })
     }
   }
 
-  var leads = List.filled(racks.size, 0)
-  for (camp, _), side in sides { leads[camp] += 10 * Int(side is :along) - majority_in_ten }
-  leads.map(lead => lead >= 0)
+  zones.map(zone => {
+    10 * zone.sides.count((_, side) => side is :along) >= majority_in_ten * zone.sides.size
+  })
 }
 
-// How a rack stands to a camp whose zone it's in. A later one outweighs an earlier one.
+// How each rack stands to a camp. A later case outweighs an earlier one.
+type Zone { sides: Map<Int, Side> = Map() }
 type Side = nearby | along | against
 
-fn take_side(edit sides: Map<(Size, Int), Side>, camp: Size, rack: Int, side: Side) {
-  edit known = sides.get_or_insert((camp, rack), side)
+fn Zone.add(edit self, rack: Int, side: Side) {
+  edit known = @sides.get_or_insert(rack, side)
   if Int(side) > Int(known) { known = side }
 }

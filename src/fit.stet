@@ -97,7 +97,8 @@ pub simd fn agreed_line(xs: Points, ys: Points) -> Line? {
 
   slope = Line { scale, offset: 0 }
   offsets = pairs.map(((low, high)) => {
-    [low, high].sum(at => slope.residual(xs.values[at], ys.values[at])) / 2
+    first = slope.residual(xs.values[low], ys.values[low])
+    (first + slope.residual(xs.values[high], ys.values[high])) / 2
   })
 
   rough = Line { scale, offset: try Offset.of(try median(offsets)) }

@@ -10,6 +10,8 @@ import ./narrow { Range }
 
 pub const max_points = 256
 
+pub type Position = Int where 0 <= it < max_points
+
 // Values past the size are copies of the first.
 pub type Points {
   pub readonly values: [i32; max_points],
@@ -109,9 +111,8 @@ inline fn value_of_rank(values: [i32], range: Range, rank: Size) -> i32 {
 
 // Pairs the positions of so many of the lowest points with those of as many of the highest. Each
 // pair is far apart, and a stray reading can only spoil the one that it's in.
-pub simd fn Points.far_pairs(self, count: Size) -> List<(Size, Size)> {
+pub simd fn Points.far_pairs(self, count: Size) -> List<(Position, Position)> {
   claim never panics
-  claim every pair in result { pair.0 < @size and pair.1 < @size }
 
   simd512.enable()
   values = @values[..@size]
@@ -132,11 +133,11 @@ inline fn Points.positions_past(
   edge: i32,
   count: Size,
   reaches: fn(i32) -> Bool,
-) -> List<Size> {
+) -> List<Position> {
   var past = u32(0)
   for value in @values[..@size] { past = past +% u32(Int(reaches(value) & (value != edge))) }
 
-  var found = List<Size>(), spare = count - past
+  var found = List<Position>(), spare = count - past
   found.reserve_exact(count)
   for block in 0..max_points / 64 {
     var reaching = masks.bitmask_x64(k => reaches(@values[64 * block + k]))
@@ -147,8 +148,9 @@ inline fn Points.positions_past(
       reaching = masks.clear_first_set_bit(reaching)
       if at >= @size { break }
       is_at_edge = @values[at] == edge
-      if spare > 0 or not is_at_edge { found.push(at) }
-      spare -= Int(is_at_edge)
+      if is_at_edge and spare <= 0 { continue }
+      found.push(at)
+      if is_at_edge { spare -= 1 }
     }
   }
 

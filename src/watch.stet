@@ -640,6 +640,8 @@ fn Watch.check(self, sensor: Size, outlines: [Outline?], edit shelf: Shelf) -> T
 
 // There's a parting, or none, for each of the sensor's ties.
 inline fn Watch.trouble(self, sensor: Size, partings: [Parting?], window: Window) -> Trouble {
+  proved require sensor < @racks.size, partings.size == @ties[sensor].size
+
   ties = @ties[sensor]
   Trouble {
     sensor,
@@ -679,23 +681,24 @@ fn Watch.verdicts(self, troubles: [Trouble], window: Window) -> (List<(Size, Par
   add_accomplices(edit verdicts, accused, is_doubted, @strictness.margin)
 
   found = Set.of(verdicts.map(verdict => verdict.0))
-  uncleared = accused
-    .filter(trouble => not trouble.has_held_with_majority(standings))
-    .map(trouble => trouble.sensor)
-    .filter(
-      sensor => @is_astray[sensor] and standings[sensor] is :outside and not found.has(sensor)
-    )
-  (verdicts.sorted_by(verdict => verdict.0), Set.of(uncleared))
+  var uncleared = Set<Size>()
+  for trouble in accused {
+    sensor = trouble.sensor
+    if @is_astray[sensor] and trouble.is_still_away(standings) and not found.has(sensor) {
+      uncleared.add(sensor)
+    }
+  }
+
+  (verdicts.sorted_by(verdict => verdict.0), uncleared)
 }
 
-fn Trouble.has_held_with_majority(self, standings: [Standing]) -> Bool {
+// Its camp has left, and it kept in step with no companion in the majority.
+fn Trouble.is_still_away(self, standings: [Standing]) -> Bool {
   proved require @is_among(standings.size)
 
-  @checks.any(
-    check => check.can_vote()
-      and check.parting is none
-      and standings[check.tie.companion] is :in_majority
-  )
+  standings[@sensor] is :outside and not @checks.any(check => {
+    check.can_vote() and check.parting is none and standings[check.tie.companion] is :in_majority
+  })
 }
 
 // Stand-ins are left out, since they're learned while something is wrong.
@@ -778,13 +781,12 @@ fn add_accomplices(
   for _ in 0..max_revotes {
     astray = Map.of(verdicts, verdict => verdict)
     found = accused.filter_map(trouble => {
-      if astray.has(trouble.sensor) { return none }
       voters = trouble.checks.filter(check => check.can_vote())
-      if voters.any(
-        check => not is_doubted[check.tie.companion] and not astray.has(check.tie.companion)
-      ) {
-        return none
-      }
+      has_sound_voter = voters.any(check => {
+        not is_doubted[check.tie.companion] and not astray.has(check.tie.companion)
+      })
+
+      if has_sound_voter or astray.has(trouble.sensor) { return none }
 
       shared = voters
         .filter(check => check.parting is none)
