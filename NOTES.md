@@ -39,7 +39,7 @@
 - The caller's margin has to cover a rack's own load. The watch can't tell that from a fault, and doesn't learn a margin for each rack.
 - A sensor may be listed when all that it's compared with has failed, since a wrong listing costs less than a missed one.
 - A sensor has up to five companions, each in a different rack, and never in its own. It keeps them until `forget`. While one is astray or silent, it may take a stand-in. `companions` leaves out one that's astray, but not one that's silent. A window of any length sends away a stand-in that's astray or no longer needed. A silent stand-in is kept, and may get a stand-in of its own. If a sensor that has ten in all takes on another, its oldest silent stand-in gives way.
-- A pair's line needs ten of 19 pairs of the companion's lowest and highest readings to agree on its scale, to within an eighth. That doesn't change with `min_readings`.
+- A pair's line needs ten of 19 pairs of the companion's lowest and highest readings to agree on its scale, to within an eighth. That doesn't change with `min_readings`. If that line doesn't keep them close enough, the one with the fewest misses may be learned, if its scale is within a 16th of it.
 - A companion is only taken on if the two stay within half the margin, with no allowance for rounding. It counts as usual after one more window in step, which does allow for it. The two need 60 shared readings in each window, or enough to be compared if that's more. With fewer, in a window of any length, a new companion waits, neither confirmed nor ruled out. It also waits if the window is too calm for the pair, but usual companions are still compared in one.
 - Sensors that kept in step with their first five companions, directly or through others, are a camp. A companion whose scale is under 7/8 joins no two sensors. A camp's zone is its own racks and those that it shares such companions with, either way, even if they're silent. A camp that seven in ten of those racks go along with is the majority.
 - Another camp has left if it parted from the majority more often than it kept in step with that or itself. If it has a sensor that was astray, partings from sensors of any larger camp count too, unless those were astray.

@@ -129,8 +129,16 @@ pub fn learn(own: Sensor, companion: Size, other: Sensor, strictness: Strictness
 
   // Half the margin is kept for what this window doesn't show.
   strict = Strictness { ..strictness, margin: margin / 2 }
-  tie = Tie { companion, line: try fit.agreed_line(other.movement.points, own.movement.points) }
-  if tie.has_parted(own.source, other.source, strict) { none } else { tie }
+  (xs, ys) = (other.movement.points, own.movement.points)
+  agreed = Tie { companion, line: try fit.agreed_line(xs, ys) }
+  if not agreed.has_parted(own.source, other.source, strict) { return agreed }
+
+  // In heavy noise, only the line with the fewest misses may stay close enough. Stray readings can
+  // sway that one, so it needs nearly the same scale.
+  closest = Tie { companion, line: try fit.fit(xs, ys, strict.margin) }
+  is_alike =
+    16 * (Int(closest.line.scale) - agreed.line.scale).abs() <= Int(agreed.line.scale).abs()
+  if is_alike and not closest.has_parted(own.source, other.source, strict) { closest } else { none }
 }
 
 // The same, from just the readings that are outside the pair's gaps.

@@ -3,9 +3,9 @@
 # core or all, and with or without AVX-512. It's run again with one reading in 100 missing.
 set -e
 stet build bench/week.stet -o tmp/week
-tmp/week | grep 'checksum e1e86233'
-tmp/week 100 | grep 'checksum f509f41a'
+tmp/week | grep 'checksum 3c0563ce'
+tmp/week 100 | grep 'checksum 605209ea'
 
 stet build bench/week.stet --no-avx512 -o tmp/week_avx2
-STET_CORES=1 tmp/week_avx2 | grep 'checksum e1e86233'
-STET_CORES=1 tmp/week_avx2 100 | grep 'checksum f509f41a'
+STET_CORES=1 tmp/week_avx2 | grep 'checksum 3c0563ce'
+STET_CORES=1 tmp/week_avx2 100 | grep 'checksum 605209ea'

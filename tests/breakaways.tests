@@ -218,3 +218,26 @@ test "two-hour outages get no sound rack listed, and hide no failed one" {
     expect site.watch.unchecked() == []
   }
 }
+
+test "a blip in the first window gets no rack of an ordinary hall listed in the next two days" {
+  set_time_limit(120s)
+  room = Hall(Layout { zones: 2, racks: 32, seed: each(1, 2, 3) })
+  var site = Site { watch: Watch(room.rack_of_each_sensor(), margin: 150), room, minutes: 100 }
+  var sensors = site.room.next_window(100)
+  for rack in 0..32 by 2 { sensors[sensors_per_rack * rack].readings[3 * rack] = 0 }
+  expect site.observe(sensors) == []
+  for _ in 0..28 { expect site.next() == [] }
+  expect site.watch.unchecked() == []
+}
+
+test "a wide failure in a wandering hall leaves no wrong listing once it's mostly mended" {
+  set_time_limit(120s)
+  var site = Site.settled(Layout { zones: 1, racks: 16, wander: 10.0, seed: each(1..=6) }, 240)
+  for hot in reverse 4..=13 {
+    _ = site.next_warmed(List.filled_by(16, i => if i < hot { i32(400) } else { 0 }))
+  }
+
+  heat = List.filled_by(16, rack => if rack < 4 { i32(400) } else { 0 })
+  _ = site.next_warmed(heat)
+  expect site.next_warmed(heat) == [0, 1, 2, 3]
+}

@@ -119,6 +119,17 @@ test "an ordinary hall is checked from its third window on" {
   expect watch.unchecked() == []
 }
 
+test "so is a hall whose noise leaves little room within half the margin" {
+  set_time_limit(120s)
+  var room = Hall(Layout { zones: 8, racks: 256, noise: 10.0 })
+  var watch = Watch(room.rack_of_each_sensor(), margin: 100)
+  for _ in 0..3 {
+    _ = show(edit watch, Row { sensors: room.next_window(1440) })
+  }
+
+  expect watch.unchecked() == []
+}
+
 // The middle two thirds of these readings span 42.
 test "a window is too calm if most of a sensor's readings span under a third of the margin" {
   margin = each(u32(126), 127)

@@ -303,8 +303,12 @@ fn PlainWatch.recruit(
     if pairs.size < 60 or pairs.size < enough or @is_calm(pairs) { continue }
 
     (xs, ys) = (pairs.map(pair => pair.other), pairs.map(pair => pair.own))
-    line = fit.agreed_line(shapes.points(xs), shapes.points(ys)) else continue
-    if parting_in(pairs, line, @margin / 2, enough) is none {
+    agreed = fit.agreed_line(shapes.points(xs), shapes.points(ys)) else continue
+    closest = fit.fit(shapes.points(xs), shapes.points(ys), @margin / 2) else agreed
+    lines = [agreed, closest]
+      .filter(line => (Int(line.scale) - agreed.scale).abs() <= Int(agreed.scale).abs() / 16)
+      .filter(line => parting_in(pairs, line, @margin / 2, enough) is none)
+    if lines.first() is some(line) {
       if @ties[sensor].size == 10 {
         oldest = @ties[sensor][5..].filter(tie => @is_silent[tie.companion])[0]
         @ties[sensor].retain(tie => tie != oldest)
