@@ -27,7 +27,6 @@
 - A window with gaps has version 2 of the format, which older readers refuse. Any other still has version 1.
 - Sensors with gaps can lead and follow. Where a leader has a gap, its followers' lines start from its last reading before the gap, or from its first if there's none before.
 - A sensor can name its leader, by position. It follows that one unless rule 2 or 3 forbids it, or they share no readings to fit a line to. Then it's stored alone, unless it was named itself.
-- Up to nine stray readings in a named leader cost each of its followers a correction apiece, wherever they fall.
 - If a named leader doesn't change over the readings that they share, its follower's line has a scale of 1 and their median difference.
 - A window in which a sensor names itself, or a position past the last, is refused for the first such sensor. Uneven readings and marks past the end are reported before that.
 - A named leader's group is kept even if it loses bytes, so long as the window's other groups save as many. If they don't, the groups that lose most are broken up. Their sensors that name nobody are then placed again, and what that saves brings no group back.
@@ -48,7 +47,7 @@
 - A stand-in in the majority can't accuse a sensor that's in it too, or clear one that has left it, if any of the sensor's first five companions was compared.
 - A sensor is astray if it parts from more than half of the usual companions that it was compared with. Companions that look astray themselves, have left the majority, were astray in the last window and aren't in the majority now, or weren't compared with any usual companion of their own don't vote unless there are no others. If only such companions can vote, a sensor is also cleared if one that looks sound has it as a usual companion, and kept in step with it. The vote is repeated until it settles.
 - An astray sensor stays astray if gaps leave it no usual companion to compare with, whatever any witness says. So does a silent one whose companions have all been forgotten. Forgetting its own rack ends that.
-- If all of a rack's astray sensors are like that, its listing is carried over, with first sample 0 and the deviation last listed for the rack. Otherwise those two figures come from the sensors that were compared.
+- If all of a rack's astray sensors are like that, its listing is carried over, with first sample 0 and the deviation last listed for the rack. Otherwise those two figures come from the sensors that the vote found astray.
 - A rack is unchecked if none of its sensors was compared with a companion that was usual when the latest window began. The reason is "silent" if all of its sensors were, and otherwise "no companion". Before any window, every rack is unchecked, with no companion. `forget` doesn't change what the latest window left unchecked.
 - A rack is listed if any of its sensors is astray, whether too warm or too cold. While it's listed, it gains no companions and becomes nobody's.
 - In a window that's shorter than `min_readings`, all of the readings have to be off. A window with no samples lists nothing, and like a refused one, changes nothing. Being too short to learn from goes by a window's length, and not by how much of it is missing.

@@ -71,7 +71,7 @@ Sensors that name nobody are placed as usual, and may follow a named leader. One
 - The window would be larger than with every sensor alone. A leader is stored exactly, so a small group may lose bytes. It's kept if the other groups save as many, and otherwise those that lose most are broken up.
 - It's in a chain or a ring of names, since no sensor can both lead and follow. If A names B and B names C, then B leads A, and doesn't follow C.
 
-A named sensor that's left with no followers isn't a leader.
+A named sensor that's left with no followers isn't a leader. Up to nine stray readings in a named leader only cost each follower a correction at each of them.
 
 ## Missing readings
 List the samples that a sensor lacks in `missing`, in any order. Whatever `readings` has in those places is ignored, and no value is reserved.
@@ -85,15 +85,20 @@ racksensors.decode(racksensors.encode([series])).readings_with_gaps(0)  // [2000
 - The watch only compares two sensors where both have readings, and only if they share **enough**. That's `min_readings`, or the window's length if that's less. To learn a companion, they also need 60.
 - A sensor that doesn't have enough readings is **silent**. Those that it's a companion of keep it, and look for stand-ins, which take two windows to count. A sensor has at most ten companions and stand-ins together. If it has ten and takes on another, its oldest silent stand-in gives way.
 - A rack is **unchecked** if none of its sensors was compared with a companion that was usual when the window began. The reason is `:silent` if all of its sensors were. Every rack is unchecked until the third window.
-- A sensor that's astray stays so while gaps keep it from being compared, since overheating can kill a sensor. If that goes for all of a rack's astray sensors, its listing has `is_carried_over` set, a first sample of 0 and the deviation that was last listed. `forget` ends that.
+- A sensor that's astray stays so while gaps keep it from being compared, since overheating can kill a sensor. If that goes for all of a rack's astray sensors, its listing has `is_carried_over` set, a first sample of 0 and the deviation that was last listed. `forget` ends that. A listing is also carried over if the rack is still away from the sound ones, but its companions have failed too and can't say how far.
 
 ## What the watch can't see
 It compares racks with each other, so it doesn't replace an alarm on temperature.
-- If a whole zone warms together, nobody has broken away. If most of it fails in the same way, sound racks may be listed in place of the failed ones. Two racks that only have each other are both listed.
+- If a whole zone warms together, nobody has broken away. If most of it fails in the same way, sound racks may be listed in place of the failed ones. That comes right within three windows of three quarters of the zone being sound again, and not silent. Two racks that only have each other are both listed.
+- It knows a zone only as the sensors that are linked by companions. So where a few of them had a leader to themselves, three quarters of those have to be sound. That, or companions that were first learned during the failure, left wrong listings in up to one made-up zone in 100 when exactly a quarter stayed hot. `forget` those racks once they're all sound.
+- **A rack that fails in the same window as its companions may be missed,** and shows as checked. In made-up halls with a third of a zone failed at once, that was under one failed rack in 1,000. A rack that's already listed stays so when its companions fail, but its deviation may then be measured against them.
 - Each sensor is only compared with a few others, so a sound rack can be listed if most of those fail. In the made-up halls that didn't happen with a tenth of a zone failed at once. With a fifth to a third failed, it happened to at most about one sound rack in 400.
 - It can't tell a rack's own load or noise from a fault. In made-up halls with nothing failed and windows of 100 readings or more, no sound rack was listed when the margin was four times the tolerance, plus eight times the standard deviations of those two. With less, a sound rack may be listed now and then, more often in a long window or a small zone, and racks that wander far may find no companions.
 - It sees rebuilt readings, so it ignores what rounding could explain. That's a sensor's own tolerance, plus its companion's times the size of the scale between them, rounded up, using the tolerances that the window reports. So a sensor that moves eight times as far as its companions may have to be off by nine times the tolerance. This doesn't cover an error in the scale itself, which was learned from rebuilt readings too.
 - **It only learns from windows of at least 60 readings, and 100 are safer.** Racks in different zones can move alike for a while by chance, and are then companions for good. With a reading a minute, windows of 60 got the odd sound rack listed, and windows of 100 got none. The same goes for two sensors that share only a short part of a long window. A shorter window is still checked against the usual companions, so you can teach with long windows and get quick warnings from short ones.
+- **It learns nothing about a pair from a window that's too calm.** That's when, for either sensor, the middle two thirds of the readings that they share span less than a third of the margin. Of over 256 readings, it goes by 256 that are spread through them. Usual companions are still checked in a calm window, and a rack that has none is unchecked. So a wide margin needs livelier air. With windows of 100, the made-up halls were nearly all checked from the third window at a margin of 150, and from the sixth at about 300.
+- **A rise far beyond what the watch learned from can still get sound racks listed,** since an error in a scale grows with it. In made-up zones that learned from air near that limit, with the margin advised above, a shared rise of three margins listed none. One of five listed up to one rack in 170, and one of ten up to one in 10.
+- Up to nine bad readings while it learns get no rack listed later, but may delay that rack's learning by a window.
 - It learns companions from two windows in which racks share a leader. Windows that are too steady for a leader to pay teach it nothing. A rack that has found no `companions` is never listed.
 - A fault that starts while a rack is unchecked can be learned as usual by its stand-ins. And if gaps leave a sensor only failed companions to compare with, they decide whether it's listed.
 - It isn't saved. After a restart, have it observe the stored windows again, starting from before any fault that's still there, and repeat any `forget`.
@@ -106,12 +111,12 @@ These are from `stet build bench/main.stet -o tmp/bench && tmp/bench`, on four c
 | A day | 4,096 × 1,440 | 23.6 MB | 1,018 KB | 71 KB | 10 ms | 4 ms |
 | An hour | 4,096 × 60 | 1.0 MB | 61 KB | 30 KB | 15 ms | 1 ms |
 | Noise of 0.1 °C | 4,096 × 1,440 | 23.6 MB | 1,200 KB | 327 KB | 15 ms | 6 ms |
-| A tolerance of 0 | 4,096 × 1,440 | 23.6 MB | 5,457 KB | 4,612 KB | 60 ms | 45 ms |
+| A tolerance of 0 | 4,096 × 1,440 | 23.6 MB | 5,457 KB | 4,610 KB | 60 ms | 45 ms |
 | A cooler for each rack | 4,096 × 1,440 | 23.6 MB | 1,020 KB | 1,020 KB | 105 ms | 15 ms |
-| A larger hall | 16,384 × 1,440 | 94.4 MB | 4,064 KB | 292 KB | 45 ms | 12 ms |
-| The same, with a named leader for each cooler | 16,384 × 1,440 | 94.4 MB | 4,064 KB | 363 KB | 20 ms | 12 ms |
+| A larger hall | 16,384 × 1,440 | 94.4 MB | 4,064 KB | 293 KB | 45 ms | 12 ms |
+| The same, with a named leader for each cooler | 16,384 × 1,440 | 94.4 MB | 4,064 KB | 364 KB | 20 ms | 12 ms |
 
-bench/week.stet times a week of the larger hall, with each rack also wandering by about 0.1 °C. Encoding, decoding, rebuilding and watching all seven days takes 0.6 to 0.9 s, depending on how busy the machine is, and about 30% longer without AVX-512. It peaks at about 305 MB, of which 260 MB is the caller's own readings and the rebuilt ones.
+bench/week.stet times a week of the larger hall, with each rack also wandering by about 0.1 °C. Encoding, decoding, rebuilding and watching all seven days takes 0.4 to 0.9 s, depending on how busy the machine is, and about 30% longer without AVX-512. It peaks at about 310 MB, of which 260 MB is the caller's own readings and the rebuilt ones.
 
 With one reading in 100 missing (`tmp/week 100`), that week takes about twice as long, and each missing reading adds under 2 bytes. If anything is missing, `encode` works on a copy of the readings. A sensor that has only a small part of a window may be stored alone, and then finds no companions in it.
 
@@ -144,13 +149,13 @@ These are proved too, by claims in the files named.
 - They're about the calls of `encode` that return. That it never panics or runs forever is only tested. It checks its indexes, its plain arithmetic and that each follower's leader really leads as it runs, and would panic if one were wrong.
 - An encoder that stored every sensor alone would satisfy them. That it finds good leaders and lines is only tested, and so is that a sensor does follow the leader that it names.
 - **It isn't proved that a rack that breaks away is listed, or that a sound one isn't.** The proofs cover comparing one pair of sensors. It's only tested that the watch checks every sensor, that its vote blames the right rack, and that missing readings sway neither the vote nor the lines that it learns.
-- Nothing proves that the line learned for a pair is right, and a wrong one puts sound racks out of step. That can happen if it's learned under a named leader while the air is nearly steady (see REVIEWS.md).
+- Nothing proves that the line learned for a pair is right, and a wrong one puts sound racks out of step. It's only tested that calm air and bad readings don't teach a wrong one.
 - They assume the claims of Stet's own libraries, and that parallel work gives a plain loop's result.
 
 ## What's only tested
-- **The right racks are listed, and no others.** That runs on made-up halls, in windows of 100 to 1,440 readings, both with and without loads of the racks' own. It includes a leader's rack failing, nearly a third of a zone failing at once, the same place failing in every row, all of a sensor's companions failing, drawn histories of faults, repairs and drift, and each day of bench/week.stet. The choice of companions and stand-ins, what `forget` does, and a breakaway's first sample and deviation are only tested too.
+- **The right racks are listed, and no others.** That runs on made-up halls, in windows of 100 to 1,440 readings, both with and without loads of the racks' own. It includes a leader's rack failing, nearly a third of a zone failing at once, the same place failing in every row, all of a sensor's companions failing, drawn histories of faults, repairs and drift, and each day of bench/week.stet. Drawn too are the air and the bad readings that it learns from, wide failures that are mended in any order, and faults that spread from a listed rack to its companions. The choice of companions and stand-ins, what `forget` does, and a breakaway's first sample and deviation are only tested too.
 - With gaps, the right racks are listed in made-up halls with lost polls and two-hour outages. Drawn gaps never get a row of exact copies listed, or its hot rack off the list. Which racks are unchecked, a carried-over listing's figures, stand-ins for silent companions, that a new companion waits, and the bytes that gaps take are only tested.
-- Names are followed, apart from the cases under "Naming a leader". Which sensor an `InvalidLeader` reports, and which stand-in gives way, are only tested too.
+- Names are followed, apart from the cases under "Naming a leader", and drawn stray readings in a named leader cost a correction each. Which sensor an `InvalidLeader` reports, and which stand-in gives way, are only tested too.
 - Copies find a leader. That runs on drawn cycles of up to 200 readings, and on each cycle of up to 9 in every window of 60 to 300.
 - A lost ending is refused, and so is a field that's out of range in a window with a valid checksum. Damage to several bytes is left to the CRC-32, which misses about one random change in four billion.
 - The bound on `decode`'s memory is measured on the built package, for 300 drawn forgeries of up to 20 MB (test/forged.sh). Large windows took up to about 300 bytes a reading, at worst with one reading to a sensor.

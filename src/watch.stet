@@ -130,7 +130,8 @@ spec fn are_earned(now: [List<Tie>], before: [List<Tie>], window: Window) -> Boo
 // min_readings of a window's readings are off by more than both the margin and what their two
 // tolerances could explain. Make the margin at least four times the sensors' tolerance, and add
 // room for what a sound rack does by itself. It learns from windows of at least 60 readings, and
-// 100 are safer.
+// 100 are safer. The middle two thirds of a sensor's readings in one have to span a third of the
+// margin, or it's too calm to learn from.
 pub fn Watch.new(racks: [Int], margin: u32, min_readings: Int = 10) -> Watch {
   require min_readings > 0
 
