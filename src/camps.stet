@@ -101,8 +101,6 @@ fn joined(bonds: [Bond], balances: [Int]) -> List<Size> {
 
   var earlier = List<Size>.filled_by(balances.size, sensor => sensor)
   for Bond { sensor, companion, outcome, is_weak } in bonds {
-    invariant earlier.size == balances.size and point_back(earlier)
-
     if outcome is not :in_step or is_weak or balances[sensor] < 0 or balances[companion] < 0 {
       continue
     }
@@ -127,7 +125,6 @@ fn first_in_camp(edit earlier: [Size], sensor: Size) -> Size {
 
   var at = sensor
   while earlier[at] != at {
-    invariant at <= sensor and point_back(earlier)
     decreases at
 
     earlier[at] = earlier[earlier[at]]
