@@ -69,7 +69,7 @@ pub fn missing(sensors: [Series], max_readings: Size, sensor: Size) -> List<Size
   round_trip(sensors, max_readings).missing(sensor)
 }
 
-// Rule 12. The calls that can't show a gap refuse just when there is one.
+// Rule 1 again. The calls that can't show a gap refuse just when there is one.
 pub fn readings(sensors: [Series], max_readings: Size, sensor: Size) -> List<i32> {
   require sensor < sensors.size
   claim succeeds == (is_allowed(sensors, max_readings) and sensors[sensor].missing.is_empty())
@@ -95,7 +95,7 @@ pub fn all_readings(sensors: [Series], max_readings: Size) -> List<List<i32>> {
   stored.all_readings()
 }
 
-// Rule 10. What's left in place of the missing readings changes no byte, and so no answer.
+// Rule 9. What's left in place of the missing readings changes no byte, and so no answer.
 pub fn placeholders_are_ignored(first: [Series], second: [Series]) -> Bool {
   proved require first.size == second.size, every i, each in first { each.matches(second[i]) }
   claim if succeeds { result }
@@ -128,7 +128,7 @@ pub fn follows_a_leader(stored: Window, sensor: Size) -> Bool {
   leader < stored.sensors() and stored.role(leader) is :leader
 }
 
-// Rule 13. A sensor that names a leader never follows a different one.
+// Rule 10. A sensor that names a leader never follows a different one.
 pub fn role(sensors: [Series], max_readings: Size, sensor: Size) -> Role {
   require sensor < sensors.size
   claim succeeds == is_allowed(sensors, max_readings)
