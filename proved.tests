@@ -1,4 +1,5 @@
 import ./demo/hall { Hall, Layout }
+import ./tests/helpers { roles_in }
 
 // The proofs say nothing about a call that panics, and some say nothing unless there's a follower.
 test "the rules' calls return for a hall that has every role, and corrections" {
@@ -9,7 +10,7 @@ test "the rules' calls return for a hall that has every role, and corrections" {
   limit = sensors.size * 300
 
   stored = round_trip(sensors, limit)
-  roles = List.filled_by(sensors.size, sensor => stored.role(sensor))
+  roles = roles_in(stored)
   expect roles.has(:leader) and roles.has(:alone) and roles[12] is :follower(_)
   expect not corrected(sensors, limit, 12).corrections(12).is_empty()
   expect window_pays(sensors)

@@ -1,55 +1,7 @@
 import random
 import ./demo/hall { Hall, Layout }
+import ./tests/helpers { checked_round_trip, roles_in }
 import ./tests/samples as drawn
-
-// Encodes and decodes a window, and checks every rule from the outside.
-fn checked_round_trip(sensors: [Series]) -> Window {
-  stored = decode(encode(sensors))
-  expect stored.sensors() == sensors.size
-  shown = stored.all_readings_with_gaps()
-  expect shown == List.filled_by(sensors.size, sensor => stored.readings_with_gaps(sensor))
-  if sensors.all(each => each.missing.is_empty()) {
-    expect stored.all_readings() == List.filled_by(sensors.size, sensor => stored.readings(sensor))
-  }
-
-  roles = roles_in(stored)
-  var total = 0, total_alone = 0
-  for sensor, each in sensors {
-    rebuilt = shown[sensor]
-    expect rebuilt.size == each.readings.size and stored.tolerance(sensor) <= each.tolerance
-    expect rebuilt.size.all_below(at => match rebuilt[at] {
-      none => each.missing.has(at)
-      some(reading) => not each.missing.has(at)
-        and (Int(reading) - each.readings[at]).abs() <= stored.tolerance(sensor)
-    })
-
-    if each.missing.is_empty() {
-      expect stored.readings(sensor).map(reading => some(reading)) == rebuilt
-    }
-
-    expect stored.corrections(sensor).all(correction => not each.missing.has(correction.start))
-
-    size_alone = decode(encode([Series { ..each, leader: none }])).stored_size(0)
-    match roles[sensor] {
-      :leader => expect stored.tolerance(sensor) == 0 and roles.has(:follower(sensor))
-      :follower(leader) =>
-        expect roles[leader] is :leader and stored.stored_size(sensor) < size_alone
-      :alone => expect stored.stored_size(sensor) == size_alone
-    }
-
-    if each.leader is some(named) and roles[sensor] is :follower(leader) { expect leader == named }
-
-    total += stored.stored_size(sensor)
-    total_alone += size_alone
-  }
-
-  expect total <= total_alone
-  stored
-}
-
-fn roles_in(stored: Window) -> List<Role> {
-  List.filled_by(stored.sensors(), sensor => stored.role(sensor))
-}
 
 test "any readings come back within their tolerances" (rows: List<(u32, [i32; 12])>) {
   sensors = rows.map(((tolerance, readings)) => Series { tolerance, readings: copy readings[..] })

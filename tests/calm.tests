@@ -5,6 +5,7 @@ import random
 
 import /demo/hall { Hall, Layout }
 
+import ./helpers { all_naming }
 import ./row { Row, new_watch, show, wave }
 
 // Each sensor has noise of up to 8. The air swings with this gain, and rises halfway through.
@@ -23,37 +24,30 @@ fn noisy_row(width: Size, window: Int, gain: Int, rise: Int = 0) -> Row {
 }
 
 // The last sensor is the cooler's.
-fn named(take row: Row) -> Row {
-  var sensors = take row.sensors
-  cooler = sensors.size - 1
-  for edit series in sensors[..cooler] { series.leader = cooler }
-  Row { sensors }
+fn cooled_row(window: Int, gain: Int, rise: Int = 0) -> Row {
+  Row { sensors: all_naming(noisy_row(17, window, gain, rise).sensors, 16) }
 }
 
 fn watch_after_steady_air() -> Watch {
   var watch = new_watch(17)
-  for window in 0..2 {
-    expect show(edit watch, named(noisy_row(17, window, 0))) == []
-  }
+  for window in 0..2 { expect show(edit watch, cooled_row(window, 0)) == [] }
 
   watch
 }
 
 test "steady air under a named cooler leaves every rack unchecked, and none listed" {
   var watch = watch_after_steady_air()
-  expect show(edit watch, named(noisy_row(17, 2, 0, rise: 300))) == []
+  expect show(edit watch, cooled_row(2, 0, rise: 300)) == []
   expect watch.unchecked() == row.unchecked(List.filled_by(17, rack => rack), :no_companion)
 }
 
 test "lively air then teaches the watch as usual" {
   var watch = watch_after_steady_air()
-  for window in 2..=11 {
-    expect show(edit watch, named(noisy_row(17, window, 8))) == []
-  }
+  for window in 2..=11 { expect show(edit watch, cooled_row(window, 8)) == [] }
 
-  expect show(edit watch, named(noisy_row(17, 12, 0, rise: 300))) == [] and watch.unchecked() == []
+  expect show(edit watch, cooled_row(12, 0, rise: 300)) == [] and watch.unchecked() == []
 
-  listed = show(edit watch, named(noisy_row(17, 13, 8).warmed(5)))
+  listed = show(edit watch, cooled_row(13, 8).warmed(5))
   expect listed.map(found => (found.rack, found.first_sample)) == [(5, 0)]
 }
 
@@ -102,8 +96,8 @@ test "whatever air it learned from, a rise of three margins gets no rack listed"
       sensors.push(Series { tolerance: spell.tolerance, readings })
     }
 
-    expect show(edit watch, if spell.is_named { named(Row { sensors }) } else { Row { sensors } })
-      == []
+    if spell.is_named { sensors = all_naming(sensors, 11) }
+    expect show(edit watch, Row { sensors }) == []
   }
 }
 

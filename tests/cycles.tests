@@ -3,6 +3,8 @@
 import racksensors { Series }
 import random
 
+import ./helpers { roles_in }
+
 fn copies(count: Size, signal: [Int]) -> List<Series> {
   List.filled_by(count, sensor => {
     readings = signal.map(value => i32(2000 + 10 * sensor + (40 + sensor) * value))
@@ -11,10 +13,7 @@ fn copies(count: Size, signal: [Int]) -> List<Series> {
 }
 
 fn followers_in(bytes: [u8]) -> Int {
-  window = racksensors.decode(bytes)
-  List
-    .filled_by(window.sensors(), sensor => window.role(sensor))
-    .count(role => role is :follower(_))
+  roles_in(racksensors.decode(bytes)).count(role => role is :follower(_))
 }
 
 test "copies of a short cycle find a leader" {
@@ -80,8 +79,7 @@ test "copies of every short cycle find a leader in a window of any length, even 
 
       // Where a cycle is only half hidden, noise can tip some copies to each lag, and so to a
       // leader of their own.
-      window = racksensors.decode(racksensors.encode(sensors))
-      roles = List.filled_by(8, sensor => window.role(sensor))
+      roles = roles_in(racksensors.decode(racksensors.encode(sensors)))
       expect not roles.has(:alone)
       expect roles.count(role => role is :leader) <= if noise == 0 { 1 } else { 2 }
     }

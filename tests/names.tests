@@ -1,33 +1,10 @@
 // Sensors that name their leaders.
 
-import racksensors { Correction, InvalidLeader, NoSuchSample, Role, Series, Uneven, Watch, Window }
+import racksensors { Correction, InvalidLeader, NoSuchSample, Role, Series, Uneven, Watch }
 import random { Rng }
 
+import ./helpers { all_naming, checked_round_trip, roles_in }
 import ./row { Row }
-
-fn all_naming(sensors: [Series], leader: Size) -> List<Series> {
-  var named = sensors.map(each => Series { ..each, leader })
-  named[leader].leader = none
-  named
-}
-
-// Stores a window, and checks that its readings come back.
-fn stored(sensors: [Series]) -> Window {
-  window = racksensors.decode(racksensors.encode(sensors))
-  for sensor, shown in window.all_readings_with_gaps() {
-    Series { tolerance, readings, missing, .. } = sensors[sensor]
-    for at, reading in readings {
-      expect (shown[at] is none) == missing.has(at)
-      if shown[at] is some(rebuilt) { expect (Int(rebuilt) - reading).abs() <= tolerance }
-    }
-  }
-
-  window
-}
-
-fn roles_in(window: Window) -> List<Role> {
-  List.filled_by(window.sensors(), sensor => window.role(sensor))
-}
 
 fn led_by(leader: Size, sensors: Size = 16) -> List<Role> {
   var roles = List.filled(sensors, Role.follower(leader))
@@ -52,11 +29,11 @@ test "the first sensor that names itself, or nobody in the window, has the windo
 
 test "with no names, the row is stored as it was before there were any" {
   expect racksensors.encode(Row().sensors).size == 318
-  expect roles_in(stored(Row().sensors)) == led_by(0)
+  expect roles_in(checked_round_trip(Row().sensors)) == led_by(0)
 }
 
 test "sensors follow the leader that they name" {
-  window = stored(all_naming(Row().sensors, 9))
+  window = checked_round_trip(all_naming(Row().sensors, 9))
   expect roles_in(window) == led_by(9)
   expect window.sensors().all_below(sensor => window.corrections(sensor).is_empty())
 }
@@ -64,11 +41,11 @@ test "sensors follow the leader that they name" {
 test "those that name nobody may follow it too" {
   var sensors = Row().sensors
   sensors[3].leader = 9
-  expect roles_in(stored(sensors)) == led_by(9)
+  expect roles_in(checked_round_trip(sensors)) == led_by(9)
 }
 
 test "a sensor is corrected just where it left the leader that it names" {
-  window = stored(all_naming(Row().warmed(3, 100, 129).sensors, 9))
+  window = checked_round_trip(all_naming(Row().warmed(3, 100, 129).sensors, 9))
   expect roles_in(window) == led_by(9)
   expect window.corrections(3) == [Correction { start: 100, end: 130, amount: 400 }]
   expect window.sensors().all_below(sensor => sensor == 3 or window.corrections(sensor).is_empty())
@@ -76,7 +53,7 @@ test "a sensor is corrected just where it left the leader that it names" {
 
 test "a named leader and its follower can both have gaps" {
   sensors = all_naming(Row().without(9, 50, 59).without(3, 100, 119).sensors, 9)
-  expect roles_in(stored(sensors)) == led_by(9)
+  expect roles_in(checked_round_trip(sensors)) == led_by(9)
 }
 
 test "a named leader is stored exactly, whatever its tolerance" {
@@ -85,7 +62,7 @@ test "a named leader is stored exactly, whatever its tolerance" {
     readings: List.filled_by(256, at => i32(2000 + 10 * sensor + (40 + sensor) * (at % 8))),
   })
 
-  window = stored(all_naming(sensors, 50))
+  window = checked_round_trip(all_naming(sensors, 50))
   expect roles_in(window) == led_by(50, 96) and window.readings(50) == sensors[50].readings
 }
 
@@ -95,7 +72,7 @@ test "the watch finds a rack's companions in its named group" {
     (sensors[sensor].leader, sensors[8 + sensor].leader) = (0, 8)
   }
 
-  window = stored(sensors)
+  window = checked_round_trip(sensors)
   expect roles_in(window) == led_by(0)[..8] + led_by(8)[8..]
 
   var watch = Watch(List.filled_by(16, rack => rack), margin: 100)
@@ -112,7 +89,7 @@ fn stranger() -> Series {
 test "a sensor that wouldn't shrink under its named leader is alone, though another would suit it" {
   var sensors = Row().sensors + [stranger(), Series { ..stranger(), leader: 16 }]
   sensors[3].leader = 16
-  roles = roles_in(stored(sensors))
+  roles = roles_in(checked_round_trip(sensors))
   expect roles[2..5] == [:follower(0), :alone, :follower(0)]
   expect roles[16..] == [:leader, :follower(16)]
 }
@@ -125,8 +102,8 @@ fn noisy_step() -> Series {
 
 test "a named group that loses bytes is kept only if the rest of the window saves as many" {
   pair = all_naming([noisy_step(), noisy_step()], 0)
-  expect roles_in(stored(pair)) == [:alone, :alone]
-  expect roles_in(stored(pair + Row().sensors))[..3] == [:leader, :follower(0), :leader]
+  expect roles_in(checked_round_trip(pair)) == [:alone, :alone]
+  expect roles_in(checked_round_trip(pair + Row().sensors))[..3] == [:leader, :follower(0), :leader]
 }
 
 test "if a named group is broken up, those in it that name nobody find a leader of their own" {
@@ -137,37 +114,37 @@ test "if a named group is broken up, those in it that name nobody find a leader 
 
   var sensors = [noisy_step()] + List.filled(5, step)
   sensors[1].leader = 0
-  expect roles_in(stored(sensors)) == [Role.follower(2), :alone] + led_by(2, 6)[2..]
+  expect roles_in(checked_round_trip(sensors)) == [Role.follower(2), :alone] + led_by(2, 6)[2..]
 }
 
 test "a sensor that's named and names another leads" {
   var sensors = Row().sensors
   (sensors[5].leader, sensors[3].leader) = (3, 9)
-  window = stored(sensors)
+  window = checked_round_trip(sensors)
   expect window.role(5) == :follower(3) and window.role(3) is :leader
 }
 
 test "but it follows if the one that names it wouldn't shrink" {
   var sensors = Row().sensors + [Series { ..stranger(), leader: 3 }]
   sensors[3].leader = 9
-  expect roles_in(stored(sensors)) == led_by(9) + [:alone]
+  expect roles_in(checked_round_trip(sensors)) == led_by(9) + [:alone]
 }
 
 test "every other name is followed in a long chain, or a ring" {
   var sensors = copy Row().sensors[..4]
   for sensor in 0..each(3, 4) { sensors[sensor].leader = (sensor + 1) % 4 }
-  expect roles_in(stored(sensors)) == [:follower(1), :leader, :follower(3), :leader]
+  expect roles_in(checked_round_trip(sensors)) == [:follower(1), :leader, :follower(3), :leader]
 }
 
 test "a steady leader can be named, but one with no readings gives no line" {
   steady = Series { tolerance: 0, readings: List.filled(240, i32(1800)) }
   readings = List.filled_by(240, at => i32(if at % 80 >= 70 { 2400 } else { 2000 }))
   rack = Series { tolerance: 0, readings, leader: 0 }
-  expect stored([steady, rack]).corrections(1)
+  expect checked_round_trip([steady, rack]).corrections(1)
     == [70, 150, 230].map(start => Correction { start, end: start + 10, amount: 400 })
 
   silent = Series { ..steady, missing: List<Size>.filled_by(240, at => at) }
-  expect roles_in(stored([silent, rack])) == [:alone, :alone]
+  expect roles_in(checked_round_trip([silent, rack])) == [:alone, :alone]
 }
 
 test "four stray readings in a named leader cost its followers four corrections" {
@@ -176,7 +153,7 @@ test "four stray readings in a named leader cost its followers four corrections"
   var sensors = all_naming(Row().sensors, 9)
   for at in places { sensors[9].readings[at] = stray }
 
-  window = stored(sensors)
+  window = checked_round_trip(sensors)
   expect roles_in(window) == led_by(9)
   expected = places.map(start => Correction { start, end: start + 1, amount })
   expect window.sensors().all_below(sensor => sensor == 9 or window.corrections(sensor) == expected)
@@ -226,7 +203,7 @@ fn expect_a_correction_each(strays: Strays) {
     Series { ..each, readings: List.filled_by(samples, at => each.readings[at % 240]) }
   })
 
-  window = stored(all_naming(sensors, 0) + padding)
+  window = checked_round_trip(all_naming(sensors, 0) + padding)
   expect roles_in(window)[..4] == led_by(0, 4)
   for sensor in 1..4 {
     expect window.corrections(sensor).all(correction => places.has(correction.start))
@@ -248,7 +225,7 @@ test "nor does a flat line win because they're far larger than the air's own cha
   var sensors = all_naming(List.filled(2, Series { tolerance: 25, readings }), 0) + Row().sensors
   places = [8, 38, 70, 104, 107, 175, 191]
   for at in places { sensors[0].readings[at] = i32.max_value() }
-  expect stored(sensors).corrections(1).map(correction => correction.start) == places
+  expect checked_round_trip(sensors).corrections(1).map(correction => correction.start) == places
 }
 
 test "with no names, a leader is found though every sensor has a stray reading in each quarter" {
@@ -257,7 +234,7 @@ test "with no names, a leader is found though every sensor has a stray reading i
     for at in 30 + sensor..240 by 60 { series.readings[at] = 8500 }
   }
 
-  window = stored(sensors)
+  window = checked_round_trip(sensors)
   expect roles_in(window).count(role => role is :follower(_)) == 15
   expect window.sensors().all_below(sensor => window.corrections(sensor).size <= 8)
 }
