@@ -3,27 +3,15 @@
 import racksensors { Series }
 import random { Rng }
 
-import ./row { Row, listing, new_watch, show, wave }
+import ./helpers { observe }
+import ./row { Row, first_racks, listing, new_watch, racks, show, wave }
 
 // Every rack reads 300 more from halfway through.
-fn risen(take row: Row) -> Row {
-  var sensors = take row.sensors
-  for edit series in sensors {
-    for edit reading in series.readings[120..] { reading += 300 }
-  }
-
-  Row { sensors }
-}
-
-fn with_stray(take row: Row, at: Size) -> Row {
-  var sensors = take row.sensors
-  sensors[3].readings[at] = 8500
-  Row { sensors }
-}
+fn risen(take row: Row) -> Row { row.warmed_all(first_racks(racks), first: 120, heat: 300) }
 
 test "a stray reading or an open door in calm air gets no rack listed when the zone warms" {
   calm = Row(gain: 2)
-  first = if each(true, false) { with_stray(calm, 8) } else { calm.warmed(3, 0, 4) }
+  first = if each(true, false) { calm.with_reading(3, 8, 8500) } else { calm.warmed(3, 0, 4) }
   var watch = new_watch()
   for row in [first, calm, calm, risen(calm)] { expect show(edit watch, row) == [] }
 }
@@ -31,7 +19,7 @@ test "a stray reading or an open door in calm air gets no rack listed when the z
 test "wherever a stray reading falls, the rack is soon checked, and only listed if it's hot" {
   sound = Row(gain: 5)
   var watch = new_watch()
-  for row in [with_stray(sound, each(0..240)), sound, sound, risen(sound)] {
+  for row in [sound.with_reading(3, each(0..240), 8500), sound, sound, risen(sound)] {
     expect show(edit watch, row) == []
   }
 
@@ -121,7 +109,7 @@ test "up to nine bad readings get no rack listed later, and delay it by at most 
       for edit reading in sensors[0].readings { reading += 400 }
     }
 
-    listed = show(edit watch, Row { sensors }).map(found => found.rack)
+    listed = observe(edit watch, sensors).map(found => found.rack)
     if window < 5 { expect listed == [] } else { expect listed == [0] }
 
     // Two racks with bad readings of their own may have over nine between them.

@@ -1,31 +1,21 @@
 // Many racks of a zone fail alike, and are mended.
 
-import racksensors { Breakaway, Series, Watch }
+import racksensors { Breakaway, Watch }
 import random
 
-import ./row { Row, listing, new_watch, show }
+import ./row { Row, first_racks, listing, show, watch_after }
 
-fn show_hot(edit watch: Watch, width: Size, hot: [Size]) -> List<Breakaway> {
-  var row = Row(width)
-  for rack in hot { row = row.warmed(rack) }
-  show(edit watch, row)
+fn show_hot(edit watch: Watch, width: Size, hot: [Int]) -> List<Breakaway> {
+  show(edit watch, Row(width).warmed_all(hot))
 }
 
-fn taught_watch(width: Size) -> Watch {
-  var watch = new_watch(width)
-  for _ in 0..2 { expect show_hot(edit watch, width, []) == [] }
-  watch
-}
-
-fn listings(hot: [Size]) -> List<Breakaway> { hot.sorted().map(rack => listing(rack, 0)) }
-
-fn first(count: Size) -> List<Size> { List<Size>.filled_by(count, rack => rack) }
+fn listings(hot: [Int]) -> List<Breakaway> { hot.sorted().map(rack => listing(rack, 0)) }
 
 test "once a wide failure is mostly mended, the racks that are still hot are listed" {
   left = each(3, 4)
-  var watch = taught_watch(16)
+  var watch = watch_after(2)
   for window in 2..=40 {
-    hot = first(max(14 - window, left))
+    hot = first_racks(max(14 - window, left))
     listed = show_hot(edit watch, 16, hot)
     if window >= 13 { expect listed == listings(hot) }
   }
@@ -40,8 +30,8 @@ data History {
 }
 
 // Returns which racks are hot in each window. The last have the same ones three times.
-fn History.windows(self) -> List<List<Size>> {
-  var rng = random.new(@seed), order = first(@width), windows = List<List<Size>>(), count = 0
+fn History.windows(self) -> List<List<Int>> {
+  var rng = random.new(@seed), order = first_racks(@width), windows = List<List<Int>>(), count = 0
   rng.shuffle(edit order)
   left = @width / 4 - rng.below(2)
   for each in @counts {
@@ -62,7 +52,9 @@ test "whatever failed before, just the hot racks are listed once three quarters 
   history: History,
 ) {
   set_time_limit(120s)
-  var watch = taught_watch(history.width), listed = List<Breakaway>(), hot = List<Size>()
+  var watch = watch_after(2, Row(history.width).sensors)
+  var listed = List<Breakaway>()
+  var hot = List<Int>()
   for each in history.windows() {
     hot = each
     listed = show_hot(edit watch, history.width, hot)
@@ -72,18 +64,18 @@ test "whatever failed before, just the hot racks are listed once three quarters 
 }
 
 test "racks that fail one by one stay listed while under seven in ten have" {
-  var watch = taught_watch(16)
+  var watch = watch_after(2)
   for count in 1..=11 {
-    expect show_hot(edit watch, 16, first(count)) == listings(first(count))
+    expect show_hot(edit watch, 16, first_racks(count)) == listings(first_racks(count))
   }
 }
 
 test "a hot rack stays listed while its companions are hot too, and after" {
-  var watch = taught_watch(64)
-  companions: List<Size> = watch.companions(0).map(rack => Size(rack))
+  var watch = watch_after(2, Row(64).sensors)
+  companions = watch.companions(0)
   expect companions.size == 5
   for window in 2..=9 {
-    hot: List<Size> = match window {
+    hot: List<Int> = match window {
       3..=6 => [0] + companions
       9 => []
       else => [0]
@@ -107,13 +99,13 @@ test "while three quarters of a zone are sound, a listed rack that's as hot stay
   spread: Spread,
 ) {
   set_time_limit(120s)
-  var rng = random.new(spread.seed), watch = new_watch(spread.width), sound = List<Series>()
-  for rack in 0..spread.width {
-    gain = if spread.has_gains { 7 + rng.below(7) } else { 10 }
-    sound.push(Row(rack + 1, gain).sensors[rack])
+  var rng = random.new(spread.seed), gains = List<Int>()
+  for _ in 0..spread.width {
+    gains.push(if spread.has_gains { 7 + rng.below(7) } else { 10 })
   }
 
-  for _ in 0..2 { expect show(edit watch, Row { sensors: sound }) == [] }
+  sound = Row.with_gains(gains)
+  var watch = watch_after(2, sound.sensors)
 
   var order = [rng.below(spread.width)] + List<Int>()
   for i in 0..spread.width / 4 {
@@ -123,11 +115,7 @@ test "while three quarters of a zone are sound, a listed rack that's as hot stay
 
   for window in 0..5 {
     hot = order.first_items(if window % 4 == 0 { 1 } else { 6 + rng.below(spread.width / 4 - 5) })
-    var row = Row { sensors: sound }
-    for rack in hot {
-      for edit reading in row.sensors[rack].readings { reading += i32(spread.heat) }
-    }
-
+    var row = sound.warmed_all(hot, heat: i32(spread.heat))
     for _ in 0..if window == 0 { 0 } else { spread.silent } {
       row = row.without(rng.below(spread.width))
     }
@@ -139,14 +127,14 @@ test "while three quarters of a zone are sound, a listed rack that's as hot stay
 }
 
 test "a rack that's listed doesn't have its new companions confirmed, though it parted from none" {
-  var watch = taught_watch(64)
+  var watch = watch_after(2, Row(64).sensors)
   companions = watch.companions(0)
 
   // It takes on a stand-in just before it fails, and then keeps in step with them all.
   expect show(edit watch, Row(64).without(companions[0])) == []
   var probe = copy watch
   expect show(edit probe, Row(64).without(companions[0])) == []
-  hot = [0] + probe.companions(0).map(rack => Size(rack))
+  hot = [0] + probe.companions(0)
   expect hot.size == 7
 
   expect show_hot(edit watch, 64, hot) == listings(hot)

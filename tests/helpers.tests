@@ -1,6 +1,6 @@
 // What tests do with any window's sensors. row.tests, site.tests and samples.tests make those up.
 
-import racksensors { Role, Series, Window, decode, encode }
+import racksensors { Breakaway, Role, Series, Watch, Window, decode, encode }
 
 // Encodes and decodes a window, and checks every rule from the outside.
 pub fn checked_round_trip(sensors: [Series]) -> Window {
@@ -56,4 +56,8 @@ pub fn all_naming(sensors: [Series], leader: Size) -> List<Series> {
   var named = sensors.map(each => Series { ..each, leader })
   named[leader].leader = none
   named
+}
+
+pub fn observe(edit watch: Watch, sensors: [Series]) -> List<Breakaway> {
+  watch.observe(decode(encode(sensors)))
 }

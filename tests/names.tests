@@ -1,10 +1,10 @@
 // Sensors that name their leaders.
 
-import racksensors { Correction, InvalidLeader, NoSuchSample, Role, Series, Uneven, Watch }
+import racksensors { Correction, InvalidLeader, NoSuchSample, Role, Series, Uneven }
 import random { Rng }
 
 import ./helpers { all_naming, checked_round_trip, roles_in }
-import ./row { Row }
+import ./row { Row, new_watch }
 
 fn led_by(leader: Size, sensors: Size = 16) -> List<Role> {
   var roles = List.filled(sensors, Role.follower(leader))
@@ -75,7 +75,7 @@ test "the watch finds a rack's companions in its named group" {
   window = checked_round_trip(sensors)
   expect roles_in(window) == led_by(0)[..8] + led_by(8)[8..]
 
-  var watch = Watch(List.filled_by(16, rack => rack), margin: 100)
+  var watch = new_watch()
   for _ in 0..2 { expect watch.observe(window) == [] }
   expect watch.companions(1).size == 5 and watch.companions(1).all(rack => rack < 8)
   expect watch.companions(9).size == 5 and watch.companions(9).all(rack => rack >= 8)

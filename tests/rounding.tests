@@ -1,6 +1,9 @@
 // What storage rounds away mustn't get a rack listed, however far a sensor moves.
 
-import racksensors { Breakaway, Series, Watch }
+import racksensors { Series, Watch }
+
+import ./helpers { observe }
+import ./row { watch_after }
 
 // Eight racks with one sensor each. They're exactly in step, but rack 7 moves eight times as far.
 fn window_with(step: Int) -> List<Series> {
@@ -11,31 +14,21 @@ fn window_with(step: Int) -> List<Series> {
   })
 }
 
-fn observe(edit watch: Watch, sensors: [Series]) -> List<Breakaway> {
-  watch.observe(racksensors.decode(racksensors.encode(sensors)))
-}
-
-fn taught_watch() -> Watch {
-  var watch = Watch([0, 1, 2, 3, 4, 5, 6, 7], margin: 100)
-  for _ in 0..2 { expect observe(edit watch, window_with(10)) == [] }
-  watch
-}
-
 test "a sensor that moves far isn't listed for its companions' rounding" {
-  var watch = taught_watch()
+  var watch = watch_after(2, window_with(10))
   expect watch.companions(7) != []
   expect observe(edit watch, window_with(2)) == []
 }
 
 test "a real fault is still listed, and alone" {
   (rack, heat) = each((7, i32(600)), (3, i32(200)))
-  var watch = taught_watch(), sensors = window_with(2)
+  var watch = watch_after(2, window_with(10)), sensors = window_with(2)
   for edit reading in sensors[rack].readings { reading += heat }
   expect observe(edit watch, sensors).map(found => (found.rack, found.first_sample)) == [(rack, 0)]
 }
 
 test "the tolerances that count are those of the window that's being checked" {
-  var watch = taught_watch()
+  var watch = watch_after(2, window_with(10))
   var sensors = window_with(2).map(series => Series { ..series, tolerance: 0 })
   for edit reading in sensors[7].readings[30..] { reading += 101 }
   expect observe(edit watch, sensors).map(found => (found.rack, found.first_sample)) == [(7, 30)]

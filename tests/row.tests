@@ -1,19 +1,25 @@
-// The watch on windows with gaps. "The row" is 16 racks with one sensor each, exactly in step.
+// "The row" is 16 racks with one sensor each, exactly in step, over 240 samples. This has its
+// windows, a watch for such racks, and what that's expected to say.
 
-import racksensors { Breakaway, Reason, Series, TooShortToLearn, Unchecked, Watch }
+import racksensors { Breakaway, Reason, Series, Unchecked, Watch }
 
-import ./samples as drawn
+import ./helpers { observe }
 
-const racks = 16
+pub const racks = 16
 const samples = 240
 
-pub data Row { sensors: List<Series> }
+pub type Row { pub readonly sensors: List<Series> }
 
 pub fn wave(at: Int) -> Int { (at % 40 - 20).abs() - 10 }
 
 pub fn Row.new(width: Size = racks, gain: Int = 10) -> Row {
-  sensors = List.filled_by(width, rack => {
-    readings = List.filled_by(samples, at => i32(2000 + 10 * rack + gain * wave(at)))
+  Row.with_gains(List.filled(width, gain))
+}
+
+// Each rack sees the air with a gain of its own.
+pub fn Row.with_gains(gains: [Int]) -> Row {
+  sensors = List.filled_by(gains.size, rack => {
+    readings = List.filled_by(samples, at => i32(2000 + 10 * rack + gains[rack] * wave(at)))
     Series { tolerance: 0, readings }
   })
 
@@ -27,230 +33,61 @@ pub fn Row.without(take self, rack: Int, first: Size = 0, last: Size = samples -
   row
 }
 
-pub fn Row.warmed(take self, rack: Int, first: Size = 0, last: Size = samples - 1) -> Row {
+pub fn Row.warmed(
+  take self,
+  rack: Int,
+  first: Size = 0,
+  last: Size = samples - 1,
+  heat: i32 = 400,
+) -> Row {
   var row = self
-  for at in first..=last { row.sensors[rack].readings[at] += 400 }
+  for at in first..=last { row.sensors[rack].readings[at] += heat }
   row
 }
 
-pub fn show(edit watch: Watch, row: Row) -> List<Breakaway> {
-  watch.observe(racksensors.decode(racksensors.encode(row.sensors)))
-}
-
-pub fn new_watch(width: Size = racks, min_readings: Int = 10) -> Watch {
-  Watch(List.filled_by(width, rack => rack), margin: 100, min_readings)
-}
-
-fn watch_after(windows: Int, min_readings: Int = 10) -> Watch {
-  var watch = new_watch(racks, min_readings)
-  for _ in 0..windows { expect show(edit watch, Row()) == [] }
-  watch
-}
-
-fn all_companions(watch: Watch) -> List<List<Int>> {
-  List.filled_by(racks, rack => watch.companions(rack))
-}
-
-pub fn listing(rack: Size, first_sample: Size) -> Breakaway {
-  Breakaway { rack, sensors: [rack], first_sample, deviation: 400 }
-}
-
-pub fn unchecked(numbers: [Int], reason: Reason) -> List<Unchecked> {
-  numbers.map(rack => Unchecked { rack, reason })
-}
-
-test "every rack is unchecked until a window begins with usual companions" {
-  expect watch_after(each(0, 1, 2)).unchecked()
-    == unchecked(List.filled_by(racks, rack => rack), :no_companion)
-  expect watch_after(3).unchecked() == []
-}
-
-test "a refused window, or one with no samples, leaves the unchecked racks as they were" {
-  var watch = watch_after(0)
-  _ = show(edit watch, Row().without(5))
-  before = copy watch
-  expect before.unchecked()[5] == Unchecked { rack: 5, reason: :silent }
-
-  expect show(edit watch, Row {
-    sensors: List.filled(racks, Series { tolerance: 0, readings: [] }),
-  }) == []
-
-  expect show(edit watch, Row {
-    sensors: List.filled(racks, Series { tolerance: 0, readings: [1] }),
-  }) fails TooShortToLearn { samples: 1 }
-
-  expect show(edit watch, Row { sensors: Row().sensors[1..] }) fails _
-  expect watch == before
-}
-
-test "a rack is only silent if all of its sensors are, and racks come in order" {
-  var watch = Watch([9, 9, -4, -4, 2], margin: 100)
-  _ = show(edit watch, Row { sensors: Row().without(0).without(1).without(2).sensors[..5] })
-  expect watch.unchecked() == unchecked([-4, 2], :no_companion) + unchecked([9], :silent)
-}
-
-test "gaps get nobody listed, and cost nobody a companion" {
-  var watch = watch_after(2)
-  before = all_companions(watch)
-  expect show(edit watch, Row().without(3, 50, 169).without(5)) == []
-  expect watch.unchecked() == unchecked([5], :silent)
-  expect show(edit watch, Row()) == [] and watch.unchecked() == []
-  expect all_companions(watch) == before
-}
-
-test "only the readings that are there count against a rack, and they keep their numbers" {
-  var watch = watch_after(2)
-  last = each(239, 128, 129)
-  listed = show(edit watch, Row().warmed(3, 100, last).without(3, 100, 119))
-  if last == 128 { expect listed == [] } else { expect listed == [listing(3, 120)] }
-}
-
-test "silent companions don't outvote the one that's left" {
-  var watch = watch_after(2), row = Row().warmed(3)
-  for rack in watch.companions(3)[1..] { row = row.without(rack) }
-  expect show(edit watch, row) == [listing(3, 0)]
-}
-
-test "a new companion waits for a window with 60 shared readings" {
-  var watch = watch_after(1)
-  expect show(edit watch, Row().without(3, first: 59)) == []
-  expect watch.companions(3) == [] and all_companions(watch).all(each => not each.has(3))
-  expect show(edit watch, Row()) == []
-  expect watch.unchecked() == unchecked([3], :no_companion) and watch.companions(3) != []
-
-  var other = watch_after(1)
-  expect show(edit other, Row().without(3, first: 60)) == []
-  expect other.companions(3) != []
-}
-
-test "it isn't ruled out meanwhile, even if it's out of step" {
-  var watch = watch_after(1)
-  expect show(edit watch, Row().warmed(3).without(3, first: 59)) == []
-  expect show(edit watch, Row()) == []
-  expect all_companions(watch) == all_companions(watch_after(2))
-}
-
-test "taking one on needs 60 too, or min_readings if that's more" {
-  (min_readings, needed) = each((10, 60), (100, 100))
-  shared = needed - each(0, 1)
-  var watch = watch_after(0, min_readings)
-  expect show(edit watch, Row().without(3, first: shared)) == [] and show(edit watch, Row()) == []
-  expect (watch.companions(3) != []) == (shared == needed)
-}
-
-fn Row.without_all(take self, silent: [Int]) -> Row {
+pub fn Row.without_all(take self, silent: [Int]) -> Row {
   var row = self
   for rack in silent { row = row.without(rack) }
   row
 }
 
-test "a rack whose companions all fall silent is watched by stand-ins, until they're back" {
-  var watch = watch_after(2)
-  before = all_companions(watch)
-  silent = before[0]
-  expect silent.size == 5
-  stranded = List.filled_by(racks, rack => rack).filter(rack => before[rack] == silent)
-  expected = unchecked(silent, :silent) + unchecked(stranded, :no_companion)
-  for _ in 0..2 {
-    expect show(edit watch, Row().without_all(silent)) == []
-    expect watch.unchecked() == expected.sorted_by(each => each.rack)
-  }
-
-  expect show(edit watch, Row().without_all(silent).warmed(0)) == [listing(0, 0)]
-  expect watch.unchecked() == unchecked(silent, :silent)
-  expect silent.all(rack => watch.companions(0).has(rack))
-
-  expect show(edit watch, Row()) == [] and all_companions(watch) == before
+pub fn Row.warmed_all(take self, hot: [Int], first: Size = 0, heat: i32 = 400) -> Row {
+  var row = self
+  for rack in hot { row = row.warmed(rack, first, heat: heat) }
+  row
 }
 
-test "a silent stand-in is kept, and gets a stand-in of its own" {
-  var watch = watch_after(2)
-  first = watch.companions(0)
-  for _ in 0..2 { _ = show(edit watch, Row().without_all(first)) }
-  both = watch.companions(0)
-  expect both.size == 10
-
-  _ = show(edit watch, Row().without_all(List.filled_by(racks, rack => rack)))
-  expect watch.companions(0) == both
-
-  for _ in 0..2 { _ = show(edit watch, Row().without_all(both)) }
-  expect show(edit watch, Row().without_all(both).warmed(0)) == [listing(0, 0)]
+pub fn Row.with_reading(take self, rack: Int, at: Size, reading: i32) -> Row {
+  var row = self
+  row.sensors[rack].readings[at] = reading
+  row
 }
 
-test "silent stand-ins give way to new ones, so that a sensor has no more than ten" {
-  var watch = watch_after(2)
-  first = watch.companions(0)
-  for _ in 0..2 { expect show(edit watch, Row().without_all(first)) == [] }
-  both = watch.companions(0)
-  expect first.size == 5 and both.size == 10
+pub fn first_racks(count: Size) -> List<Int> { List.filled_by(count, rack => rack) }
 
-  for _ in 0..2 { expect show(edit watch, Row().without_all(both)) == [] }
-  others = List.filled_by(racks - 1, i => i + 1).filter(rack => not both.has(rack))
-  expect others.size == 5 and watch.companions(0) == (first + others).sorted()
-  expect show(edit watch, Row().without_all(both).warmed(0)) == [listing(0, 0)]
+pub fn new_watch(width: Size = racks, min_readings: Int = 10) -> Watch {
+  Watch(first_racks(width), margin: 100, min_readings)
 }
 
-fn carried(rack: Size) -> Breakaway { Breakaway { ..listing(rack, 0), is_carried_over: true } }
-
-fn watch_that_listed_rack_3() -> Watch {
-  var watch = watch_after(2)
-  expect show(edit watch, Row().warmed(3, first: 100).without(3, 100, 119)) == [listing(3, 120)]
+// Returns a watch that has seen these sensors so many times, and listed nothing.
+pub fn watch_after(
+  windows: Int,
+  sensors: [Series] = Row().sensors,
+  min_readings: Int = 10,
+) -> Watch {
+  var watch = new_watch(sensors.size, min_readings)
+  for _ in 0..windows { expect observe(edit watch, sensors) == [] }
   watch
 }
 
-test "a listed rack that falls silent is carried over, until it's seen in step" {
-  var watch = watch_that_listed_rack_3()
-  for _ in 0..each(1, 3) {
-    expect show(edit watch, Row().without(3, first: 9)) == [carried(3)]
-  }
+pub fn show(edit watch: Watch, row: Row) -> List<Breakaway> { observe(edit watch, row.sensors) }
 
-  expect watch.unchecked() == unchecked([3], :silent)
-  expect show(edit watch, Row().without(3, first: 10)) == [] and watch.unchecked() == []
+pub fn listing(rack: Int, first_sample: Size, deviation: Int = 400) -> Breakaway {
+  Breakaway { rack, sensors: [rack], first_sample, deviation }
 }
 
-test "so is one whose companions fall silent, whoever else keeps in step with it" {
-  var watch = watch_that_listed_rack_3()
-  silent = watch.companions(3)
-  for _ in 0..3 {
-    expect show(edit watch, Row().without_all(silent)) == [carried(3)]
-  }
+pub fn carried(rack: Int) -> Breakaway { Breakaway { ..listing(rack, 0), is_carried_over: true } }
 
-  expect show(edit watch, Row()) == []
-}
-
-test "forgetting it ends that" {
-  var watch = watch_that_listed_rack_3()
-  watch.forget(3)
-  expect show(edit watch, Row().without(3, first: 9)) == []
-}
-
-test "forgetting its companions only ends that once it isn't silent" {
-  var watch = watch_that_listed_rack_3()
-  for rack in watch.companions(3) { watch.forget(rack) }
-  expect show(edit watch, Row().without(3)) == [carried(3)]
-  expect show(edit watch, Row().warmed(3)) == []
-}
-
-test "a listing's figures come from the sensors that were compared, if there are any" {
-  // Sensors 2 and 3 share a rack.
-  var watch =
-    Watch(List.filled_by(racks, sensor => if sensor == 2 { 3 } else { sensor }), margin: 100)
-  for _ in 0..2 { _ = show(edit watch, Row()) }
-  both = Breakaway { rack: 3, sensors: [2, 3], first_sample: 0, deviation: 800 }
-  expect show(edit watch, Row().warmed(2).warmed(2).warmed(3)) == [both]
-  expect show(edit watch, Row().without(2).warmed(3, first: 70))
-    == [Breakaway { ..both, first_sample: 70, deviation: 400 }]
-  expect show(edit watch, Row().without(2)) == [Breakaway { ..carried(3), sensors: [2] }]
-}
-
-test "whatever is missing, a sound row is never listed, and a hot rack never leaves the list" (
-  seeds: [u32; 4],
-) {
-  set_time_limit(120s)
-  var sound = watch_after(0), hot = watch_that_listed_rack_3()
-  for seed in seeds {
-    expect show(edit sound, Row { sensors: drawn.with_gaps(Row().sensors, seed) }) == []
-    listed = show(edit hot, Row { sensors: drawn.with_gaps(Row().warmed(3).sensors, seed) })
-    expect listed.any(found => found.rack == 3 and found.deviation == 400)
-  }
+pub fn unchecked(numbers: [Int], reason: Reason) -> List<Unchecked> {
+  numbers.map(rack => Unchecked { rack, reason })
 }
