@@ -1,39 +1,9 @@
-import racksensors { Series }
+import racksensors
 
-import /demo/hall { Hall, Layout }
+import /demo/hall { Layout }
+import /tests/site { Site }
 
 import ./record
-
-const minutes = 200
-
-// A hall and its watch.
-type Site { room: Hall, watch: Watch }
-
-fn Site.new(layout: Layout) -> Site {
-  room = Hall(layout)
-  Site { watch: Watch(room.rack_of_each_sensor(), margin: 100), room }
-}
-
-fn Site.settled(layout: Layout) -> Site {
-  var site = Site(layout)
-  for _ in 0..2 { expect site.next() == [] }
-  site
-}
-
-fn Site.observe(edit self, sensors: [Series]) -> List<Breakaway> {
-  @watch.observe(racksensors.decode(racksensors.encode(sensors)))
-}
-
-// Returns the racks that are listed in the next window, with some racks warmer all through it.
-fn Site.next(edit self, warmer: [Int] = [], degrees: i32 = 0) -> List<Int> {
-  var sensors = @room.next_window(minutes)
-  for sensor, edit each in sensors {
-    if not warmer.has(sensor / 4) { continue }
-    for edit reading in each.readings { reading += degrees }
-  }
-
-  @observe(sensors).map(breakaway => breakaway.rack)
-}
 
 test "companions are other racks in the zone, once they've held for a second window" {
   var site = Site(Layout { zones: 2, racks: 12 })
@@ -55,7 +25,7 @@ test "a failed rack is listed until it's mended, and no other is blamed" {
   rack = each(0..site.watch.racks.size / 4)
   site.room.break_fan(rack, 100)
 
-  [found] = site.observe(site.room.next_window(minutes)) else panic("one rack is listed")
+  [found] = site.observe(site.room.next_window(site.minutes)) else panic("one rack is listed")
   expect found.rack == rack and found.sensors == List.filled_by(4, i => 4 * rack + i)
 
   // It warms by 500 over 60 minutes, so it passes the margin after about 12.
@@ -85,7 +55,7 @@ test "a drift that's too slow to see in one window is listed in the end" {
 
 test "a stuck sensor is listed, and a short glitch isn't" {
   var site = Site.settled(Layout { zones: 1, racks: 8 })
-  var sensors = site.room.next_window(minutes)
+  var sensors = site.room.next_window(site.minutes)
   sensors[9].readings.fill(0)
   sensors[20].readings[50..59].fill(-12_700)
   expect site.observe(sensors).map(found => (found.rack, found.sensors)) == [(2, [9])]
@@ -187,7 +157,7 @@ test "a sensor that fails in its own way is listed, though all of its companions
   var site = Site.settled(Layout { zones: 1, racks: 24 })
   sensor = 7 * each(0..14)
   failed = site.watch.ties[sensor].map(tie => tie.companion / 4)
-  var sensors = site.room.next_window(minutes)
+  var sensors = site.room.next_window(site.minutes)
   for other, edit series in sensors {
     change: i32 = if other == sensor { -400 } else if failed.has(other / 4) { 300 } else { 0 }
     for edit reading in series.readings { reading += change }
@@ -209,9 +179,9 @@ test "a companion that fails has a stand-in, until it's back in step" {
 }
 
 fn Site.next_without(edit self, silent: [Size]) -> List<Breakaway> {
-  var sensors = @room.next_window(minutes)
+  var sensors = @room.next_window(@minutes)
   for sensor in silent {
-    sensors[sensor].missing = List<Size>.filled_by(minutes, at => at)
+    sensors[sensor].missing = List<Size>.filled_by(@minutes, at => at)
   }
 
   @observe(sensors)
@@ -234,26 +204,14 @@ test "only the oldest silent stand-in gives way, and only to one that's taken on
   expect now[..9] == ten[..6] + ten[7..] and now.size == 10 and not ten.has(now[9])
 }
 
-// Returns the racks that are listed in a window of 30 readings, with some racks far too warm.
-fn Site.next_short(edit self, warmer: [Int] = []) -> List<Int> {
-  var sensors = @room.next_window(30)
-  for rack in warmer {
-    for edit series in sensors.chunk(rack, 4) {
-      for edit reading in series.readings { reading += 300 }
-    }
-  }
-
-  @observe(sensors).map(breakaway => breakaway.rack)
-}
-
 test "a short window brings no stand-in, but sends one away once it isn't needed" {
   var site = Site.settled(Layout { zones: 1, racks: 12 })
   usual = copy site.watch.ties[0]
   failed = usual[1].companion / 4
-  expect site.next_short([failed]) == [failed] and site.watch.ties[0] == usual
+  expect site.next([failed], 300, minutes: 30) == [failed] and site.watch.ties[0] == usual
 
   expect site.next([failed], 300) == [failed] and site.watch.ties[0].size == 6
-  expect site.next_short() == [] and site.watch.ties[0] == usual
+  expect site.next(minutes: 30) == [] and site.watch.ties[0] == usual
 }
 
 test "a new companion waits for the next long window, whatever short ones show" {
@@ -262,7 +220,7 @@ test "a new companion waits for the next long window, whatever short ones show" 
   expect site.next() == []
 
   before = copy site.watch
-  expect site.next_short([2]) == [] and site.next_short() == []
+  expect site.next([2], 300, minutes: 30) == [] and site.next(minutes: 30) == []
   expect site.watch == before
   expect site.next() == [] and site.watch.companions(2) == [0, 1, 3]
 }
@@ -294,7 +252,7 @@ test "however few companions sensors have, one failure doesn't outvote two follo
     for tie in ties { sound_followers[tie.companion] += 1 }
   }
 
-  var sensors = site.room.next_window(minutes)
+  var sensors = site.room.next_window(site.minutes)
   for edit series in sensors.chunk(thinning.failed, 4) {
     for edit reading in series.readings { reading += 500 }
   }

@@ -1,32 +1,18 @@
 // The right racks have to be listed in halls whose racks have loads of their own. The answers come
 // from which fans were broken, and not from another watch.
 
-import racksensors { Breakaway, Series, Watch, Window }
+import racksensors { Watch }
 import random
 
 import /demo/hall { Hall, Layout, sensors_per_rack }
 
-type Site { room: Hall, watch: Watch, minutes: Size, last: Window? = none }
+import ./row { first_racks }
+import ./site { Site }
 
-// Gives the watch the margin that README.md advises, and two windows to learn from.
-fn Site.settled(layout: Layout, minutes: Size) -> Site {
+// A settled site whose watch has the margin that README.md advises.
+fn advised_site(layout: Layout, minutes: Size) -> Site {
   own_movement = (layout.wander + layout.noise).to_int() else panic("it's finite")
-  room = Hall(layout)
-  watch = Watch(room.rack_of_each_sensor(), margin: 4 * layout.tolerance + u32(8 * own_movement))
-  var site = Site { room, watch, minutes }
-  for _ in 0..2 { expect site.next() == [] }
-  site
-}
-
-fn Site.observe(edit self, sensors: [Series]) -> List<Breakaway> {
-  window = racksensors.decode(racksensors.encode(sensors))
-  found = @watch.observe(window)
-  @last = window
-  found
-}
-
-fn Site.next(edit self) -> List<Int> {
-  @observe(@room.next_window(@minutes)).map(breakaway => breakaway.rack)
+  Site.settled(layout, minutes, margin: 4 * layout.tolerance + u32(8 * own_movement))
 }
 
 // Returns the rack that a sensor's leader was in, in the last window.
@@ -38,7 +24,7 @@ fn Site.leading_rack(self, sensor: Size) -> Int {
 
 test "failed racks are listed until they're mended, and no others, as every rack wanders" {
   layout = Layout { zones: 2, racks: 16, wander: each(10.0, 20.0), seed: each(1, 2) }
-  var site = Site.settled(layout, each(100, 1440))
+  var site = advised_site(layout, each(100, 1440))
   expect site.next() == []
 
   site.room.break_fan(3, 0)
@@ -54,7 +40,7 @@ test "failed racks are listed until they're mended, and no others, as every rack
 
 test "the leader's rack is listed alone, and so is the next leader's" {
   layout = Layout { zones: 1, racks: 8, wander: 10.0, seed: each(0..4) }
-  var site = Site.settled(layout, each(200, 1440))
+  var site = advised_site(layout, each(200, 1440))
   first = site.leading_rack(0)
   site.room.break_fan(first, site.minutes / 2)
   expect site.next() == [first]
@@ -66,7 +52,7 @@ test "the leader's rack is listed alone, and so is the next leader's" {
 }
 
 test "a fan that fails at any time of day is reported from soon after, by about its heat" {
-  var site = Site.settled(Layout { zones: 1, racks: 6, wander: 10.0 }, hall.minutes_per_day)
+  var site = advised_site(Layout { zones: 1, racks: 6, wander: 10.0 }, hall.minutes_per_day)
   minute = each(0, 490, 1000, 1380)
   site.room.break_fan(2, minute)
 
@@ -78,7 +64,7 @@ test "a fan that fails at any time of day is reported from soon after, by about 
 }
 
 test "bad readings add up over a whole day, however far apart they are" {
-  var site = Site.settled(Layout { zones: 1, racks: 6, wander: 10.0 }, hall.minutes_per_day)
+  var site = advised_site(Layout { zones: 1, racks: 6, wander: 10.0 }, hall.minutes_per_day)
   var sensors = site.room.next_window(site.minutes)
   (count, jump) = (each(9, 10), each(i32(400), -400))
   for i in 0..count { sensors[5].readings[1439 - 159 * i] += jump }
@@ -88,7 +74,7 @@ test "bad readings add up over a whole day, however far apart they are" {
 }
 
 test "nearly a third of a wandering zone can fail at once" {
-  var site = Site.settled(Layout { zones: 1, racks: 16, wander: 10.0, seed: each(1, 2, 3) }, 600)
+  var site = advised_site(Layout { zones: 1, racks: 16, wander: 10.0, seed: each(1, 2, 3) }, 600)
   failed = [0, 1, 6, 7, 13]
   for rack in failed { site.room.break_fan(rack, 300) }
   expect site.next() == failed and site.next() == failed
@@ -97,7 +83,7 @@ test "nearly a third of a wandering zone can fail at once" {
 test "the end rack of every row is listed, and no other" {
   set_time_limit(120s)
   (racks, row) = each((256, 16), (64, 8))
-  var site = Site.settled(Layout { zones: 1, racks }, 100)
+  var site = advised_site(Layout { zones: 1, racks }, 100)
   failed = List.filled_by(racks / row, i => i * row)
   for rack in failed { site.room.break_fan(rack, 0) }
   expect site.next() == failed
@@ -109,7 +95,7 @@ data Rows { count: Int where 4 <= it <= 16, length: Int where 6 <= it <= 16, pla
 
 test "racks that fail at any regular spacing are listed, and no others" (rows: Rows) {
   set_time_limit(120s)
-  var site = Site.settled(Layout { zones: 1, racks: rows.count * rows.length }, 100)
+  var site = advised_site(Layout { zones: 1, racks: rows.count * rows.length }, 100)
   failed = List.filled_by(rows.count, row => row * rows.length + rows.place)
   for rack in failed { site.room.break_fan(rack, 0) }
   expect site.next() == failed
@@ -117,14 +103,14 @@ test "racks that fail at any regular spacing are listed, and no others" (rows: R
 
 // Sensor 289, in rack 72, has all five of its companions among the failed racks.
 test "a sound rack isn't blamed when one of its sensors has only failed companions" {
-  var site = Site.settled(Layout { zones: 1, racks: 96 }, 100)
+  var site = advised_site(Layout { zones: 1, racks: 96 }, 100)
   failed = List.filled_by(16, row => 6 * row + 2)
   for rack in failed { site.room.break_fan(rack, 0) }
   expect site.next() == failed and site.next() == failed
 }
 
 test "a rack isn't blamed when one neighbor fails just after another is mended" {
-  var site = Site.settled(Layout { zones: 1, racks: 3 }, 100)
+  var site = advised_site(Layout { zones: 1, racks: 3 }, 100)
   site.room.break_fan(0, 0)
   expect site.next() == [0]
   site.room.mend_fan(0)
@@ -133,26 +119,16 @@ test "a rack isn't blamed when one neighbor fails just after another is mended" 
   expect site.next() == [1] and site.next() == [1]
 }
 
-// Returns the racks that are listed in the next window, with each warmer by some amount.
-fn Site.next_warmed(edit self, heat: [i32]) -> List<Int> {
-  var sensors = @room.next_window(@minutes)
-  for sensor, edit series in sensors {
-    for edit reading in series.readings { reading += heat[sensor / sensors_per_rack] }
-  }
-
-  @observe(sensors).map(breakaway => breakaway.rack)
-}
-
 test "a slow drift is listed, though the other racks each have a bad window meanwhile" {
-  var site = Site.settled(Layout { zones: 1, racks: 8 }, 100)
+  var site = advised_site(Layout { zones: 1, racks: 8 }, 100)
   for window in 0..40 {
     var heat = List.filled(8, i32(0))
     heat[0] = i32(5 * window)
     if window % 2 == 0 { heat[1 + window / 2 % 7] = 400 }
-    _ = site.next_warmed(heat)
+    _ = site.next_warmed(rack => heat[rack])
   }
 
-  expect site.next_warmed([200, 0, 0, 0, 0, 0, 0, 0]) == [0]
+  expect site.next([0], 200) == [0]
 }
 
 // In each window, at most one rack is far too warm or cold. Rack 0 may also be drifting, if that
@@ -162,7 +138,7 @@ data Fault { rack: u8, is_cold: Bool }
 
 test "whatever has failed before, the racks that are off now are listed" (history: History) {
   set_time_limit(120s)
-  var site = Site.settled(Layout { zones: 1, racks: history.racks }, 100)
+  var site = advised_site(Layout { zones: 1, racks: history.racks }, 100)
   is_drifting = history.is_drifting and history.racks >= 5
   for window, fault in history.faults {
     var heat = List.filled(history.racks, i32(0))
@@ -173,7 +149,7 @@ test "whatever has failed before, the racks that are off now are listed" (histor
     if is_drifting { heat[0] = i32(12 * window) }
 
     // The margin is 132, and a drift that's near it may be listed or not.
-    listed = site.next_warmed(heat)
+    listed = site.next_warmed(rack => heat[rack])
     for rack, amount in heat {
       if amount.abs() <= 60 { expect not listed.has(rack) }
       if amount.abs() >= 200 { expect listed.has(rack) }
@@ -201,7 +177,7 @@ test "lost polls hide no broken fan, leave no rack unchecked, and take few bytes
 test "two-hour outages get no sound rack listed, and hide no failed one" {
   set_time_limit(120s)
   seed = each(1, 2, 3)
-  var site = Site.settled(Layout { zones: 2, racks: 24, wander: 10.0, seed }, hall.minutes_per_day)
+  var site = advised_site(Layout { zones: 2, racks: 24, wander: 10.0, seed }, hall.minutes_per_day)
   var rng = random.new(seed)
   site.room.break_fan(7, site.minutes + 600)
   for day in 0..3 {
@@ -221,8 +197,7 @@ test "two-hour outages get no sound rack listed, and hide no failed one" {
 
 test "a blip in the first window gets no rack of an ordinary hall listed in the next two days" {
   set_time_limit(120s)
-  room = Hall(Layout { zones: 2, racks: 32, seed: each(1, 2, 3) })
-  var site = Site { watch: Watch(room.rack_of_each_sensor(), margin: 150), room, minutes: 100 }
+  var site = Site(Layout { zones: 2, racks: 32, seed: each(1, 2, 3) }, 100, margin: 150)
   var sensors = site.room.next_window(100)
   for rack in 0..32 by 2 { sensors[sensors_per_rack * rack].readings[3 * rack] = 0 }
   expect site.observe(sensors) == []
@@ -232,12 +207,9 @@ test "a blip in the first window gets no rack of an ordinary hall listed in the 
 
 test "a wide failure in a wandering hall leaves no wrong listing once it's mostly mended" {
   set_time_limit(120s)
-  var site = Site.settled(Layout { zones: 1, racks: 16, wander: 10.0, seed: each(1..=6) }, 240)
-  for hot in reverse 4..=13 {
-    _ = site.next_warmed(List.filled_by(16, i => if i < hot { i32(400) } else { 0 }))
-  }
+  var site = advised_site(Layout { zones: 1, racks: 16, wander: 10.0, seed: each(1..=6) }, 240)
+  for hot in reverse 4..=13 { _ = site.next(first_racks(hot), 400) }
 
-  heat = List.filled_by(16, rack => if rack < 4 { i32(400) } else { 0 })
-  _ = site.next_warmed(heat)
-  expect site.next_warmed(heat) == [0, 1, 2, 3]
+  _ = site.next(first_racks(4), 400)
+  expect site.next(first_racks(4), 400) == [0, 1, 2, 3]
 }
