@@ -27,6 +27,26 @@ test "sensors with different numbers of readings are refused" {
   expect encode(sensors) fails Uneven { sensor: 1, readings: 1, expected: 2 }
 }
 
+fn refusal_of<E: Shown>(call: fn() fails E) -> Text {
+  call() catch e { return "{e}" }
+  panic("it's refused")
+}
+
+test "refusals say what was wrong" {
+  three = Series { tolerance: 0, readings: [1, 2, 3] }
+  expect refusal_of(() => { _ = encode([three, Series { ..three, readings: [1, 2] }]) })
+    == "sensor 1 has 2 readings, but sensor 0 has 3"
+  expect refusal_of(() => { _ = encode([three, Series { ..three, leader: 1 }]) })
+    == "sensor 1 names 1 as its leader, which isn't another sensor in the window"
+  expect refusal_of(() => {
+    _ = decode(encode([Series { ..three, missing: [1] }])).readings(0)
+  }) == "sensor 0 has missing readings, which only readings_with_gaps can show"
+
+  var watch = Watch([0, 1, 2], margin: 100)
+  expect refusal_of(() => { _ = watch.observe(decode(encode([three, three]))) })
+    == "the window has 2 sensors, but the watch has 3"
+}
+
 test "a hall keeps every rule, even as a fan fails" {
   var room = Hall(Layout { zones: 2, racks: 8, tolerance: each(u32(0), 5, 25) })
   room.break_fan(3, 200)

@@ -21,6 +21,27 @@ test "once a wide failure is mostly mended, the racks that are still hot are lis
   }
 }
 
+test "nobody is listed when the whole row is hot, and the sound racks are when most of it is" {
+  var watch = watch_after(2)
+  sound_quarter = [12, 13, 14, 15].map(rack => listing(rack, 0, deviation: -400))
+  for hot in [16, 0, 12, 0] {
+    expected = if hot == 12 { sound_quarter } else { List<Breakaway>() }
+    expect show_hot(edit watch, 16, first_racks(hot)) == expected
+    expect watch.unchecked() == []
+  }
+}
+
+test "a fault that's there from the start is learned as usual, until the rack is forgotten" {
+  var watch = watch_after(3, Row().warmed(3).sensors)
+  for _ in 3..=4 {
+    expect show(edit watch, Row()) == [listing(3, 0, deviation: -400)]
+  }
+
+  watch.forget(3)
+  for _ in 5..=6 { expect show(edit watch, Row()) == [] }
+  expect show(edit watch, Row().warmed(3)) == [listing(3, 0)]
+}
+
 // Racks fail and are mended in any order and number, until at most a quarter are left hot.
 data History {
   width: Int where 8 <= it <= 40,

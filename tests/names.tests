@@ -51,6 +51,28 @@ test "a sensor is corrected just where it left the leader that it names" {
   expect window.sensors().all_below(sensor => sensor == 3 or window.corrections(sensor).is_empty())
 }
 
+test "a follower with no corrections may be hot throughout, or move opposite to its leader" {
+  var opposite = Row().sensors
+  for edit reading in opposite[3].readings { reading = 4000 - reading }
+  for sensors in [Row().warmed(3).sensors, opposite] {
+    window = checked_round_trip(all_naming(sensors, 9))
+    expect window.role(3) == :follower(9) and window.corrections(3) == []
+  }
+}
+
+test "one that's hot for over half of the window is corrected where it was sound" {
+  window = checked_round_trip(all_naming(Row().warmed(3, 100, 239).sensors, 9))
+  expect window.role(3) == :follower(9)
+  expect window.corrections(3) == [Correction { start: 0, end: 100, amount: -400 }]
+}
+
+test "a leader's missing readings show as corrections on a sound follower" {
+  window = checked_round_trip(all_naming(Row().without(9, 50, 59).sensors, 9))
+  expect window.role(3) == :follower(9)
+  expect window.corrections(3)
+    == List.filled_by(10, i => Correction { start: 50 + i, end: 51 + i, amount: -10 * (i + 1) })
+}
+
 test "a named leader and its follower can both have gaps" {
   sensors = all_naming(Row().without(9, 50, 59).without(3, 100, 119).sensors, 9)
   expect roles_in(checked_round_trip(sensors)) == led_by(9)

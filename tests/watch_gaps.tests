@@ -106,6 +106,18 @@ test "a rack whose companions all fall silent is watched by stand-ins, until the
   expect show(edit watch, Row()) == [] and all_companions(watch) == before
 }
 
+test "a fault that its stand-ins learn as usual is listed once a rack's companions are back" {
+  var watch = watch_after(2)
+  silent = [3, 5, 7, 12, 14]
+  expect watch.companions(0) == silent
+  for window in 2..=5 {
+    expect show(edit watch, Row().warmed(0).without_all(silent)) == []
+    expect watch.unchecked().any(each => each.rack == 0) == (window <= 3)
+  }
+
+  expect show(edit watch, Row().warmed(0)) == [listing(0, 0)]
+}
+
 test "a silent stand-in is kept, and gets a stand-in of its own" {
   var watch = watch_after(2)
   first = watch.companions(0)
@@ -170,6 +182,20 @@ test "forgetting its companions only ends that once it isn't silent" {
   for rack in watch.companions(3) { watch.forget(rack) }
   expect show(edit watch, Row().without(3)) == [carried(3)]
   expect show(edit watch, Row().warmed(3)) == []
+}
+
+test "a checked rack is carried over if its companions fail too, and theirs are silent" {
+  sound = Row(64)
+  var watch = watch_after(2, sound.sensors)
+  expect show(edit watch, sound.warmed(0)) == [listing(0, 0)]
+
+  companions = [2, 21, 30, 50, 56]
+  silent = [8, 9, 14, 15, 17, 22, 23, 24, 32, 33, 37, 41, 42, 49, 52, 53, 58]
+  expect watch.companions(0) == companions
+  expect show(edit watch, sound.warmed(0).warmed_all(companions).without_all(silent))
+    == [carried(0)]
+  expect watch.unchecked().all(each => each.rack != 0)
+  expect show(edit watch, sound) == []
 }
 
 test "a listing's figures come from the sensors that were compared, if there are any" {
