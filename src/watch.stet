@@ -3,13 +3,16 @@
 // find companions. After that, a sensor is judged by a vote of its own companions, and its zone's
 // sound majority decides which of those can be trusted.
 
+part watch/comparing
+
 import parallel
 import random
 
 import ./camps { Bond, Outcome, Standing }
 import ./points { Sampler }
-import ./shelf { Shelf, capacity }
+import ./shelf { Shelf }
 import ./tie { Parting, Strictness, Tie }
+import ./watch/jobs { Job, groups_in, jobs_for }
 import ./window { Outline, Rebuilder, Window }
 
 // Each is in a different rack, so that one or two failures can't outvote the rest. A sensor
@@ -254,81 +257,11 @@ fn Watch.carried_over(self, uncleared: Set<Size>) -> List<Breakaway> {
 
 fn Watch.has_learned(self) -> Bool { @ties.any(ties => ties.any(tie => tie.is_usual)) }
 
-fn Watch.can_compare(self, sensor: Size, other: Size, window: Window) -> Bool {
-  window.shared(sensor, other) >= @strictness.enough(window.samples)
-}
-
 // Two sensors that can't be compared can't be seen to keep in step, however much they share.
 fn can_learn(sensor: Size, other: Size, window: Window, strictness: Strictness) -> Bool {
   claim if result { shared_by(sensor, other, window) >= 60 }
 
   window.shared(sensor, other) >= max(min_samples_to_learn, strictness.enough(window.samples))
-}
-
-fn Watch.coverage_of(self, sensor: Size, window: Window) -> Coverage {
-  require sensor < @racks.size
-  claim (result is :silent) == is_silent(sensor, window, @strictness.min_readings)
-
-  if window.shared(sensor, sensor) < @strictness.enough(window.samples) { return :silent }
-  is_compared =
-    @ties[sensor].any(tie => tie.is_usual and @can_compare(sensor, tie.companion, window))
-  if is_compared { :compared } else { :no_companion }
-}
-
-// Returns the sensors that parted from a companion, in order.
-fn Watch.troubles(self, jobs: [Job], rebuilder: Rebuilder, sampler: Sampler) -> List<Trouble> {
-  require rebuilder.window.sensors() == @racks.size, sampler.samples == rebuilder.window.samples
-  proved require every job in jobs { job.is_among(@racks.size) }
-  claim never panics
-  claim every trouble in result { trouble.is_among(@racks.size) }
-
-  outlines = parallel.filled_by(@ties.size, sensor => rebuilder.outline(sensor))
-  var troubles =
-    parallel.map(jobs, job => @check_all(job, outlines, Shelf(rebuilder, sampler))).flatten()
-  troubles.sort_by_int(trouble => trouble.sensor)
-  @add_witnesses(edit troubles, rebuilder.window)
-  troubles
-}
-
-fn Watch.add_witnesses(self, edit troubles: [Trouble], window: Window) {
-  proved require every trouble in troubles { trouble.is_among(@racks.size) }
-  claim never panics
-  claim every trouble in troubles { trouble.is_among(@racks.size) }
-
-  places = places_in(troubles, @racks.size)
-  for sensor, ties in @ties {
-    for tie in ties {
-      place = places[tie.companion] else continue
-      has_parted = places[sensor] is some(own) and troubles[own].has_parted_from(tie.companion)
-      if tie.is_usual and not has_parted and @can_compare(sensor, tie.companion, window) {
-        troubles[place].witnesses.push(sensor)
-      }
-    }
-  }
-}
-
-// Returns where each sensor is among the troubles.
-fn places_in(troubles: [Trouble], sensors: Size) -> List<Size?> {
-  proved require every trouble in troubles { trouble.sensor < sensors }
-  claim never panics
-  claim result.size == sensors
-  claim every each in result {
-    if each is some(place) { place < troubles.size }
-  }
-
-  var places = List<Size?>.filled(sensors, none)
-  for place, trouble in troubles { places[trouble.sensor] = place }
-  places
-}
-
-fn Watch.check_all(self, job: Job, outlines: [Outline?], take empty: Shelf) -> List<Trouble> {
-  proved require job.is_among(@racks.size), @racks.size == outlines.size == empty.sensors()
-  proved require are_outlines(outlines, empty.rebuilder)
-  claim never panics
-  claim every trouble in result { trouble.is_among(@racks.size) }
-
-  var shelf = empty
-  job.sensors.filter_map(sensor => @check(sensor, outlines, edit shelf))
 }
 
 // Returns each sensor and new companion for which this window is too calm to learn from.
@@ -510,147 +443,6 @@ pub fn Watch.forget(edit self, rack: Int) {
   @listed.retain(breakaway => breakaway.rack != rack)
   for sensor, edit ties in @ties {
     ties.retain(tie => @racks[sensor] != rack and @racks[tie.companion] != rack)
-  }
-}
-
-// How a tie fared in this window. If the two weren't compared, they neither parted nor kept in
-// step.
-data Check { tie: Tie, is_compared: Bool, parting: Parting? }
-
-fn Check.can_vote(self) -> Bool { @tie.is_usual and @is_compared }
-
-// A sensor that may be astray, most often because it parted from a companion. Its witnesses are the
-// sensors that have it as a usual companion, and kept in step with it.
-data Trouble { sensor: Size, checks: List<Check>, witnesses: List<Size> = [] }
-
-fn Trouble.has_parted_from(self, companion: Size) -> Bool {
-  @checks.any(check => check.tie.companion == companion and check.parting is not none)
-}
-
-spec fn Trouble.is_among(self, sensors: Int) -> Bool {
-  @sensor < sensors
-    and (every check in @checks { check.tie.companion < sensors })
-    and every witness in @witnesses { witness < sensors }
-}
-
-spec fn are_outlines(outlines: [Outline?], rebuilder: Rebuilder) -> Bool {
-  every sensor, each in outlines {
-    if each is some(found) { rebuilder.has_outline(sensor, found) }
-  }
-}
-
-spec fn Watch.has_broken(self, each: Tie, sensor: Int, window: Window) -> Bool {
-  0 <= sensor < window.sensors() and each.companion < window.sensors() and {
-    rounding = each.rounding(window.tolerance(sensor), window.tolerance(each.companion))
-    strictness = Strictness { ..@strictness, rounding }
-    each.is_broken(
-      window.rebuilt(sensor),
-      window.rebuilt(each.companion),
-      window.gaps_of_pair(sensor, each.companion),
-      strictness,
-    )
-  }
-}
-
-// Both sensors have readings at this sample, and their tolerances can't explain how far apart.
-spec fn is_real(each: Tie, sensor: Int, window: Window, at: Int) -> Bool {
-  (own, other) = (window.rebuilt(sensor), window.rebuilt(each.companion))
-  0 <= sensor < window.sensors()
-    and each.companion < window.sensors()
-    and 0 <= at < min(own.size, other.size)
-    and not window.is_missing(sensor, at)
-    and not window.is_missing(each.companion, at)
-    and not each.is_explained(
-      own[at],
-      other[at],
-      window.tolerance(sensor),
-      window.tolerance(each.companion),
-    )
-}
-
-// Returns none if all of a sensor's ties held.
-fn Watch.check(self, sensor: Size, outlines: [Outline?], edit shelf: Shelf) -> Trouble? {
-  proved require sensor < @racks.size, @racks.size == outlines.size == shelf.sensors()
-  proved require are_outlines(outlines, shelf.rebuilder)
-  claim never panics
-  claim identical(shelf.rebuilder, old shelf.rebuilder)
-  claim if result is some(trouble) { trouble.is_among(@racks.size) }
-
-  // The vote and the next window get this sensor's own ties, and all of them.
-  claim if result is some(trouble) {
-    trouble.sensor == sensor and trouble.checks.map(check => check.tie) == @ties[sensor]
-  }
-
-  // It finds exactly the ties that broke, even those that it only looks at in outline.
-  claim every i, each in @ties[sensor] {
-    @has_broken(each, sensor, shelf.rebuilder.window)
-      == (result is some(trouble)
-        and i < trouble.checks.size
-        and trouble.checks[i].parting is not none)
-  }
-
-  // No parting starts at a difference that storage could have made.
-  claim if result is some(trouble) {
-    every check in trouble.checks {
-      if check.parting is some(found) {
-        is_real(check.tie, sensor, shelf.rebuilder.window, found.first_sample)
-      }
-    }
-  }
-
-  ties = @ties[sensor]
-  var partings = List<Parting?>.filled(ties.size, none)
-  for i, tie in ties {
-    invariant identical(shelf.rebuilder, old shelf.rebuilder)
-    invariant every k in 0..ties.size {
-      (partings[k] is not none) == (k < i and @has_broken(ties[k], sensor, shelf.rebuilder.window))
-    }
-
-    invariant every k in 0..ties.size {
-      if partings[k] is some(found) {
-        is_real(ties[k], sensor, shelf.rebuilder.window, found.first_sample)
-      }
-    }
-
-    window = shelf.rebuilder.window
-    rounding = tie.rounding(window.tolerance(sensor), window.tolerance(tie.companion))
-    strictness = Strictness { ..@strictness, rounding }
-    if outlines[sensor] is some(own)
-        and outlines[tie.companion] is some(other)
-        and tie.surely_holds(own, other, strictness.margin) {
-      proof tie.holds_in_outline(
-        shelf.rebuilder,
-        sensor,
-        own,
-        other,
-        window.gaps_of_pair(sensor, tie.companion),
-        strictness,
-      )
-      continue
-    }
-
-    shelf.load([sensor, tie.companion])
-    skipped = window.gaps_of_pair(sensor, tie.companion)
-    partings[i] =
-      tie.parting(shelf.source(sensor), shelf.source(tie.companion), strictness, skipped)
-  }
-
-  if partings.all(parting => parting is none) { return none }
-  @trouble(sensor, partings, shelf.rebuilder.window)
-}
-
-// There's a parting, or none, for each of the sensor's ties.
-inline fn Watch.trouble(self, sensor: Size, partings: [Parting?], window: Window) -> Trouble {
-  proved require sensor < @racks.size, partings.size == @ties[sensor].size
-
-  ties = @ties[sensor]
-  Trouble {
-    sensor,
-    checks: List.filled_by(ties.size, i => Check {
-      tie: ties[i],
-      is_compared: @can_compare(sensor, ties[i].companion, window),
-      parting: partings[i],
-    }),
   }
 }
 
@@ -942,47 +734,6 @@ fn Watch.interview(self, sensor: Size, other: Size, edit shelf: Shelf) -> Tie? {
     shelf.source(other).readings,
     @strictness,
   )
-}
-
-// A group is a leader and its followers, and is known by that leader.
-fn group_of(window: Window, sensor: Size) -> Size {
-  if window.role(sensor) is :follower(leader) { leader } else { sensor }
-}
-
-fn groups_in(window: Window) -> List<List<Size>> {
-  claim never panics
-  claim every group in result {
-    every member in group { member < window.sensors() }
-  }
-
-  var groups = List.filled(window.sensors(), List<Size>())
-  for sensor in 0..window.sensors() { groups[group_of(window, sensor)].push(sensor) }
-  groups
-}
-
-// Some of a group, for one core to work on. A sensor's companions are mostly in its own group, so
-// each is only rebuilt about once.
-data Job { sensors: [Size], group: [Size] }
-
-spec fn Job.is_among(self, sensors: Int) -> Bool {
-  (every sensor in @sensors { sensor < sensors }) and every member in @group { member < sensors }
-}
-
-fn jobs_for(groups: [List<Size>]) -> List<Job> {
-  claim every sensors: Size {
-    if every group in groups {
-      every member in group { member < sensors }
-    } {
-      every job in result { job.is_among(sensors) }
-    }
-  }
-
-  var jobs = List<Job>()
-  for group in groups {
-    for sensors in group.chunks(capacity) { jobs.push(Job { sensors, group }) }
-  }
-
-  jobs
 }
 
 spec fn are_by_rack(listed: Map<Int, Breakaway>, sensors: Int) -> Bool {
