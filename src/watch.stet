@@ -3,7 +3,7 @@
 // find companions. After that, a sensor is judged by a vote of its own companions, and its zone's
 // sound majority decides which of those can be trusted.
 
-part watch/comparing
+part watch/comparing, watch/vote, watch/listings
 
 import parallel
 import random
@@ -31,9 +31,6 @@ const interview_stride = 23
 
 // Over fewer shared readings than this, racks in different zones often move alike by chance.
 const min_samples_to_learn = 60
-
-// A vote could go back and forth forever, though it nearly always settles before this.
-const max_revotes = 8
 
 // A rack with sensors that have left their usual companions. The first sample is where that first
 // shows in this window. The deviation is the furthest that a reading was above what the companions
@@ -211,48 +208,6 @@ pub fn Watch.observe(edit self, window: Window) -> List<Breakaway>
   @add_ties(jobs, Set.of(breakaways.map(breakaway => breakaway.rack)), is_away, rebuilder, sampler)
   @turn = @turn +% 1
   breakaways
-}
-
-fn Watch.list(edit self, breakaways: [Breakaway]) {
-  proved require are_listed_among(breakaways, @racks.size)
-  claim never panics
-  claim @listed == breakaways
-
-  @listed = breakaways
-  @is_astray.fill(false)
-  for breakaway in breakaways {
-    for sensor in breakaway.sensors { @is_astray[sensor] = true }
-  }
-}
-
-// Returns the last listings, each with just those of its sensors that gaps kept from being
-// compared, or that no sound companion cleared. Overheating can kill a sensor, so those stay
-// astray.
-fn Watch.carried_over(self, uncleared: Set<Size>) -> List<Breakaway> {
-  claim never panics
-  claim are_listed_among(result, @racks.size)
-  claim every last in @listed {
-    if any sensor in last.sensors { @coverage[sensor] is :silent } {
-      any each in result { each.rack == last.rack }
-    }
-  }
-
-  @listed.filter_map(last => {
-    sensors = last.sensors.filter(sensor => match @coverage[sensor] {
-      :compared => uncleared.has(sensor)
-      :silent => true
-      :no_companion => @ties[sensor].any(tie => tie.is_usual)
-    })
-
-    if sensors.is_empty() { return none }
-    Breakaway {
-      rack: last.rack,
-      sensors,
-      first_sample: 0,
-      deviation: last.deviation,
-      is_carried_over: true,
-    }
-  })
 }
 
 fn Watch.has_learned(self) -> Bool { @ties.any(ties => ties.any(tie => tie.is_usual)) }
@@ -446,200 +401,6 @@ pub fn Watch.forget(edit self, rack: Int) {
   }
 }
 
-// Returns the sensors that are found astray, in order. Then come any others that were astray, and
-// are still away from the sound ones, though their own companions can't say how far.
-fn Watch.verdicts(self, troubles: [Trouble], window: Window) -> (List<(Size, Parting)>, Set<Size>) {
-  proved require every trouble in troubles { trouble.is_among(@racks.size) }
-  claim never panics
-  claim every verdict in result.0 { verdict.0 < @racks.size }
-
-  if troubles.is_empty() { return ([], Set()) }
-
-  places = places_in(troubles, @racks.size)
-  standings = camps.standings(@bonds(troubles, places, window), @racks, @is_astray)
-
-  // Keeping in step with failed companions isn't enough to clear these.
-  is_accused =
-    List.filled_by(@racks.size, sensor => @is_astray[sensor] or standings[sensor] is :outside)
-  var all = troubles.map(trouble => trouble.without_false_stand_ins(standings))
-  for sensor, ties in @ties {
-    if is_accused[sensor] and places[sensor] is none {
-      all.push(@trouble(sensor, List<Parting?>.filled(ties.size, none), window))
-    }
-  }
-
-  is_doubted = @doubts(standings)
-  var verdicts = judge(all, is_doubted)
-  accused = all.filter(trouble => is_accused[trouble.sensor])
-  add_accomplices(edit verdicts, accused, is_doubted, @strictness.margin)
-
-  found = Set.of(verdicts.map(verdict => verdict.0))
-  var uncleared = Set<Size>()
-  for trouble in accused {
-    sensor = trouble.sensor
-    if @is_astray[sensor] and trouble.is_still_away(standings) and not found.has(sensor) {
-      uncleared.add(sensor)
-    }
-  }
-
-  (verdicts.sorted_by(verdict => verdict.0), uncleared)
-}
-
-// Its camp has left, and it kept in step with no companion in the majority.
-fn Trouble.is_still_away(self, standings: [Standing]) -> Bool {
-  proved require @is_among(standings.size)
-
-  standings[@sensor] is :outside and not @checks.any(check => {
-    check.can_vote() and check.parting is none and standings[check.tie.companion] is :in_majority
-  })
-}
-
-// Stand-ins are left out, since they're learned while something is wrong.
-fn Watch.bonds(self, troubles: [Trouble], places: [Size?], window: Window) -> List<Bond> {
-  proved require places.size == @racks.size
-  proved require every each in places {
-    if each is some(place) { place < troubles.size }
-  }
-
-  claim never panics
-  claim camps.are_among(result, @racks.size)
-
-  parallel
-    .filled_by(@racks.size, sensor => {
-      @ties[sensor].first_items(max_companions).filter_map(tie => {
-        if not tie.is_usual { return none }
-
-        companion = tie.companion
-        outcome: Outcome = if not @can_compare(sensor, companion, window) {
-          :not_compared
-        } else if places[sensor] is some(place) and troubles[place].has_parted_from(companion) {
-          :parted
-        } else {
-          :in_step
-        }
-
-        Bond { sensor, companion, outcome, is_weak: tie.is_weak() }
-      })
-    })
-    .flatten()
-}
-
-// A stand-in's line is wrong if it was learned while either sensor had a fault that wasn't listed.
-// So one in the majority doesn't vote against where the sensor's own companions put it.
-fn Trouble.without_false_stand_ins(self, standings: [Standing]) -> Trouble {
-  proved require @is_among(standings.size)
-  claim never panics
-  claim result.is_among(standings.size)
-
-  var checks = @checks.first_items(max_companions).map(check => check)
-  is_placed = checks.any(check => check.can_vote())
-  for check in @checks[checks.size..] {
-    denied = if check.parting is none { Standing.outside } else { Standing.in_majority }
-    is_false = standings[check.tie.companion] is :in_majority and standings[@sensor] == denied
-    if not (is_placed and is_false) { checks.push(check) }
-  }
-
-  Trouble { sensor: @sensor, checks, witnesses: @witnesses }
-}
-
-// Returns whether each sensor is a suspect from the start. It is if it wasn't compared with a usual
-// companion that could show that it has failed. Otherwise its zone's majority decides, and only
-// where that says nothing does it count that it was astray in the last window.
-fn Watch.doubts(self, standings: [Standing]) -> List<Bool> {
-  proved require standings.size == @racks.size
-  claim result.size == @racks.size
-
-  List.filled_by(@racks.size, sensor => {
-    @coverage[sensor] is not :compared or match standings[sensor] {
-      :in_majority => false
-      :outside => true
-      :unknown => @is_astray[sensor]
-    }
-  })
-}
-
-// Adds each accused sensor that only has suspects to vote on it, and kept in step with one that's
-// astray. It's then off by as much as its line makes of that one's deviation.
-fn add_accomplices(
-  edit verdicts: List<(Size, Parting)>,
-  accused: [Trouble],
-  is_doubted: [Bool],
-  margin: u32,
-) {
-  proved require every trouble in accused { trouble.is_among(is_doubted.size) }
-  proved require every verdict in verdicts { verdict.0 < is_doubted.size }
-  claim never panics
-  claim every verdict in verdicts { verdict.0 < is_doubted.size }
-
-  for _ in 0..max_revotes {
-    astray = Map.of(verdicts, verdict => verdict)
-    found = accused.filter_map(trouble => {
-      voters = trouble.checks.filter(check => check.can_vote())
-      has_sound_voter = voters.any(check => {
-        not is_doubted[check.tie.companion] and not astray.has(check.tie.companion)
-      })
-
-      if has_sound_voter or astray.has(trouble.sensor) { return none }
-
-      shared = voters
-        .filter(check => check.parting is none)
-        .filter_map(check => check.tie.passed_on(try astray.get(check.tie.companion)))
-        .filter(parting => parting.deviation.abs() > margin)
-      (trouble.sensor, try shared.min_by(parting => parting.deviation.abs()))
-    })
-
-    if found.is_empty() { break }
-    verdicts.extend(found)
-  }
-}
-
-// Returns the sensors that are astray. Failed racks could outvote a sound one, or vouch for each
-// other. So the vote is held again, with the sensors that lost it as suspects too, until it
-// settles.
-fn judge(troubles: [Trouble], is_doubted: [Bool]) -> List<(Size, Parting)> {
-  proved require every trouble in troubles { trouble.is_among(is_doubted.size) }
-  claim never panics
-  claim every verdict in result { verdict.0 < is_doubted.size }
-
-  var verdicts = losers(troubles, is_doubted)
-  for _ in 0..max_revotes {
-    var is_suspect = copy is_doubted
-    for (sensor, _) in verdicts { is_suspect[sensor] = true }
-
-    next = losers(troubles, is_suspect)
-    if next == verdicts { break }
-    verdicts = next
-  }
-
-  verdicts
-}
-
-fn losers(troubles: [Trouble], is_suspect: [Bool]) -> List<(Size, Parting)> {
-  proved require every trouble in troubles { trouble.is_among(is_suspect.size) }
-  claim never panics
-  claim every verdict in result { verdict.0 < is_suspect.size }
-
-  troubles.filter_map(trouble => { (trouble.sensor, try vote(trouble, is_suspect)) })
-}
-
-// If all of the companions that can vote are suspects, one witness that isn't is enough to clear
-// it. Suspects only vote if there's nobody else.
-fn vote(trouble: Trouble, is_suspect: [Bool]) -> Parting? {
-  checks = trouble.checks
-  has_voters = checks.any(check => check.can_vote() and not is_suspect[check.tie.companion])
-  if not has_voters and trouble.witnesses.any(witness => not is_suspect[witness]) { return none }
-  verdict(checks, companion => not has_voters or not is_suspect[companion])
-}
-
-// A sensor is astray if it parted from most of the usual companions that can vote. Returns the
-// mildest of those partings, as a worse one may be partly the companion's doing.
-fn verdict(checks: [Check], can_vote: fn(Size) -> Bool) -> Parting? {
-  voters = checks.filter(check => check.can_vote() and can_vote(check.tie.companion))
-  partings = voters.filter_map(check => check.parting)
-  if 2 * partings.size <= voters.size { return none }
-  partings.min_by(parting => parting.deviation.abs())
-}
-
 // Returns a sensor's ties with new ones added, or none if it can't have more. It looks at members
 // that are spread across its group, and at different ones in each window. A listed rack gets no new
 // ties in either direction, or its fault would be learned as usual.
@@ -734,57 +495,4 @@ fn Watch.interview(self, sensor: Size, other: Size, edit shelf: Shelf) -> Tie? {
     shelf.source(other).readings,
     @strictness,
   )
-}
-
-spec fn are_by_rack(listed: Map<Int, Breakaway>, sensors: Int) -> Bool {
-  every rack, each in listed {
-    each.rack == rack and every sensor in each.sensors { sensor < sensors }
-  }
-}
-
-fn by_rack(verdicts: [(Size, Parting)], racks: [Int]) -> Map<Int, Breakaway> {
-  proved require every verdict in verdicts { verdict.0 < racks.size }
-  claim never panics
-  claim are_by_rack(result, racks.size)
-
-  var found = Map<Int, Breakaway>()
-  for (sensor, parting) in verdicts {
-    invariant every _, breakaway in found { breakaway.deviation.abs() <= 1 << 48 }
-    invariant are_by_rack(found, racks.size)
-
-    Parting { first_sample, deviation } = parting
-    rack = racks[sensor]
-    edit breakaway =
-      found.get_or_insert(rack, Breakaway { rack, sensors: [], first_sample, deviation })
-    breakaway.sensors.push(sensor)
-    breakaway.first_sample = min(breakaway.first_sample, first_sample)
-    if deviation.abs() > breakaway.deviation.abs() { breakaway.deviation = deviation }
-  }
-
-  found
-}
-
-// Returns one listing for each rack, in order. Where there's a fresh one, its figures are kept.
-fn listings(verdicts: [(Size, Parting)], carried: [Breakaway], racks: [Int]) -> List<Breakaway> {
-  proved require are_listed_among(carried, racks.size),
-    every verdict in verdicts { verdict.0 < racks.size }
-  claim never panics
-  claim are_listed_among(result, racks.size)
-  claim every each in carried {
-    any found in result { found.rack == each.rack }
-  }
-
-  var all = by_rack(verdicts, racks)
-  for i, each in carried {
-    invariant are_by_rack(all, racks.size)
-      and every earlier in carried[..i] { all.has(earlier.rack) }
-
-    if edit all.get(each.rack) is some(breakaway) {
-      breakaway.sensors = (breakaway.sensors + each.sensors).sorted()
-    } else {
-      all[each.rack] = each
-    }
-  }
-
-  all.values().sorted_by(breakaway => breakaway.rack)
 }

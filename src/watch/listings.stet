@@ -1,0 +1,98 @@
+// Turns the sensors that are astray into a listing for each of their racks.
+
+part of watch
+
+fn Watch.list(edit self, breakaways: [Breakaway]) {
+  proved require are_listed_among(breakaways, @racks.size)
+  claim never panics
+  claim @listed == breakaways
+
+  @listed = breakaways
+  @is_astray.fill(false)
+  for breakaway in breakaways {
+    for sensor in breakaway.sensors { @is_astray[sensor] = true }
+  }
+}
+
+// Returns the last listings, each with just those of its sensors that gaps kept from being
+// compared, or that no sound companion cleared. Overheating can kill a sensor, so those stay
+// astray.
+fn Watch.carried_over(self, uncleared: Set<Size>) -> List<Breakaway> {
+  claim never panics
+  claim are_listed_among(result, @racks.size)
+  claim every last in @listed {
+    if any sensor in last.sensors { @coverage[sensor] is :silent } {
+      any each in result { each.rack == last.rack }
+    }
+  }
+
+  @listed.filter_map(last => {
+    sensors = last.sensors.filter(sensor => match @coverage[sensor] {
+      :compared => uncleared.has(sensor)
+      :silent => true
+      :no_companion => @ties[sensor].any(tie => tie.is_usual)
+    })
+
+    if sensors.is_empty() { return none }
+    Breakaway {
+      rack: last.rack,
+      sensors,
+      first_sample: 0,
+      deviation: last.deviation,
+      is_carried_over: true,
+    }
+  })
+}
+
+// Returns one listing for each rack, in order. Where there's a fresh one, its figures are kept.
+fn listings(verdicts: [(Size, Parting)], carried: [Breakaway], racks: [Int]) -> List<Breakaway> {
+  proved require are_listed_among(carried, racks.size),
+    every verdict in verdicts { verdict.0 < racks.size }
+  claim never panics
+  claim are_listed_among(result, racks.size)
+  claim every each in carried {
+    any found in result { found.rack == each.rack }
+  }
+
+  var all = by_rack(verdicts, racks)
+  for i, each in carried {
+    invariant are_by_rack(all, racks.size)
+      and every earlier in carried[..i] { all.has(earlier.rack) }
+
+    if edit all.get(each.rack) is some(breakaway) {
+      breakaway.sensors = (breakaway.sensors + each.sensors).sorted()
+    } else {
+      all[each.rack] = each
+    }
+  }
+
+  all.values().sorted_by(breakaway => breakaway.rack)
+}
+
+spec fn are_by_rack(listed: Map<Int, Breakaway>, sensors: Int) -> Bool {
+  every rack, each in listed {
+    each.rack == rack and every sensor in each.sensors { sensor < sensors }
+  }
+}
+
+fn by_rack(verdicts: [(Size, Parting)], racks: [Int]) -> Map<Int, Breakaway> {
+  proved require every verdict in verdicts { verdict.0 < racks.size }
+  claim never panics
+  claim are_by_rack(result, racks.size)
+
+  var found = Map<Int, Breakaway>()
+  for (sensor, parting) in verdicts {
+    invariant every _, breakaway in found { breakaway.deviation.abs() <= 1 << 48 }
+    invariant are_by_rack(found, racks.size)
+
+    Parting { first_sample, deviation } = parting
+    rack = racks[sensor]
+    edit breakaway =
+      found.get_or_insert(rack, Breakaway { rack, sensors: [], first_sample, deviation })
+    breakaway.sensors.push(sensor)
+    breakaway.first_sample = min(breakaway.first_sample, first_sample)
+    if deviation.abs() > breakaway.deviation.abs() { breakaway.deviation = deviation }
+  }
+
+  found
+}
