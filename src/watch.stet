@@ -15,6 +15,7 @@ import ./points { Sampler }
 import ./shelf { Shelf }
 import ./tie { Parting, Strictness, Tie }
 import ./watch/jobs { Job, groups_in, jobs_for }
+import ./watch/troubles { Check, Trouble, Troubles }
 import ./window { Outline, Rebuilder, Window }
 
 // Each is in a different rack, so that one or two failures can't outvote the rest. A sensor

@@ -2,26 +2,6 @@
 
 part of watch
 
-// How a tie fared in this window. If the two weren't compared, they neither parted nor kept in
-// step.
-data Check { tie: Tie, is_compared: Bool, parting: Parting? }
-
-fn Check.can_vote(self) -> Bool { @tie.is_usual and @is_compared }
-
-// A sensor that may be astray, most often because it parted from a companion. Its witnesses are the
-// sensors that have it as a usual companion, and kept in step with it.
-data Trouble { sensor: Size, checks: List<Check>, witnesses: List<Size> = [] }
-
-fn Trouble.has_parted_from(self, companion: Size) -> Bool {
-  @checks.any(check => check.tie.companion == companion and check.parting is not none)
-}
-
-spec fn Trouble.is_among(self, sensors: Int) -> Bool {
-  @sensor < sensors
-    and (every check in @checks { check.tie.companion < sensors })
-    and every witness in @witnesses { witness < sensors }
-}
-
 fn Watch.can_compare(self, sensor: Size, other: Size, window: Window) -> Bool {
   window.shared(sensor, other) >= @strictness.enough(window.samples)
 }
@@ -36,50 +16,46 @@ fn Watch.coverage_of(self, sensor: Size, window: Window) -> Coverage {
   if is_compared { :compared } else { :no_companion }
 }
 
-// Returns the sensors that parted from a companion, in order.
-fn Watch.troubles(self, jobs: [Job], rebuilder: Rebuilder, sampler: Sampler) -> List<Trouble> {
+fn Watch.troubles(self, jobs: [Job], rebuilder: Rebuilder, sampler: Sampler) -> Troubles {
   require rebuilder.window.sensors() == @racks.size, sampler.samples == rebuilder.window.samples
   proved require every job in jobs { job.is_among(@racks.size) }
   claim never panics
-  claim every trouble in result { trouble.is_among(@racks.size) }
+  claim result.sensors() == @racks.size
 
   outlines = parallel.filled_by(@ties.size, sensor => rebuilder.outline(sensor))
-  var troubles =
-    parallel.map(jobs, job => @check_all(job, outlines, Shelf(rebuilder, sampler))).flatten()
-  troubles.sort_by_int(trouble => trouble.sensor)
+  found = parallel.map(jobs, job => @check_all(job, outlines, Shelf(rebuilder, sampler))).flatten()
+  var troubles = Troubles(found, @racks.size)
   @add_witnesses(edit troubles, rebuilder.window)
   troubles
 }
 
-fn Watch.add_witnesses(self, edit troubles: [Trouble], window: Window) {
-  proved require every trouble in troubles { trouble.is_among(@racks.size) }
+fn Watch.add_witnesses(self, edit troubles: Troubles, window: Window) {
+  proved require troubles.sensors() == @racks.size
   claim never panics
-  claim every trouble in troubles { trouble.is_among(@racks.size) }
+  claim troubles.sensors() == @racks.size
 
-  places = places_in(troubles, @racks.size)
   for sensor, ties in @ties {
     for tie in ties {
-      place = places[tie.companion] else continue
-      has_parted = places[sensor] is some(own) and troubles[own].has_parted_from(tie.companion)
-      if tie.is_usual and not has_parted and @can_compare(sensor, tie.companion, window) {
-        troubles[place].witnesses.push(sensor)
+      if not tie.is_usual or not troubles.has(tie.companion) { continue }
+      if @outcome(sensor, tie.companion, troubles, window) is :in_step {
+        troubles.add_witness(tie.companion, sensor)
       }
     }
   }
 }
 
-// Returns where each sensor is among the troubles.
-fn places_in(troubles: [Trouble], sensors: Size) -> List<Size?> {
-  proved require every trouble in troubles { trouble.sensor < sensors }
+fn Watch.outcome(
+  self,
+  sensor: Size,
+  companion: Size,
+  troubles: Troubles,
+  window: Window,
+) -> Outcome {
+  proved require sensor < troubles.sensors()
   claim never panics
-  claim result.size == sensors
-  claim every each in result {
-    if each is some(place) { place < troubles.size }
-  }
 
-  var places = List<Size?>.filled(sensors, none)
-  for place, trouble in troubles { places[trouble.sensor] = place }
-  places
+  if not @can_compare(sensor, companion, window) { return :not_compared }
+  if troubles.has_parted(sensor, companion) { :parted } else { :in_step }
 }
 
 spec fn are_outlines(outlines: [Outline?], rebuilder: Rebuilder) -> Bool {

@@ -14,14 +14,14 @@ const interview_stride = 23
 // short to learn from can only send stand-ins away.
 fn Watch.keep_up_ties(
   edit self,
-  troubles: [Trouble],
+  troubles: Troubles,
   jobs: [Job],
   rebuilder: Rebuilder,
   sampler: Sampler,
 ) {
   proved require rebuilder.window.sensors() == @racks.size,
     sampler.samples == rebuilder.window.samples
-  proved require every trouble in troubles { trouble.is_among(@racks.size) }
+  proved require troubles.sensors() == @racks.size
   proved require every job in jobs { job.is_among(@racks.size) }
   claim never panics
   claim if rebuilder.window.samples < 60 { has_no_new_ties(@ties, old @ties) }
@@ -85,8 +85,8 @@ fn Watch.is_calm(self, sensor: Size, other: Size, edit shelf: Shelf) -> Bool {
 // A new tie becomes usual if it holds for a second window, and waits if there's too little to learn
 // from. A usual one is kept whoever is to blame, or a drifting sensor could swap its companions one
 // by one and never be listed.
-fn Watch.review_ties(edit self, troubles: [Trouble], window: Window, calm: Set<(Size, Size)>) {
-  proved require every trouble in troubles { trouble.is_among(@racks.size) }
+fn Watch.review_ties(edit self, troubles: Troubles, window: Window, calm: Set<(Size, Size)>) {
+  proved require troubles.sensors() == @racks.size
   claim never panics
   claim are_earned(@ties, old @ties, window)
 
@@ -98,7 +98,6 @@ fn Watch.review_ties(edit self, troubles: [Trouble], window: Window, calm: Set<(
   }
 
   (strictness, is_astray) = (@strictness, @is_astray)
-  places = places_in(troubles, @racks.size)
   @ties.parallel_each((sensor, edit ties) => {
     if ties.all(tie => tie.is_usual) { return }
 
@@ -107,7 +106,7 @@ fn Watch.review_ties(edit self, troubles: [Trouble], window: Window, calm: Set<(
       if not can_learn(sensor, tie.companion, window, strictness) { return tie }
       if calm.has((sensor, tie.companion)) { return tie }
 
-      has_parted = places[sensor] is some(place) and troubles[place].has_parted_from(tie.companion)
+      has_parted = troubles.has_parted(sensor, tie.companion)
       if is_astray[sensor] or has_parted { none } else { Tie { ..tie, is_usual: true } }
     })
   })

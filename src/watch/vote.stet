@@ -7,22 +7,21 @@ const max_revotes = 8
 
 // Returns the sensors that are found astray, in order. Then come any others that were astray, and
 // are still away from the sound ones, though their own companions can't say how far.
-fn Watch.verdicts(self, troubles: [Trouble], window: Window) -> (List<(Size, Parting)>, Set<Size>) {
-  proved require every trouble in troubles { trouble.is_among(@racks.size) }
+fn Watch.verdicts(self, troubles: Troubles, window: Window) -> (List<(Size, Parting)>, Set<Size>) {
+  proved require troubles.sensors() == @racks.size
   claim never panics
   claim every verdict in result.0 { verdict.0 < @racks.size }
 
-  if troubles.is_empty() { return ([], Set()) }
+  if troubles.all.is_empty() { return ([], Set()) }
 
-  places = places_in(troubles, @racks.size)
-  standings = camps.standings(@bonds(troubles, places, window), @racks, @is_astray)
+  standings = camps.standings(@bonds(troubles, window), @racks, @is_astray)
 
   // Keeping in step with failed companions isn't enough to clear these.
   is_accused =
     List.filled_by(@racks.size, sensor => @is_astray[sensor] or standings[sensor] is :outside)
-  var all = troubles.map(trouble => trouble.without_false_stand_ins(standings))
+  var all = troubles.all.map(trouble => without_false_stand_ins(trouble, standings))
   for sensor, ties in @ties {
-    if is_accused[sensor] and places[sensor] is none {
+    if is_accused[sensor] and not troubles.has(sensor) {
       all.push(@trouble(sensor, List<Parting?>.filled(ties.size, none), window))
     }
   }
@@ -36,7 +35,7 @@ fn Watch.verdicts(self, troubles: [Trouble], window: Window) -> (List<(Size, Par
   var uncleared = Set<Size>()
   for trouble in accused {
     sensor = trouble.sensor
-    if @is_astray[sensor] and trouble.is_still_away(standings) and not found.has(sensor) {
+    if @is_astray[sensor] and is_still_away(trouble, standings) and not found.has(sensor) {
       uncleared.add(sensor)
     }
   }
@@ -45,21 +44,17 @@ fn Watch.verdicts(self, troubles: [Trouble], window: Window) -> (List<(Size, Par
 }
 
 // Its camp has left, and it kept in step with no companion in the majority.
-fn Trouble.is_still_away(self, standings: [Standing]) -> Bool {
-  proved require @is_among(standings.size)
+fn is_still_away(trouble: Trouble, standings: [Standing]) -> Bool {
+  proved require trouble.is_among(standings.size)
 
-  standings[@sensor] is :outside and not @checks.any(check => {
+  standings[trouble.sensor] is :outside and not trouble.checks.any(check => {
     check.can_vote() and check.parting is none and standings[check.tie.companion] is :in_majority
   })
 }
 
 // Stand-ins are left out, since they're learned while something is wrong.
-fn Watch.bonds(self, troubles: [Trouble], places: [Size?], window: Window) -> List<Bond> {
-  proved require places.size == @racks.size
-  proved require every each in places {
-    if each is some(place) { place < troubles.size }
-  }
-
+fn Watch.bonds(self, troubles: Troubles, window: Window) -> List<Bond> {
+  proved require troubles.sensors() == @racks.size
   claim never panics
   claim camps.are_among(result, @racks.size)
 
@@ -68,16 +63,8 @@ fn Watch.bonds(self, troubles: [Trouble], places: [Size?], window: Window) -> Li
       @ties[sensor].first_items(max_companions).filter_map(tie => {
         if not tie.is_usual { return none }
 
-        companion = tie.companion
-        outcome: Outcome = if not @can_compare(sensor, companion, window) {
-          :not_compared
-        } else if places[sensor] is some(place) and troubles[place].has_parted_from(companion) {
-          :parted
-        } else {
-          :in_step
-        }
-
-        Bond { sensor, companion, outcome, is_weak: tie.is_weak() }
+        outcome = @outcome(sensor, tie.companion, troubles, window)
+        Bond { sensor, companion: tie.companion, outcome, is_weak: tie.is_weak() }
       })
     })
     .flatten()
@@ -85,20 +72,21 @@ fn Watch.bonds(self, troubles: [Trouble], places: [Size?], window: Window) -> Li
 
 // A stand-in's line is wrong if it was learned while either sensor had a fault that wasn't listed.
 // So one in the majority doesn't vote against where the sensor's own companions put it.
-fn Trouble.without_false_stand_ins(self, standings: [Standing]) -> Trouble {
-  proved require @is_among(standings.size)
+fn without_false_stand_ins(trouble: Trouble, standings: [Standing]) -> Trouble {
+  proved require trouble.is_among(standings.size)
   claim never panics
   claim result.is_among(standings.size)
 
-  var checks = @checks.first_items(max_companions).map(check => check)
+  var checks = trouble.checks.first_items(max_companions).map(check => check)
   is_placed = checks.any(check => check.can_vote())
-  for check in @checks[checks.size..] {
+  for check in trouble.checks[checks.size..] {
     denied = if check.parting is none { Standing.outside } else { Standing.in_majority }
-    is_false = standings[check.tie.companion] is :in_majority and standings[@sensor] == denied
+    is_false =
+      standings[check.tie.companion] is :in_majority and standings[trouble.sensor] == denied
     if not (is_placed and is_false) { checks.push(check) }
   }
 
-  Trouble { sensor: @sensor, checks, witnesses: @witnesses }
+  Trouble { sensor: trouble.sensor, checks, witnesses: trouble.witnesses }
 }
 
 // Returns whether each sensor is a suspect from the start. It is if it wasn't compared with a usual
