@@ -70,11 +70,10 @@ pub type Watch {
   racks: List<Int>,
   strictness: Strictness,
   ties: List<List<Tie>>,  // Each sensor's oldest come first, so any stand-ins are last.
-  is_astray: List<Bool>,
   coverage: List<Coverage>,  // In the latest window.
-  listed: List<Breakaway> = [],  // The latest window's, apart from racks that have been forgotten.
+  listed: List<Breakaway> = [],  // The latest window's, in order, apart from forgotten racks'.
   turn: u32 = 0,  // It counts long windows, so each one's interviews start at a different place.
-} where ties.size == racks.size and is_astray.size == racks.size and coverage.size == racks.size
+} where ties.size == racks.size and coverage.size == racks.size
   claim every ties in @ties { are_among(ties, @racks.size) }
   claim are_listed_among(@listed, @racks.size)
 
@@ -135,7 +134,6 @@ pub fn Watch.new(racks: [Int], margin: u32, min_readings: Int = 10) -> Watch {
     racks,
     strictness: Strictness { margin, min_readings },
     ties: List.filled(racks.size, List<Tie>()),
-    is_astray: List.filled(racks.size, false),
     coverage: List.filled(racks.size, Coverage.no_companion),
   }
 }
@@ -189,10 +187,9 @@ pub fn Watch.observe(edit self, window: Window) -> List<Breakaway>
   troubles = @troubles(jobs, rebuilder, sampler)
   @coverage = parallel.filled_by(@racks.size, sensor => @coverage_of(sensor, window))
   (verdicts, uncleared) = @verdicts(troubles, window)
-  breakaways = listings(verdicts, @carried_over(uncleared), @racks)
-  @list(breakaways)
+  @listed = listings(verdicts, @carried_over(uncleared), @racks)
   @keep_up_ties(troubles, jobs, rebuilder, sampler)
-  breakaways
+  @listed
 }
 
 fn Watch.has_learned(self) -> Bool { @ties.any(ties => ties.any(tie => tie.is_usual)) }
@@ -204,7 +201,7 @@ pub fn Watch.companions(self, rack: Int) -> List<Int> {
   for sensor, ties in @ties {
     if @racks[sensor] != rack { continue }
     for tie in ties {
-      has_left = @is_astray[tie.companion] and not @is_astray[sensor]
+      has_left = @is_astray(tie.companion) and not @is_astray(sensor)
       if tie.is_usual and not has_left { found.add(@racks[tie.companion]) }
     }
   }

@@ -2,16 +2,29 @@
 
 part of watch
 
-fn Watch.list(edit self, breakaways: [Breakaway]) {
-  proved require are_listed_among(breakaways, @racks.size)
+// A sensor is astray for as long as its rack's listing has it.
+fn Watch.is_astray(self, sensor: Size) -> Bool {
+  proved require sensor < @racks.size
   claim never panics
-  claim @listed == breakaways
 
-  @listed = breakaways
-  @is_astray.fill(false)
-  for breakaway in breakaways {
-    for sensor in breakaway.sensors { @is_astray[sensor] = true }
+  place = @listed.partition_point(each => each.rack < @racks[sensor])
+  @listed.get(place) is some(each) and each.sensors.has(sensor)
+}
+
+// Returns that for every sensor, which is faster than asking about each.
+fn Watch.astray_mask(self) -> List<Bool> {
+  claim never panics
+  claim result.size == @racks.size
+  claim every sensor, is_in in result {
+    is_in == any each in @listed { each.sensors.has(sensor) }
   }
+
+  var is_astray = List.filled(@racks.size, false)
+  for breakaway in @listed {
+    for sensor in breakaway.sensors { is_astray[sensor] = true }
+  }
+
+  is_astray
 }
 
 // Returns the last listings, each with just those of its sensors that gaps kept from being

@@ -27,16 +27,16 @@ fn Watch.keep_up_ties(
   claim if rebuilder.window.samples < 60 { has_no_new_ties(@ties, old @ties) }
   claim are_earned(@ties, old @ties, rebuilder.window)
 
-  is_away =
-    List.filled_by(@racks.size, sensor => @is_astray[sensor] or @coverage[sensor] is :silent)
+  is_astray = @astray_mask()
+  is_away = List.filled_by(@racks.size, sensor => is_astray[sensor] or @coverage[sensor] is :silent)
   if rebuilder.window.samples < min_samples_to_learn {
-    @review_stand_ins(is_away)
+    @review_stand_ins(is_astray, is_away)
     return
   }
 
   calm = parallel.map(jobs, job => @calm_pairs(job, Shelf(rebuilder, sampler))).flatten()
-  @review_ties(troubles, rebuilder.window, Set.of(calm))
-  @review_stand_ins(is_away)
+  @review_ties(troubles, is_astray, rebuilder.window, Set.of(calm))
+  @review_stand_ins(is_astray, is_away)
   @add_ties(jobs, Set.of(@listed.map(breakaway => breakaway.rack)), is_away, rebuilder, sampler)
   @turn = @turn +% 1
 }
@@ -85,19 +85,25 @@ fn Watch.is_calm(self, sensor: Size, other: Size, edit shelf: Shelf) -> Bool {
 // A new tie becomes usual if it holds for a second window, and waits if there's too little to learn
 // from. A usual one is kept whoever is to blame, or a drifting sensor could swap its companions one
 // by one and never be listed.
-fn Watch.review_ties(edit self, troubles: Troubles, window: Window, calm: Set<(Size, Size)>) {
-  proved require troubles.sensors() == @racks.size
+fn Watch.review_ties(
+  edit self,
+  troubles: Troubles,
+  is_astray: [Bool],
+  window: Window,
+  calm: Set<(Size, Size)>,
+) {
+  proved require troubles.sensors() == @racks.size == is_astray.size
   claim never panics
   claim are_earned(@ties, old @ties, window)
 
   // No tie of an astray sensor's becomes usual.
   claim every sensor, ties in @ties {
-    if @is_astray[sensor] {
+    if is_astray[sensor] {
       every tie in ties { (old @ties)[sensor].has(tie) }
     }
   }
 
-  (strictness, is_astray) = (@strictness, @is_astray)
+  strictness = @strictness
   @ties.parallel_each((sensor, edit ties) => {
     if ties.all(tie => tie.is_usual) { return }
 
@@ -112,13 +118,13 @@ fn Watch.review_ties(edit self, troubles: Troubles, window: Window, calm: Set<(S
   })
 }
 
-fn Watch.review_stand_ins(edit self, is_away: [Bool]) {
-  proved require is_away.size == @racks.size
+fn Watch.review_stand_ins(edit self, is_astray: [Bool], is_away: [Bool]) {
+  proved require is_astray.size == @racks.size == is_away.size
   claim never panics
   claim has_no_new_ties(@ties, old @ties)
 
   for sensor, edit ties in @ties {
-    if not @is_astray[sensor] { dismiss_stand_ins(edit ties, @is_astray, is_away) }
+    if not is_astray[sensor] { dismiss_stand_ins(edit ties, is_astray, is_away) }
   }
 }
 

@@ -14,11 +14,12 @@ fn Watch.verdicts(self, troubles: Troubles, window: Window) -> (List<(Size, Part
 
   if troubles.all.is_empty() { return ([], Set()) }
 
-  standings = camps.standings(@bonds(troubles, window), @racks, @is_astray)
+  was_astray = @astray_mask()
+  standings = camps.standings(@bonds(troubles, window), @racks, was_astray)
 
   // Keeping in step with failed companions isn't enough to clear these.
   is_accused =
-    List.filled_by(@racks.size, sensor => @is_astray[sensor] or standings[sensor] is :outside)
+    List.filled_by(@racks.size, sensor => was_astray[sensor] or standings[sensor] is :outside)
   var all = troubles.all.map(trouble => without_false_stand_ins(trouble, standings))
   for sensor, ties in @ties {
     if is_accused[sensor] and not troubles.has(sensor) {
@@ -26,7 +27,7 @@ fn Watch.verdicts(self, troubles: Troubles, window: Window) -> (List<(Size, Part
     }
   }
 
-  is_doubted = @doubts(standings)
+  is_doubted = @doubts(standings, was_astray)
   var verdicts = judge(all, is_doubted)
   accused = all.filter(trouble => is_accused[trouble.sensor])
   add_accomplices(edit verdicts, accused, is_doubted, @strictness.margin)
@@ -35,7 +36,7 @@ fn Watch.verdicts(self, troubles: Troubles, window: Window) -> (List<(Size, Part
   var uncleared = Set<Size>()
   for trouble in accused {
     sensor = trouble.sensor
-    if @is_astray[sensor] and is_still_away(trouble, standings) and not found.has(sensor) {
+    if was_astray[sensor] and is_still_away(trouble, standings) and not found.has(sensor) {
       uncleared.add(sensor)
     }
   }
@@ -92,15 +93,15 @@ fn without_false_stand_ins(trouble: Trouble, standings: [Standing]) -> Trouble {
 // Returns whether each sensor is a suspect from the start. It is if it wasn't compared with a usual
 // companion that could show that it has failed. Otherwise its zone's majority decides, and only
 // where that says nothing does it count that it was astray in the last window.
-fn Watch.doubts(self, standings: [Standing]) -> List<Bool> {
-  proved require standings.size == @racks.size
+fn Watch.doubts(self, standings: [Standing], was_astray: [Bool]) -> List<Bool> {
+  proved require standings.size == @racks.size == was_astray.size
   claim result.size == @racks.size
 
   List.filled_by(@racks.size, sensor => {
     @coverage[sensor] is not :compared or match standings[sensor] {
       :in_majority => false
       :outside => true
-      :unknown => @is_astray[sensor]
+      :unknown => was_astray[sensor]
     }
   })
 }
