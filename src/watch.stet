@@ -186,8 +186,8 @@ pub fn Watch.observe(edit self, window: Window) -> List<Breakaway>
   jobs = jobs_for(groups)
   troubles = @troubles(jobs, rebuilder, sampler)
   @coverage = parallel.filled_by(@racks.size, sensor => @coverage_of(sensor, window))
-  (verdicts, uncleared) = @verdicts(troubles, window)
-  @listed = listings(verdicts, @carried_over(uncleared), @racks)
+  ruling = @hold_vote(troubles, window)
+  @listed = listings(ruling.verdicts, @carried_over(ruling.uncleared), @racks)
   @keep_up_ties(troubles, jobs, rebuilder, sampler)
   @listed
 }

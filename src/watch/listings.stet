@@ -58,9 +58,8 @@ fn Watch.carried_over(self, uncleared: Set<Size>) -> List<Breakaway> {
 }
 
 // Returns one listing for each rack, in order. Where there's a fresh one, its figures are kept.
-fn listings(verdicts: [(Size, Parting)], carried: [Breakaway], racks: [Int]) -> List<Breakaway> {
-  proved require are_listed_among(carried, racks.size),
-    every verdict in verdicts { verdict.0 < racks.size }
+fn listings(verdicts: [Verdict], carried: [Breakaway], racks: [Int]) -> List<Breakaway> {
+  proved require are_listed_among(carried, racks.size), are_verdicts_among(verdicts, racks.size)
   claim never panics
   claim are_listed_among(result, racks.size)
   claim every each in carried {
@@ -88,13 +87,13 @@ spec fn are_by_rack(listed: Map<Int, Breakaway>, sensors: Int) -> Bool {
   }
 }
 
-fn by_rack(verdicts: [(Size, Parting)], racks: [Int]) -> Map<Int, Breakaway> {
-  proved require every verdict in verdicts { verdict.0 < racks.size }
+fn by_rack(verdicts: [Verdict], racks: [Int]) -> Map<Int, Breakaway> {
+  proved require are_verdicts_among(verdicts, racks.size)
   claim never panics
   claim are_by_rack(result, racks.size)
 
   var found = Map<Int, Breakaway>()
-  for (sensor, parting) in verdicts {
+  for Verdict { sensor, parting } in verdicts {
     invariant every _, breakaway in found { breakaway.deviation.abs() <= 1 << 48 }
     invariant are_by_rack(found, racks.size)
 

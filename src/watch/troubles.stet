@@ -9,6 +9,9 @@ pub data Check { tie: Tie, is_compared: Bool, parting: Parting? }
 
 pub fn Check.can_vote(self) -> Bool { @tie.is_usual and @is_compared }
 
+// It can vote, and the two kept in step.
+pub fn Check.vouches(self) -> Bool { @can_vote() and @parting is none }
+
 // A sensor that may be astray, most often because it parted from a companion. Its witnesses are the
 // sensors that have it as a usual companion, and kept in step with it.
 pub data Trouble { sensor: Size, checks: List<Check>, witnesses: List<Size> = [] }
