@@ -63,6 +63,17 @@ pub fn standings(bonds: [Bond], racks: [Int], was_astray: [Bool]) -> List<Standi
   })
 }
 
+// How a sensor's bonds within its own camp fared, in either direction.
+data Tally { in_step: Size = 0, parted: Size = 0 }
+
+inline fn Tally.add(edit self, outcome: Outcome) {
+  if outcome is :in_step { @in_step += 1 } else { @parted += 1 }
+}
+
+fn Tally.parted_in_most(self) -> Bool { @parted > @in_step }
+
+fn Tally.parted_in_over_a_third(self) -> Bool { 3 * @parted > @in_step + @parted }
+
 // Returns each sensor's camp, which is known by its first sensor. A sensor that's halfway between
 // can be in step with both sides. So one that parted from most of its bonds in its camp joins
 // nobody.
@@ -71,37 +82,38 @@ fn camps_of(bonds: [Bond], sensors: Size) -> List<Size> {
   claim never panics
   claim result.size == sensors and every camp in result { camp < sensors }
 
-  camps = joined(bonds, List.filled(sensors, 0))
-  balances = balances_in(camps, bonds, weight: 1)
-  if balances.any(balance => balance < 0) { joined(bonds, balances) } else { camps }
+  camps = joined(bonds, List.filled(sensors, false))
+  is_left_out = tallies_in(camps, bonds).map(tally => tally.parted_in_most())
+  if is_left_out.has(true) { joined(bonds, is_left_out) } else { camps }
 }
 
-// For each sensor's bonds within its camp, returns those in step less so much for each parting.
-fn balances_in(camps: [Size], bonds: [Bond], weight: u8) -> List<Int> {
+// Returns each sensor's tally.
+fn tallies_in(camps: [Size], bonds: [Bond]) -> List<Tally> {
   proved require are_among(bonds, camps.size)
   claim never panics
   claim result.size == camps.size
 
-  var balances = List.filled(camps.size, 0)
-  for bond in bonds {
+  var tallies = List.filled(camps.size, Tally {})
+  for i, bond in bonds {
+    invariant every tally in tallies { tally.in_step + tally.parted <= 2 * i }
+
     if bond.outcome is :not_compared or camps[bond.sensor] != camps[bond.companion] { continue }
-    change = if bond.outcome is :in_step { 1 } else { -Int(weight) }
-    balances[bond.sensor] += change
-    balances[bond.companion] += change
+    tallies[bond.sensor].add(bond.outcome)
+    tallies[bond.companion].add(bond.outcome)
   }
 
-  balances
+  tallies
 }
 
-// Joins the sensors that kept in step, apart from those with a negative balance.
-fn joined(bonds: [Bond], balances: [Int]) -> List<Size> {
-  proved require are_among(bonds, balances.size)
+// Joins the sensors that kept in step, apart from those that are left out.
+fn joined(bonds: [Bond], is_left_out: [Bool]) -> List<Size> {
+  proved require are_among(bonds, is_left_out.size)
   claim never panics
-  claim result.size == balances.size and point_back(result)
+  claim result.size == is_left_out.size and point_back(result)
 
-  var earlier = List<Size>.filled_by(balances.size, sensor => sensor)
+  var earlier = List<Size>.filled_by(is_left_out.size, sensor => sensor)
   for Bond { sensor, companion, outcome, is_weak } in bonds {
-    if outcome is not :in_step or is_weak or balances[sensor] < 0 or balances[companion] < 0 {
+    if outcome is not :in_step or is_weak or is_left_out[sensor] or is_left_out[companion] {
       continue
     }
 
@@ -145,8 +157,9 @@ fn majorities(bonds: [Bond], camps: [Size], racks: [Int]) -> List<Bool> {
   claim result.size == racks.size
 
   var zones = List.filled(racks.size, Zone {})
-  for sensor, balance in balances_in(camps, bonds, weight: 2) {
-    zones[camps[sensor]].add(racks[sensor], if balance < 0 { :against } else { :along })
+  for sensor, tally in tallies_in(camps, bonds) {
+    side: Side = if tally.parted_in_over_a_third() { :against } else { :along }
+    zones[camps[sensor]].add(racks[sensor], side)
   }
 
   for bond in bonds {
