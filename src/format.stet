@@ -16,10 +16,10 @@ pub const offset_order = 10
 pub const count_order = 0
 pub const order_order = 2
 
-// The orders of a record's runs. Gaps have none if they're all 0, and aren't written then.
-pub data Layout { gaps: Order?, lengths: Order, changes: Order }
+// The orders of a record's runs. Spaces have none if they're all 0, and aren't written then.
+pub data Layout { spaces: Order?, lengths: Order, changes: Order }
 
-// A run's gap, its length less one, and its change.
+// A run's space, its length less one, and its change.
 pub type Fields = (Code, Code, Code)
 
 // Any other record has a part that its bits leave out.
@@ -93,8 +93,8 @@ pub spec fn runs_bits(list: [Run], step: Step) -> [Bool] {
 
 pub spec fn layout_bits(layout: Layout) -> [Bool] {
   opaque
-  [layout.gaps is not none] + (
-    (if layout.gaps is some(order) { codes.bits_of(order, order_order) } else { [] })
+  [layout.spaces is not none] + (
+    (if layout.spaces is some(order) { codes.bits_of(order, order_order) } else { [] })
       + (codes.bits_of(layout.lengths, order_order) + codes.bits_of(layout.changes, order_order))
   )
 }
@@ -105,7 +105,7 @@ pub spec fn bits_from(fields: [Fields], first: Int, layout: Layout) -> [Bool] {
   claim first < 0 or result.size >= 2 * (fields.size - first)
 
   if not 0 <= first < fields.size { return [] }
-  codes.bits_of_three(fields[first], layout.gaps, layout.lengths, layout.changes)
+  codes.bits_of_three(fields[first], layout.spaces, layout.lengths, layout.changes)
     + bits_from(fields, first + 1, layout)
 }
 
@@ -121,9 +121,9 @@ pub spec fn all_fields(list: [Run], step: Step) -> [Fields] {
 pub spec fn fields_of(list: [Run], i: Int, step: Step) -> Fields {
   opaque
   run = list.get(i) else return (0, 0, 0)
-  gap = run.start - runs.end_of(list, i)
-  from = if gap == 0 { level_of(list, i, step) } else { 0 }
-  (as_code(gap), as_code(run.end - run.start - 1), zigzag(level_of(list, i + 1, step) - from))
+  space = run.start - runs.end_of(list, i)
+  from = if space == 0 { level_of(list, i, step) } else { 0 }
+  (as_code(space), as_code(run.end - run.start - 1), zigzag(level_of(list, i + 1, step) - from))
 }
 
 // The amount of the last of the first so many runs, in steps.
@@ -136,8 +136,8 @@ pub spec fn level_of(list: [Run], count: Int, step: Step) -> Int {
 pub spec fn layout_for(fields: [Fields]) -> Layout {
   opaque
   Layout {
-    gaps: if gap_widths(fields) > 0 {
-      codes.usual_order(gap_widths(fields), fields.size)
+    spaces: if space_widths(fields) > 0 {
+      codes.usual_order(space_widths(fields), fields.size)
     } else {
       none
     },
@@ -146,7 +146,7 @@ pub spec fn layout_for(fields: [Fields]) -> Layout {
   }
 }
 
-pub spec fn gap_widths(fields: [Fields]) -> Int { fields.sum(each => each.0.bit_width()) }
+pub spec fn space_widths(fields: [Fields]) -> Int { fields.sum(each => each.0.bit_width()) }
 
 pub spec fn length_widths(fields: [Fields]) -> Int { fields.sum(each => each.1.bit_width()) }
 

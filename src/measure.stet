@@ -4,7 +4,7 @@
 // A value is within the tolerance of the level below it and the one above, or of just one if it's
 // on a level. So a lane keeps the one or two levels that have suited its whole stretch so far, and
 // the stretch ends at a value that suits neither. That's where runs.cover ends it. A stretch at
-// level 0 is a gap.
+// level 0 is a space.
 
 part proofs/measure
 
@@ -32,17 +32,17 @@ type Block = [Row; width]
 type Levels = [i16; batch_size]
 type Totals = [u32; batch_size]
 
-pub data Orders { gaps: Order, lengths: Order, changes: Order }
+pub data Orders { spaces: Order, lengths: Order, changes: Order }
 
 // `extra_bits` is what the codes take, beyond the order plus one that any code does.
-pub data Measure { runs: Size, has_gaps: Bool, orders: Orders, extra_bits: Size }
+pub data Measure { runs: Size, has_spaces: Bool, orders: Orders, extra_bits: Size }
 
 // It's the measure of the runs that have these fields.
 pub spec fn Measure.describes(self, fields: [Fields]) -> Bool {
   count = max(fields.size, 1)
   @runs == fields.size
-    and @has_gaps == (format.gap_widths(fields) > 0)
-    and @orders.gaps == codes.usual_order(format.gap_widths(fields), count)
+    and @has_spaces == (format.space_widths(fields) > 0)
+    and @orders.spaces == codes.usual_order(format.space_widths(fields), count)
     and @orders.lengths == codes.usual_order(format.length_widths(fields), count)
     and @orders.changes == codes.usual_order(format.change_widths(fields), count)
     and @extra_bits == fields.sum(each => extra_bits_in(each, @orders))
@@ -59,7 +59,7 @@ pub spec fn Measure.is_of(self, values: [Int], tolerance: u32) -> Bool {
 }
 
 pub spec fn extra_bits_in(fields: Fields, orders: Orders) -> Int {
-  beyond(fields.0.bit_width(), orders.gaps)
+  beyond(fields.0.bit_width(), orders.spaces)
     + beyond(fields.1.bit_width(), orders.lengths)
     + beyond(fields.2.bit_width(), orders.changes)
 }
@@ -127,7 +127,7 @@ inline fn Widths.measures(self, entries: [Block], has_fitted: [Bool]) -> List<Me
   }
 
   orders = List.filled_by(has_fitted.size, lane => {
-    if has_fitted[lane] { @orders(lane) } else { Orders { gaps: 0, lengths: 0, changes: 0 } }
+    if has_fitted[lane] { @orders(lane) } else { Orders { spaces: 0, lengths: 0, changes: 0 } }
   })
 
   extra = extra_bits(entries, orders)
@@ -135,7 +135,7 @@ inline fn Widths.measures(self, entries: [Block], has_fitted: [Bool]) -> List<Me
     if not has_fitted[lane] { return none }
     Measure {
       runs: @runs[lane],
-      has_gaps: @gaps[lane] > 0,
+      has_spaces: @spaces[lane] > 0,
       orders: orders[lane],
       extra_bits: extra[lane],
     }
@@ -337,7 +337,7 @@ inline fn Place.step(self, grid: Grid, value: u16) -> (Place, u16) {
   has_ended = low > high
   entry = entry_for(@low == zero, @length, @low -% @previous)
 
-  // A value that's near enough to 0 starts a gap, even if another level would last longer.
+  // A value that's near enough to 0 starts a space, even if another level would last longer.
   first_low = if above == zero { above } else { below }
   first_high = if below == zero { below } else { above }
   next = Place {
@@ -360,7 +360,7 @@ inline fn Walk.finish(self, grids: Grids) -> Row {
   entries
 }
 
-// A gap at the end isn't written.
+// A space at the end isn't written.
 inline fn Place.finish(self, zero: i16) -> u16 {
   claim is_entry(result)
 
@@ -369,10 +369,10 @@ inline fn Place.finish(self, zero: i16) -> u16 {
 }
 
 // An entry's low byte is the width of a stretch's length code, and its high byte that of its
-// change. A run's change is never 0, so a gap is known by having none.
-inline fn entry_for(is_gap: Bool, length: u16, change: i16) -> u16 {
+// change. A run's change is never 0, so a space is known by having none.
+inline fn entry_for(is_space: Bool, length: u16, change: i16) -> u16 {
   claim is_entry(result)
-  claim if is_gap {
+  claim if is_space {
     entry_of(result) == Entry { length: stretches.width(length), change: 0 }
   } else {
     length == 0
@@ -382,9 +382,9 @@ inline fn entry_for(is_gap: Bool, length: u16, change: i16) -> u16 {
       }
   }
 
-  length_width = width_of(if is_gap { length } else { length -% 1 })
+  length_width = width_of(if is_space { length } else { length -% 1 })
   change_width = width_of(u16.wrap((change <<% 1) ^ (change >> 15)))
-  if is_gap { length_width } else { length_width | (change_width <<% 8) }
+  if is_space { length_width } else { length_width | (change_width <<% 8) }
 }
 
 inline fn width_of(code: u16) -> u16 { u16(code.bit_width()) }
@@ -392,7 +392,7 @@ inline fn width_of(code: u16) -> u16 { u16(code.bit_width()) }
 // How many runs each lane has, and the total widths of their codes.
 data Widths {
   runs: Totals = [0; batch_size],
-  gaps: Totals = [0; batch_size],
+  spaces: Totals = [0; batch_size],
   lengths: Totals = [0; batch_size],
   changes: Totals = [0; batch_size],
 }
@@ -401,39 +401,39 @@ inline fn Widths.add(edit self, block: Block, earlier: ProofOnly<List<Block>>) {
   proved require @are_of(earlier), are_entries(block), earlier.size < max_blocks
   claim @are_of(earlier + [block])
 
-  var runs: Row = [0; batch_size], gaps: Row = [0; batch_size], both: Row = [0; batch_size]
+  var runs: Row = [0; batch_size], spaces: Row = [0; batch_size], both: Row = [0; batch_size]
   var changes: Row = [0; batch_size]
   for i, row in block {
     for k in 0..batch_size {
       invariant every j in 0..batch_size {
-        are_sums(block, j, i + Int(j < k), runs[j], gaps[j], both[j], changes[j])
+        are_sums(block, j, i + Int(j < k), runs[j], spaces[j], both[j], changes[j])
       }
 
-      proof sums_grow(block, k, i, runs[k], gaps[k], both[k], changes[k])
+      proof sums_grow(block, k, i, runs[k], spaces[k], both[k], changes[k])
       change = row[k] >> 8
       runs[k] = if change == 0 { runs[k] } else { runs[k] +% 1 }
-      gaps[k] = if change == 0 { gaps[k] +% row[k] } else { gaps[k] }
+      spaces[k] = if change == 0 { spaces[k] +% row[k] } else { spaces[k] }
       (both[k], changes[k]) = (both[k] +% row[k], changes[k] +% change)
     }
   }
 
   for k in 0..batch_size {
     invariant every j in 0..k {
-      are_totals(earlier + [block], j, @runs[j], @gaps[j], @lengths[j], @changes[j])
+      are_totals(earlier + [block], j, @runs[j], @spaces[j], @lengths[j], @changes[j])
     }
 
     proof totals_grow(
       earlier,
       block,
       k,
-      (@runs[k], @gaps[k], @lengths[k], @changes[k]),
+      (@runs[k], @spaces[k], @lengths[k], @changes[k]),
       runs[k],
-      gaps[k],
+      spaces[k],
       both[k],
       changes[k],
     )
-    lengths = both[k] -% gaps[k] -% (changes[k] <<% 8)
-    (@runs[k], @gaps[k]) = (@runs[k] +% u32(runs[k]), @gaps[k] +% u32(gaps[k]))
+    lengths = both[k] -% spaces[k] -% (changes[k] <<% 8)
+    (@runs[k], @spaces[k]) = (@runs[k] +% u32(runs[k]), @spaces[k] +% u32(spaces[k]))
     (@lengths[k], @changes[k]) = (@lengths[k] +% u32(lengths), @changes[k] +% u32(changes[k]))
   }
 }
@@ -441,7 +441,7 @@ inline fn Widths.add(edit self, block: Block, earlier: ProofOnly<List<Block>>) {
 fn Widths.orders(self, lane: Size) -> Orders {
   runs = max(Int(@runs[lane]), 1)
   Orders {
-    gaps: codes.order_for(@gaps[lane], runs),
+    spaces: codes.order_for(@spaces[lane], runs),
     lengths: codes.order_for(@lengths[lane], runs),
     changes: codes.order_for(@changes[lane], runs),
   }
@@ -454,9 +454,9 @@ simd fn extra_bits(entries: [Block], orders: [Orders]) -> Totals {
   claim every k, each in orders { result[k] == total_of(entries, k, :extra(each)) }
 
   simd512.enable()
-  var gaps: Row = [0; batch_size], lengths: Row = [0; batch_size], changes: Row = [0; batch_size]
+  var spaces: Row = [0; batch_size], lengths: Row = [0; batch_size], changes: Row = [0; batch_size]
   for k, each in orders {
-    (gaps[k], lengths[k], changes[k]) = (u16(each.gaps), u16(each.lengths), u16(each.changes))
+    (spaces[k], lengths[k], changes[k]) = (u16(each.spaces), u16(each.lengths), u16(each.changes))
   }
 
   var totals: Totals = [0; batch_size]
@@ -469,12 +469,12 @@ simd fn extra_bits(entries: [Block], orders: [Orders]) -> Totals {
 
       for k in 0..batch_size {
         prove k >= orders.size
-            or sums[k] +% extra_in(row[k], gaps[k], lengths[k], changes[k])
+            or sums[k] +% extra_in(row[k], spaces[k], lengths[k], changes[k])
               == sum_of(block, k, i + 1, :extra(orders[k])) by {
           if k < orders.size { extra_grows(block, k, i, orders[k]) }
         }
 
-        sums[k] = sums[k] +% extra_in(row[k], gaps[k], lengths[k], changes[k])
+        sums[k] = sums[k] +% extra_in(row[k], spaces[k], lengths[k], changes[k])
       }
     }
 
@@ -492,9 +492,9 @@ simd fn extra_bits(entries: [Block], orders: [Orders]) -> Totals {
 }
 
 // Returns an entry's extra bits, given its lane's orders.
-inline fn extra_in(entry: u16, gaps: u16, lengths: u16, changes: u16) -> u16 {
+inline fn extra_in(entry: u16, spaces: u16, lengths: u16, changes: u16) -> u16 {
   change = entry >> 8
-  first = (entry & 0xff).saturating_sub(if change == 0 { gaps } else { lengths })
+  first = (entry & 0xff).saturating_sub(if change == 0 { spaces } else { lengths })
   second = change.saturating_sub(changes)
   first +% first.saturating_sub(1) +% second +% second.saturating_sub(1)
 }

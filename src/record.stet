@@ -5,11 +5,13 @@
 //   1 bit, set for a follower, which then has:
 //     its leader's position (10), its scale less 1.0 (14, signed) and its offset (10, signed)
 //   the number of runs (0), and if there are any:
-//     1 bit, set if any run has a gap before it
-//     the orders for gaps (2) if that's set, for lengths (2), and for changes (2)
-//     for each run: its gap if that's set, its length less one, and its change
+//     1 bit, set if any run has a space before it
+//     the orders for spaces (2) if that's set, for lengths (2), and for changes (2)
+//     for each run: its space if that's set, its length less one, and its change
 //
-// A change is signed and in steps. It's from the run before, or from 0 after a gap.
+// A run's space is how many samples come before it that no run covers. That has nothing to do with
+// a gap, which is missing readings. A change is signed and in steps. It's from the run before, or
+// from 0 after a space.
 
 part proofs/record
 
@@ -280,13 +282,13 @@ inline fn runs_size(found: Measure) -> Size {
   count = codes.size(found.runs, count_order)
   if found.runs == 0 { return count }
 
-  Orders { gaps, lengths, changes } = found.orders
+  Orders { spaces, lengths, changes } = found.orders
   count
     + 1
     + found.extra_bits
     + column_size(lengths, found.runs)
     + column_size(changes, found.runs)
-    + if found.has_gaps { column_size(gaps, found.runs) } else { 0 }
+    + if found.has_spaces { column_size(spaces, found.runs) } else { 0 }
 }
 
 // Returns the bits for an order, and the least that so many codes of that order take.
@@ -378,28 +380,28 @@ inline fn lay_out(list: [Run], step: Step) -> (List<Fields>, Layout) {
   claim result.0 == format.all_fields(list, step) and result.1 == format.layout_for(result.0)
 
   var fields = List<Fields>(), end = 0, level = 0
-  var gap_widths = 0, length_widths = 0, change_widths = 0
+  var space_widths = 0, length_widths = 0, change_widths = 0
   fields.reserve(list.size)
   for i, run in list {
     invariant end == runs.end_of(list, i) and level == format.level_of(list, i, step)
     invariant fields.size == i and every k in 0..i { fields[k] == format.fields_of(list, k, step) }
-    invariant gap_widths == format.gap_widths(fields)
+    invariant space_widths == format.space_widths(fields)
     invariant length_widths == format.length_widths(fields)
     invariant change_widths == format.change_widths(fields)
-    invariant max(gap_widths, max(length_widths, change_widths)) <= 56 * i
+    invariant max(space_widths, max(length_widths, change_widths)) <= 56 * i
 
-    (gap, length) = (run.start - end, run.end - run.start - 1)
+    (space, length) = (run.start - end, run.end - run.start - 1)
     next_level = if step == 1 { run.amount } else { run.amount / step }
-    change = codes.from_signed(next_level - level * Int(gap == 0))
-    fields.push((gap, length, change))
-    gap_widths += gap.bit_width()
+    change = codes.from_signed(next_level - level * Int(space == 0))
+    fields.push((space, length, change))
+    space_widths += space.bit_width()
     length_widths += length.bit_width()
     change_widths += change.bit_width()
     (end, level) = (run.end, next_level)
   }
 
   layout = Layout {
-    gaps: if gap_widths > 0 { codes.order_for(gap_widths, list.size) } else { none },
+    spaces: if space_widths > 0 { codes.order_for(space_widths, list.size) } else { none },
     lengths: codes.order_for(length_widths, list.size),
     changes: codes.order_for(change_widths, list.size),
   }
@@ -410,8 +412,8 @@ inline fn lay_out(list: [Run], step: Step) -> (List<Fields>, Layout) {
 inline fn put_layout(edit writer: Writer, layout: Layout) {
   claim output_of(writer) == output_of(old writer) + format.layout_bits(layout)
 
-  bits.put_flag(edit writer, layout.gaps is not none)
-  if layout.gaps is some(order) { codes.put(edit writer, order, order_order) }
+  bits.put_flag(edit writer, layout.spaces is not none)
+  if layout.spaces is some(order) { codes.put(edit writer, order, order_order) }
   codes.put(edit writer, layout.lengths, order_order)
   codes.put(edit writer, layout.changes, order_order)
 }
@@ -423,7 +425,7 @@ inline fn put_fields(edit writer: Writer, fields: [Fields], layout: Layout) {
     invariant output_of(writer) + format.bits_from(fields, i, layout)
       == output_of(old writer) + format.bits_from(fields, 0, layout)
 
-    codes.put_three(edit writer, field, layout.gaps, layout.lengths, layout.changes)
+    codes.put_three(edit writer, field, layout.spaces, layout.lengths, layout.changes)
   }
 }
 
@@ -465,9 +467,9 @@ inline fn get_layout(edit reader: Reader) -> Layout? {
     }
   }
 
-  gaps: Order? = if try bits.get_flag(edit reader) { try get_order(edit reader) } else { none }
+  spaces: Order? = if try bits.get_flag(edit reader) { try get_order(edit reader) } else { none }
   lengths = try get_order(edit reader)
-  Layout { gaps, lengths, changes: try get_order(edit reader) }
+  Layout { spaces, lengths, changes: try get_order(edit reader) }
 }
 
 inline fn get_list(
@@ -589,14 +591,14 @@ inline fn get_run(
     format.next_run(bits.data_of(old reader), old reader.position, list, i, layout, step, samples)
   }
 
-  (gap, last, change) =
-    try codes.get_three(edit reader, layout.gaps, layout.lengths, layout.changes)
+  (space, last, change) =
+    try codes.get_three(edit reader, layout.spaces, layout.lengths, layout.changes)
   length = last + 1
-  if end + gap + length > samples { return none }
+  if end + space + length > samples { return none }
 
-  from = amount * Int(gap == 0)
+  from = amount * Int(space == 0)
   next = try Amount.of(try from.checked_add(try codes.to_signed(change).checked_mul(step)))
-  Run { start: end + gap, end: end + gap + length, amount: next }
+  Run { start: end + space, end: end + space + length, amount: next }
 }
 
 fn get_order(edit reader: Reader) -> Order? { Order.of(try codes.get(edit reader, order_order)) }

@@ -13,7 +13,7 @@ test "a record, worked by hand" {
   // From the right: a tolerance of 9, no leader, and no runs.
   expect alone([0, 5], 9).bytes() == [0b1_0_1001_1]
 
-  // A tolerance of 9, no leader, and one run with no gap. Its orders are 1 and 3, its length less
+  // A tolerance of 9, no leader, and one run with no space. Its orders are 1 and 3, its length less
   // one is 1, and its change of 2 steps has the code 4.
   expect alone([20, 25], 9).bytes() == [0b10_0_1001_1, 0b1_11_1_01_1_0, 0b100_1_1]
 }

@@ -1,5 +1,5 @@
 // One lane of measure.stet, a value at a time and with numbers of any size. It's only for proofs,
-// and shows that the stretches which a lane finds are the gaps and the runs of runs.cover.
+// and shows that the stretches which a lane finds are the spaces and the runs of runs.cover.
 
 import ./codes
 import ./format { Fields }
@@ -48,7 +48,7 @@ pub spec fn Track.lane_after(self, count: Int) -> Lane {
   @lane_after(count - 1).next(@below(count - 1), @above(count - 1))
 }
 
-// The widths of a stretch's codes. A gap has no change, and nor does no stretch at all.
+// The widths of a stretch's codes. A space has no change, and nor does no stretch at all.
 pub spec data Entry { length: Int, change: Int }
 
 pub spec fn no_entry() -> Entry { Entry { length: 0, change: 0 } }
@@ -60,7 +60,7 @@ pub spec fn Lane.entry(self) -> Entry {
   Entry { length: width(@length - 1), change: width(format.zigzag(@low - @previous)) }
 }
 
-// The stretch that ends just before a position, if any does. A gap at the very end doesn't count.
+// The stretch that ends just before a position, if any does. A space at the very end doesn't count.
 pub spec fn Track.entry_at(self, at: Int) -> Entry {
   opaque
   lane = @lane_after(at)
@@ -69,16 +69,16 @@ pub spec fn Track.entry_at(self, at: Int) -> Entry {
 }
 
 // What's added up over the stretches.
-pub type Tally = runs | gaps | lengths | changes | extra(Orders)
+pub type Tally = runs | spaces | lengths | changes | extra(Orders)
 
 pub spec fn Entry.weight(self, tally: Tally) -> Int {
   is_run = @change > 0
   match tally {
     :runs => Int(is_run)
-    :gaps => if is_run { 0 } else { @length }
+    :spaces => if is_run { 0 } else { @length }
     :lengths => if is_run { @length } else { 0 }
     :changes => @change
-    :extra(orders) => beyond(@length, if is_run { orders.lengths } else { orders.gaps })
+    :extra(orders) => beyond(@length, if is_run { orders.lengths } else { orders.spaces })
       + beyond(@change, orders.changes)
   }
 }
@@ -97,7 +97,7 @@ pub spec fn Track.total(self, count: Int, tally: Tally) -> Int {
 pub spec fn fields_total(fields: [Fields], tally: Tally) -> Int {
   match tally {
     :runs => fields.size
-    :gaps => format.gap_widths(fields)
+    :spaces => format.space_widths(fields)
     :lengths => format.length_widths(fields)
     :changes => format.change_widths(fields)
     :extra(orders) => fields.sum(each => measure.extra_bits_in(each, orders))
@@ -172,14 +172,14 @@ spec fn Track.has_runs(self, list: [Run]) -> Bool {
       @has_run(list[i].start, list[i].end, format.level_of(list, i + 1, @step()))
     })
     and every i in 0..list.size + 1 {
-      0 <= end_of(list, i) <= @gap_end(list, i)
-        and every at in end_of(list, i)..@gap_end(list, i) { @suits(at, 0) }
+      0 <= end_of(list, i) <= @space_end(list, i)
+        and every at in end_of(list, i)..@space_end(list, i) { @suits(at, 0) }
     }
 }
 
-// Where the gap before a run ends. There's one after the last run too, and any of them may be
+// Where the space before a run ends. There's one after the last run too, and any of them may be
 // empty.
-spec fn Track.gap_end(self, list: [Run], i: Int) -> Int {
+spec fn Track.space_end(self, list: [Run], i: Int) -> Int {
   if 0 <= i < list.size { list[i].start } else { @values.size }
 }
 
@@ -220,11 +220,11 @@ spec fn Track.done(self, list: [Run], count: Int, tally: Tally) -> Int {
   if 0 <= count <= fields.size { fields_total(fields[..count], tally) } else { 0 }
 }
 
-// Where a lane is after `count` values, if those end in run i or the gap before it.
+// Where a lane is after `count` values, if those end in run i or the space before it.
 spec fn Track.is_in_step(self, list: [Run], tally: Tally, i: Int, count: Int) -> Bool {
   lane = @lane_after(count)
-  start = @gap_end(list, i)
-  gap = start - end_of(list, i)
+  start = @space_end(list, i)
+  space = start - end_of(list, i)
   if count <= start {
     lane.low == 0
       and lane.high == 0
@@ -234,9 +234,9 @@ spec fn Track.is_in_step(self, list: [Run], tally: Tally, i: Int, count: Int) ->
     lane.low == @lowest(start, count)
       and lane.high == @highest(start, count)
       and lane.length == count - start
-      and lane.previous == (if gap == 0 { format.level_of(list, i, @step()) } else { 0 })
+      and lane.previous == (if space == 0 { format.level_of(list, i, @step()) } else { 0 })
       and @total(count, tally)
-        == @done(list, i, tally) + Entry { length: width(gap), change: 0 }.weight(tally)
+        == @done(list, i, tally) + Entry { length: width(space), change: 0 }.weight(tally)
   }
 }
 
@@ -252,11 +252,11 @@ proof fn lane_follows(track: Track, list: [Run], tally: Tally, i: Int, count: In
     spec at = count - 1
     if i == 0 or at > end_of(list, i) {
       lane_follows(track, list, tally, i, at)
-      if at >= track.gap_end(list, i) { run_goes_on(track, list, tally, i, at) }
+      if at >= track.space_end(list, i) { run_goes_on(track, list, tally, i, at) }
     } else {
       lane_follows(track, list, tally, i - 1, at)
       run_ends(track, list, tally, i - 1)
-      prove at >= track.gap_end(list, i) or track.suits(at, 0)
+      prove at >= track.space_end(list, i) or track.suits(at, 0)
     }
   }
 }

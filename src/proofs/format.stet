@@ -2,7 +2,7 @@
 
 part of format
 
-// The runs from one of them on are at this position, in a layout that leaves out no gap.
+// The runs from one of them on are at this position, in a layout that leaves out no space.
 pub spec fn are_runs_at(
   data: [u8],
   position: Int,
@@ -14,7 +14,7 @@ pub spec fn are_runs_at(
 ) -> Bool {
   opaque
   can_hold_runs(list, step, samples)
-    and (layout.gaps is not none or every each in all_fields(list, step) { each.0 == 0 })
+    and (layout.spaces is not none or every each in all_fields(list, step) { each.0 == 0 })
     and bits.agrees(data, position, bits_from(all_fields(list, step), first, layout))
 }
 
@@ -47,7 +47,7 @@ pub proof fn list_in_parts(data: [u8], position: Int, list: [Run], step: Step, s
 
   spec fields = all_fields(list, step)
   prove every i in 0..list.size + 1 { i <= runs.end_of(list, i) }
-  prove every i, each in fields { each.0.bit_width() <= gap_widths(fields) } by {
+  prove every i, each in fields { each.0.bit_width() <= space_widths(fields) } by {
     sum_without(fields, i, other => other.0.bit_width())
   }
 }
@@ -65,8 +65,8 @@ pub proof fn next_run(
   require 0 <= i < list.size, are_runs_at(data, position, list, i, layout, step, samples)
 
   spec fields = fields_of(list, i, step)
-  spec own = codes.bits_of_three(fields, layout.gaps, layout.lengths, layout.changes)
-  claim bits.agrees(data, position, own) and (layout.gaps is not none or fields.0 == 0)
+  spec own = codes.bits_of_three(fields, layout.spaces, layout.lengths, layout.changes)
+  claim bits.agrees(data, position, own) and (layout.spaces is not none or fields.0 == 0)
   claim are_runs_at(data, position + own.size, list, i + 1, layout, step, samples)
   claim bits_from(all_fields(list, step), i, layout).size
     == own.size + bits_from(all_fields(list, step), i + 1, layout).size

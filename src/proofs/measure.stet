@@ -368,15 +368,15 @@ spec fn are_sums(
   lane: Int,
   rows: Int,
   run_count: u16,
-  gaps: u16,
+  spaces: u16,
   both: u16,
   changes: u16,
 ) -> Bool {
   opaque
   run_count == sum_of(block, lane, rows, :runs)
-    and gaps == sum_of(block, lane, rows, :gaps)
+    and spaces == sum_of(block, lane, rows, :spaces)
     and changes == sum_of(block, lane, rows, :changes)
-    and both == (gaps + sum_of(block, lane, rows, :lengths) + 256 * changes) % 0x1_0000
+    and both == (spaces + sum_of(block, lane, rows, :lengths) + 256 * changes) % 0x1_0000
 }
 
 proof fn sums_grow(
@@ -384,14 +384,14 @@ proof fn sums_grow(
   lane: Int,
   i: Int,
   run_count: u16,
-  gaps: u16,
+  spaces: u16,
   both: u16,
   changes: u16,
 ) {
   require are_entries(block),
     0 <= i < width,
     0 <= lane < batch_size,
-    are_sums(block, lane, i, run_count, gaps, both, changes)
+    are_sums(block, lane, i, run_count, spaces, both, changes)
 
   spec entry = block[i][lane]
   spec change = entry >> 8
@@ -400,7 +400,7 @@ proof fn sums_grow(
     lane,
     i + 1,
     if change == 0 { run_count } else { run_count +% 1 },
-    if change == 0 { gaps +% entry } else { gaps },
+    if change == 0 { spaces +% entry } else { spaces },
     both +% entry,
     changes +% change,
   )
@@ -412,13 +412,13 @@ spec fn are_totals(
   entries: [Block],
   lane: Int,
   run_count: u32,
-  gaps: u32,
+  spaces: u32,
   lengths: u32,
   changes: u32,
 ) -> Bool {
   opaque
   run_count == total_of(entries, lane, :runs)
-    and gaps == total_of(entries, lane, :gaps)
+    and spaces == total_of(entries, lane, :spaces)
     and lengths == total_of(entries, lane, :lengths)
     and changes == total_of(entries, lane, :changes)
 }
@@ -427,7 +427,7 @@ spec fn Widths.are_of(self, entries: [Block]) -> Bool {
   entries.size <= max_blocks
     and (every block in entries { are_entries(block) })
     and every k in 0..batch_size {
-      are_totals(entries, k, @runs[k], @gaps[k], @lengths[k], @changes[k])
+      are_totals(entries, k, @runs[k], @spaces[k], @lengths[k], @changes[k])
     }
 }
 
@@ -437,26 +437,26 @@ proof fn totals_grow(
   lane: Int,
   totals: (u32, u32, u32, u32),
   run_count: u16,
-  gaps: u16,
+  spaces: u16,
   both: u16,
   changes: u16,
 ) {
   require earlier.size < max_blocks, are_entries(block), every each in earlier { are_entries(each) }
   require are_totals(earlier, lane, totals.0, totals.1, totals.2, totals.3),
-    are_sums(block, lane, width, run_count, gaps, both, changes)
+    are_sums(block, lane, width, run_count, spaces, both, changes)
 
-  spec lengths = both -% gaps -% (changes <<% 8)
+  spec lengths = both -% spaces -% (changes <<% 8)
   claim are_totals(
     earlier + [block],
     lane,
     totals.0 +% u32(run_count),
-    totals.1 +% u32(gaps),
+    totals.1 +% u32(spaces),
     totals.2 +% u32(lengths),
     totals.3 +% u32(changes),
   )
 
   total_grows(earlier, block, lane, :runs)
-  total_grows(earlier, block, lane, :gaps)
+  total_grows(earlier, block, lane, :spaces)
   total_grows(earlier, block, lane, :lengths)
   total_grows(earlier, block, lane, :changes)
 }
@@ -464,7 +464,8 @@ proof fn totals_grow(
 proof fn extra_grows(block: Block, lane: Int, i: Int, orders: Orders) {
   require are_entries(block), 0 <= i < width, 0 <= lane < batch_size
 
-  spec extra = extra_in(block[i][lane], u16(orders.gaps), u16(orders.lengths), u16(orders.changes))
+  spec extra =
+    extra_in(block[i][lane], u16(orders.spaces), u16(orders.lengths), u16(orders.changes))
   claim sum_of(block, lane, i, :extra(orders)) + extra == sum_of(block, lane, i + 1, :extra(orders))
   claim sum_of(block, lane, i + 1, :extra(orders)) <= 1024
 
@@ -474,8 +475,8 @@ proof fn extra_grows(block: Block, lane: Int, i: Int, orders: Orders) {
 spec fn Measure.has_totals(self, entries: [Block], lane: Int) -> Bool {
   count = max(@runs, 1)
   @runs == total_of(entries, lane, :runs)
-    and @has_gaps == (total_of(entries, lane, :gaps) > 0)
-    and @orders.gaps == codes.usual_order(total_of(entries, lane, :gaps), count)
+    and @has_spaces == (total_of(entries, lane, :spaces) > 0)
+    and @orders.spaces == codes.usual_order(total_of(entries, lane, :spaces), count)
     and @orders.lengths == codes.usual_order(total_of(entries, lane, :lengths), count)
     and @orders.changes == codes.usual_order(total_of(entries, lane, :changes), count)
     and @extra_bits == total_of(entries, lane, :extra(@orders))
@@ -492,7 +493,7 @@ proof fn totals_are_measure(found: Measure, entries: [Block], lane: Int, track: 
     }
   } by {
     stretches.stretches_are_runs(track, list, :runs)
-    stretches.stretches_are_runs(track, list, :gaps)
+    stretches.stretches_are_runs(track, list, :spaces)
     stretches.stretches_are_runs(track, list, :lengths)
     stretches.stretches_are_runs(track, list, :changes)
     stretches.stretches_are_runs(track, list, :extra(found.orders))

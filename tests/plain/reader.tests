@@ -34,22 +34,22 @@ fn get_runs(edit reader: Reader, step: Int, samples: Size) -> List<Run>? {
   var list = List<Run>()
   if count == 0 { return list }
 
-  has_gaps = try get_flag(edit reader)
-  gap_order = if has_gaps { try get_order(edit reader) } else { 0 }
+  has_spaces = try get_flag(edit reader)
+  space_order = if has_spaces { try get_order(edit reader) } else { 0 }
   length_order = try get_order(edit reader)
   change_order = try get_order(edit reader)
 
   var end: Size = 0, amount: Amount = 0
   for _ in 0..count {
-    gap = if has_gaps { try codes.get(edit reader, gap_order) } else { 0 }
+    space = if has_spaces { try codes.get(edit reader, space_order) } else { 0 }
     length = 1 + try codes.get(edit reader, length_order)
     change = codes.to_signed(try codes.get(edit reader, change_order))
-    if end + gap + length > samples { return none }
+    if end + space + length > samples { return none }
 
-    if gap > 0 { amount = 0 }
+    if space > 0 { amount = 0 }
     amount = try Amount.of(try amount.checked_add(try change.checked_mul(step)))
-    list.push(Run { start: end + gap, end: end + gap + length, amount })
-    end += gap + length
+    list.push(Run { start: end + space, end: end + space + length, amount })
+    end += space + length
   }
 
   list

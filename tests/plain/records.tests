@@ -81,18 +81,23 @@ fn bytes_of(tolerance: u32, link: Link?, list: [Run]) -> List<u8> {
 }
 
 fn put_runs(edit writer: Writer, list: [Run], step: Int) {
-  var gaps = List<Int>(), lengths = List<Int>(), changes = List<Int>(), end = 0, level = 0
+  var spaces = List<Int>(), lengths = List<Int>(), changes = List<Int>(), end = 0, level = 0
   for run in list {
-    gaps.push(run.start - end)
+    spaces.push(run.start - end)
     lengths.push(run.end - run.start - 1)
     changes.push(codes.from_signed(run.amount / step - if run.start > end { 0 } else { level }))
     (end, level) = (run.end, run.amount / step)
   }
 
-  has_gaps = gaps.any(gap => gap > 0)
-  writer.put(Int(has_gaps), 1)
+  has_spaces = spaces.any(space => space > 0)
+  writer.put(Int(has_spaces), 1)
 
-  columns: List<List<Int>> = if has_gaps { [gaps, lengths, changes] } else { [lengths, changes] }
+  columns: List<List<Int>> = if has_spaces {
+    [spaces, lengths, changes]
+  } else {
+    [lengths, changes]
+  }
+
   orders = columns.map(column => {
     max(column.sum(code => code.bit_width()) - list.size / 4, 0) / list.size
   })
