@@ -2,8 +2,9 @@
 // far longer to write out and read back than to rebuild.
 
 import ./narrow { Source }
+import ./overlap { Overlap }
 import ./points { Sampler, max_points }
-import ./tie { Movement, Sensor }
+import ./tie { Movement, Pair, Sensor }
 import ./window { Rebuilder }
 
 // A day's readings for this many sensors fit in a core's cache.
@@ -48,7 +49,7 @@ pub fn Shelf.load(edit self, pair: [Size; 2]) {
 }
 
 // Gets their movements ready too.
-pub fn Shelf.load_movements(edit self, pair: [Size; 2]) {
+fn Shelf.load_movements(edit self, pair: [Size; 2]) {
   require pair[0] < @sensors(), pair[1] < @sensors()
   claim never panics
   claim every sensor in pair { @sources.has(sensor) and @movements.has(sensor) }
@@ -60,11 +61,36 @@ pub fn Shelf.load_movements(edit self, pair: [Size; 2]) {
   }
 }
 
+// Shows `look` the readings that two sensors share. Without gaps, those are the ones on the shelf.
+pub inline fn Shelf.with_pair<T: Owned>(
+  edit self,
+  own: Size,
+  other: Size,
+  look: fn(Pair) -> T,
+) -> T {
+  skipped = @rebuilder.window.gaps_of_pair(own, other)
+  if skipped.is_empty() {
+    @load_movements([own, other])
+    return look(Pair { own: @sensor(own), other: @sensor(other) })
+  }
+
+  @load([own, other])
+  shared = Overlap(@source(own).readings, @source(other).readings, skipped)
+  (own_movement, other_movement) =
+    (Movement.of(shared.own.points), Movement.of(shared.other.points))
+  (own_source, other_source) =
+    (Source(take shared.own.readings), Source(take shared.other.readings))
+  look(Pair {
+    own: Sensor { source: own_source, movement: own_movement },
+    other: Sensor { source: other_source, movement: other_movement },
+  })
+}
+
 pub fn Shelf.source(self, sensor: Size) -> read Source {
   @sources.get(sensor) else panic("it was loaded")
 }
 
-pub fn Shelf.sensor(self, sensor: Size) -> Sensor {
+fn Shelf.sensor(self, sensor: Size) -> Sensor {
   Sensor {
     source: @source(sensor),
     movement: @movements.get(sensor) else panic("its movement was loaded"),

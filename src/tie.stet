@@ -8,7 +8,7 @@ import ./fit
 import ./gaps
 import ./line { Line, unit_scale }
 import ./narrow { NarrowLine, Source }
-import ./points { Points, Sampler }
+import ./points { Points }
 import ./runs { Residual, Run }
 import ./window { Outline, Rebuilder }
 
@@ -36,10 +36,15 @@ pub data Movement { points: Points, swing: Int }
 
 pub fn Movement.of(points: Points) -> Movement { Movement { points, swing: points.swing() } }
 
-// Noise alone can move a sensor this far, so such readings can't show how two move together.
-pub fn Movement.is_calm(self, margin: u32) -> Bool { @swing < Int(margin).ceil_div(3) }
-
 pub data Sensor { source: read Source, movement: read Movement }
+
+// A sensor and its companion, at just the samples where both have readings.
+pub data Pair { own: Sensor, other: Sensor }
+
+// Noise alone can move a sensor this far, so such readings can't show how two move together.
+pub fn Pair.is_calm(self, margin: u32) -> Bool {
+  min(@own.movement.swing, @other.movement.swing) < Int(margin).ceil_div(3)
+}
 
 // How many of a sensor's first readings are off by more than the limit, outside the pair's gaps.
 pub spec fn Tie.misses(
@@ -117,18 +122,19 @@ pub fn Tie.passed_on(self, parting: Parting) -> Parting? {
   Parting { ..parting, deviation: try Residual.of(scaled) }
 }
 
-// Returns a tie if neither sensor is calm, and one line keeps them in step all through this window.
-pub fn learn(own: Sensor, companion: Size, other: Sensor, strictness: Strictness) -> Tie? {
-  require own.source.readings.size == other.source.readings.size
-  require own.movement.points.size == other.movement.points.size
+// Returns a tie if the pair isn't calm, and one line keeps it in step all through this window.
+pub fn learn(pair: Pair, companion: Size, strictness: Strictness) -> Tie? {
+  require pair.own.source.readings.size == pair.other.source.readings.size
+  require pair.own.movement.points.size == pair.other.movement.points.size
   claim never panics
   claim if result is some(found) { found.companion == companion }
 
   margin = strictness.margin
-  if own.movement.is_calm(margin) or other.movement.is_calm(margin) { return none }
+  if pair.is_calm(margin) { return none }
 
   // Half the margin is kept for what this window doesn't show.
   strict = Strictness { ..strictness, margin: margin / 2 }
+  Pair { own, other } = pair
   (xs, ys) = (other.movement.points, own.movement.points)
   agreed = Tie { companion, line: try fit.agreed_line(xs, ys) }
   if not agreed.has_parted(own.source, other.source, strict) { return agreed }
@@ -139,40 +145,6 @@ pub fn learn(own: Sensor, companion: Size, other: Sensor, strictness: Strictness
   is_alike =
     16 * (Int(closest.line.scale) - agreed.line.scale).abs() <= Int(agreed.line.scale).abs()
   if is_alike and not closest.has_parted(own.source, other.source, strict) { closest } else { none }
-}
-
-// The same, from just the readings that are outside the pair's gaps.
-pub fn learn_around(
-  skipped: [Run],
-  own: [i32],
-  companion: Size,
-  other: [i32],
-  strictness: Strictness,
-) -> Tie? {
-  proved require own.size == other.size, gaps.fit(skipped, own.size)
-  claim never panics
-  claim if result is some(found) { found.companion == companion }
-
-  (xs, ys) = gaps.outside(other, own, skipped)
-  sampler = Sampler(xs.size)
-  (x_movement, y_movement) = (Movement.of(sampler.points(xs)), Movement.of(sampler.points(ys)))
-  (x_source, y_source) = (Source(xs), Source(ys))
-  learn(
-    Sensor { source: y_source, movement: y_movement },
-    companion,
-    Sensor { source: x_source, movement: x_movement },
-    strictness,
-  )
-}
-
-// Returns whether either of two sensors is calm, in the readings that are outside the pair's gaps.
-pub fn is_calm_around(skipped: [Run], own: [i32], other: [i32], margin: u32) -> Bool {
-  proved require own.size == other.size, gaps.fit(skipped, own.size)
-  claim never panics
-
-  (xs, ys) = gaps.outside(other, own, skipped)
-  sampler = Sampler(xs.size)
-  Movement.of(sampler.points(xs)).is_calm(margin) or Movement.of(sampler.points(ys)).is_calm(margin)
 }
 
 // Returns true if the outlines alone show that no reading is off by more than the margin.

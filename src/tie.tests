@@ -11,7 +11,8 @@ fn learned(own_once: [i32], from_once: [i32]) -> Tie? {
   sources = [Source(own), Source(from)]
   movements = [Movement.of(Points.of(own)), Movement.of(Points.of(from))]
   first = Sensor { source: sources[0], movement: movements[0] }
-  learn(first, 7, Sensor { source: sources[1], movement: movements[1] }, strictness)
+  second = Sensor { source: sources[1], movement: movements[1] }
+  learn(Pair { own: first, other: second }, 7, strictness)
 }
 
 fn parted(own: [i32], from: [i32]) -> Parting? {

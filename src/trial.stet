@@ -6,6 +6,7 @@ import ./gaps
 import ./line { Line }
 import ./measure
 import ./narrow { Source }
+import ./overlap { Overlap }
 import ./points { Points, Sampler }
 import ./record { Link }
 import ./series { Series }
@@ -123,10 +124,8 @@ fn Trial.link(self, sensor: Size) -> Link? {
     return Link { leader: @leader, line: try @line(sensor, @points, @sampler.points(readings)) }
   }
 
-  // Fillers would pull the line off the readings.
-  (xs, ys) = gaps.outside(@source.readings, readings, either)
-  sampler = Sampler(xs.size)
-  Link { leader: @leader, line: try @line(sensor, sampler.points(xs), sampler.points(ys)) }
+  Overlap { own, other } = Overlap(readings, @source.readings, either)
+  Link { leader: @leader, line: try @line(sensor, other.points, own.points) }
 }
 
 // A sensor that names its leader has no other to turn to, if that one has stray readings or is too

@@ -70,16 +70,7 @@ fn Watch.is_calm(self, sensor: Size, other: Size, edit shelf: Shelf) -> Bool {
   claim never panics
   claim identical(shelf.rebuilder, old shelf.rebuilder)
 
-  margin = @strictness.margin
-  skipped = shelf.rebuilder.window.gaps_of_pair(sensor, other)
-  if skipped.is_empty() {
-    shelf.load_movements([sensor, other])
-    return shelf.sensor(sensor).movement.is_calm(margin)
-      or shelf.sensor(other).movement.is_calm(margin)
-  }
-
-  shelf.load([sensor, other])
-  tie.is_calm_around(skipped, shelf.source(sensor).readings, shelf.source(other).readings, margin)
+  shelf.with_pair(sensor, other, pair => pair.is_calm(@strictness.margin))
 }
 
 // A new tie becomes usual if it holds for a second window, and waits if there's too little to learn
@@ -255,23 +246,8 @@ fn Watch.interview(self, sensor: Size, other: Size, edit shelf: Shelf) -> Tie? {
     found.companion == other and shared_by(sensor, other, shelf.rebuilder.window) >= 60
   }
 
-  window = shelf.rebuilder.window
-  if not can_learn(sensor, other, window, @strictness) { return none }
-
-  skipped = window.gaps_of_pair(sensor, other)
-  if skipped.is_empty() {
-    shelf.load_movements([sensor, other])
-    return tie.learn(shelf.sensor(sensor), other, shelf.sensor(other), @strictness)
-  }
-
-  shelf.load([sensor, other])
-  tie.learn_around(
-    skipped,
-    shelf.source(sensor).readings,
-    other,
-    shelf.source(other).readings,
-    @strictness,
-  )
+  if not can_learn(sensor, other, shelf.rebuilder.window, @strictness) { return none }
+  shelf.with_pair(sensor, other, pair => tie.learn(pair, other, @strictness))
 }
 
 // Adds a tie, and if that would be one too many, the oldest silent stand-in gives way. The astray
