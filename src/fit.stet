@@ -1,4 +1,14 @@
-// Finds the line that turns one sensor's readings into another's.
+// Finds the line that turns one sensor's readings (xs) into another's (ys). There are four ways to,
+// since storage wants few bytes, and the watch wants a line that still holds in later windows.
+//
+// For storage (trial.stet):
+// - `cheapest_line` is for a leader that the encoder chose. Its corrections take the fewest bits.
+// - `line_despite_strays` is for a named leader, whose stray readings mustn't tilt the line.
+// - `shifted_line` is for a named leader that's too steady to give a scale.
+//
+// For the watch (tie.stet):
+// - `agreed_line` has the scale that most readings agree on. If noise keeps a pair from holding to
+//   it, the watch tries `cheapest_line` too.
 
 import cpu/simd512
 
@@ -14,13 +24,16 @@ const max_refits = 3
 // This many stray readings can't keep the right line from being found, wherever they fall.
 const max_strays = 9
 
+// Two scales agree if they're within one part in this many of each other.
+const agreement_parts = 8
+
 // How many points are added to a loss before it's compared with the one to beat.
 const loss_block = 128
 
 // Finds a line that gives most of ys from xs, to within the tolerance if it can. Least squares
 // alone would be pulled off every reading by a glitch or a breakaway, so those are left out of the
 // fit. Returns none if xs is flat.
-pub simd fn fit(xs: Points, ys: Points, tolerance: u32) -> Line? {
+pub simd fn cheapest_line(xs: Points, ys: Points, tolerance: u32) -> Line? {
   require xs.size == ys.size
   claim never panics
   claim terminates
@@ -57,30 +70,35 @@ pub simd fn fit(xs: Points, ys: Points, tolerance: u32) -> Line? {
   best
 }
 
-// The same, but it always looks for a line that misses nothing but stray readings, and takes that
-// however far off they are. So corrections to it show where the two sensors really differed.
-pub fn fit_despite_strays(xs: Points, ys: Points, tolerance: u32) -> Line? {
+// Returns a line that misses nothing but stray readings if it finds one, however far off they are.
+// So corrections to it show where the two sensors really differed. Failing that, it returns the
+// cheapest line that it saw.
+pub fn line_despite_strays(xs: Points, ys: Points, tolerance: u32) -> Line? {
   require xs.size == ys.size
 
-  cheapest = try fit(xs, ys, tolerance)
-  least_loss = loss(cheapest, xs, ys, tolerance, Int.max_value())
-  if least_loss == 0 { return cheapest }
+  cheapest = try cheapest_line(xs, ys, tolerance)
+  cheapest_loss = loss(cheapest, xs, ys, tolerance, Int.max_value())
+  if cheapest_loss == 0 { return cheapest }
 
-  lines = [cheapest] + far_lines(xs, ys, max_strays + 1)
-  rough = try lines.min_by(line => miss_count(line, xs, ys, tolerance))
+  candidate =
+    try with_fewest_misses([cheapest] + far_lines(xs, ys, max_strays + 1), xs, ys, tolerance)
+  is_better = miss_count(candidate, xs, ys, tolerance) <= max_strays
+    or loss(candidate, xs, ys, tolerance, cheapest_loss) < cheapest_loss
+  if is_better { candidate } else { cheapest }
+}
 
-  // That may be tilted as far as these points allow, and miss the readings between them.
-  refit = usual_sums(rough, xs, ys, tolerance).line(xs, ys) else rough
-  best = try [refit, rough].min_by(line => miss_count(line, xs, ys, tolerance))
-  is_better = miss_count(best, xs, ys, tolerance) <= max_strays
-    or loss(best, xs, ys, tolerance, least_loss) < least_loss
-  if is_better { best } else { cheapest }
+// Returns the line with a scale of 1 and the median offset, or none if there are no points.
+pub fn shifted_line(xs: Points, ys: Points) -> Line? {
+  require xs.size == ys.size
+
+  offsets = List.filled_by(xs.size, at => Int(ys.values[at]) - xs.values[at]).sorted()
+  Line { scale: unit_scale, offset: try offsets.get(offsets.size / 2) }
 }
 
 // Finds the line that two sensors truly keep to, which needn't be the one with the fewest
 // corrections. Pairs of a low and a high point each give a scale. The median is taken if more of
-// them are within an eighth of it than strays could account for, and least squares then uses the
-// points that are near it.
+// them agree with it than strays could account for, and least squares then uses the points that are
+// near it.
 pub simd fn agreed_line(xs: Points, ys: Points) -> Line? {
   claim never panics
 
@@ -92,7 +110,7 @@ pub simd fn agreed_line(xs: Points, ys: Points) -> Line? {
   })
 
   scale = try median(scales)
-  agreeing = scales.count(each => 8 * (Int(each) - scale).abs() <= Int(scale).abs())
+  agreeing = scales.count(each => agreement_parts * (Int(each) - scale).abs() <= Int(scale).abs())
   if agreeing <= max_strays { return none }
 
   slope = Line { scale, offset: 0 }
@@ -101,8 +119,8 @@ pub simd fn agreed_line(xs: Points, ys: Points) -> Line? {
     (first + slope.residual(xs.values[high], ys.values[high])) / 2
   })
 
-  rough = Line { scale, offset: try Offset.of(try median(offsets)) }
-  usual_sums(rough, xs, ys, 0).line(xs, ys) else rough
+  median_line = Line { scale, offset: try Offset.of(try median(offsets)) }
+  usual_sums(median_line, xs, ys, 0).line(xs, ys) else median_line
 }
 
 // For so few values, counting is faster than sorting.
@@ -113,6 +131,14 @@ inline fn median<T: Plain + Ordered>(values: [T]) -> T? {
   }
 
   found
+}
+
+// Returns the line that misses the fewest points. That may be tilted as far as they allow, and miss
+// the readings between them. So it's fitted again to the points near it, unless that misses more.
+fn with_fewest_misses(lines: [Line], xs: Points, ys: Points, tolerance: u32) -> Line? {
+  picked = try lines.min_by(line => miss_count(line, xs, ys, tolerance))
+  straightened = usual_sums(picked, xs, ys, tolerance).line(xs, ys) else picked
+  [straightened, picked].min_by(line => miss_count(line, xs, ys, tolerance))
 }
 
 simd fn miss_count(line: Line, xs: Points, ys: Points, tolerance: u32) -> Int {
@@ -155,14 +181,6 @@ fn far_lines(xs: Points, ys: Points, count: Size) -> List<Line> {
     sums = wide_sums(xs, ys, low, low + 1, _ => true)
     sums.plus(wide_sums(xs, ys, high, high + 1, _ => true)).line(xs, ys)
   })
-}
-
-// Returns the line with a scale of 1 and the median offset, or none if there are no points.
-pub fn shift(xs: Points, ys: Points) -> Line? {
-  require xs.size == ys.size
-
-  offsets = List.filled_by(xs.size, at => Int(ys.values[at]) - xs.values[at]).sorted()
-  Line { scale: unit_scale, offset: try offsets.get(offsets.size / 2) }
 }
 
 // Returns roughly the bits that a line's corrections would need. It may stop counting once that

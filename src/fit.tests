@@ -5,7 +5,7 @@ import /tests/samples
 const wave = List.filled_by(200, at => i32(2200 + (at * 37) % 101 * 4))
 
 fn fitted(xs: [i32], ys: [i32], tolerance: u32) -> Line? {
-  fit(Points.of(xs), Points.of(ys), tolerance)
+  cheapest_line(Points.of(xs), Points.of(ys), tolerance)
 }
 
 fn misses(line: Line, ys: [i32], tolerance: u32) -> List<Int> {
@@ -53,7 +53,7 @@ test "no readings overflow a fit" (pairs: List<(i32, i32)>, tolerance: u32) {
   kept = pairs.first_items(max_points)
   xs = kept.map(point => point.0)
   ys = kept.map(point => point.1)
-  expect fitted(xs, ys, tolerance) == plain.fit(xs, ys, tolerance)
+  expect fitted(xs, ys, tolerance) == plain.cheapest_line(xs, ys, tolerance)
   if xs.min() != xs.max() {
     expect fitted(xs, xs, tolerance) == Line { scale: 65_536, offset: 0 }
   }
@@ -64,7 +64,8 @@ test "a line is the one that the plain version finds" (seed: u32) {
   for from in window {
     for to in window {
       (xs, ys) = (shapes.points(from.readings), shapes.points(to.readings))
-      expect fitted(from.readings, to.readings, to.tolerance) == plain.fit(xs, ys, to.tolerance)
+      expect fitted(from.readings, to.readings, to.tolerance)
+        == plain.cheapest_line(xs, ys, to.tolerance)
     }
   }
 }
@@ -73,7 +74,7 @@ test "sums are exact for the widest ranges that each size of block takes, and ju
   span = i32(2 * each(2896, 4096, 5792, 8192, 11_585) + each(-2, -1, 0, 1))
   xs = List.filled_by(max_points, at => if at == 9 { span } else { 0 })
   ys = List.filled_by(max_points, at => if at % 50 == 9 { 0 } else { span })
-  expect fitted(xs, ys, 3) == plain.fit(xs, ys, 3)
+  expect fitted(xs, ys, 3) == plain.cheapest_line(xs, ys, 3)
 }
 
 test "a quotient is rounded to the nearest, and a half to even" {

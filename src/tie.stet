@@ -141,7 +141,7 @@ pub fn learn(pair: Pair, companion: Size, strictness: Strictness) -> Tie? {
 
   // In heavy noise, only the line with the fewest misses may stay close enough. Stray readings can
   // sway that one, so it needs nearly the same scale.
-  closest = Tie { companion, line: try fit.fit(xs, ys, strict.margin) }
+  closest = Tie { companion, line: try fit.cheapest_line(xs, ys, strict.margin) }
   is_alike =
     16 * (Int(closest.line.scale) - agreed.line.scale).abs() <= Int(agreed.line.scale).abs()
   if is_alike and not closest.has_parted(own.source, other.source, strict) { closest } else { none }

@@ -132,8 +132,8 @@ fn Trial.link(self, sensor: Size) -> Link? {
 // steady to give a scale.
 fn Trial.line(self, sensor: Size, xs: Points, ys: Points) -> Line? {
   own = @sensors[sensor]
-  if own.leader != @leader { return fit.fit(xs, ys, own.tolerance) }
-  fit.fit_despite_strays(xs, ys, own.tolerance) else fit.shift(xs, ys)
+  if own.leader != @leader { return fit.cheapest_line(xs, ys, own.tolerance) }
+  fit.line_despite_strays(xs, ys, own.tolerance) else fit.shifted_line(xs, ys)
 }
 
 fn Trial.offer_with(self, attempt: Attempt, link: Link) -> Offer? {

@@ -11,7 +11,8 @@ test "a sensor gets an offer exactly when it would shrink, even if it's a long s
   var attempts = List<Attempt>(), expected = List<Offer>()
   for sensor in 1..window.size {
     Series { tolerance, readings, .. } = window[sensor]
-    line = plain_fit.fit(shapes.points(leader), shapes.points(readings), tolerance) else continue
+    line = plain_fit.cheapest_line(shapes.points(leader), shapes.points(readings), tolerance)
+      else continue
     bytes = records.following(readings, tolerance, Link { leader: 0, line }, leader)
 
     // Half of them are a byte larger now, and half would only tie.

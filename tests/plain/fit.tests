@@ -10,7 +10,7 @@ pub fn predict(line: Line, x: i32) -> Int {
   (Int(line.scale) * x).floor_div(unit_scale) + line.offset
 }
 
-pub fn fit(xs: [i32], ys: [i32], tolerance: u32) -> Line? {
+pub fn cheapest_line(xs: [i32], ys: [i32], tolerance: u32) -> Line? {
   var part_sums = [Sums {}; parts], all_sums = Sums {}
   for part in 0..parts {
     (start, end) = (xs.size * part / parts, xs.size * (part + 1) / parts)
@@ -35,8 +35,8 @@ pub fn fit(xs: [i32], ys: [i32], tolerance: u32) -> Line? {
   best.line
 }
 
-pub fn fit_despite_strays(xs: [i32], ys: [i32], tolerance: u32) -> Line? {
-  cheapest = score(try fit(xs, ys, tolerance), xs, ys, tolerance)
+pub fn line_despite_strays(xs: [i32], ys: [i32], tolerance: u32) -> Line? {
+  cheapest = score(try cheapest_line(xs, ys, tolerance), xs, ys, tolerance)
   if cheapest.misses == 0 { return cheapest.line }
 
   var best = cheapest

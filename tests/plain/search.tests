@@ -161,9 +161,9 @@ fn Search.as_follower(self, sensor: Size, leader: Size) -> List<u8>? {
   from = shapes.points(shared.map(at => xs[at]))
   to = shapes.points(shared.map(at => readings[at]))
   fitted = if named == leader {
-    fit.fit_despite_strays(from, to, tolerance)
+    fit.line_despite_strays(from, to, tolerance)
   } else {
-    fit.fit(from, to, tolerance)
+    fit.cheapest_line(from, to, tolerance)
   }
 
   line = fitted else {

@@ -304,7 +304,7 @@ fn PlainWatch.recruit(
 
     (xs, ys) = (pairs.map(pair => pair.other), pairs.map(pair => pair.own))
     agreed = fit.agreed_line(shapes.points(xs), shapes.points(ys)) else continue
-    closest = fit.fit(shapes.points(xs), shapes.points(ys), @margin / 2) else agreed
+    closest = fit.cheapest_line(shapes.points(xs), shapes.points(ys), @margin / 2) else agreed
     lines = [agreed, closest]
       .filter(line => (Int(line.scale) - agreed.scale).abs() <= Int(agreed.scale).abs() / 16)
       .filter(line => parting_in(pairs, line, @margin / 2, enough) is none)
