@@ -10,6 +10,10 @@ import ./narrow { Range }
 
 pub const max_points = 256
 
+// A swing leaves out one part in this many of the points at each end, so that a blip isn't taken
+// for lively air.
+const trimmed_parts = 6
+
 pub type Position = Int where 0 <= it < max_points
 
 // Values past the size are copies of the first.
@@ -82,7 +86,7 @@ pub simd fn Sampler.points(self, readings: [i32]) -> Points {
 // For more than one sensor, it's faster to keep the Sampler.
 pub fn Points.of(readings: [i32]) -> Points { Sampler(readings.size).points(readings) }
 
-// Returns how far apart the points are, once the highest and the lowest sixth are left out.
+// Returns how far apart the points are, once the highest and the lowest are left out.
 pub simd fn Points.swing(self) -> Int {
   claim never panics
   claim 0 <= result < 1 << 32
@@ -90,8 +94,9 @@ pub simd fn Points.swing(self) -> Int {
   simd512.enable()
   if @size == 0 { return 0 }
   values = @values[..@size]
-  low = value_of_rank(values, @range, @size / 6)
-  Int(value_of_rank(values, Range { low, high: @range.high }, @size - 1 - @size / 6)) - low
+  trimmed = @size / trimmed_parts
+  low = value_of_rank(values, @range, trimmed)
+  Int(value_of_rank(values, Range { low, high: @range.high }, @size - 1 - trimmed)) - low
 }
 
 // Returns the value that would be at this position if they were sorted. They're all in the range.

@@ -15,6 +15,20 @@ import ./window { Outline, Rebuilder }
 // Misses are counted in 32 bits, and tested against the limit, this many readings at a time.
 const block_size = 512
 
+// Noise alone can give a swing of up to one part in this many of the margin.
+const calm_parts = 3
+
+// A new tie has to hold within one part in this many of the margin. The rest is kept for what its
+// first window doesn't show.
+const learning_parts = 2
+
+// Stray readings can sway the cheapest line, so it's only learned if its scale is within one part
+// in this many of the agreed one.
+const alike_parts = 16
+
+// A tie whose scale is under this can hold while the companion is off by more than the margin.
+const min_strong_scale = unit_scale * 7 / 8
+
 // How far out of step two sensors may be. A reading is off if it's beyond both the margin and what
 // rounding could explain. They part company in a window if at least min_readings of their readings
 // are off, or all of them are in a shorter window. `rounding` is set for each tie as it's checked.
@@ -41,9 +55,9 @@ pub data Sensor { source: read Source, movement: read Movement }
 // A sensor and its companion, at just the samples where both have readings.
 pub data Pair { own: Sensor, other: Sensor }
 
-// Noise alone can move a sensor this far, so such readings can't show how two move together.
+// If either sensor moves no more than noise can, the readings can't show how the two move together.
 pub fn Pair.is_calm(self, margin: u32) -> Bool {
-  min(@own.movement.swing, @other.movement.swing) < Int(margin).ceil_div(3)
+  min(@own.movement.swing, @other.movement.swing) < Int(margin).ceil_div(calm_parts)
 }
 
 // How many of a sensor's first readings are off by more than the limit, outside the pair's gaps.
@@ -110,8 +124,7 @@ pub fn Tie.rounding(self, own_tolerance: u32, other_tolerance: u32) -> Size {
   own_tolerance + (Int(@line.scale).abs() * other_tolerance).ceil_div(unit_scale)
 }
 
-// With a scale well under 1, it can hold while the companion is off by more than the margin.
-pub fn Tie.is_weak(self) -> Bool { 8 * Int(@line.scale).abs() < 7 * unit_scale }
+pub fn Tie.is_weak(self) -> Bool { Int(@line.scale).abs() < min_strong_scale }
 
 // Returns what a companion's parting means for a sensor that kept in step with it, or none if no
 // reading could be that far off.
@@ -132,19 +145,17 @@ pub fn learn(pair: Pair, companion: Size, strictness: Strictness) -> Tie? {
   margin = strictness.margin
   if pair.is_calm(margin) { return none }
 
-  // Half the margin is kept for what this window doesn't show.
-  strict = Strictness { ..strictness, margin: margin / 2 }
+  strict = Strictness { ..strictness, margin: margin / learning_parts }
   Pair { own, other } = pair
   (xs, ys) = (other.movement.points, own.movement.points)
   agreed = Tie { companion, line: try fit.agreed_line(xs, ys) }
   if not agreed.has_parted(own.source, other.source, strict) { return agreed }
 
-  // In heavy noise, only the line with the fewest misses may stay close enough. Stray readings can
-  // sway that one, so it needs nearly the same scale.
-  closest = Tie { companion, line: try fit.cheapest_line(xs, ys, strict.margin) }
-  is_alike =
-    16 * (Int(closest.line.scale) - agreed.line.scale).abs() <= Int(agreed.line.scale).abs()
-  if is_alike and not closest.has_parted(own.source, other.source, strict) { closest } else { none }
+  // In heavy noise, only the line that's cheapest to correct may stay close enough.
+  cheapest = Tie { companion, line: try fit.cheapest_line(xs, ys, strict.margin) }
+  difference = Int(cheapest.line.scale) - agreed.line.scale
+  if alike_parts * difference.abs() > Int(agreed.line.scale).abs() { return none }
+  if cheapest.has_parted(own.source, other.source, strict) { none } else { cheapest }
 }
 
 // Returns true if the outlines alone show that no reading is off by more than the margin.
