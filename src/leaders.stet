@@ -5,7 +5,9 @@
 // becomes a leader if they save more than its exact record costs. Estimates only fall as the search
 // goes on, so an old one is an upper bound, and only the best few have to be worked out again.
 //
-// Leaders that the caller named are put in place first, and the search starts from there.
+// Leaders that the caller named are put in place first, and the search starts from there. It only
+// places the sensors that name nobody. One that names a leader is tried with just that one, before
+// the search and again after it.
 
 part proofs/leaders
 
@@ -117,21 +119,13 @@ fn choose(sensors: [Series]) -> Plan {
   }
 
   named = Set.of(sensors.filter_map(each => each.leader)).keys().sorted()
-  if not named.is_empty() {
-    search.follow_names(named)
-    search.place_loners()
-  }
+  search.start_from(named)
+  search.add_paying_groups()
 
-  search.add_leaders()
-  search.disband_losers()
+  // If a named group was broken up, the sensors in it haven't had their turn in the search.
+  if named.any(leader => search.plan.slots[leader].form is :alone) { search.add_paying_groups() }
 
-  // Sensors that were in a named leader's group haven't had their turn in the search.
-  if named.any(leader => search.plan.slots[leader].form is :alone) {
-    search.add_leaders()
-    search.disband_losers()
-  }
-
-  search.place_loners()
+  search.give_last_chances()
   take search.plan
 }
 
@@ -177,6 +171,15 @@ fn describe(sensors: [Series], sampler: Sampler, edit profiles: [Profile], edit 
   }
 }
 
+// Forms the named leaders' groups. Sensors that name nobody may join those, before any other leader
+// is chosen.
+fn Search.start_from(edit self, named: [Size]) {
+  if named.is_empty() { return }
+
+  @follow_names(named)
+  @offer_leaders_to(@loners_where(sensor => @stake_of(sensor) > 0))
+}
+
 // Makes leaders of the sensors that were named, and followers of those that named them.
 fn Search.follow_names(edit self, named: [Size]) {
   offers = parallel
@@ -196,6 +199,16 @@ fn Search.follow_names(edit self, named: [Size]) {
   for (leader, offer) in take offers {
     if follows[offer.sensor] { @accept(leader, offer) }
   }
+}
+
+// Searches for more leaders, and then breaks up the groups that don't pay. One that follows a name
+// is spared if the others can pay for it.
+fn Search.add_paying_groups(edit self) {
+  claim plan.are_worthwhile(@plan.slots)
+
+  @add_leaders()
+  pinned = List<Size>.filled_by(@sensors.size, i => i).filter(i => @names_a_leader(i))
+  @plan.disband_losers(pinned)
 }
 
 fn Search.add_leaders(edit self) {
@@ -223,11 +236,13 @@ fn Search.cost_to_lead(self, sensor: Size) -> F32 {
   F32(max(growth, 0) + @stake_of(sensor))
 }
 
-// A sensor that names a leader has no part in the search.
+// What the search could save on a sensor. It can't move a leader, or one that names its own.
 fn Search.stake_of(self, sensor: Size) -> Size {
-  if @plan.slots[sensor].is_leader() or @sensors[sensor].leader is not none { return 0 }
+  if @plan.slots[sensor].is_leader() or @names_a_leader(sensor) { return 0 }
   max(@size_of(sensor) - plain_follower_size, 0)
 }
+
+fn Search.names_a_leader(self, sensor: Size) -> Bool { @sensors[sensor].leader is not none }
 
 fn Search.size_of(self, sensor: Size) -> Size { @plan.slots[sensor].size() }
 
@@ -274,28 +289,36 @@ fn Search.change(self, sensor: Size, bar: F32) -> Change {
   Change { sensor, bar, stake: @stake_of(sensor), cost: @cost_to_lead(sensor) }
 }
 
-fn Search.disband_losers(edit self) {
-  pinned = List<Size>.filled_by(@sensors.size, i => i).filter(i => @sensors[i].leader is not none)
-  @plan.disband_losers(pinned)
-}
-
-// Offers the leaders so far to the sensors that are alone. The search can leave one alone because
-// its leader didn't pay, or because it broke away so badly that it matched nobody. Either may still
-// be smaller as a follower.
-fn Search.place_loners(edit self) {
+// Offers the final leaders to the sensors that are still alone, since those may yet be smaller as
+// followers.
+fn Search.give_last_chances(edit self) {
   claim if plan.are_worthwhile(old @plan.slots) { plan.are_worthwhile(@plan.slots) }
 
-  var leaders = List<Size>(), loners = List<Size>()
-  for sensor, slot in @plan.slots {
-    if slot.is_leader() { leaders.push(sensor) }
-    wants_leader = @stake_of(sensor) > 0 or @sensors[sensor].leader is not none
-    if slot.form is :alone and wants_leader { loners.push(sensor) }
-  }
+  // The search can leave one alone because its leader didn't pay, or because it broke away so badly
+  // that it matched nobody.
+  @offer_leaders_to(@loners_where(sensor => @stake_of(sensor) > 0))
 
-  prove every sensor in loners {
+  // One that names a leader may have led a group that's now broken up, or the search may have made
+  // a leader of the one that it names.
+  @offer_leaders_to(@loners_where(sensor => @names_a_leader(sensor)))
+}
+
+// Returns the sensors that are alone, and pass a test.
+inline fn Search.loners_where(self, is_wanted: fn(Size) -> Bool) -> List<Size> {
+  List<Size>
+    .filled_by(@sensors.size, i => i)
+    .filter(i => @plan.slots[i].form is :alone and is_wanted(i))
+}
+
+// Has each of these sensors follow one of the leaders so far, if that's smaller.
+fn Search.offer_leaders_to(edit self, loners: [Size]) {
+  proved require every sensor in loners {
     sensor < @plan.slots.size and @plan.slots[sensor].form is :alone
   }
 
+  claim if plan.are_worthwhile(old @plan.slots) { plan.are_worthwhile(@plan.slots) }
+
+  leaders = List<Size>.filled_by(@sensors.size, i => i).filter(i => @plan.slots[i].is_leader())
   offers = parallel.map(loners, sensor => @offers_to(sensor, leaders)).flatten()
   prove every each in offers {
     each.1.sensor < @plan.slots.size and @plan.slots[each.1.sensor].form is :alone
