@@ -189,7 +189,7 @@ pub fn corrected(sensors: [Series], max_readings: Size, sensor: Size) -> Window 
   stored = round_trip(sensors, max_readings)
   spec filled = series.fill_all(sensors)
   prove every all: Contents {
-    if stored.has(all) and describes(all, filled) {
+    if window.holds(stored, all) and describes(all, filled) {
       every run in stored.corrections(sensor) {
         is_missed(stored, filled[sensor], sensor, run.start)
       }

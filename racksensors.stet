@@ -14,28 +14,6 @@ import ./src/runs
 import ./src/series
 import ./src/watch
 import ./src/window
-import ./src/format
-import ./src/record
-import ./src/line
-import ./src/narrow
-
-pub type Range = narrow.Range
-
-pub type Source = narrow.Source
-
-pub type Residual = runs.Residual
-
-pub type Offset = line.Offset
-
-pub type Line = line.Line
-
-pub type Link = record.Link
-
-pub type Record = record.Record
-
-pub type Contents = format.Contents
-
-pub type Amount = runs.Amount
 
 pub type Series = series.Series
 pub type Window = window.Window
@@ -49,6 +27,9 @@ pub type Unchecked = watch.Unchecked
 pub type Reason = watch.Reason
 pub type WrongSensorCount = watch.WrongSensorCount
 pub type TooShortToLearn = watch.TooShortToLearn
+
+// The type of a Correction's amount. It has to be exported, since callers read that field.
+pub type Amount = runs.Amount
 
 // A sensor whose number of readings isn't the same as the first sensor's.
 pub data Uneven { sensor: Size, readings: Size, expected: Size }

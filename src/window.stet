@@ -99,10 +99,11 @@ pub spec fn are_linked_well(records: [Record]) -> Bool {
   }
 }
 
-pub spec fn Window.has(self, all: Contents) -> Bool {
-  @samples == all.samples
-    and @records == all.records
-    and every sensor, each in @records { @sizes[sensor] == format.size_of(each) }
+// This isn't a method, or the package would have to export Contents and every type in it.
+pub spec fn holds(window: Window, all: Contents) -> Bool {
+  window.samples == all.samples
+    and window.records == all.records
+    and every sensor, each in window.records { window.sizes[sensor] == format.size_of(each) }
 }
 
 pub spec fn Window.has_table(self, table: [List<Run>]) -> Bool { @table == table }
@@ -458,7 +459,7 @@ pub fn read(bytes: [u8], max_readings: Size) -> Window fails Damaged {
       if stores(bytes, all, table)
           and are_linked_well(all.records)
           and all.records.size * max(all.samples, 1) <= max_readings {
-        succeeds and result.has(all) and result.has_table(table)
+        succeeds and holds(result, all) and result.has_table(table)
       }
     }
   }

@@ -3,7 +3,7 @@
 part of proved
 
 spec fn is_made_from(stored: Window, sensors: [Series]) -> Bool {
-  any all: Contents { stored.has(all) and describes(all, sensors) }
+  any all: Contents { window.holds(stored, all) and describes(all, sensors) }
 }
 
 spec fn has_gaps_of(stored: Window, sensors: [Series]) -> Bool {
@@ -31,7 +31,7 @@ proof fn rebuilt_is_near(stored: Window, sensors: [Series], sensor: Size) {
   claim is_near(stored, sensor, sensors[sensor], stored.tolerance(sensor))
 
   prove every all: Contents {
-    if stored.has(all) and describes(all, sensors) {
+    if window.holds(stored, all) and describes(all, sensors) {
       is_near(stored, sensor, sensors[sensor], stored.tolerance(sensor))
     }
   } by {
@@ -40,7 +40,7 @@ proof fn rebuilt_is_near(stored: Window, sensors: [Series], sensor: Size) {
 }
 
 proof fn record_is_near(stored: Window, all: Contents, sensors: [Series], sensor: Size) {
-  require stored.has(all), describes(all, sensors), sensor < sensors.size
+  require window.holds(stored, all), describes(all, sensors), sensor < sensors.size
   claim is_near(stored, sensor, sensors[sensor], stored.tolerance(sensor))
 
   spec own = all.records[sensor]
@@ -59,7 +59,7 @@ proof fn sizes_compare(stored: Window, sensors: [Series], baseline: Contents, se
     encoding.are_alone(baseline.records, sensors),
     sensor < sensors.size
   claim any all: Contents {
-    stored.has(all) and encoding.are_smaller(all.records, baseline.records)
+    window.holds(stored, all) and encoding.are_smaller(all.records, baseline.records)
   }
 }
 
@@ -86,7 +86,7 @@ proof fn totals_compare(
 }
 
 proof fn corrections_are_needed(stored: Window, all: Contents, sensors: [Series], sensor: Size) {
-  require stored.has(all), describes(all, sensors), sensor < sensors.size
+  require window.holds(stored, all), describes(all, sensors), sensor < sensors.size
   claim every run in stored.corrections(sensor) {
     is_missed(stored, sensors[sensor], sensor, run.start)
   }
