@@ -68,22 +68,26 @@ fn Watch.hold_vote(self, troubles: Troubles, window: Window) -> Ruling {
   Ruling { uncleared: uncleared_among(to_clear, verdicts, standings, was_astray), verdicts }
 }
 
-// Stand-ins are left out, since they're learned while something is wrong.
 fn Watch.bonds(self, troubles: Troubles, window: Window) -> List<Bond> {
   proved require troubles.sensors() == @racks.size
   claim never panics
   claim camps.are_among(result, @racks.size)
 
-  parallel
-    .filled_by(@racks.size, sensor => {
-      @ties[sensor].first_items(max_companions).filter_map(tie => {
-        if not tie.is_usual { return none }
+  parallel.filled_by(@racks.size, sensor => @bonds_of(sensor, troubles, window)).flatten()
+}
 
-        outcome = @outcome(sensor, tie.companion, troubles, window)
-        Bond { sensor, companion: tie.companion, outcome, is_weak: tie.is_weak() }
-      })
-    })
-    .flatten()
+// Stand-ins are left out, since they're learned while something is wrong.
+fn Watch.bonds_of(self, sensor: Size, troubles: Troubles, window: Window) -> List<Bond> {
+  proved require sensor < @racks.size == troubles.sensors()
+  claim never panics
+  claim camps.are_among(result, @racks.size)
+
+  @ties[sensor].first_items(max_companions).filter_map(tie => {
+    if not tie.is_usual { return none }
+
+    outcome = @outcome(sensor, tie.companion, troubles, window)
+    Bond { sensor, companion: tie.companion, outcome, is_weak: tie.is_weak() }
+  })
 }
 
 // Returns the sensors that are voted on, each with the checks that may count. They're those that
