@@ -67,7 +67,8 @@ pub fn standings(bonds: [Bond], racks: [Int], was_astray: [Bool]) -> List<Standi
 data Tally { in_step: Size = 0, parted: Size = 0 }
 
 inline fn Tally.add(edit self, outcome: Outcome) {
-  if outcome is :in_step { @in_step += 1 } else { @parted += 1 }
+  @in_step += Int(outcome is :in_step)
+  @parted += Int(outcome is :parted)
 }
 
 fn Tally.parted_in_most(self) -> Bool { @parted > @in_step }
@@ -97,7 +98,7 @@ fn tallies_in(camps: [Size], bonds: [Bond]) -> List<Tally> {
   for i, bond in bonds {
     invariant every tally in tallies { tally.in_step + tally.parted <= 2 * i }
 
-    if bond.outcome is :not_compared or camps[bond.sensor] != camps[bond.companion] { continue }
+    if camps[bond.sensor] != camps[bond.companion] { continue }
     tallies[bond.sensor].add(bond.outcome)
     tallies[bond.companion].add(bond.outcome)
   }

@@ -60,6 +60,7 @@ pub fn outside(xs: [i32], ys: [i32], gaps: [Run]) -> (List<i32>, List<i32>) {
   require xs.size == ys.size, gaps.all(gap => gap.end <= xs.size)
   claim never panics
   claim result.0.size == result.1.size
+  claim (every x in result.0 { xs.has(x) }) and every y in result.1 { ys.has(y) }
 
   var kept_xs = List<i32>(), kept_ys = List<i32>(), start: Size = 0
   kept_xs.reserve_exact(xs.size)

@@ -41,6 +41,14 @@ pub fn Source.new(take readings: List<i32>) -> Source {
   Source { range: Range.of(readings), readings }
 }
 
+// Returns a source for some of these readings. The same range covers them, which saves a pass.
+pub fn Source.with_only(self, take kept: List<i32>) -> Source {
+  proved require every reading in kept { @readings.has(reading) }
+  claim result.readings == old kept
+
+  Source { readings: kept, range: @range }
+}
+
 // A line for the readings in one range. It's moved so that the start of the range is at zero, where
 // the products are small.
 pub type NarrowLine { scale: i32, bias: i32, offset: i32 }

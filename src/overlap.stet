@@ -16,6 +16,8 @@ pub fn Overlap.new(own: [i32], other: [i32], skipped: [Run]) -> Overlap {
   claim never panics
   claim result.own.readings.size == result.other.readings.size
   claim result.own.points.size == result.other.points.size
+  claim every reading in result.own.readings { own.has(reading) }
+  claim every reading in result.other.readings { other.has(reading) }
 
   (ys, xs) = gaps.outside(own, other, skipped)
   sampler = Sampler(xs.size)

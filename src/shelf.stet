@@ -76,10 +76,10 @@ pub inline fn Shelf.with_pair<T: Owned>(
 
   @load([own, other])
   shared = Overlap(@source(own).readings, @source(other).readings, skipped)
-  (own_movement, other_movement) =
-    (Movement.of(shared.own.points), Movement.of(shared.other.points))
-  (own_source, other_source) =
-    (Source(take shared.own.readings), Source(take shared.other.readings))
+  own_source = @source(own).with_only(take shared.own.readings)
+  other_source = @source(other).with_only(take shared.other.readings)
+  own_movement = Movement.of(shared.own.points)
+  other_movement = Movement.of(shared.other.points)
   look(Pair {
     own: Sensor { source: own_source, movement: own_movement },
     other: Sensor { source: other_source, movement: other_movement },

@@ -198,9 +198,9 @@ fn Watch.has_learned(self) -> Bool { @ties.any(ties => ties.any(tie => tie.is_us
 // found none, it can't be listed.
 pub fn Watch.companions(self, rack: Int) -> List<Int> {
   var found = Set<Int>()
-  for sensor, ties in @ties {
-    if @racks[sensor] != rack { continue }
-    for tie in ties {
+  for sensor, its_rack in @racks {
+    if its_rack != rack { continue }
+    for tie in @ties[sensor] {
       has_left = @is_astray(tie.companion) and not @is_astray(sensor)
       if tie.is_usual and not has_left { found.add(@racks[tie.companion]) }
     }
