@@ -1,7 +1,7 @@
 // Shares the watch's work among the cores.
 
-import /src/shelf { capacity }
-import /src/window { Window }
+import ../shelf { capacity }
+import ../window { Window }
 
 // Some of a group, for one core to work on. A sensor's companions are mostly in its own group, so
 // each is only rebuilt about once.

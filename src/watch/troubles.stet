@@ -1,7 +1,7 @@
 // What comparing found in one window. Most sensors keep in step with all of their companions, so
 // only the others are recorded.
 
-import /src/tie { Parting, Tie }
+import ../tie { Parting, Tie }
 
 // How a tie fared in this window. If the two weren't compared, they neither parted nor kept in
 // step.
