@@ -4,6 +4,7 @@
 import ./narrow { Source }
 import ./overlap { Overlap }
 import ./points { Sampler, max_points }
+import ./runs { Run }
 import ./tie { Movement, Pair, Sensor }
 import ./window { Rebuilder }
 
@@ -75,15 +76,27 @@ pub inline fn Shelf.with_pair<T: Owned>(
   }
 
   @load([own, other])
+  (own_kept, other_kept) = @outside(skipped, own, other)
+  look(Pair { own: own_kept.sensor(), other: other_kept.sensor() })
+}
+
+// What's left of a sensor outside a pair's gaps.
+data Kept { source: Source, movement: Movement }
+
+fn Kept.sensor(self) -> Sensor { Sensor { source: @source, movement: @movement } }
+
+fn Shelf.outside(self, skipped: [Run], own: Size, other: Size) -> (Kept, Kept) {
   shared = Overlap(@source(own).readings, @source(other).readings, skipped)
-  own_source = @source(own).with_only(take shared.own.readings)
-  other_source = @source(other).with_only(take shared.other.readings)
-  own_movement = Movement.of(shared.own.points)
-  other_movement = Movement.of(shared.other.points)
-  look(Pair {
-    own: Sensor { source: own_source, movement: own_movement },
-    other: Sensor { source: other_source, movement: other_movement },
-  })
+  (
+    Kept {
+      source: @source(own).with_only(take shared.own.readings),
+      movement: Movement.of(shared.own.points),
+    },
+    Kept {
+      source: @source(other).with_only(take shared.other.readings),
+      movement: Movement.of(shared.other.points),
+    },
+  )
 }
 
 pub fn Shelf.source(self, sensor: Size) -> read Source {
