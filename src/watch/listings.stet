@@ -11,13 +11,16 @@ fn Watch.is_astray(self, sensor: Size) -> Bool {
   @listed.get(place) is some(each) and each.sensors.has(sensor)
 }
 
-// Returns that for every sensor, which is faster than asking about each.
+spec fn is_mask_of(is_astray: [Bool], listed: [Breakaway]) -> Bool {
+  every sensor, is_in in is_astray {
+    is_in == any each in listed { each.sensors.has(sensor) }
+  }
+}
+
+// Returns whether each sensor is astray, which is faster than asking about them one by one.
 fn Watch.astray_mask(self) -> List<Bool> {
   claim never panics
-  claim result.size == @racks.size
-  claim every sensor, is_in in result {
-    is_in == any each in @listed { each.sensors.has(sensor) }
-  }
+  claim result.size == @racks.size and is_mask_of(result, @listed)
 
   var is_astray = List.filled(@racks.size, false)
   for breakaway in @listed {

@@ -84,6 +84,7 @@ fn Watch.review_ties(
   calm: Set<(Size, Size)>,
 ) {
   proved require troubles.sensors() == @racks.size == is_astray.size
+  proved require is_mask_of(is_astray, @listed)
   claim never panics
   claim are_earned(@ties, old @ties, window)
 
